@@ -1,0 +1,36 @@
+// Builds strokes for tests, in pixels, milliseconds and percent.
+import ./geometry { Point }
+import ./recording { Device, Recording, Sample, Stroke, millisecond }
+
+pub fn point(x: Int, y: Int) -> Point { Point.from_pixels(F64(x), F64(y)) }
+
+pub fn sample(ms: Int, x: Int, y: Int, percent: Int = 50) -> Sample {
+  Sample { time: ms * millisecond, at: point(x, y), pressure: percent * 100 }
+}
+
+// A straight line at a steady speed, with a sample every 5 ms.
+pub fn line(
+  ms: Int,
+  from: (Int, Int),
+  step: (Int, Int),
+  count: Int,
+  percent: Int = 50,
+) -> List<Sample> {
+  List.filled_by(
+    count,
+    i => sample(ms + 5 * i, from.0 + step.0 * i, from.1 + step.1 * i, percent: percent),
+  )
+}
+
+pub fn stroke_of(samples: [Sample], device: Device = :pen) -> Stroke {
+  Stroke.of(device, samples) else panic("the samples are in order")
+}
+
+pub fn recording_of(strokes: [Stroke]) -> Recording {
+  var built = Recording()
+  for stroke in strokes {
+    if not built.add(stroke) { panic("the strokes are in order") }
+  }
+
+  built
+}

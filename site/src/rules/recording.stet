@@ -1,0 +1,87 @@
+// What the pointer reported. Samples can be added, and nothing can change one afterward.
+import ./geometry { Point }
+
+pub const millisecond = 1000
+pub const second = 1000 * millisecond
+pub const latest = 1_000_000 * second
+pub const full_pressure = 10_000
+
+// The recording's clock stops once the pen has been up for this long, so that a coffee break
+// doesn't fill the timeline.
+pub const longest_rest = 600 * millisecond
+
+// Microseconds on the recording's clock.
+pub type Time = Int where 0 <= it <= latest
+pub type Pressure = Int where 0 <= it <= full_pressure
+
+pub table Device | label: Str {
+  pen            | "pen"
+  mouse          | "mouse"
+  touch          | "finger"
+}
+
+pub data Sample { time: Time, at: Point, pressure: Pressure }
+
+// All that was reported from touching the paper to leaving it.
+pub type Stroke { pub readonly device: Device, pub readonly samples: List<Sample> }
+  claim @samples.size > 0
+  claim every later in 0..@samples.size {
+    every earlier in 0..later { @samples[earlier].time <= @samples[later].time }
+  }
+
+pub fn Stroke.new(device: Device, first: Sample) -> Stroke {
+  claim result.device == device and result.samples == [first]
+
+  Stroke { device, samples: [first] }
+}
+
+// Returns none unless there are samples, and they're in order of time.
+pub fn Stroke.of(device: Device, samples: [Sample]) -> Stroke? {
+  claim if result is some(stroke) { stroke.device == device and stroke.samples == samples }
+
+  if samples.is_empty() or not samples.is_sorted_by(sample => sample.time) { return none }
+  Stroke { device, samples: samples.list() }
+}
+
+pub fn Stroke.start(self) -> Time { @samples[0].time }
+
+pub fn Stroke.end(self) -> Time { @samples[@samples.size - 1].time }
+
+// No sample is turned away. One that's stamped before the last is given the last one's time.
+pub fn Stroke.add(edit self, sample: Sample) {
+  claim @samples == old @samples + [Sample { ..sample, time: max(sample.time, old @end()) }]
+  claim @device == old @device
+
+  @samples.push(Sample { ..sample, time: max(sample.time, @end()) })
+}
+
+pub type Recording { pub readonly strokes: List<Stroke> }
+  // One stroke ends before the next begins.
+  claim every i in 1..@strokes.size { @strokes[i - 1].end() <= @strokes[i].start() }
+
+pub fn Recording.new() -> Recording { Recording { strokes: [] } }
+
+pub fn Recording.end(self) -> Time { @strokes.last()?.end() else 0 }
+
+pub fn Recording.sample_count(self) -> Int { @strokes.sum(stroke => stroke.samples.size) }
+
+// Returns false for a stroke that begins before the last one ended.
+pub fn Recording.add(edit self, stroke: Stroke) -> Bool {
+  claim result == (stroke.start() >= old @end())
+  claim @strokes == if result { old @strokes + [stroke] } else { old @strokes }
+
+  if stroke.start() < @end() { return false }
+  @strokes.push(stroke)
+  true
+}
+
+// When a stroke begins, if the pen has been up for `rest` microseconds.
+pub fn Recording.time_after(self, rest: Int) -> Time {
+  claim result >= @end()
+  claim if @strokes.size > 0 and 0 <= rest and @end() + longest_rest <= latest {
+    result - @end() == min(rest, longest_rest)
+  }
+
+  if @strokes.is_empty() { return 0 }
+  min(@end() + rest.clamp(0, longest_rest), latest)
+}
