@@ -1,0 +1,129 @@
+// The ink that samples leave, and the way back from a point of ink to its samples.
+import ./geometry { Point, pixel }
+import ./recording { Sample, full_pressure }
+
+const thinnest = 60
+const width_step = 40
+const width_steps = 16
+const even_width = 3 * pixel
+
+// A short line with round ends. Ink that's 0 wide doesn't show.
+pub data Mark { from: Point, to: Point, width: Int }
+
+// Each stroke's marks. Mark i of a stroke is the ink that leads up to its sample i.
+pub type Ink = List<List<Mark>>
+
+// Which sample of which stroke, or which mark.
+pub data Place { stroke: Int, sample: Int }
+
+// Widths go up in steps, so that a stroke can be drawn as a few paths.
+fn width_for(pressure: Int) -> Int {
+  if pressure == 0 {
+    0
+  } else {
+    thinnest + width_step * (pressure * width_steps / full_pressure)
+  }
+}
+
+pub fn marks(samples: [Sample], has_pressure: Bool) -> List<Mark> {
+  claim result.size == samples.size
+  claim every i, mark in result {
+    mark.from == samples[max(i - 1, 0)].at and mark.to == samples[i].at
+  }
+
+  // Whatever a device without pressure reports, its line is even and unbroken.
+  claim if not has_pressure {
+    every mark in result { mark.width == even_width }
+  }
+
+  List.filled_by(samples.size, i => {
+    (from, to) = (samples[max(i - 1, 0)], samples[i])
+    width = if has_pressure { width_for((from.pressure + to.pressure + 1) / 2) } else { even_width }
+    Mark { from: from.at, to: to.at, width }
+  })
+}
+
+// How far a point is from the edge of a mark. It's 0 or less for a point that the mark covers.
+pub fn Mark.distance_to(self, point: Point) -> Int {
+  (along, offset) = (@from.to(@to), @from.to(point))
+  from_middle = if offset.dot(along) <= 0 {
+    offset.pixels()
+  } else if offset.dot(along) >= along.dot(along) {
+    @to.to(point).pixels()
+  } else {
+    F64(along.cross(offset).abs()) / F64(along.dot(along)).sqrt() / F64(pixel)
+  }
+
+  (from_middle * F64(pixel) - F64(@width) / 2.0).ceil().to_int_clamped()
+}
+
+// The mark that shows nearest to a point, if any is within reach. It goes by marks and not by
+// samples, since a fast line's samples are far apart, and the nearest may be another line's.
+pub fn mark_near(ink: [List<Mark>], point: Point, reach: Int) -> Place? {
+  claim if result is some(place) {
+    0 <= place.stroke < ink.size
+      and 0 <= place.sample < ink[place.stroke].size
+      and ink[place.stroke][place.sample].width > 0
+      and ink[place.stroke][place.sample].distance_to(point) <= reach
+  }
+
+  // Ink within reach is never missed, and never loses to ink that's farther away.
+  claim every stroke in ink {
+    every mark in stroke {
+      if mark.width > 0 and mark.distance_to(point) <= reach {
+        result is some(place)
+          and ink[place.stroke][place.sample].distance_to(point) <= mark.distance_to(point)
+      }
+    }
+  }
+
+  var nearest: Place? = none
+  var least = reach
+  for stroke, row in ink {
+    for sample, mark in row {
+      distance = mark.distance_to(point)
+      if mark.width > 0 and distance <= least {
+        nearest = Place { stroke, sample }
+        least = distance
+      }
+    }
+  }
+
+  nearest
+}
+
+// Of the two samples that made the nearest mark, the one that's closer to the point.
+pub fn sample_near(ink: [List<Mark>], point: Point, reach: Int) -> Place? {
+  claim (result is none) == (mark_near(ink, point, reach) is none)
+  claim if result is some(place) and mark_near(ink, point, reach) is some(mark) {
+    place.stroke == mark.stroke and max(mark.sample - 1, 0) <= place.sample <= mark.sample
+  }
+
+  place = try mark_near(ink, point, reach)
+  mark = ink[place.stroke][place.sample]
+  is_nearer_start = point.to(mark.from).pixels() < point.to(mark.to).pixels()
+  if is_nearer_start { Place { ..place, sample: max(place.sample - 1, 0) } } else { place }
+}
+
+pub data Area { left: Int, top: Int, right: Int, bottom: Int }
+
+pub fn Area.between(a: Point, b: Point) -> Area {
+  Area { left: min(a.x, b.x), top: min(a.y, b.y), right: max(a.x, b.x), bottom: max(a.y, b.y) }
+}
+
+pub fn Area.holds(self, point: Point) -> Bool {
+  @left <= point.x <= @right and @top <= point.y <= @bottom
+}
+
+// Whether the middle line of a mark passes through the area.
+pub fn Area.is_crossed_by(self, mark: Mark) -> Bool {
+  span = Area.between(mark.from, mark.to)
+  if span.right < @left or @right < span.left or span.bottom < @top or @bottom < span.top {
+    return false
+  }
+
+  along = mark.from.to(mark.to)
+  corners = [(@left, @top), (@right, @top), (@left, @bottom), (@right, @bottom)]
+  sides = corners.map(((x, y)) => along.x * (y - mark.from.y) - along.y * (x - mark.from.x))
+  sides.any(side => side <= 0) and sides.any(side => side >= 0)
+}
