@@ -80,7 +80,19 @@ pub fn mark_near(ink: [List<Mark>], point: Point, reach: Int) -> Place? {
   var nearest: Place? = none
   var least = reach
   for stroke, row in ink {
+    invariant is_best_so_far(ink, nearest, point, least, reach)
+    invariant every done in ink[..stroke] {
+      every mark in done { is_no_nearer(mark, point, nearest, least) }
+    }
+
     for sample, mark in row {
+      invariant is_best_so_far(ink, nearest, point, least, reach)
+      invariant every done in ink[..stroke] {
+        every other in done { is_no_nearer(other, point, nearest, least) }
+      }
+
+      invariant every other in row[..sample] { is_no_nearer(other, point, nearest, least) }
+
       distance = mark.distance_to(point)
       if mark.width > 0 and distance <= least {
         nearest = Place { stroke, sample }
@@ -90,6 +102,26 @@ pub fn mark_near(ink: [List<Mark>], point: Point, reach: Int) -> Place? {
   }
 
   nearest
+}
+
+spec fn is_no_nearer(mark: Mark, point: Point, nearest: Place?, least: Int) -> Bool {
+  distance = mark.distance_to(point)
+  mark.width <= 0 or distance > least or (distance == least and nearest is not none)
+}
+
+spec fn is_best_so_far(
+  ink: [List<Mark>],
+  nearest: Place?,
+  point: Point,
+  least: Int,
+  reach: Int,
+) -> Bool {
+  place = nearest else return least == reach
+  least <= reach
+    and 0 <= place.stroke < ink.size
+    and 0 <= place.sample < ink[place.stroke].size
+    and ink[place.stroke][place.sample].width > 0
+    and ink[place.stroke][place.sample].distance_to(point) == least
 }
 
 // Of the two samples that made the nearest mark, the one that's closer to the point.
