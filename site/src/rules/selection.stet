@@ -1,0 +1,116 @@
+// A selection is a set of samples. The paper and the timeline both draw the same one, so they
+// can't disagree about what's selected.
+import ./ink { Area, Mark, Place }
+import ./recording { Recording, Sample }
+import ./spans { Span, spans_of }
+
+// The selected spans of each stroke.
+pub data Selection { strokes: List<List<Span>> = [] }
+
+pub data Period { from: Int, to: Int }
+
+pub fn Selection.has(self, stroke: Int, sample: Int) -> Bool {
+  0 <= stroke < @strokes.size and @strokes[stroke].any(span => span.has(sample))
+}
+
+pub fn Selection.is_empty(self) -> Bool { @strokes.all(spans => spans.is_empty()) }
+
+// What a drag along the timeline selects.
+pub fn during(recording: Recording, period: Period) -> Selection {
+  claim every i, stroke in recording.strokes {
+    every j, sample in stroke.samples {
+      result.has(i, j) == (period.from <= sample.time <= period.to)
+    }
+  }
+
+  Selection { strokes: recording.strokes.map(stroke => spans_during(stroke.samples, period)) }
+}
+
+fn spans_during(samples: [Sample], period: Period) -> List<Span> {
+  claim every i, sample in samples {
+    result.any(span => span.has(i)) == (period.from <= sample.time <= period.to)
+  }
+
+  spans_of(samples.map(sample => period.from <= sample.time <= period.to))
+}
+
+// What a drag across the paper selects, which is both samples of each mark that it catches.
+pub fn within(ink: [List<Mark>], area: Area) -> Selection {
+  claim every i, marks in ink {
+    every j in 0..marks.size {
+      result.has(i, j) == (is_caught(marks, j, area) or is_caught(marks, j + 1, area))
+    }
+  }
+
+  Selection { strokes: ink.map(marks => spans_within(marks, area)) }
+}
+
+fn spans_within(marks: [Mark], area: Area) -> List<Span> {
+  claim every i in 0..marks.size {
+    result.any(span => span.has(i)) == (is_caught(marks, i, area) or is_caught(marks, i + 1, area))
+  }
+
+  spans_of(
+    List.filled_by(marks.size, i => is_caught(marks, i, area) or is_caught(marks, i + 1, area))
+  )
+}
+
+fn is_caught(marks: [Mark], position: Int, area: Area) -> Bool {
+  position < marks.size and area.is_crossed_by(marks[position])
+}
+
+// The samples from one place to another, with both ends.
+pub fn from_to(recording: Recording, first: Place, last: Place) -> Selection {
+  strokes: List<List<Span>> = List.filled_by(recording.strokes.size, stroke => {
+    if stroke < first.stroke or last.stroke < stroke { return [] }
+    size = recording.strokes[stroke].samples.size
+    from = if stroke == first.stroke { first.sample } else { 0 }
+    to = if stroke == last.stroke { last.sample + 1 } else { size }
+    [Span { from, to }]
+  })
+
+  Selection { strokes }
+}
+
+pub fn whole_stroke(recording: Recording, stroke: Int) -> Selection {
+  last = Place { stroke, sample: recording.strokes[stroke].samples.size - 1 }
+  from_to(recording, Place { stroke, sample: 0 }, last)
+}
+
+pub fn Selection.places(self) -> List<Place> {
+  var places = List<Place>()
+  for stroke, spans in @strokes {
+    for span in spans {
+      for sample in span.from..span.to { places.push(Place { stroke, sample }) }
+    }
+  }
+
+  places
+}
+
+// When each selected span was drawn, in order.
+pub fn Selection.periods(self, recording: Recording) -> List<Period> {
+  var periods = List<Period>()
+  for stroke, spans in @strokes {
+    samples = recording.strokes[stroke].samples
+    for span in spans {
+      periods.push(Period { from: samples[span.from].time, to: samples[span.to - 1].time })
+    }
+  }
+
+  periods
+}
+
+// From the first selected sample to the last.
+pub fn Selection.extent(self, recording: Recording) -> Period? {
+  periods = @periods(recording)
+  Period { from: (try periods.first()).from, to: (try periods.last()).to }
+}
+
+// The sample that was taken nearest to a time.
+pub fn sample_at(recording: Recording, time: Int) -> Place? {
+  stroke =
+    try recording.strokes.find_min_by(stroke => max(stroke.start() - time, time - stroke.end()))
+  sample = try recording.strokes[stroke].samples.find_min_by(sample => (sample.time - time).abs())
+  Place { stroke, sample }
+}
