@@ -22,6 +22,14 @@ pub fn line(
   )
 }
 
+// The same line with a pressure of its own for each sample.
+pub fn pressed(ms: Int, percents: [Int], from: (Int, Int) = (0, 0)) -> List<Sample> {
+  List.filled_by(
+    percents.size,
+    i => sample(ms + 5 * i, from.0 + 2 * i, from.1, percent: percents[i]),
+  )
+}
+
 pub fn stroke_of(samples: [Sample], device: Device = :pen) -> Stroke {
   Stroke.of(device, samples) else panic("the samples are in order")
 }

@@ -1,0 +1,74 @@
+// Which devices have pressure, and where it's stuck at its ceiling.
+import ./recording { Device, Pressure, Recording, Sample, Stroke, full_pressure, millisecond }
+import ./spans { Span, spans_of }
+
+// A line that's this near to full pressure can't be seen to get wider.
+const nearly_full = 9_900
+const lowest_ceiling = 6_000
+const shortest_plateau = 60 * millisecond
+const fewest_plateau_samples = 4
+
+// A browser makes up a pressure for a device that has none, which is always none, half or full.
+fn is_measured(pressure: Pressure) -> Bool {
+  pressure != 0 and pressure != full_pressure / 2 and pressure != full_pressure
+}
+
+pub fn shows_pressure(stroke: Stroke) -> Bool {
+  claim result
+    == (stroke.device != :mouse and any a in stroke.samples {
+      any b in stroke.samples {
+        is_measured(a.pressure) and is_measured(b.pressure) and a.pressure != b.pressure
+      }
+    })
+
+  if stroke.device == :mouse { return false }
+  first = stroke.samples.first_where(sample => is_measured(sample.pressure)) else return false
+  stroke.samples.any(sample => is_measured(sample.pressure) and sample.pressure != first.pressure)
+}
+
+// One stroke is enough to tell, so a stroke that's at full pressure throughout is still believed.
+pub fn has_pressure(recording: Recording, device: Device) -> Bool {
+  recording.strokes.any(stroke => stroke.device == device and shows_pressure(stroke))
+}
+
+pub fn devices_with_pressure(recording: Recording) -> List<Device> {
+  claim every device: Device { result.has(device) == has_pressure(recording, device) }
+
+  Device.all.filter(device => has_pressure(recording, device))
+}
+
+// The parts of a stroke that leave ink.
+pub fn inked_spans(samples: [Sample], has_pressure: Bool) -> List<Span> {
+  spans_of(samples.map(sample => sample.pressure > 0 or not has_pressure))
+}
+
+// The spans where pressure stays at a level or above it. Touching it for a moment does no harm.
+pub fn plateaus(samples: [Sample], level: Pressure) -> List<Span> {
+  claim every span in result {
+    span.to <= samples.size and every i in span.from..span.to { samples[i].pressure >= level }
+  }
+
+  spans_of(samples.map(sample => sample.pressure >= level)).filter(span => {
+    duration = samples[span.to - 1].time - samples[span.from].time
+    span.size() >= fewest_plateau_samples and duration >= shortest_plateau
+  })
+}
+
+// The pressure past which a device reports no more. A driver can set that below full, which shows
+// when two of a pen's strokes flatten at the very same top. A finger's few levels do that by
+// chance.
+pub fn ceiling_of(recording: Recording, device: Device) -> Pressure {
+  if device != :pen { return nearly_full }
+  var top: Pressure = 0
+  for stroke in recording.strokes {
+    if stroke.device != :pen { continue }
+    for sample in stroke.samples { top = max(top, sample.pressure) }
+  }
+
+  if not (lowest_ceiling <= top < nearly_full) { return nearly_full }
+  flattened = recording.strokes.count(stroke => {
+    stroke.device == :pen and not plateaus(stroke.samples, top).is_empty()
+  })
+
+  if flattened >= 2 { top } else { nearly_full }
+}
