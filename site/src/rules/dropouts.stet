@@ -1,0 +1,99 @@
+// Breaks in the ink, and which of them nobody meant.
+import ./geometry { Vector, pixel }
+import ./heading { heading_at_end, heading_at_start }
+import ./ink { Place }
+import ./pressure { devices_with_pressure, inked_spans }
+import ./recording { Device, Pressure, Recording, Sample, longest_rest, millisecond }
+
+// Nobody lifts a pen and puts it down again on purpose in this time.
+pub const longest_dropout = 80 * millisecond
+
+// Anything shorter than this has no direction to speak of.
+const shortest_direction = 2 * pixel
+
+// A rest that the clock has shortened is still far too long to be a dropout.
+claim longest_rest > longest_dropout
+
+// Where the ink stops and then starts again, because the pen lifted or its pressure fell to
+// nothing.
+pub data Break {
+  last: Place,
+  next: Place,
+  duration: Int,
+  // Which way the line was going, how the pen got across, and which way the line goes on.
+  arriving: Vector,
+  jump: Vector,
+  leaving: Vector,
+  // The firmer of the pressures on its two sides, if the device has pressure.
+  pressure: Pressure?,
+}
+
+// Whether it was the pressure that failed, while the pen stayed down.
+pub fn Break.is_fade(self) -> Bool { @last.stroke == @next.stroke }
+
+pub fn Break.is_dropout(self) -> Bool {
+  claim if result {
+    @duration <= longest_dropout and @arriving.points_along(@leaving)
+  }
+
+  // Hatching is never blamed on the pen, whether each line turns back or starts from behind.
+  claim if @arriving.dot(@leaving) <= 0 { not result }
+  claim if @jump.reaches(shortest_direction) and @arriving.dot(@jump) <= 0 { not result }
+
+  // A brief gap in a straight line is never missed.
+  claim if @duration <= longest_dropout
+      and @arriving.reaches(shortest_direction)
+      and @jump == @arriving
+      and @leaving == @arriving {
+    result
+  }
+
+  @duration <= longest_dropout
+    and @arriving.reaches(shortest_direction)
+    and @leaving.reaches(shortest_direction)
+    and @arriving.points_along(@leaving)
+    and (@arriving.points_along(@jump) or not @jump.reaches(shortest_direction))
+}
+
+// An unbroken piece of ink.
+data Piece { stroke: Int, device: Device, from: Int, samples: [Sample] }
+
+fn break_between(before: Piece, after: Piece, has_pressure: Bool) -> Break {
+  (last, next) = (before.samples[before.samples.size - 1], after.samples[0])
+  Break {
+    last: Place { stroke: before.stroke, sample: before.from + before.samples.size - 1 },
+    next: Place { stroke: after.stroke, sample: after.from },
+    duration: next.time - last.time,
+    arriving: heading_at_end(before.samples),
+    jump: last.at.to(next.at),
+    leaving: heading_at_start(after.samples),
+    pressure: if has_pressure { max(last.pressure, next.pressure) } else { none },
+  }
+}
+
+// Every break between two pieces of ink from one device.
+fn breaks(recording: Recording) -> List<Break> {
+  sensing = devices_with_pressure(recording)
+  var found = List<Break>()
+  var previous: Piece? = none
+  for i, stroke in recording.strokes {
+    has_pressure = sensing.has(stroke.device)
+    for span in inked_spans(stroke.samples, has_pressure) {
+      samples = stroke.samples[span.from..span.to]
+      piece = Piece { stroke: i, device: stroke.device, from: span.from, samples }
+      if previous is some(before) and before.device == piece.device {
+        found.push(break_between(before, piece, has_pressure))
+      }
+
+      previous = piece
+    }
+  }
+
+  found
+}
+
+pub fn dropouts(recording: Recording) -> List<Break> {
+  claim every found in result { found.is_dropout() }
+
+  breaks(recording).filter(found => found.is_dropout())
+}
