@@ -2,7 +2,7 @@
 import ./geometry { Vector, pixel }
 import ./heading { heading_at_end, heading_at_start }
 import ./ink { Place }
-import ./pressure { devices_with_pressure, inked_spans }
+import ./pressure { devices_with_pressure, inked_spans, was_drawn_with_pressure }
 import ./recording { Device, Pressure, Recording, Sample, longest_rest, millisecond }
 
 // Nobody lifts a pen and puts it down again on purpose in this time.
@@ -30,6 +30,11 @@ pub data Break {
 
 // Whether it was the pressure that failed, while the pen stayed down.
 pub fn Break.is_fade(self) -> Bool { @last.stroke == @next.stroke }
+
+// Only a device with pressure can fade, or be said to have pressed lightly or firmly.
+pub spec fn Break.suits_its_device(self, recording: Recording) -> Bool {
+  (not @is_fade() and @pressure is none) or was_drawn_with_pressure(recording, @last.stroke)
+}
 
 pub fn Break.is_dropout(self) -> Bool {
   claim if result {
@@ -73,12 +78,25 @@ fn break_between(before: Piece, after: Piece, has_pressure: Bool) -> Break {
 
 // Every break between two pieces of ink from one device.
 fn breaks(recording: Recording) -> List<Break> {
+  claim every gap in result { gap.suits_its_device(recording) }
+
   sensing = devices_with_pressure(recording)
   var found = List<Break>()
   var previous: Piece? = none
   for i, stroke in recording.strokes {
+    invariant every gap in found { gap.suits_its_device(recording) }
+    invariant if previous is some(before) {
+      0 <= before.stroke < i and before.device == recording.strokes[before.stroke].device
+    }
+
     has_pressure = sensing.has(stroke.device)
-    for span in inked_spans(stroke.samples, has_pressure) {
+    for count, span in inked_spans(stroke.samples, has_pressure) {
+      invariant every gap in found { gap.suits_its_device(recording) }
+      invariant if previous is some(before) {
+        0 <= before.stroke < i + min(count, 1)
+          and before.device == recording.strokes[before.stroke].device
+      }
+
       samples = stroke.samples[span.from..span.to]
       piece = Piece { stroke: i, device: stroke.device, from: span.from, samples }
       if previous is some(before) and before.device == piece.device {
@@ -94,6 +112,7 @@ fn breaks(recording: Recording) -> List<Break> {
 
 pub fn dropouts(recording: Recording) -> List<Break> {
   claim every found in result { found.is_dropout() }
+  claim every found in result { found.suits_its_device(recording) }
 
   breaks(recording).filter(found => found.is_dropout())
 }

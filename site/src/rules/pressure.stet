@@ -31,6 +31,10 @@ pub fn has_pressure(recording: Recording, device: Device) -> Bool {
   recording.strokes.any(stroke => stroke.device == device and shows_pressure(stroke))
 }
 
+pub spec fn was_drawn_with_pressure(recording: Recording, stroke: Int) -> Bool {
+  0 <= stroke < recording.strokes.size and has_pressure(recording, recording.strokes[stroke].device)
+}
+
 pub fn devices_with_pressure(recording: Recording) -> List<Device> {
   claim every device: Device { result.has(device) == has_pressure(recording, device) }
 
@@ -39,7 +43,10 @@ pub fn devices_with_pressure(recording: Recording) -> List<Device> {
 
 // The parts of a stroke that leave ink.
 pub fn inked_spans(samples: [Sample], has_pressure: Bool) -> List<Span> {
-  spans_of(samples.map(sample => sample.pressure > 0 or not has_pressure))
+  require samples.size > 0
+
+  if not has_pressure { return [Span { from: 0, to: samples.size }] }
+  spans_of(samples.map(sample => sample.pressure > 0))
 }
 
 // The spans where pressure stays at a level or above it. Touching it for a moment does no harm.

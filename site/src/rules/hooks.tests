@@ -1,0 +1,35 @@
+import ./geometry { Point }
+import ./helpers { line, sample }
+
+// A line to the right that reaches (80, 0) after 100 ms.
+fn body() -> List<Sample> { line(0, (0, 0), (4, 0), 21) }
+
+test "a flick at the end is a hook, from its corner to its tip" {
+  hook = hook_at_end(body() + line(105, (80, -3), (0, -3), 4)) else panic("it has a hook")
+  expect hook == Hook { corner: 20, tip: 24, degrees: 90.0, pixels: 12.0 }
+}
+
+test "a line that doubles back has a hook" {
+  expect hook_at_end(body() + line(105, (77, 1), (-3, 1), 3)) is some(Hook { corner: 20, .. })
+}
+
+expect hook_at_end([]) is none
+expect hook_at_end(body()) is none
+
+test "a slight turn, a tiny one, a long one and a slow one aren't hooks" {
+  expect hook_at_end(body() + line(105, (83, 3), (3, 3), 4)) is none
+  expect hook_at_end(body() + line(105, (80, 1), (0, 1), 3)) is none
+  expect hook_at_end(body() + line(105, (80, 5), (0, 5), 6)) is none
+  expect hook_at_end(body() + [sample(170, 80, 5), sample(240, 80, 10)]) is none
+}
+
+test "a circle of any size has no hook" {
+  radius = each(3..80)
+  circle = List.filled_by(60 + 3 * radius, i => {
+    angle = 2.0 * F64(i) / F64(radius)
+    at = Point.from_pixels(F64(radius) * angle.cos(), F64(radius) * angle.sin())
+    Sample { time: 5 * i * millisecond, at, pressure: 5_000 }
+  })
+
+  expect hook_at_end(circle) is none
+}
