@@ -30,6 +30,18 @@ pub fn pressed(ms: Int, percents: [Int], from: (Int, Int) = (0, 0)) -> List<Samp
   )
 }
 
+// Two seconds of a path, which gives the pen's position at each moment, in seconds.
+pub fn along(path: fn(F64) -> (F64, F64), per_second: Int = 200) -> List<Sample> {
+  List.filled_by(2 * per_second, i => {
+    (x, y) = path(F64(i) / F64(per_second))
+    Sample {
+      time: i * 1000 * millisecond / per_second,
+      at: Point.from_pixels(x, y),
+      pressure: 5_000,
+    }
+  })
+}
+
 pub fn stroke_of(samples: [Sample], device: Device = :pen) -> Stroke {
   Stroke.of(device, samples) else panic("the samples are in order")
 }
