@@ -1,0 +1,33 @@
+import math { tau }
+import ./helpers { along, line, recording_of, stroke_of }
+
+fn shaking(pixels: F64, per_second: F64) -> List<Outcome> {
+  samples = along(t => (100.0 * t, pixels * (per_second * tau * t).sin()))
+  Session.of(recording_of([stroke_of(samples)])).outcomes()
+}
+
+// With a window of 20 ms, five samples lag by 0, 2.5, 5, 7.5 and 7.5 ms.
+test "lag is averaged over every sample, and the trail is the longest of any stroke" {
+  var session = Session()
+  expect session.add(stroke_of(line(0, (0, 0), (2, 0), 5)))
+  expect session.add(stroke_of(line(500, (0, 0), (0, 8), 5)))
+  outcome = session.outcomes()[2]
+  expect (outcome.window_ms, outcome.lag_ms, outcome.trail) == (20, 4.5, 12.0)
+  expect (session.outcomes()[0].lag_ms, session.outcomes()[0].trail) == (0.0, 0.0)
+}
+
+test "a steady line needs no smoothing" {
+  expect needed_level(shaking(0.1, 8.0)) == 0
+  expect needed_level(Session().outcomes()) == 0
+}
+
+// Of a wave at 8 Hz, an average over 80 ms leaves 45%, and one over 100 ms leaves 23%.
+test "the smoothing needed is the lightest that steadies the line" {
+  expect windows_ms[needed_level(shaking(0.8, 8.0)) else 0] == 100
+}
+
+// A window can cancel one rate of shaking, but none cancels both of these.
+test "some shaking is too much for any setting" {
+  samples = along(t => (200.0 * t, 3.5 * (6.0 * tau * t).sin() + 3.5 * (9.0 * tau * t).sin()))
+  expect needed_level(Session.of(recording_of([stroke_of(samples)])).outcomes()) is none
+}
