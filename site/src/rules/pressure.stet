@@ -3,7 +3,7 @@ import ./recording { Device, Pressure, Recording, Sample, Stroke, full_pressure,
 import ./spans { Span, spans_of }
 
 // A line that's this near to full pressure can't be seen to get wider.
-const nearly_full = 9_900
+pub const nearly_full = 9_900
 const lowest_ceiling = 6_000
 const shortest_plateau = 60 * millisecond
 const fewest_plateau_samples = 4

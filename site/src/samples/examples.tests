@@ -1,4 +1,6 @@
+import ../rules/diagnosis { clues }
 import ../rules/findings { Kind, findings }
+import ../rules/session { Session }
 
 // The lines of the picture that have a finding of this kind. A broken line is two strokes.
 fn lines_with(kind: Kind, example: Example) -> List<Int> {
@@ -18,4 +20,19 @@ test "each fault that was planted in a sample is found, and nothing else is" {
   expect lines_with(:hook, example) == example.habits().hooked
   expect lines_with(:ceiling, example) == example.habits().heavy
   expect lines_with(:dropout, example) == example.habits().broken
+}
+
+fn suspects(example: Example) -> List<Text> {
+  session = Session.of(example.recording())
+  found = clues(session.outcomes()[0].roughness, findings(session.recording))
+  found.map(clue => Text(clue.suspect().name))
+}
+
+test "each sample's diagnosis is what its title says" {
+  expect suspects(:mixed) == ["hand", "hand", "pen", "settings"]
+  expect suspects(:shaky_hand) == ["hand", "hand"]
+  expect suspects(:worn_pen) == ["pen", "pen"]
+  expect suspects(:soft_curve) == ["settings"]
+  expect suspects(:mouse) == ["pen"]
+  expect suspects(:clean) == []
 }

@@ -1,0 +1,70 @@
+// What each trouble most likely comes from.
+import ./findings { Finding }
+import ./pressure { nearly_full }
+import ./recording { Pressure }
+import ./session { steady_wobble }
+import ./wobble { Roughness }
+
+// A line that breaks at less than this was hardly touching, so the pen itself may be sound.
+pub const feather_light = 1_200
+
+// Tremor or jitter is blamed if it's at least this share of the wobble. One of them always is.
+const blamed_share = 0.6
+
+pub table Suspect | label: Str {
+  hand            | "Your hand"
+  pen             | "Your pen"
+  settings        | "Your settings"
+}
+
+pub type Clue =
+  | tremor(pixels: F64)
+  | hooks(count: Int)
+  | jitter(pixels: F64)
+  | firm_dropouts(count: Int)
+  | light_dropouts(count: Int)
+  | ceilings(count: Int)
+  | low_ceilings(count: Int, level: Pressure)
+
+pub fn Clue.suspect(self) -> Suspect {
+  match self {
+    :tremor(_) | :hooks(_) => :hand
+    :jitter(_) | :firm_dropouts(_) => :pen
+    :light_dropouts(_) | :ceilings(_) | :low_ceilings(_, _) => :settings
+  }
+}
+
+pub fn clues(roughness: Roughness, findings: [Finding]) -> List<Clue> {
+  wobble_clues(roughness) + finding_clues(findings)
+}
+
+fn wobble_clues(roughness: Roughness) -> List<Clue> {
+  var found = List<Clue>()
+  if roughness.wobble <= steady_wobble { return found }
+  enough = blamed_share * roughness.wobble
+  if roughness.tremor() >= enough { found.push(:tremor(roughness.tremor())) }
+  if roughness.jitter >= enough { found.push(:jitter(roughness.jitter)) }
+  found
+}
+
+fn finding_clues(findings: [Finding]) -> List<Clue> {
+  var hooks = 0, firm = 0, light = 0, full = 0
+  var low_levels = List<Pressure>()
+  for finding in findings {
+    match finding.fault {
+      :hook(_) => hooks += 1
+      :dropout(gap) if gap.pressure is some(pressure) and pressure < feather_light => light += 1
+      :dropout(_) => firm += 1
+      :ceiling(level) if level < nearly_full => low_levels.push(level)
+      :ceiling(_) => full += 1
+    }
+  }
+
+  var found = List<Clue>()
+  if hooks > 0 { found.push(:hooks(hooks)) }
+  if firm > 0 { found.push(:firm_dropouts(firm)) }
+  if light > 0 { found.push(:light_dropouts(light)) }
+  if full > 0 { found.push(:ceilings(full)) }
+  if low_levels.first() is some(level) { found.push(:low_ceilings(low_levels.size, level)) }
+  found
+}
