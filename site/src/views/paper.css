@@ -1,0 +1,37 @@
+.easel {
+  flex: 1;
+  display: grid;
+  place-items: center;
+  margin: 0 14px 12px;
+  container-type: size;
+}
+
+/* The paper keeps its shape, so that one scale turns the pointer's position into a point on it. */
+.paper {
+  position: relative;
+  width: min(100cqw, 200cqh);
+  aspect-ratio: 2;
+  overflow: hidden;
+  border-radius: 4px;
+  background: var(--paper);
+  cursor: crosshair;
+  touch-action: none;
+  user-select: none;
+}
+
+svg {
+  position: absolute;
+  inset: 0;
+  width: 100%;
+  height: 100%;
+  fill: none;
+  stroke-linecap: round;
+  stroke-linejoin: round;
+  pointer-events: none;
+}
+
+.ink { stroke: var(--ink) }
+
+@media (max-width: 900px) {
+  .easel { flex: none; aspect-ratio: 2 }
+}
