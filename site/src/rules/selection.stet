@@ -1,13 +1,12 @@
 // A selection is a set of samples. The paper and the timeline both draw the same one, so they
 // can't disagree about what's selected.
 import ./ink { Area, Mark, Place }
+import ./period { Period }
 import ./recording { Recording, Sample }
 import ./spans { Span, spans_of }
 
 // The selected spans of each stroke.
 pub data Selection { strokes: List<List<Span>> = [] }
-
-pub data Period { from: Int, to: Int }
 
 pub fn Selection.has(self, stroke: Int, sample: Int) -> Bool {
   0 <= stroke < @strokes.size and @strokes[stroke].any(span => span.has(sample))
