@@ -1,4 +1,7 @@
 import test_tabs { css, open_tab }
+import ./page_helpers { cross, open_file, open_with }
+import ./rules/helpers { recording_of }
+import ./rules/session_file { write_recording }
 
 with test_tabs
 
@@ -9,4 +12,19 @@ test "the page opens on a sample, and another can be chosen" {
   tab.click("A worn pen")
   expect tab.count(css("#ink > g")) == 39
   expect tab.is_visible("Sample: A worn pen")
+}
+
+test "a file opens, and saves again with the same samples" {
+  tab = open_with(cross())
+  expect tab.texts(css("#sessions")) == ["test.json"] and tab.count(css("#ink > g")) == 2
+  expect tab.attribute(css("#ink > g:last-child path"), "stroke-width") == "300"
+  tab.click("Save")
+  expect tab.downloads().map(file => file.text()) == [write_recording(recording_of(cross()))]
+}
+
+test "a file of another kind is refused, and the session stays" {
+  tab = open_with(cross())
+  open_file(tab, "notes.json", `{"title":"Shopping"}`)
+  expect tab.is_visible("notes.json isn't a session that was saved from this page.")
+  expect tab.texts(css("#sessions")) == ["test.json"] and tab.count(css("#ink > g")) == 2
 }

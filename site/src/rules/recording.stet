@@ -1,4 +1,5 @@
 // What the pointer reported. Samples can be added, and nothing can change one afterward.
+import json { Json }
 import ./geometry { Point }
 
 pub const millisecond = 1000
@@ -19,6 +20,8 @@ pub table Device | label: Str {
   mouse          | "mouse"
   touch          | "finger"
 }
+
+pub Device is Json
 
 pub data Sample { time: Time, at: Point, pressure: Pressure }
 

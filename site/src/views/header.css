@@ -16,3 +16,10 @@ h1 {
 }
 
 h1 :global(svg) { color: var(--highlight) }
+
+.title {
+  max-width: 16rem;
+  overflow: hidden;
+  text-overflow: ellipsis;
+  white-space: nowrap;
+}

@@ -1,21 +1,48 @@
-// The bar along the top, which chooses the session.
+// The bar along the top, which chooses, opens and saves sessions.
 import icons { Icon }
+import uploads
 import widgets/menus
 import ../samples/examples { Example }
-import ../state/desk
+import ../state/desk { Source }
+import ../state/files
 
 pub view Header() {
   <header class="bar">
     <h1><Icon name={icons.pen_tool}/>"Pen Stroke Viewer"</h1>
-    <menus.Menu id="sessions">
-      view label() {
-        "Sample: {desk.example.title}" <Icon name={icons.chevron_down}/>
-      }
-      for example in Example.all {
-        <menus.RadioItem checked={desk.example == example} on.click={desk.open_example(example)}>
-          {example.title}
-        </menus.RadioItem>
-      }
-    </menus.Menu>
+    <SessionMenu/>
+    <uploads.FileButton
+      class="ghost end"
+      accept=".json,application/json"
+      multiple={false}
+      on.files={if value.first() is some(file) { files.open_session(file) }}
+    >
+      <Icon name={icons.folder_open}/>"Open"
+    </uploads.FileButton>
+    <button class="ghost" disabled={desk.strokes.is_empty()} on.click={files.save_session()}>
+      <Icon name={icons.download}/>"Save"
+    </button>
   </header>
+}
+
+fn title(source: Source) -> Text {
+  match source {
+    :example(example) => "Sample: {example.title}"
+    :file(name) => name
+  }
+}
+
+view SessionMenu() {
+  <menus.Menu id="sessions" popup_label="Sessions">
+    view label() {
+      <span class="title">{title(desk.source)}</span><Icon name={icons.chevron_down}/>
+    }
+    for example in Example.all {
+      <menus.RadioItem
+        checked={desk.source == :example(example)}
+        on.click={desk.open_example(example)}
+      >
+        {example.title}
+      </menus.RadioItem>
+    }
+  </menus.Menu>
 }
