@@ -1,8 +1,10 @@
 import uploads
 import widgets/toasts
+import widgets/tooltips
 import ./state/files
 import ./views/header { Header }
 import ./views/paper { Paper }
+import ./views/timeline { Timeline }
 
 view Page() {
   <div class="dark">
@@ -13,8 +15,10 @@ view Page() {
       <Header/>
       <main>
         <section class="drawing" aria-label="Drawing"><Paper/></section>
+        <Timeline/>
       </main>
     </uploads.DropZone>
     <toasts.ToastList/>
+    <tooltips.Tooltips/>
   </div>
 }

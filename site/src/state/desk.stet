@@ -3,7 +3,9 @@ import ../rules/ink { Ink, marks }
 import ../rules/pressure { devices_with_pressure }
 import ../rules/recording { Recording }
 import ../rules/session { Session }
+import ../rules/traces { Lane }
 import ../samples/examples { Example }
+import ./zoom
 
 pub type Source = example(Example) | file(name: Text)
 
@@ -16,6 +18,16 @@ pub live sensing = devices_with_pressure(@session.recording)
 pub live recorded_ink: Ink =
   @strokes.map(stroke => marks(stroke.samples, @sensing.has(stroke.device)))
 
+// For each lane, the values of each stroke.
+pub live lanes = Lane.all.map(lane => lane_values(lane))
+
+fn lane_values(lane: Lane) -> List<List<F64?>> {
+  List.filled_by(@strokes.size, i => {
+    stroke = @strokes[i]
+    lane.values(stroke.samples, @session.studies[i], @sensing.has(stroke.device))
+  })
+}
+
 pub fn open_example(example: Example) { open(:example(example), example.recording()) }
 
 pub fn open_file(name: Str, recording: Recording) { open(:file(name), recording) }
@@ -23,4 +35,5 @@ pub fn open_file(name: Str, recording: Recording) { open(:file(name), recording)
 fn open(chosen: Source, recording: Recording) {
   @source = chosen
   @session = Session.of(recording)
+  zoom.show_all()
 }

@@ -1,0 +1,67 @@
+// The timeline's three lanes, each with its traces.
+import ../rules/period { Period }
+import ../rules/recording { Sample }
+import ../rules/traces { Lane, Reading, columns, trace_lines }
+import ../state/desk
+import ../state/zoom
+
+const lane_height = 100.0
+
+// Samples show as dots once they're about this many columns apart.
+const columns_for_a_dot = 5
+
+pub view LaneTraces(lane: Lane) {
+  live values = desk.lanes[Int(lane)]
+  live top = lane.top(@values)
+
+  <div class="lane {lane.name}">
+    <svg viewBox="0 0 {columns} {lane_height}" preserveAspectRatio="none" aria-hidden="true">
+      <path class="zero" d="M0 {y_of(lane, 0.0, @top)}H{columns}"/>
+      for i, stroke in desk.strokes key i {
+        if zoom.shown.overlaps(Period { from: stroke.start(), to: stroke.end() }) {
+          <Trace lane={lane} samples={stroke.samples} values={@values[i]} top={@top}/>
+        }
+      }
+    </svg>
+    if lane == :pressure and desk.sensing.is_empty() and not desk.strokes.is_empty() {
+      <p class="absent">"This device doesn't report pressure."</p>
+    } else {
+      <span class="top">
+        if lane == :wobble { "±" } "{@top}{lane.unit}"
+      </span>
+    }
+  </div>
+}
+
+view Trace(lane: Lane, samples: List<Sample>, values: List<F64?>, top: Int) {
+  live lines = trace_lines(samples, values, zoom.shown)
+  live step = (samples[samples.size - 1].time - samples[0].time) / samples.size
+  live has_dots = @step * columns >= columns_for_a_dot * zoom.shown.size()
+
+  <g class="trace">
+    <path class="area" d={@lines.map(line => area_under(line, lane, top)).join("")}/>
+    <path
+      class="line"
+      d={@lines.map(line => "M" + points(line, lane, top).join("L") + "h0").join("")}
+    />
+    if @has_dots {
+      <path
+        class="dots"
+        d={points(@lines.flatten(), lane, top).map(point => "M{point}h0").join("")}
+      />
+    }
+  </g>
+}
+
+fn y_of(lane: Lane, value: F64, top: Int) -> F64 {
+  (lane_height * (1.0 - lane.height_of(value, top))).round_to(1)
+}
+
+fn points(line: [Reading], lane: Lane, top: Int) -> List<Text> {
+  line.map(reading => "{reading.column.round_to(1)} {y_of(lane, reading.value, top)}")
+}
+
+fn area_under(line: [Reading], lane: Lane, top: Int) -> Text {
+  zero = y_of(lane, 0.0, top)
+  "M{line[0].column.round_to(1)} {zero}L" + points(line, lane, top).join("L") + "V{zero}Z"
+}
