@@ -23,3 +23,41 @@ pub fn cross() -> List<Stroke> {
   across = List.filled_by(101, i => sample(5 * i, 100 + 4 * i, 200, percent: 20 + i / 2))
   [stroke_of(across), stroke_of(line(1000, (300, 100), (0, 2), 101, percent: 40))]
 }
+
+// Where a point of the paper, which is 1000 by 500, is in its element.
+pub fn on_paper(tab: BrowserTab, x: Int, y: Int) -> (F64, F64) {
+  scale = tab.bounding_box(css(".paper")).width / 1000.0
+  (F64(x) * scale, F64(y) * scale)
+}
+
+pub fn point_on_paper(tab: BrowserTab, x: Int, y: Int) {
+  (left, top) = on_paper(tab, x, y)
+  tab.point_at(css(".paper"), left, top)
+}
+
+pub fn click_paper(tab: BrowserTab, x: Int, y: Int) {
+  point_on_paper(tab, x, y)
+  tab.pointer_down()
+  tab.pointer_up()
+}
+
+pub fn drag_on_paper(tab: BrowserTab, from: (Int, Int), to: (Int, Int)) {
+  point_on_paper(tab, from.0, from.1)
+  tab.pointer_down()
+  point_on_paper(tab, to.0, to.1)
+  tab.pointer_up()
+}
+
+// Points at a time on a timeline that shows 0 to 2 s.
+pub fn point_at_time(tab: BrowserTab, ms: F64) {
+  tab.point_at(css(".plot"), tab.bounding_box(css(".plot")).width * ms / 2000.0, 50.0)
+}
+
+pub fn drag_on_timeline(tab: BrowserTab, from_ms: F64, to_ms: F64) {
+  point_at_time(tab, from_ms)
+  tab.pointer_down()
+  point_at_time(tab, to_ms)
+  tab.pointer_up()
+}
+
+pub fn highlight(tab: BrowserTab) -> Text { tab.attribute(css(".paper .highlight"), "d") else "" }

@@ -1,10 +1,11 @@
 // The session that's open, and all that follows from it.
-import ../rules/ink { Ink, marks }
+import ../rules/ink { Ink, Place, marks }
 import ../rules/pressure { devices_with_pressure }
-import ../rules/recording { Recording }
+import ../rules/recording { Recording, Sample }
 import ../rules/session { Session }
 import ../rules/traces { Lane }
 import ../samples/examples { Example }
+import ./focus
 import ./zoom
 
 pub type Source = example(Example) | file(name: Text)
@@ -28,6 +29,10 @@ fn lane_values(lane: Lane) -> List<List<F64?>> {
   })
 }
 
+pub fn sample_in(place: Place) -> Sample { @strokes[place.stroke].samples[place.sample] }
+
+pub fn value_at(lane: Lane, place: Place) -> F64? { @lanes[Int(lane)][place.stroke][place.sample] }
+
 pub fn open_example(example: Example) { open(:example(example), example.recording()) }
 
 pub fn open_file(name: Str, recording: Recording) { open(:file(name), recording) }
@@ -35,5 +40,6 @@ pub fn open_file(name: Str, recording: Recording) { open(:file(name), recording)
 fn open(chosen: Source, recording: Recording) {
   @source = chosen
   @session = Session.of(recording)
+  focus.clear()
   zoom.show_all()
 }

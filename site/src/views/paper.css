@@ -30,7 +30,15 @@ svg {
   pointer-events: none;
 }
 
-.ink { stroke: var(--ink) }
+.finished { will-change: transform }
+.surface { position: absolute; inset: 0 }
+
+.sweep {
+  fill: rgb(0 0 0 / 0.04);
+  stroke: var(--ink);
+  stroke-dasharray: 4 4;
+  vector-effect: non-scaling-stroke;
+}
 
 @media (max-width: 900px) {
   .easel { flex: none; aspect-ratio: 2 }

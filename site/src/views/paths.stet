@@ -1,5 +1,6 @@
 // SVG paths for ink. They're in hundredths of a pixel, as the samples are.
 import ../rules/ink { Mark }
+import ../rules/selection { Selection }
 
 pub data InkPath { key width: Int, steps: Text }
 
@@ -14,4 +15,17 @@ pub fn ink_paths(marks: [Mark]) -> List<InkPath> {
   }
 
   by_width.map((width, steps) => InkPath { width, steps })
+}
+
+// A line through each span of selected samples. One sample by itself shows as a dot.
+pub fn selected_path(ink: [List<Mark>], selection: Selection) -> Text {
+  var steps = ""
+  for stroke, spans in selection.strokes {
+    for span in spans {
+      points = ink[stroke][span.from..span.to].map(mark => "{mark.to.x} {mark.to.y}")
+      steps.add("M" + points.join("L") + "h0")
+    }
+  }
+
+  steps
 }

@@ -20,6 +20,15 @@ header {
 
 h2 { margin: 0; width: 74px; flex: none; font-size: 0.95rem }
 
+.position {
+  margin: 0;
+  overflow: hidden;
+  color: var(--muted-foreground);
+  font-size: 0.85rem;
+  text-overflow: ellipsis;
+  white-space: nowrap;
+}
+
 .readings {
   grid-area: readings;
   display: grid;

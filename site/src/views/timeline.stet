@@ -1,24 +1,20 @@
 // The timeline: its buttons, its lanes, its scale of time, and the overview beneath it.
 import icons { Icon }
-import extra/gestures { Motion }
 import ../rules/period { Period }
 import ../rules/recording { millisecond, second }
 import ../rules/traces { Lane }
 import ../rules/viewport { ticks }
 import ../state/desk
+import ../state/focus
 import ../state/zoom
-import ./lanes { LaneTraces }
-import ./words { seconds }
+import ./plot { Band, Plot }
+import ./words { amount, seconds }
 
 pub view Timeline() {
   <section class="timeline" aria-label="Timeline">
     <Toolbar/>
-    <dl class="readings">
-      for lane in Lane.all {
-        <div class={lane.name}><dt>{lane.label}</dt></div>
-      }
-    </dl>
-    <Plot/>
+    <Readings/>
+    <Plot class="plot"/>
     <Scale/>
     <Overview/>
   </section>
@@ -27,6 +23,14 @@ pub view Timeline() {
 view Toolbar() {
   <header>
     <h2>"Timeline"</h2>
+    <p class="position">
+      if focus.cursor is some(place) {
+        time = seconds(desk.sample_in(place).time, decimals: 3)
+        "Stroke {place.stroke + 1}, sample {place.sample + 1}, at {time}"
+      } else {
+        "Drag along a trace to light up its ink. Scroll to zoom."
+      }
+    </p>
     <button
       class="ghost icon small end"
       aria-label="Zoom out"
@@ -51,37 +55,18 @@ view Toolbar() {
   </header>
 }
 
-// The wheel zooms, and a sideways swipe on a trackpad slides.
-fn turn_wheel(event: PointerEvent) {
-  event.prevent_default()
-  is_sideways = event.dx.abs() > event.dy.abs()
-  follow(gestures.wheel(event, always_zooms: not is_sideways), event.width)
-}
-
-fn follow(motion: Motion, width: F64) {
-  zoom.slide_by(motion.dx / width)
-  zoom.zoom_by(motion.scale, share: motion.x / width)
-}
-
-view Plot() {
-  <div
-    class="plot"
-    role="img"
-    aria-label="Traces of pressure, speed and wobble"
-    on.wheel={turn_wheel(event)}
-  >
-    for lane in Lane.all { <LaneTraces lane={lane}/> }
-  </div>
-}
-
-// A box that covers a period of a strip that shows `within`.
-view Band(period: Period, within: Period, ...div) {
-  live left = max(within.share_at(period.from), -0.01)
-  live right = min(within.share_at(period.to), 1.01)
-
-  if within.overlaps(period) {
-    <div style.left="{100.0 * @left}%" style.width="{100.0 * (@right - @left)}%" ...></div>
-  }
+// Each lane's name, and its value at the cursor.
+view Readings() {
+  <dl class="readings">
+    for lane in Lane.all {
+      <div class={lane.name}>
+        <dt>{lane.label}</dt>
+        <dd>
+          if focus.cursor is some(place) { {amount(lane, desk.value_at(lane, place))} }
+        </dd>
+      </div>
+    }
+  </dl>
 }
 
 view Scale() {

@@ -1,0 +1,68 @@
+// The samples that are selected, and the one that's pointed at. The paper and the timeline share
+// these, which is what links them.
+import ../rules/geometry { Point }
+import ../rules/ink { Area, Place, sample_near }
+import ../rules/period { Period }
+import ../rules/selection { Selection, during, sample_at, whole_stroke, within }
+import ./desk
+import ./zoom
+
+// A drag that's still going on. It replaces the selection only if it's finished.
+pub type Sweep = area(Area) | period(Period)
+
+pub var sweep: Sweep? = none
+var chosen = Selection {}
+var pinned: Place? = none
+var hovered: Place? = none
+
+pub live selection = match @sweep {
+  some(:area(area)) => within(desk.recorded_ink, area)
+  some(:period(period)) => during(desk.session.recording, period)
+  none => @chosen
+}
+
+pub live cursor = if @hovered is none { @pinned } else { @hovered }
+
+pub fn clear() { choose(Selection {}, none) }
+
+fn choose(selected: Selection, place: Place?) {
+  @chosen = selected
+  @pinned = place
+  @hovered = none
+  @sweep = none
+}
+
+pub fn hover(place: Place?) { @hovered = place }
+
+pub fn place_at_point(point: Point, reach: Int) -> Place? {
+  sample_near(desk.recorded_ink, point, reach)
+}
+
+// A time in the middle of a rest has no sample.
+pub fn place_at_time(time: Int) -> Place? {
+  place = try sample_at(desk.session.recording, time)
+  stroke = desk.strokes[place.stroke]
+  slack = zoom.shown.size() / 100
+  if stroke.start() - slack <= time <= stroke.end() + slack { place } else { none }
+}
+
+// Selects the stroke that a sample is in, with the cursor on that sample.
+pub fn pick(found: Place?) {
+  place = found else return clear()
+  choose(whole_stroke(desk.session.recording, place.stroke), place)
+}
+
+pub fn sweep_over(swept: Sweep) {
+  @sweep = swept
+  @hovered = none
+}
+
+pub fn finish_sweep() {
+  if @sweep is not none { choose(@selection, none) }
+}
+
+pub fn cancel_sweep() { @sweep = none }
+
+pub fn show_on_timeline() {
+  if @selection.extent(desk.session.recording) is some(extent) { zoom.frame(extent) }
+}

@@ -1,0 +1,15 @@
+.sweep, .selected, .cursor {
+  position: absolute;
+  inset-block: 0;
+  min-width: 1px;
+  pointer-events: none;
+}
+
+.sweep { background: rgb(255 255 255 / 0.07) }
+
+.selected {
+  border-inline: 1px solid color-mix(in srgb, var(--highlight) 70%, transparent);
+  background: color-mix(in srgb, var(--highlight) 15%, transparent);
+}
+
+.cursor { z-index: 1; background: var(--foreground) }

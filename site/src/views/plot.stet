@@ -1,0 +1,97 @@
+// The part of the timeline that has the traces, and what the pointer does there.
+import extra/gestures { Motion }
+import ../rules/period { Period }
+import ../rules/traces { Lane }
+import ../state/desk
+import ../state/focus
+import ../state/zoom
+import ./lanes { LaneTraces }
+
+fn time_of(event: PointerEvent) -> Int {
+  zoom.shown.time_at((event.x / event.width).clamp(0.0, 1.0))
+}
+
+// The wheel zooms, and a sideways swipe on a trackpad slides.
+fn turn_wheel(event: PointerEvent) {
+  event.prevent_default()
+  is_sideways = event.dx.abs() > event.dy.abs()
+  follow(gestures.wheel(event, always_zooms: not is_sideways), event.width)
+}
+
+fn follow(motion: Motion, width: F64) {
+  zoom.slide_by(motion.dx / width)
+  zoom.zoom_by(motion.scale, share: motion.x / width)
+}
+
+// One pointer selects, and two fingers zoom.
+pub view Plot(...div) {
+  var pointers = gestures.Pointers.new()
+  var anchor: Int? = none
+
+  fn press(event: PointerEvent) {
+    if event.button != 0 { return }
+    @pointers.press(event)
+    @anchor = if @pointers.count() == 1 { time_of(event) } else { none }
+    focus.cancel_sweep()
+  }
+
+  fn move(event: PointerEvent) {
+    if @pointers.count() == 0 { return focus.hover(focus.place_at_time(time_of(event))) }
+    motion = @pointers.move(event) else return
+    start = @anchor else return follow(motion, event.width)
+    focus.sweep_over(:period(Period.between(start, time_of(event))))
+  }
+
+  fn lift(event: PointerEvent) {
+    if @pointers.lift(event) {
+      focus.pick(focus.place_at_time(time_of(event)))
+    } else {
+      focus.finish_sweep()
+    }
+  }
+
+  <div
+    role="img"
+    aria-label="Traces of pressure, speed and wobble"
+    on.pointerdown={press(event)}
+    on.pointermove={move(event)}
+    on.pointerup={lift(event)}
+    on.pointercancel={
+      @pointers.cancel(event)
+      focus.cancel_sweep()
+    }
+    on.pointerleave={focus.hover(none)}
+    on.wheel={turn_wheel(event)}
+    ...
+  >
+    <Bands/>
+    for lane in Lane.all { <LaneTraces lane={lane}/> }
+  </div>
+}
+
+view Bands() {
+  if focus.sweep is some(:period(period)) {
+    <Band class="sweep" period={period} within={zoom.shown}/>
+  }
+  for i, period in focus.selection.periods(desk.session.recording) key i {
+    <Band class="selected" period={period} within={zoom.shown}/>
+  }
+  if focus.cursor is some(place) {
+    time = desk.sample_in(place).time
+    <Band class="cursor" period={Period { from: time, to: time }} within={zoom.shown}/>
+  }
+}
+
+// A box that covers a period, in a strip that shows `within`.
+pub view Band(period: Period, within: Period, ...div) {
+  live left = max(within.share_at(period.from), -0.01)
+  live right = min(within.share_at(period.to), 1.01)
+
+  if within.overlaps(period) {
+    <div
+      style.left="{(100.0 * @left).round_to(3)}%"
+      style.width="{(100.0 * (@right - @left)).round_to(3)}%"
+      ...
+    ></div>
+  }
+}
