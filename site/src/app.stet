@@ -1,10 +1,12 @@
 import uploads
+import widgets/dialog
 import widgets/toasts
 import widgets/tooltips
 import ./state/files
 import ./views/header { Header }
 import ./views/paper { Paper }
 import ./views/timeline { Timeline }
+import ./views/toolbar { Toolbar }
 
 view Page() {
   <div class="dark">
@@ -14,10 +16,11 @@ view Page() {
     >
       <Header/>
       <main>
-        <section class="drawing" aria-label="Drawing"><Paper/></section>
+        <section class="drawing" aria-label="Drawing"><Toolbar/><Paper/></section>
         <Timeline/>
       </main>
     </uploads.DropZone>
+    <dialog.ConfirmDialog/>
     <toasts.ToastList/>
     <tooltips.Tooltips/>
   </div>

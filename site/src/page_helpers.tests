@@ -2,7 +2,7 @@
 import test_tabs { BrowserTab, css, open_tab, wait }
 import ./rules/helpers { line, recording_of, sample, stroke_of }
 import ./rules/recording { Stroke }
-import ./rules/session_file { write_recording }
+import ./rules/session_file { read_recording, write_recording }
 
 pub fn open_file(tab: BrowserTab, name: Str, contents: Str) {
   tab.add_file(name, "application/json", contents.bytes)
@@ -61,3 +61,28 @@ pub fn drag_on_timeline(tab: BrowserTab, from_ms: F64, to_ms: F64) {
 }
 
 pub fn highlight(tab: BrowserTab) -> Text { tab.attribute(css(".paper .highlight"), "d") else "" }
+
+pub fn open_sheet() -> BrowserTab {
+  tab = open_tab("/")
+  tab.click("Draw your own")
+  tab
+}
+
+// Draws with the mouse, and takes 20 ms to get from each point to the next.
+pub fn draw(tab: BrowserTab, points: [(Int, Int)]) {
+  for i, point in points {
+    if i > 0 { wait(20ms) }
+    point_on_paper(tab, point.0, point.1)
+    if i == 0 { tab.pointer_down() }
+  }
+
+  tab.pointer_up()
+}
+
+// The open session's strokes, read from the file that it saves.
+pub fn saved_strokes(tab: BrowserTab) -> List<Stroke> {
+  tab.click("Save")
+  wait(2s)
+  file = tab.downloads().last() else panic("Save downloads a file")
+  (read_recording(file.text()) else panic("a saved file can be read")).strokes
+}

@@ -11,8 +11,15 @@ pub const steady_wobble = 0.2
 // What one setting of the stabilizer does to one stroke.
 pub data Trial { roughness: Roughness, total_lag: Int, longest_trail: F64 }
 
-// It has a speed and a wobble for each sample, and a trial for each of `windows_ms`.
-pub data Study { speeds: List<F64>, wobbles: List<Wobble?>, trials: List<Trial> }
+// A speed and a wobble for each sample of a stroke.
+pub data Measures { speeds: List<F64>, wobbles: List<Wobble?> }
+
+// It has a trial for each of `windows_ms`.
+pub data Study { measures: Measures, trials: List<Trial> }
+
+pub fn measure(samples: [Sample]) -> Measures {
+  Measures { speeds: speeds(samples), wobbles: wobbles(samples) }
+}
 
 fn trial(samples: [Sample], window_ms: Time) -> Trial {
   smoothed = smooth(samples, window_ms * millisecond)
@@ -53,7 +60,7 @@ pub fn Session.add(edit self, stroke: Stroke) -> Bool {
 
 fn study(samples: [Sample]) -> Study {
   trials = windows_ms.map(window_ms => trial(samples, window_ms))
-  Study { speeds: speeds(samples), wobbles: wobbles(samples), trials }
+  Study { measures: measure(samples), trials }
 }
 
 // What one setting does to a whole session. `lag_ms` is how far the ink is behind the pen on

@@ -1,7 +1,7 @@
 // The lines that the timeline draws.
 import ./period { Period }
 import ./recording { Sample, full_pressure }
-import ./session { Study, largest }
+import ./session { Measures, largest }
 import ./viewport { round_up }
 import ./wobble { Wobble }
 
@@ -16,7 +16,7 @@ pub table Lane | label: Str | unit: Str | decimals: Int | least_top: Int {
 }
 
 // A lane's value at each sample of a stroke, if it has one there.
-pub fn Lane.values(self, samples: [Sample], study: Study, has_pressure: Bool) -> List<F64?> {
+pub fn Lane.values(self, samples: [Sample], measures: Measures, has_pressure: Bool) -> List<F64?> {
   claim if self == :pressure and not has_pressure {
     every value in result { value is none }
   }
@@ -24,8 +24,8 @@ pub fn Lane.values(self, samples: [Sample], study: Study, has_pressure: Bool) ->
   match self {
     :pressure if has_pressure => samples.map(sample => some(percent(sample.pressure)))
     :pressure => samples.map(_ => none)
-    :speed => study.speeds.map(speed => some(speed))
-    :wobble => sideways(study.wobbles)
+    :speed => measures.speeds.map(speed => some(speed))
+    :wobble => sideways(measures.wobbles)
   }
 }
 

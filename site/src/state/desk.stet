@@ -1,18 +1,26 @@
 // The session that's open, and all that follows from it.
 import ../rules/ink { Ink, Place, marks }
 import ../rules/pressure { devices_with_pressure }
-import ../rules/recording { Recording, Sample }
+import ../rules/recording { Recording, Sample, Stroke }
 import ../rules/session { Session }
 import ../rules/traces { Lane }
 import ../samples/examples { Example }
 import ./focus
+import ./recorder
 import ./zoom
 
-pub type Source = example(Example) | file(name: Text)
+pub type Source = sheet | example(Example) | file(name: Text)
 
 pub var source = Source.example(:mixed)
-pub var session = Session.of(Example.mixed.recording())
 
+// The person's own drawing, which waits while they look at a sample or a file.
+pub var sheet = Session()
+var opened = Session.of(Example.mixed.recording())
+
+// Only the person's own sheet can be drawn on.
+pub var is_drawing = false
+
+pub live session = if @source == :sheet { @sheet } else { @opened }
 pub live strokes = @session.recording.strokes
 pub live sensing = devices_with_pressure(@session.recording)
 
@@ -25,7 +33,7 @@ pub live lanes = Lane.all.map(lane => lane_values(lane))
 fn lane_values(lane: Lane) -> List<List<F64?>> {
   List.filled_by(@strokes.size, i => {
     stroke = @strokes[i]
-    lane.values(stroke.samples, @session.studies[i], @sensing.has(stroke.device))
+    lane.values(stroke.samples, @session.studies[i].measures, @sensing.has(stroke.device))
   })
 }
 
@@ -38,8 +46,35 @@ pub fn open_example(example: Example) { open(:example(example), example.recordin
 pub fn open_file(name: Str, recording: Recording) { open(:file(name), recording) }
 
 fn open(chosen: Source, recording: Recording) {
+  start_selecting()
+  @opened = Session.of(recording)
+  turn_to(chosen)
+}
+
+fn turn_to(chosen: Source) {
   @source = chosen
-  @session = Session.of(recording)
   focus.clear()
   zoom.show_all()
+}
+
+pub fn start_drawing() {
+  if @source != :sheet { turn_to(:sheet) }
+  focus.cancel_sweep()
+  @is_drawing = true
+}
+
+pub fn start_selecting() {
+  recorder.finish()
+  @is_drawing = false
+}
+
+pub fn add_to_sheet(stroke: Stroke) {
+  if not @sheet.add(stroke) { panic("the recorder starts each stroke after the last") }
+}
+
+pub fn clear_sheet() {
+  recorder.finish()
+  @sheet = Session()
+  turn_to(:sheet)
+  @is_drawing = true
 }

@@ -78,6 +78,6 @@ test "opening another session drops the selection and the zoom" {
   click_paper(tab, 302, 280)
   point_on_paper(tab, 200, 200)
   tab.click(css("#sessions"))
-  tab.click("A worn pen")
+  tab.click("Sample: A worn pen")
   expect highlight(tab) == "" and tab.count(css(".cursor")) == 0 and tab.is_disabled("Show all")
 }

@@ -2,11 +2,13 @@
 import ../rules/period { Period }
 import ../rules/viewport { centered, closest_view, fitted, framing, timeline_length, zoomed }
 import ./desk
+import ./recorder
 
 // It's none while all of the timeline shows, however long that grows.
 var wanted: Period? = none
 
-pub live whole = Period { from: 0, to: timeline_length(desk.session.recording.end()) }
+live end = recorder.wet?.end() else desk.session.recording.end()
+pub live whole = Period { from: 0, to: timeline_length(@end) }
 pub live shown = fitted(@wanted else @whole, @whole.to)
 pub live can_zoom_in = @shown.size() > closest_view
 pub live can_zoom_out = @shown != @whole

@@ -26,6 +26,7 @@ pub view Header() {
 
 fn title(source: Source) -> Text {
   match source {
+    :sheet => "Your sheet"
     :example(example) => "Sample: {example.title}"
     :file(name) => name
   }
@@ -36,12 +37,16 @@ view SessionMenu() {
     view label() {
       <span class="title">{title(desk.source)}</span><Icon name={icons.chevron_down}/>
     }
+    <menus.RadioItem checked={desk.source == :sheet} on.click={desk.start_drawing()}>
+      "Your sheet"
+    </menus.RadioItem>
+    <hr/>
     for example in Example.all {
       <menus.RadioItem
         checked={desk.source == :example(example)}
         on.click={desk.open_example(example)}
       >
-        {example.title}
+        {title(:example(example))}
       </menus.RadioItem>
     }
   </menus.Menu>

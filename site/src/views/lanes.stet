@@ -1,8 +1,10 @@
 // The timeline's three lanes, each with its traces.
 import ../rules/period { Period }
 import ../rules/recording { Sample }
+import ../rules/session { measure }
 import ../rules/traces { Lane, Reading, columns, trace_lines }
 import ../state/desk
+import ../state/recorder
 import ../state/zoom
 
 const lane_height = 100.0
@@ -10,9 +12,19 @@ const lane_height = 100.0
 // Samples show as dots once they're about this many columns apart.
 const columns_for_a_dot = 5
 
+// The stroke that's being drawn is measured again at every frame, so only its latest part is.
+const most_wet_samples = 1500
+
+live wet_samples: List<Sample> =
+  recorder.wet.map(stroke => stroke.samples.last_items(most_wet_samples).list()) else []
+
+live wet_measures = measure(@wet_samples)
+
 pub view LaneTraces(lane: Lane) {
   live values = desk.lanes[Int(lane)]
-  live top = lane.top(@values)
+  live wet_values = lane.values(@wet_samples, @wet_measures, recorder.has_pressure)
+  live finished_top = lane.top(@values)
+  live top = max(@finished_top, lane.top([@wet_values]))
 
   <div class="lane {lane.name}">
     <svg viewBox="0 0 {columns} {lane_height}" preserveAspectRatio="none" aria-hidden="true">
@@ -21,6 +33,9 @@ pub view LaneTraces(lane: Lane) {
         if zoom.shown.overlaps(Period { from: stroke.start(), to: stroke.end() }) {
           <Trace lane={lane} samples={stroke.samples} values={@values[i]} top={@top}/>
         }
+      }
+      if not @wet_samples.is_empty() {
+        <Trace lane={lane} samples={@wet_samples} values={@wet_values} top={@top}/>
       }
     </svg>
     if lane == :pressure and desk.sensing.is_empty() and not desk.strokes.is_empty() {

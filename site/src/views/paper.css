@@ -14,7 +14,6 @@
   overflow: hidden;
   border-radius: 4px;
   background: var(--paper);
-  cursor: crosshair;
   touch-action: none;
   user-select: none;
 }
@@ -32,6 +31,21 @@ svg {
 
 .finished { will-change: transform }
 .surface { position: absolute; inset: 0 }
+.nib { cursor: crosshair }
+
+.invitation {
+  position: absolute;
+  inset: 0;
+  display: grid;
+  place-content: center;
+  gap: 4px;
+  margin: 0;
+  padding: 1rem;
+  color: #6b6457;
+  text-align: center;
+}
+
+.invitation strong { font-size: 1.4rem }
 
 .sweep {
   fill: rgb(0 0 0 / 0.04);

@@ -1,0 +1,92 @@
+// What the pointer does on the paper, with each tool.
+import browser
+import extra/gestures
+import ../rules/geometry { Point, paper_width, to_pixels }
+import ../rules/ink { Area, Place }
+import ../rules/recording { Device }
+import ../state/focus
+import ../state/recorder { Report }
+
+// Ink can be picked from this many of the screen's pixels away.
+const pick_reach = 12.0
+
+fn point_of(event: PointerEvent, dx: F64 = 0.0, dy: F64 = 0.0) -> Point {
+  scale = to_pixels(paper_width) / event.width
+  Point.from_pixels((event.x + dx) * scale, (event.y + dy) * scale)
+}
+
+fn device_of(event: PointerEvent) -> Device {
+  if event.pen { :pen } else if event.touch { :touch } else { :mouse }
+}
+
+fn report_of(event: PointerEvent) -> Report {
+  Report { stamp: event.time_stamp, at: point_of(event), pressure: event.pressure }
+}
+
+// A browser sends one move for each frame, and a pen reports several times as often. The rest are
+// tucked inside the event, unless the browser is too old for that. The event itself stands for the
+// newest of them.
+fn reports_of(event: PointerEvent) -> List<Report> {
+  own = browser.event_of(event.handle)?.as<browser.PointerEvent>() else return [report_of(event)]
+  merged = own.get_coalesced_events() catch _ { return [report_of(event)] }
+  newest = merged.last() else return [report_of(event)]
+  merged.map(move => {
+    at = point_of(event, dx: move.client_x - event.client_x, dy: move.client_y - event.client_y)
+    Report { stamp: event.time_stamp + move.time_stamp - newest.time_stamp, at, pressure: move.pressure }
+  })
+}
+
+pub view DrawingSurface(...div) {
+  <div
+    on.pointerdown={
+      if event.button == 0 { recorder.press(event.id, device_of(event), report_of(event)) }
+    }
+    on.pointermove={if recorder.wet is not none { recorder.move(event.id, reports_of(event)) }}
+    on.pointerup={recorder.lift(event.id, report_of(event))}
+    on.pointercancel={recorder.cancel(event.id)}
+    on.contextmenu={event.prevent_default()}
+    ...
+  ></div>
+}
+
+fn place_under(event: PointerEvent) -> Place? {
+  reach = (pick_reach * F64(paper_width) / event.width).to_int_clamped()
+  focus.place_at_point(point_of(event), reach)
+}
+
+pub view SelectingSurface(...div) {
+  var pointers = gestures.Pointers.new()
+  var corner: Point? = none
+
+  fn press(event: PointerEvent) {
+    if event.button != 0 { return }
+    @pointers.press(event)
+    @corner = if @pointers.count() == 1 { point_of(event) } else { none }
+    focus.cancel_sweep()
+  }
+
+  fn move(event: PointerEvent) {
+    if @pointers.count() == 0 { return focus.hover(place_under(event)) }
+    if @pointers.move(event) is not none and @corner is some(corner) {
+      focus.sweep_over(:area(Area.between(corner, point_of(event))))
+    }
+  }
+
+  fn lift(event: PointerEvent) {
+    if @pointers.count() == 0 { return }
+    if @pointers.lift(event) { focus.pick(place_under(event)) } else { focus.finish_sweep() }
+    focus.show_on_timeline()
+  }
+
+  <div
+    on.pointerdown={press(event)}
+    on.pointermove={move(event)}
+    on.pointerup={lift(event)}
+    on.pointercancel={
+      @pointers.cancel(event)
+      focus.cancel_sweep()
+    }
+    on.pointerleave={focus.hover(none)}
+    ...
+  ></div>
+}

@@ -1,0 +1,17 @@
+.toolbar {
+  display: flex;
+  align-items: center;
+  gap: 8px;
+  min-height: 50px;
+  padding: 6px 14px;
+}
+
+button { flex: none }
+
+p {
+  flex: 1;
+  margin: 0 0 0 4px;
+  color: var(--muted-foreground);
+  font-size: 0.85rem;
+  line-height: 1.2;
+}
