@@ -10,11 +10,13 @@
   --pressure: #a99bff;
   --speed: #5cc8ee;
   --wobble: #8fdc8a;
-  --hook: #ff9440;
-  --ceiling: #c98bff;
-  --dropout: #ff5c72;
   --preview: #1560d4;
 }
+
+/* Each kind of finding has one color, wherever it shows. */
+.hook { --kind: #ff9440 }
+.ceiling { --kind: #b98bff }
+.dropout { --kind: #ff5c72 }
 
 .app {
   display: grid;

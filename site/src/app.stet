@@ -5,6 +5,7 @@ import widgets/tooltips
 import ./state/files
 import ./views/header { Header }
 import ./views/paper { Paper }
+import ./views/report { Report }
 import ./views/timeline { Timeline }
 import ./views/toolbar { Toolbar }
 
@@ -17,6 +18,7 @@ view Page() {
       <Header/>
       <main>
         <section class="drawing" aria-label="Drawing"><Toolbar/><Paper/></section>
+        <Report/>
         <Timeline/>
       </main>
     </uploads.DropZone>

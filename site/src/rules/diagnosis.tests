@@ -1,9 +1,9 @@
-import ./findings { findings }
+import ./findings { findings_in }
 import ./helpers { pressed, recording_of, stroke_of }
 import ./recording { Sample }
 
 fn clues_in(strokes: List<List<Sample>>) -> List<Clue> {
-  clues(Roughness {}, findings(recording_of(strokes.map(samples => stroke_of(samples)))))
+  clues(Roughness {}, findings_in(recording_of(strokes.map(samples => stroke_of(samples)))))
 }
 
 test "wobble is put down to the hand, the pen or both" {

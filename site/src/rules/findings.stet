@@ -5,13 +5,16 @@ import ./ink { Place }
 import ./pressure {
   ceiling_of, devices_with_pressure, inked_spans, plateaus, was_drawn_with_pressure,
 }
+import fields
 import ./recording { Device, Pressure, Recording, Sample }
 
-pub table Kind | label: Str | plural: Str {
-  hook         | "Hook"     | "Hooks"
-  ceiling      | "Ceiling"  | "Ceilings"
-  dropout      | "Dropout"  | "Dropouts"
+pub table Kind | label: Str {
+  hook         | "Hook"
+  ceiling      | "Ceiling"
+  dropout      | "Dropout"
 }
+
+pub Kind is fields.Fields
 
 pub type Fault = hook(Hook) | ceiling(level: Pressure) | dropout(Break)
 
@@ -26,7 +29,7 @@ pub fn Finding.kind(self) -> Kind {
   }
 }
 
-pub fn findings(recording: Recording) -> List<Finding> {
+pub fn findings_in(recording: Recording) -> List<Finding> {
   claim every finding in result { is_warranted(finding, recording) }
 
   breaks = dropouts(recording)

@@ -2,7 +2,7 @@ import ./helpers { line, pressed, recording_of, stroke_of }
 import ./recording { Stroke }
 
 fn summary(strokes: [Stroke]) -> List<Text> {
-  findings(recording_of(strokes)).map(found => {
+  findings_in(recording_of(strokes)).map(found => {
     (first, last) = (found.first, found.last)
     "{found.kind().name} {first.stroke}:{first.sample} to {last.stroke}:{last.sample}"
   })

@@ -68,6 +68,13 @@ pub fn Recording.end(self) -> Time { @strokes.last()?.end() else 0 }
 
 pub fn Recording.sample_count(self) -> Int { @strokes.sum(stroke => stroke.samples.size) }
 
+// How often the device reported while it was down.
+pub fn Recording.samples_a_second(self) -> Int? {
+  time_down = @strokes.sum(stroke => stroke.end() - stroke.start())
+  if time_down == 0 { return none }
+  ((@sample_count() - @strokes.size) * second + time_down / 2) / time_down
+}
+
 // Returns false for a stroke that begins before the last one ended.
 pub fn Recording.add(edit self, stroke: Stroke) -> Bool {
   claim result == (stroke.start() >= old @end())

@@ -1,4 +1,6 @@
 // The session that's open, and all that follows from it.
+import ../rules/findings { Finding, findings_in }
+import ../rules/period { Period }
 import ../rules/ink { Ink, Place, marks }
 import ../rules/pressure { devices_with_pressure }
 import ../rules/recording { Recording, Sample, Stroke }
@@ -27,6 +29,10 @@ pub live sensing = devices_with_pressure(@session.recording)
 pub live recorded_ink: Ink =
   @strokes.map(stroke => marks(stroke.samples, @sensing.has(stroke.device)))
 
+pub live findings = findings_in(@session.recording)
+pub live outcomes = @session.outcomes()
+pub live roughness = @outcomes[0].roughness
+
 // For each lane, the values of each stroke.
 pub live lanes = Lane.all.map(lane => lane_values(lane))
 
@@ -38,6 +44,10 @@ fn lane_values(lane: Lane) -> List<List<F64?>> {
 }
 
 pub fn sample_in(place: Place) -> Sample { @strokes[place.stroke].samples[place.sample] }
+
+pub fn period_of(finding: Finding) -> Period {
+  Period { from: sample_in(finding.first).time, to: sample_in(finding.last).time }
+}
 
 pub fn value_at(lane: Lane, place: Place) -> F64? { @lanes[Int(lane)][place.stroke][place.sample] }
 

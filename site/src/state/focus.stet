@@ -3,7 +3,7 @@
 import ../rules/geometry { Point }
 import ../rules/ink { Area, Place, sample_near }
 import ../rules/period { Period }
-import ../rules/selection { Selection, during, sample_at, whole_stroke, within }
+import ../rules/selection { Selection, during, from_to, sample_at, whole_stroke, within }
 import ./desk
 import ./zoom
 
@@ -14,6 +14,9 @@ pub var sweep: Sweep? = none
 var chosen = Selection {}
 var pinned: Place? = none
 var hovered: Place? = none
+
+// The position in `desk.findings` of the one that's selected.
+pub var finding: Int? = none
 
 pub live selection = match @sweep {
   some(:area(area)) => within(desk.recorded_ink, area)
@@ -30,6 +33,7 @@ fn choose(selected: Selection, place: Place?) {
   @pinned = place
   @hovered = none
   @sweep = none
+  @finding = none
 }
 
 pub fn hover(place: Place?) { @hovered = place }
@@ -50,6 +54,13 @@ pub fn place_at_time(time: Int) -> Place? {
 pub fn pick(found: Place?) {
   place = found else return clear()
   choose(whole_stroke(desk.session.recording, place.stroke), place)
+}
+
+pub fn visit_finding(number: Int) {
+  found = desk.findings.get(number) else return
+  choose(from_to(desk.session.recording, found.first, found.last), found.first)
+  @finding = number
+  show_on_timeline()
 }
 
 pub fn sweep_over(swept: Sweep) {

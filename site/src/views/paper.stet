@@ -4,6 +4,7 @@ import ../rules/ink { marks }
 import ../state/desk
 import ../state/focus
 import ../state/recorder
+import ./finding_marks { FindingRings }
 import ./ink_layers { Cursor, Highlight, StrokeInk }
 import ./surfaces { DrawingSurface, SelectingSurface }
 
@@ -13,7 +14,7 @@ const whole_paper = "0 0 {paper_width} {paper_height}"
 pub view Paper() {
   <div class="easel">
     <div class="paper" role="img" aria-label="Paper">
-      <svg viewBox={whole_paper}><Highlight/></svg>
+      <svg viewBox={whole_paper}><FindingRings/><Highlight/></svg>
       <svg viewBox={whole_paper} class="finished">
         <g id="ink" stroke="var(--ink)">
           for i, drawn in desk.recorded_ink key i { <StrokeInk marks={drawn}/> }

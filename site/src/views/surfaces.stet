@@ -32,7 +32,11 @@ fn reports_of(event: PointerEvent) -> List<Report> {
   newest = merged.last() else return [report_of(event)]
   merged.map(move => {
     at = point_of(event, dx: move.client_x - event.client_x, dy: move.client_y - event.client_y)
-    Report { stamp: event.time_stamp + move.time_stamp - newest.time_stamp, at, pressure: move.pressure }
+    Report {
+      stamp: event.time_stamp + move.time_stamp - newest.time_stamp,
+      at,
+      pressure: move.pressure,
+    }
   })
 }
 

@@ -44,6 +44,8 @@ dd { margin: 0; color: var(--foreground); font-size: 0.85rem }
 .speed { color: var(--speed) }
 .wobble { color: var(--wobble) }
 
+.flags { grid-area: flags; position: relative }
+
 .plot {
   grid-area: plot;
   position: relative;

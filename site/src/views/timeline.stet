@@ -7,12 +7,14 @@ import ../rules/viewport { ticks }
 import ../state/desk
 import ../state/focus
 import ../state/zoom
+import ./finding_marks { FindingFlags }
 import ./plot { Band, Plot }
 import ./words { amount, seconds }
 
 pub view Timeline() {
   <section class="timeline" aria-label="Timeline">
     <Toolbar/>
+    <FindingFlags class="flags"/>
     <Readings/>
     <Plot class="plot"/>
     <Scale/>

@@ -1,0 +1,13 @@
+.report {
+  grid-area: report;
+  display: grid;
+  grid-template: auto minmax(0, 1fr) / minmax(0, 1fr);
+  padding-top: 6px;
+}
+
+.report :global([role="tablist"]) { margin: 0 14px }
+.part { margin: 0; padding: 12px 14px; overflow-y: auto }
+
+@media (max-width: 900px) {
+  .part { max-height: 32rem }
+}

@@ -1,0 +1,38 @@
+// The panel beside the paper, which says what the session shows.
+import widgets/tabs
+import ../state/desk
+import ./findings_table { FindingsTable }
+import ./verdict { Verdict }
+
+type Part = diagnosis | findings
+
+pub view Report() {
+  var part = Part.diagnosis
+
+  <section class="report" aria-label="Report">
+    <tabs.Tabs
+      id="report"
+      aria-label="Report"
+      items={Part.all}
+      selected={@part}
+      on.select={@part = value}
+    >
+      view label(part) {
+        match part {
+          :diagnosis => "Diagnosis"
+          :findings => "Findings ({desk.findings.size})"
+        }
+      }
+    </tabs.Tabs>
+    <tabs.Panel id="report" class="part">
+      if desk.strokes.is_empty() {
+        <p class="empty">"Draw a few lines, and this will say how they went."</p>
+      } else {
+        match @part {
+          :diagnosis => <Verdict/>
+          :findings => <FindingsTable/>
+        }
+      }
+    </tabs.Panel>
+  </section>
+}
