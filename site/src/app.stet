@@ -3,6 +3,7 @@ import widgets/dialog
 import widgets/toasts
 import widgets/tooltips
 import ./state/files
+import ./views/closeup { Closeup }
 import ./views/header { Header }
 import ./views/paper { Paper }
 import ./views/report { Report }
@@ -20,6 +21,7 @@ view Page() {
         <section class="drawing" aria-label="Drawing"><Toolbar/><Paper/></section>
         <Report/>
         <Timeline/>
+        <Closeup/>
       </main>
     </uploads.DropZone>
     <dialog.ConfirmDialog/>

@@ -52,7 +52,7 @@ fn trace_line(
   step_ms = if habits.device == :mouse { 8 } else { 5 }
   count = ((0.15 + length(line) / pixels_a_second) * 1000.0).to_int_clamped() / step_ms
   phase = tau * rng.float()
-  weight = if is_heavy { 1.2 + 0.2 * rng.float() } else { 0.5 + 0.25 * rng.float() }
+  weight = if is_heavy { 1.2 + 0.2 * rng.float() } else { 0.45 + 0.25 * rng.float() }
   List.filled_by(count + 1, i => {
     share = F64(i) / F64(count)
     shake = shakes_a_second * tau * F64(i * step_ms) / 1000.0 + phase
@@ -67,7 +67,7 @@ fn trace_line(
       return Sample { time, at, pressure: full_pressure / 2 }
     }
 
-    force = 0.08 + weight * (pi * share).sin().abs().pow(0.8) * (1.0 + 0.04 * (shake / 3.0).sin())
+    force = 0.14 + weight * (pi * share).sin().abs().pow(0.8) * (1.0 + 0.04 * (shake / 3.0).sin())
     pressure = (force * F64(full_pressure)).to_int_clamped(0, full_pressure)
     Sample { time, at: Point.from_pixels(shaken_x, shaken_y), pressure }
   })

@@ -13,7 +13,7 @@ pub view KindIcon(kind: Kind) {
   match kind {
     :hook => <Icon name={icons.corner_right_up}/>
     :ceiling => <Icon name={icons.arrow_up_to_line}/>
-    :dropout => <Icon name={icons.unlink}/>
+    :dropout => <Icon name={icons.scissors}/>
   }
 }
 

@@ -5,7 +5,7 @@ import ../rules/findings { Finding, Kind }
 import ../state/desk
 import ../state/focus
 import ./finding_marks { KindIcon }
-import ./words { amount, duration, seconds }
+import ./words { duration, seconds }
 
 data Row is fields.Fields { number: Int, kind: Kind, time: Int, detail: Text }
 
@@ -13,9 +13,9 @@ fn detail(finding: Finding) -> Text {
   lasted = duration(desk.period_of(finding).size())
   match finding.fault {
     :hook(hook) => "Turns {hook.degrees.to_fixed(0)}° for {hook.pixels.to_fixed(0)} px"
-    :ceiling(_) => "At {amount(:pressure, desk.value_at(:pressure, finding.first))} for {lasted}"
+    :ceiling(_) => "Stuck for {lasted}"
     :dropout(gap) if gap.is_fade() => "No pressure for {lasted}"
-    :dropout(gap) => "{lasted}, a {gap.jump.pixels().to_fixed(0)} px gap"
+    :dropout(gap) => "{gap.jump.pixels().to_fixed(0)} px gap in {lasted}"
   }
 }
 
@@ -26,8 +26,8 @@ fn row_for(number: Int) -> Row {
 
 pub view FindingsTable() {
   live columns = [
-    data_table.column("kind", "Finding"),
-    data_table.column("time", "At", numeric: true),
+    data_table.column("kind", "Finding", width: 102),
+    data_table.column("time", "At", width: 76, numeric: true),
     data_table.column("detail", "Detail", sortable: false),
   ]
   live rows = List.filled_by(desk.findings.size, row_for)

@@ -19,9 +19,9 @@ test "each finding is listed with its time and its size" {
   tab = open_with(faulty())
   tab.click("Findings (3)")
   expect tab.texts(css("tbody tr")) == [
-    "Ceiling 0.01 s At 100% for 100 ms",
+    "Ceiling 0.01 s Stuck for 100 ms",
     "Hook 0.60 s Turns 90° for 12 px",
-    "Dropout 1.10 s 30 ms, a 12 px gap",
+    "Dropout 1.10 s 12 px gap in 30 ms",
   ]
 }
 
