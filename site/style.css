@@ -11,6 +11,8 @@
   --speed: #5cc8ee;
   --wobble: #8fdc8a;
   --preview: #1560d4;
+  --preview-light: #7db2ff;
+  --ghost: #cfc7b6;
 }
 
 /* Each kind of finding has one color, wherever it shows. */

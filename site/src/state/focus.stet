@@ -5,6 +5,7 @@ import ../rules/ink { Area, Place, sample_near }
 import ../rules/period { Period }
 import ../rules/selection { Selection, during, from_to, sample_at, whole_stroke, within }
 import ./desk
+import ./preview
 import ./zoom
 
 // A drag that's still going on. It replaces the selection only if it's finished.
@@ -19,7 +20,7 @@ var hovered: Place? = none
 pub var finding: Int? = none
 
 pub live selection = match @sweep {
-  some(:area(area)) => within(desk.recorded_ink, area)
+  some(:area(area)) => caught_by(area)
   some(:period(period)) => during(desk.session.recording, period)
   none => @chosen
 }
@@ -38,8 +39,19 @@ fn choose(selected: Selection, place: Place?) {
 
 pub fn hover(place: Place?) { @hovered = place }
 
+// A preview is drawn over the recorded ink, so it's tried first, and either leads to the samples.
 pub fn place_at_point(point: Point, reach: Int) -> Place? {
-  sample_near(desk.recorded_ink, point, reach)
+  for limit in [0, reach] {
+    if sample_near(preview.ink, point, limit) is some(place) { return place }
+    if sample_near(desk.recorded_ink, point, limit) is some(place) { return place }
+  }
+
+  none
+}
+
+fn caught_by(area: Area) -> Selection {
+  previewed = within(preview.ink, area)
+  if previewed.is_empty() { within(desk.recorded_ink, area) } else { previewed }
 }
 
 // A time in the middle of a rest has no sample.

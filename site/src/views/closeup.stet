@@ -51,7 +51,7 @@ view Magnified(area: Area, dotted: List<Place>) {
     role="img"
     aria-label="Magnified ink"
   >
-    <use href="#ink"/>
+    <use href="#drawing"/>
     if @has_dots {
       steps = dotted.map(place => desk.sample_in(place).at).map(at => "M{at.x} {at.y}h0").join("")
       <path class="rims" d={steps}/>

@@ -23,3 +23,5 @@ h1 :global(svg) { color: var(--highlight) }
   text-overflow: ellipsis;
   white-space: nowrap;
 }
+
+.facts { margin: 0 0 0 4px; color: var(--muted-foreground); font-size: 0.85rem }

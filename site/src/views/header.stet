@@ -10,6 +10,7 @@ pub view Header() {
   <header class="bar">
     <h1><Icon name={icons.pen_tool}/>"Pen Stroke Viewer"</h1>
     <SessionMenu/>
+    if not desk.strokes.is_empty() { <p class="facts wide-only">{facts()}</p> }
     <uploads.FileButton
       class="ghost end"
       accept=".json,application/json"
@@ -50,4 +51,11 @@ view SessionMenu() {
       </menus.RadioItem>
     }
   </menus.Menu>
+}
+
+fn facts() -> Text {
+  recording = desk.session.recording
+  counts = "{desk.strokes.size.with_noun("stroke", "strokes")}, {recording.sample_count().with_noun("sample", "samples")}"
+  rate = recording.samples_a_second() else return counts
+  "{counts}, {rate} a second"
 }

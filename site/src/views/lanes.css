@@ -30,6 +30,9 @@ path {
 .area { fill: currentColor; fill-opacity: 0.16; stroke: none }
 .dots { stroke-width: 4 }
 
+.smoothed { color: var(--preview-light) }
+svg:has(.smoothed) > .trace { opacity: 0.35 }
+
 .top {
   position: absolute;
   top: 1px;

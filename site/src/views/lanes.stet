@@ -2,8 +2,11 @@
 import ../rules/period { Period }
 import ../rules/recording { Sample }
 import ../rules/session { measure }
-import ../rules/traces { Lane, Reading, columns, trace_lines }
+import ../rules/smoothing
+import ../rules/traces { Lane, Reading, columns, sideways, trace_lines }
+import ../rules/wobble { wobbles }
 import ../state/desk
+import ../state/preview
 import ../state/recorder
 import ../state/zoom
 
@@ -32,6 +35,9 @@ pub view LaneTraces(lane: Lane) {
       for i, stroke in desk.strokes key i {
         if zoom.shown.overlaps(Period { from: stroke.start(), to: stroke.end() }) {
           <Trace lane={lane} samples={stroke.samples} values={@values[i]} top={@top}/>
+          if lane == :wobble and preview.is_on {
+            <SmoothedWobble samples={stroke.samples} top={@top}/>
+          }
         }
       }
       if not @wet_samples.is_empty() {
@@ -46,6 +52,12 @@ pub view LaneTraces(lane: Lane) {
       </span>
     }
   </div>
+}
+
+view SmoothedWobble(samples: List<Sample>, top: Int) {
+  live values = sideways(wobbles(smoothing.preview(samples, preview.window_ms)))
+
+  <g class="smoothed"><Trace lane={:wobble} samples={samples} values={@values} top={top}/></g>
 }
 
 view Trace(lane: Lane, samples: List<Sample>, values: List<F64?>, top: Int) {

@@ -1,11 +1,10 @@
 // The sheet of paper and all that's drawn on it.
 import ../rules/geometry { paper_height, paper_width }
-import ../rules/ink { marks }
 import ../state/desk
 import ../state/focus
 import ../state/recorder
 import ./finding_marks { FindingRings }
-import ./ink_layers { Cursor, Highlight, StrokeInk }
+import ./ink_layers { Cursor, FinishedInk, Highlight, WetInk }
 import ./surfaces { DrawingSurface, SelectingSurface }
 
 const whole_paper = "0 0 {paper_width} {paper_height}"
@@ -16,16 +15,10 @@ pub view Paper() {
     <div class="paper" role="img" aria-label="Paper">
       <svg viewBox={whole_paper}><FindingRings/><Highlight/></svg>
       <svg viewBox={whole_paper} class="finished">
-        <g id="ink" stroke="var(--ink)">
-          for i, drawn in desk.recorded_ink key i { <StrokeInk marks={drawn}/> }
-        </g>
+        <FinishedInk/>
       </svg>
       <svg viewBox={whole_paper}>
-        if recorder.wet is some(stroke) {
-          <g class="wet" stroke="var(--ink)">
-            <StrokeInk marks={marks(stroke.samples, recorder.has_pressure)}/>
-          </g>
-        }
+        <WetInk/>
         if focus.sweep is some(:area(area)) {
           <rect
             class="sweep"

@@ -2,9 +2,10 @@
 import widgets/tabs
 import ../state/desk
 import ./findings_table { FindingsTable }
+import ./smoothing_panel { SmoothingPanel }
 import ./verdict { Verdict }
 
-type Part = diagnosis | findings
+type Part = diagnosis | findings | smoothing
 
 pub view Report() {
   var part = Part.diagnosis
@@ -21,6 +22,7 @@ pub view Report() {
         match part {
           :diagnosis => "Diagnosis"
           :findings => "Findings ({desk.findings.size})"
+          :smoothing => "Smoothing"
         }
       }
     </tabs.Tabs>
@@ -31,6 +33,7 @@ pub view Report() {
         match @part {
           :diagnosis => <Verdict/>
           :findings => <FindingsTable/>
+          :smoothing => <SmoothingPanel/>
         }
       }
     </tabs.Panel>

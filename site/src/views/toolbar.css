@@ -1,5 +1,6 @@
 .toolbar {
   display: flex;
+  flex-wrap: wrap;
   align-items: center;
   gap: 8px;
   min-height: 50px;
@@ -7,6 +8,7 @@
 }
 
 button { flex: none }
+.previewing { background: var(--preview); color: white }
 
 p {
   flex: 1;

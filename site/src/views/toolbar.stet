@@ -2,6 +2,7 @@
 import icons { Icon }
 import widgets/dialog
 import ../state/desk
+import ../state/preview
 
 action ask_to_clear() {
   skip if running
@@ -44,5 +45,14 @@ pub view Toolbar() {
         "Click a line, or drag a box round some ink, to find its trace."
       }
     </p>
+    if preview.is_on {
+      <button
+        class="previewing small end"
+        aria-label="Turn off the preview"
+        on.click={preview.set_level(0)}
+      >
+        "{preview.window_ms} ms preview"<Icon name={icons.x}/>
+      </button>
+    }
   </div>
 }

@@ -3,6 +3,7 @@ import icons { Icon }
 import ../rules/diagnosis { Clue, Suspect, clues }
 import ../rules/traces { percent }
 import ../state/desk
+import ./smoothing_panel { Advice }
 import ./words { amount }
 
 // What was seen, and what to try.
@@ -61,7 +62,7 @@ pub view Verdict() {
     for suspect in Suspect.all {
       <SuspectCard suspect={suspect} found={@found.filter(clue => clue.suspect() == suspect)}/>
     }
-    <p class="facts">{facts()}</p>
+    <Advice/>
   </div>
 }
 
@@ -86,11 +87,4 @@ view SuspectCard(suspect: Suspect, found: List<Clue>) {
     }
     if found.is_empty() { <p>{all_clear(suspect)}</p> }
   </article>
-}
-
-fn facts() -> Text {
-  recording = desk.session.recording
-  counts = "{desk.strokes.size.with_noun("stroke", "strokes")}, {recording.sample_count().with_noun("sample", "samples")}"
-  rate = recording.samples_a_second() else return counts
-  "{counts}, {rate} a second"
 }
