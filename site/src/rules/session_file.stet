@@ -20,6 +20,10 @@ fn from_saved(saved: SavedStroke) -> Stroke? {
   Stroke.of(saved.device, samples)
 }
 
+pub fn write_stroke(stroke: Stroke) -> Text { json.encode(to_saved(stroke)) }
+
+pub fn read_stroke(text: Str) -> Stroke? { from_saved(try json.try_decode<SavedStroke>(text)) }
+
 pub fn write_recording(recording: Recording) -> Text {
   json.encode(SavedRecording { format: format_name, strokes: recording.strokes.map(to_saved) })
 }

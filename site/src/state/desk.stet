@@ -8,19 +8,20 @@ import ../rules/session { Session }
 import ../rules/traces { Lane }
 import ../samples/examples { Example }
 import ./focus
+import ./keeper
 import ./recorder
 import ./zoom
 
 pub type Source = sheet | example(Example) | file(name: Text)
 
-pub var source = Source.example(:mixed)
-
 // The person's own drawing, which waits while they look at a sample or a file.
-pub var sheet = Session()
+pub var sheet = Session.of(keeper.restore())
 var opened = Session.of(Example.mixed.recording())
 
+pub var source: Source = if @sheet.recording.strokes.is_empty() { :example(:mixed) } else { :sheet }
+
 // Only the person's own sheet can be drawn on.
-pub var is_drawing = false
+pub var is_drawing = @source == :sheet
 
 pub live session = if @source == :sheet { @sheet } else { @opened }
 pub live strokes = @session.recording.strokes
@@ -80,11 +81,13 @@ pub fn start_selecting() {
 
 pub fn add_to_sheet(stroke: Stroke) {
   if not @sheet.add(stroke) { panic("the recorder starts each stroke after the last") }
+  keeper.keep(@sheet.recording.strokes.size - 1, stroke)
 }
 
 pub fn clear_sheet() {
   recorder.finish()
   @sheet = Session()
+  keeper.forget()
   turn_to(:sheet)
   @is_drawing = true
 }

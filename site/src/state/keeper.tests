@@ -1,0 +1,42 @@
+import test_tabs { css }
+import ../page_helpers { draw, open_sheet, saved_strokes }
+
+with test_tabs
+
+test "the sheet comes back after a reload, and drawing goes on after a rest" {
+  tab = open_sheet()
+  draw(tab, [(100, 100), (200, 100)])
+  before = saved_strokes(tab)
+  tab.reload()
+  expect saved_strokes(tab) == before
+  draw(tab, [(210, 100), (300, 100)])
+  expect saved_strokes(tab).map(stroke => stroke.start()) == [0, 620_000]
+}
+
+test "a sheet that was cleared stays cleared" {
+  tab = open_sheet()
+  draw(tab, [(100, 100), (200, 100)])
+  tab.click("Clear")
+  tab.click("Clear it")
+  tab.reload()
+  expect tab.is_visible("Draw your own") and tab.stored_keys(:tab).is_empty()
+}
+
+test "the strokes before a damaged one come back, and those after it never do" {
+  tab = open_sheet()
+  for y in [100, 200, 300] { draw(tab, [(100, y), (200, y)]) }
+  tab.store(:tab, "stroke-1", "damaged")
+  tab.store(:tab, "stroke-2", `{"device":"pen","samples":[[9000000,0,0,0]]}`)
+  tab.reload()
+  draw(tab, [(100, 400), (200, 400)])
+  tab.reload()
+  expect tab.count(css("#ink > g")) == 2
+}
+
+test "with no room, drawing goes on and the person is told once" {
+  tab = open_sheet()
+  tab.set_storage_full(true)
+  for y in [100, 200] { draw(tab, [(100, y), (200, y)]) }
+  expect tab.count(css("#ink > g")) == 2
+  expect tab.count(css(".toast"), showing: "won't outlast a reload") == 1
+}
