@@ -6,6 +6,7 @@ import ../rules/period { Period }
 import ../rules/selection { Selection, during, from_to, sample_at, whole_stroke, within }
 import ./desk
 import ./preview
+import ./replay
 import ./zoom
 
 // A drag that's still going on. It replaces the selection only if it's finished.
@@ -25,7 +26,13 @@ pub live selection = match @sweep {
   none => @chosen
 }
 
-pub live cursor = if @hovered is none { @pinned } else { @hovered }
+pub live cursor = if replay.is_playing {
+  replay.place
+} else if @hovered is none {
+  @pinned
+} else {
+  @hovered
+}
 
 pub fn clear() { choose(Selection {}, none) }
 
@@ -35,6 +42,7 @@ fn choose(selected: Selection, place: Place?) {
   @hovered = none
   @sweep = none
   @finding = none
+  replay.stop()
 }
 
 pub fn hover(place: Place?) { @hovered = place }

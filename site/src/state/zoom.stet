@@ -19,6 +19,10 @@ pub fn frame(target: Period) { @wanted = framing(target, @whole.to) }
 
 pub fn center_on(time: Int) { @wanted = centered(@shown, time, @whole.to) }
 
+pub fn keep_in_view(time: Int) {
+  if not (@shown.from <= time <= @shown.to) { center_on(time) }
+}
+
 // `share` is how far across the view the time is that stays put.
 pub fn zoom_by(scale: F64, share: F64 = 0.5) { @wanted = zoomed(@shown, share, scale, @whole.to) }
 

@@ -18,6 +18,8 @@ header {
   gap: 4px;
 }
 
+header button { flex: none }
+
 h2 { margin: 0; width: 74px; flex: none; font-size: 0.95rem }
 
 .position {

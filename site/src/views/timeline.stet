@@ -6,6 +6,7 @@ import ../rules/traces { Lane }
 import ../rules/viewport { ticks }
 import ../state/desk
 import ../state/focus
+import ../state/replay
 import ../state/zoom
 import ./finding_marks { FindingFlags }
 import ./plot { Band, Plot }
@@ -33,8 +34,15 @@ view Toolbar() {
         "Drag along a trace to light up its ink. Scroll to zoom."
       }
     </p>
+    <button class="ghost small end" disabled={desk.strokes.is_empty()} on.click={replay.toggle()}>
+      if replay.is_playing {
+        <Icon name={icons.square}/> "Stop"
+      } else {
+        <Icon name={icons.play}/> "Replay"
+      }
+    </button>
     <button
-      class="ghost icon small end"
+      class="ghost icon small"
       aria-label="Zoom out"
       data-tip="Zoom out"
       disabled={not zoom.can_zoom_out}
