@@ -1,7 +1,9 @@
 import uploads
 import widgets/dialog
+import widgets/shortcuts
 import widgets/toasts
 import widgets/tooltips
+import ./state/commands
 import ./state/files
 import ./views/closeup { Closeup }
 import ./views/header { Header }
@@ -11,7 +13,14 @@ import ./views/timeline { Timeline }
 import ./views/toolbar { Toolbar }
 
 view Page() {
-  <div class="dark">
+  var listener = shortcuts.Listener()
+
+  <div
+    class="dark"
+    on.keydown={
+      if @listener.press(event, commands.commands) is some(action) { commands.run(action) }
+    }
+  >
     <uploads.DropZone
       class="app"
       on.files={if value.first() is some(file) { files.open_session(file) }}

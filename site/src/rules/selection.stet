@@ -113,3 +113,12 @@ pub fn sample_at(recording: Recording, time: Int) -> Place? {
   sample = try recording.strokes[stroke].samples.find_min_by(sample => (sample.time - time).abs())
   Place { stroke, sample }
 }
+
+// The next sample for a step of 1, or the previous for -1. It may be in another stroke.
+pub fn neighbor(recording: Recording, place: Place, step: Int) -> Place? {
+  sample = place.sample + step
+  if 0 <= sample < recording.strokes[place.stroke].samples.size { return Place { ..place, sample } }
+  stroke = place.stroke + step
+  size = (try recording.strokes.get(stroke)).samples.size
+  Place { stroke, sample: if step > 0 { 0 } else { size - 1 } }
+}

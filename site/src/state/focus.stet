@@ -3,7 +3,7 @@
 import ../rules/geometry { Point }
 import ../rules/ink { Area, Place, sample_near }
 import ../rules/period { Period }
-import ../rules/selection { Selection, during, from_to, sample_at, whole_stroke, within }
+import ../rules/selection { Selection, during, from_to, neighbor, sample_at, whole_stroke, within }
 import ./desk
 import ./preview
 import ./replay
@@ -81,6 +81,28 @@ pub fn visit_finding(number: Int) {
   choose(from_to(desk.session.recording, found.first, found.last), found.first)
   @finding = number
   show_on_timeline()
+}
+
+// Each of these three takes a step of 1 or -1, and starts from an end if nothing is selected.
+pub fn step_finding(step: Int) {
+  if desk.findings.is_empty() { return }
+  next = @finding.map(number => number + step) else min(step, 0)
+  visit_finding(next.floor_mod(desk.findings.size))
+}
+
+pub fn step_stroke(step: Int) {
+  if desk.strokes.is_empty() { return }
+  last = desk.strokes.size - 1
+  next = @pinned.map(place => place.stroke + step) else (if step > 0 { 0 } else { last })
+  pick(Place { stroke: next.clamp(0, last), sample: 0 })
+  show_on_timeline()
+}
+
+pub fn step_sample(step: Int) {
+  from = @cursor else return step_stroke(step)
+  place = neighbor(desk.session.recording, from, step) else return
+  (@pinned, @hovered) = (place, none)
+  zoom.keep_in_view(desk.sample_in(place).time)
 }
 
 pub fn sweep_over(swept: Sweep) {

@@ -5,8 +5,11 @@ import widgets/menus
 import ../samples/examples { Example }
 import ../state/desk { Source }
 import ../state/files
+import ./help { Help }
 
 pub view Header() {
+  var shows_help = false
+
   <header class="bar">
     <h1><Icon name={icons.pen_tool}/>"Pen Stroke Viewer"</h1>
     <SessionMenu/>
@@ -22,6 +25,10 @@ pub view Header() {
     <button class="ghost" disabled={desk.strokes.is_empty()} on.click={files.save_session()}>
       <Icon name={icons.download}/>"Save"
     </button>
+    <button class="ghost icon" aria-label="Help" data-tip="Help" on.click={@shows_help = true}>
+      <Icon name={icons.circle_question_mark}/>
+    </button>
+    if @shows_help { <Help on.close={@shows_help = false}/> }
   </header>
 }
 
