@@ -1,0 +1,61 @@
+#!/usr/bin/env node
+// Gives the built page ten minutes of drawing, checks what it shows, and prints how long things take.
+import assert from "node:assert/strict";
+import { withPage } from "./support/browser.mjs";
+
+const strokeCount = 500;
+
+// Each stroke lasts a second, and every tenth is at full pressure for its middle.
+function stroke(number) {
+  const samples = Array.from({ length: 200 }, (_, i) => [
+    number * 1_200_000 + i * 5000,
+    2000 + (number % 5) * 19_000 + i * 90,
+    2000 + Math.floor(number / 5) * 450 + Math.round(80 * Math.sin(i / 4)),
+    Math.min(10_000, 1000 + Math.min(i, 199 - i) * (number % 10 ? 30 : 150)),
+  ]);
+  return JSON.stringify({ device: "pen", samples });
+}
+
+await withPage(async (page) => {
+  async function timed(what, steps) {
+    const start = performance.now();
+    await steps();
+    await page.drawn();
+    console.log(`${what}: ${Math.round(performance.now() - start)} ms`);
+  }
+
+  const mouse = (type, box, x, y, buttons = 1) =>
+    page.send("Input.dispatchMouseEvent", {
+      type, x: box.x + x, y: box.y + y, buttons, button: buttons ? "left" : "none", clickCount: 1,
+    });
+  async function drag(what, box) {
+    await timed(`${what}, press`, () => mouse("mousePressed", box, 100, 100));
+    await timed(`${what}, 30 moves`, async () => {
+      for (let i = 1; i <= 30; i++) await mouse("mouseMoved", box, 100 + 5 * i, 100 + i);
+    });
+    await timed(`${what}, lift`, () => mouse("mouseReleased", box, 250, 130));
+  }
+
+  for (let i = 0; i < strokeCount; i++) await page.run(`sessionStorage["stroke-${i}"] = '${stroke(i)}'; 0`);
+  await timed("Loading", async () => {
+    await page.send("Page.reload");
+    await page.waitFor(`#ink > g:nth-of-type(${strokeCount})`);
+  });
+  assert.deepEqual(await page.texts(".facts"), ["500 strokes, 100,000 samples, 200 a second"]);
+  assert.deepEqual(await page.texts(".settings strong"), ["Pressure hit its ceiling 50 times."]);
+
+  const [paper, plot] = [await page.box(".paper"), await page.box(".plot")];
+  await drag("Drawing", paper);
+  await timed("Previewing", () => page.click("Preview"));
+  await drag("Drawing with a preview", paper);
+  assert.match((await page.texts(".facts"))[0], /^502 strokes, 100,064 samples/);
+
+  await page.click("Select");
+  await timed("Pointing, 30 moves", async () => {
+    for (let i = 0; i < 30; i++) await mouse("mouseMoved", paper, 300 + i, 200, 0);
+  });
+  await drag("Selecting on the timeline", plot);
+  await drag("Selecting on the paper", paper);
+  await timed("Zooming out", () => page.click("Show all"));
+  assert.equal((await page.texts(".closeup dd")).length, 5);
+});
