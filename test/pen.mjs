@@ -40,5 +40,5 @@ await withPage(async (page) => {
   assert.deepEqual(samples.map((it) => Math.round(it[1] / 100)), [...forces.map((_, i) => 100 + 2 * i), 500]);
   // The browser blurs its clock a little, so each time is checked to the nearest step of 5 ms.
   assert.deepEqual(samples.map((it) => Math.round(it[0] / 5000)), samples.map((_, i) => i));
-  assert.deepEqual(await page.texts(".verdict article strong"), ["1 dropout.", "Pressure hit its ceiling 1 time."]);
+  assert.deepEqual(await page.texts(".verdict article strong"), ["1 dropout.", "Pressure hit its ceiling once."]);
 });

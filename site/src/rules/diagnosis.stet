@@ -11,11 +11,7 @@ pub const feather_light = 1_200
 // Tremor or jitter is blamed if it's at least this share of the wobble. One of them always is.
 const blamed_share = 0.6
 
-pub table Suspect | label: Str {
-  hand            | "Your hand"
-  pen             | "Your pen"
-  settings        | "Your settings"
-}
+pub type Suspect = hand | pen | settings
 
 pub type Clue =
   | tremor(pixels: F64)

@@ -18,7 +18,7 @@ pub type Pressure = Int where 0 <= it <= full_pressure
 pub table Device | label: Str {
   pen            | "pen"
   mouse          | "mouse"
-  touch          | "finger"
+  touch          | "touch screen"
 }
 
 pub Device is Json

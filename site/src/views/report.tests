@@ -41,7 +41,7 @@ test "the diagnosis puts each finding under its suspect" {
   tab = open_with(faulty())
   expect tab.texts(css(".hand strong")) == ["1 hooked ending."]
   expect tab.texts(css(".pen strong")) == ["1 dropout."]
-  expect tab.texts(css(".settings strong")) == ["Pressure hit its ceiling 1 time."]
+  expect tab.texts(css(".settings strong")) == ["Pressure hit its ceiling once."]
   expect tab.texts(css(".facts")) == ["4 strokes, 91 samples, 200 a second"]
 }
 
@@ -60,6 +60,7 @@ test "a mouse's brief break is found as it's drawn, and its pressure isn't judge
   draw(tab, [(220, 100), (270, 100)])
   wait(100ms)
   draw(tab, [(290, 100), (340, 100)])
+  expect tab.has_text(css(".pen h3"), "Your mouse")
   expect tab.texts(css(".pen p")) == ["1 dropout. The button may be worn."]
   expect tab.texts(css(".settings p")) == ["No pressure was reported, so there's none to judge."]
 }

@@ -1,46 +1,57 @@
 // The diagnosis, in words.
 import icons { Icon }
 import ../rules/diagnosis { Clue, Suspect, clues }
+import ../rules/findings { Kind }
+import ../rules/recording { Device }
 import ../rules/traces { percent }
 import ../state/desk
+import ./finding_marks { KindIcon }
 import ./smoothing_panel { Advice }
 import ./words { amount }
 
-// What was seen, and what to try.
-fn describe(clue: Clue) -> (Text, Str) {
+// The advice is for a pen, unless all of the session was drawn with something else.
+live device: Device =
+  Device.all.first_where(it => desk.strokes.all(stroke => stroke.device == it)) else :pen
+
+fn times(count: Int) -> Text {
+  if count == 1 { "once" } else { "{count} times" }
+}
+
+fn seen(clue: Clue) -> Text {
   match clue {
-    :tremor(pixels) =>
-      ("Tremor of {amount(:wobble, pixels)}.", "Draw faster, from the elbow, or add smoothing.")
-    :hooks(count) =>
-      ("{count.with_noun("hooked ending", "hooked endings")}.", "Lift the tip before you move on.")
-    :jitter(pixels) if is_all_mouse() => (
-      "Jitter of {amount(:wobble, pixels)}.",
-      "A mouse moves in whole pixels, so a little is normal.",
-    )
-    :jitter(pixels) => (
-      "Jitter of {amount(:wobble, pixels)}.",
-      "It's too quick to be a hand. Move the tablet away from chargers and screens.",
-    )
-    :firm_dropouts(count) if is_all_mouse() =>
-      ("{count.with_noun("dropout", "dropouts")}.", "The button may be worn.")
-    :firm_dropouts(count) =>
-      ("{count.with_noun("dropout", "dropouts")}.", "Check the nib, the battery and the cable.")
-    :light_dropouts(count) => (
-      "{count.with_noun("dropout", "dropouts")} at a light touch.",
-      "Lower the driver's click threshold.",
-    )
-    :ceilings(count) => (
-      "Pressure hit its ceiling {count.with_noun("time", "times")}.",
-      "That makes blobs. Choose a firmer pressure curve, or press less.",
-    )
-    :low_ceilings(count, level) => (
-      "Pressure stuck at {amount(:pressure, percent(level))} {count.with_noun("time", "times")}.",
-      "It never went higher, so check the top of the pressure curve.",
-    )
+    :tremor(pixels) => "Tremor of {amount(:wobble, pixels)}."
+    :hooks(count) => "{count.with_noun("hooked ending", "hooked endings")}."
+    :jitter(pixels) => "Jitter of {amount(:wobble, pixels)}."
+    :firm_dropouts(count) => "{count.with_noun("dropout", "dropouts")}."
+    :light_dropouts(count) => "{count.with_noun("dropout", "dropouts")} at a light touch."
+    :ceilings(count) => "Pressure hit its ceiling {times(count)}."
+    :low_ceilings(count, level) =>
+      "Pressure stuck at {amount(:pressure, percent(level))} {times(count)}."
   }
 }
 
-fn is_all_mouse() -> Bool { desk.strokes.all(stroke => stroke.device == :mouse) }
+table advice(clue: Clue, drawn_with: Device) -> Str {
+  :tremor(_)          | _      => "Draw faster, from the elbow, or add smoothing."
+  :hooks(_)           | :mouse => "Let go of the button before you move on."
+  :hooks(_)           | _      => "Lift the tip before you move on."
+  :jitter(_)          | :pen   => "It's too quick for a hand. Keep the tablet away from chargers, and out of mouse mode."
+  :jitter(_)          | :mouse => "A mouse moves in whole pixels, so a little is normal."
+  :jitter(_)          | :touch => "A finger's position is rough, so a little is normal."
+  :firm_dropouts(_)   | :pen   => "Check the nib, the battery and the cable."
+  :firm_dropouts(_)   | :mouse => "The button may be worn."
+  :firm_dropouts(_)   | :touch => "Clean the screen, or unplug its charger."
+  :light_dropouts(_)  | _      => "Lower the driver's click threshold."
+  :ceilings(_)        | _      => "That makes blobs. Choose a firmer pressure curve, or press less."
+  :low_ceilings(_, _) | _      => "It never went higher, so check the top of the pressure curve."
+}
+
+// A clue carries the mark that its findings have on the paper and the timeline.
+table mark_for(clue: Clue) -> Kind? {
+  :tremor(_) or :jitter(_)                => none
+  :hooks(_)                               => :hook
+  :firm_dropouts(_) or :light_dropouts(_) => :dropout
+  :ceilings(_) or :low_ceilings(_, _)     => :ceiling
+}
 
 // Finding nothing only clears a suspect if there was something to measure.
 fn all_clear(suspect: Suspect) -> Str {
@@ -74,7 +85,7 @@ view SuspectCard(suspect: Suspect, found: List<Clue>) {
         :pen => <Icon name={icons.pen}/>
         :settings => <Icon name={icons.sliders_horizontal}/>
       }
-      if suspect == :pen and is_all_mouse() { "Your mouse" } else { {suspect.label} }
+      if suspect == :pen { "Your {@device.label}" } else { "Your {suspect.name}" }
       if found.is_empty() {
         <span class="badge">"Nothing found"</span>
       } else {
@@ -82,8 +93,12 @@ view SuspectCard(suspect: Suspect, found: List<Clue>) {
       }
     </h3>
     for i, clue in found key i {
-      (seen, advice) = describe(clue)
-      <p><strong>{seen}</strong>" {advice}"</p>
+      <p>
+        if mark_for(clue) is some(kind) {
+          <span class="mark {kind.name}"><KindIcon kind={kind}/></span>
+        }
+        <strong>{seen(clue)}</strong>" {advice(clue, @device)}"
+      </p>
     }
     if found.is_empty() { <p>{all_clear(suspect)}</p> }
   </article>
