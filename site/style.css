@@ -24,14 +24,14 @@
   display: grid;
   grid-template: auto minmax(0, 1fr) / minmax(0, 1fr);
   height: 100dvh;
-  min-height: 700px;
+  min-height: 620px;
 }
 
 .app > main {
   display: grid;
   grid-template:
     "drawing report" minmax(0, 1fr)
-    "timeline closeup" clamp(270px, 33vh, 400px) / minmax(0, 1fr) clamp(350px, 28vw, 460px);
+    "timeline closeup" clamp(240px, 33vh, 400px) / minmax(0, 1fr) clamp(350px, 28vw, 460px);
   gap: 1px;
   background: var(--border);
 }
@@ -52,6 +52,6 @@
   .app { height: auto }
 
   .app > main {
-    grid-template: "drawing" auto "timeline" 310px "closeup" auto "report" auto / minmax(0, 1fr);
+    grid-template: "drawing" auto "timeline" 330px "closeup" auto "report" auto / minmax(0, 1fr);
   }
 }

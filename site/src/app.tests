@@ -1,4 +1,4 @@
-import test_tabs { css, open_tab }
+import test_tabs { css, open_tab, role }
 import ./page_helpers { cross, open_file, open_with }
 import ./rules/helpers { recording_of }
 import ./rules/session_file { write_recording }
@@ -27,4 +27,20 @@ test "a file of another kind is refused, and the session stays" {
   open_file(tab, "notes.json", `{"title":"Shopping"}`)
   expect tab.is_visible("notes.json isn't a session that was saved from this page.")
   expect tab.texts(css("#sessions")) == ["test.json"] and tab.count(css("#ink > g")) == 2
+}
+
+test "every part of the report fits a phone" {
+  tab = open_tab("/")
+  tab.resize(360, 740)
+  tab.click("Preview")
+  tab.press("n")
+  for part in ["Diagnosis", "Findings (9)", "Smoothing"] {
+    tab.click(role(:tab, part))
+    expect not tab.overflows_horizontally(css("html"))
+  }
+}
+
+test "nothing that's clicked or typed at random breaks the page" {
+  set_time_limit(120s)
+  open_tab("/").run_random_steps(80)
 }

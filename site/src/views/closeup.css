@@ -11,7 +11,7 @@
   flex: 1;
   display: grid;
   place-items: center;
-  min-height: 170px;
+  min-height: 160px;
   overflow: hidden;
   border: 1px dashed var(--border);
   border-radius: 4px;

@@ -6,11 +6,11 @@ import ../rules/summary { bounds, summarize }
 import ../rules/traces { percent }
 import ../state/desk
 import ../state/focus
-import ./ink_layers { Cursor }
+import ./ink_layers { Cursor, Highlight }
 import ./words { amount, duration }
 
 // Any more dots than this would run together.
-const most_dots = 300
+const most_dots = 120
 const margin = 16 * pixel
 
 // How many samples on each side of the cursor get a dot, when nothing is selected.
@@ -51,6 +51,7 @@ view Magnified(area: Area, dotted: List<Place>) {
     role="img"
     aria-label="Magnified ink"
   >
+    if not @has_dots { <Highlight/> }
     <use href="#drawing"/>
     if @has_dots {
       steps = dotted.map(place => desk.sample_in(place).at).map(at => "M{at.x} {at.y}h0").join("")

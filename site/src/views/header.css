@@ -24,4 +24,19 @@ h1 :global(svg) { color: var(--highlight) }
   white-space: nowrap;
 }
 
-.facts { margin: 0 0 0 4px; color: var(--muted-foreground); font-size: 0.85rem }
+/* It gives way rather than wrap, which would move the paper from under the pen. */
+.facts {
+  flex: 1 1 0;
+  margin: 0 0 0 4px;
+  overflow: hidden;
+  color: var(--muted-foreground);
+  font-size: 0.85rem;
+  text-overflow: ellipsis;
+  white-space: nowrap;
+}
+
+@media (max-width: 640px) {
+  .bar { column-gap: 0 }
+  .sessions { order: 1; width: 100% }
+  .word { position: absolute; clip-path: inset(50%) }
+}

@@ -12,7 +12,7 @@ pub view Header() {
 
   <header class="bar">
     <h1><Icon name={icons.pen_tool}/>"Pen Stroke Viewer"</h1>
-    <SessionMenu/>
+    <div class="sessions"><SessionMenu/></div>
     if not desk.strokes.is_empty() { <p class="facts wide-only">{facts()}</p> }
     <uploads.FileButton
       class="ghost end"
@@ -20,10 +20,10 @@ pub view Header() {
       multiple={false}
       on.files={if value.first() is some(file) { files.open_session(file) }}
     >
-      <Icon name={icons.folder_open}/>"Open"
+      <Icon name={icons.folder_open}/><span class="word">"Open"</span>
     </uploads.FileButton>
     <button class="ghost" disabled={desk.strokes.is_empty()} on.click={files.save_session()}>
-      <Icon name={icons.download}/>"Save"
+      <Icon name={icons.download}/><span class="word">"Save"</span>
     </button>
     <button class="ghost icon" aria-label="Help" data-tip="Help" on.click={@shows_help = true}>
       <Icon name={icons.circle_question_mark}/>

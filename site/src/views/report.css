@@ -6,6 +6,7 @@
 }
 
 .report :global([role="tablist"]) { margin: 0 14px }
+.report :global([role="tab"]) { outline-offset: -2px; padding-inline: 6px }
 .part { margin: 0; padding: 12px 14px; overflow-y: auto }
 
 @media (max-width: 900px) {

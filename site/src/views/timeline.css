@@ -87,6 +87,7 @@ dd { margin: 0; color: var(--foreground); font-size: 0.85rem }
 
 .stroke, .shown { position: absolute; min-width: 1px; pointer-events: none }
 .stroke { inset-block: 6px; background: var(--muted-foreground); opacity: 0.6 }
+.chosen { inset-block: 4px; background: var(--highlight); opacity: 1 }
 
 .shown {
   inset-block: 0;
@@ -94,4 +95,10 @@ dd { margin: 0; color: var(--foreground); font-size: 0.85rem }
   border: 1px solid var(--muted-foreground);
   border-radius: 4px;
   background: rgb(255 255 255 / 0.08);
+}
+
+@media (max-width: 640px) {
+  header { flex-wrap: wrap }
+  .position { order: 1; width: 100% }
+  .scale span:nth-of-type(even) { color: transparent }
 }

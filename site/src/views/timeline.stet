@@ -98,14 +98,16 @@ view Scale() {
 view Overview() {
   var is_held = false
 
+  fn press(event: PointerEvent) {
+    @is_held = event.button == 0
+    if @is_held { move_to(event) }
+  }
+
   fn move_to(event: PointerEvent) { zoom.center_on(zoom.whole.time_at(event.x / event.width)) }
 
   <div
     class="overview"
-    on.pointerdown={
-      @is_held = true
-      move_to(event)
-    }
+    on.pointerdown={press(event)}
     on.pointermove={if @is_held { move_to(event) }}
     on.pointerup={@is_held = false}
     on.pointercancel={@is_held = false}
@@ -116,6 +118,9 @@ view Overview() {
         period={Period { from: stroke.start(), to: stroke.end() }}
         within={zoom.whole}
       />
+    }
+    for i, period in focus.selection.periods(desk.session.recording) key i {
+      <Band class="stroke chosen" period={period} within={zoom.whole}/>
     }
     <Band class="shown" period={zoom.shown} within={zoom.whole}/>
   </div>

@@ -56,7 +56,7 @@ table mark_for(clue: Clue) -> Kind? {
 // Finding nothing only clears a suspect if there was something to measure.
 fn all_clear(suspect: Suspect) -> Str {
   match suspect {
-    :settings if desk.sensing.is_empty() => "No pressure was reported, so there's none to judge."
+    :settings if desk.sensing.is_empty() => "No pressure was reported, so there's none to judge. If you drew with a pen, check its driver."
     :settings => "Pressure never sticks at its ceiling."
     :hand if desk.roughness.count == 0 => "No hooks. Draw a long, slow line to test for tremor."
     :hand => "No hooks, and no tremor to speak of."
