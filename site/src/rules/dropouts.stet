@@ -60,8 +60,33 @@ pub fn Break.is_dropout(self) -> Bool {
     and (@arriving.points_along(@jump) or not @jump.reaches(shortest_direction))
 }
 
+// The break's figures are those of the two recorded samples that it names.
+pub spec fn Break.is_in(self, recording: Recording) -> Bool {
+  is_recorded(recording, @last)
+    and is_recorded(recording, @next)
+    and @duration == recorded(recording, @next).time - recorded(recording, @last).time
+    and @jump == recorded(recording, @last).at.to(recorded(recording, @next).at)
+}
+
+spec fn is_recorded(recording: Recording, place: Place) -> Bool {
+  0 <= place.stroke < recording.strokes.size
+    and 0 <= place.sample < recording.strokes[place.stroke].samples.size
+}
+
+spec fn recorded(recording: Recording, place: Place) -> Sample {
+  recording.strokes[place.stroke].samples[place.sample]
+}
+
 // An unbroken piece of ink.
 data Piece { stroke: Int, device: Device, from: Int, samples: [Sample] }
+
+spec fn Piece.is_in(self, recording: Recording) -> Bool {
+  last = Place { stroke: @stroke, sample: @from + @samples.size - 1 }
+  @samples.size > 0
+    and is_recorded(recording, last)
+    and @device == recording.strokes[@stroke].device
+    and @samples[@samples.size - 1] == recorded(recording, last)
+}
 
 fn break_between(before: Piece, after: Piece, has_pressure: Bool) -> Break {
   (last, next) = (before.samples[before.samples.size - 1], after.samples[0])
@@ -78,23 +103,20 @@ fn break_between(before: Piece, after: Piece, has_pressure: Bool) -> Break {
 
 // Every break between two pieces of ink from one device.
 fn breaks(recording: Recording) -> List<Break> {
-  claim every gap in result { gap.suits_its_device(recording) }
+  claim every gap in result { gap.is_in(recording) and gap.suits_its_device(recording) }
 
   sensing = devices_with_pressure(recording)
   var found = List<Break>()
   var previous: Piece? = none
   for i, stroke in recording.strokes {
-    invariant every gap in found { gap.suits_its_device(recording) }
-    invariant if previous is some(before) {
-      0 <= before.stroke < i and before.device == recording.strokes[before.stroke].device
-    }
+    invariant every gap in found { gap.is_in(recording) and gap.suits_its_device(recording) }
+    invariant if previous is some(before) { before.is_in(recording) and before.stroke < i }
 
     has_pressure = sensing.has(stroke.device)
     for count, span in inked_spans(stroke.samples, has_pressure) {
-      invariant every gap in found { gap.suits_its_device(recording) }
+      invariant every gap in found { gap.is_in(recording) and gap.suits_its_device(recording) }
       invariant if previous is some(before) {
-        0 <= before.stroke < i + min(count, 1)
-          and before.device == recording.strokes[before.stroke].device
+        before.is_in(recording) and before.stroke < i + min(count, 1)
       }
 
       samples = stroke.samples[span.from..span.to]
@@ -112,7 +134,7 @@ fn breaks(recording: Recording) -> List<Break> {
 
 pub fn dropouts(recording: Recording) -> List<Break> {
   claim every found in result { found.is_dropout() }
-  claim every found in result { found.suits_its_device(recording) }
+  claim every found in result { found.is_in(recording) and found.suits_its_device(recording) }
 
   breaks(recording).filter(found => found.is_dropout())
 }

@@ -45,7 +45,10 @@ spec fn is_warranted(finding: Finding, recording: Recording) -> Bool {
   match finding.fault {
     :hook(_) => true
     :ceiling(_) => was_drawn_with_pressure(recording, finding.first.stroke)
-    :dropout(found) => found.is_dropout() and found.suits_its_device(recording)
+    :dropout(found) => found.is_dropout()
+      and (finding.first, finding.last) == (found.last, found.next)
+      and found.is_in(recording)
+      and found.suits_its_device(recording)
   }
 }
 

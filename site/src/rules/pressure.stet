@@ -31,6 +31,17 @@ pub fn has_pressure(recording: Recording, device: Device) -> Bool {
   recording.strokes.any(stroke => stroke.device == device and shows_pressure(stroke))
 }
 
+// A mouse has no pressure, and nor has a device that reports one value whenever it's down.
+pub proof fn one_value_is_no_pressure(recording: Recording, device: Device, value: Pressure) {
+  require every stroke in recording.strokes {
+    if stroke.device == device and device != :mouse {
+      every sample in stroke.samples { sample.pressure == value or sample.pressure == 0 }
+    }
+  }
+
+  claim not has_pressure(recording, device)
+}
+
 pub spec fn was_drawn_with_pressure(recording: Recording, stroke: Int) -> Bool {
   0 <= stroke < recording.strokes.size and has_pressure(recording, recording.strokes[stroke].device)
 }
