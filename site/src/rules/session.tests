@@ -1,4 +1,6 @@
 import math { tau }
+import ./findings { findings_in }
+import ./geometry { Point }
 import ./helpers { along, line, recording_of, stroke_of }
 
 fn shaking(pixels: F64, per_second: F64) -> List<Outcome> {
@@ -30,4 +32,28 @@ test "the smoothing needed is the lightest that steadies the line" {
 test "some shaking is too much for any setting" {
   samples = along(t => (200.0 * t, 3.5 * (6.0 * tau * t).sin() + 3.5 * (9.0 * tau * t).sin()))
   expect needed_level(Session.of(recording_of([stroke_of(samples)])).outcomes()) is none
+}
+
+// Samples may share a time or a place, and jump from one end of the range to the other.
+test "any strokes can be measured, and every figure is a number" (
+  strokes: List<List<(u8, Point, u8)>>,
+) {
+  var session = Session()
+  for steps in strokes {
+    var time = session.recording.end(), samples = List<Sample>()
+    for (wait, at, force) in steps {
+      time += Int(wait) * 100
+      samples.push(Sample { time, at, pressure: Int(force) * 39 })
+    }
+
+    if Stroke.of(:pen, samples) is some(stroke) { expect session.add(stroke) }
+  }
+
+  _ = findings_in(session.recording)
+  for outcome in session.outcomes() {
+    expect outcome.roughness.tremor().is_finite() and outcome.trail.is_finite()
+    expect 0.0 <= outcome.lag_ms <= F64(outcome.window_ms)
+  }
+
+  for study in session.studies { expect study.measures.speeds.all(speed => speed.is_finite()) }
 }

@@ -27,7 +27,8 @@ pub fn press(id: Int, device: Device, report: Report) {
   if @wet is some(stroke) {
     if stroke.device == :touch and device == :pen {
       @wet = none
-    } else if id == @pointer {
+    } else if id == @pointer or (device == :pen and stroke.device == :pen) {
+      // Its lift was never reported. A pen may have a new id each time that it comes near.
       finish()
     } else {
       return
