@@ -1,6 +1,7 @@
 // Steps that the page's tests share.
+import math { tau }
 import test_tabs { BrowserTab, css, open_tab, wait }
-import ./rules/helpers { line, recording_of, sample, stroke_of }
+import ./rules/helpers { along, line, recording_of, sample, stroke_of }
 import ./rules/recording { Stroke }
 import ./rules/session_file { read_recording, write_recording }
 
@@ -22,6 +23,13 @@ pub fn open_with(strokes: [Stroke]) -> BrowserTab {
 pub fn cross() -> List<Stroke> {
   across = List.filled_by(101, i => sample(5 * i, 100 + 4 * i, 200, percent: 20 + i / 2))
   [stroke_of(across), stroke_of(line(1000, (300, 100), (0, 2), 101, percent: 40))]
+}
+
+// Two seconds of a line that shakes 0.8 px to each side, eight times a second. The fit that wobble
+// is measured from exaggerates that rate by a fifth, so it peaks at 0.97 px, and its median is
+// 0.68.
+pub fn shaky() -> List<Stroke> {
+  [stroke_of(along(t => (100.0 + 100.0 * t, 200.0 + 0.8 * (8.0 * tau * t).sin())))]
 }
 
 // Where a point of the paper, which is 1000 by 500, is in its element.
@@ -85,4 +93,10 @@ pub fn saved_strokes(tab: BrowserTab) -> List<Stroke> {
   wait(2s)
   file = tab.downloads().last() else panic("Save downloads a file")
   (read_recording(file.text()) else panic("a saved file can be read")).strokes
+}
+
+// The first number in an element's text.
+pub fn number_in(tab: BrowserTab, target: Str) -> F64 {
+  words = tab.texts(target).join(" ").split(' ').list().filter_map(word => word.to_float())
+  words.first() else panic("it shows a number")
 }

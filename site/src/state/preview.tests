@@ -1,7 +1,10 @@
-import math { tau }
-import test_tabs { BrowserTab, css }
-import ../page_helpers { click_paper, cross, draw, open_sheet, open_with, saved_strokes }
-import ../rules/helpers { along, sample, stroke_of }
+import test_tabs { BrowserTab, css, wait }
+import ../page_helpers {
+  click_paper, cross, drag_on_paper, draw, number_in, open_sheet, open_with, point_on_paper,
+  saved_strokes, shaky,
+}
+import ../rules/helpers { sample, stroke_of }
+import ../rules/session { largest }
 
 with test_tabs
 
@@ -57,8 +60,7 @@ test "previewed ink leads to the sample that it stands for, and so does the ink 
 }
 
 test "the advice names the lightest setting that's enough, and previews it" {
-  shaky = along(t => (100.0 + 100.0 * t, 200.0 + 0.8 * (8.0 * tau * t).sin()))
-  tab = open_with([stroke_of(shaky)])
+  tab = open_with(shaky())
   expect tab.texts(css(".advice p"))
     == ["100 ms of smoothing steadies these lines, and adds 46 ms of lag."]
   tab.click("Preview")
@@ -72,4 +74,42 @@ test "there's no advice until there's a line to judge" {
     == ["Draw a long, slow line to see what smoothing it needs."]
   expect open_with(cross()).texts(css(".advice p"))
     == ["No smoothing is needed. These lines are already steady."]
+}
+
+// How far a trace gets from the middle of a lane that's ±1 px, away from the stroke's ends.
+fn peak(tab: BrowserTab, trace: Str) -> F64 {
+  points = (tab.attribute(css(trace), "d") else "").split('L').list()
+  heights = points[100..300].filter_map(point => point.cut(' ').1?.to_float())
+  largest(heights.map(height => (height - 50.0).abs() / 50.0))
+}
+
+// Of a wave at 8 Hz, an average over 80 ms leaves 45%, and one over 100 ms leaves 23%.
+test "the wobble lane, the chart and the figure all show how much shaking is left" {
+  tab = open_with(shaky())
+  smooth_over(tab, 100)
+  expect peak(tab, ".lane.wobble svg > .trace .line").is_near(0.97, 0.04)
+  expect peak(tab, ".smoothed .line").is_near(0.23 * 0.97, 0.02)
+  expect number_in(tab, css(".smoothing dl > :nth-child(2) dd")).is_near(0.23 * 0.68, 0.02)
+  bars = tab.bounding_boxes(css(".bars .bar")).map(bar => bar.height)
+  expect (bars[6] / bars[0]).is_near(0.45, 0.03) and (bars[7] / bars[0]).is_near(0.23, 0.03)
+}
+
+// The preview is 38 px behind, so its ink at 258 px stands for the sample at 296 px.
+test "a box round previewed ink selects the samples that it stands for" {
+  tab = open_with(cross())
+  smooth_over(tab, 100)
+  drag_on_paper(tab, (260, 250), (296, 150))
+  expect (tab.attribute(css(".samples"), "d") else "").starts_with("M29600 20000h0")
+}
+
+test "the preview trails the pointer while a stroke is still being drawn" {
+  tab = open_sheet()
+  draw(tab, [(100, 100), (200, 100)])
+  smooth_over(tab, 200)
+  point_on_paper(tab, 100, 300)
+  tab.pointer_down()
+  wait(20ms)
+  point_on_paper(tab, 500, 300)
+  widths = tab.bounding_boxes(css(".wet")).map(ink => ink.width)
+  expect (widths[1] / widths[0]).is_near(0.5, 0.02)
 }

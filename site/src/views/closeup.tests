@@ -1,5 +1,5 @@
 import test_tabs { css }
-import ../page_helpers { cross, drag_on_timeline, open_with, point_on_paper }
+import ../page_helpers { cross, drag_on_timeline, number_in, open_with, point_on_paper, shaky }
 import ../rules/helpers { line, stroke_of }
 
 with test_tabs
@@ -25,4 +25,10 @@ test "with nothing selected, it magnifies what's pointed at" {
   tab = open_with(cross())
   point_on_paper(tab, 200, 203)
   expect tab.attribute(css(".closeup svg"), "viewBox") == "18400 18400 3200 3200"
+}
+
+test "the wobble is the median of the selected samples'" {
+  tab = open_with(shaky())
+  drag_on_timeline(tab, 250.0, 750.0)
+  expect number_in(tab, css(".closeup dl > :last-child dd")).is_near(0.68, 0.05)
 }

@@ -1,5 +1,5 @@
 import test_tabs { css, wait }
-import ../page_helpers { cross, draw, highlight, open_sheet, open_with }
+import ../page_helpers { cross, draw, highlight, number_in, open_sheet, open_with, shaky }
 import ../rules/helpers { line, pressed, stroke_of }
 import ../rules/recording { Stroke }
 
@@ -65,4 +65,16 @@ test "a mouse's brief break is found as it's drawn, and its pressure isn't judge
   expect tab.texts(css(".settings p")) == [
     "No pressure was reported, so there's none to judge. If you drew with a pen, check its driver.",
   ]
+}
+
+test "a shaking hand's tremor is given in pixels" {
+  expect number_in(open_with(shaky()), css(".hand strong")).is_near(0.68, 0.05)
+}
+
+// Going to the dropout puts it in the middle of the view.
+test "a flag stays over its finding as the view moves" {
+  tab = open_with(faulty())
+  tab.click("Dropout at 1.10 s")
+  (flag, plot) = (tab.bounding_box(css(".flag")), tab.bounding_box(css(".plot")))
+  expect (flag.x + flag.width / 2.0).is_near(plot.x + plot.width / 2.0, 1.0)
 }
