@@ -109,12 +109,11 @@ fn breaks(recording: Recording) -> List<Break> {
   var found = List<Break>()
   var previous: Piece? = none
   for i, stroke in recording.strokes {
-    invariant every gap in found { gap.is_in(recording) and gap.suits_its_device(recording) }
-    invariant if previous is some(before) { before.is_in(recording) and before.stroke < i }
-
     has_pressure = sensing.has(stroke.device)
     for count, span in inked_spans(stroke.samples, has_pressure) {
       invariant every gap in found { gap.is_in(recording) and gap.suits_its_device(recording) }
+
+      // Without pressure a stroke is one piece, so the piece before it is from an earlier stroke.
       invariant if previous is some(before) {
         before.is_in(recording) and before.stroke < i + min(count, 1)
       }

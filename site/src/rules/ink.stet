@@ -81,18 +81,8 @@ pub fn mark_near(ink: [List<Mark>], point: Point, reach: Int) -> Place? {
   var least = reach
   for stroke, row in ink {
     invariant is_best_so_far(ink, nearest, point, least, reach)
-    invariant every done in ink[..stroke] {
-      every mark in done { is_no_nearer(mark, point, nearest, least) }
-    }
 
     for sample, mark in row {
-      invariant is_best_so_far(ink, nearest, point, least, reach)
-      invariant every done in ink[..stroke] {
-        every other in done { is_no_nearer(other, point, nearest, least) }
-      }
-
-      invariant every other in row[..sample] { is_no_nearer(other, point, nearest, least) }
-
       distance = mark.distance_to(point)
       if mark.width > 0 and distance <= least {
         nearest = Place { stroke, sample }
@@ -104,11 +94,7 @@ pub fn mark_near(ink: [List<Mark>], point: Point, reach: Int) -> Place? {
   nearest
 }
 
-spec fn is_no_nearer(mark: Mark, point: Point, nearest: Place?, least: Int) -> Bool {
-  distance = mark.distance_to(point)
-  mark.width <= 0 or distance > least or (distance == least and nearest is not none)
-}
-
+// `least` is the distance to the mark that has been found, or the reach until one is.
 spec fn is_best_so_far(
   ink: [List<Mark>],
   nearest: Place?,

@@ -26,14 +26,9 @@ pub fn smooth(samples: [Sample], window: Time) -> List<Smoothed> {
   var first = 0, x = 0, y = 0, time = 0
   for i, sample in samples {
     invariant 0 <= first <= i and are_totals(x, y, samples[first..i])
-    invariant every done, point in smoothed {
-      0 <= point.first <= done and is_average(point.sample.at, samples[point.first..done + 1])
-    }
 
     (x, y, time) = (x + sample.at.x, y + sample.at.y, time + sample.time)
     while first < i and sample.time - samples[first].time >= window {
-      invariant 0 <= first <= i and are_totals(x, y, samples[first..i + 1])
-
       oldest = samples[first]
       (x, y, time) = (x - oldest.at.x, y - oldest.at.y, time - oldest.time)
       first += 1
