@@ -6,8 +6,11 @@ import ./recording { Device, Pressure, Recording, Sample, Stroke, Time }
 
 const format_name = "pen-strokes-1"
 
-data SavedStroke is Json { device: Device, samples: List<(Time, Coordinate, Coordinate, Pressure)> }
-data SavedRecording is Json { format: Text, strokes: List<SavedStroke> }
+data SavedStroke { device: Device, samples: List<(Time, Coordinate, Coordinate, Pressure)> }
+data SavedRecording { format: Text, strokes: List<SavedStroke> }
+
+SavedStroke is Json { is_saved = true }
+SavedRecording is Json { is_saved = true }
 
 fn to_saved(stroke: Stroke) -> SavedStroke {
   samples = stroke.samples.map(sample => (sample.time, sample.at.x, sample.at.y, sample.pressure))
