@@ -1,7 +1,8 @@
 // Opens the built site in Chromium, and drives it through the DevTools protocol.
 import { spawn, spawnSync } from "node:child_process";
 import { once } from "node:events";
-import { mkdtempSync, readFileSync, rmSync, writeFileSync } from "node:fs";
+import { mkdtempSync, readFileSync, writeFileSync } from "node:fs";
+import { rm } from "node:fs/promises";
 import { createServer } from "node:http";
 import { tmpdir } from "node:os";
 import { extname, join } from "node:path";
@@ -76,6 +77,8 @@ export async function withPage(steps) {
   const chromium = spawn(program, [...flags, "--window-size=1280,900"], { stdio, timeout: 180_000 });
   const exited = once(chromium, "exit");
   const send = connect(chromium);
+  // A write fails if Chromium has ended, which `exited` reports.
+  chromium.stdio[3].on("error", () => {});
   try {
     const url = `http://127.0.0.1:${server.address().port}/`;
     const { targetId } = await send("Target.createTarget", { url: "about:blank" });
@@ -85,9 +88,10 @@ export async function withPage(steps) {
     await page.waitFor("#ink path");
     await Promise.race([steps(page), exited.then(() => Promise.reject(new Error("Chromium ended.")))]);
   } finally {
-    chromium.kill();
+    // If it were killed, its helpers would go on writing to the profile while that's removed.
+    send("Browser.close").catch(() => {});
     await exited;
     server.close();
-    rmSync(profile, { recursive: true, force: true, maxRetries: 10 });
+    await rm(profile, { recursive: true, force: true, maxRetries: 10 });
   }
 }
