@@ -1,4 +1,5 @@
 // Builds strokes for tests, in pixels, milliseconds and percent.
+import math { tau }
 import ./geometry { Point }
 import ./recording { Device, Recording, Sample, Stroke, millisecond }
 
@@ -40,6 +41,24 @@ pub fn along(path: fn(F64) -> (F64, F64), per_second: Int = 200) -> List<Sample>
       pressure: 5_000,
     }
   })
+}
+
+// A pen that follows a path for this long, with a sample every 5 ms, as its pressure rises from 40%
+// to 60%. The path gives its position at each moment, in seconds.
+pub fn traced(ms: Int, path: fn(F64) -> (F64, F64)) -> List<Sample> {
+  List.filled_by(ms / 5 + 1, i => {
+    (x, y) = path(F64(5 * i) / 1000.0)
+    Sample {
+      time: 5 * i * millisecond,
+      at: Point.from_pixels(x, y),
+      pressure: 4_000 + 2_000 * 5 * i / ms,
+    }
+  })
+}
+
+// A point on a circle round the middle of the paper.
+pub fn on_circle(radius: F64, turns: F64) -> (F64, F64) {
+  (500.0 + radius * (tau * turns).cos(), 250.0 + radius * (tau * turns).sin())
 }
 
 pub fn stroke_of(samples: [Sample], device: Device = :pen) -> Stroke {
