@@ -1,6 +1,9 @@
+import math { tau }
+import random
 import ./findings { findings_in }
-import ./helpers { pressed, recording_of, stroke_of }
+import ./helpers { Timing, any_size, on_circle, pressed, recording_of, reported, stroke_of }
 import ./recording { Sample }
+import ./session { Session }
 
 fn clues_in(strokes: List<List<Sample>>) -> List<Clue> {
   clues(Roughness {}, findings_in(recording_of(strokes.map(samples => stroke_of(samples)))))
@@ -23,4 +26,65 @@ test "a ceiling below full pressure is told apart" {
   (low, full) = ([20, 30] + List.filled(20, 80), [20, 30] + List.filled(20, 100))
   expect clues_in([pressed(0, low), pressed(500, low)]) == [Clue.low_ceilings(2, 8_000)]
   expect clues_in([pressed(0, full), pressed(500, low)]) == [Clue.ceilings(1)]
+}
+
+// All that the page would say of one stroke.
+fn diagnose(samples: [Sample]) -> List<Clue> {
+  session = Session.of(recording_of([stroke_of(samples)]))
+  clues(session.outcomes()[0].roughness, findings_in(session.recording))
+}
+
+fn has_tremor(samples: [Sample]) -> Bool { diagnose(samples).any(clue => clue is :tremor(_)) }
+
+// The hand may start and end slowly, and may go round several times.
+test "a smooth circle or arc is steady, at any size and speed" (seed: u32, timing: Timing) {
+  var rng = random.new(seed)
+  for _ in 0..5 {
+    radius = any_size(edit rng, 1.0, 400.0)
+    turns = any_size(edit rng, 0.2, 3.0)
+    seconds = turns * any_size(edit rng, 0.15, 2.0)
+    (start, easing) = (rng.float(), 0.6 * rng.float())
+    arc = reported(seconds, timing, edit rng, t => {
+      share = t / seconds
+      on_circle(radius, start + turns * (share - easing * (tau * share).sin() / tau))
+    })
+
+    expect diagnose(arc) == []
+  }
+}
+
+test "a smooth oval is steady" (seed: u32, timing: Timing) {
+  var rng = random.new(seed)
+  (width, flatness) = (any_size(edit rng, 5.0, 200.0), any_size(edit rng, 0.4, 1.0))
+  seconds = any_size(edit rng, 0.3, 2.0)
+  oval = reported(seconds, timing, edit rng, t => {
+    (width * (tau * t / seconds).cos(), flatness * width * (tau * t / seconds).sin())
+  })
+
+  expect diagnose(oval) == []
+}
+
+test "a wave that's wide or slow was meant" (seed: u32, timing: Timing) {
+  var rng = random.new(seed)
+  (width, per_second) = if rng.chance(0.5) {
+    (any_size(edit rng, 25.0, 100.0), any_size(edit rng, 2.0, 6.0))
+  } else {
+    (any_size(edit rng, 2.0, 100.0), any_size(edit rng, 1.0, 2.0))
+  }
+
+  speed = per_second * any_size(edit rng, 20.0, 300.0)
+  wave = reported(3.0 / per_second, timing, edit rng, t => {
+    (speed * t, width / 2.0 * (per_second * tau * t).sin())
+  })
+
+  expect not has_tremor(wave)
+}
+
+test "a shake is found on a curve, as it is on a straight line" (seed: u32, timing: Timing) {
+  var rng = random.new(seed)
+  (radius, speed) = (any_size(edit rng, 30.0, 3000.0), any_size(edit rng, 30.0, 200.0))
+  (pixels, per_second) = (any_size(edit rng, 1.0, 2.0), any_size(edit rng, 7.0, 12.0))
+  expect has_tremor(reported(2.0, timing, edit rng, t => {
+    on_circle(radius + pixels * (per_second * tau * t).sin(), speed * t / (tau * radius))
+  }))
 }

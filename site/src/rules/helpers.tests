@@ -1,5 +1,6 @@
 // Builds strokes for tests, in pixels, milliseconds and percent.
 import math { tau }
+import random
 import ./geometry { Point }
 import ./recording { Device, Recording, Sample, Stroke, millisecond }
 
@@ -54,6 +55,38 @@ pub fn traced(ms: Int, path: fn(F64) -> (F64, F64)) -> List<Sample> {
       pressure: 4_000 + 2_000 * 5 * i / ms,
     }
   })
+}
+
+// A device may take its samples unevenly, or take them evenly and stamp them late.
+pub type Timing = even | taken_unevenly | stamped_late | stamped_by_frame
+
+// What some device reports of a path, at a rate that real ones have.
+pub fn reported(
+  seconds: F64,
+  timing: Timing,
+  edit rng: random.Rng,
+  path: fn(F64) -> (F64, F64),
+) -> List<Sample> {
+  interval = [2_000, 5_000, 8_000, 16_000][rng.below(4)]
+  var samples = List<Sample>(), taken = 0
+  while F64(taken) <= seconds * 1e6 {
+    (x, y) = path(F64(taken) / 1e6)
+    time = match timing {
+      :even | :taken_unevenly => taken
+      :stamped_late => taken + rng.below(2_000)
+      :stamped_by_frame => taken.ceil_div(16_000) * 16_000
+    }
+
+    samples.push(Sample { time, at: Point.from_pixels(x, y), pressure: 5_000 })
+    taken += if timing == :taken_unevenly { interval / 2 + rng.below(interval) } else { interval }
+  }
+
+  samples
+}
+
+// Any size from `low` to `high`, with as many that are under twice `low` as over half of `high`.
+pub fn any_size(edit rng: random.Rng, low: F64, high: F64) -> F64 {
+  low * (high / low).pow(rng.float())
 }
 
 // A point on a circle round the middle of the paper.
