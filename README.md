@@ -56,6 +56,17 @@ most 0.2 px. Measuring wobble and speed, finding hooks, the diagnosis, files, an
 does with events are only tested. Each fault that's planted in a sample session has to be found, with
 no others. The scripts in test/ give the built page a pen's events, and a session of 100,000 samples.
 
+## What counts as wobble
+
+- A smooth circle, arc or oval is steady at any size and speed. Corners, loops of under about 20 px
+  in radius, and marks of 10 px or less aren't judged at all.
+- A meant wiggle can't be told from a shake, so one rule decides. A wiggle that's at least 25 px from
+  side to side, or that comes at most twice a second, was meant. One that's both narrower and quicker
+  can read as tremor.
+- The faster the pen goes, and the tighter it turns, the less of a shake shows. One of 1 px each way is
+  found on any curve of 30 px or more in radius at up to 200 px/s, but not on a circle of 40 px that's
+  drawn in half a second.
+
 ## Where the brief was silent
 
 - A sample is anything that the pointer reports from touching the paper to leaving it, including those

@@ -53,16 +53,21 @@ test "a smooth circle or arc is steady, at any size and speed" (seed: u32, timin
   }
 }
 
-test "a smooth oval is steady" (seed: u32, timing: Timing) {
+fn any_oval(seed: u32, timing: Timing) -> List<Sample> {
   var rng = random.new(seed)
   (width, flatness) = (any_size(edit rng, 5.0, 200.0), any_size(edit rng, 0.4, 1.0))
   seconds = any_size(edit rng, 0.3, 2.0)
-  oval = reported(seconds, timing, edit rng, t => {
+  reported(seconds, timing, edit rng, t => {
     (width * (tau * t / seconds).cos(), flatness * width * (tau * t / seconds).sin())
   })
-
-  expect diagnose(oval) == []
 }
+
+test "a smooth oval is steady" (seed: u32, timing: Timing) {
+  expect diagnose(any_oval(seed, timing)) == []
+}
+
+// Neither an even parabola nor an arc fits this one.
+expect diagnose(any_oval(1_983_027_080, :taken_unevenly)) == []
 
 test "a wave that's wide or slow was meant" (seed: u32, timing: Timing) {
   var rng = random.new(seed)

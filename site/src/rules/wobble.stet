@@ -1,5 +1,6 @@
 // Wobble is how far a sample lies to one side of its line's steady course. That course is the
-// parabola that best fits the samples round it, so a smooth curve has no wobble.
+// parabola or the arc that best fits the samples round it, so a smooth curve has no wobble.
+import ./course { Course, Spot, arc, parabola, stamped_parabola }
 import ./geometry { Vector, pixel }
 import ./recording { Sample, millisecond }
 import ./spans { spans_of }
@@ -10,6 +11,10 @@ const time_reach = 125 * millisecond
 // A wave that's longer than this reads as a curve, and not as a ragged line.
 const longest_chord = 80 * pixel
 const shortest_chord = 4 * pixel
+
+// A parabola only follows a gentle bend, so a fit takes in no more of a curve than lies in a band
+// this many pixels wide. A hand's shake is narrower, so it doesn't shorten the fit.
+const widest_bend = 10.0
 
 // A fit takes at most this many samples from each side, however fast the device reports.
 const most_fitted = 12
@@ -25,17 +30,23 @@ const corner_degrees = 55.0
 // changes from one sample to the next, which is too quick to be a hand.
 pub data Wobble { sideways: F64, jitter: F64 }
 
-// It's none at corners, at the very ends, and where the pen is too slow or too fast to judge.
+// It's none at corners, in dots, at the very ends, and where the pen is too slow or too fast to
+// judge.
 pub fn wobbles(samples: [Sample]) -> List<Wobble?> {
   var found = List<Wobble?>()
   found.grow_by(samples.size, none)
   for span in spans_of(away_from_corners(samples)) {
-    for i in 0..span.size() {
-      found[span.from + i] = wobble_at(samples[span.from..span.to], i)
-    }
+    stretch = samples[span.from..span.to]
+    if is_dot(stretch) { continue }
+    for i in 0..span.size() { found[span.from + i] = wobble_at(stretch, i) }
   }
 
   found
+}
+
+// A loop that's this small lies wholly in the band, and has no course to stray from.
+fn is_dot(samples: [Sample]) -> Bool {
+  samples.all(sample => samples[0].at.to(sample.at).pixels() <= widest_bend)
 }
 
 // A corner is drawn on purpose, so it's left out, and no fit reaches round it.
@@ -69,43 +80,76 @@ fn waypoints(samples: [Sample]) -> List<Int> {
   points
 }
 
+// The surroundings of `middle` shrink until they're short enough and straight enough to fit.
 fn wobble_at(samples: [Sample], middle: Int) -> Wobble? {
-  reach = reach_at(samples, middle)
-  chord = samples[middle - reach].at.to(samples[middle + reach].at)
-  if reach < 2 or not chord.reaches(shortest_chord) { return none }
+  var reach = reach_at(samples, middle)
+  while reach >= 2 {
+    chord = samples[middle - reach].at.to(samples[middle + reach].at)
+    if not chord.reaches(shortest_chord) { return none }
+    if not chord.reaches(longest_chord) {
+      stride = reach.ceil_div(most_fitted)
+      around = spots(samples, middle, chord, reach / stride, stride)
+      if breadth(around) <= widest_bend {
+        nearest = spots(samples, middle, chord, 2, 1)
+        return Wobble {
+          sideways: steady_course(around).height,
+          jitter: parabola(nearest).height / noise_left_by_five,
+        }
+      }
+    }
 
-  stride = reach.ceil_div(most_fitted)
-  Wobble {
-    sideways: off_course(samples, middle, chord, reach / stride, stride),
-    jitter: off_course(samples, middle, chord, 2, 1) / noise_left_by_five,
+    reach = reach * 3 / 4
   }
+
+  none
 }
 
-// How many samples on each side of `middle` count as its surroundings.
+// How many samples on each side of `middle` are near it in time.
 fn reach_at(samples: [Sample], middle: Int) -> Int {
   time = samples[middle].time
   first = samples.partition_point(sample => sample.time < time - time_reach)
   last = samples.partition_point(sample => sample.time <= time + time_reach) - 1
-  var reach = min(middle - first, last - middle)
-  while reach > 0
-      and samples[middle - reach].at.to(samples[middle + reach].at).reaches(longest_chord) {
-    reach = reach * 3 / 4
-  }
-
-  reach
+  min(middle - first, last - middle)
 }
 
-// How far the middle sample is across `chord` from the parabola through `count` samples on each
-// side of it. The weights are Savitzky and Golay's.
-fn off_course(samples: [Sample], middle: Int, chord: Vector, count: Int, stride: Int) -> F64 {
-  var course = 0.0
-  for k in -count..=count {
-    weight = 3 * (3 * count * count + 3 * count - 1) - 15 * k * k
-    course += F64(weight) * F64(chord.cross(samples[middle + k * stride].at.to(samples[middle].at)))
+// The middle sample and `count` on each side of it. Across is to the left of `chord`, so a course
+// has a positive height where the middle sample is to its right.
+fn spots(samples: [Sample], middle: Int, chord: Vector, count: Int, stride: Int) -> List<Spot> {
+  here = samples[middle]
+  scale = chord.pixels() * F64(pixel * pixel)
+  List.filled_by(2 * count + 1, k => {
+    other = samples[middle + (k - count) * stride]
+    away = here.at.to(other.at)
+    Spot {
+      time: F64(other.time - here.time),
+      along: F64(chord.dot(away)) / scale,
+      across: F64(away.cross(chord)) / scale,
+    }
+  })
+}
+
+fn breadth(around: [Spot]) -> F64 {
+  var left = 0.0, right = 0.0
+  for spot in around {
+    (left, right) = (max(left, spot.across), min(right, spot.across))
   }
 
-  total_weight = (2 * count - 1) * (2 * count + 1) * (2 * count + 3)
-  course / F64(total_weight) / chord.pixels() / F64(pixel * pixel)
+  left - right
+}
+
+// Most devices take their samples evenly, however roughly they stamp them, so another course has to
+// fit far better. An arc also has to be larger than a dot, or it could curl round a slow shake.
+fn steady_course(around: [Spot]) -> Course {
+  var best = parabola(around)
+  far_better = best.scatter / 2.0
+  if stamped_parabola(around) is some(course) and course.scatter < far_better { best = course }
+  if arc(around) is some(course)
+      and course.scatter < min(far_better, best.scatter)
+      and course.bend.abs() < 1.0 / widest_bend {
+    best = course
+  }
+
+  best
 }
 
 // How ragged some ink is. `count` is how many of its samples could be judged.
