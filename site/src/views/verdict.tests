@@ -1,6 +1,6 @@
 import math { tau }
-import test_tabs { BrowserTab, css, open_tab }
-import ../page_helpers { open_file, open_with }
+import test_tabs { BrowserTab, css, open_tab, wait }
+import ../page_helpers { open_file, open_sheet, open_with, saved_strokes }
 import ../rules/helpers { on_circle, recording_of, stroke_of, traced }
 import ../rules/session_file { write_recording }
 
@@ -26,4 +26,45 @@ test "a shake on a circle is tremor" {
   tab = open_with([stroke_of(traced(2000, t => on_circle(40.0 + (8.0 * tau * t).sin(), t / 2.0)))])
   expect badges(tab) == ["Likely cause", "Nothing found"]
   expect tab.texts(css(".hand strong")) == ["Tremor of 0.81 px."]
+}
+
+test "a mouse's slow, slanted line is jitter, on the sheet and after Save and Open" {
+  set_time_limit(5m)
+  tab = open_sheet()
+  tab.resize(1280, 800)
+  paper = tab.bounding_box(css(".paper"))
+  for i in 0..=625 {
+    (x, y) = (paper.x + 100.0 + 0.64 * F64(i), paper.y + 100.0 + 0.064 * F64(i))
+    tab.point_at(css(".paper"), x.round() - paper.x, y.round() - paper.y)
+    if i == 0 { tab.pointer_down() }
+    wait(8ms)
+  }
+
+  tab.pointer_up()
+  said = tab.texts(css(".verdict strong"))
+  expect badges(tab) == ["Nothing found", "Likely cause"]
+  expect tab.has_text(css(".pen h3"), "Your mouse") and tab.has_text(css(".pen strong"), "Jitter")
+  expect open_with(saved_strokes(tab)).texts(css(".verdict strong")) == said
+}
+
+fn open_rounded_line(shake: F64) -> BrowserTab {
+  samples = traced(5000, t => {
+    gone = (1000.0 * t).round() / 10.0
+    y = 100.0 + gone / 10.0 + shake * (8.0 * tau * t).sin()
+    ((100.0 + gone).round_half_even(), y.round_half_even())
+  })
+
+  open_with([stroke_of(samples)])
+}
+
+test "a pen's stair-steps are jitter" {
+  tab = open_rounded_line(0.0)
+  expect badges(tab) == ["Nothing found", "Likely cause"]
+  expect tab.texts(css(".pen strong")) == ["Jitter of 0.30 px."]
+}
+
+test "a shake that's larger than the steps is tremor" {
+  tab = open_rounded_line(1.5)
+  expect badges(tab) == ["Likely cause", "Nothing found"]
+  expect tab.texts(css(".hand strong")) == ["Tremor of 1.14 px."]
 }
