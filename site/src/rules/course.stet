@@ -5,8 +5,8 @@
 pub data Spot { time: F64, along: F64, across: F64 }
 
 // `height` is how far across from the middle sample the course passes, and `scatter` is the root
-// mean square of how far all the samples are from it. An arc's `bend` is one over its diameter.
-pub data Course { height: F64, bend: F64, scatter: F64 }
+// mean square of how far all the samples are from it.
+pub data Course { height: F64, scatter: F64 }
 
 // A parabola in time, for an odd number of samples that are taken to be evenly spaced. A hand moves
 // smoothly in time, so this follows a bend that tightens or eases.
@@ -50,7 +50,6 @@ fn fit(spots: [Spot], terms: fn(F64, Spot) -> (F64, F64)) -> Course? {
   (slope, bend) = ((py * qq - qy * pq) / determinant, (qy * pp - py * pq) / determinant)
   Course {
     height: (y - slope * p - bend * q) / count,
-    bend,
     scatter: ((yy - slope * py - bend * qy).abs() / count).sqrt(),
   }
 }

@@ -29,7 +29,6 @@ test "an arc fits a circle exactly, however its samples are spaced" {
 
   course = arc(spots) else panic("they settle a circle")
   expect course.height.is_near(0.0, 1e-6) and course.scatter.is_near(0.0, 1e-6)
-  expect course.bend.is_near(1.0 / 40.0, 1e-6)
 }
 
 expect arc([-3.0, -3.0, 0.0, 0.0, 0.0].map(along => Spot { time: 0.0, along, across: 0.0 })) is none

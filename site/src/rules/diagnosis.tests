@@ -1,9 +1,10 @@
 import math { tau }
 import random
 import ./findings { findings_in }
-import ./helpers { Timing, any_size, on_circle, pressed, recording_of, reported, stroke_of }
+import ./helpers { Timing, along, any_size, on_circle, pressed, recording_of, reported, stroke_of }
 import ./recording { Sample }
 import ./session { Session }
+import ./wobble { wobbles }
 
 fn clues_in(strokes: List<List<Sample>>) -> List<Clue> {
   clues(Roughness {}, findings_in(recording_of(strokes.map(samples => stroke_of(samples)))))
@@ -69,7 +70,7 @@ test "a smooth oval is steady" (seed: u32, timing: Timing) {
 // Neither an even parabola nor an arc fits this one.
 expect diagnose(any_oval(1_983_027_080, :taken_unevenly)) == []
 
-test "a wave that's wide or slow was meant" (seed: u32, timing: Timing) {
+fn any_meant_wave(seed: u32, timing: Timing) -> List<Sample> {
   var rng = random.new(seed)
   (width, per_second) = if rng.chance(0.5) {
     (any_size(edit rng, 25.0, 100.0), any_size(edit rng, 2.0, 6.0))
@@ -78,12 +79,17 @@ test "a wave that's wide or slow was meant" (seed: u32, timing: Timing) {
   }
 
   speed = per_second * any_size(edit rng, 20.0, 300.0)
-  wave = reported(3.0 / per_second, timing, edit rng, t => {
+  reported(3.0 / per_second, timing, edit rng, t => {
     (speed * t, width / 2.0 * (per_second * tau * t).sin())
   })
-
-  expect not has_tremor(wave)
 }
+
+test "a wave that's wide or slow was meant" (seed: u32, timing: Timing) {
+  expect not has_tremor(any_meant_wave(seed, timing))
+}
+
+// The stamps fit this one only a little better than an even parabola does.
+expect not has_tremor(any_meant_wave(2_380_315_811, :taken_unevenly))
 
 test "a shake is found on a curve, as it is on a straight line" (seed: u32, timing: Timing) {
   var rng = random.new(seed)
@@ -92,4 +98,11 @@ test "a shake is found on a curve, as it is on a straight line" (seed: u32, timi
   expect has_tremor(reported(2.0, timing, edit rng, t => {
     on_circle(radius + pixels * (per_second * tau * t).sin(), speed * t / (tau * radius))
   }))
+}
+
+// A wave's median height is 0.71 of its peak, and the fit leaves over half of one at these rates.
+test "a violent shake on a slow line isn't taken for a meant bend" {
+  (pixels, per_second) = (each(4.0, 5.0, 6.0, 8.0), each(6.0, 8.0, 10.0))
+  shaken = along(t => (50.0 * t, pixels * (per_second * tau * t).sin()))
+  expect Roughness.of(wobbles(shaken)).tremor() > pixels / 3.0
 }

@@ -13,8 +13,13 @@ const longest_chord = 80 * pixel
 const shortest_chord = 4 * pixel
 
 // A parabola only follows a gentle bend, so a fit takes in no more of a curve than lies in a band
-// this many pixels wide. A hand's shake is narrower, so it doesn't shorten the fit.
+// this many pixels wide.
 const widest_bend = 10.0
+
+// Only a corner bends that much within so short a chord, so there a wider band keeps all of a
+// shake.
+const slow_chord = 35 * pixel
+const widest_shake = 20.0
 
 // A fit takes at most this many samples from each side, however fast the device reports.
 const most_fitted = 12
@@ -89,7 +94,8 @@ fn wobble_at(samples: [Sample], middle: Int) -> Wobble? {
     if not chord.reaches(longest_chord) {
       stride = reach.ceil_div(most_fitted)
       around = spots(samples, middle, chord, reach / stride, stride)
-      if breadth(around) <= widest_bend {
+      band = if chord.reaches(slow_chord) { widest_bend } else { widest_shake }
+      if breadth(around) <= band {
         nearest = spots(samples, middle, chord, 2, 1)
         return Wobble {
           sideways: steady_course(around).height,
@@ -137,18 +143,12 @@ fn breadth(around: [Spot]) -> F64 {
   left - right
 }
 
-// Most devices take their samples evenly, however roughly they stamp them, so another course has to
-// fit far better. An arc also has to be larger than a dot, or it could curl round a slow shake.
+// Some devices take their samples evenly and stamp them roughly, and others take them unevenly. An
+// arc has to fit far better than either parabola, since it can curl part of the way round a shake.
 fn steady_course(around: [Spot]) -> Course {
   var best = parabola(around)
-  far_better = best.scatter / 2.0
-  if stamped_parabola(around) is some(course) and course.scatter < far_better { best = course }
-  if arc(around) is some(course)
-      and course.scatter < min(far_better, best.scatter)
-      and course.bend.abs() < 1.0 / widest_bend {
-    best = course
-  }
-
+  if stamped_parabola(around) is some(course) and course.scatter < best.scatter { best = course }
+  if arc(around) is some(course) and course.scatter < best.scatter / 5.0 { best = course }
   best
 }
 
