@@ -106,3 +106,58 @@ test "a violent shake on a slow line isn't taken for a meant bend" {
   shaken = along(t => (50.0 * t, pixels * (per_second * tau * t).sin()))
   expect Roughness.of(wobbles(shaken)).tremor() > pixels / 3.0
 }
+
+// A line or a wide arc at any slant, as a mouse reports it. It shakes by some steps to each side.
+fn in_steps(
+  edit rng: random.Rng,
+  step: F64,
+  timing: Timing,
+  speed: F64,
+  seconds: F64,
+  shake: F64,
+) -> List<Sample> {
+  (left, top) = (rng.float(), rng.float())
+  (slant, per_second) = (tau * rng.float(), any_size(edit rng, 6.0, 12.0))
+  bend = if rng.chance(0.5) { 0.0 } else { 1.0 / any_size(edit rng, 50.0, 1000.0) }
+  samples = reported(seconds, timing, edit rng, t => {
+    (gone, aside) = (speed * t, shake * step * (per_second * tau * t).sin())
+    chord = if bend == 0.0 { gone } else { 2.0 * (bend * gone / 2.0).sin() / bend }
+    x = chord * (slant + bend * gone / 2.0).cos() - aside * (slant + bend * gone).sin()
+    y = chord * (slant + bend * gone / 2.0).sin() + aside * (slant + bend * gone).cos()
+    (step * ((x / step + left).round() - left), step * ((y / step + top).round() - top))
+  })
+
+  // Some mice only report when they've moved.
+  if rng.chance(0.5) { samples } else { samples.chunks_by(it => it.at).map(same => same[0]) }
+}
+
+// The paper may show from 250 to 2500 of the screen's pixels wide.
+test "steps are never blamed on the hand, and any wobble that they make is jitter" (
+  seed: u32,
+  timing: Timing,
+) {
+  var rng = random.new(seed)
+  for _ in 0..5 {
+    (speed, seconds) = (any_size(edit rng, 10.0, 800.0), any_size(edit rng, 0.3, 3.0))
+    step = any_size(edit rng, 0.4, 4.0)
+    samples = in_steps(edit rng, step, timing, speed, seconds, 0.0)
+    is_ragged = Roughness.of(wobbles(samples)).wobble > steady_wobble
+    expect diagnose(samples).map(clue => clue.suspect()) == List.filled(Int(is_ragged), Suspect.pen)
+  }
+}
+
+// On a smaller paper than these, such a shake can be sharp enough to count as corners.
+test "a shake of two steps each way is tremor" (seed: u32, timing: Timing) {
+  var rng = random.new(seed)
+  (step, speed) = (any_size(edit rng, 0.5, 2.0), any_size(edit rng, 50.0, 200.0))
+  expect has_tremor(in_steps(edit rng, step, timing, speed, 2.0, 2.0))
+}
+
+// Over half of its samples are at least one step out, and a step is 2.8 px.
+test "a shake of two steps each way is tremor on a phone" {
+  shaken = along(t => {
+    (2.8 * (55.0 * t).round(), 2.8 * (2.0 * (8.0 * tau * t).sin()).round())
+  })
+
+  expect Roughness.of(wobbles(shaken)).tremor() > 2.8
+}
