@@ -66,6 +66,10 @@ no others. The scripts in test/ give the built page a pen's events, and a sessio
 - The faster the pen goes, and the tighter it turns, the less of a shake shows. One of 1 px each way is
   found on any curve of 30 px or more in radius at up to 200 px/s, but not on a circle of 40 px that's
   drawn in half a second.
+- A mouse, or a tablet in mouse mode, moves in whole steps, whose size is worked out from each stroke's
+  own samples. If most of such a stroke is scattered round its course by at most half a step (as a root
+  mean square), all of its wobble is the device's jitter. So a shake of under about one step each way
+  goes to the device, and one of two steps is tremor. A hook in such a stroke has to be three steps long.
 
 ## Where the brief was silent
 

@@ -2,11 +2,15 @@
 import ./geometry { pixel }
 import ./heading { heading_at_end, heading_length, last_stretch }
 import ./recording { Sample, millisecond }
+import ./steps { step_of }
 
 const shortest_hook = 4 * pixel
 const longest_hook = 25 * pixel
 const slowest_hook = 120 * millisecond
 const least_turn_degrees = 50.0
+
+// A straight line that comes in whole steps can seem to turn in its last two.
+const fewest_hook_steps = 3.0
 
 // A line that's already bending more than this ends in a curl, which was meant.
 const most_bend_degrees = 20.0
@@ -27,7 +31,9 @@ pub fn hook_at_end(samples: [Sample]) -> Hook? {
     }
   }
 
-  sharpest
+  hook = try sharpest
+  if step_of(samples) is some(step) and hook.pixels < fewest_hook_steps * step { return none }
+  hook
 }
 
 fn ends_straight(samples: [Sample]) -> Bool {

@@ -33,3 +33,8 @@ test "a circle of any size has no hook" {
 
   expect hook_at_end(circle) is none
 }
+
+test "a line in whole steps has to turn for three of them" {
+  expect hook_at_end(body() + line(105, (80, 4), (0, 4), 2)) is none
+  expect hook_at_end(body() + line(105, (80, 4), (0, 4), 3)) is some(Hook { corner: 20, .. })
+}

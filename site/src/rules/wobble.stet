@@ -4,6 +4,7 @@ import ./course { Course, Spot, arc, parabola, stamped_parabola }
 import ./geometry { Vector, pixel }
 import ./recording { Sample, millisecond }
 import ./spans { spans_of }
+import ./steps { step_of }
 
 // A hand shakes 4 to 12 times a second, so a quarter of a second holds at least one whole shake.
 const time_reach = 125 * millisecond
@@ -21,6 +22,9 @@ const widest_bend = 10.0
 const slow_chord = 35 * pixel
 const widest_shake = 20.0
 
+// A small screen magnifies a shake as much as it does the steps, so the band grows with those.
+const narrowest_band_steps = 6.0
+
 // A fit takes at most this many samples from each side, however fast the device reports.
 const most_fitted = 12
 
@@ -32,18 +36,21 @@ const waypoints_in_a_leg = 4
 const corner_degrees = 55.0
 
 // In pixels, and positive to the right of the pen's travel. `jitter` is the part of the wobble that
-// changes from one sample to the next, which is too quick to be a hand.
-pub data Wobble { sideways: F64, jitter: F64 }
+// changes from one sample to the next, which is too quick to be a hand. Whole steps scatter a
+// smooth line by under half a step, so `could_be_steps` says that it's scattered no more than that
+// here.
+pub data Wobble { sideways: F64, jitter: F64, could_be_steps: Bool }
 
 // It's none at corners, in dots, at the very ends, and where the pen is too slow or too fast to
 // judge.
 pub fn wobbles(samples: [Sample]) -> List<Wobble?> {
   var found = List<Wobble?>()
   found.grow_by(samples.size, none)
+  step = step_of(samples)
   for span in spans_of(away_from_corners(samples)) {
     stretch = samples[span.from..span.to]
     if is_dot(stretch) { continue }
-    for i in 0..span.size() { found[span.from + i] = wobble_at(stretch, i) }
+    for i in 0..span.size() { found[span.from + i] = wobble_at(stretch, i, step) }
   }
 
   found
@@ -86,7 +93,7 @@ fn waypoints(samples: [Sample]) -> List<Int> {
 }
 
 // The surroundings of `middle` shrink until they're short enough and straight enough to fit.
-fn wobble_at(samples: [Sample], middle: Int) -> Wobble? {
+fn wobble_at(samples: [Sample], middle: Int, step: F64?) -> Wobble? {
   var reach = reach_at(samples, middle)
   while reach >= 2 {
     chord = samples[middle - reach].at.to(samples[middle + reach].at)
@@ -95,11 +102,12 @@ fn wobble_at(samples: [Sample], middle: Int) -> Wobble? {
       stride = reach.ceil_div(most_fitted)
       around = spots(samples, middle, chord, reach / stride, stride)
       band = if chord.reaches(slow_chord) { widest_bend } else { widest_shake }
-      if breadth(around) <= band {
-        nearest = spots(samples, middle, chord, 2, 1)
+      if breadth(around) <= max(band, narrowest_band_steps * (step else 0.0)) {
+        course = steady_course(around)
         return Wobble {
-          sideways: steady_course(around).height,
-          jitter: parabola(nearest).height / noise_left_by_five,
+          sideways: course.height,
+          jitter: parabola(spots(samples, middle, chord, 2, 1)).height / noise_left_by_five,
+          could_be_steps: step is some(size) and course.scatter <= size / 2.0,
         }
       }
     }
@@ -157,11 +165,16 @@ pub data Roughness { count: Int = 0, wobble: F64 = 0.0, jitter: F64 = 0.0 }
 
 // It takes medians, so that a slight bend here and there doesn't count against a clean line.
 pub fn Roughness.of(measured: [Wobble?]) -> Roughness {
-  judged = measured.filter_map(wobble => wobble)
+  judged = measured.filter_map(it => it)
+  wobble = median(judged.map(it => it.sideways.abs()))
+  noise = median(judged.map(it => it.jitter.abs()))
+
+  // A slow line's steps come as slowly as a shake, but they're the device's all the same.
+  is_steps = 2 * judged.count(it => it.could_be_steps) >= judged.size
   Roughness {
     count: judged.size,
-    wobble: median(judged.map(wobble => wobble.sideways.abs())),
-    jitter: median(judged.map(wobble => wobble.jitter.abs())),
+    wobble,
+    jitter: if is_steps { max(noise, wobble) } else { noise },
   }
 }
 

@@ -23,7 +23,8 @@ pub view Help(on.close) {
         <h3>"Wobble"</h3>
         <p>
           "How far the line strays from its own smooth course, leaving out corners. Slow waves are a hand's "
-          "tremor, and noise from one sample to the next is the device's jitter. Under 0.2 px counts as steady."
+          "tremor. Noise from one sample to the next is the device's jitter, and so are a mouse's stair-steps. "
+          "Under 0.2 px counts as steady."
         </p>
         <p class="aside">
           "The paper is 1000 px wide, whatever size it shows at. A rest longer than 0.6 s is shortened to that. "
