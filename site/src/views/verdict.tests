@@ -2,6 +2,7 @@ import math { tau }
 import test_tabs { BrowserTab, css, open_tab, wait }
 import ../page_helpers { open_file, open_sheet, open_with, saved_strokes }
 import ../rules/helpers { on_circle, recording_of, stroke_of, traced }
+import ../rules/recording { Sample, Stroke, millisecond }
 import ../rules/session_file { write_recording }
 
 with test_tabs
@@ -67,4 +68,36 @@ test "a shake that's larger than the steps is tremor" {
   tab = open_rounded_line(1.5)
   expect badges(tab) == ["Likely cause", "Nothing found"]
   expect tab.texts(css(".hand strong")) == ["Tremor of 1.14 px."]
+}
+
+// Its samples at 1000, 1020 and 1040 ms are at positions 200, 204 and 208.
+fn sputtered_line() -> List<Sample> { traced(2000, t => (100.0 + 250.0 * t, 250.0)) }
+
+fn line_and_speck() -> List<Stroke> {
+  [stroke_of(sputtered_line()[..201]), stroke_of(sputtered_line()[204..205])]
+}
+
+test "a pen that skips twice running has two dropouts" {
+  tab = open_with(line_and_speck() + [stroke_of(sputtered_line()[208..])])
+  expect badges(tab) == ["Nothing found", "Likely cause"]
+  tab.click("Findings (2)")
+  expect tab.texts(css("tbody tr"))
+    == ["Dropout 1.00 s 5 px gap in 20 ms", "Dropout 1.02 s 5 px gap in 20 ms"]
+}
+
+test "so has one whose pressure falls to nothing twice running" {
+  var samples = sputtered_line()
+  for i in [201, 202, 203, 205, 206, 207] { samples[i].pressure = 0 }
+  tab = open_with([stroke_of(samples)])
+  expect tab.texts(css(".pen strong")) == ["2 dropouts."]
+  tab.click("Findings (2)")
+  expect tab.texts(css("tbody tr"))
+    == ["Dropout 1.00 s No pressure for 20 ms", "Dropout 1.02 s No pressure for 20 ms"]
+}
+
+test "a speck with no line after it, or with one that turns back, makes no dropout" {
+  back = traced(1000, t => (360.0 - 250.0 * t, 250.0))
+    .map(it => Sample { ..it, time: it.time + 1040 * millisecond })
+  expect open_with(line_and_speck()).is_visible("Findings (0)")
+  expect open_with(line_and_speck() + [stroke_of(back)]).is_visible("Findings (0)")
 }
