@@ -1,4 +1,7 @@
+import math { tau }
+import ./geometry { Point }
 import ./helpers { line, pressed, recording_of, sample, stroke_of }
+import ./recording { Stroke }
 
 // How many dropouts there are if these samples follow a line that goes right, and ends at (40, 0)
 // after 100 ms.
@@ -56,4 +59,82 @@ test "a break lasts for as long as there's no ink, even if the pen is down" {
   faded = stroke_of(pressed(0, [30, 31, 32] + List.filled(20, 0)))
   next = stroke_of(pressed(120, [30, 31, 32], from: (50, 0)))
   expect dropouts(recording_of([faded, next])).is_empty()
+}
+
+// A break that loses some samples, and the ink that follows it. With a sample every 5 ms, it lasts
+// from 10 to 80 ms.
+data Skip { lost: Lost, kept: Kept, is_lift: Bool }
+type Lost = Int where 1 <= it <= 15
+type Kept = Int where 1 <= it <= 4
+
+data Sputter { skips: List<Skip>, slant: u8, pace: Pace, is_curved: Bool }
+type Pace = Int where 1 <= it <= 20
+
+// The line's sample number `i`. It moves from 0.15 to 3 px each time, and may turn 2° in every 10
+// px.
+fn Sputter.sample(self, i: Int) -> Sample {
+  (gone, start) = (0.15 * F64(@pace * i), tau * F64(@slant) / 256.0)
+  at = if @is_curved {
+    Point.from_pixels(300.0 * (start + gone / 300.0).cos(), 300.0 * (start + gone / 300.0).sin())
+  } else {
+    Point.from_pixels(gone * start.cos(), gone * start.sin())
+  }
+
+  Sample { time: 5 * i * millisecond, at, pressure: 4_000 + i % 100 }
+}
+
+// A line, and then the skips. The last piece of ink has this many more samples. It gives the
+// strokes, and the time of the last ink before each break.
+fn Sputter.draw(self, more: Int) -> (List<Stroke>, List<Int>) {
+  var strokes = List<Stroke>(), times = List<Int>()
+  var samples = List.filled_by(100, i => @sample(i)), next = 100
+  for skip in @skips {
+    times.push(@sample(next - 1).time)
+    if skip.is_lift {
+      strokes.push(stroke_of(replace(edit samples, [])))
+    } else {
+      samples.append(List.filled_by(skip.lost, i => Sample { ..@sample(next + i), pressure: 0 }))
+    }
+
+    samples.append(List.filled_by(skip.kept, i => @sample(next + skip.lost + i)))
+    next += skip.lost + skip.kept
+  }
+
+  samples.append(List.filled_by(more, i => @sample(next + i)))
+  strokes.push(stroke_of(samples))
+  (strokes, times)
+}
+
+fn dropout_times(strokes: [Stroke]) -> List<Int> {
+  dropouts(recording_of(strokes)).map(it => strokes[it.last.stroke].samples[it.last.sample].time)
+}
+
+test "every brief break in a line that goes on is a dropout, however little ink is between" (
+  sputter: Sputter,
+) {
+  (strokes, times) = sputter.draw(100)
+  expect dropout_times(strokes) == times
+}
+
+test "specks make no dropout unless a line follows them soon, and goes the same way" (
+  sputter: Sputter,
+) {
+  specks = Sputter { ..sputter, skips: sputter.skips.map(skip => Skip { ..skip, kept: 1 }) }
+  (strokes, _) = specks.draw(0)
+  last = strokes[strokes.size - 1].end() / (5 * millisecond)
+  late = List.filled_by(100, i => specks.sample(last + 17 + i))
+  back = List.filled_by(100, i => Sample {
+    ..specks.sample(last + 4 + i),
+    at: specks.sample(last + 4 - i).at,
+  })
+
+  expect dropout_times(strokes) == []
+  expect dropout_times(strokes + [stroke_of(late)]) == []
+  expect dropout_times(strokes + [stroke_of(back)]) == []
+}
+
+test "sixty breaks in a row round a bend are sixty dropouts" {
+  skips = List.filled(60, Skip { lost: 3, kept: 1, is_lift: true })
+  (strokes, _) = Sputter { skips, slant: 0, pace: 20, is_curved: true }.draw(100)
+  expect dropout_times(strokes).size == 60
 }
