@@ -43,7 +43,9 @@ simulated pens. The six sample sessions are simulated too, and the diagnosis is 
 - Proved: the two samples on either side of a reported dropout are at most 80 ms apart, and its two
   headings are within 35°. A break is never one if the line turns back, or resumes 2 px or more away
   at a point that isn't ahead, as in hatching. A rest that the clock has shortened is too long to be one.
-- Only tested: finding every break, and taking the headings, which are over 10 px on each side.
+- Only tested: finding every break, and taking the headings, which are over 10 px on each side. They
+  reach across any specks, which are pieces of ink under 2 px long. Breaks beside specks count only if
+  there's a line before and after them all, and none of those breaks is long or turns aside.
 
 **Devices without pressure get no pressure findings.**
 - Proved: a ceiling, or a dropout in which pressure fell to nothing, is only reported for a kind of

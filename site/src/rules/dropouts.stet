@@ -78,54 +78,100 @@ spec fn recorded(recording: Recording, place: Place) -> Sample {
 }
 
 // An unbroken piece of ink.
-data Piece { stroke: Int, device: Device, from: Int, samples: [Sample] }
+data Piece { stroke: Int, device: Device, has_pressure: Bool, from: Int, samples: [Sample] }
 
 spec fn Piece.is_in(self, recording: Recording) -> Bool {
+  first = Place { stroke: @stroke, sample: @from }
   last = Place { stroke: @stroke, sample: @from + @samples.size - 1 }
   @samples.size > 0
+    and is_recorded(recording, first)
     and is_recorded(recording, last)
-    and @device == recording.strokes[@stroke].device
+    and @samples[0] == recorded(recording, first)
     and @samples[@samples.size - 1] == recorded(recording, last)
+    and (not @has_pressure or was_drawn_with_pressure(recording, @stroke))
 }
 
-fn break_between(before: Piece, after: Piece, has_pressure: Bool) -> Break {
+// Without pressure a stroke is one piece, so the piece after it is from a later stroke.
+spec fn are_pieces_of(pieces: [Piece], recording: Recording) -> Bool {
+  (every piece in pieces { piece.is_in(recording) }) and every i in 1..pieces.size {
+    pieces[i - 1].has_pressure or pieces[i - 1].stroke < pieces[i].stroke
+  }
+}
+
+fn pieces_of(recording: Recording) -> List<Piece> {
+  claim are_pieces_of(result, recording)
+
+  sensing = devices_with_pressure(recording)
+  var found = List<Piece>()
+  for i, stroke in recording.strokes {
+    invariant are_pieces_of(found, recording) and every piece in found { piece.stroke < i }
+
+    has_pressure = sensing.has(stroke.device)
+    for count, span in inked_spans(stroke.samples, has_pressure) {
+      invariant are_pieces_of(found, recording)
+      invariant every piece in found {
+        piece.stroke < i or (piece.stroke == i and count > 0 and piece.has_pressure == has_pressure)
+      }
+
+      samples = stroke.samples[span.from..span.to]
+      found.push(Piece { stroke: i, device: stroke.device, has_pressure, from: span.from, samples })
+    }
+  }
+
+  found
+}
+
+// A speck has no direction of its own.
+fn Piece.is_speck(self) -> Bool {
+  not heading_at_start(@samples).reaches(shortest_direction)
+    and not heading_at_end(@samples).reaches(shortest_direction)
+}
+
+fn break_between(before: Piece, after: Piece, arriving: Vector, leaving: Vector) -> Break {
   (last, next) = (before.samples[before.samples.size - 1], after.samples[0])
   Break {
     last: Place { stroke: before.stroke, sample: before.from + before.samples.size - 1 },
     next: Place { stroke: after.stroke, sample: after.from },
     duration: next.time - last.time,
-    arriving: heading_at_end(before.samples),
+    arriving,
     jump: last.at.to(next.at),
-    leaving: heading_at_start(after.samples),
-    pressure: if has_pressure { max(last.pressure, next.pressure) } else { none },
+    leaving,
+    pressure: if before.has_pressure { max(last.pressure, next.pressure) } else { none },
   }
 }
 
-// Every break between two pieces of ink from one device.
+// The breaks from one line to the next, through any specks. Their headings reach across the specks,
+// so they only count if all of this ink is one line, which never stops for long or turns aside.
+fn breaks_along(run: [Piece]) -> List<Break> {
+  if run.any(piece => piece.device != run[0].device) { return [] }
+  ink = run.flat_map(piece => piece.samples.list())
+  var found = List<Break>(), drawn = 0
+  for i in 1..run.size {
+    drawn += run[i - 1].samples.size
+    gap = break_between(
+      run[i - 1],
+      run[i],
+      heading_at_end(ink[..drawn]),
+      heading_at_start(ink[drawn..]),
+    )
+    if gap.duration > longest_dropout or not gap.arriving.points_along(gap.leaving) { return [] }
+    found.push(gap)
+  }
+
+  found
+}
+
+// Every break that has a line somewhere before it and after it, and that could be a dropout.
 fn breaks(recording: Recording) -> List<Break> {
   claim every gap in result { gap.is_in(recording) and gap.suits_its_device(recording) }
 
-  sensing = devices_with_pressure(recording)
+  pieces = pieces_of(recording)
   var found = List<Break>()
-  var previous: Piece? = none
-  for i, stroke in recording.strokes {
-    has_pressure = sensing.has(stroke.device)
-    for count, span in inked_spans(stroke.samples, has_pressure) {
-      invariant every gap in found { gap.is_in(recording) and gap.suits_its_device(recording) }
-
-      // Without pressure a stroke is one piece, so the piece before it is from an earlier stroke.
-      invariant if previous is some(before) {
-        before.is_in(recording) and before.stroke < i + min(count, 1)
-      }
-
-      samples = stroke.samples[span.from..span.to]
-      piece = Piece { stroke: i, device: stroke.device, from: span.from, samples }
-      if previous is some(before) and before.device == piece.device {
-        found.push(break_between(before, piece, has_pressure))
-      }
-
-      previous = piece
-    }
+  var last_line: Int? = none
+  for i, piece in pieces {
+    if piece.is_speck() { continue }
+    if last_line is some(from) { found.append(breaks_along(pieces[from..i + 1])) }
+    last_line = i
   }
 
   found
