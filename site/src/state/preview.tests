@@ -3,7 +3,7 @@ import ../page_helpers {
   click_paper, cross, drag_on_paper, draw, number_in, open_sheet, open_with, point_on_paper,
   saved_strokes, shaky,
 }
-import ../rules/helpers { sample, stroke_of }
+import ../rules/helpers { on_circle, sample, stroke_of, traced }
 import ../rules/session { largest }
 
 with test_tabs
@@ -112,4 +112,19 @@ test "the preview trails the pointer while a stroke is still being drawn" {
   point_on_paper(tab, 500, 300)
   widths = tab.bounding_boxes(css(".wet")).map(ink => ink.width)
   expect (widths[1] / widths[0]).is_near(0.5, 0.02)
+}
+
+test "an arc with a few late stamps stays smooth at every setting" {
+  var samples = traced(800, t => on_circle(120.0, 0.75 * t / 0.8))
+  for i in 1..samples.size by 3 { samples[i].time += 100 }
+  tab = open_with([stroke_of(samples)])
+  tab.click(css("[role=tab]", text: "Smoothing"))
+  for level in 0..windows_ms.size {
+    tab.type(css("input[type=range]"), "{level}")
+    expect number_in(tab, css(".smoothing dl > :nth-child(2) dd")) <= 0.05
+  }
+
+  expect tab.is_visible("200 ms preview")
+  expect number_in(tab, css(".smoothing dl > :nth-child(3) dd")).is_near(86.0, 3.0)
+  expect saved_strokes(tab) == [stroke_of(samples)]
 }
