@@ -1,5 +1,8 @@
-import ./helpers { line, point, sample }
+import math { tau }
+import random
+import ./helpers { Timing, any_size, line, on_circle, point, reported, sample }
 import ./recording { Stroke }
+import ./wobble { Roughness, wobbles }
 
 test "each point is the average of the samples in its window" {
   samples = [sample(0, 0, 0), sample(5, 10, 4), sample(10, 20, 2), sample(40, 90, 9)]
@@ -29,5 +32,28 @@ test "it agrees with averaging each window afresh" (steps: List<(u8, i8, i8)>, w
       samples[..i + 1].filter(it => samples[i].time - it.time <= Int(window_ms) * millisecond)
     expect smoothed.at.x == recent.sum(it => Int(it.at.x)) / recent.size
     expect smoothed.at.y == recent.sum(it => Int(it.at.y)) / recent.size
+  }
+}
+
+// This pen goes 0.045 px in that time.
+test "stamps that are 0.1 ms late hardly move the preview" (lates: List<Bool>) {
+  even = line(0, (0, 0), (2, 1), 80)
+  uneven = List.filled_by(80, i => {
+    Sample { ..even[i], time: even[i].time + if lates.get(i) == true { 100 } else { 0 } }
+  })
+
+  window_ms = each(windows_ms)
+  (before, after) = (preview(even, window_ms), preview(uneven, window_ms))
+  for i in 0..80 { expect before[i].at.to(after[i].at).pixels() <= 0.1 }
+}
+
+// The preview sets off at half the pen's speed, so this starts once the window is full.
+test "the preview of a smooth arc is smooth, however it's timed" (seed: u32, timing: Timing) {
+  var rng = random.new(seed)
+  (radius, speed) = (any_size(edit rng, 60.0, 400.0), any_size(edit rng, 50.0, 500.0))
+  arc = reported(1.0, timing, edit rng, t => on_circle(radius, speed * t / (tau * radius)))
+  for window_ms in windows_ms {
+    settled = preview(arc, window_ms).filter(it => it.time >= window_ms * millisecond)
+    expect Roughness.of(wobbles(settled)).wobble <= 0.05
   }
 }
