@@ -33,11 +33,12 @@ simulated pens. The six sample sessions are simulated too, and the diagnosis is 
 
 **Previews never alter the samples.**
 - Proved: adding a sample or a stroke keeps all the earlier ones, and measuring a session leaves its
-  recording as it was. A preview has one point for each sample, with the same time and pressure, at the
-  average of a run of that stroke's samples that ends there.
+  recording as it was. A preview has one point for each sample, with the same time and pressure, at a
+  weighted average of a run of that stroke's samples that ends there.
 - The compiler lets no other file write to a stroke's samples, and the preview only reads them.
-- Only tested: that the run is as long as the setting says, the lag, and that the page saves the same
-  samples after any preview.
+- Only tested: that the run is as long as the setting says, that the weights are the times between
+  samples, the lag, that a smooth curve stays smooth, and that the page saves the same samples after any
+  preview.
 
 **A break is a dropout only if it's brief and the line resumes in the same direction.**
 - Proved: the two samples on either side of a reported dropout are at most 80 ms apart, and its two
@@ -84,7 +85,8 @@ no others. The scripts in test/ give the built page a pen's events, and a sessio
 - A browser tells pens, mice and fingers apart, but not one pen from another. So if one pen in a session
   has pressure, all of its pens are taken to.
 - A ceiling is 99% or more. For a pen it can be as low as 60%, if two strokes flatten at the same top.
-- The stabilizer is a moving average. A drawing program's own may differ, and so will its numbers.
+- The stabilizer is a moving average over time, in which each sample counts for the time since the one
+  before. A drawing program's own may differ, and so will its numbers.
 
 ## The code
 

@@ -27,12 +27,32 @@ test "it agrees with averaging each window afresh" (steps: List<(u8, i8, i8)>, w
     samples.push(sample(ms, x, y))
   }
 
-  for i, smoothed in preview(samples, Int(window_ms) + 1) {
-    recent =
-      samples[..i + 1].filter(it => samples[i].time - it.time <= Int(window_ms) * millisecond)
-    expect smoothed.at.x == recent.sum(it => Int(it.at.x)) / recent.size
-    expect smoothed.at.y == recent.sum(it => Int(it.at.y)) / recent.size
+  // The pen is at each sample from the one before until its own time, which is never no time at
+  // all.
+  var ends = List<Int>(), clock = 0
+  for i in 0..samples.size {
+    (earlier, later) = if i == 0 { (0, min(1, samples.size - 1)) } else { (i - 1, i) }
+    clock += max(samples[later].time - samples[earlier].time, 1)
+    ends.push(clock)
   }
+
+  for i, smoothed in preview(samples, Int(window_ms) + 1) {
+    opens = max(ends[i] - (Int(window_ms) + 1) * millisecond, 0)
+    var x = 0, y = 0
+    for j in 0..=i {
+      inside = max(ends[j] - max(ends.get(j - 1) else 0, opens), 0)
+      (x, y) = (x + inside * samples[j].at.x, y + inside * samples[j].at.y)
+    }
+
+    expect (smoothed.at.x, smoothed.at.y) == (x / (ends[i] - opens), y / (ends[i] - opens))
+  }
+}
+
+// Over 10 ms, the last sample counts for 2, the one before for 6, and the one before that for 2.
+test "a sample counts for as much of its time as is in the window" {
+  samples = [sample(0, 0, 0), sample(4, 10, 0), sample(10, 20, 0), sample(12, 50, 0)]
+  last = smooth(samples, 10 * millisecond)[3]
+  expect (last.sample.at, last.first, last.lag) == (point(24, 0), 1, 2_800)
 }
 
 // This pen goes 0.045 px in that time.
