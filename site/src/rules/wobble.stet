@@ -178,8 +178,10 @@ pub fn Roughness.of(measured: [Wobble?]) -> Roughness {
   }
 }
 
-fn median(sizes: [F64]) -> F64 {
-  if sizes.is_empty() { 0.0 } else { sizes.sorted_by(size => size.ordered_bits())[sizes.size / 2] }
+fn median(take sizes: List<F64>) -> F64 {
+  if sizes.is_empty() { return 0.0 }
+  sizes.sort_with((a, b) => a < b)
+  sizes[sizes.size / 2]
 }
 
 // It takes the root of the mean square, so that a few ragged strokes aren't lost among clean ones.
