@@ -61,6 +61,9 @@ no others. The scripts in test/ give the built page a pen's events, and a sessio
 
 ## What counts as wobble
 
+A smooth line from a steady hand shouldn't be blamed on the hand. That's only tested, on generated
+circles, ovals, waves and stepped lines, and it has these limits.
+
 - A smooth circle, arc or oval is steady at any size and speed. Corners, loops of under about 20 px
   in radius, and marks of 10 px or less aren't judged at all.
 - A meant wiggle can't be told from a shake, so one rule decides. A wiggle that's at least 25 px from
@@ -73,6 +76,8 @@ no others. The scripts in test/ give the built page a pen's events, and a sessio
   own samples. If most of such a stroke is scattered round its course by at most half a step (as a root
   mean square), all of its wobble is the device's jitter. So a shake of under about one step each way
   goes to the device, and one of two steps is tremor. A hook in such a stroke has to be three steps long.
+- A hook goes by its shape alone. So a flat oval that ends just past its tip can have one, and so, now
+  and then, can a small loop that's drawn in large steps.
 
 ## Where the brief was silent
 
