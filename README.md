@@ -91,7 +91,8 @@ circles, ovals, waves and stepped lines, and it has these limits.
   has pressure, all of its pens are taken to.
 - A ceiling is 99% or more. For a pen it can be as low as 60%, if two strokes flatten at the same top.
 - The stabilizer is a moving average over time, in which each sample counts for the time since the one
-  before. A drawing program's own may differ, and so will its numbers.
+  before. A drawing program's own may differ, and so will its numbers. Its window starts empty, so a
+  quick curve's preview has one slight bend, where the window first fills.
 
 ## The code
 
