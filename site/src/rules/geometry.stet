@@ -41,3 +41,17 @@ pub fn Vector.degrees_to(self, other: Vector) -> F64 {
 pub fn Vector.points_along(self, other: Vector) -> Bool {
   @dot(other) > 0 and 10 * @cross(other).abs() <= 7 * @dot(other)
 }
+
+// The same rule by the cosine, whose square is 0.67101 at 35° and 0.67265 at 34.9°.
+pub proof fn along_is_within_35_degrees(a: Vector, b: Vector) {
+  spec dot = a.x * b.x + a.y * b.y
+  spec lengths = (a.x * a.x + a.y * a.y) * (b.x * b.x + b.y * b.y)
+  claim if a.points_along(b) { dot > 0 and 100_000 * dot * dot >= 67_102 * lengths }
+  claim if dot > 0 and 100_000 * dot * dot >= 67_265 * lengths { a.points_along(b) }
+
+  spec cross = a.cross(b).abs()
+  prove lengths == dot * dot + cross * cross
+  prove if dot > 0 {
+    (10 * cross <= 7 * dot) == (100 * cross * cross <= 49 * dot * dot)
+  }
+}
