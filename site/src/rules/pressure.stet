@@ -1,6 +1,6 @@
 // Which devices have pressure, and where it's stuck at its ceiling.
 import ./recording { Device, Pressure, Recording, Sample, Stroke, full_pressure, millisecond }
-import ./spans { Span, spans_of }
+import ./spans { Span, are_apart, spans_of }
 
 // A line that's this near to full pressure can't be seen to get wider.
 pub const nearly_full = 9_900
@@ -60,10 +60,33 @@ pub fn inked_spans(samples: [Sample], has_pressure: Bool) -> List<Span> {
   spans_of(samples.map(sample => sample.pressure > 0))
 }
 
+// Pressure is at a level or above it, for at least four samples and 60 ms.
+pub spec fn stays_at(samples: [Sample], level: Int, from: Int, to: Int) -> Bool {
+  0 <= from
+    and from + 4 <= to <= samples.size
+    and samples[to - 1].time - samples[from].time >= 60 * millisecond
+    and every i in from..to { samples[i].pressure >= level }
+}
+
+// It stays there, and is lower just before and just after.
+pub spec fn is_plateau(samples: [Sample], level: Int, from: Int, to: Int) -> Bool {
+  stays_at(samples, level, from, to)
+    and (from == 0 or samples[from - 1].pressure < level)
+    and (to == samples.size or samples[to].pressure < level)
+}
+
 // The spans where pressure stays at a level or above it. Touching it for a moment does no harm.
 pub fn plateaus(samples: [Sample], level: Pressure) -> List<Span> {
-  claim every span in result {
-    span.to <= samples.size and every i in span.from..span.to { samples[i].pressure >= level }
+  claim every span in result { is_plateau(samples, level, span.from, span.to) }
+  claim are_apart(result)
+
+  // None is missed.
+  claim every from in 0..samples.size {
+    every to in 0..=samples.size {
+      if is_plateau(samples, level, from, to) {
+        any span in result { span.from == from and span.to == to }
+      }
+    }
   }
 
   spans_of(samples.map(sample => sample.pressure >= level)).filter(span => {
@@ -76,17 +99,38 @@ pub fn plateaus(samples: [Sample], level: Pressure) -> List<Span> {
 // when two of a pen's strokes flatten at the very same top. A finger's few levels do that by
 // chance.
 pub fn ceiling_of(recording: Recording, device: Device) -> Pressure {
-  if device != :pen { return nearly_full }
-  var top: Pressure = 0
-  for stroke in recording.strokes {
-    if stroke.device != :pen { continue }
-    for sample in stroke.samples { top = max(top, sample.pressure) }
-  }
+  spec most = top_pen_pressure(recording)
+  spec flat_strokes = recording.strokes.count(stroke => {
+    stroke.device == :pen and not plateaus(stroke.samples, most).is_empty()
+  })
 
+  claim result
+    == if device == :pen and 6_000 <= most < 9_900 and flat_strokes >= 2 { most } else { 9_900 }
+
+  if device != :pen { return nearly_full }
+  top = top_pen_pressure(recording)
   if not (lowest_ceiling <= top < nearly_full) { return nearly_full }
   flattened = recording.strokes.count(stroke => {
     stroke.device == :pen and not plateaus(stroke.samples, top).is_empty()
   })
 
   if flattened >= 2 { top } else { nearly_full }
+}
+
+fn top_pen_pressure(recording: Recording) -> Pressure {
+  claim every stroke in recording.strokes {
+    stroke.device != :pen or every sample in stroke.samples { sample.pressure <= result }
+  }
+
+  claim result == 0 or any stroke in recording.strokes {
+    stroke.device == :pen and any sample in stroke.samples { sample.pressure == result }
+  }
+
+  var top: Pressure = 0
+  for stroke in recording.strokes {
+    if stroke.device != :pen { continue }
+    for sample in stroke.samples { top = max(top, sample.pressure) }
+  }
+
+  top
 }

@@ -1,4 +1,4 @@
-import ./helpers { pressed, recording_of, stroke_of }
+import ./helpers { pressed, recording_of, sample, stroke_of }
 
 // Pressure climbs, stays at `top` for `count` samples, and falls.
 fn hump(ms: Int, top: Int, count: Int, device: Device = :pen) -> Stroke {
@@ -37,4 +37,15 @@ test "only a device with pressure can fade out" {
   samples = pressed(0, [30, 0, 0, 40, 0])
   expect inked_spans(samples, true) == [Span { from: 0, to: 1 }, Span { from: 3, to: 4 }]
   expect inked_spans(samples, false) == [Span { from: 0, to: 5 }]
+}
+
+test "a plateau needs four samples, and may run to either end of a stroke" {
+  slow = List.filled_by(4, i => sample(50 * i, i, 0, percent: 100))
+  expect plateaus(slow, nearly_full) == [Span { from: 0, to: 4 }]
+  expect plateaus(slow[..3], nearly_full) == []
+}
+
+test "a finger's or a mouse's full pressure doesn't hide a pen's lower ceiling" {
+  other = hump(1000, 100, 20, device: each(Device.touch, :mouse))
+  expect ceiling_of(recording_of([hump(0, 80, 20), hump(500, 80, 20), other]), :pen) == 8_000
 }
