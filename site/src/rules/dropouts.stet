@@ -2,8 +2,9 @@
 import ./geometry { Vector, pixel }
 import ./heading { heading_at_end, heading_at_start }
 import ./ink { Place }
-import ./pressure { devices_with_pressure, inked_spans, was_drawn_with_pressure }
-import ./recording { Device, Pressure, Recording, Sample, longest_rest, millisecond }
+import ./pieces { Piece, is_recorded, pieces_of, recorded }
+import ./pressure { was_drawn_with_pressure }
+import ./recording { Pressure, Recording, longest_rest, millisecond }
 
 // Nobody lifts a pen and puts it down again on purpose in this time.
 pub const longest_dropout = 80 * millisecond
@@ -68,63 +69,10 @@ pub spec fn Break.is_in(self, recording: Recording) -> Bool {
     and @jump == recorded(recording, @last).at.to(recorded(recording, @next).at)
 }
 
-spec fn is_recorded(recording: Recording, place: Place) -> Bool {
-  0 <= place.stroke < recording.strokes.size
-    and 0 <= place.sample < recording.strokes[place.stroke].samples.size
-}
-
-spec fn recorded(recording: Recording, place: Place) -> Sample {
-  recording.strokes[place.stroke].samples[place.sample]
-}
-
-// An unbroken piece of ink.
-data Piece { stroke: Int, device: Device, has_pressure: Bool, from: Int, samples: [Sample] }
-
-spec fn Piece.is_in(self, recording: Recording) -> Bool {
-  first = Place { stroke: @stroke, sample: @from }
-  last = Place { stroke: @stroke, sample: @from + @samples.size - 1 }
-  @samples.size > 0
-    and is_recorded(recording, first)
-    and is_recorded(recording, last)
-    and @samples[0] == recorded(recording, first)
-    and @samples[@samples.size - 1] == recorded(recording, last)
-    and (not @has_pressure or was_drawn_with_pressure(recording, @stroke))
-}
-
-// Without pressure a stroke is one piece, so the piece after it is from a later stroke.
-spec fn are_pieces_of(pieces: [Piece], recording: Recording) -> Bool {
-  (every piece in pieces { piece.is_in(recording) }) and every i in 1..pieces.size {
-    pieces[i - 1].has_pressure or pieces[i - 1].stroke < pieces[i].stroke
-  }
-}
-
-fn pieces_of(recording: Recording) -> List<Piece> {
-  claim are_pieces_of(result, recording)
-
-  sensing = devices_with_pressure(recording)
-  var found = List<Piece>()
-  for i, stroke in recording.strokes {
-    invariant are_pieces_of(found, recording) and every piece in found { piece.stroke < i }
-
-    has_pressure = sensing.has(stroke.device)
-    for count, span in inked_spans(stroke.samples, has_pressure) {
-      invariant are_pieces_of(found, recording)
-      invariant every piece in found {
-        piece.stroke < i or (piece.stroke == i and count > 0 and piece.has_pressure == has_pressure)
-      }
-
-      samples = stroke.samples[span.from..span.to]
-      found.push(Piece { stroke: i, device: stroke.device, has_pressure, from: span.from, samples })
-    }
-  }
-
-  found
-}
-
 // A speck has no direction of its own.
-fn Piece.is_speck(self) -> Bool {
-  not heading_at_start(@samples).reaches(shortest_direction)
-    and not heading_at_end(@samples).reaches(shortest_direction)
+fn is_speck(piece: Piece) -> Bool {
+  not heading_at_start(piece.samples).reaches(shortest_direction)
+    and not heading_at_end(piece.samples).reaches(shortest_direction)
 }
 
 fn break_between(before: Piece, after: Piece, arriving: Vector, leaving: Vector) -> Break {
@@ -169,7 +117,7 @@ fn breaks(recording: Recording) -> List<Break> {
   var found = List<Break>()
   var last_line: Int? = none
   for i, piece in pieces {
-    if piece.is_speck() { continue }
+    if is_speck(piece) { continue }
     if last_line is some(from) { found.append(breaks_along(pieces[from..i + 1])) }
     last_line = i
   }

@@ -1,7 +1,7 @@
 import math { tau }
 import ./geometry { Point }
 import ./helpers { line, pressed, recording_of, sample, stroke_of }
-import ./recording { Stroke }
+import ./recording { Device, Sample, Stroke }
 
 // How many dropouts there are if these samples follow a line that goes right, and ends at (40, 0)
 // after 100 ms.
