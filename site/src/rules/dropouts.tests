@@ -1,7 +1,7 @@
 import math { tau }
 import ./geometry { Point }
 import ./helpers { line, pressed, recording_of, sample, stroke_of }
-import ./recording { Device, Sample, Stroke }
+import ./recording { Device, Stroke }
 
 // How many dropouts there are if these samples follow a line that goes right, and ends at (40, 0)
 // after 100 ms.
@@ -138,3 +138,32 @@ test "sixty breaks in a row round a bend are sixty dropouts" {
   (strokes, _) = Sputter { skips, slant: 0, pace: 20, is_curved: true }.draw(100)
   expect dropout_times(strokes).size == 60
 }
+
+// A dash that goes right from `x`, and lasts 45 ms.
+fn dash(ms: Int, x: Int) -> Stroke { stroke_of(line(ms, (x, 0), (2, 0), 10)) }
+
+fn speck(ms: Int, x: Int, y: Int = 0, device: Device = :pen) -> Stroke {
+  stroke_of([sample(ms, x, y)], device: device)
+}
+
+// Four dashes, with two specks between the middle two. It gives the dropouts' times in ms.
+fn with_second_speck(second: Stroke) -> List<Int> {
+  strokes = [dash(0, 0), dash(65, 26), speck(130, 55), second, dash(220, 80), dash(285, 106)]
+  dropout_times(strokes).map(time => time / millisecond)
+}
+
+test "one bad break among specks rules out theirs, and no others" {
+  expect with_second_speck(speck(210, 70)) == [45, 110, 130, 210, 265]
+  expect with_second_speck(speck(211, 70)) == [45, 265]
+  expect with_second_speck(speck(210, 60, y: 30)) == [45, 265]
+  expect with_second_speck(speck(210, 70, device: :touch)) == [45, 265]
+}
+
+test "a stroke that leaves no ink is part of the break round it" {
+  (first, hovering) = (pressed(0, [30, 31, 32]), pressed(15, [0, 0], from: (6, 0)))
+  strokes = [first, hovering, pressed(30, [30, 31, 32], from: (12, 0))].map(it => stroke_of(it))
+  [found] = dropouts(recording_of(strokes)) else panic("there's one dropout")
+  expect (found.last.stroke, found.next.stroke, found.duration) == (0, 2, 20 * millisecond)
+}
+
+expect dropouts(Recording()) == []

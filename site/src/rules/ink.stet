@@ -16,6 +16,10 @@ pub type Ink = List<List<Mark>>
 // Which sample of which stroke, or which mark.
 pub data Place { stroke: Int, sample: Int }
 
+pub spec fn Place.is_before(self, other: Place) -> Bool {
+  @stroke < other.stroke or (@stroke == other.stroke and @sample < other.sample)
+}
+
 // Widths go up in steps, so that a stroke can be drawn as a few paths.
 fn width_for(pressure: Int) -> Int {
   if pressure == 0 {
