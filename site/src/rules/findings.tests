@@ -48,3 +48,10 @@ test "a flick that leaves no ink isn't a hook" {
   expect summary([stroke_of(body + line(155, (60, 3), (0, 3), 4, percent: 9))])
     == ["hook 0:30 to 0:34"]
 }
+
+test "each plateau of each device is one finding" {
+  twice = pressed(0, [30, 60] + List.filled(13, 100) + [60] + List.filled(13, 99))
+  finger = stroke_of(pressed(500, [30, 60] + List.filled(13, 100)), device: :touch)
+  expect summary([stroke_of(twice), finger, stroke_of(pressed(1000, List.filled(13, 100)))])
+    == ["ceiling 0:2 to 0:14", "ceiling 0:16 to 0:28", "ceiling 1:2 to 1:14", "ceiling 2:0 to 2:12"]
+}

@@ -19,6 +19,8 @@ const most_bend_degrees = 20.0
 pub data Hook { corner: Int, tip: Int, degrees: F64, pixels: F64 }
 
 pub fn hook_at_end(samples: [Sample]) -> Hook? {
+  claim if result is some(hook) { 0 <= hook.corner < hook.tip and hook.tip == samples.size - 1 }
+
   tip = try samples.last()
   var sharpest: Hook? = none
   for corner in reverse 0..samples.size {
