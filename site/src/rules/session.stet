@@ -18,7 +18,20 @@ pub data Measures { speeds: List<F64>, wobbles: List<Wobble?> }
 pub data Study { measures: Measures, trials: List<Trial> }
 
 pub fn measure(samples: [Sample]) -> Measures {
+  claim result.speeds.size == samples.size and result.wobbles.size == samples.size
+
   Measures { speeds: speeds(samples), wobbles: wobbles(samples) }
+}
+
+spec fn total_lag(samples: [Sample], window_ms: Time) -> Int {
+  require window_ms <= 1000
+
+  smooth(samples, window_ms * 1000).sum(point => point.lag)
+}
+
+spec fn Study.has_lags_of(self, samples: [Sample]) -> Bool {
+  @trials.size == windows_ms.size
+    and every level, tried in @trials { tried.total_lag == total_lag(samples, windows_ms[level]) }
 }
 
 fn trial(samples: [Sample], window_ms: Time) -> Trial {
@@ -37,6 +50,9 @@ fn trial(samples: [Sample], window_ms: Time) -> Trial {
 
 pub type Session { pub readonly recording: Recording, pub readonly studies: List<Study> }
   claim @studies.size == @recording.strokes.size
+  // What's kept for a stroke is what measuring its own samples gives.
+  claim every i, stroke in @recording.strokes { identical(@studies[i], study(stroke.samples)) }
+  claim every i, stroke in @recording.strokes { @studies[i].has_lags_of(stroke.samples) }
 
 pub fn Session.new() -> Session { Session { recording: Recording(), studies: [] } }
 
@@ -59,6 +75,9 @@ pub fn Session.add(edit self, stroke: Stroke) -> Bool {
 }
 
 fn study(samples: [Sample]) -> Study {
+  claim identical(result.measures, measure(samples))
+  claim result.has_lags_of(samples)
+
   trials = windows_ms.map(window_ms => trial(samples, window_ms))
   Study { measures: measure(samples), trials }
 }
@@ -68,16 +87,41 @@ fn study(samples: [Sample]) -> Study {
 pub data Outcome { key window_ms: Time, roughness: Roughness, lag_ms: F64, trail: F64 }
 
 pub fn Session.outcomes(self) -> List<Outcome> {
+  // Each setting's lag is the mean over every sample of every stroke.
+  claim result.size == windows_ms.size
+  claim every level, outcome in result {
+    outcome.window_ms == windows_ms[level]
+      and identical(
+        outcome.lag_ms,
+        F64(@lag_at(level)) / F64(max(@recording.sample_count(), 1) * 1000),
+      )
+  }
+
   sample_count = max(@recording.sample_count(), 1)
   List.filled_by(windows_ms.size, level => {
     trials = @studies.map(study => study.trials[level])
     Outcome {
       window_ms: windows_ms[level],
       roughness: Roughness.overall(trials.map(trial => trial.roughness)),
-      lag_ms: F64(trials.sum(trial => trial.total_lag)) / F64(sample_count * millisecond),
+      lag_ms: F64(@lag_at(level)) / F64(sample_count * millisecond),
       trail: largest(trials.map(trial => trial.longest_trail)),
     }
   })
+}
+
+fn Session.lag_at(self, level: Int) -> Int {
+  require 0 <= level < windows_ms.size
+  claim result == @recording.strokes.sum(stroke => total_lag(stroke.samples, windows_ms[level]))
+
+  var total = 0
+  for i, kept in @studies {
+    invariant total
+      == @recording.strokes[..i].sum(stroke => total_lag(stroke.samples, windows_ms[level]))
+
+    total += kept.trials[level].total_lag
+  }
+
+  total
 }
 
 // It's 0 if there are none.
