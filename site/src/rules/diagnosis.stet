@@ -1,7 +1,7 @@
 // What each trouble most likely comes from.
-import ./findings { Finding }
-import ./pressure { nearly_full }
-import ./recording { Pressure }
+import ./findings { Finding, findings_in }
+import ./pressure { has_pressure, nearly_full }
+import ./recording { Device, Pressure, Recording }
 import ./session { steady_wobble }
 import ./wobble { Roughness }
 
@@ -31,7 +31,31 @@ pub fn Clue.suspect(self) -> Suspect {
 }
 
 pub fn clues(roughness: Roughness, findings: [Finding]) -> List<Clue> {
+  // The settings are only blamed for a ceiling, or for a dropout whose pressure is known.
+  claim if result.any(clue => clue.suspect() == :settings) {
+    findings.any(finding => rests_on_pressure(finding))
+  }
+
   wobble_clues(roughness) + finding_clues(findings)
+}
+
+spec fn rests_on_pressure(finding: Finding) -> Bool {
+  match finding.fault {
+    :hook(_) => false
+    :ceiling(_) => true
+    :dropout(gap) => gap.is_fade() or gap.pressure is not none
+  }
+}
+
+// If no device has pressure, there's no finding about it, and no advice to change its settings.
+pub proof fn no_pressure_no_blame(recording: Recording, roughness: Roughness) {
+  require every device: Device { not has_pressure(recording, device) }
+  claim if findings_in(recording) returns findings {
+    not findings.any(finding => rests_on_pressure(finding))
+      and if clues(roughness, findings) returns found {
+        found.all(clue => clue.suspect() != :settings)
+      }
+  }
 }
 
 fn wobble_clues(roughness: Roughness) -> List<Clue> {
