@@ -2,6 +2,8 @@
 import ./geometry { Point, pixel }
 import ./recording { Sample, full_pressure }
 
+part proofs/ink
+
 const thinnest = 60
 const width_step = 40
 const width_steps = 16
@@ -47,18 +49,49 @@ pub fn marks(samples: [Sample], has_pressure: Bool) -> List<Mark> {
   })
 }
 
+// Whether a line of this width would cover the point, if it had the mark's middle and round ends.
+spec fn Mark.would_cover(self, point: Point, width: Int) -> Bool {
+  (along, offset, past) = (@from.to(@to), @from.to(point), @to.to(point))
+  width >= 0
+    and if offset.dot(along) <= 0 {
+      4 * offset.dot(offset) <= width * width
+    } else if past.dot(along) >= 0 {
+      4 * past.dot(past) <= width * width
+    } else {
+      4 * along.cross(offset) * along.cross(offset) <= width * width * along.dot(along)
+    }
+}
+
 // How far a point is from the edge of a mark. It's 0 or less for a point that the mark covers.
 pub fn Mark.distance_to(self, point: Point) -> Int {
-  (along, offset) = (@from.to(@to), @from.to(point))
-  from_middle = if offset.dot(along) <= 0 {
-    offset.pixels()
-  } else if offset.dot(along) >= along.dot(along) {
-    @to.to(point).pixels()
-  } else {
-    F64(along.cross(offset).abs()) / F64(along.dot(along)).sqrt() / F64(pixel)
-  }
+  // The mark would have to grow by just this much on every side to cover the point.
+  claim @would_cover(point, @width + 2 * result)
+  claim not @would_cover(point, @width + 2 * (result - 1))
 
-  (from_middle * F64(pixel) - F64(@width) / 2.0).ceil().to_int_clamped()
+  needed = @width_to_cover(point)
+  distance = (needed - @width).ceil_div(2)
+  proof wider_covers_more(self, point, needed, @width + 2 * distance)
+  proof wider_covers_more(self, point, @width + 2 * (distance - 1), needed - 1)
+  distance
+}
+
+fn Mark.width_to_cover(self, point: Point) -> Int {
+  claim @would_cover(point, result) and not @would_cover(point, result - 1)
+
+  (along, offset, past) = (@from.to(@to), @from.to(point), @to.to(point))
+  if offset.dot(along) <= 0 { return root_above(4 * offset.dot(offset)) }
+  if past.dot(along) >= 0 { return root_above(4 * past.dot(past)) }
+  (aside, length) = (i128(along.cross(offset)), i128(along.dot(along)))
+  root_above(Int((4 * aside * aside + length - 1) / length))
+}
+
+// The square root, rounded up.
+fn root_above(square: Int) -> Int {
+  require square >= 0
+  claim result >= 0 and square <= result * result
+  claim result == 0 or (result - 1) * (result - 1) < square
+
+  if square == 0 { 0 } else { (square - 1).isqrt() + 1 }
 }
 
 // The mark that shows nearest to a point, if any is within reach. It goes by marks and not by
@@ -118,13 +151,28 @@ spec fn is_best_so_far(
 pub fn sample_near(ink: [List<Mark>], point: Point, reach: Int) -> Place? {
   claim (result is none) == (mark_near(ink, point, reach) is none)
   claim if result is some(place) and mark_near(ink, point, reach) is some(mark) {
-    place.stroke == mark.stroke and max(mark.sample - 1, 0) <= place.sample <= mark.sample
+    place == nearer_end(ink, mark, point)
   }
 
   place = try mark_near(ink, point, reach)
   mark = ink[place.stroke][place.sample]
-  is_nearer_start = point.to(mark.from).pixels() < point.to(mark.to).pixels()
+  (to_start, to_end) = (point.to(mark.from), point.to(mark.to))
+  is_nearer_start = to_start.dot(to_start) < to_end.dot(to_end)
   if is_nearer_start { Place { ..place, sample: max(place.sample - 1, 0) } } else { place }
+}
+
+// The sample that a mark leads up to, unless the point is in the half that's nearer the one before.
+pub spec fn nearer_end(ink: [List<Mark>], place: Place, point: Point) -> Place {
+  require 0 <= place.stroke < ink.size and 0 <= place.sample < ink[place.stroke].size
+
+  mark = ink[place.stroke][place.sample]
+  along = mark.from.to(mark.to)
+  is_in_first_half = 2 * mark.from.to(point).dot(along) < along.dot(along)
+  if is_in_first_half and place.sample > 0 {
+    Place { ..place, sample: place.sample - 1 }
+  } else {
+    place
+  }
 }
 
 pub data Area { left: Int, top: Int, right: Int, bottom: Int }

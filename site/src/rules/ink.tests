@@ -1,3 +1,4 @@
+import ./geometry { farthest }
 import ./helpers { line, point, sample }
 
 const reach = 10 * pixel
@@ -48,4 +49,10 @@ test "an area is crossed by any mark whose middle it holds" (a: Point, b: Point,
   middle = Point { x: (a.x + b.x) / 2, y: (a.y + b.y) / 2 }
   mark = Mark { from: a, to: b, width: 100 }
   expect Area.between(middle, corner).is_crossed_by(mark) and mark.distance_to(middle) == -50
+}
+
+test "a mark right across the range can be measured from any point" (point: Point) {
+  (low, high) = (Point { x: -farthest, y: -farthest }, Point { x: farthest, y: farthest })
+  distance = Mark { from: low, to: high, width: 0 }.distance_to(point)
+  expect (F64(distance) - F64((point.x - point.y).abs()) / 2.0.sqrt()).is_near(0.5, 0.501)
 }
