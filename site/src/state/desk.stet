@@ -1,7 +1,8 @@
 // The session that's open, and all that follows from it.
 import ../rules/findings { Finding, findings_in }
 import ../rules/period { Period }
-import ../rules/ink { Ink, Place, marks }
+import ../rules/ink { Ink, Place }
+import ../rules/picture { recorded_layer }
 import ../rules/pressure { devices_with_pressure }
 import ../rules/recording { Recording, Sample, Stroke }
 import ../rules/session { Session }
@@ -27,8 +28,7 @@ pub live session = if @source == :sheet { @sheet } else { @opened }
 pub live strokes = @session.recording.strokes
 pub live sensing = devices_with_pressure(@session.recording)
 
-pub live recorded_ink: Ink =
-  @strokes.map(stroke => marks(stroke.samples, @sensing.has(stroke.device)))
+pub live recorded_ink: Ink = recorded_layer(@session.recording)
 
 pub live findings = findings_in(@session.recording)
 pub live outcomes = @session.outcomes()

@@ -1,9 +1,10 @@
 // The samples that are selected, and the one that's pointed at. The paper and the timeline share
 // these, which is what links them.
 import ../rules/geometry { Point }
-import ../rules/ink { Area, Place, sample_near }
+import ../rules/ink { Area, Place }
 import ../rules/period { Period }
-import ../rules/selection { Selection, during, from_to, neighbor, sample_at, whole_stroke, within }
+import ../rules/picture { caught_by, place_at }
+import ../rules/selection { Selection, during, from_to, neighbor, sample_at, whole_stroke }
 import ./desk
 import ./preview
 import ./replay
@@ -21,7 +22,7 @@ var hovered: Place? = none
 pub var finding: Int? = none
 
 pub live selection = match @sweep {
-  some(:area(area)) => caught_by(area)
+  some(:area(area)) => caught_by(preview.ink, desk.recorded_ink, area)
   some(:period(period)) => during(desk.session.recording, period)
   none => @chosen
 }
@@ -47,19 +48,8 @@ fn choose(selected: Selection, place: Place?) {
 
 pub fn hover(place: Place?) { @hovered = place }
 
-// A preview is drawn over the recorded ink, so it's tried first, and either leads to the samples.
-pub fn place_at_point(point: Point, reach: Int) -> Place? {
-  for limit in [0, reach] {
-    if sample_near(preview.ink, point, limit) is some(place) { return place }
-    if sample_near(desk.recorded_ink, point, limit) is some(place) { return place }
-  }
-
-  none
-}
-
-fn caught_by(area: Area) -> Selection {
-  previewed = within(preview.ink, area)
-  if previewed.is_empty() { within(desk.recorded_ink, area) } else { previewed }
+pub fn place_at_point(point: Point, reach: Size) -> Place? {
+  place_at(preview.ink, desk.recorded_ink, point, reach)
 }
 
 // A time in the middle of a rest has no sample.

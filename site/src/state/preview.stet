@@ -1,6 +1,7 @@
 // The stabilizer's preview. This file keeps only a setting, and derives the smoothed ink from it.
-import ../rules/ink { Ink, marks }
-import ../rules/smoothing { preview, windows_ms }
+import ../rules/ink { Ink }
+import ../rules/picture { previewed_layer }
+import ../rules/smoothing { windows_ms }
 import ./desk
 
 // A position in `windows_ms`. The first is no smoothing.
@@ -10,12 +11,6 @@ pub live is_on = @level > 0
 pub live window_ms = windows_ms[@level]
 
 // It has no strokes while the preview is off.
-pub live ink: Ink = if @is_on {
-  desk.strokes.map(
-    stroke => marks(preview(stroke.samples, @window_ms), desk.sensing.has(stroke.device))
-  )
-} else {
-  []
-}
+pub live ink: Ink = if @is_on { previewed_layer(desk.session.recording, @window_ms) } else { [] }
 
 pub fn set_level(chosen: Int) { @level = chosen.clamp(0, windows_ms.size - 1) }

@@ -1,7 +1,7 @@
 // What the pointer does on the paper, with each tool.
 import browser
 import extra/gestures
-import ../rules/geometry { Point, paper_width, to_pixels }
+import ../rules/geometry { Point, farthest, paper_width, to_pixels }
 import ../rules/ink { Area, Place }
 import ../rules/recording { Device }
 import ../state/focus
@@ -54,7 +54,7 @@ pub view DrawingSurface(...div) {
 }
 
 fn place_under(event: PointerEvent) -> Place? {
-  reach = (pick_reach * F64(paper_width) / event.width).to_int_clamped()
+  reach = (pick_reach * F64(paper_width) / event.width).to_int_clamped(0, farthest)
   focus.place_at_point(point_of(event), reach)
 }
 
