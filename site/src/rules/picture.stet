@@ -91,7 +91,36 @@ pub proof fn ink_leads_to_a_recorded_sample(
   }
 }
 
+// What a box selects. Each stroke goes by its preview if the box catches any of that, and else by
+// its recorded ink.
 pub fn caught_by(previewed: [List<Mark>], recorded: [List<Mark>], area: Area) -> Selection {
-  caught = within(previewed, area)
-  if caught.is_empty() { within(recorded, area) } else { caught }
+  require previewed.size <= recorded.size
+    and every i, row in previewed { row.size == recorded[i].size }
+  claim every i, drawn in recorded {
+    is_previewed = i < previewed.size and shows_in(previewed[i], area)
+    seen = if is_previewed { previewed[i] } else { drawn }
+    every j in 0..drawn.size {
+      result.has(i, j)
+        == (area.is_crossed_by(seen[j]) or (j + 1 < seen.size and area.is_crossed_by(seen[j + 1])))
+    }
+  }
+
+  // A stroke that shows in the box is never left out, whatever else is there.
+  claim every i, drawn in recorded {
+    if shows_in(drawn, area) or (i < previewed.size and shows_in(previewed[i], area)) {
+      any j in 0..drawn.size { result.has(i, j) }
+    }
+  }
+
+  seen = List.filled_by(recorded.size, i => {
+    if i < previewed.size and shows_in(previewed[i], area) { previewed[i] } else { recorded[i] }
+  })
+
+  within(seen, area)
+}
+
+fn shows_in(drawn: [Mark], area: Area) -> Bool {
+  claim result == any mark in drawn { mark.width > 0 and area.is_crossed_by(mark) }
+
+  drawn.any(mark => mark.width > 0 and area.is_crossed_by(mark))
 }

@@ -1,5 +1,5 @@
 import ./geometry { pixel }
-import ./helpers { line, point, recording_of, stroke_of }
+import ./helpers { line, point, pressed, recording_of, stroke_of }
 
 // Goes right from (0, 0) to (200, 0), and then down to (200, 200). Over 100 ms, its preview trails
 // by 19 px, so it cuts the corner and stops at (200, 181).
@@ -22,4 +22,30 @@ test "a point that's on neither leads to the preview if that's in reach" {
   expect sample_under(205, 186) == 200
   expect sample_under(205, 198) == 199
   expect sample_under(214, 100) is none
+}
+
+fn boxed(recording: Recording, from: (Int, Int), to: (Int, Int)) -> List<(Int, Int)> {
+  area = Area.between(point(from.0, from.1), point(to.0, to.1))
+  selected = caught_by(previewed_layer(recording, 100), recorded_layer(recording), area)
+  selected.places().map(place => (place.stroke, place.sample))
+}
+
+test "a box selects what a stroke's preview stands for, or else its recorded ink" {
+  expect boxed(corner(), (100, -5), (100, 5)) == [(0, 59), (0, 60)]
+  expect boxed(corner(), (195, 191), (205, 191)) == [(0, 195), (0, 196)]
+  expect boxed(corner(), (20, 20), (150, 150)) == []
+}
+
+// The first line's preview stops at 81 px, and the second's goes on past the box.
+test "one stroke's preview doesn't keep a box from another stroke's recorded ink" {
+  (short, long) = (line(0, (0, 0), (2, 0), 51), line(500, (0, 10), (2, 0), 101))
+  expect boxed(recording_of([stroke_of(short), stroke_of(long)]), (90, -5), (90, 15))
+    == [(0, 44), (0, 45), (0, 46), (1, 54), (1, 55)]
+}
+
+// The pressure fails from 100 to 118 px, so the preview's gap is 19 px before that.
+test "a gap in the preview doesn't keep a box from the recorded ink that shows through it" {
+  percents = List.filled_by(100, i => if 50 <= i < 60 { 0 } else { 30 + i % 2 })
+  expect boxed(recording_of([stroke_of(pressed(0, percents))]), (90, -5), (90, 5))
+    == [(0, 44), (0, 45), (0, 46)]
 }
