@@ -2,6 +2,7 @@
 // can't disagree about what's selected.
 import ./ink { Area, Mark, Place }
 import ./period { Period }
+import ./pieces { is_recorded, recorded }
 import ./recording { Recording, Sample }
 import ./spans { Span, spans_of }
 
@@ -60,6 +61,13 @@ fn is_caught(marks: [Mark], position: Int, area: Area) -> Bool {
 
 // The samples from one place to another, with both ends.
 pub fn from_to(recording: Recording, first: Place, last: Place) -> Selection {
+  claim every i, stroke in recording.strokes {
+    every j in 0..stroke.samples.size {
+      place = Place { stroke: i, sample: j }
+      result.has(i, j) == not (place.is_before(first) or last.is_before(place))
+    }
+  }
+
   strokes: List<List<Span>> = List.filled_by(recording.strokes.size, stroke => {
     if stroke < first.stroke or last.stroke < stroke { return [] }
     size = recording.strokes[stroke].samples.size
@@ -72,6 +80,10 @@ pub fn from_to(recording: Recording, first: Place, last: Place) -> Selection {
 }
 
 pub fn whole_stroke(recording: Recording, stroke: Int) -> Selection {
+  claim every i, other in recording.strokes {
+    every j in 0..other.samples.size { result.has(i, j) == (i == stroke) }
+  }
+
   last = Place { stroke, sample: recording.strokes[stroke].samples.size - 1 }
   from_to(recording, Place { stroke, sample: 0 }, last)
 }
@@ -89,6 +101,18 @@ pub fn Selection.places(self) -> List<Place> {
 
 // When each selected span was drawn, in order.
 pub fn Selection.periods(self, recording: Recording) -> List<Period> {
+  claim every i, spans in @strokes {
+    every span in spans {
+      any period in result { is_period_of(period, recording, i, span) }
+    }
+  }
+
+  claim every period in result {
+    any i, spans in @strokes {
+      any span in spans { is_period_of(period, recording, i, span) }
+    }
+  }
+
   var periods = List<Period>()
   for stroke, spans in @strokes {
     samples = recording.strokes[stroke].samples
@@ -100,6 +124,13 @@ pub fn Selection.periods(self, recording: Recording) -> List<Period> {
   periods
 }
 
+spec fn is_period_of(period: Period, recording: Recording, stroke: Int, span: Span) -> Bool {
+  0 <= stroke < recording.strokes.size
+    and span.to <= recording.strokes[stroke].samples.size
+    and period.from == recording.strokes[stroke].samples[span.from].time
+    and period.to == recording.strokes[stroke].samples[span.to - 1].time
+}
+
 // From the first selected sample to the last.
 pub fn Selection.extent(self, recording: Recording) -> Period? {
   periods = @periods(recording)
@@ -108,6 +139,15 @@ pub fn Selection.extent(self, recording: Recording) -> Period? {
 
 // The sample that was taken nearest to a time.
 pub fn sample_at(recording: Recording, time: Int) -> Place? {
+  claim (result is none) == recording.strokes.is_empty()
+  claim if result is some(place) {
+    is_recorded(recording, place) and every stroke in recording.strokes {
+      every sample in stroke.samples {
+        (recorded(recording, place).time - time).abs() <= (sample.time - time).abs()
+      }
+    }
+  }
+
   stroke =
     try recording.strokes.find_min_by(stroke => max(stroke.start() - time, time - stroke.end()))
   sample = try recording.strokes[stroke].samples.find_min_by(sample => (sample.time - time).abs())
