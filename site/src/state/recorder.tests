@@ -3,6 +3,7 @@ import ../page_helpers {
   click_paper, draw, highlight, on_paper, open_sheet, point_on_paper, saved_strokes,
 }
 import ../rules/geometry { to_pixels }
+import ../rules/recording { millisecond }
 
 with test_tabs
 

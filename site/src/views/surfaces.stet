@@ -1,11 +1,12 @@
 // What the pointer does on the paper, with each tool.
 import browser
 import extra/gestures
+import ../rules/capture { Pointer, Report }
 import ../rules/geometry { Point, farthest, paper_width, to_pixels }
 import ../rules/ink { Area, Place }
 import ../rules/recording { Device }
 import ../state/focus
-import ../state/recorder { Report }
+import ../state/recorder
 
 // Ink can be picked from this many of the screen's pixels away.
 const pick_reach = 12.0
@@ -15,8 +16,9 @@ fn point_of(event: PointerEvent, dx: F64 = 0.0, dy: F64 = 0.0) -> Point {
   Point.from_pixels((event.x + dx) * scale, (event.y + dy) * scale)
 }
 
-fn device_of(event: PointerEvent) -> Device {
-  if event.pen { :pen } else if event.touch { :touch } else { :mouse }
+fn pointer_of(event: PointerEvent) -> Pointer {
+  device: Device = if event.pen { :pen } else if event.touch { :touch } else { :mouse }
+  Pointer { id: event.id, device }
 }
 
 fn report_of(event: PointerEvent) -> Report {
@@ -43,7 +45,7 @@ fn reports_of(event: PointerEvent) -> List<Report> {
 pub view DrawingSurface(...div) {
   <div
     on.pointerdown={
-      if event.button == 0 { recorder.press(event.id, device_of(event), report_of(event)) }
+      if event.button == 0 { recorder.press(pointer_of(event), report_of(event)) }
     }
     on.pointermove={if recorder.wet is not none { recorder.move(event.id, reports_of(event)) }}
     on.pointerup={recorder.lift(event.id, report_of(event))}

@@ -1,0 +1,132 @@
+// Turns what pointers report into strokes. Only one pointer draws at a time.
+import ./geometry { Point }
+import ./recording {
+  Device, Recording, Sample, Stroke, Time, full_pressure, latest, longest_rest, millisecond,
+}
+
+// One report from the browser. `stamp` is in milliseconds on its clock, and `pressure` is 0 to 1.
+pub data Report { stamp: F64, at: Point, pressure: F64 }
+
+pub data Pointer { id: Int, device: Device }
+
+pub type Capture {
+  // The stroke that's being drawn, and the pointer that's drawing it.
+  pub readonly wet: Stroke? = none,
+  drawn_by: Int = 0,
+  // The browser's times for the start of that stroke, and for the end of the one before it.
+  first_stamp: F64 = 0.0,
+  last_stamp: F64? = none,
+}
+
+pub fn Capture.new() -> Capture { Capture {} }
+
+// Call this as a pointer lands, before `press`. It returns a stroke whose lift was never reported.
+pub fn Capture.make_way(edit self, pointer: Pointer) -> Stroke? {
+  // A stroke goes on, or is handed over whole. Only a palm's is ever lost.
+  claim if old @wet is some(stroke) {
+    if stroke.device == :touch and pointer.device == :pen {
+      @wet is none and result is none
+    } else {
+      (@wet == stroke and result is none) or (@wet is none and result == stroke)
+    }
+  } else {
+    @wet is none and result is none
+  }
+
+  // A pointer is never shut out by its own last stroke. A pen may have a new id each time.
+  claim if pointer.id == old @drawn_by or (pointer.device == :pen and (old @wet)?.device == :pen) {
+    @wet is none
+  }
+
+  device = try @wet?.device
+  if device == :touch and pointer.device == :pen {
+    @wet = none
+    return none
+  }
+
+  is_back = pointer.id == @drawn_by or (device == :pen and pointer.device == :pen)
+  if is_back { @finish() } else { none }
+}
+
+// Starts a stroke that will follow the recording's, unless another pointer is drawing.
+pub fn Capture.press(edit self, pointer: Pointer, report: Report, recording: Recording) -> Bool {
+  claim result == (old @wet is none)
+  claim if not result { identical(self, old self) }
+  claim if result {
+    @drawn_by == pointer.id
+      and @wet is some(stroke)
+      and stroke.device == pointer.device
+      and stroke.samples.size == 1
+      and is_as_reported(stroke.samples[0], report)
+      and stroke.start() >= recording.end()
+  }
+
+  if @wet is not none { return false }
+  rest = @last_stamp.map(stamp => microseconds(report.stamp - stamp)) else longest_rest
+  @wet = Stroke(pointer.device, sample_of(report, recording.time_after(rest)))
+  @drawn_by = pointer.id
+  @first_stamp = report.stamp
+  true
+}
+
+pub fn Capture.move(edit self, id: Int, reports: [Report]) {
+  claim @drawn_by == old @drawn_by
+
+  // Each report of the pointer that's drawing adds one sample, and no other pointer's adds any.
+  claim if id == @drawn_by and old @wet is some(before) {
+    @wet is some(stroke) and goes_on_with(stroke, before, reports)
+  } else {
+    identical(self, old self)
+  }
+
+  if id != @drawn_by { return }
+  if edit @wet is some(stroke) {
+    spec before = stroke
+    for count, report in reports {
+      invariant goes_on_with(stroke, before, reports[..count])
+
+      elapsed = microseconds(report.stamp - @first_stamp)
+      stroke.add(sample_of(report, min(stroke.start() + elapsed, latest)))
+    }
+  }
+}
+
+// A stroke that's interrupted keeps all that was drawn of it.
+pub fn Capture.release(edit self, id: Int) -> Stroke? {
+  claim if id == old @drawn_by {
+    result == old @wet and @wet is none
+  } else {
+    result is none and identical(self, old self)
+  }
+
+  if id == @drawn_by { @finish() } else { none }
+}
+
+pub fn Capture.finish(edit self) -> Stroke? {
+  claim result == old @wet and @wet is none
+
+  stroke = try @wet.take()
+  @last_stamp = @first_stamp + F64(stroke.end() - stroke.start()) / F64(millisecond)
+  stroke
+}
+
+spec fn goes_on_with(stroke: Stroke, before: Stroke, reports: [Report]) -> Bool {
+  stroke.device == before.device
+    and stroke.samples.size == before.samples.size + reports.size
+    and stroke.samples[..before.samples.size] == before.samples
+    and every i, report in reports {
+      is_as_reported(stroke.samples[before.samples.size + i], report)
+    }
+}
+
+spec fn is_as_reported(sample: Sample, report: Report) -> Bool {
+  sample.at == report.at
+    and sample.pressure == (report.pressure * 10_000.0).round().to_int_clamped(0, 10_000)
+}
+
+fn microseconds(ms: F64) -> Time { (ms * F64(millisecond)).round().to_int_clamped(0, latest) }
+
+fn sample_of(report: Report, time: Time) -> Sample {
+  pressure = (report.pressure * F64(full_pressure)).round().to_int_clamped(0, full_pressure)
+  Sample { time, at: report.at, pressure }
+}

@@ -1,0 +1,117 @@
+import ./dropouts { dropouts }
+import ./geometry { pixel }
+import ./helpers { point }
+
+// A capture and its recording, joined as the page joins them. Times are in ms, and places in px.
+data Sheet { capture: Capture = Capture(), recording: Recording = Recording() }
+
+fn report(ms: Int, x: Int) -> Report { Report { stamp: F64(ms), at: point(x, 0), pressure: 0.4 } }
+
+fn Sheet.keep(edit self, finished: Stroke?) {
+  if finished is some(stroke) and not @recording.add(stroke) { panic("strokes come in order") }
+}
+
+fn Sheet.press(edit self, pointer: Pointer, ms: Int, x: Int) {
+  @keep(@capture.make_way(pointer))
+  _ = @capture.press(pointer, report(ms, x), @recording)
+}
+
+// It goes 20 px to the right in 10 ms, and doesn't lift.
+fn Sheet.dash(edit self, pointer: Pointer, ms: Int, x: Int) {
+  @press(pointer, ms, x)
+  @capture.move(pointer.id, [report(ms + 10, x + 20)])
+}
+
+// The time and the place of each sample of each stroke, once any that's wet is finished.
+fn Sheet.strokes(edit self) -> List<List<(Int, Int)>> {
+  @keep(@capture.finish())
+  @recording.strokes.map(
+    it => it.samples.map(sample => (sample.time / millisecond, sample.at.x / pixel))
+  )
+}
+
+fn pen(id: Int) -> Pointer { Pointer { id, device: :pen } }
+
+fn finger(id: Int) -> Pointer { Pointer { id, device: :touch } }
+
+const mouse = Pointer { id: 1, device: :mouse }
+
+test "after a lift that's never reported, the next press keeps that stroke and starts another" {
+  (first, second) = each((pen(2), pen(2)), (pen(2), pen(3)), (mouse, mouse), (finger(4), finger(4)))
+  var sheet = Sheet {}
+  sheet.dash(first, 7000, 0)
+  sheet.dash(second, 7050, 300)
+  expect sheet.strokes() == [[(0, 0), (10, 20)], [(50, 300), (60, 320)]]
+}
+
+test "the rest after a lost lift is timed from the last sample, so only a brief one is a dropout" {
+  (rest, count) = each((80, 1), (81, 0), (3_600_000, 0))
+  var sheet = Sheet {}
+  sheet.dash(pen(2), 7000, 0)
+  sheet.dash(pen(3), 7010 + rest, 30)
+  expect sheet.strokes().size == 2 and dropouts(sheet.recording).size == count
+}
+
+test "a lift that comes late, with the pen's old id, doesn't end its new stroke" {
+  var sheet = Sheet {}
+  sheet.dash(pen(2), 0, 0)
+  sheet.dash(pen(3), 50, 300)
+  sheet.capture.move(2, [report(65, 20)])
+  expect sheet.capture.release(2) is none
+  sheet.capture.move(3, [report(70, 340)])
+  expect sheet.strokes()[1] == [(50, 300), (60, 320), (70, 340)]
+}
+
+test "a palm leaves no ink, whether it lands before the pen or after" {
+  var sheet = Sheet {}
+  sheet.dash(finger(4), 0, 800)
+  sheet.dash(pen(2), 20, 0)
+  sheet.dash(finger(5), 40, 900)
+  expect sheet.strokes() == [[(0, 0), (10, 20)]]
+}
+
+type Who = pen | mouse | finger | other_finger
+type Step = press(Who) | move(Who) | release(Who)
+
+table pointer_for(who: Who) -> Pointer {
+  :pen          => pen(2)
+  :mouse        => mouse
+  :finger       => finger(4)
+  :other_finger => finger(5)
+}
+
+// Any event may be missing or come twice, and the browser's clock may step back.
+test "with several pointers at once, each stroke has all of one pointer's reports and no other's" (
+  steps: List<(Step, i8)>,
+) {
+  var sheet = Sheet {}, ms = 0
+  var expected = List<(Device, List<Int>)>()
+  var drawing: Who? = none
+  for x, (step, wait) in steps {
+    ms += wait
+    match step {
+      :press(who) => {
+        sheet.press(pointer_for(who), ms, x)
+        is_palm = who == :pen and (drawing == :finger or drawing == :other_finger)
+        if is_palm { _ = expected.pop() }
+        if is_palm or drawing is none or drawing == who {
+          expected.push((pointer_for(who).device, [x]))
+          drawing = who
+        }
+      }
+      :move(who) => {
+        sheet.capture.move(pointer_for(who).id, [report(ms, x)])
+        if drawing == who { expected[expected.size - 1].1.push(x) }
+      }
+      :release(who) => {
+        sheet.keep(sheet.capture.release(pointer_for(who).id))
+        if drawing == who { drawing = none }
+      }
+    }
+  }
+
+  sheet.keep(sheet.capture.finish())
+  expect sheet.recording.strokes.map(
+    it => (it.device, it.samples.map(sample => sample.at.x / pixel))
+  ) == expected
+}
