@@ -7,7 +7,8 @@ import ./recording {
 // One report from the browser. `stamp` is in milliseconds on its clock, and `pressure` is 0 to 1.
 pub data Report { stamp: F64, at: Point, pressure: F64 }
 
-pub data Pointer { id: Int, device: Device }
+// `is_alone` means that no other pointer of its kind was down as it landed.
+pub data Pointer { id: Int, device: Device, is_alone: Bool }
 
 pub type Capture {
   // The stroke that's being drawn, and the pointer that's drawing it.
@@ -33,8 +34,10 @@ pub fn Capture.make_way(edit self, pointer: Pointer) -> Stroke? {
     @wet is none and result is none
   }
 
-  // A pointer is never shut out by its own last stroke. A pen may have a new id each time.
-  claim if pointer.id == old @drawn_by or (pointer.device == :pen and (old @wet)?.device == :pen) {
+  // A pointer is never shut out by a stroke that must be over. A pen may have a new id each time.
+  spec is_same_kind = (old @wet)?.device == pointer.device
+  claim if pointer.id == old @drawn_by
+      or (is_same_kind and (pointer.device == :pen or pointer.is_alone)) {
     @wet is none
   }
 
@@ -44,7 +47,8 @@ pub fn Capture.make_way(edit self, pointer: Pointer) -> Stroke? {
     return none
   }
 
-  is_back = pointer.id == @drawn_by or (device == :pen and pointer.device == :pen)
+  is_back =
+    pointer.id == @drawn_by or (device == pointer.device and (device == :pen or pointer.is_alone))
   if is_back { @finish() } else { none }
 }
 

@@ -30,14 +30,20 @@ fn Sheet.strokes(edit self) -> List<List<(Int, Int)>> {
   )
 }
 
-fn pen(id: Int) -> Pointer { Pointer { id, device: :pen } }
+fn pen(id: Int) -> Pointer { Pointer { id, device: :pen, is_alone: false } }
 
-fn finger(id: Int) -> Pointer { Pointer { id, device: :touch } }
+fn finger(id: Int, is_alone: Bool = false) -> Pointer { Pointer { id, device: :touch, is_alone } }
 
-const mouse = Pointer { id: 1, device: :mouse }
+const mouse = Pointer { id: 1, device: :mouse, is_alone: true }
 
 test "after a lift that's never reported, the next press keeps that stroke and starts another" {
-  (first, second) = each((pen(2), pen(2)), (pen(2), pen(3)), (mouse, mouse), (finger(4), finger(4)))
+  (first, second) = each(
+    (pen(2), pen(2)),
+    (pen(2), pen(3)),
+    (mouse, mouse),
+    (finger(4), finger(4)),
+    (finger(4), finger(5, is_alone: true)),
+  )
   var sheet = Sheet {}
   sheet.dash(first, 7000, 0)
   sheet.dash(second, 7050, 300)
@@ -66,7 +72,7 @@ test "a palm leaves no ink, whether it lands before the pen or after" {
   var sheet = Sheet {}
   sheet.dash(finger(4), 0, 800)
   sheet.dash(pen(2), 20, 0)
-  sheet.dash(finger(5), 40, 900)
+  sheet.dash(finger(5, is_alone: true), 40, 900)
   expect sheet.strokes() == [[(0, 0), (10, 20)]]
 }
 

@@ -16,9 +16,13 @@ fn point_of(event: PointerEvent, dx: F64 = 0.0, dy: F64 = 0.0) -> Point {
   Point.from_pixels((event.x + dx) * scale, (event.y + dy) * scale)
 }
 
+fn browser_event(event: PointerEvent) -> browser.PointerEvent? {
+  browser.event_of(event.handle)?.as<browser.PointerEvent>()
+}
+
 fn pointer_of(event: PointerEvent) -> Pointer {
   device: Device = if event.pen { :pen } else if event.touch { :touch } else { :mouse }
-  Pointer { id: event.id, device }
+  Pointer { id: event.id, device, is_alone: browser_event(event)?.is_primary else false }
 }
 
 fn report_of(event: PointerEvent) -> Report {
@@ -29,7 +33,7 @@ fn report_of(event: PointerEvent) -> Report {
 // tucked inside the event, unless the browser is too old for that. The event itself stands for the
 // newest of them.
 fn reports_of(event: PointerEvent) -> List<Report> {
-  own = browser.event_of(event.handle)?.as<browser.PointerEvent>() else return [report_of(event)]
+  own = browser_event(event) else return [report_of(event)]
   merged = own.get_coalesced_events() catch _ { return [report_of(event)] }
   newest = merged.last() else return [report_of(event)]
   merged.map(move => {
@@ -42,12 +46,23 @@ fn reports_of(event: PointerEvent) -> List<Report> {
   })
 }
 
+// A pen's pressure can fail while its tip is down, and its barrel button can stand in for its tip.
+// So a pointer has only left the paper if it has neither.
+fn is_hovering(event: PointerEvent) -> Bool {
+  event.pressure == 0.0 and browser_event(event)?.buttons == 0
+}
+
+// A pointer that hovers in the middle of its stroke has lifted, though that was never reported.
+fn draw_to(event: PointerEvent) {
+  if is_hovering(event) { recorder.cancel(event.id) } else { recorder.move(event.id, reports_of(event)) }
+}
+
 pub view DrawingSurface(...div) {
   <div
     on.pointerdown={
       if event.button == 0 { recorder.press(pointer_of(event), report_of(event)) }
     }
-    on.pointermove={if recorder.wet is not none { recorder.move(event.id, reports_of(event)) }}
+    on.pointermove={if recorder.wet is not none { draw_to(event) }}
     on.pointerup={recorder.lift(event.id, report_of(event))}
     on.pointercancel={recorder.cancel(event.id)}
     on.contextmenu={event.prevent_default()}
