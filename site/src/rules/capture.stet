@@ -85,10 +85,7 @@ pub fn Capture.move(edit self, id: Int, reports: [Report]) {
 
   if id != @drawn_by { return }
   if edit @wet is some(stroke) {
-    spec before = stroke
-    for count, report in reports {
-      invariant goes_on_with(stroke, before, reports[..count])
-
+    for report in reports {
       elapsed = microseconds(report.stamp - @first_stamp)
       stroke.add(sample_of(report, min(stroke.start() + elapsed, latest)))
     }

@@ -239,6 +239,11 @@ fn breaks(pieces: [Piece]) -> List<Break> {
         gap.last.stroke == pieces[from + j].stroke and gap.last.sample == pieces[from + j].to() - 1
       }
 
+      prove come_in_turn(along)
+      prove every earlier in found {
+        every later in along { earlier.last.is_before(later.last) }
+      }
+
       found.append(along)
     }
 

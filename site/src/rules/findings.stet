@@ -142,7 +142,6 @@ fn ceilings(recording: Recording) -> List<Finding> {
   var found = List<Finding>()
   sensing = devices_with_pressure(recording)
   for count, device in sensing {
-    invariant every finding in found { is_warranted(finding, recording) }
     invariant every i, stroke in recording.strokes {
       if sensing[..count].has(stroke.device) { has_ceilings_of(found, recording, i) }
     }

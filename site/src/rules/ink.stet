@@ -71,7 +71,6 @@ pub fn Mark.distance_to(self, point: Point) -> Int {
   needed = @width_to_cover(point)
   distance = (needed - @width).ceil_div(2)
   proof wider_covers_more(self, point, needed, @width + 2 * distance)
-  proof wider_covers_more(self, point, @width + 2 * (distance - 1), needed - 1)
   distance
 }
 

@@ -69,8 +69,6 @@ pub fn pieces_of(recording: Recording) -> List<Piece> {
   var found = List<Piece>()
   for i, stroke in recording.strokes {
     invariant every piece in found { piece.is_in(recording) and piece.stroke < i }
-    invariant are_in_order(found)
-    invariant every earlier in 0..i { cover(found, recording, earlier) }
 
     found.append(pieces_of_stroke(recording, i, sensing.has(stroke.device)))
   }

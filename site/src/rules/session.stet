@@ -114,12 +114,7 @@ fn Session.lag_at(self, level: Int) -> Int {
   claim result == @recording.strokes.sum(stroke => total_lag(stroke.samples, windows_ms[level]))
 
   var total = 0
-  for i, kept in @studies {
-    invariant total
-      == @recording.strokes[..i].sum(stroke => total_lag(stroke.samples, windows_ms[level]))
-
-    total += kept.trials[level].total_lag
-  }
+  for kept in @studies { total += kept.trials[level].total_lag }
 
   total
 }

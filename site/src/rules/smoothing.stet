@@ -132,7 +132,6 @@ pub proof fn lag_is_within_the_window(stroke: Stroke, window: Time, i: Int) {
 
   if smooth(stroke.samples, window) returns points {
     spec run = weigh(stroke.samples, window)[points[i].first..i + 1]
-    prove run.sum(it => it.weight) == run[0].weight + run[1..].sum(it => it.weight)
     weights_cover_the_time(run, max(window, 1))
     average_time_is_within(points[i], run, window)
   }

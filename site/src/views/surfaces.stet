@@ -54,14 +54,16 @@ fn is_hovering(event: PointerEvent) -> Bool {
 
 // A pointer that hovers in the middle of its stroke has lifted, though that was never reported.
 fn draw_to(event: PointerEvent) {
-  if is_hovering(event) { recorder.cancel(event.id) } else { recorder.move(event.id, reports_of(event)) }
+  if is_hovering(event) {
+    recorder.cancel(event.id)
+  } else {
+    recorder.move(event.id, reports_of(event))
+  }
 }
 
 pub view DrawingSurface(...div) {
   <div
-    on.pointerdown={
-      if event.button == 0 { recorder.press(pointer_of(event), report_of(event)) }
-    }
+    on.pointerdown={if event.button == 0 { recorder.press(pointer_of(event), report_of(event)) }}
     on.pointermove={if recorder.wet is not none { draw_to(event) }}
     on.pointerup={recorder.lift(event.id, report_of(event))}
     on.pointercancel={recorder.cancel(event.id)}

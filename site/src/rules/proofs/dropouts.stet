@@ -47,8 +47,12 @@ proof fn headings_are_recorded(recording: Recording, run: [Piece], i: Int) {
   spec before = ink_of(run[..i])
   spec after = ink_of(run[i..])
   prove before == ink_of(run[..i - 1]) + run[i - 1].samples
-  prove before[before.size - 1] == recorded(recording, gap.last)
   prove after == run[i].samples + ink_of(run[i + 1..])
+
+  // The ink before the break ends at its last sample,
+  prove before[before.size - 1] == recorded(recording, gap.last)
+
+  // and the ink after it starts at its next.
   prove after[0] == recorded(recording, gap.next)
   prove every sample in before {
     any earlier: Place {
@@ -71,6 +75,8 @@ proof fn headings_are_recorded(recording: Recording, run: [Piece], i: Int) {
   }
 
   prove any sample in before { gap.arriving == sample.at.to(before[before.size - 1].at) }
+
+  // Likewise, the heading out ends at a sample of the ink after the break.
   prove any sample in after { gap.leaving == after[0].at.to(sample.at) }
 }
 

@@ -20,14 +20,11 @@ pub proof fn no_point_is_nearer(mark: Mark, point: Point, width: Size, part: Int
   claim if 4 * (x * x + y * y) <= whole * whole * width * width { mark.would_cover(point, width) }
 
   spec (along, offset, past) = (mark.from.to(mark.to), mark.from.to(point), mark.to.to(point))
-  keeps_order(4 * offset.dot(offset), width * width, whole * whole)
-  keeps_order(4 * past.dot(past), width * width, whole * whole)
   if offset.dot(along) <= 0 {
     farther_away(offset.x, offset.y, -along.x, -along.y, whole, part)
   } else if past.dot(along) >= 0 {
     farther_away(past.x, past.y, along.x, along.y, whole, whole - part)
   } else {
-    prove along.x * y - along.y * x == whole * along.cross(offset)
     across_is_shortest(x, y, along.x, along.y, whole, along.cross(offset), width)
   }
 }
@@ -38,9 +35,6 @@ proof fn farther_away(x: Int, y: Int, dx: Int, dy: Int, scale: Int, steps: Int) 
 
   spec (far_x, far_y) = (scale * x + steps * dx, scale * y + steps * dy)
   claim far_x * far_x + far_y * far_y >= scale * scale * (x * x + y * y)
-
-  keeps_order(0, x * dx + y * dy, scale * steps)
-  keeps_order(0, dx * dx + dy * dy, steps * steps)
 }
 
 // No vector is shorter than the part of it that's across a line.
@@ -51,11 +45,11 @@ proof fn across_is_shortest(x: Int, y: Int, dx: Int, dy: Int, scale: Int, across
   }
 
   spec (ahead, aside) = (x * dx + y * dy, dx * y - dy * x)
+
+  // This is Pythagoras, along the line and across it.
   prove (x * x + y * y) * (dx * dx + dy * dy) == ahead * ahead + aside * aside
   prove aside * aside == scale * scale * across * across
-  prove ahead * ahead >= 0
   keeps_order(4 * (x * x + y * y), scale * scale * width * width, dx * dx + dy * dy)
-  keeps_order(4 * across * across, width * width * (dx * dx + dy * dy), scale * scale)
 }
 
 // The area holds the point that's `part` out of `whole` of the way along a mark.
@@ -105,10 +99,6 @@ proof fn corner_is_beside(dx: Int, dy: Int, x: Int, y: Int, part: Int, whole: In
   require if dy >= 0 { part * dx <= whole * x } else { whole * x <= part * dx }
   require if dx >= 0 { whole * y <= part * dy } else { part * dy <= whole * y }
   claim dx * y - dy * x <= 0
-
-  prove dx * (whole * y - part * dy) <= 0 and dy * (whole * x - part * dx) >= 0
-
-  keeps_order(dx * y, dy * x, whole)
 }
 
 // A mark that's caught starts in the box, or comes in through one of its sides.
@@ -156,11 +146,6 @@ proof fn comes_in(left: Int, right: Int, top: Int, bottom: Int, dx: Int, dy: Int
     or is_inside(left, right, top, bottom, dx, dy, -right, -dx)
     or is_inside(left, right, top, bottom, dx, dy, top, dy)
     or is_inside(left, right, top, bottom, dx, dy, -bottom, -dy)
-
-  keeps_order(left, right, dx.abs())
-  keeps_order(left, right, dy.abs())
-  keeps_order(top, bottom, dx.abs())
-  keeps_order(top, bottom, dy.abs())
 }
 
 proof fn keeps_order(a: Int, b: Int, factor: Int) {
