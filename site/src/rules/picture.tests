@@ -49,3 +49,17 @@ test "a gap in the preview doesn't keep a box from the recorded ink that shows t
   expect boxed(recording_of([stroke_of(pressed(0, percents))]), (90, -5), (90, 5))
     == [(0, 44), (0, 45), (0, 46)]
 }
+
+// The claims say nothing of a call that panics, so this tries the ends of the clock and the range.
+test "any recording can be pointed at and boxed, at any setting" (
+  recording: Recording,
+  other: Point,
+) {
+  window_ms = each(0, 10, 200)
+  (previewed, recorded) = (previewed_layer(recording, window_ms), recorded_layer(recording))
+  for i, drawn in recorded {
+    mark = drawn.last_where(it => it.width > 0) else continue
+    expect place_at(previewed, recorded, mark.to, 0) is not none
+    expect not caught_by(previewed, recorded, Area.between(mark.to, other)).strokes[i].is_empty()
+  }
+}
