@@ -41,6 +41,16 @@ test "ink and its trace show while the pointer is still down" {
   expect tab.attribute(css(".lane.speed .line"), "d") == "M0 0L750 0h0"
 }
 
+test "a mouse has an even line and no pressure trace, even while it's still down" {
+  tab = open_sheet()
+  point_on_paper(tab, 100, 100)
+  tab.pointer_down()
+  wait(1s)
+  point_on_paper(tab, 400, 100)
+  expect tab.attribute(css(".wet path"), "stroke-width") == "300"
+  expect tab.attribute(css(".lane.pressure .line"), "d") == ""
+}
+
 test "a second finger doesn't draw, and an interrupted stroke is kept" {
   tab = open_sheet()
   (from, to, other) = (on_paper(tab, 100, 100), on_paper(tab, 300, 100), on_paper(tab, 600, 400))
