@@ -37,6 +37,13 @@ pub fn marks(samples: [Sample], has_pressure: Bool) -> List<Mark> {
     mark.from == samples[max(i - 1, 0)].at and mark.to == samples[i].at
   }
 
+  // With pressure, a mark shows if either of its samples pressed at all.
+  claim if has_pressure {
+    every i, mark in result {
+      (mark.width > 0) == (samples[max(i - 1, 0)].pressure > 0 or samples[i].pressure > 0)
+    }
+  }
+
   // Whatever a device without pressure reports, its line is even and unbroken.
   claim if not has_pressure {
     every mark in result { mark.width == even_width }
