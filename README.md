@@ -25,39 +25,70 @@ simulated pens. The six sample sessions are simulated too, and the diagnosis is 
 
 ## The rules that it keeps
 
+The proofs are about the functions in site/src/rules, and about calls that return: they don't rule out
+a panic. That the page passes those functions the right values, and draws what they give, is only tested.
+
 **Every point of ink maps back to its own recorded samples.**
-- Proved: each mark of ink joins two neighboring samples of one stroke. Looking up a point finds the
-  nearest visible mark whenever one is in reach, and gives one of that mark's two samples. A period of
-  the timeline selects exactly the samples that were taken in it.
-- Only tested: the distance from a point to a mark, whether a box crosses a mark, and what's drawn.
+- Proved: both the recorded ink and a preview have one mark for each sample, which joins it to the one
+  before in its stroke. It shows unless the device has pressure and neither sample pressed. Its distance
+  from a point is right to 0.01 px.
+- Proved: pointing finds a sample whenever ink shows within reach, and it's the nearer of the two that
+  made a layer's nearest mark. Ink under the point comes before ink that's only near it, and then the
+  preview comes before the recorded ink.
+- Proved: a box selects the two samples of each mark whose middle line passes through it, and no others.
+  A stroke goes by its preview if the box catches any of that which shows, and else by its recorded ink.
+  So it's never left out, but a box round both layers of one stroke selects only what the preview stands for.
+- Proved: a period of the timeline selects exactly the samples that were taken in it, and a time leads
+  to the nearest one. A stroke or a finding selects just its own samples, and each selected run of
+  samples gets the period from its first to its last.
+- Only tested: turning the screen's positions into points and times, the reach, that a time in a rest
+  leads to no sample, and stepping by keys.
 
 **Previews never alter the samples.**
-- Proved: adding a sample or a stroke keeps all the earlier ones, and measuring a session leaves its
-  recording as it was. A preview has one point for each sample, with the same time and pressure, at a
-  weighted average of a run of that stroke's samples that ends there.
+- Proved: each report that's passed on from the pointer that's drawing adds one sample, with its place
+  and pressure, and no other pointer's adds any. Adding a sample or a stroke keeps all the earlier ones,
+  and a press loses no stroke but a palm's. Measuring a session leaves its recording as it was, and the
+  measurements that are kept for a stroke are those of its own samples.
+- Proved: a preview has one point for each sample, with the same time and pressure. It's the average of
+  that stroke's samples up to there, over as long as the setting says, or since the stroke began. Each
+  counts for the time since the one before, from 1 µs up to the whole setting.
+- Proved: a point's lag is the average age of those samples, which is from 0 up to the setting. A
+  setting's lag is the mean of that over the session.
 - The compiler lets no other file write to a stroke's samples, and the preview only reads them.
-- Only tested: that the run is as long as the setting says, that the weights are the times between
-  samples, the lag, that a smooth curve stays smooth, and that the page saves the same samples after any
-  preview.
+- Only tested: reading the browser's events and their times, the trail, that a smooth curve stays
+  smooth, and that the page saves the same samples after any preview.
 
 **A break is a dropout only if it's brief and the line resumes in the same direction.**
-- Proved: the two samples on either side of a reported dropout are at most 80 ms apart, and its two
-  headings are within 35°. A break is never one if the line turns back, or resumes 2 px or more away
-  at a point that isn't ahead, as in hatching. A rest that the clock has shortened is too long to be one.
-- Only tested: finding every break, and taking the headings, which are over 10 px on each side. They
-  reach across any specks, which are pieces of ink under 2 px long. Breaks beside specks count only if
-  there's a line before and after them all, and none of those breaks is long or turns aside.
+- Proved: a dropout runs from one recorded sample of ink to the very next, from the same kind of device.
+  They're at most 80 ms apart, and its two headings are within 35°. A break is never one if the line turns
+  back, or resumes 2 px or more away at a point that isn't ahead, as in hatching.
+- Proved: one heading runs to the break from the last recorded ink before it that's 10 px away, and
+  the other from the break to the first such ink after it. They reach across specks, which are pieces of
+  ink whose own headings are both under 2 px long. They stop short at the far end of the line on each
+  side, or after 500 samples.
+- Proved: every such break is reported, and only once, if both headings are at least 2 px long, and the
+  line resumes within 35° of straight ahead or under 2 px away. But breaks beside specks count only if
+  there's a line before and after them all, from one kind of device, and none of those breaks is long or
+  turns aside.
+- Proved: a rest that the clock has shortened is too long to be one, until the clock runs out after 11
+  days of drawing. Timing the rest from the browser's events is only tested.
 
 **Devices without pressure get no pressure findings.**
 - Proved: a ceiling, or a dropout in which pressure fell to nothing, is only reported for a kind of
   device that has shown pressure. A mouse never has, and nor has a device that reports only one value
-  besides zero.
-- Only tested: that real ceilings are found.
+  besides zero. If no device has, nothing is blamed on the settings.
+- Proved: for a device that has, the ceilings are just the runs of four samples or more that stay at
+  its ceiling for 60 ms or more. That none is listed twice is only tested.
+- Only tested: that the timeline and the close-up show no pressure for a device that has none.
 
 It's also proved that the smoothing it advises is the lightest setting whose measured wobble is at
-most 0.2 px. Measuring wobble and speed, finding hooks, the diagnosis, files, and all that the page
-does with events are only tested. Each fault that's planted in a sample session has to be found, with
-no others. The scripts in test/ give the built page a pen's events, and a session of 100,000 samples.
+most 0.2 px, that the findings are in order, and that they leave out no hook that was detected, unless a
+dropout cut its stroke short. Measuring wobble and speed, detecting hooks, the rest of the diagnosis, and
+files are only tested. Each fault that's planted in a sample session has to be found, with no others. The
+scripts in test/ give the built page a pen's events, lifts that never come, and 100,000 samples.
+
+Two things are checked as the page runs: that a finished stroke comes after the sheet's last, and that
+the two layers under a box have the same number of marks.
 
 ## What counts as wobble
 
@@ -87,6 +118,9 @@ circles, ovals, waves and stepped lines, and it has these limits.
 - The paper is 1000 by 500 px at whatever size it shows, so a small screen magnifies wobble.
 - One pointer draws at a time. If a pen lands while a finger is down, the finger was a palm, and its
   stroke is dropped.
+- If a lift is never reported, the stroke ends at its last sample, as soon as that pointer hovers over the
+  paper or lands again. Any pen ends a pen's, and a finger that lands alone ends a finger's. Until then,
+  or until **Select** is chosen, another kind of pointer can't draw, except for a pen after a finger.
 - A browser tells pens, mice and fingers apart, but not one pen from another. So if one pen in a session
   has pressure, all of its pens are taken to.
 - A ceiling is 99% or more. For a pen it can be as low as 60%, if two strokes flatten at the same top.
@@ -96,8 +130,9 @@ circles, ovals, waves and stepped lines, and it has these limits.
 
 ## The code
 
-In site/src, rules/ has the types, the detectors and their claims, with no vars or views. samples/
-simulates the sample sessions, state/ has the vars, and views/ draws them. Each file's tests are beside it.
+In site/src, rules/ has the types, the detectors and their claims, with no vars or views, and
+rules/proofs/ has their longer lemmas. samples/ simulates the sample sessions, state/ has the vars, and
+views/ draws them. Each file's tests are beside it.
 
 It uses Stet's look, data_table, gestures, uploads, icons, dialog, menus, tabs, toasts, tooltips and
 shortcuts. It leaves three parts that might have fitted:
