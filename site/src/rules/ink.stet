@@ -1,5 +1,5 @@
 // The ink that samples leave, and the way back from a point of ink to its samples.
-import ./geometry { Point, pixel }
+import ./geometry { Point, Vector, farthest, pixel }
 import ./recording { Sample, full_pressure }
 
 part proofs/ink
@@ -9,8 +9,10 @@ const width_step = 40
 const width_steps = 16
 const even_width = 3 * pixel
 
+pub type Width = Int where 0 <= it <= thinnest + width_step * width_steps
+
 // A short line with round ends. Ink that's 0 wide doesn't show.
-pub data Mark { from: Point, to: Point, width: Int }
+pub data Mark { from: Point, to: Point, width: Width }
 
 // Each stroke's marks. Mark i of a stroke is the ink that leads up to its sample i.
 pub type Ink = List<List<Mark>>
@@ -23,7 +25,7 @@ pub spec fn Place.is_before(self, other: Place) -> Bool {
 }
 
 // Widths go up in steps, so that a stroke can be drawn as a few paths.
-fn width_for(pressure: Int) -> Int {
+fn width_for(pressure: Int) -> Width {
   if pressure == 0 {
     0
   } else {
@@ -74,6 +76,7 @@ pub fn Mark.distance_to(self, point: Point) -> Int {
   // The mark would have to grow by just this much on every side to cover the point.
   claim @would_cover(point, @width + 2 * result)
   claim not @would_cover(point, @width + 2 * (result - 1))
+  claim never panics
 
   needed = @width_to_cover(point)
   distance = (needed - @width).ceil_div(2)
@@ -87,8 +90,19 @@ fn Mark.width_to_cover(self, point: Point) -> Int {
   (along, offset, past) = (@from.to(@to), @from.to(point), @to.to(point))
   if offset.dot(along) <= 0 { return root_above(4 * offset.dot(offset)) }
   if past.dot(along) >= 0 { return root_above(4 * past.dot(past)) }
-  (aside, length) = (i128(along.cross(offset)), i128(along.dot(along)))
-  root_above(Int((4 * aside * aside + length - 1) / length))
+  proof cross_is_bounded(along, offset)
+  root_above(squared_over(2 * along.cross(offset), along.dot(along)))
+}
+
+// It's rounded up, and the square may be too large for an Int.
+fn squared_over(number: Int, divisor: Int) -> Size {
+  proved require divisor > 0 and number * number <= 32 * farthest * farthest * divisor
+  claim (result - 1) * divisor < number * number <= result * divisor
+  claim never panics
+
+  square = i128(number) * i128(number)
+  proof quotient_is_bounded(square, divisor, 32 * farthest * farthest)
+  Int((square + divisor - 1) / divisor)
 }
 
 // The square root, rounded up.
@@ -98,6 +112,23 @@ fn root_above(square: Int) -> Int {
   claim result == 0 or (result - 1) * (result - 1) < square
 
   if square == 0 { 0 } else { (square - 1).isqrt() + 1 }
+}
+
+// Nearly every mark is far to the left or right of a point, which is much quicker to tell.
+fn Mark.is_far_aside(self, point: Point, reach: Int) -> Bool {
+  claim if result { @distance_to(point) > reach }
+
+  gap = max(point.x - max(@from.x, @to.x), min(@from.x, @to.x) - point.x)
+  proof gap_needs_width(self, point, gap, @width + 2 * reach)
+  prove every wide: Int {
+    if wide <= @width + 2 * reach and @would_cover(point, wide) {
+      @would_cover(point, @width + 2 * reach)
+    }
+  } by {
+    wider_covers_more(self, point, wide, @width + 2 * reach)
+  }
+
+  2 * gap > @width + 2 * reach
 }
 
 // The mark that shows nearest to a point, if any is within reach. It goes by marks and not by
@@ -124,8 +155,14 @@ pub fn mark_near(ink: [List<Mark>], point: Point, reach: Int) -> Place? {
   var least = reach
   for stroke, row in ink {
     invariant is_best_so_far(ink, nearest, point, least, reach)
+    invariant every earlier in ink[..stroke] { are_no_nearer(earlier, nearest, point, least) }
 
     for sample, mark in row {
+      invariant is_best_so_far(ink, nearest, point, least, reach)
+      invariant every earlier in ink[..stroke] { are_no_nearer(earlier, nearest, point, least) }
+      invariant are_no_nearer(row[..sample], nearest, point, least)
+
+      if mark.is_far_aside(point, least) { continue }
       distance = mark.distance_to(point)
       if mark.width > 0 and distance <= least {
         nearest = Place { stroke, sample }
@@ -135,6 +172,14 @@ pub fn mark_near(ink: [List<Mark>], point: Point, reach: Int) -> Place? {
   }
 
   nearest
+}
+
+spec fn are_no_nearer(passed: [Mark], nearest: Place?, point: Point, least: Int) -> Bool {
+  every mark in passed {
+    mark.width == 0
+      or mark.distance_to(point) > least
+      or (mark.distance_to(point) == least and nearest is not none)
+  }
 }
 
 // `least` is the distance to the mark that has been found, or the reach until one is.

@@ -10,6 +10,51 @@ proof fn wider_covers_more(mark: Mark, point: Point, thin: Int, thick: Int) {
   if thin >= 0 { keeps_order(thin * thin, thick * thick, along.dot(along)) }
 }
 
+proof fn cross_is_bounded(a: Vector, b: Vector) {
+  claim a.cross(b) * a.cross(b) <= 8 * farthest * farthest * a.dot(a)
+
+  prove a.dot(a) * b.dot(b) == a.dot(b) * a.dot(b) + a.cross(b) * a.cross(b)
+
+  squares_keep_order(b.x.abs(), 2 * farthest)
+  squares_keep_order(b.y.abs(), 2 * farthest)
+  prove a.dot(a) >= 0 and a.dot(b) * a.dot(b) >= 0 and b.dot(b) <= 8 * farthest * farthest
+  keeps_order(b.dot(b), 8 * farthest * farthest, a.dot(a))
+}
+
+proof fn quotient_is_bounded(total: Int, divisor: Int, most: Int) {
+  require divisor > 0 and 0 <= total <= most * divisor
+  claim 0 <= (total + divisor - 1) / divisor <= most
+}
+
+proof fn gap_needs_width(mark: Mark, point: Point, gap: Int, width: Int) {
+  require gap == max(point.x - max(mark.from.x, mark.to.x), min(mark.from.x, mark.to.x) - point.x)
+  claim if mark.would_cover(point, width) { 2 * gap <= width }
+
+  spec (along, offset) = (mark.from.to(mark.to), mark.from.to(point))
+  spec (ahead, aside, length) = (offset.dot(along), along.cross(offset), along.dot(along))
+  if gap > 0 and 0 < ahead < length {
+    prove offset.x * length == along.x * ahead - along.y * aside
+    keeps_order(0, ahead, along.x.abs())
+    keeps_order(ahead, length, along.x.abs())
+    prove min(along.x, 0) * length <= along.x * ahead <= max(along.x, 0) * length
+    keeps_order(gap, offset.x - max(along.x, 0), length)
+    keeps_order(gap, min(along.x, 0) - offset.x, length)
+    prove gap * length <= (along.y * aside).abs()
+    gap_is_within(gap, along.y, aside, length, width)
+  }
+}
+
+proof fn gap_is_within(gap: Int, rise: Int, aside: Int, length: Int, width: Int) {
+  require gap > 0 and length > 0 and rise * rise <= length and gap * length <= (rise * aside).abs()
+  claim if width >= 0 and 4 * aside * aside <= width * width * length { 2 * gap <= width }
+
+  squares_keep_order(gap * length, rise * aside)
+
+  keeps_order(rise * rise, length, aside * aside)
+  keeps_order(gap * gap * length, aside * aside, length)
+  keeps_order(4 * gap * gap, width * width, length)
+}
+
 // `would_cover` measures to the nearest point of the middle, wherever along it that is. This one is
 // `part` out of `whole` of the way.
 pub proof fn no_point_is_nearer(mark: Mark, point: Point, width: Size, part: Int, whole: Int) {
@@ -151,4 +196,9 @@ proof fn comes_in(left: Int, right: Int, top: Int, bottom: Int, dx: Int, dy: Int
 proof fn keeps_order(a: Int, b: Int, factor: Int) {
   claim if factor >= 0 and a <= b { factor * a <= factor * b }
   claim if factor > 0 and a > b { factor * a > factor * b }
+}
+
+proof fn squares_keep_order(a: Int, b: Int) {
+  require 0 <= a <= b.abs()
+  claim a * a <= b * b
 }
