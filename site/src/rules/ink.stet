@@ -101,7 +101,6 @@ fn squared_over(number: Int, divisor: Int) -> Size {
   claim never panics
 
   square = i128(number) * i128(number)
-  proof quotient_is_bounded(square, divisor, 32 * farthest * farthest)
   Int((square + divisor - 1) / divisor)
 }
 
@@ -155,13 +154,8 @@ pub fn mark_near(ink: [List<Mark>], point: Point, reach: Int) -> Place? {
   var least = reach
   for stroke, row in ink {
     invariant is_best_so_far(ink, nearest, point, least, reach)
-    invariant every earlier in ink[..stroke] { are_no_nearer(earlier, nearest, point, least) }
 
     for sample, mark in row {
-      invariant is_best_so_far(ink, nearest, point, least, reach)
-      invariant every earlier in ink[..stroke] { are_no_nearer(earlier, nearest, point, least) }
-      invariant are_no_nearer(row[..sample], nearest, point, least)
-
       if mark.is_far_aside(point, least) { continue }
       distance = mark.distance_to(point)
       if mark.width > 0 and distance <= least {
@@ -172,14 +166,6 @@ pub fn mark_near(ink: [List<Mark>], point: Point, reach: Int) -> Place? {
   }
 
   nearest
-}
-
-spec fn are_no_nearer(passed: [Mark], nearest: Place?, point: Point, least: Int) -> Bool {
-  every mark in passed {
-    mark.width == 0
-      or mark.distance_to(point) > least
-      or (mark.distance_to(point) == least and nearest is not none)
-  }
 }
 
 // `least` is the distance to the mark that has been found, or the reach until one is.

@@ -74,9 +74,7 @@ proof fn headings_are_recorded(recording: Recording, run: [Piece], i: Int) {
     ink_is_recorded(recording, run[i..], sample)
   }
 
-  prove any sample in before { gap.arriving == sample.at.to(before[before.size - 1].at) }
-
-  // Likewise, the heading out ends at a sample of the ink after the break.
+  // The heading out ends at a sample of the ink after the break.
   prove any sample in after { gap.leaving == after[0].at.to(sample.at) }
 }
 

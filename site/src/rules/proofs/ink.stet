@@ -10,22 +10,16 @@ proof fn wider_covers_more(mark: Mark, point: Point, thin: Int, thick: Int) {
   if thin >= 0 { keeps_order(thin * thin, thick * thick, along.dot(along)) }
 }
 
+// A cross product is at most the product of the two lengths.
 proof fn cross_is_bounded(a: Vector, b: Vector) {
   claim a.cross(b) * a.cross(b) <= 8 * farthest * farthest * a.dot(a)
 
-  prove a.dot(a) * b.dot(b) == a.dot(b) * a.dot(b) + a.cross(b) * a.cross(b)
-
-  squares_keep_order(b.x.abs(), 2 * farthest)
-  squares_keep_order(b.y.abs(), 2 * farthest)
   prove a.dot(a) >= 0 and a.dot(b) * a.dot(b) >= 0 and b.dot(b) <= 8 * farthest * farthest
+
   keeps_order(b.dot(b), 8 * farthest * farthest, a.dot(a))
 }
 
-proof fn quotient_is_bounded(total: Int, divisor: Int, most: Int) {
-  require divisor > 0 and 0 <= total <= most * divisor
-  claim 0 <= (total + divisor - 1) / divisor <= most
-}
-
+// The nearest point of a mark is between its ends, so it's no nearer than the gap to their side.
 proof fn gap_needs_width(mark: Mark, point: Point, gap: Int, width: Int) {
   require gap == max(point.x - max(mark.from.x, mark.to.x), min(mark.from.x, mark.to.x) - point.x)
   claim if mark.would_cover(point, width) { 2 * gap <= width }
@@ -36,10 +30,8 @@ proof fn gap_needs_width(mark: Mark, point: Point, gap: Int, width: Int) {
     prove offset.x * length == along.x * ahead - along.y * aside
     keeps_order(0, ahead, along.x.abs())
     keeps_order(ahead, length, along.x.abs())
-    prove min(along.x, 0) * length <= along.x * ahead <= max(along.x, 0) * length
     keeps_order(gap, offset.x - max(along.x, 0), length)
     keeps_order(gap, min(along.x, 0) - offset.x, length)
-    prove gap * length <= (along.y * aside).abs()
     gap_is_within(gap, along.y, aside, length, width)
   }
 }
@@ -50,9 +42,7 @@ proof fn gap_is_within(gap: Int, rise: Int, aside: Int, length: Int, width: Int)
 
   squares_keep_order(gap * length, rise * aside)
 
-  keeps_order(rise * rise, length, aside * aside)
   keeps_order(gap * gap * length, aside * aside, length)
-  keeps_order(4 * gap * gap, width * width, length)
 }
 
 // `would_cover` measures to the nearest point of the middle, wherever along it that is. This one is
