@@ -55,3 +55,8 @@ test "each plateau of each device is one finding" {
   expect summary([stroke_of(twice), finger, stroke_of(pressed(1000, List.filled(13, 100)))])
     == ["ceiling 0:2 to 0:14", "ceiling 0:16 to 0:28", "ceiling 1:2 to 1:14", "ceiling 2:0 to 2:12"]
 }
+
+test "a pen that's at its ceiling by its second sample has pressure" {
+  leaping = stroke_of(pressed(0, [63] + List.filled(20, 100) + [0]))
+  expect summary([leaping]) == ["ceiling 0:1 to 0:20"]
+}
