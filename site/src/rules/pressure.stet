@@ -42,6 +42,16 @@ pub proof fn one_value_is_no_pressure(recording: Recording, device: Device, valu
   claim not has_pressure(recording, device)
 }
 
+// Nor is real pressure overlooked. Two levels in one stroke show it, however high the second is,
+// unless one is the half that a browser gives when it doesn't know.
+pub proof fn two_levels_are_pressure(recording: Recording, number: Int, light: Int, firm: Int) {
+  require 0 <= number < recording.strokes.size and recording.strokes[number].device != :mouse
+  require 0 < light < firm and light != 5_000 and firm != 5_000
+  require any sample in recording.strokes[number].samples { sample.pressure == light }
+  require any sample in recording.strokes[number].samples { sample.pressure == firm }
+  claim has_pressure(recording, recording.strokes[number].device)
+}
+
 pub spec fn was_drawn_with_pressure(recording: Recording, stroke: Int) -> Bool {
   0 <= stroke < recording.strokes.size and has_pressure(recording, recording.strokes[stroke].device)
 }
