@@ -76,7 +76,8 @@ a panic. That the page passes those functions the right values, and draws what t
 **Devices without pressure get no pressure findings.**
 - Proved: a ceiling, or a dropout in which pressure fell to nothing, is only reported for a kind of
   device that has shown pressure. A mouse never has, and nor has a device that reports only one value
-  besides zero. If no device has, nothing is blamed on the settings.
+  besides zero. Any other has, once one stroke has two values besides zero and exactly half. If no device
+  has, nothing is blamed on the settings.
 - Proved: for a device that has, the ceilings are just the runs of four samples or more that stay at
   its ceiling for 60 ms or more. That none is listed twice is only tested.
 - Only tested: that the timeline and the close-up show no pressure for a device that has none.

@@ -8,22 +8,20 @@ const lowest_ceiling = 6_000
 const shortest_plateau = 60 * millisecond
 const fewest_plateau_samples = 4
 
-// A browser makes up a pressure for a device that has none, which is always none, half or full.
-fn is_measured(pressure: Pressure) -> Bool {
-  pressure != 0 and pressure != full_pressure / 2 and pressure != full_pressure
-}
+// A device that has no pressure keeps to one level, which a browser may mix with none and half.
+fn is_level(pressure: Pressure) -> Bool { pressure != 0 and pressure != full_pressure / 2 }
 
 pub fn shows_pressure(stroke: Stroke) -> Bool {
   claim result
     == (stroke.device != :mouse and any a in stroke.samples {
       any b in stroke.samples {
-        is_measured(a.pressure) and is_measured(b.pressure) and a.pressure != b.pressure
+        is_level(a.pressure) and is_level(b.pressure) and a.pressure != b.pressure
       }
     })
 
   if stroke.device == :mouse { return false }
-  first = stroke.samples.first_where(sample => is_measured(sample.pressure)) else return false
-  stroke.samples.any(sample => is_measured(sample.pressure) and sample.pressure != first.pressure)
+  first = stroke.samples.first_where(sample => is_level(sample.pressure)) else return false
+  stroke.samples.any(sample => is_level(sample.pressure) and sample.pressure != first.pressure)
 }
 
 // One stroke is enough to tell, so a stroke that's at full pressure throughout is still believed.
