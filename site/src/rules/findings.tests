@@ -1,4 +1,4 @@
-import ./helpers { line, pressed, recording_of, stroke_of }
+import ./helpers { line, pressed, recording_of, sample, stroke_of }
 import ./recording { Stroke }
 
 fn summary(strokes: [Stroke]) -> List<Text> {
@@ -59,4 +59,11 @@ test "each plateau of each device is one finding" {
 test "a pen that's at its ceiling by its second sample has pressure" {
   leaping = stroke_of(pressed(0, [63] + List.filled(20, 100) + [0]))
   expect summary([leaping]) == ["ceiling 0:1 to 0:20"]
+}
+
+// A browser reports nothing while nothing changes.
+test "a pen that's held still at its ceiling makes a blob, though it has only two samples there" {
+  held =
+    pressed(0, [30, 70, 100]) + [sample(500, 5, 0, percent: 100), sample(505, 5, 0, percent: 0)]
+  expect summary([stroke_of(held)]) == ["ceiling 0:2 to 0:3"]
 }
