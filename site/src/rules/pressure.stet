@@ -68,10 +68,9 @@ pub fn inked_spans(samples: [Sample], has_pressure: Bool) -> List<Span> {
   spans_of(samples.map(sample => sample.pressure > 0))
 }
 
-// Pressure is at a level or above it, for at least four samples and 60 ms.
+// Pressure is at a level or above it, for at least 60 ms, however seldom it's reported.
 pub spec fn stays_at(samples: [Sample], level: Int, from: Int, to: Int) -> Bool {
-  0 <= from
-    and from + 4 <= to <= samples.size
+  0 <= from < to <= samples.size
     and samples[to - 1].time - samples[from].time >= 60 * millisecond
     and every i in from..to { samples[i].pressure >= level }
 }
