@@ -78,7 +78,7 @@ a panic. That the page passes those functions the right values, and draws what t
   device that has shown pressure. A mouse never has, and nor has a device that reports only one value
   besides zero. Any other has, once one stroke has two values besides zero and exactly half. If no device
   has, nothing is blamed on the settings.
-- Proved: for a device that has, the ceilings are just the runs of four samples or more that stay at
+- Proved: for a device that has, the ceilings are just the runs of samples that stay at
   its ceiling for 60 ms or more. That none is listed twice is only tested.
 - Only tested: that the timeline and the close-up show no pressure for a device that has none.
 

@@ -6,7 +6,6 @@ import ./spans { Span, are_apart, spans_of }
 pub const nearly_full = 9_900
 const lowest_ceiling = 6_000
 const shortest_plateau = 60 * millisecond
-const fewest_plateau_samples = 4
 
 // A device that has no pressure keeps to one level, which a browser may mix with none and half.
 fn is_level(pressure: Pressure) -> Bool { pressure != 0 and pressure != full_pressure / 2 }
@@ -96,10 +95,8 @@ pub fn plateaus(samples: [Sample], level: Pressure) -> List<Span> {
     }
   }
 
-  spans_of(samples.map(sample => sample.pressure >= level)).filter(span => {
-    duration = samples[span.to - 1].time - samples[span.from].time
-    span.size() >= fewest_plateau_samples and duration >= shortest_plateau
-  })
+  spans_of(samples.map(sample => sample.pressure >= level))
+    .filter(span => samples[span.to - 1].time - samples[span.from].time >= shortest_plateau)
 }
 
 // The pressure past which a device reports no more. A driver can set that below full, which shows

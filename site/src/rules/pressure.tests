@@ -39,10 +39,11 @@ test "only a device with pressure can fade out" {
   expect inked_spans(samples, false) == [Span { from: 0, to: 5 }]
 }
 
-test "a plateau needs four samples, and may run to either end of a stroke" {
+test "a plateau needs only the time, and may run to either end of a stroke" {
   slow = List.filled_by(4, i => sample(50 * i, i, 0, percent: 100))
   expect plateaus(slow, nearly_full) == [Span { from: 0, to: 4 }]
-  expect plateaus(slow[..3], nearly_full) == []
+  expect plateaus(slow[..3], nearly_full) == [Span { from: 0, to: 3 }]
+  expect plateaus(slow[..2], nearly_full) == []
 }
 
 test "a finger's or a mouse's full pressure doesn't hide a pen's lower ceiling" {
