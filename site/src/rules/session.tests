@@ -1,7 +1,7 @@
 import math { tau }
 import ./findings { findings_in }
 import ./geometry { Point }
-import ./helpers { along, line, recording_of, stroke_of }
+import ./helpers { along, line, recording_of, stroke_of, traced }
 
 fn shaking(pixels: F64, per_second: F64) -> List<Outcome> {
   samples = along(t => (100.0 * t, pixels * (per_second * tau * t).sin()))
@@ -56,4 +56,12 @@ test "any strokes can be measured, and every figure is a number" (
   }
 
   for study in session.studies { expect study.measures.speeds.all(speed => speed.is_finite()) }
+}
+
+// It still wobbles by 0.44 px at 80 ms. From 100 ms on, its preview is too short to judge.
+test "a setting isn't advised just because it leaves nothing to judge" {
+  tick = stroke_of(traced(500, t => (22.0 * t, 1.5 * (6.0 * tau * t).sin())))
+  steady = stroke_of(line(1000, (0, 50), (1, 0), 100))
+  expect needed_level(Session.of(recording_of([tick])).outcomes()) is none
+  expect needed_level(Session.of(recording_of([tick, steady])).outcomes()) is none
 }
