@@ -78,6 +78,12 @@ fn study(samples: [Sample]) -> Study {
   claim identical(result.measures, measure(samples))
   claim result.has_lags_of(samples)
 
+  // Once a stroke has been judged, it counts at every heavier setting. So no setting looks steady
+  // just because a ragged stroke has left its figures.
+  claim every level in 1..result.trials.size {
+    if result.trials[level - 1].roughness.count > 0 { result.trials[level].roughness.count > 0 }
+  }
+
   trials = windows_ms.map(window_ms => trial(samples, window_ms))
   Study { measures: measure(samples), trials }
 }
