@@ -128,6 +128,7 @@ circles, ovals, waves and stepped lines, and it has these limits.
 - The stabilizer is a moving average over time, in which each sample counts for the time since the one
   before. A drawing program's own may differ, and so will its numbers. Its window starts empty, so a
   quick curve's preview has one slight bend, where the window first fills.
+- If a setting shrinks a short mark until it can't be judged, it keeps its wobble from the setting before.
 
 ## The code
 

@@ -84,7 +84,18 @@ fn study(samples: [Sample]) -> Study {
     if result.trials[level - 1].roughness.count > 0 { result.trials[level].roughness.count > 0 }
   }
 
-  trials = windows_ms.map(window_ms => trial(samples, window_ms))
+  var trials = List<Trial>()
+  for window_ms in windows_ms {
+    var tried = trial(samples, window_ms)
+
+    // Smoothing can shrink a short mark until it can't be judged, which doesn't make it steady.
+    if tried.roughness.count == 0 and trials.last() is some(lighter) {
+      tried.roughness = lighter.roughness
+    }
+
+    trials.push(tried)
+  }
+
   Study { measures: measure(samples), trials }
 }
 
