@@ -1,5 +1,6 @@
+import math { tau }
 import ./geometry { Point }
-import ./helpers { line, sample }
+import ./helpers { line, sample, traced }
 
 // A line to the right that reaches (80, 0) after 100 ms.
 fn body() -> List<Sample> { line(0, (0, 0), (4, 0), 21) }
@@ -37,4 +38,9 @@ test "a circle of any size has no hook" {
 test "a line in whole steps has to turn for three of them" {
   expect hook_at_end(body() + line(105, (80, 4), (0, 4), 2)) is none
   expect hook_at_end(body() + line(105, (80, 4), (0, 4), 3)) is some(Hook { corner: 20, .. })
+}
+
+test "an oval that's closed a little past its start has no hook" {
+  oval = traced(660, t => (50.0 * (tau * t / 0.6).cos(), 20.0 * (tau * t / 0.6).sin()))
+  expect hook_at_end(oval) is none
 }
