@@ -70,6 +70,23 @@ test "a smooth oval is steady" (seed: u32, timing: Timing) {
 // Neither an even parabola nor an arc fits this one.
 expect diagnose(any_oval(1_983_027_080, :taken_unevenly)) == []
 
+test "a smooth oval has no hook, wherever it starts and however far it overlaps" (
+  seed: u32,
+  timing: Timing,
+) {
+  var rng = random.new(seed)
+  for _ in 0..10 {
+    (width, flatness) = (any_size(edit rng, 5.0, 200.0), any_size(edit rng, 0.1, 1.0))
+    (seconds, start, turns) = (any_size(edit rng, 0.5, 2.0), rng.float(), 1.05 + rng.float())
+    oval = reported(seconds * turns, timing, edit rng, t => {
+      angle = tau * (start + t / seconds)
+      (width * angle.cos(), flatness * width * angle.sin())
+    })
+
+    expect findings_in(recording_of([stroke_of(oval)])) == []
+  }
+}
+
 fn any_meant_wave(seed: u32, timing: Timing) -> List<Sample> {
   var rng = random.new(seed)
   (width, per_second) = if rng.chance(0.5) {
