@@ -108,8 +108,8 @@ circles, ovals, waves and stepped lines, and it has these limits.
   own samples. If most of such a stroke is scattered round its course by at most half a step (as a root
   mean square), all of its wobble is the device's jitter. So a shake of under about one step each way
   goes to the device, and one of two steps is tremor. A hook in such a stroke has to be three steps long.
-- A hook goes by its shape alone. So a flat oval that ends just past its tip can have one, and so, now
-  and then, can a small loop that's drawn in large steps.
+- An ending that lands within 3 px of its stroke's earlier pass closes a loop, and isn't a hook. Any other
+  goes by its shape alone, so an oval that's left open just past its tip can have one.
 
 ## Where the brief was silent
 

@@ -1,6 +1,7 @@
 // A hook is a short, quick turn at the very end of a line that was going straight.
-import ./geometry { pixel }
+import ./geometry { Point, pixel, to_pixels }
 import ./heading { heading_at_end, heading_length, last_stretch }
+import ./ink { Mark }
 import ./recording { Sample, millisecond }
 import ./steps { step_of }
 
@@ -14,6 +15,9 @@ const fewest_hook_steps = 3.0
 
 // A line that's already bending more than this ends in a curl, which was meant.
 const most_bend_degrees = 20.0
+
+// A tip that's this near to the middle of a line has joined it.
+const joining_distance = 3 * pixel
 
 // It runs from the sample at `corner` to the one at `tip`.
 pub data Hook { corner: Int, tip: Int, degrees: F64, pixels: F64 }
@@ -35,7 +39,22 @@ pub fn hook_at_end(samples: [Sample]) -> Hook? {
 
   hook = try sharpest
   if step_of(samples) is some(step) and hook.pixels < fewest_hook_steps * step { return none }
+  if closes_a_loop(samples[..hook.corner + 1], tip.at) { return none }
   hook
+}
+
+// The tip lands on ink that the stroke left on an earlier pass, and not just on its way to the
+// corner. An oval's overlap turns as a hook does, but it doesn't stick out.
+fn closes_a_loop(body: [Sample], tip: Point) -> Bool {
+  var pixels_back = 0.0
+  for i in reverse 1..body.size {
+    mark = Mark { from: body[i - 1].at, to: body[i].at, width: 0 }
+    is_earlier_pass = pixels_back > to_pixels(longest_hook + joining_distance)
+    if is_earlier_pass and mark.distance_to(tip) <= joining_distance { return true }
+    pixels_back += mark.from.to(mark.to).pixels()
+  }
+
+  false
 }
 
 fn ends_straight(samples: [Sample]) -> Bool {
