@@ -48,5 +48,5 @@ test "an oval that's closed a little past its start has no hook" {
 test "a flick off a closed loop is a hook, and so is one straight back along the line" {
   circle = traced(1000, t => (100.0 * (tau * t).cos(), 100.0 * (tau * t).sin()))
   expect hook_at_end(circle + line(1005, (102, 0), (2, 0), 3)) is some(Hook { corner: 200, .. })
-  expect hook_at_end(body() + line(105, (76, 0), (-4, 0), 6)) is not none
+  expect hook_at_end(body() + line(105, (76, 0), (-4, 0), 6)) is some(Hook { corner: 20, .. })
 }
