@@ -50,3 +50,17 @@ test "a flick off a closed loop is a hook, and so is one straight back along the
   expect hook_at_end(circle + line(1005, (102, 0), (2, 0), 3)) is some(Hook { corner: 200, .. })
   expect hook_at_end(body() + line(105, (76, 0), (-4, 0), 6)) is some(Hook { corner: 20, .. })
 }
+
+test "a hook starts where the line turns, whatever its angle and its length" {
+  (degrees, count) = (each(60.0, 90.0, 135.0, 170.0, 180.0, 225.0, 300.0), each(3..=12))
+  (x, y) = (2.0 * degrees.to_radians().cos(), 2.0 * degrees.to_radians().sin())
+  flick = List.filled_by(count, i => Sample {
+    time: (105 + 5 * i) * millisecond,
+    at: Point.from_pixels(80.0 + x * F64(i + 1), y * F64(i + 1)),
+    pressure: 5_000,
+  })
+
+  hook = hook_at_end(traced(100, t => (80.0 - 730.0 * (0.1 - t), 0.0)) + flick)
+    else panic("it has a hook")
+  expect hook.corner == 20 and hook.pixels.is_near(2.0 * F64(count), 0.02)
+}
