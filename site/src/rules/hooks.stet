@@ -32,9 +32,14 @@ pub fn hook_at_end(samples: [Sample]) -> Hook? {
     if tip.time - samples[corner].time > slowest_hook or tail.reaches(longest_hook) { break }
     if not tail.reaches(shortest_hook) or not ends_straight(samples[..corner + 1]) { continue }
     degrees = heading_at_end(samples[..corner + 1]).degrees_to(tail)
-    if degrees >= (sharpest?.degrees else least_turn_degrees) {
-      sharpest = Hook { corner, tip: samples.size - 1, degrees, pixels: tail.pixels() }
+    if degrees < (sharpest?.degrees else least_turn_degrees) { continue }
+
+    // The samples along a flick that goes straight back all tie. It turned at the farthest.
+    if sharpest is some(best) and degrees == best.degrees and tail.pixels() < best.pixels {
+      continue
     }
+
+    sharpest = Hook { corner, tip: samples.size - 1, degrees, pixels: tail.pixels() }
   }
 
   hook = try sharpest
