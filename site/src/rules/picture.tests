@@ -63,3 +63,10 @@ test "any recording can be pointed at and boxed, at any setting" (
     expect not caught_by(previewed, recorded, Area.between(mark.to, other)).strokes[i].is_empty()
   }
 }
+
+// The blob is from 100 to 110 px, and the preview that crosses it is of samples 19 px further on.
+test "a box round a blob selects the blob, though the preview runs through it" {
+  percents = List.filled_by(100, i => if 50 <= i <= 55 { 100 } else { 10 + i % 2 })
+  selected = boxed(recording_of([stroke_of(pressed(0, percents))]), (99, -5), (111, 5))
+  for i in 50..=55 { expect selected.has((0, i)) }
+}
