@@ -105,18 +105,24 @@ pub fn caught_by(previewed: [List<Mark>], recorded: [List<Mark>], area: Area) ->
     }
   }
 
-  // A stroke that shows in the box is never left out, whatever else is there.
-  claim every i, drawn in recorded {
-    if shows_in(drawn, area) or (i < previewed.size and shows_in(previewed[i], area)) {
-      any j in 0..drawn.size { result.has(i, j) }
-    }
-  }
+  // No ink that shows in the box is left out, whatever else is there.
+  claim has_all_that_shows(result, recorded, area) and has_all_that_shows(result, previewed, area)
 
   seen = List.filled_by(recorded.size, i => {
     if i < previewed.size and shows_in(previewed[i], area) { previewed[i] } else { recorded[i] }
   })
 
   within(seen, area)
+}
+
+spec fn has_all_that_shows(selection: Selection, layer: [List<Mark>], area: Area) -> Bool {
+  every i, drawn in layer {
+    every j, mark in drawn {
+      if mark.width > 0 and area.is_crossed_by(mark) {
+        selection.has(i, max(j - 1, 0)) and selection.has(i, j)
+      }
+    }
+  }
 }
 
 fn shows_in(drawn: [Mark], area: Area) -> Bool {
