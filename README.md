@@ -36,8 +36,8 @@ a panic. That the page passes those functions the right values, and draws what t
   made a layer's nearest mark. Ink under the point comes before ink that's only near it, and then the
   preview comes before the recorded ink.
 - Proved: a box selects the two samples of each mark whose middle line passes through it, and no others.
-  A stroke goes by its preview if the box catches any of that which shows, and else by its recorded ink.
-  So it's never left out, but a box round both layers of one stroke selects only what the preview stands for.
+  That goes for both layers, so no ink that shows in the box is left out. A stroke's preview only counts
+  if some of it shows there.
 - Proved: a period of the timeline selects exactly the samples that were taken in it, and a time leads
   to the nearest one. A stroke or a finding selects just its own samples, and each selected run of
   samples gets the period from its first to its last.

@@ -5,8 +5,9 @@ import ./ink { Area, Ink, Mark, Place, marks, nearer_end, sample_near }
 import ./pieces { is_recorded }
 import ./pressure { devices_with_pressure, has_pressure }
 import ./recording { Recording, Time }
-import ./selection { Selection, within }
+import ./selection { Selection }
 import ./smoothing { preview }
+import ./spans { Span, spans_of }
 
 pub fn recorded_layer(recording: Recording) -> Ink {
   claim has_a_mark_for_each_sample(result, recording)
@@ -91,28 +92,46 @@ pub proof fn ink_leads_to_a_recorded_sample(
   }
 }
 
-// What a box selects. Each stroke goes by its preview if the box catches any of that, and else by
-// its recorded ink.
+// What a box selects, which is both samples of each mark that it catches. A stroke's preview only
+// counts if some of it shows there.
 pub fn caught_by(previewed: [List<Mark>], recorded: [List<Mark>], area: Area) -> Selection {
   require previewed.size <= recorded.size
     and every i, row in previewed { row.size == recorded[i].size }
   claim every i, drawn in recorded {
     is_previewed = i < previewed.size and shows_in(previewed[i], area)
-    seen = if is_previewed { previewed[i] } else { drawn }
     every j in 0..drawn.size {
       result.has(i, j)
-        == (area.is_crossed_by(seen[j]) or (j + 1 < seen.size and area.is_crossed_by(seen[j + 1])))
+        == (is_caught(drawn, j, area) or (is_previewed and is_caught(previewed[i], j, area)))
     }
   }
 
   // No ink that shows in the box is left out, whatever else is there.
   claim has_all_that_shows(result, recorded, area) and has_all_that_shows(result, previewed, area)
 
-  seen = List.filled_by(recorded.size, i => {
-    if i < previewed.size and shows_in(previewed[i], area) { previewed[i] } else { recorded[i] }
+  strokes = List.filled_by(recorded.size, i => {
+    is_previewed = i < previewed.size and shows_in(previewed[i], area)
+    spans_caught(recorded[i], if is_previewed { previewed[i][..] } else { [] }, area)
   })
 
-  within(seen, area)
+  Selection { strokes }
+}
+
+fn spans_caught(drawn: [Mark], smoothed: [Mark], area: Area) -> List<Span> {
+  claim every i in 0..drawn.size {
+    result.any(span => span.has(i)) == (is_caught(drawn, i, area) or is_caught(smoothed, i, area))
+  }
+
+  spans_of(
+    List.filled_by(drawn.size, i => is_caught(drawn, i, area) or is_caught(smoothed, i, area))
+  )
+}
+
+// The box catches the mark that leads up to this sample, or the one that leaves it.
+fn is_caught(drawn: [Mark], sample: Size, area: Area) -> Bool {
+  claim result == any j, mark in drawn { area.is_crossed_by(mark) and j - 1 <= sample <= j }
+
+  (sample < drawn.size and area.is_crossed_by(drawn[sample]))
+    or (sample + 1 < drawn.size and area.is_crossed_by(drawn[sample + 1]))
 }
 
 spec fn has_all_that_shows(selection: Selection, layer: [List<Mark>], area: Area) -> Bool {

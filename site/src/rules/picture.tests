@@ -30,8 +30,8 @@ fn boxed(recording: Recording, from: (Int, Int), to: (Int, Int)) -> List<(Int, I
   selected.places().map(place => (place.stroke, place.sample))
 }
 
-test "a box selects what a stroke's preview stands for, or else its recorded ink" {
-  expect boxed(corner(), (100, -5), (100, 5)) == [(0, 59), (0, 60)]
+test "a box selects what a stroke's preview stands for, and its recorded ink" {
+  expect boxed(corner(), (100, -5), (100, 5)) == [(0, 49), (0, 50), (0, 51), (0, 59), (0, 60)]
   expect boxed(corner(), (195, 191), (205, 191)) == [(0, 195), (0, 196)]
   expect boxed(corner(), (20, 20), (150, 150)) == []
 }
@@ -40,7 +40,7 @@ test "a box selects what a stroke's preview stands for, or else its recorded ink
 test "one stroke's preview doesn't keep a box from another stroke's recorded ink" {
   (short, long) = (line(0, (0, 0), (2, 0), 51), line(500, (0, 10), (2, 0), 101))
   expect boxed(recording_of([stroke_of(short), stroke_of(long)]), (90, -5), (90, 15))
-    == [(0, 44), (0, 45), (0, 46), (1, 54), (1, 55)]
+    == [(0, 44), (0, 45), (0, 46), (1, 44), (1, 45), (1, 46), (1, 54), (1, 55)]
 }
 
 // The pressure fails from 100 to 118 px, so the preview's gap is 19 px before that.

@@ -1,6 +1,6 @@
 // A selection is a set of samples. The paper and the timeline both draw the same one, so they
 // can't disagree about what's selected.
-import ./ink { Area, Mark, Place }
+import ./ink { Place }
 import ./period { Period }
 import ./pieces { is_recorded, recorded }
 import ./recording { Recording, Sample }
@@ -32,31 +32,6 @@ fn spans_during(samples: [Sample], period: Period) -> List<Span> {
   }
 
   spans_of(samples.map(sample => period.from <= sample.time <= period.to))
-}
-
-// What a drag across the paper selects, which is both samples of each mark that it catches.
-pub fn within(ink: [List<Mark>], area: Area) -> Selection {
-  claim every i, marks in ink {
-    every j in 0..marks.size {
-      result.has(i, j) == (is_caught(marks, j, area) or is_caught(marks, j + 1, area))
-    }
-  }
-
-  Selection { strokes: ink.map(marks => spans_within(marks, area)) }
-}
-
-fn spans_within(marks: [Mark], area: Area) -> List<Span> {
-  claim every i in 0..marks.size {
-    result.any(span => span.has(i)) == (is_caught(marks, i, area) or is_caught(marks, i + 1, area))
-  }
-
-  spans_of(
-    List.filled_by(marks.size, i => is_caught(marks, i, area) or is_caught(marks, i + 1, area))
-  )
-}
-
-fn is_caught(marks: [Mark], position: Int, area: Area) -> Bool {
-  position < marks.size and area.is_crossed_by(marks[position])
 }
 
 // The samples from one place to another, with both ends.

@@ -1,5 +1,6 @@
 import ./helpers { line, point, recording_of, stroke_of }
-import ./ink { marks }
+import ./ink { Area, marks }
+import ./picture { caught_by }
 import ./recording { millisecond }
 
 // A line to the right from 0 to 50 ms, and one down across its middle from 200 to 250 ms.
@@ -16,7 +17,7 @@ fn period(from: Int, to: Int) -> Period {
 
 fn in_area(from: (Int, Int), to: (Int, Int)) -> Selection {
   drawn = cross().strokes.map(stroke => marks(stroke.samples, false))
-  within(drawn, Area.between(point(from.0, from.1), point(to.0, to.1)))
+  caught_by([], drawn, Area.between(point(from.0, from.1), point(to.0, to.1)))
 }
 
 test "a period selects the samples in it, from each stroke" {

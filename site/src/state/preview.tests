@@ -94,12 +94,14 @@ test "the wobble lane, the chart and the figure all show how much shaking is lef
   expect (bars[6] / bars[0]).is_near(0.45, 0.03) and (bars[7] / bars[0]).is_near(0.23, 0.03)
 }
 
-// The preview is 38 px behind, so its ink at 258 px stands for the sample at 296 px.
-test "a box round previewed ink selects the samples that it stands for" {
+// The preview is 38 px behind, so its ink at 258 px stands for the sample at 296 px, and at 274 px
+// for the one at 312 px.
+test "a box round previewed ink selects the samples that it stands for, and those behind it" {
   tab = open_with(cross())
   smooth_over(tab, 100)
-  drag_on_paper(tab, (260, 250), (296, 150))
-  expect (tab.attribute(css(".samples"), "d") else "").starts_with("M29600 20000h0")
+  drag_on_paper(tab, (261, 250), (271, 150))
+  expect tab.attribute(css(".samples"), "d")
+    == [260, 264, 268, 272, 296, 300, 304, 308, 312].map(x => "M{x}00 20000h0").join("")
 }
 
 test "the preview trails the pointer while a stroke is still being drawn" {
