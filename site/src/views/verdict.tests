@@ -101,3 +101,23 @@ test "a speck with no line after it, or with one that turns back, makes no dropo
   expect open_with(line_and_speck()).is_visible("Findings (0)")
   expect open_with(line_and_speck() + [stroke_of(back)]).is_visible("Findings (0)")
 }
+
+fn drawn_at(ms: Int, samples: [Sample], drawn_with: Device) -> Stroke {
+  stroke_of(
+    samples.map(it => Sample { ..it, time: it.time + ms * millisecond }),
+    device: drawn_with,
+  )
+}
+
+fn stairs() -> List<Sample> { traced(5000, t => ((100.0 * t).round(), (10.0 * t).round())) }
+
+// The headings of the cards that say "Likely cause".
+fn blamed(tab: BrowserTab) -> List<Text> {
+  tab.texts(css(".verdict h3"))
+    .filter_map(it => it.strip_suffix("Likely cause").map(name => Text(name.trim())))
+}
+
+test "a mouse's steps aren't blamed on the sound pen that drew beside it" {
+  tab = open_with([stroke_of(sputtered_line()), drawn_at(3000, stairs(), :mouse)])
+  expect blamed(tab) == ["Your mouse"]
+}
