@@ -121,3 +121,21 @@ test "a mouse's steps aren't blamed on the sound pen that drew beside it" {
   tab = open_with([stroke_of(sputtered_line()), drawn_at(3000, stairs(), :mouse)])
   expect blamed(tab) == ["Your mouse"]
 }
+
+test "whichever two devices share a sheet, only the faulty one is blamed" {
+  set_time_limit(120s)
+  tab = open_tab("/")
+  line = sputtered_line()[..60]
+  faults: List<List<[Sample]>> = [[stairs()[..200]], [line[..30], line[33..]]]
+  for faulty in Device.all {
+    for sound in Device.all.filter(it => it != faulty) {
+      for number, parts in faults {
+        var strokes = parts.map(it => drawn_at(1000, it, faulty))
+        strokes.insert(0, drawn_at(0, line, sound))
+        name = "{faulty.name} {sound.name} {number}.json"
+        open_file(tab, name, write_recording(recording_of(strokes)))
+        expect tab.is_visible(name) and blamed(tab) == ["Your {faulty.label}"]
+      }
+    }
+  }
+}
