@@ -76,8 +76,8 @@ a panic. That the page passes those functions the right values, and draws what t
 **Devices without pressure get no pressure findings.**
 - Proved: a ceiling, or a dropout in which pressure fell to nothing, is only reported for a kind of
   device that has shown pressure. A mouse never has, and nor has a device that reports only one value
-  besides zero. Any other has, once one stroke has two values besides zero and exactly half. If no device
-  has, nothing is blamed on the settings.
+  besides zero. Any other has, once one stroke has two values besides zero and exactly half. Nothing that's
+  drawn by one that hasn't is blamed on the settings.
 - Proved: for a device that has, the ceilings are just the runs of samples that stay at
   its ceiling for 60 ms or more. That none is listed twice is only tested.
 - Only tested: that the timeline and the close-up show no pressure for a device that has none.
@@ -122,6 +122,8 @@ circles, ovals, waves and stepped lines, and it has these limits.
 - If a lift is never reported, the stroke ends at its last sample, as soon as that pointer hovers over the
   paper or lands again. Any pen ends a pen's, and a finger that lands alone ends a finger's. Until then,
   or until **Select** is chosen, another kind of pointer can't draw, except for a pen after a finger.
+- Each kind of device is diagnosed by its own strokes, and has its own card. The smoothing that's advised
+  is for the whole session.
 - A browser tells pens, mice and fingers apart, but not one pen from another. So if one pen in a session
   has pressure, all of its pens are taken to.
 - A ceiling is 99% or more. For a pen it can be as low as 60%, if two strokes flatten at the same top.

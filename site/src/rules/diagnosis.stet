@@ -2,7 +2,7 @@
 import ./findings { Finding, findings_in }
 import ./pressure { has_pressure, nearly_full }
 import ./recording { Device, Pressure, Recording }
-import ./session { steady_wobble }
+import ./session { Session, steady_wobble }
 import ./wobble { Roughness }
 
 // A line that breaks at less than this was hardly touching, so the pen itself may be sound.
@@ -30,6 +30,16 @@ pub fn Clue.suspect(self) -> Suspect {
   }
 }
 
+// What the strokes of one kind of device show.
+pub data Diagnosis { key device: Device, roughness: Roughness, clues: List<Clue> }
+
+// Each device is judged by its own strokes, so that a mouse's faults aren't put down to a pen.
+pub fn diagnosis_of(session: Session, findings: [Finding], device: Device) -> Diagnosis {
+  roughness = session.roughness_of(device)
+  own = findings.filter(finding => session.recording.strokes[finding.first.stroke].device == device)
+  Diagnosis { device, roughness, clues: clues(roughness, own) }
+}
+
 pub fn clues(roughness: Roughness, findings: [Finding]) -> List<Clue> {
   // The settings are only blamed for a ceiling, or for a dropout whose pressure is known.
   claim if result.any(clue => clue.suspect() == :settings) {
@@ -47,13 +57,16 @@ spec fn rests_on_pressure(finding: Finding) -> Bool {
   }
 }
 
-// If no device has pressure, there's no finding about it, and no advice to change its settings.
-pub proof fn no_pressure_no_blame(recording: Recording, roughness: Roughness) {
-  require every device: Device { not has_pressure(recording, device) }
-  claim if findings_in(recording) returns findings {
-    not findings.any(finding => rests_on_pressure(finding))
-      and if clues(roughness, findings) returns found {
-        found.all(clue => clue.suspect() != :settings)
+// A device without pressure gets no finding about it, and no advice to change its settings, whatever
+// else drew beside it.
+pub proof fn no_pressure_no_blame(session: Session, device: Device) {
+  require not has_pressure(session.recording, device)
+  claim if findings_in(session.recording) returns findings {
+    (every finding in findings {
+      session.recording.strokes[finding.first.stroke].device != device or not rests_on_pressure(finding)
+    })
+      and if diagnosis_of(session, findings, device) returns found {
+        found.clues.all(clue => clue.suspect() != :settings)
       }
   }
 }

@@ -1,6 +1,6 @@
 // A recording with its measurements. Each stroke is measured once, as it's added, so lifting the
 // pen stays quick however long the session gets.
-import ./recording { Recording, Sample, Stroke, Time, millisecond }
+import ./recording { Device, Recording, Sample, Stroke, Time, millisecond }
 import ./smoothing { smooth, windows_ms }
 import ./speed { speeds }
 import ./wobble { Roughness, Wobble, wobbles }
@@ -97,6 +97,16 @@ fn study(samples: [Sample]) -> Study {
   }
 
   Study { measures: measure(samples), trials }
+}
+
+// How ragged one device's strokes are, with no smoothing.
+pub fn Session.roughness_of(self, device: Device) -> Roughness {
+  var own = List<Roughness>()
+  for i, stroke in @recording.strokes {
+    if stroke.device == device { own.push(@studies[i].trials[0].roughness) }
+  }
+
+  Roughness.overall(own)
 }
 
 // What one setting does to a whole session. `lag_ms` is how far the ink is behind the pen on

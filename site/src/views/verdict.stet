@@ -1,6 +1,6 @@
 // The diagnosis, in words.
 import icons { Icon }
-import ../rules/diagnosis { Clue, Suspect, clues }
+import ../rules/diagnosis { Clue, Diagnosis, Suspect, diagnosis_of }
 import ../rules/findings { Kind }
 import ../rules/recording { Device }
 import ../rules/traces { percent }
@@ -9,9 +9,10 @@ import ./finding_marks { KindIcon }
 import ./smoothing_panel { Advice }
 import ./words { amount }
 
-// The advice is for a pen, unless all of the session was drawn with something else.
-live device: Device =
-  Device.all.first_where(it => desk.strokes.all(stroke => stroke.device == it)) else :pen
+// There's one for each kind of device that drew.
+live diagnoses = Device.all
+  .filter(device => desk.strokes.any(stroke => stroke.device == device))
+  .map(device => diagnosis_of(desk.session, desk.findings, device))
 
 fn times(count: Int) -> Text {
   if count == 1 { "once" } else { "{count} times" }
@@ -54,30 +55,31 @@ table mark_for(clue: Clue) -> Kind? {
 }
 
 // Finding nothing only clears a suspect if there was something to measure.
-fn all_clear(suspect: Suspect) -> Str {
+fn all_clear(suspect: Suspect, is_measured: Bool) -> Str {
   match suspect {
     :settings if desk.sensing.is_empty() => "No pressure was reported, so there's none to judge. If you drew with a pen, check its driver."
     :settings => "Pressure never sticks at its ceiling."
-    :hand if desk.roughness.count == 0 => "No hooks. Draw a long, slow line to test for tremor."
+    :hand if not is_measured => "No hooks. Draw a long, slow line to test for tremor."
     :hand => "No hooks, and no tremor to speak of."
-    :pen if desk.roughness.count == 0 =>
-      "Nothing so far. Draw a long, slow line to test for jitter."
+    :pen if not is_measured => "Nothing so far. Draw a long, slow line to test for jitter."
     :pen => "No jitter to speak of, and it keeps contact."
   }
 }
 
 pub view Verdict() {
-  live found = clues(desk.roughness, desk.findings)
-
   <div class="verdict">
-    for suspect in Suspect.all {
-      <SuspectCard suspect={suspect} found={@found.filter(clue => clue.suspect() == suspect)}/>
+    <SuspectCard suspect={:hand} name="hand" evidence={@diagnoses}/>
+    for found in @diagnoses {
+      <SuspectCard suspect={:pen} name={found.device.label} evidence={[found]}/>
     }
+    <SuspectCard suspect={:settings} name="settings" evidence={@diagnoses}/>
     <Advice/>
   </div>
 }
 
-view SuspectCard(suspect: Suspect, found: List<Clue>) {
+view SuspectCard(suspect: Suspect, name: Str, evidence: List<Diagnosis>) {
+  live is_blamed = evidence.any(it => it.clues.any(clue => clue.suspect() == suspect))
+
   <article class={suspect.name}>
     <h3>
       match suspect {
@@ -85,21 +87,30 @@ view SuspectCard(suspect: Suspect, found: List<Clue>) {
         :pen => <Icon name={icons.pen}/>
         :settings => <Icon name={icons.sliders_horizontal}/>
       }
-      if suspect == :pen { "Your {@device.label}" } else { "Your {suspect.name}" }
-      if found.is_empty() {
-        <span class="badge">"Nothing found"</span>
-      } else {
+      "Your {name}"
+      if @is_blamed {
         <span class="badge warning">"Likely cause"</span>
+      } else {
+        <span class="badge">"Nothing found"</span>
       }
     </h3>
-    for i, clue in found key i {
-      <p>
-        if mark_for(clue) is some(kind) {
-          <span class="mark {kind.name}"><KindIcon kind={kind}/></span>
-        }
-        <strong>{seen(clue)}</strong>" {advice(clue, @device)}"
-      </p>
+    for found in evidence {
+      for i, clue in found.clues key i {
+        if clue.suspect() == suspect { <ClueLine clue={clue} device={found.device}/> }
+      }
     }
-    if found.is_empty() { <p>{all_clear(suspect)}</p> }
+    if not @is_blamed {
+      <p>{all_clear(suspect, evidence.any(it => it.roughness.count > 0))}</p>
+    }
   </article>
+}
+
+view ClueLine(clue: Clue, device: Device) {
+  <p>
+    if mark_for(clue) is some(kind) {
+      <span class="mark {kind.name}"><KindIcon kind={kind}/></span>
+    }
+    if @diagnoses.size > 1 and clue.suspect() != :pen { "With the {device.label}: " }
+    <strong>{seen(clue)}</strong>" {advice(clue, device)}"
+  </p>
 }
