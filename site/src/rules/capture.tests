@@ -68,6 +68,13 @@ test "a lift that comes late, with the pen's old id, doesn't end its new stroke"
   expect sheet.strokes()[1] == [(50, 300), (60, 320), (70, 340)]
 }
 
+test "a pen isn't shut out by a mouse whose lift was lost" {
+  var sheet = Sheet {}
+  sheet.dash(mouse, 0, 0)
+  sheet.dash(pen(2), 3000, 300)
+  expect sheet.strokes() == [[(0, 0), (10, 20)], [(610, 300), (620, 320)]]
+}
+
 test "a palm leaves no ink, whether it lands before the pen or after" {
   var sheet = Sheet {}
   sheet.dash(finger(4), 0, 800)
