@@ -75,6 +75,17 @@ test "a pen isn't shut out by a mouse whose lift was lost" {
   expect sheet.strokes() == [[(0, 0), (10, 20)], [(610, 300), (620, 320)]]
 }
 
+test "no lost lift shuts out any pointer for good" {
+  var sheet = Sheet {}
+  sheet.dash(Pointer { id: 2, device: each(Device.all), is_alone: true }, 0, 0)
+  sheet.dash(
+    Pointer { id: 3, device: each(Device.all), is_alone: true },
+    each(5010, 3_600_000),
+    300,
+  )
+  expect sheet.strokes().last().map(stroke => stroke.map(it => it.1)) == [300, 320]
+}
+
 test "a palm leaves no ink, whether it lands before the pen or after" {
   var sheet = Sheet {}
   sheet.dash(finger(4), 0, 800)
