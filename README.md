@@ -120,8 +120,8 @@ circles, ovals, waves and stepped lines, and it has these limits.
 - One pointer draws at a time. If a pen lands while a finger is down, the finger was a palm, and its
   stroke is dropped.
 - If a lift is never reported, the stroke ends at its last sample, as soon as that pointer hovers over the
-  paper or lands again. Any pen ends a pen's, and a finger that lands alone ends a finger's. Until then,
-  or until **Select** is chosen, another kind of pointer can't draw, except for a pen after a finger.
+  paper or lands again. Any pen ends a pen's, and a finger that lands alone ends a finger's. Another kind
+  of pointer ends it once it has been quiet for 0.6 s, but a finger waits 5 s for a pen, as it may be a palm.
 - Each kind of device is diagnosed by its own strokes, and has its own card. The smoothing that's advised
   is for the whole session.
 - A browser tells pens, mice and fingers apart, but not one pen from another. So if one pen in a session

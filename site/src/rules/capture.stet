@@ -1,8 +1,11 @@
 // Turns what pointers report into strokes. Only one pointer draws at a time.
 import ./geometry { Point }
 import ./recording {
-  Device, Recording, Sample, Stroke, Time, full_pressure, latest, longest_rest, millisecond,
+  Device, Recording, Sample, Stroke, Time, full_pressure, latest, longest_rest, millisecond, second,
 }
+
+// A finger that lands while a pen pauses is most likely a palm, so it has to wait this long.
+const longest_pen_pause = 5 * second
 
 // One report from the browser. `stamp` is in milliseconds on its clock, and `pressure` is 0 to 1.
 pub data Report { stamp: F64, at: Point, pressure: F64 }
@@ -22,7 +25,7 @@ pub type Capture {
 pub fn Capture.new() -> Capture { Capture {} }
 
 // Call this as a pointer lands, before `press`. It returns a stroke whose lift was never reported.
-pub fn Capture.make_way(edit self, pointer: Pointer) -> Stroke? {
+pub fn Capture.make_way(edit self, pointer: Pointer, stamp: F64) -> Stroke? {
   // A stroke goes on, or is handed over whole. Only a palm's is ever lost.
   claim if old @wet is some(stroke) {
     if stroke.device == :touch and pointer.device == :pen {
@@ -41,15 +44,42 @@ pub fn Capture.make_way(edit self, pointer: Pointer) -> Stroke? {
     @wet is none
   }
 
+  // Any other stroke gives way just when it has gone quiet, and a second finger never ends it.
+  claim if old @wet is some(stroke) and pointer.id != old @drawn_by {
+    quiet = microseconds(stamp - old @first_stamp) - (stroke.end() - stroke.start())
+    match (stroke.device, pointer.device) {
+      (:pen, :touch) => (@wet is none) == (quiet >= 5 * second)
+      (:touch, :touch) => (@wet is none) == pointer.is_alone
+      (:touch, :pen) | (:pen, :pen) | (:mouse, :mouse) => true
+      else => (@wet is none) == (quiet >= 600 * millisecond)
+    }
+  }
+
   device = try @wet?.device
   if device == :touch and pointer.device == :pen {
     @wet = none
     return none
   }
 
-  is_back =
-    pointer.id == @drawn_by or (device == pointer.device and (device == :pen or pointer.is_alone))
-  if is_back { @finish() } else { none }
+  is_over = if device == pointer.device {
+    device == :pen or pointer.is_alone
+  } else {
+    patience = if device == :pen and pointer.device == :touch {
+      longest_pen_pause
+    } else {
+      longest_rest
+    }
+
+    (try @silence_at(stamp)) >= patience
+  }
+
+  if is_over or pointer.id == @drawn_by { @finish() } else { none }
+}
+
+// How long it is since the last sample of the stroke that's being drawn.
+fn Capture.silence_at(self, stamp: F64) -> Int? {
+  stroke = try @wet
+  microseconds(stamp - @first_stamp) - (stroke.end() - stroke.start())
 }
 
 // Starts a stroke that will follow the recording's, unless another pointer is drawing.

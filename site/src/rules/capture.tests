@@ -12,7 +12,7 @@ fn Sheet.keep(edit self, finished: Stroke?) {
 }
 
 fn Sheet.press(edit self, pointer: Pointer, ms: Int, x: Int) {
-  @keep(@capture.make_way(pointer))
+  @keep(@capture.make_way(pointer, F64(ms)))
   _ = @capture.press(pointer, report(ms, x), @recording)
 }
 
@@ -37,7 +37,7 @@ fn finger(id: Int, is_alone: Bool = false) -> Pointer { Pointer { id, device: :t
 const mouse = Pointer { id: 1, device: :mouse, is_alone: true }
 
 test "after a lift that's never reported, the next press keeps that stroke and starts another" {
-  (first, second) = each(
+  (first, next) = each(
     (pen(2), pen(2)),
     (pen(2), pen(3)),
     (mouse, mouse),
@@ -46,7 +46,7 @@ test "after a lift that's never reported, the next press keeps that stroke and s
   )
   var sheet = Sheet {}
   sheet.dash(first, 7000, 0)
-  sheet.dash(second, 7050, 300)
+  sheet.dash(next, 7050, 300)
   expect sheet.strokes() == [[(0, 0), (10, 20)], [(50, 300), (60, 320)]]
 }
 
@@ -90,7 +90,7 @@ test "a palm leaves no ink, whether it lands before the pen or after" {
   var sheet = Sheet {}
   sheet.dash(finger(4), 0, 800)
   sheet.dash(pen(2), 20, 0)
-  sheet.dash(finger(5, is_alone: true), 40, 900)
+  sheet.dash(finger(5, is_alone: true), each(40, 5029), 900)
   expect sheet.strokes() == [[(0, 0), (10, 20)]]
 }
 
@@ -104,11 +104,18 @@ table pointer_for(who: Who) -> Pointer {
   :other_finger => finger(5)
 }
 
+// How many ms a stroke may be quiet before another pointer ends it.
+table patience(drawing: Who, landing: Who) -> Int? {
+  :pen                     | :finger or :other_finger => 5000
+  :finger or :other_finger | :finger or :other_finger => none
+  _                        | _                        => 600
+}
+
 // Any event may be missing or come twice, and the browser's clock may step back.
 test "with several pointers at once, each stroke has all of one pointer's reports and no other's" (
   steps: List<(Step, i8)>,
 ) {
-  var sheet = Sheet {}, ms = 0
+  var sheet = Sheet {}, ms = 0, heard_at = 0
   var expected = List<(Device, List<Int>)>()
   var drawing: Who? = none
   for x, (step, wait) in steps {
@@ -118,14 +125,20 @@ test "with several pointers at once, each stroke has all of one pointer's report
         sheet.press(pointer_for(who), ms, x)
         is_palm = who == :pen and (drawing == :finger or drawing == :other_finger)
         if is_palm { _ = expected.pop() }
-        if is_palm or drawing is none or drawing == who {
+        has_gone_quiet =
+          drawing is some(other) and patience(other, who) is some(limit) and ms - heard_at >= limit
+        if is_palm or has_gone_quiet or drawing is none or drawing == who {
+          heard_at = ms
           expected.push((pointer_for(who).device, [x]))
           drawing = who
         }
       }
       :move(who) => {
         sheet.capture.move(pointer_for(who).id, [report(ms, x)])
-        if drawing == who { expected[expected.size - 1].1.push(x) }
+        if drawing == who {
+          expected[expected.size - 1].1.push(x)
+          heard_at = max(heard_at, ms)
+        }
       }
       :release(who) => {
         sheet.keep(sheet.capture.release(pointer_for(who).id))

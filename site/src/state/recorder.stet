@@ -15,7 +15,7 @@ pub live has_pressure =
   @wet is some(stroke) and (desk.sensing.has(stroke.device) or shows_pressure(stroke))
 
 pub fn press(pointer: Pointer, report: Report) {
-  keep(@capture.make_way(pointer))
+  keep(@capture.make_way(pointer, report.stamp))
   if not @capture.press(pointer, report, desk.sheet.recording) { return }
   focus.clear()
   zoom.show_all()
