@@ -68,3 +68,26 @@ await check(
   },
   [["touch", 100, 120], ["touch", 400, 420]],
 );
+
+// Each event is a type, a pointer's id, and a place in thousandths of the element's width.
+async function fire(page, selector, pointerType, events) {
+  const box = await page.box(selector);
+  for (const [type, pointerId, x, y] of events) {
+    const buttons = type === "up" || type === "hover" ? 0 : 1;
+    const [clientX, clientY] = [box.x + (x * box.width) / 1000, box.y + (y * box.width) / 1000];
+    const init = { clientX, clientY, pointerId, pointerType, buttons, pressure: buttons / 2, isPrimary: true, bubbles: true };
+    const event = `new PointerEvent("pointer${type === "hover" ? "move" : type}", ${JSON.stringify(init)})`;
+    await page.run(`document.querySelector("${selector}").dispatchEvent(${event})`);
+  }
+  await page.drawn();
+}
+
+const lostDrag = [["down", 7, 100, 5], ["move", 7, 400, 200]];
+const wholeDrag = [["down", 8, 500, 5], ["move", 8, 700, 250], ["up", 8, 700, 250]];
+
+await test("a finger can still select on the timeline after a lift is lost there", () =>
+  withPage(async (page) => {
+    await fire(page, ".plot", "touch", [...lostDrag, ...wholeDrag]);
+    assert.equal((await page.texts(".closeup dd")).length, 5);
+  }),
+);
