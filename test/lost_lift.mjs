@@ -91,3 +91,24 @@ await test("a finger can still select on the timeline after a lift is lost there
     assert.equal((await page.texts(".closeup dd")).length, 5);
   }),
 );
+
+// What's selected and what's in view after these events, from a view of half the timeline.
+async function outcome(page, selector, pointerType, events) {
+  await page.send("Input.dispatchKeyEvent", { type: "keyDown", key: "Escape" });
+  await page.click("Show all");
+  await page.run(`document.querySelector("[aria-label='Zoom in']").click()`);
+  await fire(page, selector, pointerType, events);
+  return page.texts(".closeup dd, .scale span, .sweep");
+}
+
+for (const selector of [".plot", ".surface", ".overview"]) {
+  await test(`a drag on ${selector} whose lift is lost ends as if it had come`, () =>
+    withPage(async (page) => {
+      const hover = [["hover", 7, 900, 100]];
+      for (const [device, then] of [["mouse", hover], ["pen", hover], ["pen", wholeDrag], ["touch", wholeDrag]]) {
+        const expected = await outcome(page, selector, device, [...lostDrag, ["up", 7, 400, 200], ...then]);
+        assert.deepEqual(await outcome(page, selector, device, [...lostDrag, ...then]), expected);
+      }
+    }),
+  );
+}
