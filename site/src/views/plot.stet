@@ -5,6 +5,7 @@ import ../rules/traces { Lane }
 import ../state/desk
 import ../state/focus
 import ../state/zoom
+import ./contact { land, lift_if_hovering }
 import ./lanes { LaneTraces }
 
 fn time_of(event: PointerEvent) -> Int {
@@ -30,12 +31,13 @@ pub view Plot(...div) {
 
   fn press(event: PointerEvent) {
     if event.button != 0 { return }
-    @pointers.press(event)
+    land(edit @pointers, event)
     @anchor = if @pointers.count() == 1 { time_of(event) } else { none }
     focus.cancel_sweep()
   }
 
   fn move(event: PointerEvent) {
+    if lift_if_hovering(edit @pointers, event) { focus.finish_sweep() }
     if @pointers.count() == 0 { return focus.hover(focus.place_at_time(time_of(event))) }
     motion = @pointers.move(event) else return
     start = @anchor else return follow(motion, event.width)

@@ -7,6 +7,7 @@ import ../rules/ink { Area, Place }
 import ../rules/recording { Device }
 import ../state/focus
 import ../state/recorder
+import ./contact { browser_event, is_alone, is_hovering, land, lift_if_hovering }
 
 // Ink can be picked from this many of the screen's pixels away.
 const pick_reach = 12.0
@@ -16,13 +17,9 @@ fn point_of(event: PointerEvent, dx: F64 = 0.0, dy: F64 = 0.0) -> Point {
   Point.from_pixels((event.x + dx) * scale, (event.y + dy) * scale)
 }
 
-fn browser_event(event: PointerEvent) -> browser.PointerEvent? {
-  browser.event_of(event.handle)?.as<browser.PointerEvent>()
-}
-
 fn pointer_of(event: PointerEvent) -> Pointer {
   device: Device = if event.pen { :pen } else if event.touch { :touch } else { :mouse }
-  Pointer { id: event.id, device, is_alone: browser_event(event)?.is_primary else false }
+  Pointer { id: event.id, device, is_alone: is_alone(event) }
 }
 
 fn report_of(event: PointerEvent) -> Report {
@@ -44,12 +41,6 @@ fn reports_of(event: PointerEvent) -> List<Report> {
       pressure: move.pressure,
     }
   })
-}
-
-// A pen's pressure can fail while its tip is down, and its barrel button can stand in for its tip.
-// So a pointer has only left the paper if it has neither.
-fn is_hovering(event: PointerEvent) -> Bool {
-  event.pressure == 0.0 and browser_event(event)?.buttons == 0
 }
 
 // A pointer that hovers in the middle of its stroke has lifted, though that was never reported.
@@ -83,12 +74,17 @@ pub view SelectingSurface(...div) {
 
   fn press(event: PointerEvent) {
     if event.button != 0 { return }
-    @pointers.press(event)
+    land(edit @pointers, event)
     @corner = if @pointers.count() == 1 { point_of(event) } else { none }
     focus.cancel_sweep()
   }
 
   fn move(event: PointerEvent) {
+    if lift_if_hovering(edit @pointers, event) {
+      focus.finish_sweep()
+      focus.show_on_timeline()
+    }
+
     if @pointers.count() == 0 { return focus.hover(place_under(event)) }
     if @pointers.move(event) is not none and @corner is some(corner) {
       focus.sweep_over(:area(Area.between(corner, point_of(event))))

@@ -8,6 +8,7 @@ import ../state/desk
 import ../state/focus
 import ../state/replay
 import ../state/zoom
+import ./contact { is_hovering }
 import ./finding_marks { FindingFlags }
 import ./plot { Band, Plot }
 import ./words { amount, seconds }
@@ -108,7 +109,10 @@ view Overview() {
   <div
     class="overview"
     on.pointerdown={press(event)}
-    on.pointermove={if @is_held { move_to(event) }}
+    on.pointermove={
+      if is_hovering(event) { @is_held = false }
+      if @is_held { move_to(event) }
+    }
     on.pointerup={@is_held = false}
     on.pointercancel={@is_held = false}
   >
