@@ -1,4 +1,4 @@
-import test_tabs { css }
+import test_tabs { BrowserTab, css }
 import ../page_helpers { draw, open_sheet, saved_strokes }
 
 with test_tabs
@@ -39,4 +39,18 @@ test "with no room, drawing goes on and the person is told once" {
   for y in [100, 200] { draw(tab, [(100, y), (200, y)]) }
   expect tab.count(css("#ink > g")) == 2
   expect tab.count(css(".toast"), showing: "won't outlast a reload") == 1
+}
+
+// A finger draws a line, and its lift never comes.
+fn leave_a_stroke_wet(tab: BrowserTab) {
+  tab.finger_down(css(".paper"), 100.0, 200.0)
+  tab.finger_move(css(".paper"), 300.0, 200.0)
+  expect tab.count(css(".wet path")) == 1
+}
+
+test "a stroke whose lift was lost is saved too" {
+  tab = open_sheet()
+  draw(tab, [(100, 100), (200, 100)])
+  leave_a_stroke_wet(tab)
+  expect saved_strokes(tab).size == 2
 }
