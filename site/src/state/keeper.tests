@@ -1,5 +1,6 @@
 import test_tabs { BrowserTab, css }
-import ../page_helpers { draw, open_sheet, saved_strokes }
+import ../page_helpers { draw, open_file, open_sheet, saved_strokes }
+import ../rules/session_file { write_recording }
 
 with test_tabs
 
@@ -53,4 +54,18 @@ test "a stroke whose lift was lost is saved too" {
   draw(tab, [(100, 100), (200, 100)])
   leave_a_stroke_wet(tab)
   expect saved_strokes(tab).size == 2
+}
+
+test "whatever she does after a lost lift, the stroke is kept" {
+  tab = open_sheet()
+  leave_a_stroke_wet(tab)
+  match each("reload", "save", "select", "open") {
+    "save" => { expect saved_strokes(tab).size == 1 }
+    "select" => tab.press("s")
+    "open" => open_file(tab, "other.json", write_recording(Recording()))
+    else => {}
+  }
+
+  tab.reload()
+  expect tab.texts(css("#sessions")) == ["Your sheet"] and tab.count(css("#ink > g")) == 1
 }
