@@ -122,6 +122,7 @@ circles, ovals, waves and stepped lines, and it has these limits.
 - If a lift is never reported, the stroke ends at its last sample, as soon as that pointer hovers over the
   paper or lands again. Any pen ends a pen's, and a finger that lands alone ends a finger's. Another kind
   of pointer ends it once it has been quiet for 0.6 s, but a finger waits 5 s for a pen, as it may be a palm.
+  **Select**, **Save** and a reload end it too, and keep it.
   A drag that selects ends when its pointer hovers, and any pointer that lands alone starts a new one.
 - Each kind of device is diagnosed by its own strokes, and has its own card. The smoothing that's advised
   is for the whole session.

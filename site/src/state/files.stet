@@ -2,11 +2,13 @@
 import widgets/toasts
 import ../rules/session_file { read_recording, write_recording }
 import ./desk
+import ./recorder
 
 // This is about an hour of drawing.
 const largest_file = 20_000_000
 
 pub fn save_session() {
+  recorder.finish()
   text = write_recording(desk.session.recording)
   Files.download(Files.from_bytes("pen-session.json", "application/json", text.bytes))
 }

@@ -32,6 +32,14 @@ pub fn cancel(id: Int) { keep(@capture.release(id)) }
 
 pub fn finish() { keep(@capture.finish()) }
 
+// Only finished strokes outlast a reload.
+task finish_on_leaving {
+  loop {
+    await Window.wait_for(["pagehide"])
+    finish()
+  }
+}
+
 fn keep(finished: Stroke?) {
   if finished is some(stroke) { desk.add_to_sheet(stroke) }
 }

@@ -5,6 +5,7 @@ import widgets/menus
 import ../samples/examples { Example }
 import ../state/desk { Source }
 import ../state/files
+import ../state/recorder
 import ./help { Help }
 
 pub view Header() {
@@ -22,7 +23,7 @@ pub view Header() {
     >
       <Icon name={icons.folder_open}/><span class="word">"Open"</span>
     </uploads.FileButton>
-    <button class="ghost" disabled={desk.strokes.is_empty()} on.click={files.save_session()}>
+    <button class="ghost" disabled={desk.strokes.is_empty() and recorder.wet is none} on.click={files.save_session()}>
       <Icon name={icons.download}/><span class="word">"Save"</span>
     </button>
     <button class="ghost icon" aria-label="Help" data-tip="Help" on.click={@shows_help = true}>
