@@ -57,6 +57,7 @@ test "a stroke whose lift was lost is saved too" {
 }
 
 test "whatever she does after a lost lift, the stroke is kept" {
+  set_time_limit(120s)
   tab = open_sheet()
   leave_a_stroke_wet(tab)
   match each("reload", "save", "select", "open") {
