@@ -12,6 +12,15 @@ simulated pens. The six sample sessions are simulated too, and the diagnosis is 
     stet test --scripts    # runs the tests, many of which need Chromium
     stet release           # writes the site to site/dist
 
+## Questions for the owner
+
+- Should a break that resumes far away be a dropout? One that's brief and goes on the same way counts,
+  even 400 px ahead. It could be limited to how far the pen's speed would have carried it.
+- Should a jittery pen be named beside a much shakier hand? Each is blamed only if it's 60% of the
+  wobble, so 1.4 px of tremor hides 0.5 px of jitter. Naming all that's over 0.2 px risks blaming a sound pen.
+- Is an oval that's left open just past its tip a hook? It has a hook's shape, so it counts. Asking for a
+  sharper corner would spare it, and miss rounded hooks.
+
 ## Using it
 
 - **Draw your own** opens your sheet, which outlasts a reload but not the tab. **Save** and **Open**
