@@ -1,0 +1,26 @@
+#!/usr/bin/env node
+// The sheet goes with its tab, so the page has to have the browser ask before that's closed.
+import assert from "node:assert/strict";
+import { test } from "node:test";
+import { withPage } from "./support/browser.mjs";
+
+async function draw(page) {
+  await page.drawn();
+  const paper = await page.box(".paper");
+  for (const [type, x] of [["mousePressed", 100], ["mouseReleased", 200]]) {
+    await page.send("Input.dispatchMouseEvent", { type, x: paper.x + x, y: paper.y + 100, button: "left", clickCount: 1 });
+  }
+}
+
+async function wouldAsk(page) {
+  await page.drawn();
+  return page.run(`!dispatchEvent(new Event("beforeunload", { cancelable: true }))`);
+}
+
+await test("closing the tab on a drawing asks first", () =>
+  withPage(async (page) => {
+    await page.click("Draw your own");
+    await draw(page);
+    assert.equal(await wouldAsk(page), true);
+  }),
+);
