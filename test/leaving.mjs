@@ -24,3 +24,27 @@ await test("closing the tab on a drawing asks first", () =>
     assert.equal(await wouldAsk(page), true);
   }),
 );
+
+await test("it asks just while the sheet has strokes that aren't known to be saved", () =>
+  withPage(async (page) => {
+    await page.send("Page.setDownloadBehavior", { behavior: "deny" });
+    const steps = {
+      draw: () => draw(page),
+      sample: () => page.run(`[...document.querySelectorAll("[role=menuitemradio]")].at(-1).click()`),
+      reload: async () => {
+        await page.run(`document.body.className = "old"`);
+        await page.send("Page.reload");
+        await page.waitFor("body:not(.old) #ink path");
+      },
+    };
+    // Any other step is a button to click.
+    for (const [step, asks] of [
+      ["Draw your own", false], ["draw", true], ["Save", false], ["draw", true],
+      ["Your sheet", true], ["sample", true], ["Save", true], ["Back to your sheet", true], ["Save", false],
+      ["reload", true], ["Save", false], ["Clear", false], ["Clear it", false], ["draw", true],
+    ]) {
+      await (steps[step]?.() ?? page.click(step));
+      assert.equal(await wouldAsk(page), asks, `after ${step}`);
+    }
+  }),
+);
