@@ -24,7 +24,7 @@ simulated pens. The six sample sessions are simulated too, and the diagnosis is 
 ## Using it
 
 - **Draw your own** opens your sheet, which outlasts a reload but not the tab. **Save** and **Open**
-  keep a session as a file.
+  keep a session as a file. The browser asks before you leave strokes that you haven't saved.
 - **Drag along a trace** to light up its ink. Scroll or pinch to zoom, down to single samples.
 - **Click a line, or drag a box round ink,** to find its trace. On your sheet, choose **Select** first.
 - **Findings** lists each hook, ceiling and dropout, and the close-up magnifies the one you choose.

@@ -1,4 +1,5 @@
 // The session that's open, and all that follows from it.
+import router
 import ../rules/findings { Finding, findings_in }
 import ../rules/period { Period }
 import ../rules/ink { Ink, Place }
@@ -23,6 +24,15 @@ pub var source: Source = if @sheet.recording.strokes.is_empty() { :example(:mixe
 
 // Only the person's own sheet can be drawn on.
 pub var is_drawing = @source == :sheet
+
+// How many of the sheet's strokes are known to be in a file. The rest would go with the tab.
+var saved_count = 0
+
+task ask_before_closing {
+  run while @sheet.recording.strokes.size > @saved_count or recorder.wet is not none
+
+  await router.ask_before_leaving("Leave without saving your sheet?")
+}
 
 pub live session = if @source == :sheet { @sheet } else { @opened }
 pub live strokes = @session.recording.strokes
@@ -84,9 +94,14 @@ pub fn add_to_sheet(stroke: Stroke) {
   keeper.keep(@sheet.recording.strokes.size - 1, stroke)
 }
 
+pub fn note_saved() {
+  if @source == :sheet { @saved_count = @sheet.recording.strokes.size }
+}
+
 pub fn clear_sheet() {
   recorder.finish()
   @sheet = Session()
+  @saved_count = 0
   keeper.forget()
   turn_to(:sheet)
   @is_drawing = true

@@ -11,6 +11,7 @@ pub fn save_session() {
   recorder.finish()
   text = write_recording(desk.session.recording)
   Files.download(Files.from_bytes("pen-session.json", "application/json", text.bytes))
+  desk.note_saved()
 }
 
 pub action open_session(file: File) {
