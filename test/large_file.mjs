@@ -34,3 +34,13 @@ await test("a quarter of an hour from a fast pen opens", () =>
     assert.equal(await open(page, `(${session})(750)`), "750 strokes, 750,000 samples, 1000 a second");
   }),
 );
+
+for (const megabytes of [21, 200]) {
+  await test(`a file of ${megabytes} MB is judged by what it holds`, () =>
+    withPage(async (page) => {
+      const padding = `" ".repeat(${megabytes}e6)`;
+      assert.equal(await open(page, `(${session})(1) + ${padding}`), "1 stroke, 1,000 samples, 1000 a second");
+      assert.match(await open(page, `"[]" + ${padding}`), /isn't a session/);
+    }),
+  );
+}
