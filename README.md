@@ -95,7 +95,8 @@ It's also proved that the smoothing it advises is the lightest setting whose mea
 most 0.2 px, that the findings are in order, and that they leave out no hook that was detected, unless a
 dropout cut its stroke short. Measuring wobble and speed, detecting hooks, the rest of the diagnosis, and
 files are only tested. Each fault that's planted in a sample session has to be found, with no others. The
-scripts in test/ give the built page a pen's events, lifts that never come, and 100,000 samples.
+scripts in test/ give the built page a pen's events, lifts that never come, 100,000 samples and files of
+up to 200 MB, and see when it would ask before leaving.
 
 Two things are checked as the page runs: that a finished stroke comes after the sheet's last, and that
 the two layers under a box have the same number of marks.

@@ -57,13 +57,14 @@ spec fn rests_on_pressure(finding: Finding) -> Bool {
   }
 }
 
-// A device without pressure gets no finding about it, and no advice to change its settings, whatever
-// else drew beside it.
+// A device without pressure gets no finding about it, and no advice to change its settings,
+// whatever else drew beside it.
 pub proof fn no_pressure_no_blame(session: Session, device: Device) {
   require not has_pressure(session.recording, device)
   claim if findings_in(session.recording) returns findings {
     (every finding in findings {
-      session.recording.strokes[finding.first.stroke].device != device or not rests_on_pressure(finding)
+      session.recording.strokes[finding.first.stroke].device != device
+        or not rests_on_pressure(finding)
     })
       and if diagnosis_of(session, findings, device) returns found {
         found.clues.all(clue => clue.suspect() != :settings)

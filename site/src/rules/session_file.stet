@@ -31,6 +31,8 @@ pub fn write_recording(recording: Recording) -> Text {
   json.encode(SavedRecording { format: format_name, strokes: recording.strokes.map(to_saved) })
 }
 
+pub fn begins_as_saved(head: [u8]) -> Bool { head.contains(format_name) }
+
 // Returns none for any other kind of file, and for one that's out of range or out of order.
 pub fn read_recording(text: Str) -> Recording? {
   saved = try json.try_decode<SavedRecording>(text)

@@ -25,3 +25,5 @@ test "a damaged file is refused" {
 }
 
 expect read_recording(`{"format":"other","strokes":[]}`) is none
+
+expect begins_as_saved(write_recording(Recording()).first_bytes(30))

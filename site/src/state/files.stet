@@ -1,11 +1,11 @@
 // Saving a session to a file, and opening one.
 import widgets/toasts
-import ../rules/session_file { read_recording, write_recording }
+import ../rules/session_file { begins_as_saved, read_recording, write_recording }
 import ./desk
 import ./recorder
 
-// This is about an hour of drawing.
-const largest_file = 20_000_000
+// A larger file than this, which may be a video, is only read if it begins as a session does.
+const largest_unknown_file = 20_000_000
 
 pub fn save_session() {
   recorder.finish()
@@ -18,12 +18,9 @@ pub action open_session(file: File) {
   restart if running
 
   name = Files.name(file)
-  if Files.size(file) > largest_file {
-    toasts.show("{name} is over 20 MB, which is too large to open.", kind: :error)
-    return
-  }
-
-  text = await Files.read_text(file)
+  is_worth_reading = Files.size(file) <= largest_unknown_file
+    or (await Files.read_bytes(Files.slice(file, 0, 100)) is some(head) and begins_as_saved(head))
+  text = if is_worth_reading { await Files.read_text(file) } else { none }
   if text is some(contents) and read_recording(contents) is some(recording) {
     desk.open_file(name, recording)
   } else {

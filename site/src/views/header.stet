@@ -23,7 +23,11 @@ pub view Header() {
     >
       <Icon name={icons.folder_open}/><span class="word">"Open"</span>
     </uploads.FileButton>
-    <button class="ghost" disabled={desk.strokes.is_empty() and recorder.wet is none} on.click={files.save_session()}>
+    <button
+      class="ghost"
+      disabled={desk.strokes.is_empty() and recorder.wet is none}
+      on.click={files.save_session()}
+    >
       <Icon name={icons.download}/><span class="word">"Save"</span>
     </button>
     <button class="ghost icon" aria-label="Help" data-tip="Help" on.click={@shows_help = true}>
