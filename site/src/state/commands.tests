@@ -62,3 +62,17 @@ test "the help lists the keys" {
   tab.click("Close")
   expect tab.count(role(:dialog)) == 0
 }
+
+test "keys alone select any part of a trace, even across strokes" {
+  tab = open_with(cross())
+  for key in ["[", ".", "o"] { tab.press(key) }
+  expect highlight(tab) == "M30000 10000L30000 10200h0"
+  for key in [",", ",", ",", "i"] { tab.press(key) }
+  expect highlight(tab) == "M49600 20000L50000 20000h0M30000 10000L30000 10200h0"
+
+  // An end that passes the other takes it along.
+  for key in [",", "o"] { tab.press(key) }
+  expect highlight(tab) == "M49200 20000h0"
+  for key in [".", ".", "i"] { tab.press(key) }
+  expect highlight(tab) == "M50000 20000h0"
+}
