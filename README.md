@@ -26,6 +26,7 @@ simulated pens. The six sample sessions are simulated too, and the diagnosis is 
 - **Draw your own** opens your sheet, which outlasts a reload but not the tab. **Save** and **Open**
   keep a session as a file. The browser asks before you leave strokes that you haven't saved.
 - **Drag along a trace** to light up its ink. Scroll or pinch to zoom, down to single samples.
+  By keys, step to a sample, and press **I** or **O** to start or end the selection there.
 - **Click a line, or drag a box round ink,** to find its trace. On your sheet, choose **Select** first.
 - **Findings** lists each hook, ceiling and dropout, and the close-up magnifies the one you choose.
 - **Smoothing** shows the wobble that each setting leaves and the lag that it adds. Draw with the

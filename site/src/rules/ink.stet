@@ -20,7 +20,7 @@ pub type Ink = List<List<Mark>>
 // Which sample of which stroke, or which mark.
 pub data Place { stroke: Int, sample: Int }
 
-pub spec fn Place.is_before(self, other: Place) -> Bool {
+pub fn Place.is_before(self, other: Place) -> Bool {
   @stroke < other.stroke or (@stroke == other.stroke and @sample < other.sample)
 }
 

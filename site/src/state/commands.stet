@@ -14,6 +14,8 @@ pub table Action   | keys: Keys | label: Str {
   previous_stroke  | "["        | "Previous stroke"
   next_sample      | "."        | "Next sample"
   previous_sample  | ","        | "Previous sample"
+  start_selection  | "i"        | "Start the selection at this sample"
+  end_selection    | "o"        | "End the selection at this sample"
   zoom_in          | "plus"     | "Zoom in"
   zoom_out         | "-"        | "Zoom out"
   show_all         | "0"        | "Show the whole timeline"
@@ -34,6 +36,8 @@ pub fn run(action: Action) {
     :previous_stroke => focus.step_stroke(-1)
     :next_sample => focus.step_sample(1)
     :previous_sample => focus.step_sample(-1)
+    :start_selection => focus.start_at_cursor()
+    :end_selection => focus.end_at_cursor()
     :zoom_in => zoom.zoom_by(2.0)
     :zoom_out => zoom.zoom_by(0.5)
     :show_all => zoom.show_all()

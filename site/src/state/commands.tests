@@ -29,7 +29,7 @@ test "keys go round the findings" {
 
 test "no key does harm on an empty sheet" {
   tab = open_sheet()
-  for key in ["n", "p", "]", "[", ".", ",", "r", "-", "0", "escape"] { tab.press(key) }
+  for key in ["n", "p", "]", "[", ".", ",", "i", "o", "r", "-", "0", "escape"] { tab.press(key) }
   expect tab.is_visible("Draw the way you always do.") and highlight(tab) == ""
 }
 

@@ -95,6 +95,19 @@ pub fn step_sample(step: Int) {
   zoom.keep_in_view(desk.sample_in(place).time)
 }
 
+// Each of these two moves one end of the selection, and takes the other along if it passes it.
+pub fn start_at_cursor() {
+  place = @cursor else return
+  last = @selection.places().last_where(other => place.is_before(other)) else place
+  choose(from_to(desk.session.recording, place, last), place)
+}
+
+pub fn end_at_cursor() {
+  place = @cursor else return
+  first = @selection.places().first_where(other => other.is_before(place)) else place
+  choose(from_to(desk.session.recording, first, place), place)
+}
+
 pub fn sweep_over(swept: Sweep) {
   @sweep = swept
   @hovered = none
