@@ -21,6 +21,14 @@ pub fn Lane.values(self, samples: [Sample], measures: Measures, has_pressure: Bo
     every value in result { value is none }
   }
 
+  // A device that has pressure shows each sample's own.
+  claim if self == :pressure { result.size == samples.size }
+  claim if self == :pressure and has_pressure {
+    every i, sample in samples {
+      identical(result[i], some(F64(sample.pressure * 100) / 10_000.0))
+    }
+  }
+
   match self {
     :pressure if has_pressure => samples.map(sample => some(percent(sample.pressure)))
     :pressure => samples.map(_ => none)
