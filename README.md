@@ -94,7 +94,8 @@ a panic. That the page passes those functions the right values, and draws what t
 
 It's also proved that the smoothing it advises is the lightest setting whose measured wobble is at
 most 0.2 px, that the findings are in order, and that they leave out no hook that was detected, unless a
-dropout cut its stroke short. Measuring wobble and speed, detecting hooks, the rest of the diagnosis, and
+dropout cut its stroke short. A device's hooks are put down to the hand, its ceilings to the settings, and
+its dropouts to itself or the settings. Measuring wobble and speed, detecting hooks, the rest of the diagnosis, and
 files are only tested. Each fault that's planted in a sample session has to be found, with no others. The
 scripts in test/ give the built page a pen's events, lifts that never come, 100,000 samples and files of
 up to 200 MB, and see when it would ask before leaving.

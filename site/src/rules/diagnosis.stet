@@ -46,6 +46,15 @@ pub fn clues(roughness: Roughness, findings: [Finding]) -> List<Clue> {
     findings.any(finding => rests_on_pressure(finding))
   }
 
+  // Every finding is put down to something that could have caused it.
+  claim every finding in findings {
+    match finding.fault {
+      :hook(_) => result.any(clue => clue.suspect() == :hand)
+      :ceiling(_) => result.any(clue => clue.suspect() == :settings)
+      :dropout(_) => result.any(clue => clue.suspect() != :hand)
+    }
+  }
+
   wobble_clues(roughness) + finding_clues(findings)
 }
 
@@ -84,7 +93,16 @@ fn wobble_clues(roughness: Roughness) -> List<Clue> {
 fn finding_clues(findings: [Finding]) -> List<Clue> {
   var hooks = 0, firm = 0, light = 0, full = 0
   var low_levels = List<Pressure>()
-  for finding in findings {
+  for i, finding in findings {
+    invariant hooks >= 0 and firm >= 0 and light >= 0 and full >= 0
+    invariant every counted in findings[..i] {
+      match counted.fault {
+        :hook(_) => hooks > 0
+        :ceiling(_) => full > 0 or low_levels.size > 0
+        :dropout(_) => firm > 0 or light > 0
+      }
+    }
+
     match finding.fault {
       :hook(_) => hooks += 1
       :dropout(gap) if gap.pressure is some(pressure) and pressure < feather_light => light += 1
