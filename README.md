@@ -94,9 +94,10 @@ a panic. That the page passes those functions the right values, and draws what t
 
 It's also proved that the smoothing it advises is the lightest setting whose measured wobble is at
 most 0.2 px, that the findings are in order, and that they leave out no hook that was detected, unless a
-dropout cut its stroke short. A device's hooks are put down to the hand, its ceilings to the settings, and
-its dropouts to itself or the settings. Measuring wobble and speed, detecting hooks, the rest of the diagnosis, and
-files are only tested. Each fault that's planted in a sample session has to be found, with no others. The
+dropout cut its stroke short. Of the findings that a diagnosis is given, hooks are put down to the hand,
+ceilings to the settings, and dropouts to the device or the settings. Sharing them out among devices, the
+rest of the diagnosis, measuring wobble and speed, detecting hooks, and files are only tested. Each fault
+that's planted in a sample session has to be found, with no others. The
 scripts in test/ give the built page a pen's events, lifts that never come, 100,000 samples and files of
 up to 200 MB, and see when it would ask before leaving.
 
@@ -121,7 +122,8 @@ circles, ovals, waves and stepped lines, and it has these limits.
   mean square), all of its wobble is the device's jitter. So a shake of under about one step each way
   goes to the device, and one of two steps is tremor. A hook in such a stroke has to be three steps long.
 - An ending that lands within 3 px of its stroke's earlier pass closes a loop, and isn't a hook. Any other
-  goes by its shape alone, so an oval that's left open just past its tip can have one.
+  goes by its shape alone, so an oval that's left open just past its tip can have one, and so, now and then,
+  can a small loop that's drawn in large steps.
 
 ## Where the brief was silent
 
