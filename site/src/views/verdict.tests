@@ -1,7 +1,7 @@
 import math { tau }
 import test_tabs { BrowserTab, css, open_tab, wait }
-import ../page_helpers { open_file, open_sheet, open_with, saved_strokes }
-import ../rules/helpers { on_circle, recording_of, stroke_of, traced }
+import ../page_helpers { number_in, open_file, open_sheet, open_with, saved_strokes }
+import ../rules/helpers { long_line, on_circle, recording_of, stroke_of, traced }
 import ../rules/recording { Sample, Stroke, millisecond }
 import ../rules/session_file { write_recording }
 
@@ -68,6 +68,37 @@ test "a shake that's larger than the steps is tremor" {
   tab = open_rounded_line(1.5)
   expect badges(tab) == ["Likely cause", "Nothing found"]
   expect tab.texts(css(".hand strong")) == ["Tremor of 1.14 px."]
+}
+
+test "a jittery pen is named, with a steady hand or beside a shaky one" {
+  steady = open_with([stroke_of(long_line(noise: 0.7))])
+  expect badges(steady) == ["Nothing found", "Likely cause"]
+  expect 0.4 <= number_in(steady, css(".pen strong")) <= 0.55
+  expect steady.texts(css(".hand p")) == ["No hooks, and no tremor to speak of."]
+  for shake in [2.0, 3.0] {
+    tab = open_with([stroke_of(long_line(shake: shake, noise: 0.7))])
+    expect badges(tab) == ["Likely cause", "Likely cause"]
+    expect tab.has_text(css(".hand strong"), "Tremor")
+      and tab.has_text(css(".pen strong"), "Jitter")
+    expect 0.35 <= number_in(tab, css(".pen strong")) <= 0.6
+  }
+}
+
+test "a sound pen is cleared beside a shaky hand" {
+  for noise in [0.0, 0.1] {
+    tab = open_with([stroke_of(long_line(shake: 2.0, noise: noise))])
+    expect number_in(tab, css(".hand strong")).is_near(1.65, 0.05)
+    expect tab.texts(css(".pen p")) == ["No jitter to speak of, and it keeps contact."]
+  }
+}
+
+test "heavy jitter doesn't clear the hand, and isn't blamed on it" {
+  for shake in [0.0, 1.0] {
+    tab = open_with([stroke_of(long_line(shake: shake, noise: 2.0, seed: 2))])
+    expect badges(tab) == ["Nothing found", "Likely cause"]
+    expect tab.texts(css(".hand p"))
+      == ["The jitter may hide a tremor, as the two can't be told apart in these lines."]
+  }
 }
 
 // Its samples at 1000, 1020 and 1040 ms are at positions 200, 204 and 208.
