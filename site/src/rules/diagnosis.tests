@@ -2,7 +2,7 @@ import math { tau }
 import random
 import ./findings { findings_in }
 import ./helpers { Timing, along, any_size, on_circle, pressed, recording_of, reported, stroke_of }
-import ./recording { Sample }
+import ./recording { Sample, Stroke }
 import ./session { Session }
 import ./wobble { wobbles }
 
@@ -122,6 +122,59 @@ test "a violent shake on a slow line isn't taken for a meant bend" {
   (pixels, per_second) = (each(4.0, 5.0, 6.0, 8.0), each(6.0, 8.0, 10.0))
   shaken = along(t => (50.0 * t, pixels * (per_second * tau * t).sin()))
   expect Roughness.of(wobbles(shaken)).tremor() > pixels / 3.0
+}
+
+// A line or a wide arc. The hand swings by `shake` pixels each way, 4 to 12 times a second, and
+// `noise` is the standard deviation of what the pen adds.
+fn ragged(
+  edit rng: random.Rng,
+  timing: Timing,
+  speed: F64,
+  seconds: F64,
+  shake: F64,
+  noise: F64,
+) -> List<Sample> {
+  (radius, start) = (any_size(edit rng, 100.0, 10_000.0), rng.float())
+  (per_second, phase) = (any_size(edit rng, 4.0, 12.0), rng.float())
+  var sensor = random.new(rng.below(1_000_000))
+  reported(seconds, timing, edit rng, t => {
+    aside = shake * (tau * (per_second * t + phase)).sin()
+    (x, y) = on_circle(radius + aside, start + speed * t / (tau * radius))
+    (x + noise * sensor.normal(), y + noise * sensor.normal())
+  })
+}
+
+fn wobble_suspects(strokes: [Stroke]) -> List<Suspect> {
+  session = Session.of(recording_of(strokes))
+  diagnosis_of(session, [], :pen).clues.map(clue => clue.suspect())
+}
+
+test "a sound pen is never blamed for a shaky hand" (seed: u32, timing: Timing) {
+  var rng = random.new(seed)
+  for _ in 0..5 {
+    (speed, seconds) = (any_size(edit rng, 20.0, 1500.0), any_size(edit rng, 0.2, 2.0))
+    (shake, noise) = (any_size(edit rng, 0.5, 10.0), 0.1 * rng.float())
+    samples = ragged(edit rng, timing, speed, seconds, shake, noise)
+    expect not wobble_suspects([stroke_of(samples)]).has(:pen)
+  }
+}
+
+test "a jittery pen is never taken for a tremor" (seed: u32, timing: Timing) {
+  var rng = random.new(seed)
+  for _ in 0..5 {
+    (speed, seconds) = (any_size(edit rng, 20.0, 1500.0), any_size(edit rng, 0.2, 2.0))
+    samples = ragged(edit rng, timing, speed, seconds, 0.0, any_size(edit rng, 0.3, 4.0))
+    expect not wobble_suspects([stroke_of(samples)]).has(:hand)
+  }
+}
+
+test "a jittery pen is named whatever the hand does" (seed: u32, timing: Timing) {
+  var rng = random.new(seed)
+  (speed, noise) = (any_size(edit rng, 80.0, 300.0), any_size(edit rng, 0.7, 1.2))
+  samples = ragged(edit rng, timing, speed, 3.0, 3.0 * rng.float(), noise)
+
+  // Sixty reports a second can make jitter of a shake as large as the pen's.
+  if samples.size > 300 { expect wobble_suspects([stroke_of(samples)]).has(:pen) }
 }
 
 // A line or a wide arc at any slant, as a mouse reports it. It shakes by some steps to each side.
