@@ -121,9 +121,28 @@ circles, ovals, waves and stepped lines, and it has these limits.
   own samples. If most of such a stroke is scattered round its course by at most half a step (as a root
   mean square), all of its wobble is the device's jitter. So a shake of under about one step each way
   goes to the device, and one of two steps is tremor. A hook in such a stroke has to be three steps long.
+- Beside a larger shake, jitter of up to 0.3 of a step may only be that shake crossing the steps, and isn't named.
 - An ending that lands within 3 px of its stroke's earlier pass closes a loop, and isn't a hook. Any other
   goes by its shape alone, so an oval that's left open just past its tip can have one, and so, now and then,
   can a small loop that's drawn in large steps.
+
+## Telling tremor from jitter
+
+In ink that wobbles by over 0.2 px, each of the two is named if it's over 0.2 px or 60% of the wobble,
+unless the other could have made that reading. Then its card says that it may be hidden, and gives no all-clear.
+
+- A shake can read as jitter of a fifteenth of its tremor, or about a quarter at 60 reports a second. At that
+  rate it can be more on a line of over 500 px/s, and at under 48 a second the two can't be told apart.
+- Jitter can read as a tremor of three quarters of its size. It can be more in under 700 samples, such as
+  twice its size in 100.
+- Jitter that could read as 0.3 px of tremor can also mask one. So beside jitter of over 0.4 px, or less in
+  short lines, the hand is never cleared. Slighter jitter can still mask a tremor of up to about 0.3 px.
+- A shake so violent that it's nearly all corners leaves too little of the line to measure either by.
+
+Proved: given those measurements, neither is cleared if it reads over 0.2 px, and each is named if the other
+can't have made it. The measurements are only tested, on generated lines, and so it's only tested that a sound pen
+isn't blamed for a shaky hand, nor a steady hand for a jittery pen. Chance can still do either, in about one
+short line in 10,000.
 
 ## Where the brief was silent
 

@@ -8,8 +8,12 @@ import ./wobble { Roughness }
 // A line that breaks at less than this was hardly touching, so the pen itself may be sound.
 pub const feather_light = 1_200
 
-// Tremor or jitter is blamed if it's at least this share of the wobble. One of them always is.
+// Tremor and jitter may each be slight, and add up to a ragged line. Then each counts if it's at
+// least this share of the wobble, as one of them always is.
 const blamed_share = 0.6
+
+// Jitter that could read as a tremor of over this many pixels can also mask one.
+const masking_tremor = 0.3
 
 pub type Suspect = hand | pen | settings
 
@@ -83,11 +87,63 @@ pub proof fn no_pressure_no_blame(session: Session, device: Device) {
 
 fn wobble_clues(roughness: Roughness) -> List<Clue> {
   var found = List<Clue>()
-  if roughness.wobble <= steady_wobble { return found }
-  enough = blamed_share * roughness.wobble
-  if roughness.tremor() >= enough { found.push(:tremor(roughness.tremor())) }
-  if roughness.jitter >= enough { found.push(:jitter(roughness.jitter)) }
+  if shows_tremor(roughness) { found.push(:tremor(roughness.tremor())) }
+  if shows_jitter(roughness) { found.push(:jitter(roughness.jitter)) }
   found
+}
+
+// Whether this much tremor or jitter is worth naming.
+fn matters(size: F64, roughness: Roughness) -> Bool {
+  roughness.wobble > steady_wobble
+    and (size > steady_wobble or size >= blamed_share * roughness.wobble)
+}
+
+fn shows_tremor(roughness: Roughness) -> Bool {
+  matters(roughness.tremor(), roughness) and roughness.tremor() >= roughness.false_tremor()
+}
+
+fn shows_jitter(roughness: Roughness) -> Bool { matters(roughness.sure_jitter(), roughness) }
+
+// Tremor or jitter of over 0.2 px in a ragged line is never cleared, whatever the other one is.
+// It's named unless the other could have made it, and then its card says that it may be hidden.
+pub proof fn neither_hides_the_other(roughness: Roughness, findings: [Finding]) {
+  require roughness.wobble > 0.2
+  claim if clues(roughness, findings) returns found {
+    if roughness.sure_jitter() > 0.2 { found.any(clue => clue is :jitter(_)) }
+  }
+
+  claim if clues(roughness, findings) returns found {
+    if roughness.tremor() > 0.2 and roughness.tremor() >= roughness.false_tremor() {
+      found.any(clue => clue is :tremor(_))
+    }
+  }
+
+  claim if clues(roughness, findings) returns found {
+    if roughness.jitter > 0.2 {
+      found.any(clue => clue is :jitter(_)) or may_be_hidden(:pen, roughness)
+    }
+  }
+
+  claim if clues(roughness, findings) returns found {
+    if roughness.tremor() > 0.2 {
+      found.any(clue => clue is :tremor(_)) or may_be_hidden(:hand, roughness)
+    }
+  }
+}
+
+// Whether the hand's tremor, or the device's jitter, can be neither named nor ruled out.
+pub fn may_be_hidden(suspect: Suspect, roughness: Roughness) -> Bool {
+  match suspect {
+    :pen => not shows_jitter(roughness) and matters(roughness.jitter, roughness)
+
+    // Jitter that's in doubt may itself be a shake.
+    :hand => not shows_tremor(roughness)
+      and roughness.wobble > steady_wobble
+      and (matters(roughness.tremor(), roughness)
+        or roughness.false_tremor() > masking_tremor
+        or not shows_jitter(roughness))
+    :settings => false
+  }
 }
 
 fn finding_clues(findings: [Finding]) -> List<Clue> {

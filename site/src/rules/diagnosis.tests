@@ -1,7 +1,9 @@
 import math { tau }
 import random
 import ./findings { findings_in }
-import ./helpers { Timing, along, any_size, on_circle, pressed, recording_of, reported, stroke_of }
+import ./helpers {
+  Timing, along, any_size, long_line, on_circle, pressed, recording_of, reported, stroke_of, traced,
+}
 import ./recording { Sample, Stroke }
 import ./session { Session }
 import ./wobble { wobbles }
@@ -175,6 +177,60 @@ test "a jittery pen is named whatever the hand does" (seed: u32, timing: Timing)
 
   // Sixty reports a second can make jitter of a shake as large as the pen's.
   if samples.size > 300 { expect wobble_suspects([stroke_of(samples)]).has(:pen) }
+}
+
+test "a plain fault is named or said to be hidden, however large the other is" (
+  seed: u32,
+  timing: Timing,
+) {
+  var rng = random.new(seed)
+  (shake, noise) = (any_size(edit rng, 2.0, 8.0), any_size(edit rng, 0.7, 3.0))
+  measured = Roughness.of(wobbles(ragged(edit rng, timing, 150.0, 3.0, shake, noise)))
+  named = clues(measured, []).map(clue => clue.suspect())
+
+  // Corners aren't judged, and a violent shake can be nearly all corners.
+  if measured.count < 30 { return }
+  for suspect in [Suspect.hand, Suspect.pen] {
+    expect named.has(suspect) != may_be_hidden(suspect, measured)
+  }
+}
+
+// The fit follows most of so slow a shake, and the noise masks the rest.
+test "a slow shake isn't cleared beside a jittery pen" {
+  var rng = random.new(1)
+  samples = traced(3000, t => (150.0 * t, 2.0 * (4.0 * tau * t).sin() + 0.8 * rng.normal()))
+  measured = Roughness.of(wobbles(samples))
+  expect shows_tremor(measured) or may_be_hidden(:hand, measured)
+}
+
+test "a long line gets the same verdict for any draw of its noise" (seed: u32) {
+  (steady, shaky) =
+    (long_line(noise: 0.7, seed: seed), long_line(shake: 3.0, noise: 0.7, seed: seed))
+  expect clues(Roughness.of(wobbles(steady)), []) is [:jitter(_)]
+  expect clues(Roughness.of(wobbles(shaky)), []) is [:tremor(_), :jitter(_)]
+}
+
+test "a quick shake on a device that reports seldom isn't jitter" {
+  (pixels, per_second) = (each(3.0, 6.0), each(30, 40, 62))
+  speed = each(25.0, 100.0, 600.0, 1000.0)
+  shaken = along(t => (speed * t, pixels * (11.0 * tau * t).sin()), per_second: per_second)
+  expect not wobble_suspects([stroke_of(shaken)]).has(:pen)
+}
+
+test "many short lines show a tremor that one of them can't" {
+  var rng = random.new(1)
+  lines = List.filled_by(30, _ => {
+    Roughness.of(wobbles(traced(500, t => (150.0 * t, (8.0 * tau * t).sin() + 0.7 * rng.normal()))))
+  })
+
+  expect lines.count(line => may_be_hidden(:hand, line)) > 15
+  expect clues(Roughness.overall(lines), []) is [:tremor(_), :jitter(_)]
+}
+
+test "a short burst of noise among clean lines isn't a tremor" {
+  var rng = random.new(each(1..=500))
+  burst = Roughness.of(wobbles(traced(200, t => (400.0 * t, 2.0 * rng.normal()))))
+  expect not shows_tremor(Roughness.overall([burst, Roughness { count: 700 }]))
 }
 
 // A line or a wide arc at any slant, as a mouse reports it. It shakes by some steps to each side.

@@ -2,6 +2,7 @@
 // parabola or the arc that best fits the samples round it, so a smooth curve has no wobble.
 import ./course { Course, Spot, arc, parabola, stamped_parabola }
 import ./geometry { Vector, pixel }
+import ./noise { Noise, median, noise_from_shake, noise_in }
 import ./recording { Sample, millisecond }
 import ./spans { spans_of }
 import ./steps { step_of }
@@ -28,18 +29,34 @@ const narrowest_band_steps = 6.0
 // A fit takes at most this many samples from each side, however fast the device reports.
 const most_fitted = 12
 
-// A parabola through five samples follows some of their noise, and leaves this share of it.
-const noise_left_by_five = 0.717
+// A fit that lasts less than this follows part of a quick shake. It leaves a share that goes by the
+// fourth power of its length.
+const shake_showing_time = 120.0 * F64(millisecond)
+
+// With under four samples in each shake, a fit can follow nearly all of it.
+const shake_showing_interval = 21.0 * F64(millisecond)
+
+// No stamps are exact, so at any rate of samples this share of a tremor may read as jitter.
+const mistimed_share = 1.0 / 15.0
+
+// A shake that crosses whole steps makes noise of up to this share of one.
+const stepping_share = 0.3
+
+// Noise that isn't bell-shaped can read as a tremor of this share of its jitter.
+const shapeless_share = 0.75
+
+// By chance, noise can read as a tremor as large as its jitter in this many samples, and twice as
+// large in a quarter as many.
+const chance_count = 400.0
 
 const waypoint_spacing = 5 * pixel
 const waypoints_in_a_leg = 4
 const corner_degrees = 55.0
 
-// In pixels, and positive to the right of the pen's travel. `jitter` is the part of the wobble that
-// changes from one sample to the next, which is too quick to be a hand. Whole steps scatter a
-// smooth line by under half a step, so `could_be_steps` says that it's scattered no more than that
-// here.
-pub data Wobble { sideways: F64, jitter: F64, could_be_steps: Bool }
+// `sideways` is in pixels, and positive to the right of the pen's travel. `shaken_noise` is the
+// most noise that a shake could have made here. Whole steps scatter a smooth line by under half a
+// step, so `could_be_steps` says that it's scattered no more than that here.
+pub data Wobble { sideways: F64, noise: Noise, shaken_noise: F64, could_be_steps: Bool }
 
 // It's none at corners, in dots, at the very ends, and where the pen is too slow or too fast to
 // judge.
@@ -104,9 +121,14 @@ fn wobble_at(samples: [Sample], middle: Int, step: F64?) -> Wobble? {
       band = if chord.reaches(slow_chord) { widest_bend } else { widest_shake }
       if breadth(around) <= max(band, narrowest_band_steps * (step else 0.0)) {
         course = steady_course(around)
+        time = F64(samples[middle + reach].time - samples[middle - reach].time)
         return Wobble {
           sideways: course.height,
-          jitter: parabola(spots(samples, middle, chord, 2, 1)).height / noise_left_by_five,
+          noise: noise_in(samples[middle - 2..middle + 3], chord),
+          shaken_noise: max(
+            noise_of_largest_shake(course, time, time / F64(2 * reach)),
+            stepping_share * (step else 0.0),
+          ),
           could_be_steps: step is some(size) and course.scatter <= size / 2.0,
         }
       }
@@ -116,6 +138,13 @@ fn wobble_at(samples: [Sample], middle: Int, step: F64?) -> Wobble? {
   }
 
   none
+}
+
+// The course was fitted over `time`, to samples that are `interval` apart.
+fn noise_of_largest_shake(course: Course, time: F64, interval: F64) -> F64 {
+  shown = min(time / shake_showing_time, 1.0).powi(4)
+  is_seen = interval <= shake_showing_interval and course.scatter < shown * widest_shake
+  noise_from_shake(interval) * if is_seen { course.scatter / shown } else { widest_shake }
 }
 
 // How many samples on each side of `middle` are near it in time.
@@ -160,40 +189,69 @@ fn steady_course(around: [Spot]) -> Course {
   best
 }
 
-// How ragged some ink is. `count` is how many of its samples could be judged.
-pub data Roughness { count: Int = 0, wobble: F64 = 0.0, jitter: F64 = 0.0 }
+// How ragged some ink is. `count` is how many of its samples could be judged, and `jitter` is their
+// typical noise. `doubtful_jitter` is the part of that which the hand's motion could have made,
+// and `chance_tremor` is the most tremor that the jitter could have made by chance.
+pub data Roughness {
+  count: Int = 0,
+  wobble: F64 = 0.0,
+  jitter: F64 = 0.0,
+  doubtful_jitter: F64 = 0.0,
+  chance_tremor: F64 = 0.0,
+}
 
 // It takes medians, so that a slight bend here and there doesn't count against a clean line.
 pub fn Roughness.of(measured: [Wobble?]) -> Roughness {
   judged = measured.filter_map(it => it)
+  if judged.is_empty() { return Roughness {} }
   wobble = median(judged.map(it => it.sideways.abs()))
-  noise = median(judged.map(it => it.jitter.abs()))
+  noise = Noise.typical(judged.map(it => it.noise))
 
   // A slow line's steps come as slowly as a shake, but they're the device's all the same.
   is_steps = 2 * judged.count(it => it.could_be_steps) >= judged.size
+  jitter = if is_steps { max(noise.even, wobble) } else { noise.even }
+
+  could_be_shake = noise.least() <= mistimed_share * rest_of(wobble, jitter)
+    or 2 * judged.count(it => noise.least() <= it.shaken_noise) >= judged.size
+  sure_jitter = if is_steps { jitter } else if could_be_shake { 0.0 } else { noise.least() }
   Roughness {
     count: judged.size,
     wobble,
-    jitter: if is_steps { max(noise, wobble) } else { noise },
+    jitter,
+    doubtful_jitter: rest_of(jitter, sure_jitter),
+    chance_tremor: jitter * (chance_count / F64(judged.size)).sqrt(),
   }
-}
-
-fn median(take sizes: List<F64>) -> F64 {
-  if sizes.is_empty() { return 0.0 }
-  sizes.sort_with((a, b) => a < b)
-  sizes[sizes.size / 2]
 }
 
 // It takes the root of the mean square, so that a few ragged strokes aren't lost among clean ones.
 pub fn Roughness.overall(strokes: [Roughness]) -> Roughness {
   count = strokes.sum(stroke => stroke.count)
   if count == 0 { return Roughness {} }
+
+  // Each stroke's chance is an error in that mean square, and independent errors partly cancel.
+  errors = strokes.map(stroke => F64(stroke.count) * stroke.chance_tremor.powi(2) / F64(count))
   Roughness {
     count,
-    wobble: (strokes.sum(stroke => F64(stroke.count) * stroke.wobble.powi(2)) / F64(count)).sqrt(),
-    jitter: (strokes.sum(stroke => F64(stroke.count) * stroke.jitter.powi(2)) / F64(count)).sqrt(),
+    wobble: root_mean_square(strokes, stroke => stroke.wobble),
+    jitter: root_mean_square(strokes, stroke => stroke.jitter),
+    doubtful_jitter: root_mean_square(strokes, stroke => stroke.doubtful_jitter),
+    chance_tremor: errors.sum(error => error * error).sqrt().sqrt(),
   }
 }
 
-// The wobble that jitter doesn't explain. The two are independent, so it's their squares that add.
-pub fn Roughness.tremor(self) -> F64 { max(@wobble.powi(2) - @jitter.powi(2), 0.0).sqrt() }
+fn root_mean_square(strokes: [Roughness], size: fn(Roughness) -> F64) -> F64 {
+  squares = strokes.sum(stroke => F64(stroke.count) * size(stroke).powi(2))
+  (squares / F64(strokes.sum(stroke => stroke.count))).sqrt()
+}
+
+// The wobble that jitter doesn't explain.
+pub fn Roughness.tremor(self) -> F64 { rest_of(@wobble, @jitter) }
+
+// The jitter that no shake could have made.
+pub fn Roughness.sure_jitter(self) -> F64 { rest_of(@jitter, @doubtful_jitter) }
+
+// The most tremor that the jitter alone could have made.
+pub fn Roughness.false_tremor(self) -> F64 { max(shapeless_share * @jitter, @chance_tremor) }
+
+// The parts are independent, so it's their squares that add up to the whole.
+fn rest_of(whole: F64, part: F64) -> F64 { max(whole.powi(2) - part.powi(2), 0.0).sqrt() }

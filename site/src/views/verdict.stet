@@ -1,6 +1,6 @@
 // The diagnosis, in words.
 import icons { Icon }
-import ../rules/diagnosis { Clue, Diagnosis, Suspect, diagnosis_of }
+import ../rules/diagnosis { Clue, Diagnosis, Suspect, diagnosis_of, may_be_hidden }
 import ../rules/findings { Kind }
 import ../rules/recording { Device }
 import ../rules/traces { percent }
@@ -79,6 +79,7 @@ pub view Verdict() {
 
 view SuspectCard(suspect: Suspect, name: Str, evidence: List<Diagnosis>) {
   live is_blamed = evidence.any(it => it.clues.any(clue => clue.suspect() == suspect))
+  live unsure = evidence.filter(it => may_be_hidden(suspect, it.roughness))
 
   <article class={suspect.name}>
     <h3>
@@ -99,7 +100,8 @@ view SuspectCard(suspect: Suspect, name: Str, evidence: List<Diagnosis>) {
         if clue.suspect() == suspect { <ClueLine clue={clue} device={found.device}/> }
       }
     }
-    if not @is_blamed {
+    for found in @unsure { <DoubtLine suspect={suspect} device={found.device}/> }
+    if not @is_blamed and @unsure.is_empty() {
       <p>{all_clear(suspect, evidence.any(it => it.roughness.count > 0))}</p>
     }
   </article>
@@ -112,5 +114,17 @@ view ClueLine(clue: Clue, device: Device) {
     }
     if @diagnoses.size > 1 and clue.suspect() != :pen { "With the {device.label}: " }
     <strong>{seen(clue)}</strong>" {advice(clue, device)}"
+  </p>
+}
+
+view DoubtLine(suspect: Suspect, device: Device) {
+  <p>
+    if suspect == :pen {
+      "A shake may hide some jitter"
+    } else {
+      if @diagnoses.size > 1 { "With the {device.label}: " }
+      "The jitter may hide a tremor"
+    }
+    ", as the two can't be told apart in these lines."
   </p>
 }

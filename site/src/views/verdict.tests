@@ -1,6 +1,7 @@
 import math { tau }
 import test_tabs { BrowserTab, css, open_tab, wait }
 import ../page_helpers { number_in, open_file, open_sheet, open_with, saved_strokes }
+import ../rules/geometry { Point }
 import ../rules/helpers { long_line, on_circle, recording_of, stroke_of, traced }
 import ../rules/recording { Sample, Stroke, millisecond }
 import ../rules/session_file { write_recording }
@@ -74,7 +75,6 @@ test "a jittery pen is named, with a steady hand or beside a shaky one" {
   steady = open_with([stroke_of(long_line(noise: 0.7))])
   expect badges(steady) == ["Nothing found", "Likely cause"]
   expect 0.4 <= number_in(steady, css(".pen strong")) <= 0.55
-  expect steady.texts(css(".hand p")) == ["No hooks, and no tremor to speak of."]
   for shake in [2.0, 3.0] {
     tab = open_with([stroke_of(long_line(shake: shake, noise: 0.7))])
     expect badges(tab) == ["Likely cause", "Likely cause"]
@@ -90,6 +90,27 @@ test "a sound pen is cleared beside a shaky hand" {
     expect number_in(tab, css(".hand strong")).is_near(1.65, 0.05)
     expect tab.texts(css(".pen p")) == ["No jitter to speak of, and it keeps contact."]
   }
+}
+
+test "a quick shake that's reported every 16 ms may hide jitter, but isn't taken for it" {
+  for shake in [3.0, 6.0] {
+    samples = List.filled_by(313, i => {
+      t = 0.016 * F64(i)
+      at = Point.from_pixels(100.0 + 100.0 * t, 250.0 + shake * (11.0 * tau * t).sin())
+      Sample { time: 16 * i * millisecond, at, pressure: 4_000 + 2_000 * i / 312 }
+    })
+
+    tab = open_with([stroke_of(samples)])
+    expect badges(tab) == ["Likely cause", "Nothing found"]
+    expect tab.texts(css(".pen p"))
+      == ["A shake may hide some jitter, as the two can't be told apart in these lines."]
+  }
+}
+
+test "slight jitter leaves the hand in the clear" {
+  tab = open_with([stroke_of(long_line(noise: 0.45))])
+  expect badges(tab) == ["Nothing found", "Likely cause"]
+  expect tab.texts(css(".hand p")) == ["No hooks, and no tremor to speak of."]
 }
 
 test "heavy jitter doesn't clear the hand, and isn't blamed on it" {
