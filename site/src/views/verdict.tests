@@ -122,6 +122,13 @@ test "heavy jitter doesn't clear the hand, and isn't blamed on it" {
   }
 }
 
+test "a jittery pen's straight line has no hook" {
+  for (noise, seed) in [(0.7, 35), (2.0, 1)] {
+    tab = open_with([stroke_of(long_line(noise: noise, seed: seed))])
+    expect badges(tab) == ["Nothing found", "Likely cause"] and tab.is_visible("Findings (0)")
+  }
+}
+
 // Its samples at 1000, 1020 and 1040 ms are at positions 200, 204 and 208.
 fn sputtered_line() -> List<Sample> { traced(2000, t => (100.0 + 250.0 * t, 250.0)) }
 
