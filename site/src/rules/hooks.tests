@@ -1,6 +1,7 @@
 import math { tau }
+import random
 import ./geometry { Point }
-import ./helpers { line, sample, traced }
+import ./helpers { Timing, any_size, line, reported, sample, traced }
 
 // A line to the right that reaches (80, 0) after 100 ms.
 fn body() -> List<Sample> { line(0, (0, 0), (4, 0), 21) }
@@ -63,4 +64,31 @@ test "a hook starts where the line turns, whatever its angle and its length" {
   hook = hook_at_end(traced(100, t => (80.0 - 730.0 * (0.1 - t), 0.0)) + flick)
     else panic("it has a hook")
   expect hook.corner == 20 and hook.pixels.is_near(2.0 * F64(count), 0.02)
+}
+
+// The noise may be in x, in y or in both.
+test "no noise makes a hook of a straight line" (seed: u32, timing: Timing) {
+  var rng = random.new(seed), sensor = random.new(Int(seed) + 1)
+  (noise, speed) = (any_size(edit rng, 0.3, 3.0), any_size(edit rng, 30.0, 800.0))
+  (slant, (in_x, in_y)) = (tau * rng.float(), [(1.0, 0.0), (0.0, 1.0), (1.0, 1.0)][rng.below(3)])
+  straight = reported(2.0, timing, edit rng, t => {
+    (x, y) = (speed * t * slant.cos(), speed * t * slant.sin())
+    (x + in_x * noise * sensor.normal(), y + in_y * noise * sensor.normal())
+  })
+
+  expect hook_at_end(straight) is none
+}
+
+test "a flick is a hook, however the line is timed and with a little noise" (
+  seed: u32,
+  timing: Timing,
+) {
+  var rng = random.new(seed), sensor = random.new(Int(seed) + 1)
+  (noise, speed) = (0.4 * rng.float(), any_size(edit rng, 100.0, 800.0))
+  flicked = reported(1.08, timing, edit rng, t => {
+    (x, y) = (speed * min(t, 1.0), 200.0 * max(t - 1.0, 0.0))
+    (x + noise * sensor.normal(), y + noise * sensor.normal())
+  })
+
+  expect hook_at_end(flicked) is not none
 }
