@@ -121,7 +121,8 @@ circles, ovals, waves and stepped lines, and it has these limits.
   own samples. If most of such a stroke is scattered round its course by at most half a step (as a root
   mean square), all of its wobble is the device's jitter. So a shake of under about one step each way
   goes to the device, and one of two steps is tremor. A hook in such a stroke has to be three steps long.
-- Beside a larger shake, jitter of up to 0.3 of a step may only be that shake crossing the steps, and isn't named.
+- In any other stroke, a hook has to be 20 times as long as the jitter before it. So noise of 0.7 px hides one of
+  under about 10 px, and noise of 2 px hides them all.
 - An ending that lands within 3 px of its stroke's earlier pass closes a loop, and isn't a hook. Any other
   goes by its shape alone, so an oval that's left open just past its tip can have one, and so, now and then,
   can a small loop that's drawn in large steps.
@@ -133,6 +134,7 @@ unless the other could have made that reading. Then its card says that it may be
 
 - A shake can read as jitter of a fifteenth of its tremor, or about a quarter at 60 reports a second. At that
   rate it can be more on a line of over 500 px/s, and at under 48 a second the two can't be told apart.
+- In whole steps, a shake that crosses them can read as jitter of 0.3 of a step.
 - Jitter can read as a tremor of three quarters of its size. It can be more in under 700 samples, such as
   twice its size in 100.
 - Jitter that could read as 0.3 px of tremor can also mask one. So beside jitter of over 0.4 px, or less in

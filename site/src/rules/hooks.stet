@@ -1,7 +1,8 @@
 // A hook is a short, quick turn at the very end of a line that was going straight.
-import ./geometry { Point, pixel, to_pixels }
+import ./geometry { Point, Vector, pixel, to_pixels }
 import ./heading { heading_at_end, heading_length, last_stretch }
 import ./ink { Mark }
+import ./noise { Noise, noise_in }
 import ./recording { Sample, millisecond }
 import ./steps { step_of }
 
@@ -12,6 +13,10 @@ const least_turn_degrees = 50.0
 
 // A straight line that comes in whole steps can seem to turn in its last two.
 const fewest_hook_steps = 3.0
+
+// So can a noisy one, for up to this many times the jitter in its last samples.
+const fewest_hook_jitters = 20.0
+const jitter_samples = 200
 
 // A line that's already bending more than this ends in a curl, which was meant.
 const most_bend_degrees = 20.0
@@ -43,9 +48,25 @@ pub fn hook_at_end(samples: [Sample]) -> Hook? {
   }
 
   hook = try sharpest
-  if step_of(samples) is some(step) and hook.pixels < fewest_hook_steps * step { return none }
-  if closes_a_loop(samples[..hook.corner + 1], tip.at) { return none }
+  body = samples[..hook.corner + 1]
+  by_device = match step_of(samples) {
+    some(step) => fewest_hook_steps * step
+    none => fewest_hook_jitters * jitter_in(body.last_items(jitter_samples))
+  }
+
+  if hook.pixels < by_device or closes_a_loop(body, tip.at) { return none }
   hook
+}
+
+// Noise along a line can turn it back, so this takes the noisier of x and y, whichever way it goes.
+fn jitter_in(samples: [Sample]) -> F64 {
+  var most = 0.0
+  for axis in [Vector { x: pixel, y: 0 }, Vector { x: 0, y: pixel }] {
+    readings = List.filled_by(max(samples.size - 4, 0), i => noise_in(samples[i..i + 5], axis))
+    most = max(most, Noise.typical(readings).least())
+  }
+
+  most
 }
 
 // The tip lands on ink that the stroke left on an earlier pass, and not just on its way to the

@@ -67,17 +67,22 @@ test "a hook starts where the line turns, whatever its angle and its length" {
 }
 
 // The noise may be in x, in y or in both.
-test "no noise makes a hook of a straight line" (seed: u32, timing: Timing) {
+fn any_noisy_line(seed: u32, timing: Timing) -> List<Sample> {
   var rng = random.new(seed), sensor = random.new(Int(seed) + 1)
   (noise, speed) = (any_size(edit rng, 0.3, 3.0), any_size(edit rng, 30.0, 800.0))
   (slant, (in_x, in_y)) = (tau * rng.float(), [(1.0, 0.0), (0.0, 1.0), (1.0, 1.0)][rng.below(3)])
-  straight = reported(2.0, timing, edit rng, t => {
+  reported(2.0, timing, edit rng, t => {
     (x, y) = (speed * t * slant.cos(), speed * t * slant.sin())
     (x + in_x * noise * sensor.normal(), y + in_y * noise * sensor.normal())
   })
-
-  expect hook_at_end(straight) is none
 }
+
+test "no noise makes a hook of a straight line" (seed: u32, timing: Timing) {
+  expect hook_at_end(any_noisy_line(seed, timing)) is none
+}
+
+// Noise tilts this one's heading by 50°, so that its last 23 px seem to turn.
+expect hook_at_end(any_noisy_line(3_766_660_074, :taken_unevenly)) is none
 
 test "a flick is a hook, however the line is timed and with a little noise" (
   seed: u32,

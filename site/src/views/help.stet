@@ -6,7 +6,7 @@ import ../state/commands
 import ./finding_marks { KindIcon }
 
 table meaning(kind: Kind) -> Str {
-  :hook    => "A straight line turns by 50° or more, for 4 to 25 px, in its last 120 ms."
+  :hook    => "A straight line turns by 50° or more, for 4 to 25 px, in its last 120 ms, and for longer than the device's jitter could make it seem to."
   :ceiling => "Pressure stays at the most that the pen reports for 60 ms or more, so the line swells to a blob. A device without pressure never gets one."
   :dropout => "The ink breaks for 80 ms at most, and then goes on within 35° of the same direction. Hatching doesn't count."
 }
