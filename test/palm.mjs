@@ -1,0 +1,117 @@
+#!/usr/bin/env node
+// Page tests have no pen, so this rests a palm on the built page while a pen drags.
+import assert from "node:assert/strict";
+import { test } from "node:test";
+import { setTimeout as sleep } from "node:timers/promises";
+import { withPage } from "./support/browser.mjs";
+
+// A level line from (100, 250) to (600, 250), drawn in five seconds.
+const line = Array.from({ length: 1001 }, (_, i) => [5000 * i, 10_000 + 50 * i, 25_000, 4000 + 2 * i]);
+
+const withLine = (steps) =>
+  withPage(async (page) => {
+    await page.run(`sessionStorage["stroke-0"] = '${JSON.stringify({ device: "pen", samples: line })}'; 0`);
+    await page.send("Page.reload");
+    await page.waitFor(".nib");
+    await page.click("Select");
+    await page.drawn();
+    await steps(page);
+  });
+
+// A place is an element, and shares of its width and height.
+async function locate(page, [selector, x, y]) {
+  const box = await page.box(selector);
+  return { x: box.x + x * box.width, y: box.y + y * box.height };
+}
+
+// These go through Chromium's own input, so a finger can also scroll and click.
+async function pen(page, type, place) {
+  const buttons = type === "mouseReleased" ? 0 : 1;
+  const at = await locate(page, place);
+  await page.send("Input.dispatchMouseEvent", {
+    type, ...at, pointerType: "pen", button: "left", buttons, force: buttons / 2, clickCount: 1,
+  });
+  await page.drawn();
+}
+
+async function fingers(page, type, ...points) {
+  await page.send("Input.dispatchTouchEvent", { type, touchPoints: points.map((point, id) => ({ ...point, id })) });
+  await page.drawn();
+}
+
+async function slide(page, from, pixels) {
+  await fingers(page, "touchStart", from);
+  for (const share of [0.5, 1]) await fingers(page, "touchMove", { x: from.x + share * pixels, y: from.y });
+}
+
+const selected = async (page) => (await page.texts(".closeup dd"))[0];
+const scale = (page) => page.texts(".scale span");
+
+async function reset(page) {
+  await page.send("Input.dispatchKeyEvent", { type: "keyDown", key: "Escape" });
+  await page.click("Show all");
+  await page.drawn();
+}
+
+// The palm lands "first" or "halfway", and lifts "early" or "last".
+async function dragBeside(page, [from, middle, to], palm, lands, lifts) {
+  await reset(page);
+  if (lands === "first") await fingers(page, "touchStart", await locate(page, palm));
+  await pen(page, "mousePressed", from);
+  await pen(page, "mouseMoved", middle);
+  if (lands === "halfway") await slide(page, await locate(page, palm), 30);
+  if (lifts === "early") await fingers(page, "touchEnd");
+  await pen(page, "mouseMoved", to);
+  await pen(page, "mouseReleased", to);
+  if (lifts === "last") await fingers(page, "touchEnd");
+  return [await selected(page), await scale(page)];
+}
+
+const box = [[".paper", 0.2, 0.4], [".paper", 0.3, 0.5], [".paper", 0.4, 0.6]];
+const period = [[".plot", 0.2, 0.5], [".plot", 0.4, 0.5], [".plot", 0.6, 0.5]];
+
+for (const [name, drag, palm, count] of [
+  ["box", box, [".paper", 0.7, 0.9], "403"],
+  ["drag along the traces", period, [".plot", 0.8, 0.5], "481"],
+]) {
+  await test(`a palm doesn't change a pen's ${name}`, () =>
+    withLine(async (page) => {
+      const alone = await dragBeside(page, drag);
+      assert.equal(alone[0], count);
+      for (const lands of ["halfway", "first"]) {
+        for (const lifts of ["early", "last"]) assert.deepEqual(await dragBeside(page, drag, palm, lands, lifts), alone);
+      }
+    }),
+  );
+}
+
+await test("once the pen and the palm have lifted, one finger selects and two zoom", () =>
+  withLine(async (page) => {
+    const [, whole] = await dragBeside(page, period, [".plot", 0.8, 0.5], "halfway", "last");
+    const [left, right] = [await locate(page, [".plot", 0.1, 0.5]), await locate(page, [".plot", 0.2, 0.5])];
+    await slide(page, left, right.x - left.x);
+    await fingers(page, "touchEnd");
+    assert.match(await selected(page), /^1(19|20|21)$/);
+    await fingers(page, "touchStart", left, right);
+    await fingers(page, "touchMove", left, { ...right, x: right.x + 200 });
+    await fingers(page, "touchEnd");
+    assert.notDeepEqual(await scale(page), whole);
+  }),
+);
+
+await test("a finger waits 5 s for a pen whose lift is lost", () =>
+  withLine(async (page) => {
+    await pen(page, "mousePressed", period[0]);
+    await pen(page, "mouseMoved", period[1]);
+    const byPen = await selected(page);
+    const [left, right] = [await locate(page, [".plot", 0.6, 0.5]), await locate(page, [".plot", 0.7, 0.5])];
+    const dragAfter = async (ms) => {
+      await sleep(ms);
+      await slide(page, left, right.x - left.x);
+      await fingers(page, "touchEnd");
+      return selected(page);
+    };
+    assert.equal(await dragAfter(1000), byPen);
+    assert.match(await dragAfter(5000), /^1(19|20|21)$/);
+  }),
+);
