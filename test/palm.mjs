@@ -26,10 +26,11 @@ async function locate(page, [selector, x, y]) {
 
 // These go through Chromium's own input, so a finger can also scroll and click.
 async function pen(page, type, place) {
-  const buttons = type === "mouseReleased" ? 0 : 1;
+  const buttons = type === "mouseReleased" || type === "hover" ? 0 : 1;
   const at = await locate(page, place);
   await page.send("Input.dispatchMouseEvent", {
-    type, ...at, pointerType: "pen", button: "left", buttons, force: buttons / 2, clickCount: 1,
+    ...(type === "hover" ? { type: "mouseMoved", button: "none" } : { type, button: "left" }),
+    ...at, pointerType: "pen", buttons, force: buttons / 2, clickCount: 1,
   });
   await page.drawn();
 }
@@ -47,24 +48,23 @@ async function slide(page, from, pixels) {
 const selected = async (page) => (await page.texts(".closeup dd"))[0];
 const scale = (page) => page.texts(".scale span");
 
-async function reset(page) {
+// The palm lands "first" or "halfway", slides by some pixels, and lifts "early" or "last".
+async function dragBeside(page, [from, middle, to], palm, lands, lifts, pixels = 30) {
   await page.send("Input.dispatchKeyEvent", { type: "keyDown", key: "Escape" });
   await page.click("Show all");
+  if (from[0] === ".overview") await page.run(`document.querySelector("[aria-label='Zoom in']").click()`);
   await page.drawn();
-}
-
-// The palm lands "first" or "halfway", and lifts "early" or "last".
-async function dragBeside(page, [from, middle, to], palm, lands, lifts) {
-  await reset(page);
-  if (lands === "first") await fingers(page, "touchStart", await locate(page, palm));
+  const resting = palm && (await locate(page, palm));
+  if (lands === "first") await fingers(page, "touchStart", resting);
   await pen(page, "mousePressed", from);
   await pen(page, "mouseMoved", middle);
-  if (lands === "halfway") await slide(page, await locate(page, palm), 30);
+  if (lands === "halfway") await fingers(page, "touchStart", resting);
+  if (palm && pixels > 0) await fingers(page, "touchMove", { ...resting, x: resting.x + pixels });
   if (lifts === "early") await fingers(page, "touchEnd");
   await pen(page, "mouseMoved", to);
   await pen(page, "mouseReleased", to);
   if (lifts === "last") await fingers(page, "touchEnd");
-  return [await selected(page), await scale(page)];
+  return [await selected(page), await scale(page), await page.texts(".position, .facts, .sweep, .smoothing dd")];
 }
 
 const box = [[".paper", 0.2, 0.4], [".paper", 0.3, 0.5], [".paper", 0.4, 0.6]];
@@ -84,6 +84,61 @@ for (const [name, drag, palm, count] of [
     }),
   );
 }
+
+const strip = [[".overview", 0.3, 0.5], [".overview", 0.4, 0.5], [".overview", 0.6, 0.5]];
+
+// The last two follow a finger as soon as it lands, which they may if no pen is down yet.
+const palms = [
+  [[".paper", 0.5, 0.5], ["halfway", "first"]],
+  [[".plot", 0.8, 0.5], ["halfway", "first"]],
+  [["[aria-label='Zoom in']", 0.5, 0.5], ["halfway", "first"]],
+  [[".overview", 0.8, 0.5], ["halfway"]],
+  [["input[type=range]", 0.8, 0.5], ["halfway"]],
+];
+
+for (const drag of [box, period, strip]) {
+  await test(`while a pen drags on ${drag[0][0]}, a finger changes nothing wherever it is`, () =>
+    withLine(async (page) => {
+      await page.click("Smoothing");
+      const alone = await dragBeside(page, drag);
+      for (const [palm, landings] of palms) {
+        for (const lands of landings) {
+          for (const [lifts, pixels] of [["early", 0], ["early", 30], ["last", 0], ["last", 30]]) {
+            const how = `on ${palm[0]}, landing ${lands}, sliding ${pixels} and lifting ${lifts}`;
+            assert.deepEqual([how, await dragBeside(page, drag, palm, lands, lifts, pixels)], [how, alone]);
+          }
+        }
+      }
+    }),
+  );
+}
+
+await test("a palm draws nothing on her sheet while a pen drags on the traces", () =>
+  withLine(async (page) => {
+    await page.send("Input.dispatchKeyEvent", { type: "keyDown", key: "d" });
+    await page.waitFor(".nib");
+    const alone = await dragBeside(page, period);
+    for (const lands of ["halfway", "first"]) {
+      for (const lifts of ["early", "last"]) {
+        assert.deepEqual(await dragBeside(page, period, [".paper", 0.7, 0.9], lands, lifts), alone);
+      }
+    }
+  }),
+);
+
+await test("a new finger selects once the pen hovers, though the palm is still down", () =>
+  withLine(async (page) => {
+    const [palm, from, to] = await Promise.all([0.9, 0.6, 0.7].map((x) => locate(page, [".plot", x, 0.5])));
+    await pen(page, "mousePressed", period[0]);
+    await pen(page, "mouseMoved", period[1]);
+    await fingers(page, "touchStart", palm);
+    await pen(page, "hover", box[0]);
+    await fingers(page, "touchStart", palm, from);
+    await fingers(page, "touchMove", palm, to);
+    await fingers(page, "touchEnd");
+    assert.match(await selected(page), /^1(19|20|21)$/);
+  }),
+);
 
 await test("once the pen and the palm have lifted, one finger selects and two zoom", () =>
   withLine(async (page) => {
