@@ -92,13 +92,19 @@ a panic. That the page passes those functions the right values, and draws what t
   its ceiling for 60 ms or more. That none is listed twice is only tested.
 - Only tested: that the timeline and the close-up show no pressure for a device that has none.
 
+**A palm never changes what a pen selects.** While a pen drags to select, or on the strip below the traces,
+a finger is a palm anywhere on the page, and stays one until it lifts. That includes one that was already down.
+- Proved: a finger that lands is turned away just when a dragging pen has been heard from in the last 5 s.
+  One that was turned away is never let in until it lands again, and any other counts until it lifts.
+- Only tested: noticing that a pen has started a drag, lifted or hovered, and keeping a palm's events from the page.
+
 It's also proved that the smoothing it advises is the lightest setting whose measured wobble is at
 most 0.2 px, that the findings are in order, and that they leave out no hook that was detected, unless a
 dropout cut its stroke short. Of the findings that a diagnosis is given, hooks are put down to the hand,
 ceilings to the settings, and dropouts to the device or the settings. Sharing them out among devices, the
 rest of the diagnosis, measuring wobble and speed, detecting hooks, and files are only tested. Each fault
 that's planted in a sample session has to be found, with no others. The
-scripts in test/ give the built page a pen's events, lifts that never come, 100,000 samples and files of
+scripts in test/ give the built page a pen's events, a palm beside a pen, lifts that never come, 100,000 samples and files of
 up to 200 MB, and see when it would ask before leaving.
 
 Two things are checked as the page runs: that a finished stroke comes after the sheet's last, and that
@@ -158,7 +164,7 @@ short line in 10,000.
   paper or lands again. Any pen ends a pen's, and a finger that lands alone ends a finger's. Another kind
   of pointer ends it once it has been quiet for 0.6 s, but a finger waits 5 s for a pen, as it may be a palm.
   **Select**, **Save** and a reload end it too, and keep it.
-  A drag that selects ends when its pointer hovers, and any pointer that lands alone starts a new one.
+  A drag that selects ends when its pointer hovers, and any pointer but a palm that lands alone starts a new one.
 - Each kind of device is diagnosed by its own strokes, and has its own card. The smoothing that's advised
   is for the whole session.
 - A browser tells pens, mice and fingers apart, but not one pen from another. So if one pen in a session

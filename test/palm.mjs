@@ -32,21 +32,19 @@ async function pen(page, type, place) {
     ...(type === "hover" ? { type: "mouseMoved", button: "none" } : { type, button: "left" }),
     ...at, pointerType: "pen", buttons, force: buttons / 2, clickCount: 1,
   });
-  await page.drawn();
 }
 
-async function fingers(page, type, ...points) {
-  await page.send("Input.dispatchTouchEvent", { type, touchPoints: points.map((point, id) => ({ ...point, id })) });
-  await page.drawn();
-}
+const fingers = (page, type, ...points) =>
+  page.send("Input.dispatchTouchEvent", { type, touchPoints: points.map((point, id) => ({ ...point, id })) });
 
 async function slide(page, from, pixels) {
   await fingers(page, "touchStart", from);
   for (const share of [0.5, 1]) await fingers(page, "touchMove", { x: from.x + share * pixels, y: from.y });
 }
 
-const selected = async (page) => (await page.texts(".closeup dd"))[0];
-const scale = (page) => page.texts(".scale span");
+const shown = (page, selector) => page.drawn().then(() => page.texts(selector));
+const selected = async (page) => (await shown(page, ".closeup dd"))[0];
+const scale = (page) => shown(page, ".scale span");
 
 // The palm lands "first" or "halfway", slides by some pixels, and lifts "early" or "last".
 async function dragBeside(page, [from, middle, to], palm, lands, lifts, pixels = 30) {
@@ -137,6 +135,16 @@ await test("a new finger selects once the pen hovers, though the palm is still d
     await fingers(page, "touchMove", palm, to);
     await fingers(page, "touchEnd");
     assert.match(await selected(page), /^1(19|20|21)$/);
+  }),
+);
+
+await test("a pen can point at the traces where a palm rested before its drag", () =>
+  withLine(async (page) => {
+    await dragBeside(page, box, [".plot", 0.8, 0.5], "first", "last");
+
+    // Chromium follows the first move with a mouse's leaving the paper, which ends that hover.
+    for (const place of period) await pen(page, "hover", place);
+    assert.match((await shown(page, ".position"))[0], /^Stroke 1, sample/);
   }),
 );
 

@@ -5,6 +5,7 @@ import widgets/toasts
 import widgets/tooltips
 import ./state/commands
 import ./state/files
+import ./state/palms
 import ./views/closeup { Closeup }
 import ./views/header { Header }
 import ./views/paper { Paper }
@@ -17,6 +18,7 @@ view Page() {
 
   <div
     class="dark"
+    on.mount={palms.watch()}
     on.keydown={
       if @listener.press(event, commands.commands) is some(action) { commands.run(action) }
     }

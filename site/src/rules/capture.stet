@@ -5,7 +5,7 @@ import ./recording {
 }
 
 // A finger that lands while a pen pauses is most likely a palm, so it has to wait this long.
-const longest_pen_pause = 5 * second
+pub const longest_pen_pause = 5 * second
 
 // One report from the browser. `stamp` is in milliseconds on its clock, and `pressure` is 0 to 1.
 pub data Report { stamp: F64, at: Point, pressure: F64 }
@@ -74,6 +74,13 @@ pub fn Capture.make_way(edit self, pointer: Pointer, stamp: F64) -> Stroke? {
   }
 
   if is_over or pointer.id == @drawn_by { @finish() } else { none }
+}
+
+// Call this as a pen lands somewhere other than on the sheet.
+pub fn Capture.drop_palm(edit self) {
+  claim @wet == if (old @wet)?.device == :touch { none } else { old @wet }
+
+  if @wet?.device == :touch { @wet = none }
 }
 
 // How long it is since the last sample of the stroke that's being drawn.
@@ -155,7 +162,7 @@ spec fn is_as_reported(sample: Sample, report: Report) -> Bool {
     and sample.pressure == (report.pressure * 10_000.0).round().to_int_clamped(0, 10_000)
 }
 
-fn microseconds(ms: F64) -> Time { (ms * F64(millisecond)).round().to_int_clamped(0, latest) }
+pub fn microseconds(ms: F64) -> Time { (ms * F64(millisecond)).round().to_int_clamped(0, latest) }
 
 fn sample_of(report: Report, time: Time) -> Sample {
   pressure = (report.pressure * F64(full_pressure)).round().to_int_clamped(0, full_pressure)

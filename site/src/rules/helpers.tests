@@ -59,7 +59,12 @@ pub fn traced(ms: Int, path: fn(F64) -> (F64, F64)) -> List<Sample> {
 
 // Five seconds of a level line, 500 px long. The hand swings by `shake` pixels each way, eight
 // times a second, and the pen adds normal noise whose standard deviation is `noise`.
-pub fn long_line(shake: F64 = 0.0, noise: F64 = 0.0, y: F64 = 250.0, seed: Int = 1) -> List<Sample> {
+pub fn long_line(
+  shake: F64 = 0.0,
+  noise: F64 = 0.0,
+  y: F64 = 250.0,
+  seed: Int = 1,
+) -> List<Sample> {
   var rng = random.new(seed)
   traced(5000, t => (100.0 + 100.0 * t, y + shake * (8.0 * tau * t).sin() + noise * rng.normal()))
 }

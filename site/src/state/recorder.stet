@@ -30,6 +30,8 @@ pub fn lift(id: Int, report: Report) {
 
 pub fn cancel(id: Int) { keep(@capture.release(id)) }
 
+pub fn drop_palm() { @capture.drop_palm() }
+
 pub fn finish() { keep(@capture.finish()) }
 
 // Only finished strokes outlast a reload.

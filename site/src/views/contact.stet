@@ -1,6 +1,7 @@
 // A lift isn't always reported, so these tell from later events that a pointer has gone.
 import browser
 import extra/gestures { Pointers }
+import ../state/palms
 
 pub fn browser_event(event: PointerEvent) -> browser.PointerEvent? {
   browser.event_of(event.handle)?.as<browser.PointerEvent>()
@@ -9,15 +10,20 @@ pub fn browser_event(event: PointerEvent) -> browser.PointerEvent? {
 // No other pointer of its kind was down as it landed.
 pub fn is_alone(event: PointerEvent) -> Bool { browser_event(event)?.is_primary else false }
 
-// A pen's pressure can fail while its tip is down, and its barrel button can stand in for its tip.
-// So a pointer has only lifted if it has neither.
 pub fn is_hovering(event: PointerEvent) -> Bool {
-  event.pressure == 0.0 and browser_event(event)?.buttons == 0
+  browser_event(event) is some(own) and palms.has_lifted(own)
 }
 
-// A pointer that lands alone starts a new gesture, and isn't half of a pinch.
+// Call this as any drag starts, before reading where it is.
+pub fn start_drag(event: PointerEvent) {
+  if event.pen { palms.give_pen_the_turn(event.time_stamp) }
+}
+
+// A pointer that lands alone, or beside nothing but a palm, starts a new gesture, and isn't half of
+// a pinch.
 pub fn land(edit down: Pointers, event: PointerEvent) {
-  if is_alone(event) { down = Pointers.new() }
+  start_drag(event)
+  if is_alone(event) or palms.finger_count <= 1 { down = Pointers.new() }
   down.press(event)
 }
 

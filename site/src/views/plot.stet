@@ -5,7 +5,7 @@ import ../rules/traces { Lane }
 import ../state/desk
 import ../state/focus
 import ../state/zoom
-import ./contact { land, lift_if_hovering }
+import ./contact { is_hovering, land, lift_if_hovering }
 import ./lanes { LaneTraces }
 
 fn time_of(event: PointerEvent) -> Int {
@@ -38,7 +38,12 @@ pub view Plot(...div) {
 
   fn move(event: PointerEvent) {
     if lift_if_hovering(edit @pointers, event) { focus.finish_sweep() }
-    if @pointers.count() == 0 { return focus.hover(focus.place_at_time(time_of(event))) }
+
+    // A palm's lift is never heard here, so it may still be counted.
+    if @pointers.count() == 0 or is_hovering(event) {
+      return focus.hover(focus.place_at_time(time_of(event)))
+    }
+
     motion = @pointers.move(event) else return
     start = @anchor else return follow(motion, event.width)
     focus.sweep_over(:period(Period.between(start, time_of(event))))

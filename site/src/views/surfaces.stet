@@ -85,7 +85,8 @@ pub view SelectingSurface(...div) {
       focus.show_on_timeline()
     }
 
-    if @pointers.count() == 0 { return focus.hover(place_under(event)) }
+    // A palm's lift is never heard here, so it may still be counted.
+    if @pointers.count() == 0 or is_hovering(event) { return focus.hover(place_under(event)) }
     if @pointers.move(event) is not none and @corner is some(corner) {
       focus.sweep_over(:area(Area.between(corner, point_of(event))))
     }

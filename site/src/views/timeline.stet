@@ -8,7 +8,7 @@ import ../state/desk
 import ../state/focus
 import ../state/replay
 import ../state/zoom
-import ./contact { is_hovering }
+import ./contact { is_hovering, start_drag }
 import ./finding_marks { FindingFlags }
 import ./plot { Band, Plot }
 import ./words { amount, seconds }
@@ -101,7 +101,9 @@ view Overview() {
 
   fn press(event: PointerEvent) {
     @is_held = event.button == 0
-    if @is_held { move_to(event) }
+    if not @is_held { return }
+    start_drag(event)
+    move_to(event)
   }
 
   fn move_to(event: PointerEvent) { zoom.center_on(zoom.whole.time_at(event.x / event.width)) }
