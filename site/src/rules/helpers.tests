@@ -110,6 +110,14 @@ pub fn stroke_of(samples: [Sample], device: Device = :pen) -> Stroke {
   Stroke.of(device, samples) else panic("the samples are in order")
 }
 
+// The stroke that these samples make if they start this much later.
+pub fn drawn_at(ms: Int, samples: [Sample], drawn_with: Device) -> Stroke {
+  stroke_of(
+    samples.map(it => Sample { ..it, time: it.time + ms * millisecond }),
+    device: drawn_with,
+  )
+}
+
 pub fn recording_of(strokes: [Stroke]) -> Recording {
   var built = Recording()
   for stroke in strokes {

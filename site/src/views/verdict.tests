@@ -2,7 +2,7 @@ import math { tau }
 import test_tabs { BrowserTab, css, open_tab, wait }
 import ../page_helpers { number_in, open_file, open_sheet, open_with, saved_strokes }
 import ../rules/geometry { Point }
-import ../rules/helpers { long_line, on_circle, recording_of, stroke_of, traced }
+import ../rules/helpers { drawn_at, long_line, on_circle, recording_of, stroke_of, traced }
 import ../rules/recording { Sample, Stroke, millisecond }
 import ../rules/session_file { write_recording }
 
@@ -159,13 +159,6 @@ test "a speck with no line after it, or with one that turns back, makes no dropo
     .map(it => Sample { ..it, time: it.time + 1040 * millisecond })
   expect open_with(line_and_speck()).is_visible("Findings (0)")
   expect open_with(line_and_speck() + [stroke_of(back)]).is_visible("Findings (0)")
-}
-
-fn drawn_at(ms: Int, samples: [Sample], drawn_with: Device) -> Stroke {
-  stroke_of(
-    samples.map(it => Sample { ..it, time: it.time + ms * millisecond }),
-    device: drawn_with,
-  )
 }
 
 fn stairs() -> List<Sample> { traced(5000, t => ((100.0 * t).round(), (10.0 * t).round())) }
