@@ -1,6 +1,8 @@
+import math { tau }
 import test_tabs { BrowserTab, css }
 import ../page_helpers { open_with }
-import ../rules/helpers { drawn_at, long_line }
+import ../rules/helpers { along, drawn_at, long_line, sample }
+import ../rules/recording { Device, Sample }
 
 with test_tabs
 
@@ -23,4 +25,38 @@ test "a finger's shaky line gets its own advice, however many steady ones the pe
     tab.click("Preview")
     expect tab.is_visible("80 ms preview") and tab.count(css("#previewed > g")) == count + 1
   }
+}
+
+// They need no smoothing, 80 ms and 100 ms, and their rates give them different lags.
+fn lines() -> List<List<Sample>> {
+  [(0.0, 200), (0.5, 60), (0.8, 125)].map(((pixels, rate)) => {
+    along(t => (100.0 + 100.0 * t, 200.0 + pixels * (8.0 * tau * t).sin()), per_second: rate)
+  })
+}
+
+test "each device gets the advice that it would get alone, whatever drew beside it" {
+  set_time_limit(120s)
+  drawn = lines()
+  alone = drawn.map(samples => advice(open_with([drawn_at(0, samples, :pen)]))[0])
+  expect Set.of(alone).size == 3
+  for first in 0..3 {
+    for later in 0..3 {
+      (one, other) = (Device.all[first], Device.all[(first + 1) % 3])
+      tab = open_with([drawn_at(0, drawn[first], one), drawn_at(3000, drawn[later], other)])
+      expect advice(tab).sorted()
+        == [
+          "With the {one.label}: {alone[first]}",
+          "With the {other.label}: {alone[later]}",
+        ].sorted()
+      tab.close()
+    }
+  }
+}
+
+test "a device with nothing to judge gets no advice" {
+  dot = [sample(0, 5, 5)]
+  expect advice(open_with([drawn_at(0, dot, :pen), drawn_at(1000, lines()[0], :mouse)]))
+    == ["With the mouse: No smoothing is needed. These lines are already steady."]
+  expect advice(open_with([drawn_at(0, dot, :pen), drawn_at(1000, dot, :mouse)]))
+    == ["Draw a long, slow line to see what smoothing it needs."]
 }
