@@ -98,8 +98,12 @@ a finger is a palm anywhere on the page, and stays one until it lifts. That incl
   One that was turned away is never let in until it lands again, and any other counts until it lifts.
 - Only tested: noticing that a pen has started a drag, lifted or hovered, and keeping a palm's events from the page.
 
-It's also proved that the smoothing it advises is the lightest setting whose measured wobble is at
-most 0.2 px, that the findings are in order, and that they leave out no hook that was detected, unless a
+**One device's strokes never change the smoothing that's advised for another.**
+- Proved: the wobble that each setting leaves in a device's ink, and its lag, are worked out from just that
+  device's strokes. The advice is the lightest setting whose measured wobble is at most 0.2 px.
+- Only tested: that the page gives each device its own advice, and finding the roughest device.
+
+It's also proved that the findings are in order, and that they leave out no hook that was detected, unless a
 dropout cut its stroke short. Of the findings that a diagnosis is given, hooks are put down to the hand,
 ceilings to the settings, and dropouts to the device or the settings. Sharing them out among devices, the
 rest of the diagnosis, measuring wobble and speed, detecting hooks, and files are only tested. Each fault
@@ -165,8 +169,9 @@ short line in 10,000.
   of pointer ends it once it has been quiet for 0.6 s, but a finger waits 5 s for a pen, as it may be a palm.
   **Select**, **Save** and a reload end it too, and keep it.
   A drag that selects ends when its pointer hovers, and any pointer but a palm that lands alone starts a new one.
-- Each kind of device is diagnosed by its own strokes, and has its own card. The smoothing that's advised
-  is for the whole session.
+- Each kind of device is diagnosed by its own strokes, and has its own card and its own advice on
+  smoothing. A preview covers all of the ink. In **Smoothing**, the wobble that a setting leaves is that of
+  whichever device is then roughest, and its lag and trail are the whole session's.
 - A browser tells pens, mice and fingers apart, but not one pen from another. So if one pen in a session
   has pressure, all of its pens are taken to.
 - A ceiling is 99% or more. For a pen it can be as low as 60%, if two strokes flatten at the same top.

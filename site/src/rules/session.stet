@@ -99,20 +99,77 @@ fn study(samples: [Sample]) -> Study {
   Study { measures: measure(samples), trials }
 }
 
-// How ragged one device's strokes are, with no smoothing.
-pub fn Session.roughness_of(self, device: Device) -> Roughness {
-  var own = List<Roughness>()
+// What one setting does to each of one device's strokes.
+fn Session.trials_of(self, device: Device, level: Int) -> List<Trial> {
+  require 0 <= level < windows_ms.size
+  claim identical(result, tried_on(@strokes_of(device), level))
+
+  var own = List<Trial>()
   for i, stroke in @recording.strokes {
-    if stroke.device == device { own.push(@studies[i].trials[0].roughness) }
+    if stroke.device == device { own.push(@studies[i].trials[level]) }
   }
 
-  Roughness.overall(own)
+  own
 }
 
-// What one setting does to a whole session. `lag_ms` is how far the ink is behind the pen on
+spec fn Session.strokes_of(self, device: Device) -> [Stroke] {
+  @recording.strokes.filter(stroke => stroke.device == device)
+}
+
+spec fn tried_on(strokes: [Stroke], level: Int) -> [Trial] {
+  require 0 <= level < windows_ms.size
+
+  strokes.map(stroke => study(stroke.samples).trials[level])
+}
+
+// How ragged one device's strokes are at a setting. The first is no smoothing.
+pub fn Session.roughness_of(self, device: Device, level: Int = 0) -> Roughness {
+  Roughness.overall(@trials_of(device, level).map(tried => tried.roughness))
+}
+
+// What one setting does to some strokes. `lag_ms` is how far the ink is behind the pen on
 // average, and `trail` is the most that it's behind, in pixels.
 pub data Outcome { key window_ms: Time, roughness: Roughness, lag_ms: F64, trail: F64 }
 
+// What each setting does to one device's strokes, which is what its advice goes by.
+pub fn Session.outcomes_of(self, device: Device) -> List<Outcome> {
+  // No other device's strokes have any part in the wobble that's left, or in the lag.
+  spec own = @strokes_of(device)
+  claim result.size == windows_ms.size
+  claim every level, outcome in result {
+    trials = tried_on(own, level)
+    outcome.window_ms == windows_ms[level]
+      and identical(outcome.roughness, Roughness.overall(trials.map(it => it.roughness)))
+      and identical(
+        outcome.lag_ms,
+        F64(trials.sum(it => it.total_lag)) / F64(max(own.sum(it => it.samples.size), 1) * 1000),
+      )
+  }
+
+  sample_count = @sample_count_of(device)
+  List.filled_by(windows_ms.size, level => {
+    trials = @trials_of(device, level)
+    Outcome {
+      window_ms: windows_ms[level],
+      roughness: Roughness.overall(trials.map(tried => tried.roughness)),
+      lag_ms: F64(trials.sum(tried => tried.total_lag)) / F64(max(sample_count, 1) * millisecond),
+      trail: largest(trials.map(tried => tried.longest_trail)),
+    }
+  })
+}
+
+fn Session.sample_count_of(self, device: Device) -> Int {
+  claim result == @strokes_of(device).sum(stroke => stroke.samples.size)
+
+  var count = 0
+  for stroke in @recording.strokes {
+    if stroke.device == device { count += stroke.samples.size }
+  }
+
+  count
+}
+
+// What each setting does to the whole session. Its roughness is that of the roughest device.
 pub fn Session.outcomes(self) -> List<Outcome> {
   // Each setting's lag is the mean over every sample of every stroke.
   claim result.size == windows_ms.size
@@ -129,11 +186,21 @@ pub fn Session.outcomes(self) -> List<Outcome> {
     trials = @studies.map(study => study.trials[level])
     Outcome {
       window_ms: windows_ms[level],
-      roughness: Roughness.overall(trials.map(trial => trial.roughness)),
+      roughness: @roughest_at(level),
       lag_ms: F64(@lag_at(level)) / F64(sample_count * millisecond),
       trail: largest(trials.map(trial => trial.longest_trail)),
     }
   })
+}
+
+fn Session.roughest_at(self, level: Int) -> Roughness {
+  var roughest = Roughness {}
+  for device in Device.all {
+    own = @roughness_of(device, level: level)
+    if own.count > 0 and own.wobble >= roughest.wobble { roughest = own }
+  }
+
+  roughest
 }
 
 fn Session.lag_at(self, level: Int) -> Int {

@@ -1,7 +1,7 @@
 import math { tau }
 import ./findings { findings_in }
 import ./geometry { Point }
-import ./helpers { along, line, recording_of, stroke_of, traced }
+import ./helpers { along, drawn_at, line, long_line, recording_of, stroke_of, traced }
 
 fn shaking(pixels: F64, per_second: F64) -> List<Outcome> {
   samples = along(t => (100.0 * t, pixels * (per_second * tau * t).sin()))
@@ -64,4 +64,31 @@ test "a setting isn't advised just because it leaves nothing to judge" {
   steady = stroke_of(line(1000, (0, 50), (1, 0), 100))
   expect needed_level(Session.of(recording_of([tick])).outcomes()) is none
   expect needed_level(Session.of(recording_of([tick, steady])).outcomes()) is none
+}
+
+// Over 20 ms, the pen's five samples lag by 4.5 ms on average, and the mouse's one by none.
+test "a device's lag is the mean over its own samples, and the session's is over all of them" {
+  session = Session.of(recording_of([
+    stroke_of(line(0, (0, 0), (2, 0), 5)),
+    stroke_of(line(500, (0, 0), (2, 0), 1), device: :mouse),
+  ]))
+
+  expect Device.all.map(device => session.outcomes_of(device)[2].lag_ms) == [4.5, 0.0, 0.0]
+  expect session.outcomes()[2].lag_ms == 3.75
+}
+
+// Noise is rougher than this shake at first, but less of it outlasts 40 ms.
+test "each setting leaves the wobble of whichever device is then roughest" {
+  session = Session.of(recording_of([
+    drawn_at(0, long_line(noise: 1.0), :pen),
+    drawn_at(6000, long_line(shake: 0.5), :touch),
+  ]))
+
+  expect session.outcomes()[0].roughness == session.outcomes_of(:pen)[0].roughness
+  expect session.outcomes()[4].roughness == session.outcomes_of(:touch)[4].roughness
+}
+
+test "one device's outcomes are the session's" {
+  session = Session.of(recording_of([stroke_of(long_line(shake: 1.0), device: :mouse)]))
+  expect session.outcomes_of(:mouse) == session.outcomes()
 }

@@ -5,7 +5,7 @@ import ../rules/period { Period }
 import ../rules/ink { Ink, Place }
 import ../rules/picture { recorded_layer }
 import ../rules/pressure { devices_with_pressure }
-import ../rules/recording { Recording, Sample, Stroke }
+import ../rules/recording { Device, Recording, Sample, Stroke }
 import ../rules/session { Session }
 import ../rules/traces { Lane }
 import ../samples/examples { Example }
@@ -36,13 +36,15 @@ task ask_before_closing {
 
 pub live session = if @source == :sheet { @sheet } else { @opened }
 pub live strokes = @session.recording.strokes
+
+// The kinds of device that drew.
+pub live devices = Device.all.filter(device => @strokes.any(stroke => stroke.device == device))
 pub live sensing = devices_with_pressure(@session.recording)
 
 pub live recorded_ink: Ink = recorded_layer(@session.recording)
 
 pub live findings = findings_in(@session.recording)
 pub live outcomes = @session.outcomes()
-pub live roughness = @outcomes[0].roughness
 
 // For each lane, the values of each stroke.
 pub live lanes = Lane.all.map(lane => lane_values(lane))

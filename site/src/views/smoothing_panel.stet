@@ -1,4 +1,5 @@
 // How much smoothing the session needs, and what each setting costs.
+import ../rules/recording { Device }
 import ../rules/session { Outcome, largest, needed_level, steady_wobble }
 import ../state/desk
 import ../state/preview
@@ -46,30 +47,46 @@ pub view SmoothingPanel() {
   </div>
 }
 
-// One sentence about the session, and a button to try what it says.
+// A sentence for each kind of device that has something to judge.
 pub view Advice() {
+  live judged = desk.devices.filter(device => desk.session.roughness_of(device).count > 0)
+
+  if @judged.is_empty() {
+    <div class="advice"><p>"Draw a long, slow line to see what smoothing it needs."</p></div>
+  }
+  for device in @judged { <DeviceAdvice device={device}/> }
+}
+
+// What one device's strokes need, and a button to try that.
+view DeviceAdvice(device: Device) {
+  live outcomes = desk.session.outcomes_of(device)
+  live needed = needed_level(@outcomes)
+
   <div class="advice">
-    match needed_level(desk.outcomes) {
-      _ if desk.roughness.count == 0 => <p>
-        "Draw a long, slow line to see what smoothing it needs."
-      </p>
-      some(0) => <p><strong>"No smoothing is needed."</strong>" These lines are already steady."</p>
-      some(level) => {
-        needed = desk.outcomes[level]
-        <p>
-          <strong>"{needed.window_ms} ms of smoothing"</strong>
-          " steadies these lines, and adds {lag(needed)} of lag."
-        </p>
-        <button
-          aria-pressed={preview.level == level}
-          on.click={preview.set_level(if preview.level == level { 0 } else { level })}
-        >
-          "Preview"
-        </button>
+    <p id="advice-{device.name}">
+      if desk.devices.size > 1 { "With the {device.label}: " }
+      match @needed {
+        some(0) => {
+          <strong>"No smoothing is needed."</strong>" These lines are already steady."
+        }
+        some(level) => {
+          <strong>"{@outcomes[level].window_ms} ms of smoothing"</strong>
+          " steadies these lines, and adds {lag(@outcomes[level])} of lag."
+        }
+        none => {
+          <strong>"No setting here steadies these lines."</strong>
+          " Even the best leaves some wobble."
+        }
       }
-      none => <p>
-        <strong>"No setting here steadies these lines."</strong>" Even the best leaves some wobble."
-      </p>
+    </p>
+    if @needed is some(level) and level > 0 {
+      <button
+        aria-describedby="advice-{device.name}"
+        aria-pressed={preview.level == level}
+        on.click={preview.set_level(if preview.level == level { 0 } else { level })}
+      >
+        "Preview"
+      </button>
     }
   </div>
 }

@@ -9,10 +9,7 @@ import ./finding_marks { KindIcon }
 import ./smoothing_panel { Advice }
 import ./words { amount }
 
-// There's one for each kind of device that drew.
-live diagnoses = Device.all
-  .filter(device => desk.strokes.any(stroke => stroke.device == device))
-  .map(device => diagnosis_of(desk.session, desk.findings, device))
+live diagnoses = desk.devices.map(device => diagnosis_of(desk.session, desk.findings, device))
 
 fn times(count: Int) -> Text {
   if count == 1 { "once" } else { "{count} times" }
