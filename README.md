@@ -12,15 +12,6 @@ simulated pens. The six sample sessions are simulated too, and the diagnosis is 
     stet test --scripts    # runs the tests, many of which need Chromium
     stet release           # writes the site to site/dist
 
-## Questions for the owner
-
-- Should a break that resumes far away be a dropout? One that's brief and goes on the same way counts,
-  even 400 px ahead. It could be limited to how far the pen's speed would have carried it.
-- Should a jittery pen be named beside a much shakier hand? Each is blamed only if it's 60% of the
-  wobble, so 1.4 px of tremor hides 0.5 px of jitter. Naming all that's over 0.2 px risks blaming a sound pen.
-- Is an oval that's left open just past its tip a hook? It has a hook's shape, so it counts. Asking for a
-  sharper corner would spare it, and miss rounded hooks.
-
 ## Using it
 
 - **Draw your own** opens your sheet, which outlasts a reload but not the tab. **Save** and **Open**
@@ -125,8 +116,8 @@ circles, ovals, waves and stepped lines, and it has these limits.
   side to side, or that comes at most twice a second, was meant. One that's both narrower and quicker
   can read as tremor.
 - The faster the pen goes, and the tighter it turns, the less of a shake shows. One of 1 px each way is
-  found on any curve of 30 px or more in radius at up to 200 px/s, but not on a circle of 40 px that's
-  drawn in half a second.
+  found on any curve of 30 px or more in radius at up to 200 px/s, but a small shake on a very quick circle,
+  such as one of 40 px that's drawn in half a second, reads as steady.
 - A mouse, or a tablet in mouse mode, moves in whole steps, whose size is worked out from each stroke's
   own samples. If most of such a stroke is scattered round its course by at most half a step (as a root
   mean square), all of its wobble is the device's jitter. So a shake of under about one step each way
@@ -161,8 +152,9 @@ short line in 10,000.
 - A sample is anything that the pointer reports from touching the paper to leaving it, including those
   that the browser merges into one event. Hovering isn't recorded.
 - The clock stops after 0.6 s with the pen up, so that a long rest doesn't fill the timeline.
+- A brief break that goes on the same way is a dropout, however far ahead it resumes.
 - The paper is 1000 by 500 px at whatever size it shows, so a small screen magnifies wobble.
-- One pointer draws at a time. If a pen lands while a finger is down, the finger was a palm, and its
+- One pointer draws at a time. If a pen lands while a finger is still down, the finger was a palm, and its
   stroke is dropped.
 - If a lift is never reported, the stroke ends at its last sample, as soon as that pointer hovers over the
   paper or lands again. Any pen ends a pen's, and a finger that lands alone ends a finger's. Another kind
@@ -172,8 +164,8 @@ short line in 10,000.
 - Each kind of device is diagnosed by its own strokes, and has its own card and its own advice on
   smoothing. A preview covers all of the ink. In **Smoothing**, the wobble that a setting leaves is that of
   whichever device is then roughest, and its lag and trail are the whole session's.
-- A browser tells pens, mice and fingers apart, but not one pen from another. So if one pen in a session
-  has pressure, all of its pens are taken to.
+- A browser tells pens, mice and fingers apart, but not one pen from another. So all the pens in a session
+  count as one, and if one of them has pressure, all are taken to.
 - A ceiling is 99% or more. For a pen it can be as low as 60%, if two strokes flatten at the same top.
 - The stabilizer is a moving average over time, in which each sample counts for the time since the one
   before. A drawing program's own may differ, and so will its numbers. Its window starts empty, so a
