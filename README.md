@@ -122,8 +122,8 @@ circles, ovals, waves and stepped lines, and it has these limits.
   own samples. If most of such a stroke is scattered round its course by at most half a step (as a root
   mean square), all of its wobble is the device's jitter. So a shake of under about one step each way
   goes to the device, and one of two steps is tremor. A hook in such a stroke has to be three steps long.
-- In any other stroke, a hook has to be 20 times as long as the jitter before it. So noise of 0.7 px hides one of
-  under about 10 px, and noise of 2 px hides them all.
+- After jitter that isn't from steps, a hook has to be 20 times as long as that jitter. So noise of 0.7 px
+  hides one of under about 10 px, and noise of 2 px hides them all.
 - An ending that lands within 3 px of its stroke's earlier pass closes a loop, and isn't a hook. Any other
   goes by its shape alone, so an oval that's left open just past its tip can have one, and so, now and then,
   can a small loop that's drawn in large steps.

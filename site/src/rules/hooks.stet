@@ -49,9 +49,13 @@ pub fn hook_at_end(samples: [Sample]) -> Hook? {
 
   hook = try sharpest
   body = samples[..hook.corner + 1]
-  by_device = match step_of(samples) {
-    some(step) => fewest_hook_steps * step
-    none => fewest_hook_jitters * jitter_in(body.last_items(jitter_samples))
+  (step, jitter) = (step_of(samples) else 0.0, jitter_in(body.last_items(jitter_samples)))
+
+  // Steps alone make jitter of under half a step.
+  by_device = if jitter <= step / 2.0 {
+    fewest_hook_steps * step
+  } else {
+    fewest_hook_jitters * jitter
   }
 
   if hook.pixels < by_device or closes_a_loop(body, tip.at) { return none }

@@ -84,6 +84,18 @@ test "no noise makes a hook of a straight line" (seed: u32, timing: Timing) {
 // Noise tilts this one's heading by 50°, so that its last 23 px seem to turn.
 expect hook_at_end(any_noisy_line(3_766_660_074, :taken_unevenly)) is none
 
+test "noise that's larger than a device's steps makes no hook" {
+  var rng = random.new(each(1..=100))
+  noisy = traced(2000, t => ((100.0 * t).round(), (2.0 * rng.normal()).round()))
+  expect step_of(noisy) is not none and hook_at_end(noisy) is none
+}
+
+test "steps alone never ask more than three of a hook" {
+  per_sample = F64(each(10..40)) / 10.0
+  stairs = traced(500, t => ((200.0 * per_sample * (t - 0.5)).round(), 0.0))
+  expect hook_at_end(stairs + line(505, (0, 1), (0, 1), 5)) is not none
+}
+
 test "a flick is a hook, however the line is timed and with a little noise" (
   seed: u32,
   timing: Timing,
