@@ -86,7 +86,8 @@ a panic. That the page passes those functions the right values, and draws what t
 **A palm never changes what a pen selects.** While a pen drags to select, or on the strip below the traces,
 a finger is a palm anywhere on the page, and stays one until it lifts. That includes one that was already down.
 - Proved: a finger that lands is turned away just when a dragging pen has been heard from in the last 5 s.
-  One that was turned away is never let in until it lands again, and any other counts until it lifts.
+  One that was turned away is never let in until it lands again, and any other counts until it lifts,
+  another lands alone, or a pen starts a drag.
 - Only tested: noticing that a pen has started a drag, lifted or hovered, and keeping a palm's events from the page.
 
 **One device's strokes never change the smoothing that's advised for another.**
@@ -99,8 +100,8 @@ dropout cut its stroke short. Of the findings that a diagnosis is given, hooks a
 ceilings to the settings, and dropouts to the device or the settings. Sharing them out among devices, the
 rest of the diagnosis, measuring wobble and speed, detecting hooks, and files are only tested. Each fault
 that's planted in a sample session has to be found, with no others. The
-scripts in test/ give the built page a pen's events, a palm beside a pen, lifts that never come, 100,000 samples and files of
-up to 200 MB, and see when it would ask before leaving.
+scripts in test/ give the built page a pen's events, a palm beside a pen, lifts that never come, 100,000
+samples and files of up to 200 MB, and see when it would ask before leaving.
 
 Two things are checked as the page runs: that a finished stroke comes after the sheet's last, and that
 the two layers under a box have the same number of marks.
@@ -142,10 +143,10 @@ unless the other could have made that reading. Then its card says that it may be
   short lines, the hand is never cleared. Slighter jitter can still mask a tremor of up to about 0.3 px.
 - A shake so violent that it's nearly all corners leaves too little of the line to measure either by.
 
-Proved: given those measurements, neither is cleared if it reads over 0.2 px, and each is named if the other
-can't have made it. The measurements are only tested, on generated lines, and so it's only tested that a sound pen
-isn't blamed for a shaky hand, nor a steady hand for a jittery pen. Chance can still do either, in about one
-short line in 10,000.
+Proved: in such ink, neither is cleared if it reads over 0.2 px. One that does is named if the other can't have
+made it, and neither is named if the other could have made all of it. The readings, and how much of each the
+other could have made, are only tested, on generated lines. So it's only tested that a sound pen isn't blamed for
+a shaky hand, nor a steady hand for a jittery pen. Chance can still do either, in about one short line in 10,000.
 
 ## Where the brief was silent
 

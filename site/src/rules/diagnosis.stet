@@ -131,6 +131,17 @@ pub proof fn neither_hides_the_other(roughness: Roughness, findings: [Finding]) 
   }
 }
 
+// Neither is blamed for a reading that the other could have made.
+pub proof fn neither_is_blamed_for_the_other(roughness: Roughness, findings: [Finding]) {
+  claim if clues(roughness, findings) returns found {
+    if found.any(clue => clue is :jitter(_)) { roughness.sure_jitter() > 0.1 }
+  }
+
+  claim if clues(roughness, findings) returns found {
+    if found.any(clue => clue is :tremor(_)) { roughness.tremor() >= roughness.false_tremor() }
+  }
+}
+
 // Whether the hand's tremor, or the device's jitter, can be neither named nor ruled out.
 pub fn may_be_hidden(suspect: Suspect, roughness: Roughness) -> Bool {
   match suspect {

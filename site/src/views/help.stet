@@ -24,7 +24,7 @@ pub view Help(on.close) {
         <p>
           "How far the line strays from its own smooth course, leaving out corners. Slow waves are a hand's "
           "tremor. Noise from one sample to the next is the device's jitter, and so are a mouse's stair-steps. "
-          "Under 0.2 px counts as steady."
+          "Under 0.2 px counts as steady. If one is so large that it may hide the other, the diagnosis says so."
         </p>
         <p class="aside">
           "The paper is 1000 px wide, whatever size it shows at. A rest longer than 0.6 s is shortened to that. "
