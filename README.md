@@ -148,6 +148,35 @@ made it, and neither is named if the other could have made all of it. The readin
 other could have made, are only tested, on generated lines. So it's only tested that a sound pen isn't blamed for
 a shaky hand, nor a steady hand for a jittery pen. Chance can still do either, in about one short line in 10,000.
 
+## Takes, and how often
+
+- A session has up to twelve takes on one clock. Only the newest can be empty, or be drawn on. Each is
+  judged as if it were alone, so no dropout joins two, and each has its own pressure and its own ceiling.
+- The paper and the first three tabs are about the chosen take, and so are Replay, the keys that step,
+  and pointing at a trace. The figures beside the session's name are for all of its takes.
+- On the timeline, a take begins halfway through the rest before it. A drag or a click that starts there
+  chooses it, and so does one of its marks. A drag that's interrupted, or a pinch, chooses nothing.
+- On a sheet of several takes, a finger is also a palm while a pen draws, as it could choose an older one.
+- A name loses the spaces at its ends, and an emoji or an accented letter is one of its 40 characters. A
+  sample's or a file's takes can be renamed too, but only Save keeps that.
+- A line is a stroke, or several that dropouts join. One that stays within 10 px of its start counts only
+  if it has a finding. A card counts the lines that have its own findings, so dropouts at a light touch
+  are counted apart from the others there, and together with them in Compare.
+- A card says "Now and then" if it names no tremor or jitter, and each of its kinds of finding is in at
+  most one in twelve of that device's lines.
+
+## Comparing
+
+A side is one device's strokes in one take. Until it's picked, a side follows the last two takes with ink,
+and takes a device that drew in both if there is one. If only one take has ink, its devices are compared.
+
+- Tremor or jitter has changed if the larger is named on its card, and the smaller is at most three
+  quarters of it. It's Can't tell if a side has nothing to measure, or says that this one may be hidden.
+- A share of lines has changed if the worse side has at least three such lines, and the gap is over
+  2√(p(1−p)(1/m+1/n)), for sides of m and n lines whose joint share is p. It's Can't tell if a side has
+  under three lines. So are ceilings if a side has no pressure, and hooks if it has over 0.5 px of jitter.
+- Swapping the sides only swaps Better and Worse.
+
 ## Where the brief was silent
 
 - A sample is anything that the pointer reports from touching the paper to leaving it, including those
@@ -163,9 +192,9 @@ a shaky hand, nor a steady hand for a jittery pen. Chance can still do either, i
   **Select**, **Save** and a reload end it too, and keep it.
   A drag that selects ends when its pointer hovers, and any pointer but a palm that lands alone starts a new one.
 - Each kind of device is diagnosed by its own strokes, and has its own card and its own advice on
-  smoothing. A preview covers all of the ink. In **Smoothing**, the wobble that a setting leaves is that of
-  whichever device is then roughest, and its lag and trail are the whole session's.
-- A browser tells pens, mice and fingers apart, but not one pen from another. So all the pens in a session
+  smoothing. A preview covers all of a take's ink. In **Smoothing**, the wobble that a setting leaves is that of
+  whichever device is then roughest, and its lag and trail are the whole take's.
+- A browser tells pens, mice and fingers apart, but not one pen from another. So all the pens in a take
   count as one, and if one of them has pressure, all are taken to.
 - A ceiling is 99% or more. For a pen it can be as low as 60%, if two strokes flatten at the same top.
 - The stabilizer is a moving average over time, in which each sample counts for the time since the one
