@@ -1,5 +1,7 @@
 // What each trouble most likely comes from.
+import ./dropouts { Break }
 import ./findings { Finding, findings_in }
+import ./lines { Line, Share, lines_in }
 import ./pressure { has_pressure, nearly_full }
 import ./recording { Device, Pressure, Recording }
 import ./session { Session, steady_wobble }
@@ -14,6 +16,9 @@ const blamed_share = 0.6
 
 // Jitter that could read as a tremor of over this many pixels can also mask one.
 const masking_tremor = 0.3
+
+// A fault that's in at most one of this many lines comes only now and then.
+const rarity = 12
 
 pub type Suspect = hand | pen | settings
 
@@ -34,14 +39,73 @@ pub fn Clue.suspect(self) -> Suspect {
   }
 }
 
+// Whether this finding is one of those that the clue is about.
+fn Clue.covers(self, finding: Finding) -> Bool {
+  match finding.fault {
+    :hook(_) => self is :hooks(_)
+    :dropout(gap) if is_light(gap) => self is :light_dropouts(_)
+    :dropout(_) => self is :firm_dropouts(_)
+    :ceiling(_) => self is :ceilings(_) | :low_ceilings(_, _)
+  }
+}
+
+fn is_light(gap: Break) -> Bool { gap.pressure is some(pressure) and pressure < feather_light }
+
 // What the strokes of one kind of device show.
-pub data Diagnosis { key device: Device, roughness: Roughness, clues: List<Clue> }
+pub data Diagnosis {
+  key device: Device,
+  roughness: Roughness,
+  clues: List<Clue>,
+  lines: List<Line>,
+}
+
+// How many of the device's lines have a clue's findings. Tremor and jitter aren't counted.
+pub fn Diagnosis.share_of(self, clue: Clue) -> Share? {
+  if clue is :tremor(_) | :jitter(_) { return none }
+  Share.among(@lines, finding => clue.covers(finding))
+}
+
+pub table Badge | label: Str {
+  nothing_found | "Nothing found"
+  now_and_then  | "Now and then"
+  likely_cause  | "Likely cause"
+}
+
+// What a suspect's card says, given the diagnosis of each device that it covers.
+pub fn badge_for(suspect: Suspect, evidence: [Diagnosis]) -> Badge {
+  // However rare a finding is, its card doesn't say that nothing was found.
+  claim (result == :nothing_found) == every found in evidence {
+    every clue in found.clues { clue.suspect() != suspect }
+  }
+
+  claim (result == :likely_cause) == any found in evidence {
+    any clue in found.clues {
+      clue.suspect() == suspect
+        and (clue is :tremor(_) | :jitter(_)
+          or 12 * found.lines.count(line => line.findings.any(it => clue.covers(it)))
+            > found.lines.size)
+    }
+  }
+
+  var badge = Badge.nothing_found
+  for found in evidence {
+    for clue in found.clues {
+      if clue.suspect() != suspect { continue }
+      share = found.share_of(clue) else return :likely_cause
+      if rarity * share.count > share.lines { return :likely_cause }
+      badge = :now_and_then
+    }
+  }
+
+  badge
+}
 
 // Each device is judged by its own strokes, so that a mouse's faults aren't put down to a pen.
 pub fn diagnosis_of(session: Session, findings: [Finding], device: Device) -> Diagnosis {
   roughness = session.roughness_of(device)
   own = findings.filter(finding => session.recording.strokes[finding.first.stroke].device == device)
-  Diagnosis { device, roughness, clues: clues(roughness, own) }
+  lines = lines_in(session.recording, findings).filter(line => line.device == device)
+  Diagnosis { device, roughness, clues: clues(roughness, own), lines }
 }
 
 pub fn clues(roughness: Roughness, findings: [Finding]) -> List<Clue> {
@@ -172,7 +236,7 @@ fn finding_clues(findings: [Finding]) -> List<Clue> {
 
     match finding.fault {
       :hook(_) => hooks += 1
-      :dropout(gap) if gap.pressure is some(pressure) and pressure < feather_light => light += 1
+      :dropout(gap) if is_light(gap) => light += 1
       :dropout(_) => firm += 1
       :ceiling(level) if level < nearly_full => low_levels.push(level)
       :ceiling(_) => full += 1

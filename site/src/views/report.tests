@@ -61,7 +61,7 @@ test "a mouse's brief break is found as it's drawn, and its pressure isn't judge
   wait(100ms)
   draw(tab, [(290, 100), (340, 100)])
   expect tab.has_text(css(".pen h3"), "Your mouse")
-  expect tab.texts(css(".pen p")) == ["1 dropout. The button may be worn."]
+  expect tab.texts(css(".pen p")) == ["1 dropout. In 1 of 2 lines. The button may be worn."]
   expect tab.texts(css(".settings p")) == [
     "No pressure was reported, so there's none to judge. If you drew with a pen, check its driver.",
   ]

@@ -1,7 +1,8 @@
 // The diagnosis, in words.
 import icons { Icon }
-import ../rules/diagnosis { Clue, Diagnosis, Suspect, diagnosis_of, may_be_hidden }
+import ../rules/diagnosis { Clue, Diagnosis, Suspect, badge_for, diagnosis_of, may_be_hidden }
 import ../rules/findings { Kind }
+import ../rules/lines { Share }
 import ../rules/recording { Device }
 import ../rules/traces { percent }
 import ../state/desk
@@ -75,7 +76,7 @@ pub view Verdict() {
 }
 
 view SuspectCard(suspect: Suspect, name: Str, evidence: List<Diagnosis>) {
-  live is_blamed = evidence.any(it => it.clues.any(clue => clue.suspect() == suspect))
+  live badge = badge_for(suspect, evidence)
   live unsure = evidence.filter(it => may_be_hidden(suspect, it.roughness))
 
   <article class={suspect.name}>
@@ -86,31 +87,39 @@ view SuspectCard(suspect: Suspect, name: Str, evidence: List<Diagnosis>) {
         :settings => <Icon name={icons.sliders_horizontal}/>
       }
       "Your {name}"
-      if @is_blamed {
-        <span class="badge warning">"Likely cause"</span>
-      } else {
-        <span class="badge">"Nothing found"</span>
-      }
+      <span
+        class="badge"
+        class.warning={@badge == :likely_cause}
+        class.hue-1={@badge == :now_and_then}
+      >
+        {@badge.label}
+      </span>
     </h3>
     for found in evidence {
       for i, clue in found.clues key i {
-        if clue.suspect() == suspect { <ClueLine clue={clue} device={found.device}/> }
+        if clue.suspect() == suspect {
+          <ClueLine clue={clue} share={found.share_of(clue)} device={found.device}/>
+        }
       }
     }
     for found in @unsure { <DoubtLine suspect={suspect} device={found.device}/> }
-    if not @is_blamed and @unsure.is_empty() {
+    if @badge == :nothing_found and @unsure.is_empty() {
       <p>{all_clear(suspect, evidence.any(it => it.roughness.count > 0))}</p>
     }
   </article>
 }
 
-view ClueLine(clue: Clue, device: Device) {
+view ClueLine(clue: Clue, share: Share?, device: Device) {
   <p>
     if mark_for(clue) is some(kind) {
       <span class="mark {kind.name}"><KindIcon kind={kind}/></span>
     }
     if @diagnoses.size > 1 and clue.suspect() != :pen { "With the {device.label}: " }
-    <strong>{seen(clue)}</strong>" {advice(clue, device)}"
+    <strong>{seen(clue)}</strong>
+    if share is some(among) {
+      " In {among.count} of {among.lines.with_noun("line", "lines")}."
+    }
+    " {advice(clue, device)}"
   </p>
 }
 

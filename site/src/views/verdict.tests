@@ -1,8 +1,9 @@
 import math { tau }
 import test_tabs { BrowserTab, css, open_tab, wait }
 import ../page_helpers { number_in, open_file, open_sheet, open_with, saved_strokes }
+import ../rules/cases { blobbed, broken, hooked, laid_out, plain, repeated }
 import ../rules/geometry { Point }
-import ../rules/helpers { drawn_at, long_line, on_circle, recording_of, stroke_of, traced }
+import ../rules/helpers { drawn_at, long_line, on_circle, pressed, recording_of, stroke_of, traced }
 import ../rules/recording { Sample, Stroke, millisecond }
 import ../rules/session_file { write_recording }
 
@@ -190,4 +191,35 @@ test "whichever two devices share a sheet, only the faulty one is blamed" {
       }
     }
   }
+}
+
+test "one hooked line in sixty comes now and then, and is still listed and marked" {
+  set_time_limit(120s)
+  tab = open_with(laid_out([hooked()] + repeated(59, plain())))
+  expect badges(tab) == ["Now and then", "Nothing found"]
+  expect tab.texts(css(".hand p"))
+    == ["1 hooked ending. In 1 of 60 lines. Lift the tip before you move on."]
+  expect tab.is_visible("Findings (1)")
+  expect tab.count(css(".ring.hook")) == 1 and tab.count(css(".flag.hook")) == 1
+}
+
+test "so does one in twelve, but not one in eleven, nor one beside a tremor" {
+  set_time_limit(120s)
+  (count, shake, badge) =
+    each((12, 0.0, "Now and then"), (11, 0.0, "Likely cause"), (60, 1.0, "Likely cause"))
+  tab = open_with(laid_out([hooked(shake: shake)] + repeated(count - 1, plain(shake: shake))))
+  expect badges(tab)[0] == badge and tab.has_text(css(".hand"), "In 1 of {count} lines.")
+}
+
+test "a card counts only that device's lines, and only those with its own kind of dropout" {
+  faint = [stroke_of(pressed(0, [9, 10, 11, 0, 11, 10, 9, 0, 9, 10, 11]))]
+  by_pen = [broken(), broken(), blobbed(), faint] + repeated(8, plain())
+  tab = open_with(laid_out(by_pen + repeated(12, plain(device: :mouse))))
+  expect tab.texts(css(".verdict .badge"))
+    == ["Nothing found", "Likely cause", "Nothing found", "Now and then"]
+  expect tab.texts(css(".pen p"))[0].starts_with("2 dropouts. In 2 of 12 lines.")
+  expect tab.texts(css(".settings p")) == [
+    "With the pen: 2 dropouts at a light touch. In 1 of 12 lines. Lower the driver's click threshold.",
+    "With the pen: Pressure hit its ceiling once. In 1 of 12 lines. That makes blobs. Choose a firmer pressure curve, or press less.",
+  ]
 }

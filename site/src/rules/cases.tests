@@ -1,0 +1,72 @@
+// The lines that the ticket on takes is told in. A line is a list of strokes that starts at 0 s.
+import math { tau }
+import random
+import ./helpers { stroke_of, traced }
+import ./recording { Device, Sample, Stroke, millisecond }
+
+pub type Drawn = List<Stroke>
+
+// 400 px to the right in 2 s, as its pressure rises from 40% to 60%.
+fn level(shake: F64 = 0.0, noise: F64 = 0.0, seed: Int = 0) -> List<Sample> {
+  var rng = random.new(seed)
+  traced(
+    2000,
+    t => (100.0 + 200.0 * t, 50.0 + shake * (8.0 * tau * t).sin() + noise * rng.normal()),
+  )
+}
+
+pub fn plain(shake: F64 = 0.0, device: Device = :pen) -> Drawn {
+  [stroke_of(level(shake: shake), device: device)]
+}
+
+pub fn noisy(seed: Int) -> Drawn { [stroke_of(level(noise: 2.0, seed: seed))] }
+
+// Its pressure is stuck from 0.5 s to 1 s.
+pub fn blobbed(percent: Int = 100) -> Drawn {
+  var samples = level()
+  for i in 100..=200 { samples[i].pressure = 100 * percent }
+  [stroke_of(samples)]
+}
+
+pub fn always_full() -> Drawn {
+  [stroke_of(level().map(it => Sample { ..it, pressure: 10_000 }))]
+}
+
+// It then flicks 10 px straight down, in 40 ms.
+pub fn hooked(shake: F64 = 0.0) -> Drawn {
+  var samples = level(shake: shake)
+  for _ in 0..8 {
+    var next = samples[samples.size - 1]
+    next.time += 5 * millisecond
+    next.at.y += 125
+    samples.push(next)
+  }
+
+  [stroke_of(samples)]
+}
+
+// It has a gap of 30 ms halfway along.
+pub fn broken() -> Drawn { [stroke_of(level()[..198]), stroke_of(level()[203..])] }
+
+pub fn dot() -> Drawn { [stroke_of(level()[..1])] }
+
+pub fn repeated(count: Size, line: Drawn) -> List<Drawn> { List.filled(count, line) }
+
+// Each line is 6 px below the one before, and starts 0.5 s after it.
+pub fn laid_out(lines: [Drawn], start: Int = 0) -> List<Stroke> {
+  var strokes = List<Stroke>()
+  for number, line in lines {
+    delay = strokes.last().map(last => last.end() + 500 * millisecond) else start
+    for stroke in line {
+      var samples = stroke.samples
+      for edit sample in samples {
+        sample.time += delay
+        sample.at.y += 600 * number
+      }
+
+      strokes.push(stroke_of(samples, device: stroke.device))
+    }
+  }
+
+  strokes
+}
