@@ -3,6 +3,7 @@ import math { tau }
 import random
 import ./helpers { stroke_of, traced }
 import ./recording { Device, Sample, Stroke, millisecond }
+import ./takes { Takes }
 
 pub type Drawn = List<Stroke>
 
@@ -69,4 +70,27 @@ pub fn laid_out(lines: [Drawn], start: Int = 0) -> List<Stroke> {
   }
 
   strokes
+}
+
+pub fn with_takes(strokes: [List<Stroke>]) -> Takes {
+  var takes = Takes()
+  for number, own in strokes {
+    if number > 0 and not takes.start_new() { panic("there's room for a take") }
+    for stroke in own {
+      if not takes.add(stroke) { panic("the strokes are in order") }
+    }
+  }
+
+  takes
+}
+
+// Each take starts 0.5 s after the one before, and is drawn over the same part of the paper.
+pub fn takes_of(tries: [List<Drawn>]) -> Takes {
+  var strokes = List<List<Stroke>>()
+  for lines in tries {
+    end = strokes.last()?.last()?.end()
+    strokes.push(laid_out(lines, start: end.map(time => time + 500 * millisecond) else 0))
+  }
+
+  with_takes(strokes)
 }

@@ -64,6 +64,8 @@ pub type Recording { pub readonly strokes: List<Stroke> }
 
 pub fn Recording.new() -> Recording { Recording { strokes: [] } }
 
+pub fn Recording.start(self) -> Time { @strokes.first()?.start() else 0 }
+
 pub fn Recording.end(self) -> Time { @strokes.last()?.end() else 0 }
 
 pub fn Recording.sample_count(self) -> Int { @strokes.sum(stroke => stroke.samples.size) }

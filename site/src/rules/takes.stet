@@ -1,0 +1,91 @@
+// A session's takes. They share one clock, but each has a recording of its own, so whatever is
+// found or advised for one can't rest on another's strokes.
+import unicode
+import ./recording { Recording, Stroke }
+import ./session { Session }
+
+pub const most_takes = 12
+pub const longest_name = 40
+
+// It's empty for a take that goes by its number.
+pub type Name = Text where it.is_empty() or unicode.grapheme_count(it) <= longest_name
+
+// Returns none if it's too long.
+pub fn name_from(typed: Str) -> Name? { Name.of(unicode.trim(typed)) }
+
+pub fn default_title(number: Int) -> Text { "Take {number + 1}" }
+
+pub data Take { name: Name, session: Session }
+
+pub fn Take.is_empty(self) -> Bool { @session.recording.strokes.is_empty() }
+
+pub type Takes { pub readonly all: List<Take> }
+  claim 1 <= @all.size <= 12
+  // Only the newest can be empty, and one take ends before the next begins.
+  claim every i in 1..@all.size {
+    not @all[i - 1].is_empty()
+      and (@all[i].is_empty()
+        or @all[i - 1].session.recording.end() <= @all[i].session.recording.start())
+  }
+
+pub fn Takes.new() -> Takes { Takes { all: [Take { name: "", session: Session() }] } }
+
+pub fn Takes.newest(self) -> Int { @all.size - 1 }
+
+pub fn Takes.title(self, number: Int) -> Text {
+  if @all[number].name.is_empty() { default_title(number) } else { @all[number].name }
+}
+
+pub fn Takes.can_start_new(self) -> Bool {
+  @all.size < most_takes and not @all[@newest()].is_empty()
+}
+
+pub fn Takes.start_new(edit self) -> Bool {
+  claim result == (old @all.size < 12 and not old @all[@all.size - 1].is_empty())
+  claim @all.size == old @all.size + if result { 1 } else { 0 }
+  claim every i, before in old @all { identical(@all[i], before) }
+  claim if result {
+    @all[@all.size - 1].is_empty() and @all[@all.size - 1].name == ""
+  }
+
+  if not @can_start_new() { return false }
+  @all.push(Take { name: "", session: Session() })
+  true
+}
+
+// Returns false for a stroke that begins before the last one ended, whichever take that's in.
+pub fn Takes.add(edit self, stroke: Stroke) -> Bool {
+  spec last = old @all.size - 1
+  spec drawn = (old @all)[last].session.recording.strokes
+  claim result == every before in old @all { before.session.recording.end() <= stroke.start() }
+  claim @all.size == old @all.size and @all[last].name == (old @all)[last].name
+  claim @all[last].session.recording.strokes == if result { drawn + [stroke] } else { drawn }
+
+  // Every other take keeps its samples and its measurements.
+  claim every i in 0..last { identical(@all[i], (old @all)[i]) }
+
+  if @all.any(each => stroke.start() < each.session.recording.end()) { return false }
+  @all[@all.size - 1].session.add(stroke)
+}
+
+pub fn Takes.rename(edit self, number: Int, name: Name) {
+  require 0 <= number < @all.size
+  claim @all.size == old @all.size and every i, before in old @all {
+    identical(@all[i].session, before.session)
+      and @all[i].name == if i == number { name } else { before.name }
+  }
+
+  @all[number].name = name
+}
+
+// Every take's strokes in one recording, which is for the clock and for counting, and never judged.
+pub fn Takes.joined(self) -> Recording {
+  var whole = Recording()
+  for one in @all {
+    for stroke in one.session.recording.strokes {
+      if not whole.add(stroke) { panic("takes are in order") }
+    }
+  }
+
+  whole
+}
