@@ -1,7 +1,6 @@
 import test_tabs { css, open_tab, role }
 import ./page_helpers { cross, open_file, open_with }
-import ./rules/helpers { recording_of }
-import ./rules/session_file { write_recording }
+import ./rules/helpers { recording_of, write_recording }
 
 with test_tabs
 

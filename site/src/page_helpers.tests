@@ -1,9 +1,10 @@
 // Steps that the page's tests share.
 import math { tau }
 import test_tabs { BrowserTab, css, open_tab, wait }
-import ./rules/helpers { along, line, recording_of, sample, stroke_of }
+import ./rules/helpers { along, line, recording_of, sample, stroke_of, write_recording }
 import ./rules/recording { Stroke }
-import ./rules/session_file { read_recording, write_recording }
+import ./rules/session_file { read_takes, write_takes }
+import ./rules/takes { Takes }
 
 pub fn open_file(tab: BrowserTab, name: Str, contents: Str) {
   tab.add_file(name, "application/json", contents.bytes)
@@ -14,6 +15,12 @@ pub fn open_file(tab: BrowserTab, name: Str, contents: Str) {
 pub fn open_with(strokes: [Stroke]) -> BrowserTab {
   tab = open_tab("/")
   open_file(tab, "test.json", write_recording(recording_of(strokes)))
+  tab
+}
+
+pub fn open_takes(takes: Takes) -> BrowserTab {
+  tab = open_tab("/")
+  open_file(tab, "takes.json", write_takes(takes))
   tab
 }
 
@@ -87,12 +94,21 @@ pub fn draw(tab: BrowserTab, points: [(Int, Int)]) {
   tab.pointer_up()
 }
 
-// The open session's strokes, read from the file that it saves.
-pub fn saved_strokes(tab: BrowserTab) -> List<Stroke> {
+// The open session, read from the file that it saves.
+pub fn saved_takes(tab: BrowserTab) -> Takes {
   tab.click("Save")
   wait(2s)
   file = tab.downloads().last() else panic("Save downloads a file")
-  (read_recording(file.text()) else panic("a saved file can be read")).strokes
+  read_takes(file.text()) else panic("a saved file can be read")
+}
+
+pub fn saved_strokes(tab: BrowserTab) -> List<Stroke> { saved_takes(tab).joined().strokes }
+
+pub fn chosen_take(tab: BrowserTab) -> Text { tab.texts(css("#takes")).join("") }
+
+pub fn choose_take(tab: BrowserTab, title: Str) {
+  tab.click(css("#takes"))
+  tab.click(css("[role=menuitemradio]", text: title))
 }
 
 // The first number in an element's text.

@@ -3,6 +3,7 @@ import math { tau }
 import random
 import ./geometry { Point }
 import ./recording { Device, Recording, Sample, Stroke, millisecond }
+import ./session_file { write_stroke }
 
 pub fn point(x: Int, y: Int) -> Point { Point.from_pixels(F64(x), F64(y)) }
 
@@ -125,4 +126,9 @@ pub fn recording_of(strokes: [Stroke]) -> Recording {
   }
 
   built
+}
+
+// A file as it was saved before there were takes.
+pub fn write_recording(recording: Recording) -> Text {
+  `{"format":"pen-strokes-1","strokes":[` + recording.strokes.map(write_stroke).join(",") + "]}"
 }

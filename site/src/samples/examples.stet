@@ -1,5 +1,5 @@
 // The sample sessions. Each is the same picture, drawn with different troubles.
-import ../rules/recording { Recording }
+import ../rules/takes { Takes }
 import ./simulator { Habits, trace_lines }
 import ./wren
 
@@ -23,4 +23,8 @@ fn Example.habits(self) -> Habits {
   }
 }
 
-pub fn Example.recording(self) -> Recording { trace_lines(wren.lines(), @habits()) }
+pub fn Example.takes(self) -> Takes {
+  var takes = Takes()
+  trace_lines(wren.lines(), @habits(), edit takes)
+  takes
+}

@@ -1,6 +1,5 @@
 import ../rules/diagnosis { clues }
 import ../rules/findings { Kind, findings_in }
-import ../rules/session { Session }
 
 // The lines of the picture that have a finding of this kind. A broken line is two strokes.
 fn lines_with(kind: Kind, example: Example) -> List<Int> {
@@ -10,7 +9,7 @@ fn lines_with(kind: Kind, example: Example) -> List<Int> {
     line_of_stroke.grow_by(if broken.has(line) { 2 } else { 1 }, line)
   }
 
-  findings_in(example.recording())
+  findings_in(example.takes().all[0].session.recording)
     .filter(finding => finding.kind() == kind)
     .map(finding => line_of_stroke[finding.first.stroke])
 }
@@ -23,7 +22,7 @@ test "each fault that was planted in a sample is found, and nothing else is" {
 }
 
 fn suspects(example: Example) -> List<Text> {
-  session = Session.of(example.recording())
+  session = example.takes().all[0].session
   found = clues(session.outcomes()[0].roughness, findings_in(session.recording))
   found.map(clue => Text(clue.suspect().name))
 }

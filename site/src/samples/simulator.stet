@@ -2,7 +2,8 @@
 import math { pi, tau }
 import random
 import ../rules/geometry { Point }
-import ../rules/recording { Device, Recording, Sample, Stroke, full_pressure, millisecond }
+import ../rules/recording { Device, Sample, Stroke, full_pressure, millisecond }
+import ../rules/takes { Takes }
 import ./wren { Line }
 
 const pixels_a_second = 300.0
@@ -20,12 +21,12 @@ pub data Habits {
   broken: List<Int> = [],
 }
 
-pub fn trace_lines(lines: [Line], habits: Habits) -> Recording {
-  var drawn = Recording()
+// They go into the newest take.
+pub fn trace_lines(lines: [Line], habits: Habits, edit drawn: Takes) {
   var rng = random.new(7)
   for number, line in lines {
-    var samples =
-      trace_line(line, drawn.time_after(rest), habits, habits.heavy.has(number), edit rng)
+    start = drawn.joined().time_after(rest)
+    var samples = trace_line(line, start, habits, habits.heavy.has(number), edit rng)
     if habits.hooked.has(number) { add_hook(edit samples) }
     pieces = if habits.broken.has(number) {
       break_in_two(samples, 3 + rng.below(5))
@@ -38,8 +39,6 @@ pub fn trace_lines(lines: [Line], habits: Habits) -> Recording {
       if not drawn.add(stroke) { panic("each line begins after the last") }
     }
   }
-
-  drawn
 }
 
 fn trace_line(

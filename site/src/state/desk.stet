@@ -6,7 +6,7 @@ import ../rules/ink { Ink, Place }
 import ../rules/picture { recorded_layer }
 import ../rules/pressure { devices_with_pressure }
 import ../rules/recording { Device, Recording, Sample, Stroke }
-import ../rules/session { Session }
+import ../rules/takes { Takes }
 import ../rules/traces { Lane }
 import ../samples/examples { Example }
 import ./focus
@@ -17,24 +17,32 @@ import ./zoom
 pub type Source = sheet | example(Example) | file(name: Text)
 
 // The person's own drawing, which waits while they look at a sample or a file.
-pub var sheet = Session.of(keeper.restore())
-var opened = Session.of(Example.mixed.recording())
+pub var sheet = keeper.restore()
+var opened = Example.mixed.takes()
 
-pub var source: Source = if @sheet.recording.strokes.is_empty() { :example(:mixed) } else { :sheet }
+pub live all_on_sheet: Recording = @sheet.joined()
 
-// Only the person's own sheet can be drawn on.
+pub var source: Source = if @all_on_sheet.strokes.is_empty() { :example(:mixed) } else { :sheet }
+
+// Only the newest take on the person's own sheet can be drawn on.
 pub var is_drawing = @source == :sheet
 
 // How many of the sheet's strokes are known to be in a file. The rest would go with the tab.
 var saved_count = 0
 
 task ask_before_closing {
-  run while @sheet.recording.strokes.size > @saved_count or recorder.wet is not none
+  run while @all_on_sheet.strokes.size > @saved_count or recorder.wet is not none
 
   await router.ask_before_leaving("Leave without saving your sheet?")
 }
 
-pub live session = if @source == :sheet { @sheet } else { @opened }
+pub live takes = if @source == :sheet { @sheet } else { @opened }
+pub live all_drawn: Recording = @takes.joined()
+
+// The take that the paper and the report show. Every `Place` is in its recording.
+pub var chosen = @takes.newest()
+
+pub live session = @takes.all[@chosen].session
 pub live strokes = @session.recording.strokes
 
 // The kinds of device that drew.
@@ -64,25 +72,34 @@ pub fn period_of(finding: Finding) -> Period {
 
 pub fn value_at(lane: Lane, place: Place) -> F64? { @lanes[Int(lane)][place.stroke][place.sample] }
 
-pub fn open_example(example: Example) { open(:example(example), example.recording()) }
+pub fn open_example(example: Example) { open(:example(example), example.takes()) }
 
-pub fn open_file(name: Str, recording: Recording) { open(:file(name), recording) }
+pub fn open_file(name: Str, takes: Takes) { open(:file(name), takes) }
 
-fn open(chosen: Source, recording: Recording) {
+fn open(source: Source, takes: Takes) {
   start_selecting()
-  @opened = Session.of(recording)
-  turn_to(chosen)
+  @opened = takes
+  turn_to(source)
 }
 
-fn turn_to(chosen: Source) {
-  @source = chosen
+fn turn_to(source: Source) {
+  @source = source
+  @chosen = @takes.newest()
   focus.clear()
   zoom.show_all()
+}
+
+pub fn choose_take(number: Int) {
+  if number == @chosen { return }
+  if number != @takes.newest() { start_selecting() }
+  @chosen = number
+  focus.clear()
 }
 
 pub fn start_drawing() {
   if @source != :sheet { turn_to(:sheet) }
   focus.cancel_sweep()
+  choose_take(@sheet.newest())
   @is_drawing = true
 }
 
@@ -93,16 +110,16 @@ pub fn start_selecting() {
 
 pub fn add_to_sheet(stroke: Stroke) {
   if not @sheet.add(stroke) { panic("the recorder starts each stroke after the last") }
-  keeper.keep(@sheet.recording.strokes.size - 1, stroke)
+  keeper.keep(@all_on_sheet.strokes.size - 1, stroke)
 }
 
 pub fn note_saved() {
-  if @source == :sheet { @saved_count = @sheet.recording.strokes.size }
+  if @source == :sheet { @saved_count = @all_on_sheet.strokes.size }
 }
 
 pub fn clear_sheet() {
   recorder.finish()
-  @sheet = Session()
+  @sheet = Takes()
   @saved_count = 0
   keeper.forget()
   turn_to(:sheet)

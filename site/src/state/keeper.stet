@@ -1,22 +1,24 @@
 // Keeps the person's own sheet through a reload. Each tab has its own, so two tabs can't overwrite
 // each other, and each stroke has its own key, so keeping one doesn't rewrite the rest.
 import widgets/toasts
-import ../rules/recording { Recording, Stroke }
+import ../rules/recording { Stroke }
 import ../rules/session_file { read_stroke, write_stroke }
+import ../rules/takes { Takes }
 
 const prefix = "stroke-"
 
 var is_full = false
 
 // It stops at the first stroke that's missing or damaged.
-pub fn restore() -> Recording {
-  var recording = Recording()
+pub fn restore() -> Takes {
+  var takes = Takes(), number = 0
   loop {
-    text = Storage.get(:tab, "{prefix}{recording.strokes.size}") else break
-    if not recording.add(read_stroke(text) else break) { break }
+    text = Storage.get(:tab, "{prefix}{number}") else break
+    if not takes.add(read_stroke(text) else break) { break }
+    number += 1
   }
 
-  recording
+  takes
 }
 
 pub fn keep(number: Int, stroke: Stroke) {

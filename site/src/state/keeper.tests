@@ -1,6 +1,7 @@
 import test_tabs { BrowserTab, css }
 import ../page_helpers { draw, open_file, open_sheet, saved_strokes }
-import ../rules/session_file { write_recording }
+import ../rules/helpers { write_recording }
+import ../rules/recording { Recording }
 
 with test_tabs
 

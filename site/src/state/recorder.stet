@@ -16,7 +16,7 @@ pub live has_pressure =
 
 pub fn press(pointer: Pointer, report: Report) {
   keep(@capture.make_way(pointer, report.stamp))
-  if not @capture.press(pointer, report, desk.sheet.recording) { return }
+  if not @capture.press(pointer, report, desk.all_on_sheet) { return }
   focus.clear()
   zoom.show_all()
 }

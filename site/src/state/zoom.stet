@@ -7,7 +7,7 @@ import ./recorder
 // It's none while all of the timeline shows, however long that grows.
 var wanted: Period? = none
 
-live end = recorder.wet?.end() else desk.session.recording.end()
+live end = recorder.wet?.end() else desk.all_drawn.end()
 pub live whole = Period { from: 0, to: timeline_length(@end) }
 pub live shown = fitted(@wanted else @whole, @whole.to)
 pub live can_zoom_in = @shown.size() > closest_view

@@ -14,7 +14,7 @@ pub view Header() {
   <header class="bar">
     <h1><Icon name={icons.pen_tool}/>"Pen Stroke Viewer"</h1>
     <div class="sessions"><SessionMenu/></div>
-    if not desk.strokes.is_empty() { <p class="facts wide-only">{facts()}</p> }
+    if not desk.all_drawn.strokes.is_empty() { <p class="facts wide-only">{facts()}</p> }
     <uploads.FileButton
       class="ghost end"
       accept=".json,application/json"
@@ -25,7 +25,7 @@ pub view Header() {
     </uploads.FileButton>
     <button
       class="ghost"
-      disabled={desk.strokes.is_empty() and recorder.wet is none}
+      disabled={desk.all_drawn.strokes.is_empty() and recorder.wet is none}
       on.click={files.save_session()}
     >
       <Icon name={icons.download}/><span class="word">"Save"</span>
@@ -66,8 +66,8 @@ view SessionMenu() {
 }
 
 fn facts() -> Text {
-  recording = desk.session.recording
-  counts = "{desk.strokes.size.with_noun("stroke", "strokes")}, {recording.sample_count().with_noun("sample", "samples")}"
+  recording = desk.all_drawn
+  counts = "{recording.strokes.size.with_noun("stroke", "strokes")}, {recording.sample_count().with_noun("sample", "samples")}"
   rate = recording.samples_a_second() else return counts
   "{counts}, {rate} a second"
 }

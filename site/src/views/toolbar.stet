@@ -3,6 +3,7 @@ import icons { Icon }
 import widgets/dialog
 import ../state/desk
 import ../state/preview
+import ./take_tools { TakeTools }
 
 action ask_to_clear() {
   skip if running
@@ -29,15 +30,16 @@ pub view Toolbar() {
           <Icon name={icons.mouse_pointer_2}/>"Select"
         </button>
       </div>
-      <button class="ghost" disabled={desk.strokes.is_empty()} on.click={ask_to_clear()}>
+      <button class="ghost" disabled={desk.all_drawn.strokes.is_empty()} on.click={ask_to_clear()}>
         <Icon name={icons.eraser}/>"Clear"
       </button>
     } else {
       <button class="primary" on.click={desk.start_drawing()}>
         <Icon name={icons.pen_line}/>
-        if desk.sheet.recording.strokes.is_empty() { "Draw your own" } else { "Back to your sheet" }
+        if desk.all_on_sheet.strokes.is_empty() { "Draw your own" } else { "Back to your sheet" }
       </button>
     }
+    <TakeTools/>
     <p class="wide-only">
       if desk.is_drawing {
         "Every sample is recorded. Choose Select to pick ink."

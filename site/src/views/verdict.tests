@@ -3,9 +3,10 @@ import test_tabs { BrowserTab, css, open_tab, wait }
 import ../page_helpers { number_in, open_file, open_sheet, open_with, saved_strokes }
 import ../rules/cases { blobbed, broken, hooked, laid_out, plain, repeated }
 import ../rules/geometry { Point }
-import ../rules/helpers { drawn_at, long_line, on_circle, pressed, recording_of, stroke_of, traced }
+import ../rules/helpers {
+  drawn_at, long_line, on_circle, pressed, recording_of, stroke_of, traced, write_recording,
+}
 import ../rules/recording { Sample, Stroke, millisecond }
-import ../rules/session_file { write_recording }
 
 with test_tabs
 
