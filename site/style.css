@@ -52,6 +52,6 @@
   .app { height: auto }
 
   .app > main {
-    grid-template: "drawing" auto "timeline" 330px "closeup" auto "report" auto / minmax(0, 1fr);
+    grid-template: "drawing" auto "timeline" 350px "closeup" auto "report" auto / minmax(0, 1fr);
   }
 }

@@ -2,6 +2,7 @@
 import ./dropouts { Break, dropouts }
 import ./hooks { Hook, hook_at_end }
 import ./ink { Place }
+import ./period { Period }
 import ./pieces { is_recorded }
 import ./pressure {
   ceiling_of, devices_with_pressure, has_pressure, inked_spans, is_plateau, plateaus,
@@ -28,6 +29,13 @@ pub fn Finding.kind(self) -> Kind {
     :hook(_) => :hook
     :ceiling(_) => :ceiling
     :dropout(_) => :dropout
+  }
+}
+
+pub fn Finding.period(self, recording: Recording) -> Period {
+  Period {
+    from: recording.strokes[@first.stroke].samples[@first.sample].time,
+    to: recording.strokes[@last.stroke].samples[@last.sample].time,
   }
 }
 

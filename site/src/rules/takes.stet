@@ -1,7 +1,7 @@
 // A session's takes. They share one clock, but each has a recording of its own, so whatever is
 // found or advised for one can't rest on another's strokes.
 import unicode
-import ./recording { Recording, Stroke }
+import ./recording { Recording, Stroke, longest_rest }
 import ./session { Session }
 
 pub const most_takes = 12
@@ -76,6 +76,16 @@ pub fn Takes.rename(edit self, number: Int, name: Name) {
   }
 
   @all[number].name = name
+}
+
+// Where a take begins on the timeline, which is halfway through the rest before it.
+pub fn Takes.border(self, number: Int) -> Int {
+  require 0 <= number < @all.size
+
+  if number == 0 { return 0 }
+  (rest_from, own) = (@all[number - 1].session.recording.end(), @all[number].session.recording)
+  rest = if own.strokes.is_empty() { longest_rest } else { own.start() - rest_from }
+  rest_from + rest.ceil_div(2)
 }
 
 // Every take's strokes in one recording, which is for the clock and for counting, and never judged.

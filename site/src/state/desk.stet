@@ -1,11 +1,11 @@
 // The session that's open, and all that follows from it.
 import router
-import ../rules/findings { Finding, findings_in }
-import ../rules/period { Period }
+import ../rules/findings { findings_in }
 import ../rules/ink { Ink, Place }
 import ../rules/picture { recorded_layer }
 import ../rules/pressure { devices_with_pressure }
 import ../rules/recording { Device, Recording, Sample, Stroke }
+import ../rules/session { Session }
 import ../rules/takes { Takes }
 import ../rules/traces { Lane }
 import ../samples/examples { Example }
@@ -51,26 +51,26 @@ pub live sensing = devices_with_pressure(@session.recording)
 
 pub live recorded_ink: Ink = recorded_layer(@session.recording)
 
-pub live findings = findings_in(@session.recording)
+pub live findings_by_take = @takes.all.map(one => findings_in(one.session.recording))
+pub live findings = @findings_by_take[@chosen]
 pub live outcomes = @session.outcomes()
 
-// For each lane, the values of each stroke.
-pub live lanes = Lane.all.map(lane => lane_values(lane))
+// For each lane and each take, the values of each stroke.
+pub live lanes = Lane.all.map(lane => @takes.all.map(one => lane_values(lane, one.session)))
 
-fn lane_values(lane: Lane) -> List<List<F64?>> {
-  List.filled_by(@strokes.size, i => {
-    stroke = @strokes[i]
-    lane.values(stroke.samples, @session.studies[i].measures, @sensing.has(stroke.device))
+fn lane_values(lane: Lane, measured: Session) -> List<List<F64?>> {
+  with_pressure = devices_with_pressure(measured.recording)
+  List.filled_by(measured.studies.size, i => {
+    stroke = measured.recording.strokes[i]
+    lane.values(stroke.samples, measured.studies[i].measures, with_pressure.has(stroke.device))
   })
 }
 
 pub fn sample_in(place: Place) -> Sample { @strokes[place.stroke].samples[place.sample] }
 
-pub fn period_of(finding: Finding) -> Period {
-  Period { from: sample_in(finding.first).time, to: sample_in(finding.last).time }
+pub fn value_at(lane: Lane, place: Place) -> F64? {
+  @lanes[Int(lane)][@chosen][place.stroke][place.sample]
 }
-
-pub fn value_at(lane: Lane, place: Place) -> F64? { @lanes[Int(lane)][place.stroke][place.sample] }
 
 pub fn open_example(example: Example) { open(:example(example), example.takes()) }
 
@@ -94,6 +94,7 @@ pub fn choose_take(number: Int) {
   if number != @takes.newest() { start_selecting() }
   @chosen = number
   focus.clear()
+  zoom.bring_into_view(number)
 }
 
 pub fn start_drawing() {

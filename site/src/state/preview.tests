@@ -87,7 +87,7 @@ fn peak(tab: BrowserTab, trace: Str) -> F64 {
 test "the wobble lane, the chart and the figure all show how much shaking is left" {
   tab = open_with(shaky())
   smooth_over(tab, 100)
-  expect peak(tab, ".lane.wobble svg > .trace .line").is_near(0.97, 0.04)
+  expect peak(tab, ".lane.wobble .take > .trace .line").is_near(0.97, 0.04)
   expect peak(tab, ".smoothed .line").is_near(0.23 * 0.97, 0.02)
   expect number_in(tab, css(".smoothing dl > :nth-child(2) dd")).is_near(0.23 * 0.68, 0.02)
   bars = tab.bounding_boxes(css(".bars .bar")).map(bar => bar.height)

@@ -1,5 +1,6 @@
 // Which part of the timeline is in view.
 import ../rules/period { Period }
+import ../rules/recording { Time, latest, longest_rest }
 import ../rules/viewport { centered, closest_view, fitted, framing, timeline_length, zoomed }
 import ./desk
 import ./recorder
@@ -7,11 +8,28 @@ import ./recorder
 // It's none while all of the timeline shows, however long that grows.
 var wanted: Period? = none
 
-live end = recorder.wet?.end() else desk.all_drawn.end()
+// An empty take needs some room for its name.
+live drawn_end: Time = if desk.takes.all[desk.takes.newest()].is_empty() {
+  min(desk.all_drawn.end() * 9 / 8 + longest_rest, latest)
+} else {
+  desk.all_drawn.end()
+}
+
+live end = recorder.wet?.end() else @drawn_end
 pub live whole = Period { from: 0, to: timeline_length(@end) }
 pub live shown = fitted(@wanted else @whole, @whole.to)
 pub live can_zoom_in = @shown.size() > closest_view
 pub live can_zoom_out = @shown != @whole
+
+// A take's part of the timeline.
+pub fn stretch_of(number: Int) -> Period {
+  to = if number == desk.takes.newest() { @whole.to } else { desk.takes.border(number + 1) }
+  Period.between(desk.takes.border(number), to)
+}
+
+pub fn bring_into_view(number: Int) {
+  if not @shown.overlaps(stretch_of(number)) { frame(stretch_of(number)) }
+}
 
 pub fn show_all() { @wanted = none }
 

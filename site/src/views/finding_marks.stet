@@ -38,21 +38,26 @@ pub view FindingRings() {
 
 pub view FindingFlags(...div) {
   <div ...>
-    for i, finding in desk.findings key i {
-      period = desk.period_of(finding)
-      if zoom.shown.overlaps(period) {
-        middle = (max(period.from, zoom.shown.from) + min(period.to, zoom.shown.to)) / 2
-        label = "{finding.kind().label} at {seconds(period.from)}"
-        <button
-          class="plain flag {finding.kind().name}"
-          style.left="{100.0 * zoom.shown.share_at(middle)}%"
-          aria-label={label}
-          data-tip={label}
-          tabindex="-1"
-          on.click={focus.visit_finding(i)}
-        >
-          <KindIcon kind={finding.kind()}/>
-        </button>
+    for number, findings in desk.findings_by_take key number {
+      for i, finding in findings key i {
+        period = finding.period(desk.takes.all[number].session.recording)
+        if zoom.shown.overlaps(period) {
+          middle = (max(period.from, zoom.shown.from) + min(period.to, zoom.shown.to)) / 2
+          label = "{finding.kind().label} at {seconds(period.from)}"
+          <button
+            class="plain flag {finding.kind().name}"
+            style.left="{100.0 * zoom.shown.share_at(middle)}%"
+            aria-label={label}
+            data-tip={label}
+            tabindex="-1"
+            on.click={
+              desk.choose_take(number)
+              focus.visit_finding(i)
+            }
+          >
+            <KindIcon kind={finding.kind()}/>
+          </button>
+        }
       }
     }
   </div>

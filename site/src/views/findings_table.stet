@@ -10,7 +10,7 @@ import ./words { duration, seconds }
 data Row is fields.Fields { number: Int, kind: Kind, time: Int, detail: Text }
 
 fn detail(finding: Finding) -> Text {
-  lasted = duration(desk.period_of(finding).size())
+  lasted = duration(finding.period(desk.session.recording).size())
   match finding.fault {
     :hook(hook) => "Turns {hook.degrees.to_fixed(0)}° for {hook.pixels.to_fixed(0)} px"
     :ceiling(_) => "Stuck for {lasted}"
@@ -21,7 +21,7 @@ fn detail(finding: Finding) -> Text {
 
 fn row_for(number: Int) -> Row {
   finding = desk.findings[number]
-  Row { number, kind: finding.kind(), time: desk.period_of(finding).from, detail: detail(finding) }
+  Row { number, kind: finding.kind(), time: finding.period(desk.session.recording).from, detail: detail(finding) }
 }
 
 pub view FindingsTable() {

@@ -31,7 +31,8 @@ path {
 .dots { stroke-width: 4 }
 
 .smoothed { color: var(--preview-light) }
-svg:has(.smoothed) > .trace { opacity: 0.35 }
+.take:has(.smoothed) > .trace { opacity: 0.35 }
+.aside { opacity: 0.55 }
 
 .top {
   position: absolute;
@@ -46,9 +47,10 @@ svg:has(.smoothed) > .trace { opacity: 0.35 }
 
 .absent {
   position: absolute;
-  inset: 0;
+  inset-block: 0;
   display: grid;
-  place-items: center;
-  margin: 0;
-  color: var(--muted-foreground);
+  place-items: safe center;
+  overflow: hidden;
 }
+
+.absent p { margin: 0; color: var(--muted-foreground); line-height: 1.15; text-align: center }

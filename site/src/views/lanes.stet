@@ -1,5 +1,6 @@
 // The timeline's three lanes, each with its traces.
 import ../rules/period { Period }
+import ../rules/pressure { devices_with_pressure }
 import ../rules/recording { Sample }
 import ../rules/session { measure }
 import ../rules/smoothing
@@ -9,6 +10,7 @@ import ../state/desk
 import ../state/preview
 import ../state/recorder
 import ../state/zoom
+import ./plot { Band }
 
 const lane_height = 100.0
 
@@ -23,30 +25,45 @@ live wet_samples: List<Sample> =
 
 live wet_measures = measure(@wet_samples)
 
+// For each take, whether it has ink but no device with pressure.
+live without_pressure = desk.takes.all.map(one => {
+  not one.is_empty() and devices_with_pressure(one.session.recording).is_empty()
+})
+
+// All of the takes share one scale, so that they can be compared by eye.
 pub view LaneTraces(lane: Lane) {
   live values = desk.lanes[Int(lane)]
   live wet_values = lane.values(@wet_samples, @wet_measures, recorder.has_pressure)
-  live finished_top = lane.top(@values)
+  live finished_top = lane.top(@values.flatten())
   live top = max(@finished_top, lane.top([@wet_values]))
 
   <div class="lane {lane.name}">
     <svg viewBox="0 0 {columns} {lane_height}" preserveAspectRatio="none" aria-hidden="true">
       <path class="zero" d="M0 {y_of(lane, 0.0, @top)}H{columns}"/>
-      for i, stroke in desk.strokes key i {
-        if zoom.shown.overlaps(Period { from: stroke.start(), to: stroke.end() }) {
-          <Trace lane={lane} samples={stroke.samples} values={@values[i]} top={@top}/>
-          if lane == :wobble and preview.is_on {
-            <SmoothedWobble samples={stroke.samples} top={@top}/>
+      for number, one in desk.takes.all key number {
+        <g class="take" class.aside={number != desk.chosen}>
+          for i, stroke in one.session.recording.strokes key i {
+            if zoom.shown.overlaps(Period { from: stroke.start(), to: stroke.end() }) {
+              <Trace lane={lane} samples={stroke.samples} values={@values[number][i]} top={@top}/>
+              if lane == :wobble and preview.is_on and number == desk.chosen {
+                <SmoothedWobble samples={stroke.samples} top={@top}/>
+              }
+            }
           }
-        }
-      }
-      if not @wet_samples.is_empty() {
-        <Trace lane={lane} samples={@wet_samples} values={@wet_values} top={@top}/>
+          if number == desk.takes.newest() and not @wet_samples.is_empty() {
+            <Trace lane={lane} samples={@wet_samples} values={@wet_values} top={@top}/>
+          }
+        </g>
       }
     </svg>
-    if lane == :pressure and desk.sensing.is_empty() and not desk.strokes.is_empty() {
-      <p class="absent">"This device doesn't report pressure."</p>
-    } else {
+    for number, is_absent in @without_pressure key number {
+      if lane == :pressure and is_absent {
+        <Band class="absent" period={zoom.stretch_of(number)} within={zoom.shown}>
+          <p>"This device doesn't report pressure."</p>
+        </Band>
+      }
+    }
+    if lane != :pressure or @without_pressure.has(false) {
       <span class="top">
         if lane == :wobble { "±" } "{@top}{lane.unit}"
       </span>

@@ -1,10 +1,11 @@
-.sweep, .selected, .cursor {
+.border, .sweep, .selected, .cursor {
   position: absolute;
   inset-block: 0;
   min-width: 1px;
   pointer-events: none;
 }
 
+.border { border-left: 1px dashed var(--muted-foreground) }
 .sweep { background: rgb(255 255 255 / 0.07) }
 
 .selected {

@@ -77,6 +77,10 @@ pub view Plot(...div) {
 }
 
 view Bands() {
+  for number in 1..desk.takes.all.size {
+    time = desk.takes.border(number)
+    <Band class="border" period={Period { from: time, to: time }} within={zoom.shown}/>
+  }
   if focus.sweep is some(:period(period)) {
     <Band class="sweep" period={period} within={zoom.shown}/>
   }
@@ -90,7 +94,7 @@ view Bands() {
 }
 
 // A box that covers a period, in a strip that shows `within`.
-pub view Band(period: Period, within: Period, ...div) {
+pub view Band(period: Period, within: Period, children: view() = view() {}, ...div) {
   live left = max(within.share_at(period.from), -0.01)
   live right = min(within.share_at(period.to), 1.01)
 
@@ -99,6 +103,8 @@ pub view Band(period: Period, within: Period, ...div) {
       style.left="{(100.0 * @left).round_to(3)}%"
       style.width="{(100.0 * (@right - @left)).round_to(3)}%"
       ...
-    ></div>
+    >
+      children()
+    </div>
   }
 }

@@ -3,6 +3,7 @@
   display: grid;
   grid-template:
     "header header" auto
+    ". names" 20px
     ". flags" 20px
     "readings plot" minmax(0, 1fr)
     ". scale" 20px
@@ -45,6 +46,30 @@ dd { margin: 0; color: var(--foreground); font-size: 0.85rem }
 .pressure { color: var(--pressure) }
 .speed { color: var(--speed) }
 .wobble { color: var(--wobble) }
+
+.names { grid-area: names; position: relative; overflow: hidden }
+.names > :global(div) { position: absolute; inset-block: 0; padding-right: 2px }
+
+.names button {
+  display: block;
+  width: 100%;
+  height: 100%;
+  min-height: 0;
+  overflow: hidden;
+  border-radius: 4px;
+  background: var(--muted);
+  color: var(--muted-foreground);
+  font-size: 0.78rem;
+  text-align: center;
+  text-overflow: ellipsis;
+  white-space: nowrap;
+}
+
+.names [aria-pressed="true"] {
+  background: color-mix(in srgb, var(--highlight) 22%, transparent);
+  color: var(--foreground);
+  font-weight: 600;
+}
 
 .flags { grid-area: flags; position: relative }
 

@@ -16,6 +16,7 @@ import ./words { amount, seconds }
 pub view Timeline() {
   <section class="timeline" aria-label="Timeline">
     <Toolbar/>
+    <TakeNames/>
     <FindingFlags class="flags"/>
     <Readings/>
     <Plot class="plot"/>
@@ -64,6 +65,25 @@ view Toolbar() {
       "Show all"
     </button>
   </header>
+}
+
+// The keys reach these through the menu above the paper.
+view TakeNames() {
+  <div class="names">
+    for number in 0..desk.takes.all.size {
+      <Band period={zoom.stretch_of(number)} within={zoom.shown}>
+        <button
+          class="plain"
+          aria-pressed={number == desk.chosen}
+          data-tip={desk.takes.title(number)}
+          tabindex="-1"
+          on.click={desk.choose_take(number)}
+        >
+          {desk.takes.title(number)}
+        </button>
+      </Band>
+    }
+  </div>
 }
 
 // Each lane's name, and its value at the cursor.
@@ -118,7 +138,7 @@ view Overview() {
     on.pointerup={@is_held = false}
     on.pointercancel={@is_held = false}
   >
-    for i, stroke in desk.strokes key i {
+    for i, stroke in desk.all_drawn.strokes key i {
       <Band
         class="stroke"
         period={Period { from: stroke.start(), to: stroke.end() }}

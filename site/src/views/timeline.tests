@@ -1,5 +1,6 @@
 import test_tabs { BrowserTab, css }
-import ../page_helpers { cross, open_with }
+import ../page_helpers { choose_take, chosen_take, cross, highlight, open_takes, open_with }
+import ../rules/cases { always_full, blobbed, hooked, plain, repeated, takes_of }
 import ../rules/helpers { line, sample, stroke_of }
 
 with test_tabs
@@ -43,4 +44,44 @@ test "the wheel zooms in until each sample shows" {
   expect tab.count(css(".dots")) == 0
   for _ in 0..30 { tab.scroll_by(css(".plot"), 0.0, -120.0) }
   expect tab.is_disabled("Zoom in") and tab.count(css(".dots")) == 3
+}
+
+// The takes run from 0 to 2 s, from 2.5 to 7.04 s, and from 7.54 to 9.54 s, on a timeline of 10 s.
+fn open_three_takes() -> BrowserTab {
+  open_takes(takes_of([[blobbed()], [plain(), hooked()], [plain()]]))
+}
+
+test "every take's traces and marks show, under its name" {
+  tab = open_three_takes()
+  expect tab.texts(css(".names button")) == ["Take 1", "Take 2", "Take 3"]
+  expect tab.count(css(".lane.speed .trace")) == 4 and tab.count(css(".flag")) == 2
+  plot = tab.bounding_box(css(".plot"))
+  expect tab.bounding_boxes(css(".names button"))
+      .map(name => (1000.0 * (name.x - plot.x) / plot.width).round())
+    == [0.0, 225.0, 729.0]
+}
+
+test "a take is chosen by its name, or by one of its marks" {
+  tab = open_three_takes()
+  tab.click(css(".names button", text: "Take 1"))
+  expect chosen_take(tab) == "Take 1" and tab.texts(css(".names [aria-pressed=true]")) == ["Take 1"]
+  tab.click("Hook at 7.00 s")
+  expect chosen_take(tab) == "Take 2" and highlight(tab).starts_with("M50000 5600L")
+  expect tab.texts(css(".position")) == ["Stroke 2, sample 401, at 7.000 s"]
+}
+
+test "choosing a take that's out of view brings it into view" {
+  tab = open_three_takes()
+  tab.click("Ceiling at 0.50 s")
+  expect tab.texts(css(".names button")) == ["Take 1"]
+  choose_take(tab, "Take 3")
+  expect tab.texts(css(".names [aria-pressed=true]")) == ["Take 3"]
+}
+
+test "a take whose pen always reports 100% has no pressure trace, beside one that has" {
+  tab = open_takes(takes_of([repeated(10, blobbed()), repeated(10, always_full())]))
+  expect tab.is_visible("Findings (0)") and tab.count(css(".flag")) == 10
+  expect tab.count(css(`.pressure .aside .line[d^="M"]`)) == 10
+  expect tab.count(css(`.pressure .take:not(.aside) .line[d=""]`)) == 10
+  expect tab.texts(css(".absent")) == ["This device doesn't report pressure."]
 }
