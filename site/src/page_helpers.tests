@@ -63,15 +63,15 @@ pub fn drag_on_paper(tab: BrowserTab, from: (Int, Int), to: (Int, Int)) {
   tab.pointer_up()
 }
 
-// Points at a time on a timeline that shows 0 to 2 s.
-pub fn point_at_time(tab: BrowserTab, ms: F64) {
-  tab.point_at(css(".plot"), tab.bounding_box(css(".plot")).width * ms / 2000.0, 50.0)
+// Points at a time on a timeline that shows from 0 to `length_ms`.
+pub fn point_at_time(tab: BrowserTab, ms: F64, length_ms: F64 = 2000.0) {
+  tab.point_at(css(".plot"), tab.bounding_box(css(".plot")).width * ms / length_ms, 50.0)
 }
 
-pub fn drag_on_timeline(tab: BrowserTab, from_ms: F64, to_ms: F64) {
-  point_at_time(tab, from_ms)
+pub fn drag_on_timeline(tab: BrowserTab, from_ms: F64, to_ms: F64, length_ms: F64 = 2000.0) {
+  point_at_time(tab, from_ms, length_ms: length_ms)
   tab.pointer_down()
-  point_at_time(tab, to_ms)
+  point_at_time(tab, to_ms, length_ms: length_ms)
   tab.pointer_up()
 }
 

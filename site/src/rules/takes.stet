@@ -88,6 +88,28 @@ pub fn Takes.border(self, number: Int) -> Int {
   rest_from + rest.ceil_div(2)
 }
 
+// The take whose part of the timeline has this time.
+pub fn Takes.at_time(self, time: Int) -> Int {
+  claim 0 <= result < @all.size
+
+  // A sample's time leads to its own take, unless the next one starts at that very time.
+  claim every number, one in @all {
+    every stroke in one.session.recording.strokes {
+      if stroke.start() <= time <= stroke.end() and every later in @all[number + 1..] {
+        later.is_empty() or time < later.session.recording.start()
+      } {
+        result == number
+      }
+    }
+  }
+
+  for number in reverse 1..@all.size {
+    if @border(number) <= time { return number }
+  }
+
+  0
+}
+
 // Every take's strokes in one recording, which is for the clock and for counting, and never judged.
 pub fn Takes.joined(self) -> Recording {
   var whole = Recording()

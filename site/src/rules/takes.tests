@@ -79,3 +79,10 @@ test "a take is judged and advised as it would be alone, whatever comes before o
     }
   }
 }
+
+test "a take begins halfway through the rest before it, and an empty one where it soon would" {
+  var takes = with_takes([[dash(100)], [dash(210)], [dash(220)]])
+  expect takes.start_new()
+  times = [-1, 159_999, 160_000, 219_999, 220_000, 529_999, 530_000]
+  expect times.map(time => takes.at_time(time)) == [0, 0, 1, 1, 2, 2, 3]
+}

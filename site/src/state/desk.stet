@@ -39,8 +39,11 @@ task ask_before_closing {
 pub live takes = if @source == :sheet { @sheet } else { @opened }
 pub live all_drawn: Recording = @takes.joined()
 
+// The take that's chosen, except during a drag along another's traces.
+pub var settled = @takes.newest()
+
 // The take that the paper and the report show. Every `Place` is in its recording.
-pub var chosen = @takes.newest()
+pub live chosen = if focus.sweep is some(:period(number, _)) { number } else { @settled }
 
 pub live session = @takes.all[@chosen].session
 pub live strokes = @session.recording.strokes
@@ -84,22 +87,27 @@ fn open(source: Source, takes: Takes) {
 
 fn turn_to(source: Source) {
   @source = source
-  @chosen = @takes.newest()
+  @settled = @takes.newest()
   focus.clear()
   zoom.show_all()
 }
 
 pub fn choose_take(number: Int) {
-  if number == @chosen { return }
-  if number != @takes.newest() { start_selecting() }
-  @chosen = number
+  focus.cancel_sweep()
+  if number == @settled { return }
+  settle_on(number)
   focus.clear()
   zoom.bring_into_view(number)
 }
 
+// The caller has to replace the selection, which is of the take that was chosen before.
+pub fn settle_on(number: Int) {
+  if number != @takes.newest() { start_selecting() }
+  @settled = number
+}
+
 pub fn start_drawing() {
   if @source != :sheet { turn_to(:sheet) }
-  focus.cancel_sweep()
   choose_take(@sheet.newest())
   @is_drawing = true
 }

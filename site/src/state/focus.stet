@@ -10,39 +10,49 @@ import ./preview
 import ./replay
 import ./zoom
 
-// A drag that's still going on. It replaces the selection only if it's finished.
-pub type Sweep = area(Area) | period(Period)
+// A drag that's still going on. It replaces the selection, and chooses the take that it started in,
+// only if it's finished.
+pub type Sweep = area(Area) | period(take_number: Int, period: Period)
 
 pub var sweep: Sweep? = none
 var chosen = Selection {}
 var pinned: Place? = none
 var hovered: Place? = none
 
+var visited: Int? = none
+
+// What was selected before a drag in another take isn't in the one that shows.
+live is_in_another_take = desk.chosen != desk.settled
+
 // The position in `desk.findings` of the one that's selected.
-pub var finding: Int? = none
+pub live finding: Int? = if @is_in_another_take { none } else { @visited }
 
 pub live selection = match @sweep {
   some(:area(area)) => caught_by(preview.ink, desk.recorded_ink, area)
-  some(:period(period)) => during(desk.session.recording, period)
+  some(:period(_, period)) => during(desk.session.recording, period)
   none => @chosen
 }
 
 pub live cursor = if replay.is_playing {
   replay.place
-} else if @hovered is none {
+} else if @hovered is none and not @is_in_another_take {
   @pinned
 } else {
   @hovered
 }
 
-pub fn clear() { choose(Selection {}, none) }
+pub fn clear() {
+  cancel_sweep()
+  choose(Selection {}, none)
+}
 
 fn choose(selected: Selection, place: Place?) {
+  desk.settle_on(desk.chosen)
   @chosen = selected
   @pinned = place
   @hovered = none
   @sweep = none
-  @finding = none
+  @visited = none
   replay.stop()
 }
 
@@ -52,8 +62,9 @@ pub fn place_at_point(point: Point, reach: Size) -> Place? {
   place_at(preview.ink, desk.recorded_ink, point, reach)
 }
 
-// A time in the middle of a rest has no sample.
+// A time in the middle of a rest has no sample, and nor has one in a take that isn't chosen.
 pub fn place_at_time(time: Int) -> Place? {
+  if desk.takes.at_time(time) != desk.chosen { return none }
   place = try sample_at(desk.session.recording, time)
   stroke = desk.strokes[place.stroke]
   slack = zoom.shown.size() / 100
@@ -66,10 +77,15 @@ pub fn pick(found: Place?) {
   choose(whole_stroke(desk.session.recording, place.stroke), place)
 }
 
+pub fn pick_at_time(time: Int) {
+  desk.choose_take(desk.takes.at_time(time))
+  pick(place_at_time(time))
+}
+
 pub fn visit_finding(number: Int) {
   found = desk.findings.get(number) else return
   choose(from_to(desk.session.recording, found.first, found.last), found.first)
-  @finding = number
+  @visited = number
   show_on_timeline()
 }
 
@@ -109,15 +125,31 @@ pub fn end_at_cursor() {
 }
 
 pub fn sweep_over(swept: Sweep) {
-  @sweep = swept
+  set_sweep(swept)
   @hovered = none
+}
+
+// A drag along the traces stops at the ends of the take that it started in.
+pub fn sweep_along(start: Int, time: Int) {
+  number = desk.takes.at_time(start)
+  stretch = zoom.stretch_of(number)
+  sweep_over(:period(number, Period.between(start, time.clamp(stretch.from, stretch.to))))
+}
+
+fn set_sweep(swept: Sweep?) {
+  shown_before = desk.chosen
+  @sweep = swept
+  if desk.chosen != shown_before {
+    @hovered = none
+    replay.stop()
+  }
 }
 
 pub fn finish_sweep() {
   if @sweep is not none { choose(@selection, none) }
 }
 
-pub fn cancel_sweep() { @sweep = none }
+pub fn cancel_sweep() { set_sweep(none) }
 
 pub fn show_on_timeline() {
   if @selection.extent(desk.session.recording) is some(extent) { zoom.frame(extent) }

@@ -13,11 +13,17 @@ const slow_motion = 0.25
 pub var place: Place? = none
 pub live is_playing = @place is not none
 
-// It plays the selection, or else all that's in view.
+// It plays the selection, or else what's in view of the chosen take, or else all of that take.
 pub fn toggle() {
   if @is_playing { return stop() }
   recording = desk.session.recording
-  in_view = Period { ..zoom.shown, to: min(zoom.shown.to, recording.end()) }
+  drawn = Period { from: recording.start(), to: recording.end() }
+  in_view = if zoom.shown.overlaps(drawn) {
+    Period { from: max(zoom.shown.from, drawn.from), to: min(zoom.shown.to, drawn.to) }
+  } else {
+    drawn
+  }
+
   if recording.strokes.size > 0 { play(focus.selection.extent(recording) else in_view) }
 }
 

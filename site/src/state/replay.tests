@@ -1,5 +1,6 @@
 import test_tabs { BrowserTab, css, wait }
-import ../page_helpers { click_paper, cross, open_with }
+import ../page_helpers { click_paper, cross, open_takes, open_with }
+import ../rules/cases { plain, takes_of }
 
 with test_tabs
 
@@ -33,4 +34,15 @@ test "leaving the session stops its replay" {
   tab.click("Draw your own")
   wait(100ms)
   expect tab.is_disabled("Replay") and tab.count(css(".cursor")) == 0
+}
+
+// Each take is a line of 2 s at 200 px/s.
+test "a replay plays the chosen take alone" {
+  tab = open_takes(takes_of([[plain()], [plain()], [plain()]]))
+  tab.press("j")
+  tab.click("Replay")
+  wait(1s)
+  expect 290.0 <= cursor(tab, "cx") <= 300.0 and tab.has_text(css(".position"), "at 3.")
+  wait(1200ms)
+  expect tab.is_visible("Replay")
 }

@@ -21,10 +21,11 @@ pub fn start_drag(event: PointerEvent) {
 
 // A pointer that lands alone, or beside nothing but a palm, starts a new gesture, and isn't half of
 // a pinch.
-pub fn land(edit down: Pointers, event: PointerEvent) {
+pub fn land(before: Pointers, event: PointerEvent) -> Pointers {
   start_drag(event)
-  if is_alone(event) or palms.finger_count <= 1 { down = Pointers.new() }
+  var down = if is_alone(event) or palms.finger_count <= 1 { Pointers.new() } else { before }
   down.press(event)
+  down
 }
 
 // Forgets a pointer that hovers, and returns whether it was thought to be down.

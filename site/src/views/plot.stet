@@ -31,7 +31,7 @@ pub view Plot(...div) {
 
   fn press(event: PointerEvent) {
     if event.button != 0 { return }
-    land(edit @pointers, event)
+    @pointers = land(@pointers, event)
     @anchor = if @pointers.count() == 1 { time_of(event) } else { none }
     focus.cancel_sweep()
   }
@@ -46,12 +46,12 @@ pub view Plot(...div) {
 
     motion = @pointers.move(event) else return
     start = @anchor else return follow(motion, event.width)
-    focus.sweep_over(:period(Period.between(start, time_of(event))))
+    focus.sweep_along(start, time_of(event))
   }
 
   fn lift(event: PointerEvent) {
     if @pointers.lift(event) {
-      focus.pick(focus.place_at_time(time_of(event)))
+      focus.pick_at_time(time_of(event))
     } else {
       focus.finish_sweep()
     }
@@ -81,7 +81,7 @@ view Bands() {
     time = desk.takes.border(number)
     <Band class="border" period={Period { from: time, to: time }} within={zoom.shown}/>
   }
-  if focus.sweep is some(:period(period)) {
+  if focus.sweep is some(:period(_, period)) {
     <Band class="sweep" period={period} within={zoom.shown}/>
   }
   for i, period in focus.selection.periods(desk.session.recording) key i {

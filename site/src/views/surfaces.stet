@@ -74,7 +74,7 @@ pub view SelectingSurface(...div) {
 
   fn press(event: PointerEvent) {
     if event.button != 0 { return }
-    land(edit @pointers, event)
+    @pointers = land(@pointers, event)
     @corner = if @pointers.count() == 1 { point_of(event) } else { none }
     focus.cancel_sweep()
   }
