@@ -31,6 +31,12 @@ await test("it asks just while the sheet has strokes that aren't known to be sav
     const steps = {
       draw: () => draw(page),
       sample: () => page.run(`[...document.querySelectorAll("[role=menuitemradio]")].at(-1).click()`),
+      rename: async () => {
+        await page.run(`document.querySelector("[aria-label='Rename take']").click()`);
+        await page.waitFor("dialog input:focus");
+        await page.send("Input.insertText", { text: "new nib" });
+        await page.click("Rename");
+      },
       reload: async () => {
         await page.run(`document.body.className = "old"`);
         await page.send("Page.reload");
@@ -42,6 +48,7 @@ await test("it asks just while the sheet has strokes that aren't known to be sav
       ["Draw your own", false], ["draw", true], ["Save", false], ["draw", true],
       ["Your sheet", true], ["sample", true], ["Save", true], ["Back to your sheet", true], ["Save", false],
       ["reload", true], ["Save", false], ["Clear", false], ["Clear it", false], ["draw", true],
+      ["New take", true], ["Save", false], ["draw", true], ["Save", false], ["rename", true], ["Save", false],
     ]) {
       await (steps[step]?.() ?? page.click(step));
       assert.equal(await wouldAsk(page), asks, `after ${step}`);

@@ -104,6 +104,20 @@ pub fn saved_takes(tab: BrowserTab) -> Takes {
 
 pub fn saved_strokes(tab: BrowserTab) -> List<Stroke> { saved_takes(tab).joined().strokes }
 
+pub fn rename_take(tab: BrowserTab, name: Str) {
+  tab.click("Rename take")
+  tab.type("Name", name)
+  tab.press("enter")
+}
+
+// Each take's name, and how many strokes the paper shows when it's chosen.
+pub fn takes_shown(tab: BrowserTab) -> List<(Text, Int)> {
+  tab.texts(css(".names button")).map(title => {
+    choose_take(tab, title)
+    (title, tab.count(css("#ink > g")))
+  })
+}
+
 pub fn chosen_take(tab: BrowserTab) -> Text { tab.texts(css("#takes")).join("") }
 
 pub fn choose_take(tab: BrowserTab, title: Str) {

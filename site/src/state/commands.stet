@@ -10,6 +10,7 @@ pub table Action   | keys: Keys | label: Str {
   select           | "s"        | "Select ink"
   next_finding     | "n"        | "Next finding"
   previous_finding | "p"        | "Previous finding"
+  new_take         | "t"        | "New take"
   next_take        | "k"        | "Next take"
   previous_take    | "j"        | "Previous take"
   next_stroke      | "]"        | "Next stroke"
@@ -34,6 +35,7 @@ pub fn run(action: Action) {
     :select => desk.start_selecting()
     :next_finding => focus.step_finding(1)
     :previous_finding => focus.step_finding(-1)
+    :new_take => desk.start_take()
     :next_take => desk.choose_take(min(desk.chosen + 1, desk.takes.newest()))
     :previous_take => desk.choose_take(max(desk.chosen - 1, 0))
     :next_stroke => focus.step_stroke(1)

@@ -6,7 +6,7 @@ import ../rules/picture { recorded_layer }
 import ../rules/pressure { devices_with_pressure }
 import ../rules/recording { Device, Recording, Sample, Stroke }
 import ../rules/session { Session }
-import ../rules/takes { Takes }
+import ../rules/takes { Name, Takes, most_takes }
 import ../rules/traces { Lane }
 import ../samples/examples { Example }
 import ./focus
@@ -120,6 +120,30 @@ pub fn start_selecting() {
 pub fn add_to_sheet(stroke: Stroke) {
   if not @sheet.add(stroke) { panic("the recorder starts each stroke after the last") }
   keeper.keep(@all_on_sheet.strokes.size - 1, stroke)
+}
+
+// A stroke that's still wet will be the newest take's.
+pub live can_start_take = @source == :sheet
+  and (@sheet.can_start_new() or (recorder.wet is not none and @sheet.all.size < most_takes))
+
+pub fn start_take() {
+  if not @can_start_take { return }
+  recorder.finish()
+  if not @sheet.start_new() { panic("the newest take has ink, and there's room for another") }
+  keeper.keep_take(@sheet, @sheet.newest())
+  start_drawing()
+  zoom.show_all()
+}
+
+pub fn rename_chosen(name: Name) {
+  number = @chosen
+  if name == @takes.all[number].name { return }
+  if @source != :sheet { return @opened.rename(number, name) }
+  @sheet.rename(number, name)
+  keeper.keep_take(@sheet, number)
+
+  // No file has this take's strokes under their new name.
+  if not @sheet.all[number].is_empty() { @saved_count = 0 }
 }
 
 pub fn note_saved() {

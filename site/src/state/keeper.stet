@@ -3,9 +3,12 @@
 import widgets/toasts
 import ../rules/recording { Stroke }
 import ../rules/session_file { read_stroke, write_stroke }
-import ../rules/takes { Takes }
+import ../rules/takes { Takes, name_from }
 
-const prefix = "stroke-"
+const stroke_prefix = "stroke-"
+
+// A take's name is kept under the number of its first stroke, even before that's drawn.
+const take_prefix = "take-"
 
 var is_full = false
 
@@ -13,7 +16,12 @@ var is_full = false
 pub fn restore() -> Takes {
   var takes = Takes(), number = 0
   loop {
-    text = Storage.get(:tab, "{prefix}{number}") else break
+    if Storage.get(:tab, "{take_prefix}{number}") is some(text) {
+      if number > 0 and not takes.start_new() { break }
+      if name_from(text) is some(name) { takes.rename(takes.newest(), name) }
+    }
+
+    text = Storage.get(:tab, "{stroke_prefix}{number}") else break
     if not takes.add(read_stroke(text) else break) { break }
     number += 1
   }
@@ -25,20 +33,35 @@ pub fn keep(number: Int, stroke: Stroke) {
   if @is_full { return }
 
   // Whatever was left after a damaged stroke mustn't come back behind this one.
-  _ = Storage.set(:tab, "{prefix}{number + 1}", none)
-  if not Storage.set(:tab, "{prefix}{number}", write_stroke(stroke)) {
-    @is_full = true
-    toasts.show(
-      "New strokes won't outlast a reload, as this browser has no room. Save keeps them all.",
-      kind: :warning,
-      duration: 0s,
-    )
+  for prefix in [stroke_prefix, take_prefix] { _ = Storage.set(:tab, "{prefix}{number + 1}", none) }
+  if not Storage.set(:tab, "{stroke_prefix}{number}", write_stroke(stroke)) {
+    run_out("New strokes")
   }
+}
+
+// If this fails, no more strokes are kept either, or they'd come back in the take before.
+pub fn keep_take(takes: Takes, number: Int) {
+  first_stroke = takes.all[..number].sum(one => one.session.recording.strokes.size)
+  if not Storage.set(:tab, "{take_prefix}{first_stroke}", takes.all[number].name) {
+    run_out("New takes, names and strokes")
+  }
+}
+
+fn run_out(lost: Str) {
+  if @is_full { return }
+  @is_full = true
+  toasts.show(
+    "{lost} won't outlast a reload, as this browser has no room. Save keeps them all.",
+    kind: :warning,
+    duration: 0s,
+  )
 }
 
 pub fn forget() {
   for key in Storage.keys(:tab) {
-    if key.starts_with(prefix) { _ = Storage.set(:tab, key, none) }
+    if key.starts_with(stroke_prefix) or key.starts_with(take_prefix) {
+      _ = Storage.set(:tab, key, none)
+    }
   }
 
   @is_full = false

@@ -1,5 +1,5 @@
 import test_tabs { BrowserTab, css }
-import ../page_helpers { draw, open_file, open_sheet, saved_strokes }
+import ../page_helpers { draw, open_file, open_sheet, saved_strokes, takes_shown }
 import ../rules/helpers { write_recording }
 import ../rules/recording { Recording }
 
@@ -41,6 +41,29 @@ test "with no room, drawing goes on and the person is told once" {
   for y in [100, 200] { draw(tab, [(100, y), (200, y)]) }
   expect tab.count(css("#ink > g")) == 2
   expect tab.count(css(".toast"), showing: "won't outlast a reload") == 1
+}
+
+test "a take that began after a damaged stroke never comes back either" {
+  tab = open_sheet()
+  for y in [100, 200] { draw(tab, [(100, y), (200, y)]) }
+  tab.click("New take")
+  tab.store(:tab, "stroke-1", "damaged")
+  tab.reload()
+  for y in [300, 400] { draw(tab, [(100, y), (200, y)]) }
+  tab.reload()
+  expect takes_shown(tab) == [("Take 1", 3)]
+}
+
+test "if there was no room for a take, its strokes don't come back in the one before" {
+  tab = open_sheet()
+  draw(tab, [(100, 100), (200, 100)])
+  tab.set_storage_full(true)
+  tab.click("New take")
+  tab.set_storage_full(false)
+  draw(tab, [(100, 200), (200, 200)])
+  expect tab.count(css(".toast"), showing: "won't outlast a reload") == 1
+  tab.reload()
+  expect takes_shown(tab) == [("Take 1", 1)]
 }
 
 // A finger draws a line, and its lift never comes.

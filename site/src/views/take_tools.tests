@@ -1,6 +1,7 @@
-import test_tabs { css, role }
+import test_tabs { BrowserTab, css, role, wait }
 import ../page_helpers {
-  choose_take, chosen_take, cross, highlight, open_takes, open_with, saved_takes,
+  choose_take, chosen_take, cross, drag_on_timeline, draw, highlight, open_sheet, open_takes,
+  open_with, point_on_paper, rename_take, saved_takes, takes_shown,
 }
 import ../rules/cases { blobbed, plain, repeated, takes_of }
 
@@ -43,4 +44,90 @@ test "Save keeps every take, whichever is chosen" {
   expect chosen_take(tab) == "new nib"
   choose_take(tab, "Take 1")
   expect saved_takes(tab) == takes
+}
+
+fn draw_line(tab: BrowserTab, y: Int = 100) { draw(tab, [(100, y), (500, y)]) }
+
+fn tool(tab: BrowserTab) -> Text { tab.texts(css(".segmented [aria-pressed=true]")).join("") }
+
+test "takes are started, named and drawn in, and outlast a reload, Save and Open" {
+  set_time_limit(120s)
+  tab = open_sheet()
+  expect tab.is_disabled("New take")
+  draw_line(tab)
+  tab.click("New take")
+  expect tab.is_disabled("New take") and tab.count(css("#ink > g")) == 0
+  rename_take(tab, "new nib")
+  for y in [100, 200] { draw_line(tab, y: y) }
+
+  choose_take(tab, "Take 1")
+  draw_line(tab, y: 300)
+  expect tool(tab) == "Select" and tab.count(css("#ink > g")) == 1
+  tab.click("Draw")
+  draw_line(tab, y: 300)
+  expect chosen_take(tab) == "new nib" and tab.count(css("#ink > g")) == 3
+
+  recorded = saved_takes(tab)
+  tab.click("New take")
+  tab.reload()
+  expect chosen_take(tab) == "Take 3" and tool(tab) == "Draw"
+  expect takes_shown(tab) == [("Take 1", 1), ("new nib", 3), ("Take 3", 0)]
+  expect saved_takes(tab) == recorded
+  reopened = open_takes(recorded)
+  expect takes_shown(reopened) == [("Take 1", 1), ("new nib", 3)]
+  expect saved_takes(reopened) == recorded and not reopened.is_visible("New take")
+}
+
+test "there are twelve takes at most, and Clear removes them all" {
+  set_time_limit(120s)
+  tab = open_sheet()
+  for _ in 0..13 {
+    draw_line(tab)
+    tab.press("t")
+  }
+
+  expect chosen_take(tab) == "Take 12" and tab.count(css("#ink > g")) == 2
+  expect tab.is_disabled("New take")
+  choose_take(tab, "Take 1")
+  rename_take(tab, "old nib")
+  tab.click("Clear")
+  tab.click("Clear it")
+  expect takes_shown(tab) == [("Take 1", 0)] and tab.stored_keys(:tab).is_empty()
+}
+
+test "a name can have 40 characters, and a blank restores the default" {
+  tab = open_with(cross())
+  rename_take(tab, "n".repeat(41))
+  expect tab.is_disabled("Rename") and tab.is_visible("A name can have up to 40 characters.")
+  tab.click("Cancel")
+  expect chosen_take(tab) == "Take 1"
+  rename_take(tab, "n".repeat(40))
+  expect chosen_take(tab) == "n".repeat(40) and saved_takes(tab).title(0) == "n".repeat(40)
+  rename_take(tab, "  ")
+  expect chosen_take(tab) == "Take 1"
+}
+
+test "a new take in the middle of a stroke leaves the stroke in the take that it began in" {
+  tab = open_sheet()
+  point_on_paper(tab, 100, 100)
+  tab.pointer_down()
+  point_on_paper(tab, 300, 100)
+  tab.press("t")
+  point_on_paper(tab, 500, 100)
+  tab.pointer_up()
+  expect takes_shown(tab) == [("Take 1", 1), ("Take 2", 0)]
+}
+
+test "selecting in an older take turns to Select, and a new take turns to Draw" {
+  tab = open_sheet()
+  draw_line(tab)
+  tab.click("New take")
+  wait(1s)
+  draw_line(tab)
+  drag_on_timeline(tab, 900.0, 500.0)
+  expect chosen_take(tab) == "Take 2" and tool(tab) == "Draw" and highlight(tab) != ""
+  drag_on_timeline(tab, 200.0, 10.0)
+  expect chosen_take(tab) == "Take 1" and tool(tab) == "Select" and highlight(tab) != ""
+  tab.click("New take")
+  expect chosen_take(tab) == "Take 3" and tool(tab) == "Draw" and highlight(tab) == ""
 }

@@ -8,7 +8,7 @@ import ./take_tools { TakeTools }
 action ask_to_clear() {
   skip if running
 
-  detail = "Its strokes can't be brought back, unless you've saved them."
+  detail = "Its takes and their strokes can't be brought back, unless you've saved them."
   if await dialog.confirm(
     "Clear your sheet?",
     detail: detail,
