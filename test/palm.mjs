@@ -178,3 +178,53 @@ await test("a finger waits 5 s for a pen whose lift is lost", () =>
     assert.match(await dragAfter(5000), /^1(19|20|21)$/);
   }),
 );
+
+// The line is Take 1, and a second one is Take 2, which begins just before halfway along the timeline.
+const withTwoTakes = (steps) =>
+  withLine(async (page) => {
+    const later = line.map(([time, x, y, pressure]) => [time + 5_500_000, x, y, pressure]);
+    await page.run(`sessionStorage["stroke-1"] = '${JSON.stringify({ device: "pen", samples: later })}'; 0`);
+    await page.run(`sessionStorage["take-1"] = ""`);
+    await page.send("Page.reload");
+    await page.waitFor(".nib");
+    await steps(page);
+  });
+
+const olderTake = [[".plot", 0.1, 0.5], [".names button", 0.5, 0.5]];
+
+await test("a palm on an older take doesn't change what a pen selects", () =>
+  withTwoTakes(async (page) => {
+    await page.click("Select");
+    const alone = await dragBeside(page, box);
+    for (const palm of olderTake) {
+      for (const lands of ["halfway", "first"]) {
+        for (const pixels of [0, 30]) assert.deepEqual(await dragBeside(page, box, palm, lands, "last", pixels), alone);
+      }
+    }
+  }),
+);
+
+await test("a palm on an older take doesn't choose it while a pen draws", () =>
+  withTwoTakes(async (page) => {
+    for (const palm of olderTake) {
+      for (const lands of ["halfway", "first"]) {
+        for (const [lifts, pixels] of [["early", 0], ["early", 30], ["last", 0], ["last", 30]]) {
+          await dragBeside(page, box, palm, lands, lifts, pixels);
+          const how = `on ${palm[0]}, landing ${lands}, sliding ${pixels} and lifting ${lifts}`;
+          assert.deepEqual([how, await shown(page, "#takes, .segmented [aria-pressed=true]")], [how, ["Draw", "Take 2"]]);
+        }
+      }
+    }
+    // Each of the 16 new strokes has all four of its samples.
+    assert.match((await shown(page, ".facts"))[0], /^18 strokes, 2,066 samples/);
+  }),
+);
+
+await test("a pen adds no ink to an older take", () =>
+  withTwoTakes(async (page) => {
+    await page.click("Take 1");
+    await dragBeside(page, box);
+    assert.equal(await selected(page), "403");
+    assert.match((await shown(page, ".facts"))[0], /^2 strokes/);
+  }),
+);

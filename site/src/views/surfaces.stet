@@ -5,9 +5,10 @@ import ../rules/capture { Pointer, Report }
 import ../rules/geometry { Point, farthest, paper_width, to_pixels }
 import ../rules/ink { Area, Place }
 import ../rules/recording { Device }
+import ../state/desk
 import ../state/focus
 import ../state/recorder
-import ./contact { browser_event, is_alone, is_hovering, land, lift_if_hovering }
+import ./contact { browser_event, is_alone, is_hovering, land, lift_if_hovering, start_drag }
 
 // Ink can be picked from this many of the screen's pixels away.
 const pick_reach = 12.0
@@ -52,9 +53,15 @@ fn draw_to(event: PointerEvent) {
   }
 }
 
+fn start_stroke(event: PointerEvent) {
+  // A palm on the timeline could otherwise choose an older take, and end the pen's stroke.
+  if desk.takes.all.size > 1 { start_drag(event) }
+  recorder.press(pointer_of(event), report_of(event))
+}
+
 pub view DrawingSurface(...div) {
   <div
-    on.pointerdown={if event.button == 0 { recorder.press(pointer_of(event), report_of(event)) }}
+    on.pointerdown={if event.button == 0 { start_stroke(event) }}
     on.pointermove={if recorder.wet is not none { draw_to(event) }}
     on.pointerup={recorder.lift(event.id, report_of(event))}
     on.pointercancel={recorder.cancel(event.id)}
