@@ -1,0 +1,142 @@
+// Whether a change helped. Each side is one device's strokes in one take, and less is better.
+import ./diagnosis { Diagnosis, Suspect, diagnosis_of, may_be_hidden }
+import ./findings { Finding, Kind }
+import ./lines { Share }
+import ./pressure { has_pressure }
+import ./recording { Device }
+import ./session { Session }
+
+const changed_size = 0.75
+const fewest_lines = 3
+
+// More pixels of jitter than this can hide a hook.
+const most_jitter_for_hooks = 0.5
+
+pub table Trouble | label: Str {
+  tremor          | "Tremor"
+  jitter          | "Jitter"
+  hooks           | "Hooks"
+  dropouts        | "Dropouts"
+  ceilings        | "Ceilings"
+}
+
+pub table Change | label: Str {
+  better         | "Better"
+  worse          | "Worse"
+  unclear        | "No clear change"
+  unknown        | "Can't tell"
+}
+
+pub data Side { diagnosis: Diagnosis, has_pressure: Bool }
+
+pub fn Side.of(session: Session, findings: [Finding], device: Device) -> Side {
+  Side {
+    diagnosis: diagnosis_of(session, findings, device),
+    has_pressure: has_pressure(session.recording, device),
+  }
+}
+
+// What one side shows of one trouble. A share that `is_telling` can be compared.
+pub type Figure =
+  | size(pixels: F64, is_named: Bool)
+  | share(share: Share, is_telling: Bool)
+  | nothing_to_measure
+  | may_be_hidden
+  | no_pressure
+
+pub fn Side.figure(self, trouble: Trouble) -> Figure {
+  (roughness, clues) = (@diagnosis.roughness, @diagnosis.clues)
+  match trouble {
+    :tremor => @size(:hand, roughness.tremor(), clues.any(clue => clue is :tremor(_)))
+    :jitter => @size(:pen, roughness.jitter, clues.any(clue => clue is :jitter(_)))
+    :hooks => @share(:hook, is_masked: roughness.jitter > most_jitter_for_hooks)
+    :dropouts => @share(:dropout)
+    :ceilings => if @has_pressure { @share(:ceiling) } else { :no_pressure }
+  }
+}
+
+fn Side.size(self, suspect: Suspect, pixels: F64, is_named: Bool) -> Figure {
+  if @diagnosis.roughness.count == 0 { return :nothing_to_measure }
+  if may_be_hidden(suspect, @diagnosis.roughness) { return :may_be_hidden }
+  :size(pixels, is_named)
+}
+
+fn Side.share(self, kind: Kind, is_masked: Bool = false) -> Figure {
+  share = Share.among(@diagnosis.lines, finding => finding.kind() == kind)
+  :share(share, share.lines >= fewest_lines and not is_masked)
+}
+
+spec fn Side.has_measured(self, trouble: Trouble) -> Bool {
+  (roughness, lines) = (@diagnosis.roughness, @diagnosis.lines.size)
+  match trouble {
+    :tremor => roughness.count != 0 and not may_be_hidden(:hand, roughness)
+    :jitter => roughness.count != 0 and not may_be_hidden(:pen, roughness)
+    :hooks => lines >= 3 and not (roughness.jitter > 0.5)
+    :dropouts => lines >= 3
+    :ceilings => lines >= 3 and @has_pressure
+  }
+}
+
+pub fn change_in(trouble: Trouble, before: Side, after: Side) -> Change {
+  // What wasn't measured is never called better or worse, and what was always gets an answer.
+  claim (result == :unknown) == not (before.has_measured(trouble) and after.has_measured(trouble))
+
+  match (before.figure(trouble), after.figure(trouble)) {
+    (:size(was, was_named), :size(now, is_named)) =>
+      change(was_named and is_far_larger(was, now), is_named and is_far_larger(now, was))
+    (:share(was, true), :share(now, true)) =>
+      change(is_far_commoner(was, now), is_far_commoner(now, was))
+    else => :unknown
+  }
+}
+
+table change(has_fallen: Bool, has_risen: Bool) -> Change {
+  true  | false => :better
+  false | true  => :worse
+  _     | _     => :unclear
+}
+
+fn is_far_larger(size: F64, other: F64) -> Bool { other < size and other <= changed_size * size }
+
+// The gap between the shares has to be over 2√(p(1−p)(1/m+1/n)). That's squared here, and
+// multiplied by m²n²(m+n), so that a gap which just reaches it isn't decided by rounding.
+fn is_far_commoner(share: Share, other: Share) -> Bool {
+  (m, n) = (i128(share.lines), i128(other.lines))
+  faulty = i128(share.count + other.count)
+  gap = i128(share.count) * n - i128(other.count) * m
+  share.count >= fewest_lines
+    and gap > 0
+    and gap * gap * (m + n) > 4 * faulty * (m + n - faulty) * m * n
+}
+
+pub proof fn swapping_only_swaps_better_and_worse(trouble: Trouble, one: Side, other: Side) {
+  claim if change_in(trouble, one, other) returns forward
+      and change_in(trouble, other, one) returns backward {
+    backward == match forward {
+      :better => Change.worse
+      :worse => Change.better
+      else => forward
+    }
+  }
+}
+
+// Nobody is told that a change helped when it left as much of a trouble, or more.
+pub proof fn better_means_less(trouble: Trouble, before: Side, after: Side) {
+  claim if change_in(trouble, before, after) returns found and found == :better {
+    match trouble {
+      :tremor => after.diagnosis.roughness.tremor() < before.diagnosis.roughness.tremor()
+      :jitter => after.diagnosis.roughness.jitter < before.diagnosis.roughness.jitter
+      :hooks => after.has_smaller_share(before, :hook)
+      :dropouts => after.has_smaller_share(before, :dropout)
+      :ceilings => after.has_smaller_share(before, :ceiling)
+    }
+  }
+}
+
+spec fn Side.lines_with(self, kind: Kind) -> Int {
+  @diagnosis.lines.count(line => line.findings.any(finding => finding.kind() == kind))
+}
+
+spec fn Side.has_smaller_share(self, other: Side, kind: Kind) -> Bool {
+  @lines_with(kind) * other.diagnosis.lines.size < other.lines_with(kind) * @diagnosis.lines.size
+}

@@ -1,0 +1,93 @@
+import ./cases {
+  Drawn, always_full, blobbed, broken, dot, hooked, noisy, plain, repeated, takes_of,
+}
+import ./diagnosis { clues }
+import ./findings { findings_in }
+import ./wobble { Roughness }
+
+// The five rows, for two takes from a pen.
+fn changes(before: List<Drawn>, after: List<Drawn>) -> List<Change> {
+  sides = takes_of([before, after]).all.map(one => {
+    Side.of(one.session, findings_in(one.session.recording), :pen)
+  })
+
+  Trouble.all.map(trouble => change_in(trouble, sides[0], sides[1]))
+}
+
+fn hooks_in(count: Int, lines: Int) -> List<Drawn> {
+  repeated(count, hooked()) + repeated(lines - count, plain())
+}
+
+test "a share of lines has only changed if that's too much for chance" {
+  (before, after, expected) = each(
+    ((4, 10), (0, 10), Change.better),
+    ((5, 10), (5, 60), Change.better),
+    ((3, 10), (0, 10), Change.unclear),
+    ((2, 5), (0, 60), Change.unclear),
+    ((3, 3), (0, 3), Change.better),
+    ((3, 3), (0, 2), Change.unknown),
+  )
+  expect changes(hooks_in(before.0, before.1), hooks_in(after.0, after.1))[2] == expected
+}
+
+test "broken lines are worse, and dots tell nothing" {
+  expect changes(repeated(10, plain()), repeated(10, broken()))
+    == [Change.unclear, :unclear, :unclear, :worse, :unclear]
+  expect changes(repeated(10, hooked()), repeated(10, dot())) == List.filled(5, Change.unknown)
+}
+
+test "a tremor has to fall by a quarter, and heavy jitter hides both it and hooks" {
+  shaky = repeated(3, plain(shake: 1.0))
+  expect changes(shaky, repeated(9, plain()))[0] == :better
+  expect changes(shaky, repeated(3, plain(shake: 0.5)))[0] == :better
+  expect changes(shaky, repeated(3, plain(shake: 0.9)))[0] == :unclear
+  expect changes(shaky, [1, 2, 3].map(noisy))
+    == [Change.unknown, :worse, :unknown, :unclear, :unclear]
+}
+
+test "a pen that has lost its pressure isn't better for having no ceilings" {
+  expect changes(repeated(10, blobbed()), repeated(10, always_full()))[4] == :unknown
+}
+
+fn with_wobble(wobble: F64, jitter: F64) -> Side {
+  roughness = Roughness { count: 1000, wobble, jitter }
+  diagnosis = Diagnosis { device: :pen, roughness, clues: clues(roughness, []), lines: [] }
+  Side { diagnosis, has_pressure: true }
+}
+
+test "three quarters is a change, but not from a size that's too slight to name" {
+  for (was, now, expected) in [
+    (1.0, 0.75, Change.better),
+    (1.0, 0.76, :unclear),
+    (0.2, 0.0, :unclear),
+  ] {
+    expect change_in(:tremor, with_wobble(was, 0.0), with_wobble(now, 0.0)) == expected
+    expect change_in(:jitter, with_wobble(was, was), with_wobble(now, now)) == expected
+  }
+}
+
+// A gap that's within rounding of the limit is just at it, which isn't over it.
+test "the rule for chance is the ticket's formula, for every share of up to 30 lines" {
+  var ties = 0
+  for m in 3..=30 {
+    for n in 3..=30 {
+      for a in 0..=m {
+        for b in 0..=n {
+          p = F64(a + b) / F64(m + n)
+          limit = 2.0 * (p * (1.0 - p) * (1.0 / F64(m) + 1.0 / F64(n))).sqrt()
+          over = F64(a) / F64(m) - F64(b) / F64(n) - limit
+          if a >= 3 and limit > 0.0 and over.abs() < 1e-9 { ties += 1 }
+          expect is_far_commoner(Share { count: a, lines: m }, Share { count: b, lines: n })
+            == (a >= 3 and over > 1e-9)
+        }
+      }
+    }
+  }
+
+  expect ties > 0
+}
+
+expect is_far_commoner(
+  Share { count: 5_000_000, lines: 9_000_000 },
+  Share { count: 0, lines: 9_000_000 },
+)
