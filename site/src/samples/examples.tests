@@ -1,28 +1,30 @@
-import ../rules/diagnosis { clues }
+import ../rules/diagnosis { Suspect, badge_for, clues, diagnosis_of }
 import ../rules/findings { Kind, findings_in }
 
 // The lines of the picture that have a finding of this kind. A broken line is two strokes.
-fn lines_with(kind: Kind, example: Example) -> List<Int> {
-  broken = example.habits().broken
+fn lines_with(kind: Kind, example: Example, number: Int) -> List<Int> {
+  broken = example.habits()[number].broken
   var line_of_stroke = List<Int>()
   for line in 0..wren.lines().size {
     line_of_stroke.grow_by(if broken.has(line) { 2 } else { 1 }, line)
   }
 
-  findings_in(example.takes().all[0].session.recording)
+  findings_in(example.takes().all[number].session.recording)
     .filter(finding => finding.kind() == kind)
     .map(finding => line_of_stroke[finding.first.stroke])
 }
 
 test "each fault that was planted in a sample is found, and nothing else is" {
   example = each(Example.all)
-  expect lines_with(:hook, example) == example.habits().hooked
-  expect lines_with(:ceiling, example) == example.habits().heavy
-  expect lines_with(:dropout, example) == example.habits().broken
+  for number, habits in example.habits() {
+    expect lines_with(:hook, example, number) == habits.hooked
+    expect lines_with(:ceiling, example, number) == habits.heavy
+    expect lines_with(:dropout, example, number) == habits.broken
+  }
 }
 
-fn suspects(example: Example) -> List<Text> {
-  session = example.takes().all[0].session
+fn suspects(example: Example, number: Int = 0) -> List<Text> {
+  session = example.takes().all[number].session
   found = clues(session.outcomes()[0].roughness, findings_in(session.recording))
   found.map(clue => Text(clue.suspect().name))
 }
@@ -34,4 +36,13 @@ test "each sample's diagnosis is what its title says" {
   expect suspects(:soft_curve) == ["settings"]
   expect suspects(:mouse) == ["pen"]
   expect suspects(:clean) == []
+  expect suspects(:before_and_after) == ["pen", "pen"]
+  expect suspects(:before_and_after, number: 1) == []
+}
+
+test "no sample's fault is so rare that it isn't a likely cause" {
+  example = each(Example.all)
+  session = example.takes().all[0].session
+  found = diagnosis_of(session, findings_in(session.recording), example.habits()[0].device)
+  for suspect in Suspect.all { expect badge_for(suspect, [found]) != :now_and_then }
 }

@@ -3,7 +3,7 @@ import math { pi, tau }
 import random
 import ../rules/geometry { Point }
 import ../rules/recording { Device, Sample, Stroke, full_pressure, millisecond }
-import ../rules/takes { Takes }
+import ../rules/takes { Name, Takes }
 import ./wren { Line }
 
 const pixels_a_second = 300.0
@@ -11,8 +11,9 @@ const shakes_a_second = 8.0
 const rest = 200 * millisecond
 const hook_samples = 8
 
-// The lists say which lines go wrong, by their positions. Tremor and jitter are in pixels.
+// How one take is drawn. The lists say which lines go wrong, by their positions. Tremor and jitter are in pixels.
 pub data Habits {
+  name: Name = "",
   device: Device = :pen,
   tremor: F64 = 0.08,
   jitter: F64 = 0.03,
