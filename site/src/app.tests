@@ -1,6 +1,8 @@
 import test_tabs { css, open_tab, role }
-import ./page_helpers { cross, open_file, open_with }
+import ./page_helpers { cross, open_file, open_takes, open_with }
+import ./rules/cases { blobbed, dot, noisy, repeated, takes_of }
 import ./rules/helpers { recording_of, write_recording }
+import ./rules/takes { name_from }
 
 with test_tabs
 
@@ -33,9 +35,25 @@ test "every part of the report fits a phone" {
   tab.resize(360, 740)
   tab.click("Preview")
   tab.press("n")
-  for part in ["Diagnosis", "Findings (9)", "Smoothing"] {
+  for part in ["Diagnosis", "Findings (9)", "Smoothing", "Compare"] {
     tab.click(role(:tab, part))
     expect not tab.overflows_horizontally(css("html"))
+  }
+}
+
+test "all four tabs, the takes and their comparison fit a phone, whatever they're called" {
+  var takes = takes_of([repeated(10, blobbed()), [1, 2, 3].map(noisy) + [dot()], [dot()]])
+  for number in 0..3 {
+    takes.rename(number, name_from("W".repeat(40)) else panic("it fits"))
+  }
+
+  tab = open_takes(takes)
+  tab.resize(360, 740)
+  tab.click(role(:tab, "Compare"))
+  for key in ["j", "j"] { tab.press(key) }
+  expect tab.is_visible("Findings (10)") and tab.is_visible("May be hidden")
+  for part in [css("html"), css("[role=tablist]"), css(".part"), css(".changes")] {
+    expect not tab.overflows_horizontally(part)
   }
 }
 

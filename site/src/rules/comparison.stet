@@ -1,4 +1,5 @@
 // Whether a change helped. Each side is one device's strokes in one take, and less is better.
+import fields
 import ./diagnosis { Diagnosis, Suspect, diagnosis_of, may_be_hidden }
 import ./findings { Finding, Kind }
 import ./lines { Share }
@@ -26,6 +27,8 @@ pub table Change | label: Str {
   unclear        | "No clear change"
   unknown        | "Can't tell"
 }
+
+pub Change is fields.Fields
 
 pub data Side { diagnosis: Diagnosis, has_pressure: Bool }
 

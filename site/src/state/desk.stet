@@ -9,6 +9,7 @@ import ../rules/session { Session }
 import ../rules/takes { Name, Takes, most_takes }
 import ../rules/traces { Lane }
 import ../samples/examples { Example }
+import ./compared
 import ./focus
 import ./keeper
 import ./recorder
@@ -88,6 +89,7 @@ fn open(source: Source, takes: Takes) {
 fn turn_to(source: Source) {
   @source = source
   @settled = @takes.newest()
+  compared.forget()
   focus.clear()
   zoom.show_all()
 }

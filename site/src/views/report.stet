@@ -1,11 +1,12 @@
 // The panel beside the paper, which says what the session shows.
 import widgets/tabs
 import ../state/desk
+import ./compare_panel { ComparePanel }
 import ./findings_table { FindingsTable }
 import ./smoothing_panel { SmoothingPanel }
 import ./verdict { Verdict }
 
-type Part = diagnosis | findings | smoothing
+type Part = diagnosis | findings | smoothing | compare
 
 pub view Report() {
   var part = Part.diagnosis
@@ -23,17 +24,19 @@ pub view Report() {
           :diagnosis => "Diagnosis"
           :findings => "Findings ({desk.findings.size})"
           :smoothing => "Smoothing"
+          :compare => "Compare"
         }
       }
     </tabs.Tabs>
     <tabs.Panel id="report" class="part">
-      if desk.strokes.is_empty() {
+      if desk.strokes.is_empty() and @part != :compare {
         <p class="empty">"Draw a few lines, and this will say how they went."</p>
       } else {
         match @part {
           :diagnosis => <Verdict/>
           :findings => <FindingsTable/>
           :smoothing => <SmoothingPanel/>
+          :compare => <ComparePanel/>
         }
       }
     </tabs.Panel>

@@ -5,7 +5,7 @@ import ../state/desk
 import ../state/preview
 import ./words { amount }
 
-fn lag(outcome: Outcome) -> Text { "{outcome.lag_ms.to_fixed(0)} ms" }
+pub fn lag(outcome: Outcome) -> Text { "{outcome.lag_ms.to_fixed(0)} ms" }
 
 pub view SmoothingPanel() {
   live chosen = desk.outcomes[preview.level]

@@ -55,6 +55,7 @@ dd { margin: 0; color: var(--foreground); font-size: 0.85rem }
   width: 100%;
   height: 100%;
   min-height: 0;
+  padding: 0 min(4px, 10%);
   overflow: hidden;
   border-radius: 4px;
   background: var(--muted);

@@ -11,7 +11,7 @@ button { flex: none }
 .previewing { background: var(--preview); color: white }
 
 p {
-  flex: 1;
+  flex: 1 1 14rem;
   margin: 0 0 0 4px;
   color: var(--muted-foreground);
   font-size: 0.85rem;

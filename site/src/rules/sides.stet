@@ -1,0 +1,41 @@
+// Which sides there are to compare, and which two are compared at first.
+import ./recording { Device }
+import ./takes { Takes }
+
+// One device's strokes in one take.
+pub data Pick { number: Int, device: Device }
+
+pub fn picks_in(takes: Takes) -> List<Pick> {
+  // A take is offered for just the devices that drew in it.
+  claim every pick: Pick {
+    result.has(pick)
+      == (0 <= pick.number < takes.all.size
+        and takes.all[pick.number].session.recording.strokes.any(it => it.device == pick.device))
+  }
+
+  var picks = List<Pick>()
+  for number, one in takes.all {
+    for device in Device.all {
+      if one.session.recording.strokes.any(stroke => stroke.device == device) {
+        picks.push(Pick { number, device })
+      }
+    }
+  }
+
+  picks
+}
+
+// The last two takes with ink, by the same device if one drew in both. A lone take's first two
+// devices are compared with each other.
+pub fn usual_pair(picks: [Pick]) -> (Pick, Pick)? {
+  newest = (try picks.last()).number
+  afters = picks.filter(pick => pick.number == newest)
+  befores = picks.filter(pick => pick.number == newest - 1)
+  for before in befores {
+    if afters.first_where(pick => pick.device == before.device) is some(after) {
+      return (before, after)
+    }
+  }
+
+  if befores.first() is some(before) { (before, afters[0]) } else { (afters[0], try afters.get(1)) }
+}

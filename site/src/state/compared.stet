@@ -1,0 +1,18 @@
+// The two sides that Compare shows.
+import ../rules/sides { Pick, picks_in, usual_pair }
+import ./desk
+
+// A side that hasn't been picked follows the last two takes.
+var before: Pick? = none
+var after: Pick? = none
+
+pub live picks = picks_in(desk.takes)
+
+pub live pair: (Pick, Pick)? =
+  usual_pair(@picks).map(usual => (@before else usual.0, @after else usual.1))
+
+pub fn pick_before(pick: Pick) { @before = pick }
+
+pub fn pick_after(pick: Pick) { @after = pick }
+
+pub fn forget() { (@before, @after) = (none, none) }

@@ -1,0 +1,112 @@
+// Two takes side by side, and whether the change between them helped.
+import fields
+import extra/data_table
+import ../rules/comparison { Change, Figure, Side, Trouble, change_in }
+import ../rules/session { needed_level }
+import ../rules/sides { Pick }
+import ../state/compared
+import ../state/desk
+import ./smoothing_panel { lag }
+import ./words { amount }
+
+data Row is fields.Fields { trouble: Text, before: Text, after: Text, change: Change }
+
+pub view ComparePanel() {
+  if compared.pair is some((before, after)) {
+    <div class="compare">
+      <div class="sides">
+        <SidePicker label="Before" picked={before} on.pick={compared.pick_before(value)}/>
+        <SidePicker label="After" picked={after} on.pick={compared.pick_after(value)}/>
+      </div>
+      <Changes before={side_for(before)} after={side_for(after)}/>
+      <div class="sides">
+        <Advised label="Before" pick={before}/>
+        <Advised label="After" pick={after}/>
+      </div>
+    </div>
+  } else {
+    <p class="empty">
+      "There's nothing to compare yet. Draw on your sheet, and change one thing, such as your nib. "
+      "Then choose New take, and draw again."
+    </p>
+  }
+}
+
+fn title(pick: Pick) -> Text {
+  name = desk.takes.title(pick.number)
+  is_shared = compared.picks.count(other => other.number == pick.number) > 1
+  if is_shared { "{name}, {pick.device.label}" } else { name }
+}
+
+view SidePicker(label: Str, picked: Pick, on.pick: Pick) {
+  <label>
+    {label}
+    <select
+      value={compared.picks.find(picked) else panic("a side that was picked is still on offer")}
+      on.change={on.pick(compared.picks[value])}
+    >
+      for i, pick in compared.picks key i { <option value={i}>{title(pick)}</option> }
+    </select>
+  </label>
+}
+
+fn side_for(pick: Pick) -> Side {
+  Side.of(desk.takes.all[pick.number].session, desk.findings_by_take[pick.number], pick.device)
+}
+
+fn in_words(figure: Figure) -> Text {
+  match figure {
+    :size(pixels, _) => amount(:wobble, pixels)
+    :share(share, _) => "{share.count} of {share.lines}"
+    :nothing_to_measure => "Not measured"
+    :may_be_hidden => "May be hidden"
+    :no_pressure => "No pressure"
+  }
+}
+
+view Changes(before: Side, after: Side) {
+  live columns = [
+    data_table.column("trouble", "Trouble", sortable: false),
+    data_table.column("before", "Before", sortable: false),
+    data_table.column("after", "After", sortable: false),
+    data_table.column("change", "Change", sortable: false),
+  ]
+  live rows = Trouble.all.map(trouble => Row {
+    trouble: trouble.label,
+    before: in_words(before.figure(trouble)),
+    after: in_words(after.figure(trouble)),
+    change: change_in(trouble, before, after),
+  })
+
+  live table = data_table.table(@rows, row => row.trouble, @columns)
+
+  <data_table.Table table={@table} label="Changes" cards={false} class="changes">
+    view cell(row, field) {
+      if field == "change" {
+        <span class="change {row.change.name}">{row.change.label}</span>
+      } else {
+        "{@table.cell_text(row, field)}"
+      }
+    }
+  </data_table.Table>
+  <p class="note">"Hooks, dropouts and ceilings are counted in lines. Less is better."</p>
+}
+
+view Advised(label: Str, pick: Pick) {
+  live outcomes = desk.takes.all[pick.number].session.outcomes_of(pick.device)
+
+  <dl class="advised">
+    <dt>"{label}: advised smoothing"</dt>
+    <dd>
+      if @outcomes[0].roughness.count == 0 {
+        "Nothing to measure"
+      } else {
+        match needed_level(@outcomes) {
+          some(0) => "None needed, so no lag"
+          some(level) => "{@outcomes[level].window_ms} ms, with {lag(@outcomes[level])} of lag"
+          none => "No setting is enough"
+        }
+      }
+    </dd>
+  </dl>
+}

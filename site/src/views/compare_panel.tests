@@ -1,0 +1,149 @@
+import test_tabs { BrowserTab, css, open_tab, role }
+import ../page_helpers { cross, draw, open_file, open_sheet, open_takes, open_with }
+import ../rules/cases {
+  Drawn, always_full, blobbed, broken, dot, hooked, noisy, plain, repeated, takes_of,
+}
+import ../rules/session_file { write_takes }
+
+with test_tabs
+
+fn compare(tries: [List<Drawn>]) -> BrowserTab {
+  tab = open_takes(takes_of(tries))
+  tab.click(role(:tab, "Compare"))
+  tab
+}
+
+fn rows(tab: BrowserTab) -> List<Text> { tab.texts(css(".changes tbody tr")) }
+
+fn changes(tab: BrowserTab) -> List<Text> { tab.texts(css(".change")) }
+
+fn advised(tab: BrowserTab) -> List<Text> { tab.texts(css(".advised dd")) }
+
+fn pick(tab: BrowserTab, side: Str, title: Str) { tab.type(role(:field, side), title) }
+
+fn picked(tab: BrowserTab) -> List<Text> {
+  titles = tab.texts(css(".sides label:first-child option"))
+  ["Before", "After"].map(side => {
+    titles[tab.value(role(:field, side)).to_int() else panic("it's a position")]
+  })
+}
+
+test "ceilings that have gone are better, worse the other way round, and unchanged in one take" {
+  tab = compare([repeated(10, blobbed()), repeated(10, plain())])
+  expect rows(tab) == [
+    "Tremor 0.00 px 0.00 px No clear change",
+    "Jitter 0.00 px 0.00 px No clear change",
+    "Hooks 0 of 10 0 of 10 No clear change",
+    "Dropouts 0 of 10 0 of 10 No clear change",
+    "Ceilings 10 of 10 0 of 10 Better",
+  ]
+
+  pick(tab, "After", "Take 1")
+  expect changes(tab) == List.filled(5, Text("No clear change"))
+  pick(tab, "Before", "Take 2")
+  expect rows(tab)[4] == "Ceilings 0 of 10 10 of 10 Worse"
+}
+
+test "dropouts go by lines, and not by strokes" {
+  tab = compare([repeated(10, plain()), repeated(10, broken())])
+  expect tab.count(css("#ink > g")) == 20 and rows(tab)[3] == "Dropouts 0 of 10 10 of 10 Worse"
+}
+
+test "what wasn't measured can't be told" {
+  dots = compare([repeated(10, hooked()), repeated(10, dot())])
+  expect changes(dots) == List.filled(5, Text("Can't tell"))
+  expect rows(dots)[0] == "Tremor 0.00 px Not measured Can't tell"
+  expect rows(dots)[2] == "Hooks 10 of 10 0 of 0 Can't tell"
+  expect advised(dots) == ["None needed, so no lag", "Nothing to measure"]
+  stuck = compare([repeated(10, blobbed()), repeated(10, always_full())])
+  expect rows(stuck)[4] == "Ceilings 10 of 10 No pressure Can't tell"
+}
+
+// A shake of 0.9 px reads as 0.7148 px, as it did before there were takes.
+test "a shaky take keeps its figures and its advice, whatever take it's compared with" {
+  set_time_limit(120s)
+  tab = compare([
+    repeated(3, plain(shake: 1.0)),
+    repeated(9, plain()),
+    repeated(3, plain(shake: 0.5)),
+    repeated(3, plain(shake: 0.9)),
+    [1, 2, 3].map(noisy),
+    repeated(3, plain(shake: 1.0)) + repeated(3, plain(device: :mouse)),
+  ])
+
+  expect picked(tab) == ["Take 5", "Take 6, pen"]
+  pick(tab, "Before", "Take 1")
+  pick(tab, "After", "Take 2")
+  expect advised(tab) == ["100 ms, with 46 ms of lag", "None needed, so no lag"]
+  for (title, row) in [
+    ("Take 2", "Tremor 0.79 px 0.00 px Better"),
+    ("Take 3", "Tremor 0.79 px 0.40 px Better"),
+    ("Take 4", "Tremor 0.79 px 0.71 px No clear change"),
+    ("Take 6, pen", "Tremor 0.79 px 0.79 px No clear change"),
+    ("Take 5", "Tremor 0.79 px May be hidden Can't tell"),
+  ] {
+    pick(tab, "After", title)
+    expect rows(tab)[0] == row and advised(tab)[0] == "100 ms, with 46 ms of lag"
+  }
+
+  expect changes(tab)[..3] == ["Can't tell", "Worse", "Can't tell"]
+}
+
+test "a take that two devices drew is offered for each" {
+  shaky = repeated(3, plain(shake: 1.0))
+  tab = compare([shaky, shaky + repeated(3, plain(device: :mouse))])
+  expect tab.texts(css(".sides label:last-child option"))
+    == ["Take 1", "Take 2, pen", "Take 2, mouse"]
+  pick(tab, "After", "Take 2, mouse")
+  expect (changes(tab)[0], changes(tab)[4]) == ("Better", "Can't tell")
+}
+
+test "a file from before there were takes has nothing to compare, so the tab says how to make one" {
+  tab = open_with(cross())
+  tab.click(role(:tab, "Compare"))
+  expect tab.has_text(role(:tabpanel), "choose New take") and rows(tab).is_empty()
+}
+
+test "in the sample, a new nib is better for dropouts and for jitter" {
+  tab = open_tab("/")
+  tab.click(css("#sessions"))
+  tab.click("Sample: Before and after")
+  tab.click(role(:tab, "Compare"))
+  expect picked(tab) == ["Worn nib", "New nib"]
+  expect (changes(tab)[1], changes(tab)[3]) == ("Better", "Better")
+}
+
+test "the sides follow the last two takes with ink until they're picked, and start over in a file" {
+  set_time_limit(120s)
+  tab = open_sheet()
+  tab.click(role(:tab, "Compare"))
+  for count in 1..=4 {
+    expect tab.has_text(role(:tabpanel), "choose New take") == (count < 3)
+    draw(tab, [(100, 100), (500, 100)])
+    tab.click("New take")
+  }
+
+  expect picked(tab) == ["Take 3", "Take 4"]
+  pick(tab, "Before", "Take 1")
+  tab.click(role(:tab, "Diagnosis"))
+  draw(tab, [(100, 100), (500, 100)])
+  tab.click(role(:tab, "Compare"))
+  expect picked(tab) == ["Take 1", "Take 5"]
+  pick(tab, "After", "Take 4")
+  open_file(tab, "other.json", write_takes(takes_of([[dot()], [dot()], [dot()]])))
+  expect picked(tab) == ["Take 2", "Take 3"]
+}
+
+test "typing a take's name to pick it doesn't start a new take" {
+  tab = open_sheet()
+  for key in ["t", "s"] {
+    draw(tab, [(100, 100), (500, 100)])
+    tab.press(key)
+  }
+
+  tab.click(role(:tab, "Compare"))
+  tab.press_in(role(:field, "After"), "t")
+  tab.click(css("#takes"))
+  tab.press("t")
+  expect tab.texts(css(".names button")) == ["Take 1", "Take 2"]
+}
