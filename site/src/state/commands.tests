@@ -1,7 +1,9 @@
 import test_tabs { BrowserTab, css, open_tab, role }
 import ../page_helpers {
-  cross, highlight, open_sheet, open_with, point_at_time, point_on_paper, saved_strokes,
+  chosen_take, cross, highlight, open_sheet, open_takes, open_with, point_at_time, point_on_paper,
+  saved_strokes,
 }
+import ../rules/cases { blobbed, plain, takes_of }
 
 with test_tabs
 
@@ -55,10 +57,14 @@ test "Escape drops a drag" {
   expect highlight(tab) == ""
 }
 
-test "the help lists the keys" {
+test "the help lists the keys, and explains takes" {
   tab = open_tab("/")
   tab.click("Help")
   expect tab.has_text(role(:dialog), "Next finding")
+  for words in ["New take", "Previous take", "Now and then", "Compare", "Can't tell"] {
+    expect tab.has_text(role(:dialog), words)
+  }
+
   tab.click("Close")
   expect tab.count(role(:dialog)) == 0
 }
@@ -75,4 +81,14 @@ test "keys alone select any part of a trace, even across strokes" {
   expect highlight(tab) == "M49200 20000h0"
   for key in [".", ".", "i"] { tab.press(key) }
   expect highlight(tab) == "M50000 20000h0"
+}
+
+test "keys alone rename a take, and reach Compare and its sides" {
+  tab = open_takes(takes_of([[blobbed()], [plain()]]))
+  tab.focus(css("#takes"))
+  for key in ["tab", "enter"] { tab.press(key) }
+  for key in ["n", "i", "b", "t", "enter"] { tab.press(key) }
+  expect chosen_take(tab) == "nibt" and highlight(tab) == ""
+  for key in ["tab", "end", "tab", "tab", "down"] { tab.press(key) }
+  expect tab.texts(css(".changes tbody tr"))[4] == "Ceilings 0 of 1 0 of 1 Can't tell"
 }

@@ -1,4 +1,4 @@
-.help { width: min(52rem, 100vw - 2rem); max-width: none }
+.help { width: min(78rem, 100vw - 2rem); max-width: none }
 
 .parts {
   display: grid;
@@ -6,7 +6,7 @@
   gap: 16px 40px;
 }
 
-h2 { margin: 0 0 12px }
+h2 { margin: 0 0 12px; outline: none }
 h3 { display: flex; align-items: center; gap: 6px; margin: 14px 0 2px; font-size: 1rem }
 h3 :global(svg) { color: var(--kind) }
 p { margin: 0; color: var(--muted-foreground) }

@@ -15,7 +15,8 @@ pub view Help(on.close) {
   <dialog.Dialog class="help" aria-label="Help" on.close={on.close()}>
     <div class="parts">
       <div>
-        <h2>"What it looks for"</h2>
+        // The focus would otherwise start on Close, and scroll past all of this.
+        <h2 tabindex="-1" autofocus>"What it looks for"</h2>
         for kind in Kind.all {
           <h3 class={kind.name}><KindIcon kind={kind}/>{kind.label}</h3>
           <p>{meaning(kind)}</p>
@@ -25,6 +26,31 @@ pub view Help(on.close) {
           "How far the line strays from its own smooth course, leaving out corners. Slow waves are a hand's "
           "tremor. Noise from one sample to the next is the device's jitter, and so are a mouse's stair-steps. "
           "Under 0.2 px counts as steady. If one is so large that it may hide the other, the diagnosis says so."
+        </p>
+        <h3>"How often"</h3>
+        <p>
+          "A line is a stroke, or several that dropouts join. One that stays within 10 px of its start only counts if it has a finding. "
+          "A card says “Now and then” if each of its findings is in at most one line in twelve, and it names no tremor or jitter."
+        </p>
+      </div>
+      <div>
+        <h2>"Did my change help?"</h2>
+        <h3>"Takes"</h3>
+        <p>
+          "Draw on your sheet, change one thing, choose New take, and draw again. You can have twelve takes, and rename each. "
+          "Each is judged as if it were alone. Choose one by its name, or by starting a selection in its traces. "
+          "The paper, Diagnosis, Findings, Smoothing and Replay are then about that take. Only the newest can be drawn on."
+        </p>
+        <h3>"Compare"</h3>
+        <p>
+          "Pick a before and an after. Tremor or jitter has changed if the larger is named on its card, and the smaller is at most three quarters of it. "
+          "Findings have changed if the worse side has them in at least three lines, and the gap between the two shares of lines is too big for chance. "
+          "More lines make a clearer answer."
+        </p>
+        <h3>"Can't tell"</h3>
+        <p>
+          "Tremor and jitter can't be compared if a side has nothing to measure, or one may be hidden there. "
+          "Findings need three lines on each side. Ceilings need pressure too, and hooks need no more than 0.5 px of jitter."
         </p>
         <p class="aside">
           "The paper is 1000 px wide, whatever size it shows at. A rest longer than 0.6 s is shortened to that. "
