@@ -131,3 +131,17 @@ test "selecting in an older take turns to Select, and a new take turns to Draw" 
   tab.click("New take")
   expect chosen_take(tab) == "Take 3" and tool(tab) == "Draw" and highlight(tab) == ""
 }
+
+test "the paper stays put as takes are named and chosen, and as a preview comes on" {
+  tab = open_sheet()
+  tab.resize(1280, 800)
+  paper = tab.bounding_box(css(".paper"))
+  draw_line(tab)
+  tab.click(role(:tab, "Smoothing"))
+  tab.click("Smooth over 100 ms")
+  tab.click("New take")
+  rename_take(tab, "W".repeat(40))
+  expect tab.bounding_box(css(".paper")) == paper
+  tab.press("j")
+  expect tab.bounding_box(css(".paper")) == paper
+}

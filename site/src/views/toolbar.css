@@ -10,10 +10,16 @@
 button { flex: none }
 .previewing { background: var(--preview); color: white }
 
+/* The hint gives way rather than wrap the toolbar, which would move the paper. */
 p {
-  flex: 1 1 14rem;
+  flex: 1;
+  container-type: inline-size;
   margin: 0 0 0 4px;
   color: var(--muted-foreground);
   font-size: 0.85rem;
   line-height: 1.2;
+}
+
+@container (max-width: 13rem) {
+  p span { display: none }
 }

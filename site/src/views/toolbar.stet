@@ -41,11 +41,13 @@ pub view Toolbar() {
     }
     <TakeTools/>
     <p class="wide-only">
-      if desk.is_drawing {
-        "Every sample is recorded. Choose Select to pick ink."
-      } else {
-        "Click a line, or drag a box round some ink, to find its trace."
-      }
+      <span>
+        if desk.is_drawing {
+          "Every sample is recorded. Choose Select to pick ink."
+        } else {
+          "Click a line, or drag a box round some ink, to find its trace."
+        }
+      </span>
     </p>
     if preview.is_on {
       <button
