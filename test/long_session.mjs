@@ -58,4 +58,21 @@ await withPage(async (page) => {
   await drag("Selecting on the paper", paper);
   await timed("Zooming out", () => page.click("Show all"));
   assert.equal((await page.texts(".closeup dd")).length, 5);
+
+  // Otherwise the browser would ask before reloading.
+  await page.send("Page.setDownloadBehavior", { behavior: "deny" });
+  await timed("Saving", () => page.click("Save"));
+
+  // The same strokes in twelve takes. The last has 62, with the two that the mouse drew.
+  for (let i = 1; i < 12; i++) await page.run(`sessionStorage["take-${40 * i}"] = ""`);
+  await timed("Loading twelve takes", async () => {
+    await page.send("Page.reload");
+    await page.waitFor(".names > :nth-of-type(12)");
+  });
+  assert.deepEqual(await page.texts(".settings strong"), ["Pressure hit its ceiling 6 times."]);
+  await timed("Comparing", () => page.click("Compare"));
+  assert.deepEqual(await page.texts(".changes tr:last-child td"), ["Ceilings", "4 of 40", "6 of 60", "No clear change"]);
+  await drag("Drawing in the twelfth take", paper);
+  await drag("Selecting in an older take", plot);
+  assert.deepEqual(await page.texts("#takes"), ["Take 2"]);
 });
