@@ -65,6 +65,10 @@ fn Side.size(self, suspect: Suspect, pixels: F64, is_named: Bool) -> Figure {
 }
 
 fn Side.share(self, kind: Kind, is_masked: Bool = false) -> Figure {
+  claim result is :share(found, _)
+    and found.count == @lines_with(kind)
+    and found.lines == @diagnosis.lines.size
+
   share = Share.among(@diagnosis.lines, finding => finding.kind() == kind)
   :share(share, share.lines >= fewest_lines and not is_masked)
 }
@@ -80,9 +84,43 @@ spec fn Side.has_measured(self, trouble: Trouble) -> Bool {
   }
 }
 
+// The rule for a change, where this side is the worse one.
+spec fn Side.is_far_worse(self, other: Side, trouble: Trouble) -> Bool {
+  (own, others) = (@diagnosis.roughness, other.diagnosis.roughness)
+  match trouble {
+    :tremor => @diagnosis.clues.any(clue => clue is :tremor(_))
+      and others.tremor() < own.tremor()
+      and others.tremor() <= 0.75 * own.tremor()
+    :jitter => @diagnosis.clues.any(clue => clue is :jitter(_))
+      and others.jitter < own.jitter
+      and others.jitter <= 0.75 * own.jitter
+    :hooks => @has_far_larger_share(other, :hook)
+    :dropouts => @has_far_larger_share(other, :dropout)
+    :ceilings => @has_far_larger_share(other, :ceiling)
+  }
+}
+
+spec fn Side.has_far_larger_share(self, other: Side, kind: Kind) -> Bool {
+  is_past_chance(
+    @lines_with(kind),
+    @diagnosis.lines.size,
+    other.lines_with(kind),
+    other.diagnosis.lines.size,
+  )
+}
+
+// Whether a of m lines is clearly more than b of n.
+spec fn is_past_chance(a: Int, m: Int, b: Int, n: Int) -> Bool {
+  a >= 3
+    and a * n > b * m
+    and (a * n - b * m) * (a * n - b * m) * (m + n) > 4 * (a + b) * (m + n - (a + b)) * m * n
+}
+
 pub fn change_in(trouble: Trouble, before: Side, after: Side) -> Change {
   // What wasn't measured is never called better or worse, and what was always gets an answer.
   claim (result == :unknown) == not (before.has_measured(trouble) and after.has_measured(trouble))
+  claim result == :unknown or (result == :better) == before.is_far_worse(after, trouble)
+  claim result == :unknown or (result == :worse) == after.is_far_worse(before, trouble)
 
   match (before.figure(trouble), after.figure(trouble)) {
     (:size(was, was_named), :size(now, is_named)) =>
@@ -104,6 +142,8 @@ fn is_far_larger(size: F64, other: F64) -> Bool { other < size and other <= chan
 // The gap between the shares has to be over 2√(p(1−p)(1/m+1/n)). That's squared here, and
 // multiplied by m²n²(m+n), so that a gap which just reaches it isn't decided by rounding.
 fn is_far_commoner(share: Share, other: Share) -> Bool {
+  claim result == is_past_chance(share.count, share.lines, other.count, other.lines)
+
   (m, n) = (i128(share.lines), i128(other.lines))
   faulty = i128(share.count + other.count)
   gap = i128(share.count) * n - i128(other.count) * m

@@ -97,3 +97,13 @@ pub fn Recording.time_after(self, rest: Int) -> Time {
   if @strokes.is_empty() { return 0 }
   min(@end() + rest.clamp(0, longest_rest), latest)
 }
+
+// The first `count` strokes lie between the recording's start and the end of the last of them.
+pub proof fn strokes_lie_within(recording: Recording, count: Int) {
+  require 0 <= count <= recording.strokes.size
+  claim every stroke in recording.strokes[..count] {
+    recording.start() <= stroke.start() and stroke.end() <= recording.strokes[count - 1].end()
+  }
+
+  if count > 0 { strokes_lie_within(recording, count - 1) }
+}

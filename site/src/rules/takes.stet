@@ -1,7 +1,7 @@
 // A session's takes. They share one clock, but each has a recording of its own, so whatever is
 // found or advised for one can't rest on another's strokes.
 import unicode
-import ./recording { Recording, Stroke, longest_rest }
+import ./recording { Recording, Stroke, longest_rest, strokes_lie_within }
 import ./session { Session }
 
 pub const most_takes = 12
@@ -18,6 +18,12 @@ pub fn default_title(number: Int) -> Text { "Take {number + 1}" }
 pub data Take { name: Name, session: Session }
 
 pub fn Take.is_empty(self) -> Bool { @session.recording.strokes.is_empty() }
+
+spec fn Take.spans_its_strokes(self) -> Bool {
+  own = @session.recording
+  own.start() <= own.end()
+    and every stroke in own.strokes { own.start() <= stroke.start() and stroke.end() <= own.end() }
+}
 
 pub type Takes { pub readonly all: List<Take> }
   claim 1 <= @all.size <= 12
@@ -101,6 +107,10 @@ pub fn Takes.at_time(self, time: Int) -> Int {
         result == number
       }
     }
+  }
+
+  prove every one in @all { one.spans_its_strokes() } by {
+    strokes_lie_within(one.session.recording, one.session.recording.strokes.size)
   }
 
   for number in reverse 1..@all.size {

@@ -11,7 +11,8 @@ const shakes_a_second = 8.0
 const rest = 200 * millisecond
 const hook_samples = 8
 
-// How one take is drawn. The lists say which lines go wrong, by their positions. Tremor and jitter are in pixels.
+// How one take is drawn. The lists say which lines go wrong, by their positions. Tremor and jitter
+// are in pixels.
 pub data Habits {
   name: Name = "",
   device: Device = :pen,

@@ -131,7 +131,10 @@ pub live can_start_take = @source == :sheet
 pub fn start_take() {
   if not @can_start_take { return }
   recorder.finish()
-  if not @sheet.start_new() { panic("the newest take has ink, and there's room for another") }
+  if not @sheet.start_new() {
+    panic("the newest take has ink, and there's room for another")
+  }
+
   keeper.keep_take(@sheet, @sheet.newest())
   start_drawing()
   zoom.show_all()

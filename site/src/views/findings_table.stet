@@ -21,7 +21,12 @@ fn detail(finding: Finding) -> Text {
 
 fn row_for(number: Int) -> Row {
   finding = desk.findings[number]
-  Row { number, kind: finding.kind(), time: finding.period(desk.session.recording).from, detail: detail(finding) }
+  Row {
+    number,
+    kind: finding.kind(),
+    time: finding.period(desk.session.recording).from,
+    detail: detail(finding),
+  }
 }
 
 pub view FindingsTable() {

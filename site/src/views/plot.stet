@@ -50,11 +50,7 @@ pub view Plot(...div) {
   }
 
   fn lift(event: PointerEvent) {
-    if @pointers.lift(event) {
-      focus.pick_at_time(time_of(event))
-    } else {
-      focus.finish_sweep()
-    }
+    if @pointers.lift(event) { focus.pick_at_time(time_of(event)) } else { focus.finish_sweep() }
   }
 
   <div
