@@ -2,10 +2,11 @@
 
 Are your ragged lines from your hand, your pen or your settings? Draw on this page for a while, or
 open a sample. It puts your pressure, speed and wobble on one timeline that's linked to the ink, finds
-hooks, blobs and broken lines, and says what most likely caused them. Nothing leaves the browser.
+hooks, blobs and broken lines, and says what most likely caused them. Change something, draw another
+take, and it says whether that helped. Nothing leaves the browser.
 
 It's written in Stet, whose pages are experimental. It has been tried only in Chromium, and with
-simulated pens. The six sample sessions are simulated too, and the diagnosis is a rule of thumb.
+simulated pens. The seven sample sessions are simulated too, and the diagnosis is a rule of thumb.
 
     stet run --watch       # serves it at http://127.0.0.1:8080
     stet prove             # proves the claims
@@ -15,13 +16,16 @@ simulated pens. The six sample sessions are simulated too, and the diagnosis is 
 ## Using it
 
 - **Draw your own** opens your sheet, which outlasts a reload but not the tab. **Save** and **Open**
-  keep a session as a file. The browser asks before you leave strokes that you haven't saved.
+  keep a session as a file. The browser asks before you leave strokes, or their names, unsaved.
 - **Drag along a trace** to light up its ink. Scroll or pinch to zoom, down to single samples.
   By keys, step to a sample, and press **I** or **O** to start or end the selection there.
 - **Click a line, or drag a box round ink,** to find its trace. On your sheet, choose **Select** first.
 - **Findings** lists each hook, ceiling and dropout, and the close-up magnifies the one you choose.
 - **Smoothing** shows the wobble that each setting leaves and the lag that it adds. Draw with the
   preview on to feel the lag, or **Replay** to watch the ink trail the pen.
+- **New take** (**T**) starts a fresh try on your sheet. Choose a take from the menu above the paper, by its
+  name on the timeline, or with **J** and **K**, and rename it with the button beside the menu.
+- **Compare** sets two takes side by side. The sample "Before and after" shows it.
 - **Help** has the thresholds and the keys.
 
 ## The rules that it keeps
@@ -29,7 +33,9 @@ simulated pens. The six sample sessions are simulated too, and the diagnosis is 
 The proofs are about the functions in site/src/rules, and about calls that return: they don't rule out
 a panic. That the page passes those functions the right values, and draws what they give, is only tested.
 
-**Every point of ink maps back to its own recorded samples.**
+**Every point of ink maps back to its own recorded samples, in its own take.**
+- Proved: a time within a stroke leads to that stroke's take, unless a later take starts at that very time.
+  The proofs below are about one take. That the paper and a selection get just the chosen one is only tested.
 - Proved: both the recorded ink and a preview have one mark for each sample, which joins it to the one
   before in its stroke. It shows unless the device has pressure and neither sample pressed. Its distance
   from a point is right to 0.01 px.
@@ -48,13 +54,13 @@ a panic. That the page passes those functions the right values, and draws what t
 **Previews never alter the samples.**
 - Proved: each report that's passed on from the pointer that's drawing adds one sample, with its place
   and pressure, and no other pointer's adds any. Adding a sample or a stroke keeps all the earlier ones,
-  and a press loses no stroke but a palm's. Measuring a session leaves its recording as it was, and the
+  and a press loses no stroke but a palm's. Adding a stroke to a take records it as it was, and the
   measurements that are kept for a stroke are those of its own samples.
 - Proved: a preview has one point for each sample, with the same time and pressure. It's the average of
   that stroke's samples up to there, over as long as the setting says, or since the stroke began. Each
   counts for the time since the one before, from 1 µs up to the whole setting.
 - Proved: a point's lag is the average age of those samples, which is from 0 up to the setting. A
-  setting's lag is the mean of that over the session.
+  setting's lag is the mean of that over the take.
 - The compiler lets no other file write to a stroke's samples, and the preview only reads them.
 - Only tested: reading the browser's events and their times, the trail, that a smooth curve stays
   smooth, and that the page saves the same samples after any preview.
@@ -90,6 +96,23 @@ a finger is a palm anywhere on the page, and stays one until it lifts. That incl
   another lands alone, or a pen starts a drag.
 - Only tested: noticing that a pen has started a drag, lifted or hovered, and keeping a palm's events from the page.
 
+**Nothing that's drawn in one take changes what's found or advised for another.**
+- Proved: a stroke goes into the newest take, and every other keeps its samples and measurements. Starting
+  or renaming a take changes no take's samples or measurements. There are twelve at most, and only the newest is empty.
+- The detectors, the diagnosis and the advice are each given one take, and nothing else. That the page gives
+  them the right one is only tested, and so is keeping takes apart in files and through a reload.
+
+**Swapping before and after only swaps Better and Worse, and what wasn't measured is never called either.**
+- Proved: both of those, for any two sides. Each row follows the rules under Comparing, below, and Better
+  always means a smaller size or a smaller share. A take is offered for just the devices that drew in it.
+- Only tested: working out a side's lines and readings, which sides are shown at first, and that the rule for
+  chance, which is worked in whole numbers, is the formula below.
+
+**A rare finding is never hidden.**
+- Proved: a card says "Nothing found" just when it names nothing. It says "Likely cause" just when it names
+  tremor, jitter, or something that's in over a twelfth of that device's lines.
+- Only tested: joining strokes into lines, leaving out dots, and which of a line's findings a card counts.
+
 **One device's strokes never change the smoothing that's advised for another.**
 - Proved: the wobble that each setting leaves in a device's ink, and its lag, are worked out from just that
   device's strokes. The advice is the lightest setting whose measured wobble is at most 0.2 px.
@@ -101,10 +124,10 @@ ceilings to the settings, and dropouts to the device or the settings. Sharing th
 rest of the diagnosis, measuring wobble and speed, detecting hooks, and files are only tested. Each fault
 that's planted in a sample session has to be found, with no others. The
 scripts in test/ give the built page a pen's events, a palm beside a pen, lifts that never come, 100,000
-samples and files of up to 200 MB, and see when it would ask before leaving.
+samples in one take and in twelve, and files of up to 200 MB, and see when it would ask before leaving.
 
-Two things are checked as the page runs: that a finished stroke comes after the sheet's last, and that
-the two layers under a box have the same number of marks.
+Three things are checked as the page runs: that a finished stroke comes after the sheet's last, that
+the two layers under a box have the same number of marks, and that a side that was picked is still on offer.
 
 ## What counts as wobble
 
@@ -159,6 +182,8 @@ a shaky hand, nor a steady hand for a jittery pen. Chance can still do either, i
 - On a sheet of several takes, a finger is also a palm while a pen draws, as it could choose an older one.
 - A name loses the spaces at its ends, and an emoji or an accented letter is one of its 40 characters. A
   sample's or a file's takes can be renamed too, but only Save keeps that.
+- Only the sheet gets new takes, and a file with over twelve is refused. An older version of this page opens a
+  file of several takes as one.
 - A line is a stroke, or several that dropouts join. One that stays within 10 px of its start counts only
   if it has a finding. A card counts the lines that have its own findings, so dropouts at a light touch
   are counted apart from the others there, and together with them in Compare.
@@ -175,7 +200,7 @@ and takes a device that drew in both if there is one. If only one take has ink, 
 - A share of lines has changed if the worse side has at least three such lines, and the gap is over
   2√(p(1−p)(1/m+1/n)), for sides of m and n lines whose joint share is p. It's Can't tell if a side has
   under three lines. So are ceilings if a side has no pressure, and hooks if it has over 0.5 px of jitter.
-- Swapping the sides only swaps Better and Worse.
+- In place of a figure that it lacks, a side says "Not measured", "May be hidden" or "No pressure".
 
 ## Where the brief was silent
 

@@ -1,5 +1,5 @@
-// A recording with its measurements. Each stroke is measured once, as it's added, so lifting the
-// pen stays quick however long the session gets.
+// One take's recording, with its measurements. Each stroke is measured once, as it's added, so
+// lifting the pen stays quick however long the session gets.
 import ./recording { Device, Recording, Sample, Stroke, Time, millisecond }
 import ./smoothing { smooth, windows_ms }
 import ./speed { speeds }
