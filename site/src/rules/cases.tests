@@ -1,6 +1,7 @@
-// The lines that the ticket on takes is told in. A line is a list of strokes that starts at 0 s.
+// The lines that takes are tested with. A line is a list of strokes that starts at 0 s.
 import math { tau }
 import random
+import ./geometry { Point, to_pixels }
 import ./helpers { stroke_of, traced }
 import ./recording { Device, Sample, Stroke, millisecond }
 import ./takes { Takes }
@@ -51,7 +52,34 @@ pub fn broken() -> Drawn { [stroke_of(level()[..198]), stroke_of(level()[203..])
 
 pub fn dot() -> Drawn { [stroke_of(level()[..1])] }
 
+// It also drops 40 px, evenly along its length.
+pub fn sloped(shake: F64 = 0.0) -> Drawn {
+  [stroke_of(traced(2000, t => (100.0 + 200.0 * t, 50.0 + 20.0 * t + shake * (8.0 * tau * t).sin())))]
+}
+
 pub fn repeated(count: Size, line: Drawn) -> List<Drawn> { List.filled(count, line) }
+
+// The same lines from a worse pen, which reports each x and y as somewhere else.
+fn misplaced(lines: [Drawn], place: fn(F64, F64) -> (F64, F64)) -> List<Drawn> {
+  lines.map(line => line.map(stroke => {
+    samples = stroke.samples.map(sample => {
+      (x, y) = place(to_pixels(sample.at.x), to_pixels(sample.at.y))
+      Sample { ..sample, at: Point.from_pixels(x, y) }
+    })
+
+    stroke_of(samples, device: stroke.device)
+  }))
+}
+
+// Each y gets a random error, whose standard deviation is `noise`.
+pub fn with_noise(lines: [Drawn], noise: F64, seed: Int = 1) -> List<Drawn> {
+  var rng = random.new(seed)
+  misplaced(lines, (x, y) => (x, y + noise * rng.normal()))
+}
+
+pub fn in_steps(lines: [Drawn], step: F64 = 1.0) -> List<Drawn> {
+  misplaced(lines, (x, y) => (step * (x / step).round(), step * (y / step).round()))
+}
 
 // Each line is 6 px below the one before, and starts 0.5 s after it.
 pub fn laid_out(lines: [Drawn], start: Int = 0) -> List<Stroke> {

@@ -1,5 +1,6 @@
 import ./cases {
-  Drawn, always_full, blobbed, broken, dot, hooked, noisy, plain, repeated, takes_of,
+  Drawn, always_full, blobbed, broken, dot, hooked, in_steps, noisy, plain, repeated, sloped,
+  takes_of, with_noise,
 }
 import ./diagnosis { clues }
 import ./findings { findings_in }
@@ -47,6 +48,27 @@ test "a tremor has to fall by a quarter, and heavy jitter hides both it and hook
 
 test "a pen that has lost its pressure isn't better for having no ceilings" {
   expect changes(repeated(10, blobbed()), repeated(10, always_full()))[4] == :unknown
+}
+
+test "a shake that steps hid isn't worse for leaving mouse mode" {
+  lines = repeated(3, sloped(shake: 0.4))
+  expect changes(in_steps(lines), lines)[..2] == [Change.unknown, :better]
+  expect changes(lines, in_steps(lines))[..2] == [Change.unknown, :worse]
+}
+
+test "a shake that noise hid isn't worse without it" {
+  (shake, noise) = each((0.3, 0.5), (1.0, 1.0))
+  lines = repeated(3, plain(shake: shake))
+  noisy_lines = with_noise(lines, noise, seed: each(1..=12))
+  expect changes(noisy_lines, lines)[..2] is [:unknown | :unclear, :better]
+}
+
+test "a real change in tremor shows, though the jitter changed too" {
+  steady = repeated(3, plain())
+  expect changes(with_noise(steady, 0.5), repeated(3, plain(shake: 2.0)))[..2]
+    == [Change.worse, :better]
+  expect changes(with_noise(repeated(3, plain(shake: 1.0)), 0.5), steady)[..2]
+    == [Change.better, :better]
 }
 
 fn with_wobble(wobble: F64, jitter: F64) -> Side {
