@@ -2,7 +2,7 @@
 import math { tau }
 import random
 import ./geometry { Point, to_pixels }
-import ./helpers { stroke_of, traced }
+import ./helpers { any_size, stroke_of, traced }
 import ./recording { Device, Sample, Stroke, millisecond }
 import ./takes { Takes }
 
@@ -58,6 +58,20 @@ pub fn sloped(shake: F64 = 0.0) -> Drawn {
 }
 
 pub fn repeated(count: Size, line: Drawn) -> List<Drawn> { List.filled(count, line) }
+
+// Lines and arcs at any slant and speed. The hand swings by `shake` pixels each way. A seed gives the
+// same courses whatever the hand does.
+pub fn any_lines(seed: Int, count: Size, shake: F64 = 0.0) -> List<Drawn> {
+  var rng = random.new(seed)
+  List.filled_by(count, _ => {
+    (slant, speed) = (tau * rng.float(), any_size(edit rng, 60.0, 400.0))
+    (radius, per_second) = (any_size(edit rng, 150.0, 10_000.0), any_size(edit rng, 6.0, 12.0))
+    [stroke_of(traced(1500, t => {
+      (angle, out) = (slant + speed * t / radius, radius + shake * (per_second * tau * t).sin())
+      (out * angle.cos() - radius * slant.cos(), out * angle.sin() - radius * slant.sin())
+    }))]
+  })
+}
 
 // The same lines from a worse pen, which reports each x and y as somewhere else.
 fn misplaced(lines: [Drawn], place: fn(F64, F64) -> (F64, F64)) -> List<Drawn> {

@@ -176,6 +176,19 @@ pub proof fn better_means_less(trouble: Trouble, before: Side, after: Side) {
   }
 }
 
+// Nobody's hand is praised or blamed if one shake could be behind both sides' readings.
+pub proof fn the_same_shake_is_no_change(pixels: F64, before: Side, after: Side) {
+  require 0.01 <= pixels <= 1_000_000.0
+  require before.could_shake_by(pixels) and after.could_shake_by(pixels)
+  claim if change_in(:tremor, before, after) returns found { found is :unknown | :unclear }
+}
+
+// Jitter can hide as much tremor as its own size.
+spec fn Side.could_shake_by(self, pixels: F64) -> Bool {
+  roughness = @diagnosis.roughness
+  roughness.tremor() <= pixels <= roughness.tremor() + roughness.jitter
+}
+
 spec fn Side.lines_with(self, kind: Kind) -> Int {
   @diagnosis.lines.count(line => line.findings.any(finding => finding.kind() == kind))
 }

@@ -1,9 +1,11 @@
+import random
 import ./cases {
-  Drawn, always_full, blobbed, broken, dot, hooked, in_steps, noisy, plain, repeated, sloped,
-  takes_of, with_noise,
+  Drawn, always_full, any_lines, blobbed, broken, dot, hooked, in_steps, noisy, plain, repeated,
+  sloped, takes_of, with_noise,
 }
 import ./diagnosis { clues }
 import ./findings { findings_in }
+import ./helpers { any_size }
 import ./wobble { Roughness }
 
 // The five rows, for two takes from a pen.
@@ -61,6 +63,20 @@ test "a shake that noise hid isn't worse without it" {
   lines = repeated(3, plain(shake: shake))
   noisy_lines = with_noise(lines, noise, seed: each(1..=12))
   expect changes(noisy_lines, lines)[..2] is [:unknown | :unclear, :better]
+}
+
+// An exact copy, with noise or whole steps added.
+fn from_a_worse_pen(lines: [Drawn], edit rng: random.Rng) -> List<Drawn> {
+  if rng.chance(0.5) { return in_steps(lines, step: any_size(edit rng, 0.5, 4.0)) }
+  with_noise(lines, any_size(edit rng, 0.2, 2.0), seed: rng.below(1_000_000))
+}
+
+test "the same shake is never better or worse through another pen" (seed: u32) {
+  var rng = random.new(seed)
+  for _ in 0..3 {
+    lines = any_lines(rng.below(1_000_000), 3, shake: any_size(edit rng, 0.2, 3.0))
+    expect changes(from_a_worse_pen(lines, edit rng), lines)[0] is :unknown | :unclear
+  }
 }
 
 test "a real change in tremor shows, though the jitter changed too" {
