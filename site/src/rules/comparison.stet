@@ -116,12 +116,64 @@ spec fn is_past_chance(a: Int, m: Int, b: Int, n: Int) -> Bool {
     and (a * n - b * m) * (a * n - b * m) * (m + n) > 4 * (a + b) * (m + n - (a + b)) * m * n
 }
 
+// The rules for a change that the pen alone could have made, where this side is the worse one.
+spec fn Side.may_only_seem_worse(self, other: Side, trouble: Trouble) -> Bool {
+  (own, others) = (@diagnosis.roughness, other.diagnosis.roughness)
+  @has_measured(trouble)
+    and other.has_measured(trouble)
+    and @is_far_worse(other, trouble)
+    and match trouble {
+      :tremor => others.tremor() + others.jitter > 0.75 * own.tremor()
+      else => false
+    }
+}
+
 pub fn change_in(trouble: Trouble, before: Side, after: Side) -> Change {
-  // What wasn't measured is never called better or worse, and what was always gets an answer.
-  claim (result == :unknown) == not (before.has_measured(trouble) and after.has_measured(trouble))
+  // What wasn't measured is never called better or worse, and what was gets an answer, unless that
+  // would be a Better or a Worse that's in doubt.
+  claim (result == :unknown)
+    == (not (before.has_measured(trouble) and after.has_measured(trouble))
+      or before.may_only_seem_worse(after, trouble)
+      or after.may_only_seem_worse(before, trouble))
   claim result == :unknown or (result == :better) == before.is_far_worse(after, trouble)
   claim result == :unknown or (result == :worse) == after.is_far_worse(before, trouble)
 
+  if doubt_about(trouble, before, after) is none {
+    apparent_change(trouble, before, after)
+  } else {
+    :unknown
+  }
+}
+
+pub type When = before | after
+
+// Why figures that differ may not mean a change. Something is hidden by one side's jitter.
+pub type Doubt = hidden_tremor(When)
+
+pub fn doubt_about(trouble: Trouble, before: Side, after: Side) -> Doubt? {
+  // There's a reason for just the rows that are in doubt, and it names the side that seems better.
+  spec seems_better = before.may_only_seem_worse(after, trouble)
+  spec seems_worse = after.may_only_seem_worse(before, trouble)
+  claim match result {
+    none => not seems_better and not seems_worse
+    some(:hidden_tremor(when)) => trouble == :tremor
+      and if when == :after { seems_better } else { seems_worse }
+  }
+
+  match (trouble, apparent_change(trouble, before, after)) {
+    (:tremor, :better) if after.may_hide_tremor_of(before) => :hidden_tremor(:after)
+    (:tremor, :worse) if before.may_hide_tremor_of(after) => :hidden_tremor(:before)
+    else => none
+  }
+}
+
+fn Side.may_hide_tremor_of(self, other: Side) -> Bool {
+  roughness = @diagnosis.roughness
+  roughness.tremor() + roughness.jitter > changed_size * other.diagnosis.roughness.tremor()
+}
+
+// What one row's figures say, if they're taken at their word.
+fn apparent_change(trouble: Trouble, before: Side, after: Side) -> Change {
   match (before.figure(trouble), after.figure(trouble)) {
     (:size(was, was_named), :size(now, is_named)) =>
       change(was_named and is_far_larger(was, now), is_named and is_far_larger(now, was))

@@ -104,6 +104,15 @@ test "three quarters is a change, but not from a size that's too slight to name"
   }
 }
 
+// A wobble of 0.625 px is a tremor of 0.5 px and jitter of 0.375 px, which add up to 0.875 px.
+test "a tremor has only fallen if it's at most three quarters with its own side's jitter added" {
+  expect change_in(:tremor, with_wobble(1.17, 0.0), with_wobble(0.625, 0.375)) == :better
+  expect change_in(:tremor, with_wobble(1.16, 0.0), with_wobble(0.625, 0.375)) == :unknown
+  expect change_in(:tremor, with_wobble(0.5, 0.0), with_wobble(0.375, 0.375)) == :better
+  expect change_in(:tremor, with_wobble(0.625, 0.375), with_wobble(0.375, 0.0)) == :better
+  expect change_in(:tremor, with_wobble(0.6, 0.0), with_wobble(0.625, 0.375)) == :unclear
+}
+
 // A gap that's within rounding of the limit is just at it, which isn't over it.
 test "the rule for chance is the ticket's formula, for every share of up to 30 lines" {
   var ties = 0

@@ -9,6 +9,7 @@ select { width: 100%; min-width: 0; text-overflow: ellipsis }
 .better { color: var(--wobble); font-weight: 600 }
 .worse { color: #ff8696; font-weight: 600 }
 
+.doubt { margin: 0; font-size: 0.9rem; overflow-wrap: anywhere }
 .note { margin: 0; color: var(--muted-foreground); font-size: 0.85rem }
 
 .advised { display: block; margin: 0 }

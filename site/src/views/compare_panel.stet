@@ -1,7 +1,7 @@
 // Two takes side by side, and whether the change between them helped.
 import fields
 import extra/data_table
-import ../rules/comparison { Change, Figure, Side, Trouble, change_in }
+import ../rules/comparison { Change, Doubt, Figure, Side, Trouble, When, change_in, doubt_about }
 import ../rules/session { needed_level }
 import ../rules/sides { Pick }
 import ../state/compared
@@ -18,7 +18,11 @@ pub view ComparePanel() {
         <SidePicker label="Before" picked={before} on.pick={compared.pick_before(value)}/>
         <SidePicker label="After" picked={after} on.pick={compared.pick_after(value)}/>
       </div>
-      <Changes before={side_for(before)} after={side_for(after)}/>
+      <Changes
+        before={side_for(before)}
+        after={side_for(after)}
+        titles={(title(before), title(after))}
+      />
       <div class="sides">
         <Advised label="Before" pick={before}/>
         <Advised label="After" pick={after}/>
@@ -64,7 +68,17 @@ fn in_words(figure: Figure) -> Text {
   }
 }
 
-view Changes(before: Side, after: Side) {
+fn explained(doubt: Doubt, titles: (Text, Text)) -> Text {
+  match doubt {
+    :hidden_tremor(when) => "The jitter in {quoted(when, titles)} may hide a tremor."
+  }
+}
+
+fn quoted(when: When, titles: (Text, Text)) -> Text {
+  "“{if when == :before { titles.0 } else { titles.1 }}”"
+}
+
+view Changes(before: Side, after: Side, titles: (Text, Text)) {
   live columns = [
     data_table.column("trouble", "Trouble", sortable: false),
     data_table.column("before", "Before", sortable: false),
@@ -89,6 +103,10 @@ view Changes(before: Side, after: Side) {
       }
     }
   </data_table.Table>
+  for trouble in Trouble.all {
+    doubt = doubt_about(trouble, before, after) else continue
+    <p class="doubt">{explained(doubt, titles)}</p>
+  }
   <p class="note">"Hooks, dropouts and ceilings are counted in lines. Less is better."</p>
 }
 

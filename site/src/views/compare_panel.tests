@@ -1,7 +1,8 @@
 import test_tabs { BrowserTab, css, open_tab, role }
-import ../page_helpers { cross, draw, open_file, open_sheet, open_takes, open_with }
+import ../page_helpers { cross, draw, open_file, open_sheet, open_takes, open_with, rename_take }
 import ../rules/cases {
-  Drawn, always_full, blobbed, broken, dot, hooked, noisy, plain, repeated, takes_of,
+  Drawn, always_full, blobbed, broken, dot, hooked, in_steps, noisy, plain, repeated, sloped,
+  takes_of,
 }
 import ../rules/session_file { write_takes }
 
@@ -16,6 +17,8 @@ fn compare(tries: [List<Drawn>]) -> BrowserTab {
 fn rows(tab: BrowserTab) -> List<Text> { tab.texts(css(".changes tbody tr")) }
 
 fn changes(tab: BrowserTab) -> List<Text> { tab.texts(css(".change")) }
+
+fn doubts(tab: BrowserTab) -> List<Text> { tab.texts(css(".doubt")) }
 
 fn advised(tab: BrowserTab) -> List<Text> { tab.texts(css(".advised dd")) }
 
@@ -51,7 +54,7 @@ test "dropouts go by lines, and not by strokes" {
 
 test "what wasn't measured can't be told" {
   dots = compare([repeated(10, hooked()), repeated(10, dot())])
-  expect changes(dots) == List.filled(5, Text("Can't tell"))
+  expect changes(dots) == List.filled(5, Text("Can't tell")) and doubts(dots).is_empty()
   expect rows(dots)[0] == "Tremor 0.00 px Not measured Can't tell"
   expect rows(dots)[2] == "Hooks 10 of 10 0 of 0 Can't tell"
   expect advised(dots) == ["None needed, so no lag", "Nothing to measure"]
@@ -86,7 +89,26 @@ test "a shaky take keeps its figures and its advice, whatever take it's compared
     expect rows(tab)[0] == row and advised(tab)[0] == "100 ms, with 46 ms of lag"
   }
 
-  expect changes(tab)[..3] == ["Can't tell", "Worse", "Can't tell"]
+  expect changes(tab)[..3] == ["Can't tell", "Worse", "Can't tell"] and doubts(tab).is_empty()
+}
+
+test "a tremor that jitter may hide keeps its figures, and a sentence names the jittery take" {
+  lines = repeated(3, sloped(shake: 0.4))
+  tab = compare([in_steps(lines), lines])
+  expect rows(tab)[..2] == ["Tremor 0.00 px 0.32 px Can't tell", "Jitter 0.31 px 0.00 px Better"]
+  expect doubts(tab) == ["The jitter in “Take 1” may hide a tremor."]
+  pick(tab, "Before", "Take 2")
+  expect doubts(tab).is_empty()
+  pick(tab, "After", "Take 1")
+  expect rows(tab)[..2] == ["Tremor 0.32 px 0.00 px Can't tell", "Jitter 0.00 px 0.31 px Worse"]
+  expect doubts(tab) == ["The jitter in “Take 1” may hide a tremor."]
+}
+
+test "a sentence names its side as the menu does, and follows a new name" {
+  lines = repeated(3, sloped(shake: 0.4))
+  tab = compare([lines, in_steps(lines) + [plain(device: :mouse)]])
+  rename_take(tab, "Mouse mode")
+  expect doubts(tab) == ["The jitter in “Mouse mode, pen” may hide a tremor."]
 }
 
 test "a take that two devices drew is offered for each" {
@@ -110,7 +132,9 @@ test "in the sample, a new nib is better for dropouts and for jitter" {
   tab.click("Sample: Before and after")
   tab.click(role(:tab, "Compare"))
   expect picked(tab) == ["Worn nib", "New nib"]
-  expect (changes(tab)[1], changes(tab)[3]) == ("Better", "Better")
+  expect changes(tab)
+    == ["No clear change", "Better", "No clear change", "Better", "No clear change"]
+  expect doubts(tab).is_empty()
 }
 
 test "the sides follow the last two takes with ink until they're picked, and start over in a file" {
