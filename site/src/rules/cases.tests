@@ -1,7 +1,7 @@
 // The lines that takes are tested with. A line is a list of strokes that starts at 0 s.
 import math { tau }
 import random
-import ./geometry { Point, to_pixels }
+import ./geometry { Point, pixel, to_pixels }
 import ./helpers { any_size, stroke_of, traced }
 import ./recording { Device, Sample, Stroke, millisecond }
 import ./takes { Takes }
@@ -34,13 +34,14 @@ pub fn always_full() -> Drawn {
   [stroke_of(level().map(it => Sample { ..it, pressure: 10_000 }))]
 }
 
-// It then flicks 10 px straight down, in 40 ms.
-pub fn hooked(shake: F64 = 0.0) -> Drawn {
+// It then flicks straight down, in 40 ms.
+pub fn hooked(shake: F64 = 0.0, pixels: Int = 10) -> Drawn {
   var samples = level(shake: shake)
-  for _ in 0..8 {
-    var next = samples[samples.size - 1]
-    next.time += 5 * millisecond
-    next.at.y += 125
+  corner = samples[samples.size - 1]
+  for i in 1..=8 {
+    var next = corner
+    next.time += 5 * i * millisecond
+    next.at.y += pixels * pixel * i / 8
     samples.push(next)
   }
 

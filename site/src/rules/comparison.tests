@@ -87,6 +87,18 @@ test "a real change in tremor shows, though the jitter changed too" {
     == [Change.better, :better]
 }
 
+test "hooks that noise hid aren't worse without it" {
+  lines = repeated(10, hooked(pixels: 5))
+  expect changes(with_noise(lines, 0.5), lines)[1..3] == [Change.better, :unknown]
+  expect changes(lines, with_noise(lines, 0.5))[1..3] == [Change.worse, :unknown]
+}
+
+test "a real change in hooks shows, if jitter went the same way or didn't change" {
+  (before, after) = (with_noise(repeated(10, hooked()), 0.5), repeated(10, plain()))
+  expect changes(before, after)[1..3] == [Change.better, :better]
+  expect changes(before, with_noise(after, 0.5, seed: 2))[1..3] == [Change.unclear, :better]
+}
+
 fn with_wobble(wobble: F64, jitter: F64) -> Side {
   roughness = Roughness { count: 1000, wobble, jitter }
   diagnosis = Diagnosis { device: :pen, roughness, clues: clues(roughness, []), lines: [] }
