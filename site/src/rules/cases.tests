@@ -55,22 +55,28 @@ pub fn dot() -> Drawn { [stroke_of(level()[..1])] }
 
 // It also drops 40 px, evenly along its length.
 pub fn sloped(shake: F64 = 0.0) -> Drawn {
-  [stroke_of(traced(2000, t => (100.0 + 200.0 * t, 50.0 + 20.0 * t + shake * (8.0 * tau * t).sin())))]
+  [
+    stroke_of(
+      traced(2000, t => (100.0 + 200.0 * t, 50.0 + 20.0 * t + shake * (8.0 * tau * t).sin()))
+    ),
+  ]
 }
 
 pub fn repeated(count: Size, line: Drawn) -> List<Drawn> { List.filled(count, line) }
 
-// Lines and arcs at any slant and speed. The hand swings by `shake` pixels each way. A seed gives the
-// same courses whatever the hand does.
+// Lines and arcs at any slant and speed. The hand swings by `shake` pixels each way. A seed gives
+// the same courses whatever the hand does.
 pub fn any_lines(seed: Int, count: Size, shake: F64 = 0.0) -> List<Drawn> {
   var rng = random.new(seed)
   List.filled_by(count, _ => {
     (slant, speed) = (tau * rng.float(), any_size(edit rng, 60.0, 400.0))
     (radius, per_second) = (any_size(edit rng, 150.0, 10_000.0), any_size(edit rng, 6.0, 12.0))
-    [stroke_of(traced(1500, t => {
-      (angle, out) = (slant + speed * t / radius, radius + shake * (per_second * tau * t).sin())
-      (out * angle.cos() - radius * slant.cos(), out * angle.sin() - radius * slant.sin())
-    }))]
+    [
+      stroke_of(traced(1500, t => {
+        (angle, out) = (slant + speed * t / radius, radius + shake * (per_second * tau * t).sin())
+        (out * angle.cos() - radius * slant.cos(), out * angle.sin() - radius * slant.sin())
+      })),
+    ]
   })
 }
 

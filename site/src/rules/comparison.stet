@@ -241,6 +241,14 @@ spec fn Side.could_shake_by(self, pixels: F64) -> Bool {
   roughness.tremor() <= pixels <= roughness.tremor() + roughness.jitter
 }
 
+// Nobody is told both that their pen got better and their hooks worse, or the other way round.
+pub proof fn hooks_never_go_against_jitter(before: Side, after: Side) {
+  claim if change_in(:hooks, before, after) returns hooks
+      and change_in(:jitter, before, after) returns jitter {
+    (hooks, jitter) is not ((:better, :worse) | (:worse, :better))
+  }
+}
+
 spec fn Side.lines_with(self, kind: Kind) -> Int {
   @diagnosis.lines.count(line => line.findings.any(finding => finding.kind() == kind))
 }
