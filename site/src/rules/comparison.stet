@@ -116,14 +116,17 @@ spec fn is_past_chance(a: Int, m: Int, b: Int, n: Int) -> Bool {
     and (a * n - b * m) * (a * n - b * m) * (m + n) > 4 * (a + b) * (m + n - (a + b)) * m * n
 }
 
+spec fn Side.is_measurably_worse(self, other: Side, trouble: Trouble) -> Bool {
+  @has_measured(trouble) and other.has_measured(trouble) and @is_far_worse(other, trouble)
+}
+
 // The rules for a change that the pen alone could have made, where this side is the worse one.
 spec fn Side.may_only_seem_worse(self, other: Side, trouble: Trouble) -> Bool {
   (own, others) = (@diagnosis.roughness, other.diagnosis.roughness)
-  @has_measured(trouble)
-    and other.has_measured(trouble)
-    and @is_far_worse(other, trouble)
+  @is_measurably_worse(other, trouble)
     and match trouble {
       :tremor => others.tremor() + others.jitter > 0.75 * own.tremor()
+      :hooks => other.is_measurably_worse(self, :jitter)
       else => false
     }
 }
@@ -148,7 +151,7 @@ pub fn change_in(trouble: Trouble, before: Side, after: Side) -> Change {
 pub type When = before | after
 
 // Why figures that differ may not mean a change. Something is hidden by one side's jitter.
-pub type Doubt = hidden_tremor(When)
+pub type Doubt = hidden_tremor(When) | hidden_hooks(When)
 
 pub fn doubt_about(trouble: Trouble, before: Side, after: Side) -> Doubt? {
   // There's a reason for just the rows that are in doubt, and it names the side that seems better.
@@ -158,11 +161,15 @@ pub fn doubt_about(trouble: Trouble, before: Side, after: Side) -> Doubt? {
     none => not seems_better and not seems_worse
     some(:hidden_tremor(when)) => trouble == :tremor
       and if when == :after { seems_better } else { seems_worse }
+    some(:hidden_hooks(when)) => trouble == :hooks and if when == :after { seems_better } else { seems_worse }
   }
 
+  jitter = apparent_change(:jitter, before, after)
   match (trouble, apparent_change(trouble, before, after)) {
     (:tremor, :better) if after.may_hide_tremor_of(before) => :hidden_tremor(:after)
     (:tremor, :worse) if before.may_hide_tremor_of(after) => :hidden_tremor(:before)
+    (:hooks, :better) if jitter == :worse => :hidden_hooks(:after)
+    (:hooks, :worse) if jitter == :better => :hidden_hooks(:before)
     else => none
   }
 }
@@ -233,6 +240,9 @@ pub proof fn the_same_shake_is_no_change(pixels: F64, before: Side, after: Side)
   require 0.01 <= pixels <= 1_000_000.0
   require before.could_shake_by(pixels) and after.could_shake_by(pixels)
   claim if change_in(:tremor, before, after) returns found { found is :unknown | :unclear }
+
+  prove 0.75 * before.diagnosis.roughness.tremor() < pixels
+  prove 0.75 * after.diagnosis.roughness.tremor() < pixels
 }
 
 // Jitter can hide as much tremor as its own size.

@@ -71,6 +71,7 @@ fn in_words(figure: Figure) -> Text {
 fn explained(doubt: Doubt, titles: (Text, Text)) -> Text {
   match doubt {
     :hidden_tremor(when) => "The jitter in {quoted(when, titles)} may hide a tremor."
+    :hidden_hooks(when) => "The jitter in {quoted(when, titles)} may hide hooks."
   }
 }
 

@@ -2,7 +2,7 @@ import test_tabs { BrowserTab, css, open_tab, role }
 import ../page_helpers { cross, draw, open_file, open_sheet, open_takes, open_with, rename_take }
 import ../rules/cases {
   Drawn, always_full, blobbed, broken, dot, hooked, in_steps, noisy, plain, repeated, sloped,
-  takes_of,
+  takes_of, with_noise,
 }
 import ../rules/session_file { write_takes }
 
@@ -102,6 +102,17 @@ test "a tremor that jitter may hide keeps its figures, and a sentence names the 
   pick(tab, "After", "Take 1")
   expect rows(tab)[..2] == ["Tremor 0.32 px 0.00 px Can't tell", "Jitter 0.00 px 0.31 px Worse"]
   expect doubts(tab) == ["The jitter in “Take 1” may hide a tremor."]
+}
+
+test "hooks that jitter may hide keep their counts, and each row in doubt has its own sentence" {
+  (steady, shaky) = (repeated(10, hooked(pixels: 5)), repeated(10, hooked(shake: 0.3, pixels: 5)))
+  tab = compare([with_noise(steady, 0.5), steady])
+  expect changes(tab)[1] == "Better" and rows(tab)[2] == "Hooks 0 of 10 10 of 10 Can't tell"
+  expect doubts(tab) == ["The jitter in “Take 1” may hide hooks."]
+  both = compare([shaky, with_noise(shaky, 0.5)])
+  expect changes(both)[..3] == ["Can't tell", "Worse", "Can't tell"]
+  expect doubts(both)
+    == ["The jitter in “Take 2” may hide a tremor.", "The jitter in “Take 2” may hide hooks."]
 }
 
 test "a sentence names its side as the menu does, and follows a new name" {
