@@ -123,12 +123,11 @@ spec fn Side.is_measurably_worse(self, other: Side, trouble: Trouble) -> Bool {
 // The rules for a change that the pen alone could have made, where this side is the worse one.
 spec fn Side.may_only_seem_worse(self, other: Side, trouble: Trouble) -> Bool {
   (own, others) = (@diagnosis.roughness, other.diagnosis.roughness)
-  @is_measurably_worse(other, trouble)
-    and match trouble {
-      :tremor => others.tremor() + others.jitter > 0.75 * own.tremor()
-      :hooks => other.is_measurably_worse(self, :jitter)
-      else => false
-    }
+  @is_measurably_worse(other, trouble) and match trouble {
+    :tremor => others.tremor() + others.jitter > 0.75 * own.tremor()
+    :hooks => other.is_measurably_worse(self, :jitter)
+    else => false
+  }
 }
 
 pub fn change_in(trouble: Trouble, before: Side, after: Side) -> Change {
@@ -161,7 +160,8 @@ pub fn doubt_about(trouble: Trouble, before: Side, after: Side) -> Doubt? {
     none => not seems_better and not seems_worse
     some(:hidden_tremor(when)) => trouble == :tremor
       and if when == :after { seems_better } else { seems_worse }
-    some(:hidden_hooks(when)) => trouble == :hooks and if when == :after { seems_better } else { seems_worse }
+    some(:hidden_hooks(when)) => trouble == :hooks
+      and if when == :after { seems_better } else { seems_worse }
   }
 
   jitter = apparent_change(:jitter, before, after)

@@ -99,6 +99,19 @@ test "a real change in hooks shows, if jitter went the same way or didn't change
   expect changes(before, with_noise(after, 0.5, seed: 2))[1..3] == [Change.unclear, :better]
 }
 
+test "the same mouse is no better or worse for a steadier hand" {
+  shaky = in_steps(repeated(3, sloped(shake: each(1.0, 2.0))))
+  steady = in_steps(repeated(3, sloped()))
+  expect changes(shaky, steady)[..2] == [Change.better, :unknown]
+  expect changes(steady, shaky)[..2] == [Change.worse, :unknown]
+}
+
+test "a real change in the pen shows, if it has left its steps or had more jitter than they make" {
+  lines = repeated(3, sloped())
+  expect changes(in_steps(lines), lines)[1] == :better
+  expect changes(in_steps(with_noise(lines, 1.5)), in_steps(lines))[1] == :better
+}
+
 fn with_wobble(wobble: F64, jitter: F64) -> Side {
   roughness = Roughness { count: 1000, wobble, jitter }
   diagnosis = Diagnosis { device: :pen, roughness, clues: clues(roughness, []), lines: [] }
