@@ -8,12 +8,16 @@ import ./findings { findings_in }
 import ./helpers { any_size }
 import ./wobble { Roughness }
 
-// The five rows, for two takes from a pen.
-fn changes(before: List<Drawn>, after: List<Drawn>) -> List<Change> {
-  sides = takes_of([before, after]).all.map(one => {
+// Two takes from a pen.
+fn sides_of(before: List<Drawn>, after: List<Drawn>) -> List<Side> {
+  takes_of([before, after]).all.map(one => {
     Side.of(one.session, findings_in(one.session.recording), :pen)
   })
+}
 
+// Their five rows.
+fn changes(before: List<Drawn>, after: List<Drawn>) -> List<Change> {
+  sides = sides_of(before, after)
   Trouble.all.map(trouble => change_in(trouble, sides[0], sides[1]))
 }
 
@@ -104,6 +108,16 @@ test "the same mouse is no better or worse for a steadier hand" {
   steady = in_steps(repeated(3, sloped()))
   expect changes(shaky, steady)[..2] == [Change.better, :unknown]
   expect changes(steady, shaky)[..2] == [Change.worse, :unknown]
+}
+
+test "the same mouse is never better or worse in another hand, up to half a step" (seed: u32) {
+  var rng = random.new(seed)
+  (step, shake) = (any_size(edit rng, 0.5, 4.0), any_size(edit rng, 0.2, 3.0))
+  shaky = in_steps(any_lines(rng.below(1_000_000), 3, shake: shake), step: step)
+  steady = in_steps(any_lines(rng.below(1_000_000), 3), step: step)
+  sides = sides_of(shaky, steady)
+  expect change_in(:jitter, sides[0], sides[1]) is :unknown | :unclear
+    or sides.any(side => side.diagnosis.roughness.jitter > step / 2.0)
 }
 
 test "a real change in the pen shows, if it has left its steps or had more jitter than they make" {
