@@ -3,6 +3,7 @@
 import ./recording { Device, Recording, Sample, Stroke, Time, millisecond }
 import ./smoothing { smooth, windows_ms }
 import ./speed { speeds }
+import ./steps { sure_step_of }
 import ./wobble { Roughness, Wobble, wobbles }
 
 // A line that typically strays by no more pixels than this looks clean.
@@ -14,8 +15,9 @@ pub data Trial { roughness: Roughness, total_lag: Int, longest_trail: F64 }
 // A speed and a wobble for each sample of a stroke.
 pub data Measures { speeds: List<F64>, wobbles: List<Wobble?> }
 
-// It has a trial for each of `windows_ms`.
-pub data Study { measures: Measures, trials: List<Trial> }
+// It has a trial for each of `windows_ms`, and a `step` in pixels if the stroke moves in whole
+// ones.
+pub data Study { measures: Measures, trials: List<Trial>, step: F64? }
 
 pub fn measure(samples: [Sample]) -> Measures {
   claim result.speeds.size == samples.size and result.wobbles.size == samples.size
@@ -96,7 +98,7 @@ fn study(samples: [Sample]) -> Study {
     trials.push(tried)
   }
 
-  Study { measures: measure(samples), trials }
+  Study { measures: measure(samples), trials, step: sure_step_of(samples) }
 }
 
 // What one setting does to each of one device's strokes.
@@ -125,6 +127,22 @@ spec fn tried_on(strokes: [Stroke], level: Int) -> [Trial] {
 // How ragged one device's strokes are at a setting. The first is no smoothing.
 pub fn Session.roughness_of(self, device: Device, level: Int = 0) -> Roughness {
   Roughness.overall(@trials_of(device, level).map(tried => tried.roughness))
+}
+
+// The size of one device's steps in pixels, if most of its measured ink moves in whole ones. They
+// change with the size that the paper shows at, so they're averaged as its jitter is.
+pub fn Session.step_of(self, device: Device) -> F64? {
+  var measured = 0, stepped = 0, squares = 0.0
+  for i, stroke in @recording.strokes {
+    if stroke.device != device { continue }
+    count = @studies[i].trials[0].roughness.count
+    measured += count
+    step = @studies[i].step else continue
+    stepped += count
+    squares += F64(count) * step * step
+  }
+
+  if 2 * stepped > measured { (squares / F64(stepped)).sqrt() } else { none }
 }
 
 // What one setting does to some strokes. `lag_ms` is how far the ink is behind the pen on

@@ -1,4 +1,5 @@
 import math { tau }
+import ./cases { Drawn, dot, in_steps, laid_out, plain, repeated, sloped }
 import ./findings { findings_in }
 import ./geometry { Point }
 import ./helpers { along, drawn_at, line, long_line, recording_of, stroke_of, traced }
@@ -91,4 +92,26 @@ test "each setting leaves the wobble of whichever device is then roughest" {
 test "one device's outcomes are the session's" {
   session = Session.of(recording_of([stroke_of(long_line(shake: 1.0), device: :mouse)]))
   expect session.outcomes_of(:mouse) == session.outcomes()
+}
+
+fn step_in(lines: [Drawn], device: Device = :pen) -> F64? {
+  Session.of(recording_of(laid_out(lines))).step_of(device)
+}
+
+test "a device moves in whole steps if over half of its own measured ink does" {
+  (stepped, smooth) = (in_steps([sloped()])[0], sloped())
+  short = [stroke_of(smooth[0].samples[..60])]
+  expect step_in([stepped, stepped, smooth]) == 1.0
+  expect step_in([stepped, smooth, smooth]) is none
+  expect step_in([stepped] + repeated(4, short) + repeated(9, dot())) == 1.0
+  expect step_in([stepped] + repeated(3, plain(device: :mouse))) == 1.0
+  expect step_in([stepped], device: :mouse) is none and step_in([dot()]) is none
+}
+
+// The root of the mean of 1 and 9 is 2.24.
+test "steps of two sizes are averaged as jitter is" {
+  expect (step_in(in_steps([sloped()]) + in_steps([sloped()], step: 3.0)) else 0.0).is_near(
+    2.24,
+    0.01,
+  )
 }

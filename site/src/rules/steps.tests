@@ -1,5 +1,7 @@
 import math { tau }
-import ./helpers { along, line }
+import random
+import ./geometry { Point, to_pixels }
+import ./helpers { Timing, along, any_size, line, on_circle, reported }
 
 fn stepped(step: F64, across: F64, down: F64) -> List<Sample> {
   along(t => (0.37 + step * (across * t).round(), 0.81 + step * (down * t).round()))
@@ -9,6 +11,7 @@ test "the step is found at any size, on a slow line or a quick one" {
   step = each(0.25, 0.5, 1.0, 1.234, 2.8, 4.0)
   (across, down) = each((30.0, 3.0), (0.0, -70.0), (730.0, 510.0))
   expect (step_of(stepped(step, across, down)) else 0.0).is_near(step, 0.005)
+  expect (sure_step_of(stepped(step, across, down)) else 0.0).is_near(step, 0.005)
 }
 
 test "a press and a lift that are off the grid don't hide it" {
@@ -16,6 +19,7 @@ test "a press and a lift that are off the grid don't hide it" {
   samples[0].at.x -= 41
   samples[samples.size - 1].at.y += 57
   expect (step_of(samples) else 0.0).is_near(1.3, 0.005)
+  expect (sure_step_of(samples) else 0.0).is_near(1.3, 0.005)
 }
 
 // At this rate the shake has only three heights, but the line's progress isn't in steps of those.
@@ -23,5 +27,40 @@ test "a pen's shake isn't steps" {
   expect step_of(along(t => (150.0 * t, (10.0 * tau * t).sin()), per_second: 60)) is none
 }
 
+// A line or an arc at up to 1000 px/s, with a little shake and a little noise.
+fn any_pen_line(edit rng: random.Rng, timing: Timing) -> List<Sample> {
+  (radius, start) = (any_size(edit rng, 60.0, 3000.0), rng.float())
+  (speed, shake, noise) = (any_size(edit rng, 50.0, 1000.0), 2.0 * rng.float(), 0.2 * rng.float())
+  var sensor = random.new(rng.below(1_000_000))
+  reported(1.0, timing, edit rng, t => {
+    (x, y) = on_circle(radius + shake * (8.0 * tau * t).sin(), start + speed * t / (tau * radius))
+    (x + noise * sensor.normal(), y + noise * sensor.normal())
+  })
+}
+
+fn expect_steps_once_rounded(seed: u32, timing: Timing) {
+  var rng = random.new(seed)
+  (samples, step) = (any_pen_line(edit rng, timing), any_size(edit rng, 0.5, 4.0))
+  rounded = samples.map(sample => {
+    (x, y) = (to_pixels(sample.at.x), to_pixels(sample.at.y))
+    Sample { ..sample, at: Point.from_pixels(step * (x / step).round(), step * (y / step).round()) }
+  })
+
+  expect sure_step_of(samples) is none
+  expect (sure_step_of(rounded) else 0.0).is_near(step, 0.02)
+}
+
+test "a line surely moves in steps just when it's been rounded to them" (
+  seed: u32,
+  timing: Timing,
+) {
+  expect_steps_once_rounded(seed, timing)
+}
+
+test "steps are found in a quick, uneven line whose pace seldom changes by just one" {
+  expect_steps_once_rounded(3_733_043_194, :taken_unevenly)
+}
+
+expect sure_step_of(line(0, (0, 0), (2, 1), each(0..5))) is none
 expect step_of([]) is none
 expect step_of(line(0, (0, 0), (2, 1), 50)) is none
