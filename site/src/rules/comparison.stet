@@ -30,12 +30,14 @@ pub table Change | label: Str {
 
 pub Change is fields.Fields
 
-pub data Side { diagnosis: Diagnosis, has_pressure: Bool }
+// `step` is in pixels, if the side moves in whole ones.
+pub data Side { diagnosis: Diagnosis, has_pressure: Bool, step: F64? }
 
 pub fn Side.of(session: Session, findings: [Finding], device: Device) -> Side {
   Side {
     diagnosis: diagnosis_of(session, findings, device),
     has_pressure: has_pressure(session.recording, device),
+    step: session.step_of(device),
   }
 }
 
@@ -120,12 +122,15 @@ spec fn Side.is_measurably_worse(self, other: Side, trouble: Trouble) -> Bool {
   @has_measured(trouble) and other.has_measured(trouble) and @is_far_worse(other, trouble)
 }
 
-// The rules for a change that the pen alone could have made, where this side is the worse one.
+// The rules for a change that may not be this row's own, where this side is the worse one.
 spec fn Side.may_only_seem_worse(self, other: Side, trouble: Trouble) -> Bool {
   (own, others) = (@diagnosis.roughness, other.diagnosis.roughness)
+  are_both_within_half_a_step = @step is some(step) and other.step is some(others_step)
+    and own.jitter <= step / 2.0 and others.jitter <= others_step / 2.0
   @is_measurably_worse(other, trouble) and match trouble {
     :tremor => others.tremor() + others.jitter > 0.75 * own.tremor()
-    :hooks => other.is_measurably_worse(self, :jitter)
+    :jitter => are_both_within_half_a_step
+    :hooks => other.is_measurably_worse(self, :jitter) and not are_both_within_half_a_step
     else => false
   }
 }
@@ -149,8 +154,9 @@ pub fn change_in(trouble: Trouble, before: Side, after: Side) -> Change {
 
 pub type When = before | after
 
-// Why figures that differ may not mean a change. Something is hidden by one side's jitter.
-pub type Doubt = hidden_tremor(When) | hidden_hooks(When)
+// Why figures that differ may not mean a change. One side's jitter may hide a tremor or hooks, and
+// how much jitter whole steps make depends on the hand.
+pub type Doubt = hidden_tremor(When) | hidden_hooks(When) | whole_steps
 
 pub fn doubt_about(trouble: Trouble, before: Side, after: Side) -> Doubt? {
   // There's a reason for just the rows that are in doubt, and it names the side that seems better.
@@ -162,14 +168,17 @@ pub fn doubt_about(trouble: Trouble, before: Side, after: Side) -> Doubt? {
       and if when == :after { seems_better } else { seems_worse }
     some(:hidden_hooks(when)) => trouble == :hooks
       and if when == :after { seems_better } else { seems_worse }
+    some(:whole_steps) => trouble == :jitter and (seems_better or seems_worse)
   }
 
+  is_only_steps = before.has_only_steps() and after.has_only_steps()
   jitter = apparent_change(:jitter, before, after)
   match (trouble, apparent_change(trouble, before, after)) {
     (:tremor, :better) if after.may_hide_tremor_of(before) => :hidden_tremor(:after)
     (:tremor, :worse) if before.may_hide_tremor_of(after) => :hidden_tremor(:before)
-    (:hooks, :better) if jitter == :worse => :hidden_hooks(:after)
-    (:hooks, :worse) if jitter == :better => :hidden_hooks(:before)
+    (:jitter, :better | :worse) if is_only_steps => :whole_steps
+    (:hooks, :better) if jitter == :worse and not is_only_steps => :hidden_hooks(:after)
+    (:hooks, :worse) if jitter == :better and not is_only_steps => :hidden_hooks(:before)
     else => none
   }
 }
@@ -177,6 +186,11 @@ pub fn doubt_about(trouble: Trouble, before: Side, after: Side) -> Doubt? {
 fn Side.may_hide_tremor_of(self, other: Side) -> Bool {
   roughness = @diagnosis.roughness
   roughness.tremor() + roughness.jitter > changed_size * other.diagnosis.roughness.tremor()
+}
+
+// Steps alone make up to half a step of jitter.
+fn Side.has_only_steps(self) -> Bool {
+  @step is some(step) and @diagnosis.roughness.jitter <= step / 2.0
 }
 
 // What one row's figures say, if they're taken at their word.

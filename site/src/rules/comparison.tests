@@ -1,3 +1,4 @@
+import math { tau }
 import random
 import ./cases {
   Drawn, always_full, any_lines, blobbed, broken, dot, hooked, in_steps, noisy, plain, repeated,
@@ -5,7 +6,7 @@ import ./cases {
 }
 import ./diagnosis { clues }
 import ./findings { findings_in }
-import ./helpers { any_size }
+import ./helpers { along, any_size, stroke_of }
 import ./wobble { Roughness }
 
 // Two takes from a pen.
@@ -126,10 +127,25 @@ test "a real change in the pen shows, if it has left its steps or had more jitte
   expect changes(in_steps(with_noise(lines, 1.5)), in_steps(lines))[1] == :better
 }
 
-fn with_wobble(wobble: F64, jitter: F64) -> Side {
+test "a sound pen's quick lines aren't taken for steps" {
+  quick = [
+    stroke_of(along(t => (400.0 * t, 300.0 * t + 0.3 * (8.0 * tau * t).sin()), per_second: 60)),
+  ]
+  lines = with_noise(repeated(3, quick), 0.05)
+  expect changes(in_steps(repeated(3, sloped())), lines)[1] == :better
+}
+
+test "hooks go by the jitter row as it's shown, so they count where it says Can't tell" {
+  sides = sides_of(in_steps(repeated(10, hooked(shake: 1.0))), in_steps(repeated(10, sloped())))
+  expect apparent_change(:jitter, sides[0], sides[1]) == :worse
+  expect change_in(:jitter, sides[0], sides[1]) == :unknown
+  expect change_in(:hooks, sides[0], sides[1]) == :better
+}
+
+fn with_wobble(wobble: F64, jitter: F64, step: F64? = none) -> Side {
   roughness = Roughness { count: 1000, wobble, jitter }
   diagnosis = Diagnosis { device: :pen, roughness, clues: clues(roughness, []), lines: [] }
-  Side { diagnosis, has_pressure: true }
+  Side { diagnosis, has_pressure: true, step }
 }
 
 test "three quarters is a change, but not from a size that's too slight to name" {
@@ -150,6 +166,21 @@ test "a tremor has only fallen if it's at most three quarters with its own side'
   expect change_in(:tremor, with_wobble(0.5, 0.0), with_wobble(0.375, 0.375)) == :better
   expect change_in(:tremor, with_wobble(0.625, 0.375), with_wobble(0.375, 0.0)) == :better
   expect change_in(:tremor, with_wobble(0.6, 0.0), with_wobble(0.625, 0.375)) == :unclear
+}
+
+test "jitter is only in doubt if each side has at most half of its own step" {
+  (was, was_step, now_step, expected) = each<(F64, F64?, F64?, Change)>(
+    (1.0, some(2.0), some(0.5), Change.unknown),
+    (1.01, some(2.0), some(0.5), Change.better),
+    (1.0, some(2.0), some(0.49), Change.better),
+    (1.0, some(2.0), none, Change.better),
+    (0.3, some(2.0), some(0.5), Change.unclear),
+  )
+  expect change_in(
+    :jitter,
+    with_wobble(was, was, step: was_step),
+    with_wobble(0.25, 0.25, step: now_step),
+  ) == expected
 }
 
 // A gap that's within rounding of the limit is just at it, which isn't over it.

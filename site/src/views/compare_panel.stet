@@ -72,6 +72,8 @@ fn explained(doubt: Doubt, titles: (Text, Text)) -> Text {
   match doubt {
     :hidden_tremor(when) => "The jitter in {quoted(when, titles)} may hide a tremor."
     :hidden_hooks(when) => "The jitter in {quoted(when, titles)} may hide hooks."
+    :whole_steps =>
+      "Both sides move in whole steps, so their jitter may differ just from how you drew."
   }
 }
 

@@ -115,6 +115,30 @@ test "hooks that jitter may hide keep their counts, and each row in doubt has it
     == ["The jitter in “Take 2” may hide a tremor.", "The jitter in “Take 2” may hide hooks."]
 }
 
+test "jitter that steps made keeps its figures, and a sentence shows only while it's in doubt" {
+  set_time_limit(120s)
+  lines = repeated(3, sloped())
+  tab = compare([
+    in_steps(repeated(3, sloped(shake: 1.0))),
+    in_steps(with_noise(lines, 1.5)),
+    lines,
+    in_steps(lines),
+  ])
+
+  expect rows(tab)[1] == "Jitter 0.00 px 0.24 px Worse" and doubts(tab).is_empty()
+  pick(tab, "Before", "Take 2")
+  expect rows(tab)[1] == "Jitter 1.04 px 0.24 px Better" and doubts(tab).is_empty()
+  pick(tab, "Before", "Take 1")
+  expect rows(tab)[..2] == ["Tremor 0.69 px 0.00 px Better", "Jitter 0.12 px 0.24 px Can't tell"]
+  expect doubts(tab)
+    == ["Both sides move in whole steps, so their jitter may differ just from how you drew."]
+}
+
+test "a real change in the hand gets no sentence" {
+  tab = compare([with_noise(repeated(3, plain()), 0.5), repeated(3, plain(shake: 2.0))])
+  expect changes(tab)[..2] == ["Worse", "Better"] and doubts(tab).is_empty()
+}
+
 test "a sentence names its side as the menu does, and follows a new name" {
   lines = repeated(3, sloped(shake: 0.4))
   tab = compare([lines, in_steps(lines) + [plain(device: :mouse)]])
