@@ -108,6 +108,14 @@ a finger is a palm anywhere on the page, and stays one until it lifts. That incl
 - Only tested: working out a side's lines and readings, which sides are shown at first, and that the rule for
   chance, which is worked in whole numbers, is the formula below.
 
+**The three rules for telling hand from pen only ever turn a Better or a Worse into Can't tell.**
+- Proved: that, for any two sides. A row has a reason just when one of those rules turned it, and a reason
+  about hidden tremor or hooks points to the side that seems to have less. Hooks never go the opposite way to
+  jitter. Tremor is never Better or Worse if one size of shake, from 0.01 px to a million, lies between each
+  side's tremor and that tremor plus its jitter.
+- Only tested: that a real shake does read that way through noise or steps, finding whether a side moves in
+  whole steps and how large they are, and the sentences that the page makes of the reasons.
+
 **A rare finding is never hidden.**
 - Proved: a card says "Nothing found" just when it names nothing. It says "Likely cause" just when it names
   tremor, jitter, or something that's in over a twelfth of that device's lines.
@@ -201,6 +209,25 @@ and takes a device that drew in both if there is one. If only one take has ink, 
   2√(p(1−p)(1/m+1/n)), for sides of m and n lines whose joint share is p. It's Can't tell if a side has
   under three lines. So are ceilings if a side has no pressure, and hooks if it has over 0.5 px of jitter.
 - In place of a figure that it lacks, a side says "Not measured", "May be hidden" or "No pressure".
+
+Three rules then turn a Better or a Worse into Can't tell, where a change in the pen could pass for one in the
+hand, or the other way round. The row keeps both figures, and a sentence under the table says why. No other
+Can't tell gets a sentence. The rules go by the figures before they're rounded.
+
+1. **Tremor,** if the smaller tremor plus that side's jitter is over three quarters of the larger tremor.
+2. **Hooks,** if they would go the opposite way to the jitter row, as that's shown.
+3. **Jitter,** if both sides move in whole steps, and neither has over half a step of jitter. A side moves in
+   whole steps if over half of its measured samples are in strokes that do. Each side has its own step, which is
+   the root mean square over those samples if its strokes' steps differ.
+
+The samples can't always tell a hand from a pen, so the rules have these limits.
+
+- They also hold back real changes: a small fall in tremor beside jitter, hooks that did get worse as the pen
+  got better, and a move from coarse steps to finer ones.
+- Hooks that a pen hides can still be Better or Worse when jitter is neither. Large steps hide short hooks,
+  and on level lines they make no jitter.
+- Steps of under 0.2 px don't count, and nor does a stroke whose every move is the same, as it shows no steps.
+- Once in a while, a shake in whole steps reads as over half a step of jitter, which then gets a verdict.
 
 ## Where the brief was silent
 

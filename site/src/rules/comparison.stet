@@ -125,8 +125,10 @@ spec fn Side.is_measurably_worse(self, other: Side, trouble: Trouble) -> Bool {
 // The rules for a change that may not be this row's own, where this side is the worse one.
 spec fn Side.may_only_seem_worse(self, other: Side, trouble: Trouble) -> Bool {
   (own, others) = (@diagnosis.roughness, other.diagnosis.roughness)
-  are_both_within_half_a_step = @step is some(step) and other.step is some(others_step)
-    and own.jitter <= step / 2.0 and others.jitter <= others_step / 2.0
+  are_both_within_half_a_step = @step is some(step)
+    and other.step is some(others_step)
+    and own.jitter <= step / 2.0
+    and others.jitter <= others_step / 2.0
   @is_measurably_worse(other, trouble) and match trouble {
     :tremor => others.tremor() + others.jitter > 0.75 * own.tremor()
     :jitter => are_both_within_half_a_step

@@ -61,7 +61,16 @@ test "the help lists the keys, and explains takes" {
   tab = open_tab("/")
   tab.click("Help")
   expect tab.has_text(role(:dialog), "Next finding")
-  for words in ["New take", "Previous take", "Now and then", "Compare", "Can't tell"] {
+  for words in [
+    "New take",
+    "Previous take",
+    "Now and then",
+    "Compare",
+    "Can't tell",
+    "plus that side's jitter",
+    "half a step",
+    "opposite way",
+  ] {
     expect tab.has_text(role(:dialog), words)
   }
 

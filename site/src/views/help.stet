@@ -52,6 +52,13 @@ pub view Help(on.close) {
           "Tremor and jitter can't be compared if a side has nothing to measure, or one may be hidden there. "
           "Findings need three lines on each side. Ceilings need pressure too, and hooks need no more than 0.5 px of jitter."
         </p>
+        <h3>"Hand or pen?"</h3>
+        <p>
+          "Three rules turn a Better or a Worse into Can't tell, and a sentence under the table then says why. "
+          "Tremor can't be told if the smaller tremor plus that side's jitter is over three quarters of the larger. "
+          "Jitter can't if most of each side's measured ink moves in whole steps, and neither has over half a step of jitter. "
+          "Hooks can't if they'd go the opposite way to the jitter row."
+        </p>
         <p class="aside">
           "The paper is 1000 px wide, whatever size it shows at. A rest longer than 0.6 s is shortened to that. "
           "The sample sessions are simulated, and nothing that you draw leaves this browser."
