@@ -64,8 +64,7 @@ pub fn sloped(shake: F64 = 0.0) -> Drawn {
 
 pub fn repeated(count: Size, line: Drawn) -> List<Drawn> { List.filled(count, line) }
 
-// Lines and arcs at any slant and speed. The hand swings by `shake` pixels each way. A seed gives
-// the same courses whatever the hand does.
+// Lines and arcs at any slant and speed. The hand swings by `shake` pixels each way.
 pub fn any_lines(seed: Int, count: Size, shake: F64 = 0.0) -> List<Drawn> {
   var rng = random.new(seed)
   List.filled_by(count, _ => {

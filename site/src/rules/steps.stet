@@ -26,8 +26,10 @@ pub fn sure_step_of(samples: [Sample]) -> F64? {
   least = try least_change(moves)
   (lengths, changes) = (lengths_of(moves), changes_of_pace(moves).filter(it => it > rounding))
 
-  // A quick line that's sampled unevenly may seldom change its pace by just one step.
-  for step in [least, least / 2.0] {
+  // A quick line that's sampled unevenly may seldom change its pace by just one step, but some two
+  // of its changes will differ by one.
+  steps_in_least = least_gap(changes).map(gap => max((least / F64(gap)).round(), 1.0)) else 1.0
+  for step in [least, least / steps_in_least] {
     if step >= F64(finest_step) and are_whole(lengths, step) and are_whole(changes, step) {
       return step / F64(pixel)
     }
@@ -72,4 +74,10 @@ fn changes_of_pace(moves: [Vector]) -> List<Int> {
   }
 
   changes
+}
+
+fn least_gap(changes: [Int]) -> Int? {
+  sorted = changes.sorted()
+  gaps = List.filled_by(max(sorted.size - 1, 0), i => sorted[i + 1] - sorted[i])
+  gaps.filter(gap => gap > rounding).min()
 }

@@ -58,7 +58,7 @@ test "a line surely moves in steps just when it's been rounded to them" (
 }
 
 test "steps are found in a quick, uneven line whose pace seldom changes by just one" {
-  expect_steps_once_rounded(3_733_043_194, :taken_unevenly)
+  expect_steps_once_rounded(each<u32>(3_733_043_194, 4_021_579_395), :taken_unevenly)
 }
 
 expect sure_step_of(line(0, (0, 0), (2, 1), each(0..5))) is none
