@@ -226,7 +226,8 @@ The samples can't always tell a hand from a pen, so the rules have these limits.
   got better, and a move from coarse steps to finer ones.
 - Hooks that a pen hides can still be Better or Worse when jitter is neither. Large steps hide short hooks,
   and on level lines they make no jitter.
-- Steps of under 0.2 px don't count, and nor does a stroke whose every move is the same, as it shows no steps.
+- Steps of under 0.2 px don't count, and a stroke shows none if all of its moves are the same, or all on each
+  side of one corner.
 - Once in a while, a shake in whole steps reads as over half a step of jitter, which then gets a verdict.
 
 ## Where the brief was silent

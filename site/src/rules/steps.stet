@@ -26,6 +26,9 @@ pub fn sure_step_of(samples: [Sample]) -> F64? {
   least = try least_change(moves)
   (lengths, changes) = (lengths_of(moves), changes_of_pace(moves).filter(it => it > rounding))
 
+  // A lone corner changes x and y once each, and some step would fit any two changes.
+  if changes.size <= 2 { return none }
+
   // A quick line that's sampled unevenly may seldom change its pace by just one step, but some two
   // of its changes will differ by one.
   steps_in_least = least_gap(changes).map(gap => max((least / F64(gap)).round(), 1.0)) else 1.0

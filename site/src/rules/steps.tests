@@ -1,5 +1,6 @@
 import math { tau }
 import random
+import ./cases { hooked }
 import ./geometry { Point, to_pixels }
 import ./helpers { Timing, along, any_size, line, on_circle, reported }
 
@@ -59,6 +60,10 @@ test "a line surely moves in steps just when it's been rounded to them" (
 
 test "steps are found in a quick, uneven line whose pace seldom changes by just one" {
   expect_steps_once_rounded(each<u32>(3_733_043_194, 4_021_579_395), :taken_unevenly)
+}
+
+test "a hook on an even line isn't a sign of steps" {
+  expect sure_step_of(hooked(pixels: each(4..=25))[0].samples) is none
 }
 
 expect sure_step_of(line(0, (0, 0), (2, 1), each(0..5))) is none
