@@ -16,10 +16,11 @@ simulated pens. The seven sample sessions are simulated too, and the diagnosis i
 ## Using it
 
 - **Draw your own** opens your sheet, which outlasts a reload but not the tab. **Save** and **Open**
-  keep a session as a file. The browser asks before you leave strokes, or their names, unsaved.
+  keep a session as a file. The browser asks before you leave strokes, their names or a removal unsaved.
 - **Drag along a trace** to light up its ink. Scroll or pinch to zoom, down to single samples.
   By keys, step to a sample, and press **I** or **O** to start or end the selection there.
 - **Click a line, or drag a box round ink,** to find its trace. On your sheet, choose **Select** first.
+- **Remove** (**Delete** or **Backspace**) takes the strokes that you've selected off your sheet, in any take.
 - **Findings** lists each hook, ceiling and dropout, and the close-up magnifies the one you choose.
 - **Smoothing** shows the wobble that each setting leaves and the lag that it adds. Draw with the
   preview on to feel the lag, or **Replay** to watch the ink trail the pen.
@@ -197,6 +198,22 @@ a shaky hand, nor a steady hand for a jittery pen. Chance can still do either, i
   are counted apart from the others there, and together with them in Compare.
 - A card says "Now and then" if it names no tremor or jitter, and each of its kinds of finding is in at
   most one in twelve of that device's lines.
+
+## Removing strokes
+
+- Remove is only on your sheet. It takes out every stroke that has a selected sample, whole, and no other. It
+  asks first, and can't be undone. Afterward nothing is selected.
+- The timeline closes up. The stroke after a removed one starts when the removed one did, or the first of several
+  in a row, and all that follows moves up with it, in later takes too. A stroke that moves keeps its samples'
+  places and pressures, and the times between them, so no other take's findings or advice change.
+- There's one exception, since a break is a dropout only if it's brief. If closing up would make a dropout of a
+  break that was over 80 ms long, it's only shortened to 81 ms. That takes a removed stroke that began within 80 ms
+  of the line before it, and a line after it that goes on the same way.
+- An older take that loses all of its strokes goes too, and the newest is then chosen. A take without a name goes
+  by its new number. The newest stays, and if that leaves the paper empty, the tool turns to Draw.
+- A side that was picked in Compare stays picked while that device has ink in that take. Otherwise it goes back to
+  its usual choice.
+- A removal outlasts a reload, and is in what's saved. It's an unsaved change, so long as any ink is left.
 
 ## Comparing
 
