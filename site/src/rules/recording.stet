@@ -1,4 +1,5 @@
-// What the pointer reported. Samples can be added, and nothing can change one afterward.
+// What the pointer reported. Samples can be added, and nothing can change one afterward, though a
+// whole stroke can be copied to an earlier time.
 import json { Json }
 import ./geometry { Point }
 
@@ -58,6 +59,29 @@ pub fn Stroke.add(edit self, sample: Sample) {
   @samples.push(Sample { ..sample, time: max(sample.time, @end()) })
 }
 
+// The same stroke, if it had been drawn `lead` microseconds earlier.
+pub fn Stroke.earlier_by(self, lead: Int) -> Stroke {
+  require 0 <= lead <= @start()
+  claim result.is_earlier_copy(self, lead)
+
+  Stroke { device: @device, samples: @samples.map(it => Sample { ..it, time: it.time - lead }) }
+}
+
+// It has all of the other's samples, with their places, their pressures and the times between them.
+pub spec fn Stroke.is_earlier_copy(self, other: Stroke, lead: Int) -> Bool {
+  @device == other.device and @samples.size == other.samples.size and every i, sample in @samples {
+    sample.at == other.samples[i].at
+      and sample.pressure == other.samples[i].pressure
+      and sample.time == other.samples[i].time - lead
+  }
+}
+
+// Its samples, timed from its own start. They're the same wherever the stroke is on the clock.
+pub fn Stroke.from_zero(self) -> List<Sample> { @earlier_by(@start()).samples }
+
+// The position of one of a recording's strokes, and how much earlier it's to start.
+pub data Move { stroke: Int, lead: Int }
+
 pub type Recording { pub readonly strokes: List<Stroke> }
   // One stroke ends before the next begins.
   claim every i in 1..@strokes.size { @strokes[i - 1].end() <= @strokes[i].start() }
@@ -85,6 +109,22 @@ pub fn Recording.add(edit self, stroke: Stroke) -> Bool {
   if stroke.start() < @end() { return false }
   @strokes.push(stroke)
   true
+}
+
+// Just the strokes that have a move, each at its new time.
+pub fn Recording.moved(self, moves: [Move]) -> Recording {
+  claim result.strokes.size == moves.size and every i, move in moves {
+    result.strokes[i].is_earlier_copy(@strokes[move.stroke], move.lead)
+  }
+
+  var moved = Recording()
+  for move in moves {
+    if not moved.add(@strokes[move.stroke].earlier_by(move.lead)) {
+      panic("no stroke is moved past another")
+    }
+  }
+
+  moved
 }
 
 // When a stroke begins, if the pen has been up for `rest` microseconds.

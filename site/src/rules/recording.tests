@@ -23,3 +23,9 @@ test "the clock keeps a short rest and shortens a long one" {
   expect drawn.time_after(90 * second) == 620 * millisecond
   expect Recording().time_after(90 * second) == 0
 }
+
+test "a moved recording has just the strokes that were named, each as it was but earlier" {
+  drawn = recording_of([100, 200, 300].map(ms => stroke_of(line(ms, (ms, 0), (1, 0), 5))))
+  moved = drawn.moved([Move { stroke: 0, lead: 0 }, Move { stroke: 2, lead: 180 * millisecond }])
+  expect moved.strokes == [drawn.strokes[0], stroke_of(line(120, (300, 0), (1, 0), 5))]
+}

@@ -1,6 +1,6 @@
 // One take's recording, with its measurements. Each stroke is measured once, as it's added, so
 // lifting the pen stays quick however long the session gets.
-import ./recording { Device, Recording, Sample, Stroke, Time, millisecond }
+import ./recording { Device, Move, Recording, Sample, Stroke, Time, millisecond }
 import ./smoothing { smooth, windows_ms }
 import ./speed { speeds }
 import ./steps { sure_step_of }
@@ -52,8 +52,9 @@ fn trial(samples: [Sample], window_ms: Time) -> Trial {
 
 pub type Session { pub readonly recording: Recording, pub readonly studies: List<Study> }
   claim @studies.size == @recording.strokes.size
-  // What's kept for a stroke is what measuring its own samples gives.
-  claim every i, stroke in @recording.strokes { identical(@studies[i], study(stroke.samples)) }
+  // What's kept for a stroke is what measuring its own samples gives. They're timed from its start,
+  // so it stays true when the stroke is moved.
+  claim every i, stroke in @recording.strokes { identical(@studies[i], study(stroke.from_zero())) }
   claim every i, stroke in @recording.strokes { @studies[i].has_lags_of(stroke.samples) }
 
 pub fn Session.new() -> Session { Session { recording: Recording(), studies: [] } }
@@ -62,7 +63,7 @@ pub fn Session.of(recording: Recording) -> Session {
   // Measuring and trying the stabilizer leave every recorded sample as it was.
   claim result.recording == recording
 
-  Session { recording, studies: recording.strokes.map(stroke => study(stroke.samples)) }
+  Session { recording, studies: recording.strokes.map(stroke => study(stroke.from_zero())) }
 }
 
 // Returns false for a stroke that begins before the last one ended.
@@ -72,8 +73,16 @@ pub fn Session.add(edit self, stroke: Stroke) -> Bool {
     == if result { old @recording.strokes + [stroke] } else { old @recording.strokes }
 
   if not @recording.add(stroke) { return false }
-  @studies.push(study(stroke.samples))
+  @studies.push(study(stroke.from_zero()))
   true
+}
+
+// Just the strokes that have a move, each at its new time. None has to be measured again.
+pub fn Session.moved(self, moves: [Move]) -> Session {
+  claim result.recording == @recording.moved(moves)
+  claim identical(result.studies, moves.map(move => @studies[move.stroke]))
+
+  Session { recording: @recording.moved(moves), studies: moves.map(move => @studies[move.stroke]) }
 }
 
 fn study(samples: [Sample]) -> Study {
@@ -121,7 +130,7 @@ spec fn Session.strokes_of(self, device: Device) -> [Stroke] {
 spec fn tried_on(strokes: [Stroke], level: Int) -> [Trial] {
   require 0 <= level < windows_ms.size
 
-  strokes.map(stroke => study(stroke.samples).trials[level])
+  strokes.map(stroke => study(stroke.from_zero()).trials[level])
 }
 
 // How ragged one device's strokes are at a setting. The first is no smoothing.

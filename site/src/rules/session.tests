@@ -1,8 +1,11 @@
 import math { tau }
+import random
 import ./cases { Drawn, dot, in_steps, laid_out, plain, repeated, sloped }
 import ./findings { findings_in }
 import ./geometry { Point }
-import ./helpers { along, drawn_at, line, long_line, recording_of, stroke_of, traced }
+import ./helpers {
+  Timing, along, drawn_at, line, long_line, recording_of, reported, stroke_of, traced,
+}
 
 fn shaking(pixels: F64, per_second: F64) -> List<Outcome> {
   samples = along(t => (100.0 * t, pixels * (per_second * tau * t).sin()))
@@ -114,4 +117,15 @@ test "steps of two sizes are averaged as jitter is" {
     2.24,
     0.01,
   )
+}
+
+test "a stroke that's moved keeps what measuring it would give, at either time" (seed: u16) {
+  var rng = random.new(seed)
+  timing = Timing.all[rng.below(Timing.all.size)]
+  samples = reported(0.6, timing, edit rng, t => (200.0 * t, (8.0 * tau * t).sin()))
+  late = drawn_at(rng.below(999_000_000), samples, :pen)
+  moved =
+    Session.of(recording_of([late])).moved([Move { stroke: 0, lead: rng.below(late.start() + 1) }])
+  expect moved.studies == [study(late.samples)]
+  expect moved.studies == [study(moved.recording.strokes[0].samples)]
 }
