@@ -15,6 +15,13 @@ pub fn Selection.has(self, stroke: Int, sample: Int) -> Bool {
 
 pub fn Selection.is_empty(self) -> Bool { @strokes.all(spans => spans.is_empty()) }
 
+// Whether any of a stroke's samples is selected.
+pub fn Selection.touches(self, stroke: Int) -> Bool {
+  claim result == any sample: Int { @has(stroke, sample) }
+
+  0 <= stroke < @strokes.size and not @strokes[stroke].is_empty()
+}
+
 // What a drag along the timeline selects.
 pub fn during(recording: Recording, period: Period) -> Selection {
   claim every i, stroke in recording.strokes {

@@ -1,7 +1,9 @@
 // A session's takes. They share one clock, but each has a recording of its own, so whatever is
 // found or advised for one can't rest on another's strokes.
 import unicode
-import ./recording { Recording, Stroke, longest_rest, strokes_lie_within }
+import ./recording { Move, Recording, Stroke, longest_rest, strokes_lie_within }
+import ./removal { closing_up, lead_after }
+import ./selection { Selection }
 import ./session { Session }
 
 pub const most_takes = 12
@@ -82,6 +84,27 @@ pub fn Takes.rename(edit self, number: Int, name: Name) {
   }
 
   @all[number].name = name
+}
+
+// Takes out each of a take's strokes that has a selected sample, and closes up the timeline. Returns
+// whether the take went too.
+pub fn Takes.remove(edit self, number: Int, selection: Selection) -> Bool {
+  require 0 <= number < @all.size
+
+  own = @all[number].session.recording
+  moves = closing_up(own, selection)
+  if @all.get(number + 1) is some(next) and not next.is_empty() {
+    lead = lead_after(own, moves, own.strokes.size, next.session.recording.start())
+    for edit later in @all[number + 1..] {
+      count = later.session.recording.strokes.size
+      later.session = later.session.moved(List.filled_by(count, stroke => Move { stroke, lead }))
+    }
+  }
+
+  @all[number].session = @all[number].session.moved(moves)
+  goes_too = moves.is_empty() and number < @all.size - 1
+  if goes_too { _ = @all.remove(number) }
+  goes_too
 }
 
 // Where a take begins on the timeline, which is halfway through the rest before it.

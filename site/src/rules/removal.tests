@@ -1,0 +1,125 @@
+import ./cases { blobbed, broken, hooked, noisy, plain, repeated, takes_of, with_takes }
+import ./diagnosis { diagnosis_of }
+import ./findings { findings_in }
+import ./helpers { line, stroke_of }
+import ./recording { Device, Sample, Stroke, millisecond }
+import ./spans { Span }
+import ./takes { Takes }
+
+// One sample of each of these strokes.
+fn touching(strokes: [Int]) -> Selection {
+  rows: List<List<Span>> = List.filled_by((strokes.max() else -1) + 1, i => if strokes.has(i) {
+    [Span { from: 0, to: 1 }]
+  } else {
+    []
+  })
+
+  Selection { strokes: rows }
+}
+
+fn without(take takes: Takes, number: Int, strokes: [Int]) -> Takes {
+  _ = takes.remove(number, touching(strokes))
+  takes
+}
+
+// When each take's strokes start, in milliseconds.
+fn starts(takes: Takes) -> List<List<Int>> {
+  takes.all.map(one => one.session.recording.strokes.map(stroke => stroke.start() / millisecond))
+}
+
+fn dash(ms: Int) -> Stroke { stroke_of(line(ms, (0, 0), (2, 0), 3)) }
+
+test "the stroke after removed ones starts when the first of them did, even in a later take" {
+  takes = with_takes([[100, 300, 600, 1000].map(dash), [1500, 2100].map(dash)])
+  expect starts(without(takes, 0, [1])) == [[100, 300, 700], [1200, 1800]]
+  expect starts(without(takes, 0, [0, 1])) == [[100, 500], [1000, 1600]]
+  expect starts(without(takes, 0, [0, 2])) == [[100, 400], [900, 1500]]
+  expect starts(without(takes, 0, [2, 3])) == [[100, 300], [600, 1200]]
+  expect starts(without(takes, 1, [0])) == [[100, 300, 600, 1000], [1500]]
+  expect without(takes, 0, []) == takes
+}
+
+test "an older take goes with its last stroke, and the newest stays" {
+  var takes = takes_of(repeated(3, plain()).map(it => repeated(1, it)))
+  takes.rename(1, "new nib")
+  expect takes.remove(0, touching([0]))
+  expect [0, 1].map(it => takes.title(it)) == ["new nib", "Take 2"]
+  expect starts(takes) == [[0], [2500]]
+  expect not takes.remove(1, touching([0])) and starts(takes) == [[0], []]
+  expect takes.remove(0, touching([0])) and takes == Takes()
+}
+
+test "a removal changes nothing that's found or advised for another take" {
+  drawn = [hooked(), broken(), blobbed(percent: 80), blobbed(percent: 80), noisy(1)]
+  (before, number) = (takes_of([drawn, drawn, drawn]), each(0..3))
+  after = without(before, number, [0, 2, 5])
+  for other in 0..3 {
+    if other == number { continue }
+    (was, own) = (before.all[other].session, after.all[other].session)
+    expect findings_in(own.recording) == findings_in(was.recording)
+    expect findings_in(own.recording).size == 4
+    expect own.outcomes_of(:pen) == was.outcomes_of(:pen)
+    expect diagnosis_of(own, findings_in(own.recording), :pen)
+      == diagnosis_of(was, findings_in(was.recording), :pen)
+  }
+}
+
+// A stroke of a generated sheet. They all start from the same side, so no two make a dropout.
+data Planned { rest_ms: u8, length: u8, device: Device, starts_take: Bool, is_selected: Bool }
+
+data Placed { take_number: Int, device: Device, samples: List<Sample>, is_selected: Bool }
+
+fn placed(plan: [Planned]) -> List<Placed> {
+  var all = List<Placed>(), ms = 0, take_number = 0
+  for i, it in plan {
+    if it.starts_take and i > 0 and take_number < 11 { take_number += 1 }
+    ms += it.rest_ms
+    samples = line(ms, (0, i), (2, 0), 3 + it.length % 4, percent: i % 100)
+    ms = samples[samples.size - 1].time / millisecond
+    all.push(Placed { take_number, device: it.device, samples, is_selected: it.is_selected })
+  }
+
+  all
+}
+
+// It has a take for each number up to `newest` that has strokes, and always for `newest`.
+fn sheet_of(all: [Placed], newest: Int) -> Takes {
+  var own = List<List<Stroke>>(), numbers = List<Int>()
+  for number in 0..=newest {
+    strokes = all.filter(it => it.take_number == number)
+    if strokes.is_empty() and number < newest { continue }
+    own.push(strokes.map(it => stroke_of(it.samples, device: it.device)))
+    numbers.push(number)
+  }
+
+  var takes = with_takes(own)
+  for i, number in numbers { takes.rename(i, "try {number}") }
+  takes
+}
+
+// The ticket's words, for one stroke at a time.
+fn slowly_without(take all: List<Placed>, number: Int) -> List<Placed> {
+  while all.find_where(it => it.take_number == number and it.is_selected) is some(position) {
+    gone = all.remove(position)
+    lead = (all.get(position) else break).samples[0].time - gone.samples[0].time
+    for edit later in all[position..] {
+      for edit sample in later.samples { sample.time -= lead }
+    }
+  }
+
+  all
+}
+
+test "removing strokes together is the same as removing them one by one" (
+  plan: List<Planned>,
+  which: u8,
+  ends_empty: Bool,
+) {
+  all = placed(plan)
+  newest = all.last().map(it => min(it.take_number + Int(ends_empty), 11)) else 0
+  number = Int(which) % (newest + 1)
+  own = all.filter(it => it.take_number == number)
+  selected = List.filled_by(own.size, i => i).filter(i => own[i].is_selected)
+  expect without(sheet_of(all, newest), number, selected)
+    == sheet_of(slowly_without(all, number), newest)
+}
