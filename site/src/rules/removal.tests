@@ -1,5 +1,6 @@
 import ./cases { blobbed, broken, hooked, noisy, plain, repeated, takes_of, with_takes }
 import ./diagnosis { diagnosis_of }
+import ./dropouts { dropouts }
 import ./findings { findings_in }
 import ./helpers { line, stroke_of }
 import ./recording { Device, Sample, Stroke, millisecond }
@@ -122,4 +123,59 @@ test "removing strokes together is the same as removing them one by one" (
   selected = List.filled_by(own.size, i => i).filter(i => own[i].is_selected)
   expect without(sheet_of(all, newest), number, selected)
     == sheet_of(slowly_without(all, number), newest)
+}
+
+// A level line of 40 px that lasts 100 ms.
+fn level(ms: Int, x: Int, y: Int = 0) -> Stroke { stroke_of(line(ms, (x, y), (2, 0), 21)) }
+
+fn dropout_count(takes: Takes) -> Int { dropouts(takes.all[0].session.recording).size }
+
+test "closing up makes no dropout of a break that was long" {
+  takes = with_takes([[level(0, 0), level(130, 0, y: 300), level(700, 50)], [level(1300, 0)]])
+  after = without(takes, 0, [1])
+  expect dropout_count(takes) == 0 and dropout_count(after) == 0
+  expect starts(after) == [[0, 181], [781]]
+}
+
+test "any other break closes up all the way, however brief that makes it" {
+  (first, smear) = (level(0, 0), level(130, 0, y: 300))
+  hatching = with_takes([[first, smear, level(700, 0, y: 10)]])
+  expect starts(without(hatching, 0, [1])) == [[0, 130]]
+  other_take = with_takes([[first, smear], [level(700, 50)]])
+  expect starts(without(other_take, 0, [1])) == [[0], [130]]
+}
+
+test "a break that was brief is still a dropout, once the speck in it has gone" {
+  speck = stroke_of(line(130, (45, 0), (0, 0), 1))
+  for (ms, start, count) in [(180, 130, 1), (181, 181, 0), (200, 181, 0)] {
+    after = without(with_takes([[level(0, 0), speck, level(ms, 50)]]), 0, [1])
+    expect starts(after) == [[0, start]] and dropout_count(after) == count
+  }
+}
+
+// A piece of one long level line, or a stray beside it. Its first samples may have no pressure.
+data Dash { rest_ms: u8, length: u8, faded: u8, is_stray: Bool, is_selected: Bool }
+
+test "the ink on the two sides of a dropout was drawn within 80 ms, whatever is removed" (
+  dashes: List<Dash>,
+) {
+  var strokes = List<Stroke>(), kept = List<Stroke>(), selected = List<Int>(), ms = 0
+  for i, it in dashes.first_items(40) {
+    ms += it.rest_ms % 100
+    var samples = line(ms, (20 * i, if it.is_stray { 300 } else { 0 }), (2, 0), 1 + it.length % 9)
+    for j, edit sample in samples {
+      sample.pressure = if j < it.faded % 3 { 0 } else { 3_000 + j }
+    }
+
+    ms = samples[samples.size - 1].time / millisecond
+    strokes.push(stroke_of(samples))
+    if it.is_selected { selected.push(i) } else { kept.push(stroke_of(samples)) }
+  }
+
+  after = without(with_takes([strokes]), 0, selected).joined()
+  expect after.strokes.map(it => it.from_zero()) == kept.map(it => it.from_zero())
+  expect dropouts(after).all(gap => {
+    (last, next) = (kept[gap.last.stroke], kept[gap.next.stroke])
+    next.samples[gap.next.sample].time - last.samples[gap.last.sample].time <= 80 * millisecond
+  })
 }

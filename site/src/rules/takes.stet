@@ -2,7 +2,7 @@
 // found or advised for one can't rest on another's strokes.
 import unicode
 import ./recording { Move, Recording, Stroke, longest_rest, strokes_lie_within }
-import ./removal { closing_up, lead_after }
+import ./removal { lead_after, moves_without }
 import ./selection { Selection }
 import ./session { Session }
 
@@ -92,7 +92,7 @@ pub fn Takes.remove(edit self, number: Int, selection: Selection) -> Bool {
   require 0 <= number < @all.size
 
   own = @all[number].session.recording
-  moves = closing_up(own, selection)
+  moves = moves_without(own, selection)
   if @all.get(number + 1) is some(next) and not next.is_empty() {
     lead = lead_after(own, moves, own.strokes.size, next.session.recording.start())
     for edit later in @all[number + 1..] {
