@@ -25,6 +25,14 @@ pub fn picks_in(takes: Takes) -> List<Pick> {
   picks
 }
 
+// Where a side is now, if it still has ink. `gone` is the number that a removed take had.
+pub fn Pick.after_removal(self, gone: Int?, takes: Takes) -> Pick? {
+  if gone == @number { return none }
+  moved_up = gone is some(number) and number < @number
+  pick = Pick { ..self, number: if moved_up { @number - 1 } else { @number } }
+  if picks_in(takes).has(pick) { pick } else { none }
+}
+
 // The last two takes with ink, by the same device if one drew in both. A lone take's first two
 // devices are compared with each other.
 pub fn usual_pair(picks: [Pick]) -> (Pick, Pick)? {
