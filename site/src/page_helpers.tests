@@ -1,9 +1,9 @@
 // Steps that the page's tests share.
 import math { tau }
-import test_tabs { BrowserTab, css, open_tab, wait }
+import test_tabs { BrowserTab, css, open_tab, role, wait }
 import ./rules/helpers { along, line, recording_of, sample, stroke_of, write_recording }
 import ./rules/recording { Stroke }
-import ./rules/session_file { read_takes, write_takes }
+import ./rules/session_file { read_takes, write_stroke, write_takes }
 import ./rules/takes { Takes }
 
 pub fn open_file(tab: BrowserTab, name: Str, contents: Str) {
@@ -83,6 +83,20 @@ pub fn open_sheet() -> BrowserTab {
   tab
 }
 
+// Her own sheet after a reload, with Select chosen. A test's pointer is a mouse, so this is how a
+// pen's strokes get there.
+pub fn open_sheet_of(takes: Takes) -> BrowserTab {
+  tab = open_tab("/")
+  for i, stroke in takes.joined().strokes { tab.store(:tab, "stroke-{i}", write_stroke(stroke)) }
+  for number, one in takes.all {
+    tab.store(:tab, "take-{takes.strokes_before(number)}", one.name)
+  }
+
+  tab.reload()
+  tab.click("Select")
+  tab
+}
+
 // Draws with the mouse, and takes 20 ms to get from each point to the next.
 pub fn draw(tab: BrowserTab, points: [(Int, Int)]) {
   for i, point in points {
@@ -123,6 +137,15 @@ pub fn chosen_take(tab: BrowserTab) -> Text { tab.texts(css("#takes")).join("") 
 pub fn choose_take(tab: BrowserTab, title: Str) {
   tab.click(css("#takes"))
   tab.click(css("[role=menuitemradio]", text: title))
+}
+
+pub fn pick(tab: BrowserTab, side: Str, title: Str) { tab.type(role(:field, side), title) }
+
+pub fn picked(tab: BrowserTab) -> List<Text> {
+  titles = tab.texts(css(".sides label:first-child option"))
+  ["Before", "After"].map(side => {
+    titles[tab.value(role(:field, side)).to_int() else panic("it's a position")]
+  })
 }
 
 // The first number in an element's text.

@@ -22,6 +22,11 @@ pub fn Selection.touches(self, stroke: Int) -> Bool {
   0 <= stroke < @strokes.size and not @strokes[stroke].is_empty()
 }
 
+// The positions of the strokes that it touches, in order.
+pub fn Selection.touched(self) -> List<Int> {
+  List.filled_by(@strokes.size, stroke => stroke).filter(stroke => @touches(stroke))
+}
+
 // What a drag along the timeline selects.
 pub fn during(recording: Recording, period: Period) -> Selection {
   claim every i, stroke in recording.strokes {

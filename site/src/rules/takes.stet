@@ -44,6 +44,10 @@ pub fn Takes.title(self, number: Int) -> Text {
   if @all[number].name.is_empty() { default_title(number) } else { @all[number].name }
 }
 
+pub fn Takes.strokes_before(self, number: Int) -> Int {
+  @all[..number].sum(one => one.session.recording.strokes.size)
+}
+
 pub fn Takes.can_start_new(self) -> Bool {
   @all.size < most_takes and not @all[@newest()].is_empty()
 }
@@ -86,8 +90,8 @@ pub fn Takes.rename(edit self, number: Int, name: Name) {
   @all[number].name = name
 }
 
-// Takes out each of a take's strokes that has a selected sample, and closes up the timeline. Returns
-// whether the take went too.
+// Takes out each of a take's strokes that has a selected sample, and closes up the timeline.
+// Returns whether the take went too.
 pub fn Takes.remove(edit self, number: Int, selection: Selection) -> Bool {
   require 0 <= number < @all.size
 

@@ -15,4 +15,10 @@ pub fn pick_before(pick: Pick) { @before = pick }
 
 pub fn pick_after(pick: Pick) { @after = pick }
 
+// `gone` is the number that a removed take had.
+pub fn follow_removal(gone: Int?) {
+  @before = @before?.after_removal(gone, desk.takes)
+  @after = @after?.after_removal(gone, desk.takes)
+}
+
 pub fn forget() { (@before, @after) = (none, none) }

@@ -151,6 +151,22 @@ pub fn rename_chosen(name: Name) {
   if not @sheet.all[number].is_empty() { @saved_count = 0 }
 }
 
+pub fn remove_selected() {
+  (number, selection) = (@chosen, focus.selection)
+  first = selection.touched().first() else return
+  focus.clear()
+
+  // A stroke that's still wet is timed by the clock as it is now.
+  recorder.finish()
+  took_the_take = @sheet.remove(number, selection)
+  if took_the_take { @settled = @sheet.newest() }
+  compared.follow_removal(if took_the_take { number } else { none })
+  keeper.keep_after_removal(@sheet, @sheet.strokes_before(number) + first)
+  @saved_count = 0
+  zoom.bring_into_view(@settled)
+  if @strokes.is_empty() { start_drawing() }
+}
+
 pub fn note_saved() {
   if @source == :sheet { @saved_count = @all_on_sheet.strokes.size }
 }

@@ -41,9 +41,24 @@ pub fn keep(number: Int, stroke: Stroke) {
 
 // If this fails, no more strokes are kept either, or they'd come back in the take before.
 pub fn keep_take(takes: Takes, number: Int) {
-  first_stroke = takes.all[..number].sum(one => one.session.recording.strokes.size)
+  first_stroke = takes.strokes_before(number)
   if not Storage.set(:tab, "{take_prefix}{first_stroke}", takes.all[number].name) {
     run_out("New takes, names and strokes")
+  }
+}
+
+// A removal renumbers and moves all but the first `unchanged` strokes. It may also make room for
+// some that had none.
+pub fn keep_after_removal(takes: Takes, unchanged: Int) {
+  var first = 0, count = 0
+  while first < unchanged and Storage.get(:tab, "{stroke_prefix}{first}") is not none { first += 1 }
+  forget(from: first)
+  for number, one in takes.all {
+    if count >= first { keep_take(takes, number) }
+    for stroke in one.session.recording.strokes {
+      if count >= first { keep(count, stroke) }
+      count += 1
+    }
   }
 }
 
@@ -57,11 +72,11 @@ fn run_out(lost: Str) {
   )
 }
 
-pub fn forget() {
+// Forgets the strokes from this number on, and the takes that start with them.
+pub fn forget(from: Int = 0) {
   for key in Storage.keys(:tab) {
-    if key.starts_with(stroke_prefix) or key.starts_with(take_prefix) {
-      _ = Storage.set(:tab, key, none)
-    }
+    digits = key.strip_prefix(stroke_prefix) else key.strip_prefix(take_prefix) else continue
+    if digits.to_int() is some(number) and number >= from { _ = Storage.set(:tab, key, none) }
   }
 
   @is_full = false

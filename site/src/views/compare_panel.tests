@@ -1,5 +1,7 @@
 import test_tabs { BrowserTab, css, open_tab, role }
-import ../page_helpers { cross, draw, open_file, open_sheet, open_takes, open_with, rename_take }
+import ../page_helpers {
+  cross, draw, open_file, open_sheet, open_takes, open_with, pick, picked, rename_take,
+}
 import ../rules/cases {
   Drawn, always_full, blobbed, broken, dot, hooked, in_steps, noisy, plain, repeated, sloped,
   takes_of, with_noise,
@@ -21,15 +23,6 @@ fn changes(tab: BrowserTab) -> List<Text> { tab.texts(css(".change")) }
 fn doubts(tab: BrowserTab) -> List<Text> { tab.texts(css(".doubt")) }
 
 fn advised(tab: BrowserTab) -> List<Text> { tab.texts(css(".advised dd")) }
-
-fn pick(tab: BrowserTab, side: Str, title: Str) { tab.type(role(:field, side), title) }
-
-fn picked(tab: BrowserTab) -> List<Text> {
-  titles = tab.texts(css(".sides label:first-child option"))
-  ["Before", "After"].map(side => {
-    titles[tab.value(role(:field, side)).to_int() else panic("it's a position")]
-  })
-}
 
 test "ceilings that have gone are better, worse the other way round, and unchanged in one take" {
   tab = compare([repeated(10, blobbed()), repeated(10, plain())])

@@ -10,6 +10,12 @@
 button { flex: none }
 .previewing { background: var(--preview); color: white }
 
+/* Remove and Clear keep their words where room is short, since their icons could be mistaken. */
+@media (max-width: 1200px) {
+  .erase { padding-inline: 5px }
+  .erase :global(svg) { display: none }
+}
+
 /* The hint gives way rather than wrap the toolbar, which would move the paper. */
 p {
   flex: 1;

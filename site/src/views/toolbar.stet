@@ -3,6 +3,7 @@ import icons { Icon }
 import widgets/dialog
 import ../state/desk
 import ../state/preview
+import ../state/remover
 import ./take_tools { TakeTools }
 
 action ask_to_clear() {
@@ -30,7 +31,10 @@ pub view Toolbar() {
           <Icon name={icons.mouse_pointer_2}/>"Select"
         </button>
       </div>
-      <button class="ghost" disabled={desk.all_drawn.strokes.is_empty()} on.click={ask_to_clear()}>
+      <button class="ghost erase" disabled={not remover.can_remove} on.click={remover.ask_to_remove()}>
+        <Icon name={icons.trash_2}/>"Remove"
+      </button>
+      <button class="ghost erase" disabled={desk.all_drawn.strokes.is_empty()} on.click={ask_to_clear()}>
         <Icon name={icons.eraser}/>"Clear"
       </button>
     } else {

@@ -1,0 +1,163 @@
+import test_tabs { BrowserTab, css, role }
+import ../page_helpers {
+  choose_take, chosen_take, click_paper, drag_on_paper, drag_on_timeline, draw, highlight,
+  open_sheet_of, open_takes, pick, picked, saved_takes, takes_shown,
+}
+import ../rules/cases { Drawn, blobbed, hooked, plain, repeated, takes_of }
+import ../rules/geometry { pixel }
+import ../rules/helpers { stroke_of }
+import ../rules/takes { Takes }
+
+with test_tabs
+
+// One take of these lines, each at its own height.
+fn at_heights(heights: [Int], line: Drawn = plain()) -> Takes {
+  lines: List<Drawn> = List.filled_by(heights.size, number => {
+    var samples = line[0].samples
+
+    // `takes_of` will put each line 6 px below the one before.
+    for edit sample in samples { sample.at.y = (heights[number] - 6 * number) * pixel }
+    [stroke_of(samples)]
+  })
+
+  takes_of([lines])
+}
+
+// Each stroke's height in pixels, and its start and end in milliseconds, as Save has them.
+fn layout(tab: BrowserTab) -> List<(Int, Int, Int)> {
+  saved_takes(tab)
+    .joined().strokes
+    .map(stroke => (stroke.samples[0].at.y / pixel, stroke.start() / 1000, stroke.end() / 1000))
+}
+
+fn question(tab: BrowserTab) -> Text { tab.texts(css("dialog h2")).join("") }
+
+fn facts(tab: BrowserTab) -> Text { tab.texts(css(".facts")).join("") }
+
+fn remove(tab: BrowserTab, answer: Str = "Remove it") {
+  tab.click("Remove")
+  tab.click(answer)
+}
+
+test "Remove asks, takes out the line that was clicked, and closes up the timeline" {
+  tab = open_sheet_of(at_heights([100, 200, 300]))
+  expect tab.is_disabled("Remove")
+  click_paper(tab, 300, 200)
+  tab.click("Remove")
+  expect question(tab) == "Remove 1 stroke?"
+  tab.click("Cancel")
+  expect tab.count(css("#ink > g")) == 3 and highlight(tab).starts_with("M10000 20000L")
+
+  remove(tab)
+  expect facts(tab) == "2 strokes, 802 samples, 200 a second"
+  expect highlight(tab) == "" and tab.is_disabled("Remove")
+  expect layout(tab) == [(100, 0, 2000), (300, 2500, 4500)]
+
+  // The timeline is now 6 s long.
+  click_paper(tab, 300, 300)
+  tab.click("Show all")
+  expect tab.attribute(css(".plot .selected"), "style") == "left: 41.667%; width: 33.333%;"
+  tab.press("escape")
+  drag_on_timeline(tab, 2400.0, 4600.0, length_ms: 6000.0)
+  expect highlight(tab).starts_with("M10000 30000L") and highlight(tab).ends_with("L50000 30000h0")
+}
+
+test "a box takes out each line that it touches, whole" {
+  tab = open_sheet_of(at_heights([100, 300, 120, 400]))
+  drag_on_paper(tab, (80, 80), (130, 140))
+  tab.click("Remove")
+  expect question(tab) == "Remove 2 strokes?"
+  tab.click("Remove them")
+  expect layout(tab) == [(300, 0, 2000), (400, 2500, 4500)]
+}
+
+test "a removal in an older take brings Compare up to date, and only moves the newer take" {
+  set_time_limit(120s)
+  tab = open_sheet_of(takes_of([
+    repeated(4, hooked()) + repeated(6, plain()),
+    repeated(10, plain()),
+  ]))
+  cards = tab.texts(css(".part"))
+  expect layout(tab)[10].1 == 25_160
+  tab.click(role(:tab, "Compare"))
+  expect tab.texts(css(".changes tbody tr"))[2] == "Hooks 4 of 10 0 of 10 Better"
+
+  choose_take(tab, "Take 1")
+  drag_on_paper(tab, (80, 40), (130, 58))
+  remove(tab, answer: "Remove them")
+  expect chosen_take(tab) == "Take 1" and tab.is_visible("Findings (2)")
+  expect tab.texts(css(".changes tbody tr"))[2] == "Hooks 2 of 8 0 of 10 No clear change"
+  expect layout(tab)[8].1 == 20_080
+
+  choose_take(tab, "Take 2")
+  tab.click(role(:tab, "Diagnosis"))
+  expect tab.texts(css(".part")) == cards and tab.is_visible("No smoothing is needed.")
+}
+
+test "a ceiling that took two strokes to show goes with either of them" {
+  tab = open_sheet_of(at_heights([100, 200], line: blobbed(percent: 80)))
+  expect tab.is_visible("Findings (2)")
+  click_paper(tab, 400, each(100, 200))
+  remove(tab)
+  expect tab.is_visible("Findings (0)") and tab.texts(css(".settings .badge")) == ["Nothing found"]
+}
+
+fn one_line_each(count: Size) -> Takes { takes_of(List.filled(count, repeated(1, plain()))) }
+
+fn remove_line_of(tab: BrowserTab, title: Str) {
+  choose_take(tab, title)
+  click_paper(tab, 300, 50)
+  remove(tab)
+}
+
+test "an older take goes with its last line, the newest stays, and picked sides follow" {
+  set_time_limit(120s)
+  var takes = one_line_each(3)
+  takes.rename(1, "new nib")
+  tab = open_sheet_of(takes)
+  tab.click(role(:tab, "Compare"))
+  pick(tab, "Before", "Take 3")
+  pick(tab, "After", "new nib")
+
+  remove_line_of(tab, "Take 1")
+  expect chosen_take(tab) == "Take 2" and picked(tab) == ["Take 2", "new nib"]
+  expect takes_shown(tab) == [("new nib", 1), ("Take 2", 1)]
+  expect layout(tab) == [(50, 0, 2000), (50, 2500, 4500)]
+
+  remove_line_of(tab, "Take 2")
+  expect tab.has_text(css(".part"), "There's nothing to compare yet.")
+  expect chosen_take(tab) == "Take 2" and tab.count(css("#ink > g")) == 0
+
+  // The side that lost its ink is back to its usual choice, and the other is still picked.
+  draw(tab, [(100, 100), (500, 100)])
+  expect tab.count(css("#ink > g")) == 1 and picked(tab) == ["new nib", "new nib"]
+}
+
+test "a take that goes makes room for a new one" {
+  tab = open_sheet_of(one_line_each(12))
+  expect tab.is_disabled("New take")
+  remove_line_of(tab, "Take 1")
+  expect chosen_take(tab) == "Take 11" and not tab.is_disabled("New take")
+}
+
+test "a removal outlasts a reload, and a new line comes after what's left" {
+  set_time_limit(120s)
+  tab = open_sheet_of(at_heights([100, 200, 300]))
+  click_paper(tab, 300, 200)
+  remove(tab)
+  tab.reload()
+  expect layout(tab) == [(100, 0, 2000), (300, 2500, 4500)]
+  draw(tab, [(100, 400), (500, 400)])
+  expect layout(open_takes(saved_takes(tab)))
+    == [(100, 0, 2000), (300, 2500, 4500), (400, 5100, 5120)]
+}
+
+test "the toolbar fits a phone in two rows, and the paper stays put as Remove comes on" {
+  tab = open_sheet_of(at_heights([100]))
+  tab.resize(360, 740)
+  paper = tab.bounding_box(css(".paper"))
+  click_paper(tab, 300, 100)
+  expect not tab.is_disabled("Remove") and tab.bounding_box(css(".paper")) == paper
+  expect tab.bounding_box(css(".toolbar")).height < 90.0
+  expect not tab.overflows_horizontally(css("html"))
+}
