@@ -31,7 +31,10 @@ test "keys go round the findings" {
 
 test "no key does harm on an empty sheet" {
   tab = open_sheet()
-  for key in ["n", "p", "]", "[", ".", ",", "i", "o", "r", "-", "0", "escape"] { tab.press(key) }
+  for key in ["n", "p", "]", "[", ".", ",", "i", "o", "r", "-", "0", "delete", "escape"] {
+    tab.press(key)
+  }
+
   expect tab.is_visible("Draw the way you always do.") and highlight(tab) == ""
 }
 
@@ -70,6 +73,8 @@ test "the help lists the keys, and explains takes" {
     "plus that side's jitter",
     "half a step",
     "opposite way",
+    "choose Remove",
+    "Remove the selected strokes",
   ] {
     expect tab.has_text(role(:dialog), words)
   }

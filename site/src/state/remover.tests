@@ -1,11 +1,13 @@
 import test_tabs { BrowserTab, css, role }
 import ../page_helpers {
   choose_take, chosen_take, click_paper, drag_on_paper, drag_on_timeline, draw, highlight,
-  open_sheet_of, open_takes, pick, picked, saved_takes, takes_shown,
+  open_file, open_sheet_of, open_takes, pick, picked, point_at_time, point_on_paper, saved_takes,
+  takes_shown,
 }
 import ../rules/cases { Drawn, blobbed, hooked, plain, repeated, takes_of }
 import ../rules/geometry { pixel }
 import ../rules/helpers { stroke_of }
+import ../rules/session_file { write_takes }
 import ../rules/takes { Takes }
 
 with test_tabs
@@ -160,4 +162,80 @@ test "the toolbar fits a phone in two rows, and the paper stays put as Remove co
   expect not tab.is_disabled("Remove") and tab.bounding_box(css(".paper")) == paper
   expect tab.bounding_box(css(".toolbar")).height < 90.0
   expect not tab.overflows_horizontally(css("html"))
+}
+
+test "Delete and Backspace remove the lines under a drag along a trace" {
+  tab = open_sheet_of(at_heights([50, 100, 150, 200, 250]))
+  drag_on_timeline(tab, 1000.0, 3000.0, length_ms: 14_000.0)
+  tab.press(each("delete", "backspace"))
+  expect question(tab) == "Remove 2 strokes?"
+  tab.click("Remove them")
+  expect facts(tab) == "3 strokes, 1,203 samples, 200 a second"
+  expect layout(tab) == [(150, 0, 2000), (200, 2500, 4500), (250, 5000, 7000)]
+}
+
+test "a sample or a file has no Remove, and Delete does nothing there" {
+  tab = open_sheet_of(at_heights([100]))
+  if each(true, false) {
+    open_file(tab, "lines.json", write_takes(at_heights([100, 200])))
+  } else {
+    tab.click(css("#sessions"))
+    tab.click("Sample: A worn pen")
+  }
+
+  before = facts(tab)
+  for key in ["]", "delete", "backspace"] { tab.press(key) }
+  expect highlight(tab) != "" and not tab.is_visible("Remove")
+  expect question(tab) == "" and facts(tab) == before
+  tab.click("Back to your sheet")
+  expect tab.is_visible("Remove") and tab.count(css("#ink > g")) == 1
+}
+
+test "Backspace in a take's name only edits the name" {
+  tab = open_sheet_of(at_heights([100]))
+  tab.press("]")
+  tab.click("Rename take")
+  for key in ["n", "i", "b", "s", "backspace", "delete", "enter"] { tab.press(key) }
+  expect chosen_take(tab) == "nib" and question(tab) == ""
+  expect tab.count(css("#ink > g")) == 1 and highlight(tab) != ""
+}
+
+test "the keys still work once Remove has gone off under the focus, and a replay has stopped" {
+  tab = open_sheet_of(at_heights([100, 200]))
+  for key in ["[", "r"] { tab.press(key) }
+  expect tab.is_visible("Stop")
+  remove(tab)
+  expect tab.is_visible("Replay")
+  for key in ["]", "delete"] { tab.press(key) }
+  tab.click("Remove it")
+  expect tab.is_visible("Draw the way you always do.")
+}
+
+test "a stroke whose lift was lost is kept, and moves up with the rest" {
+  tab = open_sheet_of(at_heights([100, 200]))
+  tab.click("Draw")
+  tab.finger_down(css(".paper"), 100.0, 0.0)
+  for key in ["]", "delete"] { tab.press(key) }
+  tab.click("Remove it")
+  expect layout(tab) == [(200, 0, 2000), (0, 2600, 2600)]
+}
+
+test "Delete in the middle of a drag is about the take that the drag began in" {
+  tab = open_sheet_of(takes_of([[hooked(), plain()], [plain()]]))
+  point_at_time(tab, 500.0, length_ms: 8000.0)
+  tab.pointer_down()
+  point_at_time(tab, 1000.0, length_ms: 8000.0)
+  tab.press("delete")
+  tab.pointer_up()
+  tab.click("Remove it")
+  expect chosen_take(tab) == "Take 1" and layout(tab) == [(56, 0, 2000), (50, 2500, 4500)]
+}
+
+test "Delete works on a line that's clicked after a side was picked" {
+  tab = open_sheet_of(one_line_each(2))
+  tab.click(role(:tab, "Compare"))
+  tab.focus(role(:field, "Before"))
+  click_paper(tab, 300, 50)
+  tab.press("delete")
+  expect question(tab) == "Remove 1 stroke?"
 }

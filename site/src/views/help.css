@@ -7,6 +7,7 @@
 }
 
 h2 { margin: 0 0 12px; outline: none }
+h2.later { margin-top: 24px }
 h3 { display: flex; align-items: center; gap: 6px; margin: 14px 0 2px; font-size: 1rem }
 h3 :global(svg) { color: var(--kind) }
 p { margin: 0; color: var(--muted-foreground) }

@@ -32,6 +32,11 @@ pub view Help(on.close) {
           "A line is a stroke, or several that dropouts join. One that stays within 10 px of its start only counts if it has a finding. "
           "A card says “Now and then” if each of its findings is in at most one line in twelve, and it names no tremor or jitter."
         </p>
+        <h2 class="later">"A stroke that you didn't mean"</h2>
+        <p>
+          "On your sheet, select any part of it, in any take, and choose Remove. Every stroke with a selected sample goes, whole, and there's no undo. "
+          "The timeline closes up, though not so far that a rest becomes a dropout. An older take goes with its last stroke."
+        </p>
       </div>
       <div>
         <h2>"Did my change help?"</h2>
