@@ -37,6 +37,12 @@ await test("it asks just while the sheet has strokes that aren't known to be sav
         await page.send("Input.insertText", { text: "new nib" });
         await page.click("Rename");
       },
+      remove: async () => {
+        await page.press("]");
+        await page.press("Delete");
+        await page.waitFor("dialog[open]");
+        await page.click("Remove it");
+      },
       reload: async () => {
         await page.run(`document.body.className = "old"`);
         await page.send("Page.reload");
@@ -49,6 +55,8 @@ await test("it asks just while the sheet has strokes that aren't known to be sav
       ["Your sheet", true], ["sample", true], ["Save", true], ["Back to your sheet", true], ["Save", false],
       ["reload", true], ["Save", false], ["Clear", false], ["Clear it", false], ["draw", true],
       ["New take", true], ["Save", false], ["draw", true], ["Save", false], ["rename", true], ["Save", false],
+      ["draw", true], ["Save", false], ["remove", true], ["Save", false], ["remove", true],
+      ["Take 1", true], ["remove", false], ["draw", true],
     ]) {
       await (steps[step]?.() ?? page.click(step));
       assert.equal(await wouldAsk(page), asks, `after ${step}`);

@@ -75,4 +75,16 @@ await withPage(async (page) => {
   await drag("Drawing in the twelfth take", paper);
   await drag("Selecting in an older take", plot);
   assert.deepEqual(await page.texts("#takes"), ["Take 2"]);
+
+  // The very first stroke goes, so every other has to move.
+  for (const key of ["j", "]", "Delete"]) await page.press(key);
+  await page.waitFor("dialog[open]");
+  await timed("Removing the first stroke", () => page.click("Remove it"));
+  assert.deepEqual(await page.texts(".changes tr:last-child td"), ["Ceilings", "4 of 40", "6 of 60", "No clear change"]);
+  assert.match((await page.texts(".facts"))[0], /^502 strokes, 99,896 samples/);
+  await page.click("Save");
+  await page.run(`document.body.className = "old"`);
+  await page.send("Page.reload");
+  await page.waitFor("body:not(.old) #ink path");
+  assert.match((await page.texts(".facts"))[0], /^502 strokes, 99,896 samples/);
 });

@@ -57,6 +57,9 @@ function pageFor(send) {
     box: (selector) => run(`${all(selector)}[0].getBoundingClientRect().toJSON()`),
     click: (text) => run(`${all("button")}.find((it) => it.textContent.startsWith("${text}")).click()`),
     drawn: () => run("new Promise((done) => requestAnimationFrame(() => requestAnimationFrame(done)))"),
+    async press(key) {
+      for (const type of ["keyDown", "keyUp"]) await send("Input.dispatchKeyEvent", { type, key });
+    },
     async waitFor(selector) {
       while (!(await run(`${all(selector)}.length`))) await sleep(20);
     },

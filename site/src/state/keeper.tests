@@ -1,5 +1,8 @@
 import test_tabs { BrowserTab, css }
-import ../page_helpers { draw, open_file, open_sheet, saved_strokes, takes_shown }
+import ../page_helpers {
+  choose_take, draw, open_file, open_sheet, open_sheet_of, saved_strokes, saved_takes, takes_shown,
+}
+import ../rules/cases { dot, repeated, takes_of }
 import ../rules/helpers { write_recording }
 import ../rules/recording { Recording }
 
@@ -93,4 +96,58 @@ test "whatever she does after a lost lift, the stroke is kept" {
 
   tab.reload()
   expect tab.texts(css("#sessions")) == ["Your sheet"] and tab.count(css("#ink > g")) == 1
+}
+
+// It counts the chosen take's strokes from 1.
+fn remove_stroke(tab: BrowserTab, count: Int) {
+  for _ in 0..count { tab.press("]") }
+  tab.press("delete")
+  tab.click("Remove it")
+}
+
+test "whichever stroke is removed, the takes and their names come back as they were left" {
+  set_time_limit(120s)
+  var takes = takes_of([repeated(1, dot()), repeated(2, dot()), repeated(1, dot())])
+  expect takes.start_new()
+  for number, name in ["a", "b", "", "d"] { takes.rename(number, name) }
+  tab = open_sheet_of(takes)
+  (title, count, left) = each(
+    ("a", 1, "b 2, Take 2 1, d 0"),
+    ("b", 1, "a 1, b 1, Take 3 1, d 0"),
+    ("b", 2, "a 1, b 1, Take 3 1, d 0"),
+    ("Take 3", 1, "a 1, b 2, d 0"),
+  )
+
+  choose_take(tab, title)
+  remove_stroke(tab, count)
+  before = saved_takes(tab)
+  tab.reload()
+  expect takes_shown(tab).map(((name, strokes)) => "{name} {strokes}").join(", ") == left
+  expect saved_takes(tab) == before
+}
+
+fn heights(tab: BrowserTab) -> List<Int> {
+  saved_strokes(tab).map(stroke => stroke.samples[0].at.y / 100)
+}
+
+test "a removal that makes room keeps the strokes that had none" {
+  tab = open_sheet_of(takes_of([repeated(1, dot())]))
+  tab.click("Draw")
+  tab.set_storage_full(true)
+  for y in [100, 200, 300] { draw(tab, [(100, y), (200, y)]) }
+  tab.set_storage_full(false)
+  remove_stroke(tab, 3)
+  before = saved_strokes(tab)
+  tab.reload()
+  expect saved_strokes(tab) == before and before.size == 3
+}
+
+test "with no room at all, a removed stroke stays gone, the earlier ones stay, and she's told" {
+  tab = open_sheet_of(takes_of([repeated(3, dot())]))
+  tab.set_storage_full(true)
+  remove_stroke(tab, 2)
+  expect heights(tab) == [50, 62]
+  expect tab.count(css(".toast"), showing: "won't outlast a reload") == 1
+  tab.reload()
+  expect heights(tab) == [50]
 }
