@@ -77,7 +77,13 @@ pub spec fn Stroke.is_earlier_copy(self, other: Stroke, lead: Int) -> Bool {
 }
 
 // Its samples, timed from its own start. They're the same wherever the stroke is on the clock.
-pub fn Stroke.from_zero(self) -> List<Sample> { @earlier_by(@start()).samples }
+pub fn Stroke.from_zero(self) -> List<Sample> {
+  claim result.size == @samples.size and every i, sample in @samples {
+    result[i] == Sample { ..sample, time: sample.time - @samples[0].time }
+  }
+
+  @earlier_by(@start()).samples
+}
 
 // The position of one of a recording's strokes, and how much earlier it's to start.
 pub data Move { stroke: Int, lead: Int }
@@ -114,7 +120,8 @@ pub fn Recording.add(edit self, stroke: Stroke) -> Bool {
 // Just the strokes that have a move, each at its new time.
 pub fn Recording.moved(self, moves: [Move]) -> Recording {
   claim result.strokes.size == moves.size and every i, move in moves {
-    result.strokes[i].is_earlier_copy(@strokes[move.stroke], move.lead)
+    0 <= move.stroke < @strokes.size
+      and result.strokes[i].is_earlier_copy(@strokes[move.stroke], move.lead)
   }
 
   var moved = Recording()

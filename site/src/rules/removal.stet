@@ -1,23 +1,58 @@
 // Where a take's other strokes go on the timeline, once the selected ones are taken out.
 import ./dropouts { Break, dropouts, longest_dropout }
+import ./ink { Place }
+import ./pieces { is_recorded, recorded }
 import ./recording { Move, Recording, Time, millisecond }
 import ./selection { Selection }
 
 const shortest_meant_break = longest_dropout + millisecond
 
+// The positions of the strokes that have no selected sample.
+pub spec fn spared(recording: Recording, selection: Selection) -> [Int] {
+  range_list(0, recording.strokes.size).filter(stroke => not selection.touches(stroke))
+}
+
+spec fn new_start(recording: Recording, move: Move) -> Int {
+  recording.strokes[move.stroke].start() - move.lead
+}
+
 // A move for each stroke that stays. Closing up could bring two lines so near in time that the pen
 // would be blamed for the break between them, so such a break is left just too long for that.
 pub fn moves_without(recording: Recording, selection: Selection) -> List<Move> {
+  claim result.map(move => move.stroke) == spared(recording, selection)
+  claim if result.first() is some(first) { new_start(recording, first) >= recording.start() }
+  claim every gap in dropouts(recording.moved(result)) { was_brief(gap, recording, result) }
+
+  // Wherever that rule allows it, the timeline closes up all the way.
+  spec closed = closing_up(recording, selection)
+  claim if made_up_dropouts(recording, closed).is_empty() { result == closed }
+
   var moves = closing_up(recording, selection)
+  var made_up = made_up_dropouts(recording, moves)
+  if made_up.is_empty() { return moves }
   loop {
-    made_up =
-      dropouts(recording.moved(moves)).filter(gap => duration_before(gap, moves) > longest_dropout)
+    moves = held_apart(moves, made_up)
+    made_up = made_up_dropouts(recording, moves)
     if made_up.is_empty() { return moves }
-    for gap in made_up {
-      delay = min(duration_before(gap, moves), shortest_meant_break) - gap.duration
-      for edit move in moves[gap.next.stroke..] { move.lead -= delay }
-    }
   }
+}
+
+// The ink on its two sides was drawn at most 80 ms apart, before it was moved.
+spec fn was_brief(gap: Break, recording: Recording, moves: [Move]) -> Bool {
+  before = moves.get(gap.last.stroke) else return false
+  after = moves.get(gap.next.stroke) else return false
+  (last, next) =
+    (Place { ..gap.last, stroke: before.stroke }, Place { ..gap.next, stroke: after.stroke })
+  is_recorded(recording, last)
+    and is_recorded(recording, next)
+    and recorded(recording, next).time - recorded(recording, last).time <= 80 * millisecond
+}
+
+fn made_up_dropouts(recording: Recording, moves: [Move]) -> List<Break> {
+  claim result.is_empty()
+    == every gap in dropouts(recording.moved(moves)) { was_brief(gap, recording, moves) }
+
+  dropouts(recording.moved(moves)).filter(gap => duration_before(gap, moves) > longest_dropout)
 }
 
 // How long a break between moved strokes lasted before they were moved.
@@ -25,7 +60,32 @@ fn duration_before(gap: Break, moves: [Move]) -> Int {
   gap.duration + moves[gap.next.stroke].lead - moves[gap.last.stroke].lead
 }
 
+fn held_apart(moves: [Move], gaps: [Break]) -> List<Move> {
+  claim result.size == moves.size and every i, move in moves {
+    result[i].stroke == move.stroke and result[i].lead <= move.lead
+  }
+
+  var held = moves.list()
+  for gap in gaps {
+    delay: Size = min(duration_before(gap, moves), shortest_meant_break) - gap.duration
+    for edit move in held[gap.next.stroke..] { move.lead -= delay }
+  }
+
+  held
+}
+
 fn closing_up(recording: Recording, selection: Selection) -> List<Move> {
+  claim result.map(move => move.stroke) == spared(recording, selection)
+
+  // A stroke keeps its rest after the one before. If that went, it takes the place of the first of
+  // those that went in a row.
+  claim if result.first() is some(first) { new_start(recording, first) == recording.start() }
+  claim every i in 1..result.size {
+    neighbor = result[i - 1]
+    new_start(recording, result[i])
+      == new_start(recording, Move { ..neighbor, stroke: neighbor.stroke + 1 })
+  }
+
   var moves = List<Move>()
   for i, stroke in recording.strokes {
     if selection.touches(i) { continue }

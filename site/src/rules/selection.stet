@@ -19,6 +19,10 @@ pub fn Selection.is_empty(self) -> Bool { @strokes.all(spans => spans.is_empty()
 pub fn Selection.touches(self, stroke: Int) -> Bool {
   claim result == any sample: Int { @has(stroke, sample) }
 
+  prove if 0 <= stroke < @strokes.size and @strokes[stroke].first() is some(span) {
+    @has(stroke, span.from)
+  }
+
   0 <= stroke < @strokes.size and not @strokes[stroke].is_empty()
 }
 

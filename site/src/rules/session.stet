@@ -55,7 +55,8 @@ pub type Session { pub readonly recording: Recording, pub readonly studies: List
   // What's kept for a stroke is what measuring its own samples gives. They're timed from its start,
   // so it stays true when the stroke is moved.
   claim every i, stroke in @recording.strokes { identical(@studies[i], study(stroke.from_zero())) }
-  claim every i, stroke in @recording.strokes { @studies[i].has_lags_of(stroke.samples) }
+  // These are its preview's lags too, as `moving_keeps_the_lag` shows.
+  claim every i, stroke in @recording.strokes { @studies[i].has_lags_of(stroke.from_zero()) }
 
 pub fn Session.new() -> Session { Session { recording: Recording(), studies: [] } }
 
@@ -83,6 +84,21 @@ pub fn Session.moved(self, moves: [Move]) -> Session {
   claim identical(result.studies, moves.map(move => @studies[move.stroke]))
 
   Session { recording: @recording.moved(moves), studies: moves.map(move => @studies[move.stroke]) }
+}
+
+pub fn Session.earlier_by(self, lead: Int) -> Session {
+  claim result.is_earlier_copy(self, lead)
+
+  @moved(List.filled_by(@studies.size, stroke => Move { stroke, lead }))
+}
+
+// It has all of the other's strokes, each this much earlier, and the very same measurements.
+pub spec fn Session.is_earlier_copy(self, other: Session, lead: Int) -> Bool {
+  identical(@studies, other.studies)
+    and @recording.strokes.size == other.recording.strokes.size
+    and every i, stroke in @recording.strokes {
+      stroke.is_earlier_copy(other.recording.strokes[i], lead)
+    }
 }
 
 fn study(samples: [Sample]) -> Study {
@@ -232,7 +248,7 @@ fn Session.roughest_at(self, level: Int) -> Roughness {
 
 fn Session.lag_at(self, level: Int) -> Int {
   require 0 <= level < windows_ms.size
-  claim result == @recording.strokes.sum(stroke => total_lag(stroke.samples, windows_ms[level]))
+  claim result == @recording.strokes.sum(stroke => total_lag(stroke.from_zero(), windows_ms[level]))
 
   var total = 0
   for kept in @studies { total += kept.trials[level].total_lag }

@@ -27,6 +27,8 @@ pub fn picks_in(takes: Takes) -> List<Pick> {
 
 // Where a side is now, if it still has ink. `gone` is the number that a removed take had.
 pub fn Pick.after_removal(self, gone: Int?, takes: Takes) -> Pick? {
+  claim if result is some(pick) { picks_in(takes).has(pick) and pick.device == @device }
+
   if gone == @number { return none }
   moved_up = gone is some(number) and number < @number
   pick = Pick { ..self, number: if moved_up { @number - 1 } else { @number } }

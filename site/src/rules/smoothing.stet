@@ -3,6 +3,8 @@
 import ./geometry { Point }
 import ./recording { Sample, Stroke, Time, latest, millisecond }
 
+part proofs/smoothing
+
 // The stabilizer's settings, as how many milliseconds it averages over.
 pub const windows_ms: List<Time> = [0, 10, 20, 30, 40, 60, 80, 100, 130, 160, 200]
 

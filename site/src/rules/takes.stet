@@ -2,7 +2,7 @@
 // found or advised for one can't rest on another's strokes.
 import unicode
 import ./recording { Move, Recording, Stroke, longest_rest, strokes_lie_within }
-import ./removal { lead_after, moves_without }
+import ./removal { lead_after, moves_without, spared }
 import ./selection { Selection }
 import ./session { Session }
 
@@ -94,21 +94,74 @@ pub fn Takes.rename(edit self, number: Int, name: Name) {
 // Returns whether the take went too.
 pub fn Takes.remove(edit self, number: Int, selection: Selection) -> Bool {
   require 0 <= number < @all.size
+  spec was = (old @all)[number]
+  spec stays = spared(was.session.recording, selection)
+  claim result == (stays.is_empty() and number < old @all.size - 1)
+  claim @all.size == old @all.size - if result { 1 } else { 0 }
 
-  own = @all[number].session.recording
-  moves = moves_without(own, selection)
-  if @all.get(number + 1) is some(next) and not next.is_empty() {
-    lead = lead_after(own, moves, own.strokes.size, next.session.recording.start())
-    for edit later in @all[number + 1..] {
-      count = later.session.recording.strokes.size
-      later.session = later.session.moved(List.filled_by(count, stroke => Move { stroke, lead }))
+  // Its strokes are just those with no selected sample, each as it was but for when it starts.
+  claim if not result {
+    left = @all[number].session.recording.strokes
+    @all[number].name == was.name and left.size == stays.size and every i, position in stays {
+      drawn = was.session.recording.strokes[position]
+      left[i].is_earlier_copy(drawn, drawn.start() - left[i].start())
     }
   }
 
-  @all[number].session = @all[number].session.moved(moves)
-  goes_too = moves.is_empty() and number < @all.size - 1
-  if goes_too { _ = @all.remove(number) }
+  spec planned = moves_without(was.session.recording, selection)
+  claim if not result {
+    @all[number].session.recording == was.session.recording.moved(planned)
+  }
+
+  // Every other take keeps its name, its samples and its measurements, and a later one moves as a
+  // whole.
+  claim every i in 0..number { identical(@all[i], (old @all)[i]) }
+  claim every i in number + 1..old @all.size {
+    (before, after) = ((old @all)[i], @all[if result { i - 1 } else { i }])
+    lead = before.session.recording.start() - after.session.recording.start()
+    after.name == before.name and after.session.is_earlier_copy(before.session, lead)
+  }
+
+  own = @all[number].session.recording
+  moves = moves_without(own, selection)
+  proof strokes_lie_within(own, own.strokes.size)
+  left = Take { ..@all[number], session: @all[number].session.moved(moves) }
+  later = moved_up(@all[number + 1..], own, moves)
+  goes_too = left.is_empty() and not later.is_empty()
+  prove left.is_empty() or own.start() <= left.session.recording.start()
+  prove if later.first() is some(next) and not next.is_empty() {
+    if left.is_empty() {
+      next.session.recording.start() == own.start()
+    } else {
+      left.session.recording.end() <= next.session.recording.start()
+    }
+  }
+
+  prove every i in 1..later.size {
+    not later[i - 1].is_empty()
+      and (later[i].is_empty()
+        or later[i - 1].session.recording.end() <= later[i].session.recording.start())
+  }
+
+  @all.truncate(number)
+  if not goes_too { @all.push(left) }
+  @all.append(later)
   goes_too
+}
+
+// The takes that follow a recording, once its strokes have made these moves.
+fn moved_up(later: [Take], recording: Recording, moves: [Move]) -> List<Take> {
+  claim result.size == later.size
+  claim if later.first() is some(next) {
+    lead = lead_after(recording, moves, recording.strokes.size, next.session.recording.start())
+    every i, one in later {
+      result[i].name == one.name and result[i].session.is_earlier_copy(one.session, lead)
+    }
+  }
+
+  next = later.first() else return []
+  lead = lead_after(recording, moves, recording.strokes.size, next.session.recording.start())
+  later.map(one => Take { ..one, session: one.session.earlier_by(lead) })
 }
 
 // Where a take begins on the timeline, which is halfway through the rest before it.

@@ -31,10 +31,18 @@ pub view Toolbar() {
           <Icon name={icons.mouse_pointer_2}/>"Select"
         </button>
       </div>
-      <button class="ghost erase" disabled={not remover.can_remove} on.click={remover.ask_to_remove()}>
+      <button
+        class="ghost erase"
+        disabled={not remover.can_remove}
+        on.click={remover.ask_to_remove()}
+      >
         <Icon name={icons.trash_2}/>"Remove"
       </button>
-      <button class="ghost erase" disabled={desk.all_drawn.strokes.is_empty()} on.click={ask_to_clear()}>
+      <button
+        class="ghost erase"
+        disabled={desk.all_drawn.strokes.is_empty()}
+        on.click={ask_to_clear()}
+      >
         <Icon name={icons.eraser}/>"Clear"
       </button>
     } else {
