@@ -80,6 +80,8 @@ a panic. That the page passes those functions the right values, and draws what t
   turns aside.
 - Proved: a rest that the clock has shortened is too long to be one, until the clock runs out after 11
   days of drawing. Timing the rest from the browser's events is only tested.
+- Proved: after a removal, the ink on the two sides of each dropout was at most 80 ms apart just before it.
+  That holds because every removal checks its own result, and holds lines apart until it passes.
 
 **Devices without pressure get no pressure findings.**
 - Proved: a ceiling, or a dropout in which pressure fell to nothing, is only reported for a kind of
@@ -102,6 +104,18 @@ a finger is a palm anywhere on the page, and stays one until it lifts. That incl
   or renaming a take changes no take's samples or measurements. There are twelve at most, and only the newest is empty.
 - The detectors, the diagnosis and the advice are each given one take, and nothing else. That the page gives
   them the right one is only tested, and so is keeping takes apart in files and through a reload.
+
+**A stroke with no selected sample is never removed, and a removal changes no other take but for its times.**
+- Proved: a take keeps just its strokes that have no selected sample, in order. Each keeps its device and all of
+  its samples, with their places, their pressures and the times between them. The take goes just when none is
+  left and it isn't the newest.
+- Proved: every other take keeps its name, its samples and the very same measurements. An earlier one stays
+  where it is, and a later one moves as a whole. A stroke's preview lags as much wherever it's moved to.
+- Proved: within its take, the stroke after removed ones starts when the first of them did, and the other rests
+  keep their lengths, unless that would make up a dropout. A side that stays picked has ink.
+- Only tested: how far later takes move, and how far apart lines are held; that a take's findings and cards don't
+  depend on when it was drawn; that a picked side follows its own take; asking first, with the right count; and
+  keeping a removal through a reload.
 
 **Swapping before and after only swaps Better and Worse, and what wasn't measured is never called either.**
 - Proved: both of those, for any two sides. Each row follows the rules under Comparing, below, and Better
@@ -133,10 +147,12 @@ ceilings to the settings, and dropouts to the device or the settings. Sharing th
 rest of the diagnosis, measuring wobble and speed, detecting hooks, and files are only tested. Each fault
 that's planted in a sample session has to be found, with no others. The
 scripts in test/ give the built page a pen's events, a palm beside a pen, lifts that never come, 100,000
-samples in one take and in twelve, and files of up to 200 MB, and see when it would ask before leaving.
+samples in one take and in twelve, a removal that moves them all, files of up to 200 MB, and a file that opens
+behind Remove's question. They also see when it would ask before leaving.
 
-Three things are checked as the page runs: that a finished stroke comes after the sheet's last, that
-the two layers under a box have the same number of marks, and that a side that was picked is still on offer.
+Four things are checked as the page runs: that a finished stroke comes after the sheet's last, that a removal
+moves no stroke past another, that the two layers under a box have the same number of marks, and that a side
+that was picked is still on offer.
 
 ## What counts as wobble
 
@@ -202,13 +218,16 @@ a shaky hand, nor a steady hand for a jittery pen. Chance can still do either, i
 ## Removing strokes
 
 - Remove is only on your sheet. It takes out every stroke that has a selected sample, whole, and no other. It
-  asks first, and can't be undone. Afterward nothing is selected.
+  asks first, and can't be undone. Afterward nothing is selected. If other strokes are selected by the time you
+  say yes, as when a file has finished opening, nothing goes.
+- Like the other keys, Delete and Backspace are left to a name's box or one of Compare's lists while it has the focus.
 - The timeline closes up. The stroke after a removed one starts when the removed one did, or the first of several
   in a row, and all that follows moves up with it, in later takes too. A stroke that moves keeps its samples'
   places and pressures, and the times between them, so no other take's findings or advice change.
 - There's one exception, since a break is a dropout only if it's brief. If closing up would make a dropout of a
   break that was over 80 ms long, it's only shortened to 81 ms. That takes a removed stroke that began within 80 ms
-  of the line before it, and a line after it that goes on the same way.
+  of the line before it, and a line after it that goes on the same way. Each removal goes by the timeline as it
+  then is, so a break that an earlier one has already made brief counts as brief.
 - An older take that loses all of its strokes goes too, and the newest is then chosen. A take without a name goes
   by its new number. The newest stays, and if that leaves the paper empty, the tool turns to Draw.
 - A side that was picked in Compare stays picked while that device has ink in that take. Otherwise it goes back to

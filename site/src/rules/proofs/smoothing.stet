@@ -56,6 +56,7 @@ proof fn starts_no_earlier(
   claim point.first >= other.first
 
   if point.first < other.first {
+    // The shorter run weighs the same in both, and the rest of the longer only adds to that.
     totals_alike(all[other.first..i + 1], shifted[other.first..i + 1], lead)
     totals_alike(all[point.first + 1..other.first], shifted[point.first + 1..other.first], lead)
   }
