@@ -112,10 +112,10 @@ a finger is a palm anywhere on the page, and stays one until it lifts. That incl
 - Proved: every other take keeps its name, its samples and the very same measurements. An earlier one stays
   where it is, and a later one moves as a whole. A stroke's preview lags as much wherever it's moved to.
 - Proved: within its take, the stroke after removed ones starts when the first of them did, and the other rests
-  keep their lengths, unless that would make up a dropout. A side that stays picked has ink.
-- Only tested: how far later takes move, and how far apart lines are held; that a take's findings and cards don't
-  depend on when it was drawn; that a picked side follows its own take; asking first, with the right count; and
-  keeping a removal through a reload.
+  keep their lengths, so long as that makes up no dropout anywhere in the take. A side that stays picked has ink.
+- Only tested: the times in a take where it would, and how far later takes move; that a take's findings and cards
+  don't depend on when it was drawn; that a picked side follows its own take; asking first, with the right count;
+  and keeping a removal through a reload.
 
 **Swapping before and after only swaps Better and Worse, and what wasn't measured is never called either.**
 - Proved: both of those, for any two sides. Each row follows the rules under Comparing, below, and Better
