@@ -34,29 +34,31 @@ simulated pens. The seven sample sessions are simulated too, and the diagnosis i
 The proofs are about the functions in site/src/rules, and about calls that return: they don't rule out
 a panic. That the page passes those functions the right values, and draws what they give, is only tested.
 
+Measuring wobble, tremor and jitter is only tested. The proofs about the cards, the advice and Compare
+start from those readings, so a wrong reading gives a wrong verdict. REVIEWS.md has some that are known, such as a
+large shake, or one in under half of a line, that reads as steady.
+
 **Every point of ink maps back to its own recorded samples, in its own take.**
 - Proved: a time within a stroke leads to that stroke's take, unless a later take starts at that very time.
   The proofs below are about one take. That the paper and a selection get just the chosen one is only tested.
-- Proved: both the recorded ink and a preview have one mark for each sample, which joins it to the one
-  before in its stroke. It shows unless the device has pressure and neither sample pressed. Its distance
+- Proved: the recorded ink and a preview are both made of marks. A mark is a short line from one sample to the
+  next in its stroke. It shows unless the device has pressure and neither sample pressed. Its distance
   from a point is right to 0.01 px.
-- Proved: pointing finds a sample whenever ink shows within reach, and it's the nearer of the two that
-  made a layer's nearest mark. Ink under the point comes before ink that's only near it, and then the
-  preview comes before the recorded ink.
+- Proved: pointing at ink, or near it, finds the nearest mark that shows, and picks the nearer of its two samples.
+  Ink under the point comes before ink that's only near it. Otherwise the preview comes before the recorded ink.
 - Proved: a box selects the two samples of each mark whose middle line passes through it, and no others.
-  That goes for both layers, so no ink that shows in the box is left out. A stroke's preview only counts
-  if some of it shows there.
+  That goes for the recorded ink, and for a stroke's preview if some of that shows in the box.
 - Proved: a period of the timeline selects exactly the samples that were taken in it, and a time leads
   to the nearest one. A stroke or a finding selects just its own samples, and each selected run of
   samples gets the period from its first to its last.
-- Only tested: turning the screen's positions into points and times, the reach, that a time in a rest
-  leads to no sample, and stepping by keys.
+- Only tested: turning the screen's positions into points and times, how near is near enough, that a time
+  in a rest leads to no sample, and stepping by keys.
 
 **Previews never alter the samples.**
 - Proved: each report that's passed on from the pointer that's drawing adds one sample, with its place
   and pressure, and no other pointer's adds any. Adding a sample or a stroke keeps all the earlier ones,
-  and a press loses no stroke but a palm's. Adding a stroke to a take records it as it was, and the
-  measurements that are kept for a stroke are those of its own samples.
+  and a press loses no stroke, except a finger's that's still down when a pen lands. Adding a stroke to a take
+  records it as it was, and the measurements that are kept for a stroke are those of its own samples.
 - Proved: a preview has one point for each sample, with the same time and pressure. It's the average of
   that stroke's samples up to there, over as long as the setting says, or since the stroke began. Each
   counts for the time since the one before, from 1 µs up to the whole setting.
@@ -68,35 +70,35 @@ a panic. That the page passes those functions the right values, and draws what t
 
 **A break is a dropout only if it's brief and the line resumes in the same direction.**
 - Proved: a dropout runs from one recorded sample of ink to the very next, from the same kind of device.
-  They're at most 80 ms apart, and its two headings are within 35°. A break is never one if the line turns
-  back, or resumes 2 px or more away at a point that isn't ahead, as in hatching.
-- Proved: one heading runs to the break from the last recorded ink before it that's 10 px away, and
-  the other from the break to the first such ink after it. They reach across specks, which are pieces of
-  ink whose own headings are both under 2 px long. They stop short at the far end of the line on each
-  side, or after 500 samples.
-- Proved: every such break is reported, and only once, if both headings are at least 2 px long, and the
+  They're at most 80 ms apart on the timeline, and the line's directions before and after it are within 35°. A break
+  is never one if the line turns back, or resumes 2 px or more away at a point that isn't ahead, as in hatching.
+- Proved: each direction is taken over the 10 px of ink next to the break. It's taken over less if the line ends
+  sooner, or after 500 samples. It reaches across specks, which are bits of ink that go under 2 px.
+- Proved: every such break is reported, and only once, if there's 2 px of line on each side, and the
   line resumes within 35° of straight ahead or under 2 px away. But breaks beside specks count only if
   there's a line before and after them all, from one kind of device, and none of those breaks is long or
   turns aside.
-- Proved: a rest that the clock has shortened is too long to be one, until the clock runs out after 11
-  days of drawing. Timing the rest from the browser's events is only tested.
-- Proved: after a removal, the ink on the two sides of each dropout was at most 80 ms apart just before it.
-  That holds because every removal checks its own result, and holds lines apart until it passes.
+- That isn't every time that a pen skips. A shake or jitter can turn a line by over 35° at the break, and a line
+  that's all specks has no dropouts.
+- Proved: a rest that the clock has shortened is too long to be a dropout, until the clock runs out after
+  11 days of drawing. Timing the rest from the browser's events is only tested.
+- Proved, by a check that every removal makes of its own result: no one removal turns a break of over 80 ms into
+  a dropout. Two in turn can, if the first makes the break brief.
 
 **Devices without pressure get no pressure findings.**
-- Proved: a ceiling, or a dropout in which pressure fell to nothing, is only reported for a kind of
-  device that has shown pressure. A mouse never has, and nor has a device that reports only one value
-  besides zero. Any other has, once one stroke has two values besides zero and exactly half. Nothing that's
-  drawn by one that hasn't is blamed on the settings.
-- Proved: for a device that has, the ceilings are just the runs of samples that stay at
+- Proved: a ceiling, or a dropout in which pressure fell to nothing, is only reported for a kind of device that
+  has shown pressure in that take. Nothing that's drawn by a kind that hasn't is blamed on the settings. All
+  pens are one kind, so a pen without pressure can get these findings if it shares a take with one that has it.
+- Proved: a mouse never shows pressure. A pen or a finger shows it once a single stroke has two different
+  pressures, not counting zero or exactly half. So one that's always at 100% shows none.
+- Proved: for a device with pressure, the ceilings are just the runs of samples that stay at
   its ceiling for 60 ms or more. That none is listed twice is only tested.
 - Only tested: that the timeline and the close-up show no pressure for a device that has none.
 
 **A palm never changes what a pen selects.** While a pen drags to select, or on the strip below the traces,
 a finger is a palm anywhere on the page, and stays one until it lifts. That includes one that was already down.
-- Proved: a finger that lands is turned away just when a dragging pen has been heard from in the last 5 s.
-  One that was turned away is never let in until it lands again, and any other counts until it lifts,
-  another lands alone, or a pen starts a drag.
+- Proved: a finger that lands is ignored just when a dragging pen has been heard from in the last 5 s. It stays
+  ignored until it lands again. Any other finger counts until it lifts, another lands alone, or a pen starts a drag.
 - Only tested: noticing that a pen has started a drag, lifted or hovered, and keeping a palm's events from the page.
 
 **Nothing that's drawn in one take changes what's found or advised for another.**
@@ -112,22 +114,24 @@ a finger is a palm anywhere on the page, and stays one until it lifts. That incl
 - Proved: every other take keeps its name, its samples and the very same measurements. An earlier one stays
   where it is, and a later one moves as a whole. A stroke's preview lags as much wherever it's moved to.
 - Proved: within its take, the stroke after removed ones starts when the first of them did, and the other rests
-  keep their lengths, so long as that makes up no dropout anywhere in the take. A side that stays picked has ink.
-- Only tested: the times in a take where it would, and how far later takes move; that a take's findings and cards
-  don't depend on when it was drawn; that a picked side follows its own take; asking first, with the right count;
-  and keeping a removal through a reload.
+  keep their lengths, unless that would make a false dropout in the take. A side that stays picked has ink.
+- Only tested: the times when lines have to be held apart, and how far later takes move; that a take's findings and
+  cards don't depend on when it was drawn; that a picked side follows its own take; asking first, with the right
+  count; and keeping a removal through a reload.
 
 **Swapping before and after only swaps Better and Worse, and what wasn't measured is never called either.**
-- Proved: both of those, for any two sides. Each row follows the rules under Comparing, below, and Better
-  always means a smaller size or a smaller share. A take is offered for just the devices that drew in it.
+- Proved: swapping, for any two sides. Each row follows the rules under Comparing, below, and Better
+  always means a smaller reading or a smaller share. A take is offered for just the devices that drew in it.
+- Proved: tremor and jitter are Can't tell if none of a side's samples could be measured. One measured sample is
+  enough for a verdict, so a side whose ink was nearly all left out can still be called Better.
 - Only tested: working out a side's lines and readings, which sides are shown at first, and that the rule for
   chance, which is worked in whole numbers, is the formula below.
 
 **The three rules for telling hand from pen only ever turn a Better or a Worse into Can't tell.**
-- Proved: that, for any two sides. A row has a reason just when one of those rules turned it, and a reason
-  about hidden tremor or hooks points to the side that seems to have less. Hooks never go the opposite way to
-  jitter. Tremor is never Better or Worse if one size of shake, from 0.01 px to a million, lies between each
-  side's tremor and that tremor plus its jitter.
+- Proved: that, for any two sides. The rules are under Comparing. A row has a reason just when one of them turned
+  it, and a reason about hidden tremor or hooks points to the side that seems to have less.
+- Proved: hooks never go the opposite way to jitter. Tremor is never Better or Worse if the same shake could be
+  behind both sides, given that each side's jitter can hide as much tremor as its own size.
 - Only tested: that a real shake does read that way through noise or steps, finding whether a side moves in
   whole steps and how large they are, and the sentences that the page makes of the reasons.
 
@@ -142,16 +146,16 @@ a finger is a palm anywhere on the page, and stays one until it lifts. That incl
 - Only tested: that the page gives each device its own advice, and finding the roughest device.
 
 It's also proved that the findings are in order, and that they leave out no hook that was detected, unless a
-dropout cut its stroke short. Of the findings that a diagnosis is given, hooks are put down to the hand,
-ceilings to the settings, and dropouts to the device or the settings. Sharing them out among devices, the
-rest of the diagnosis, measuring wobble and speed, detecting hooks, and files are only tested. Each fault
+dropout cut its stroke short. A diagnosis with a hook in it names the hand, one with a ceiling names the settings,
+and one with a dropout names the device or the settings. The counts on the cards, sharing findings out among
+devices, the rest of the diagnosis, measuring speed, detecting hooks, and files are only tested. Each fault
 that's planted in a sample session has to be found, with no others. The
 scripts in test/ give the built page a pen's events, a palm beside a pen, lifts that never come, 100,000
 samples in one take and in twelve, a removal that moves them all, files of up to 200 MB, and a file that opens
 behind Remove's question. They also see when it would ask before leaving.
 
 Four things are checked as the page runs: that a finished stroke comes after the sheet's last, that a removal
-moves no stroke past another, that the two layers under a box have the same number of marks, and that a side
+moves no stroke past another, that a preview under a box has as many marks as the recorded ink, and that a side
 that was picked is still on offer.
 
 ## What counts as wobble
@@ -191,9 +195,9 @@ unless the other could have made that reading. Then its card says that it may be
   short lines, the hand is never cleared. Slighter jitter can still mask a tremor of up to about 0.3 px.
 - A shake so violent that it's nearly all corners leaves too little of the line to measure either by.
 
-Proved: in such ink, neither is cleared if it reads over 0.2 px. One that does is named if the other can't have
-made it, and neither is named if the other could have made all of it. The readings, and how much of each the
-other could have made, are only tested, on generated lines. So it's only tested that a sound pen isn't blamed for
+Proved: in ink whose wobble reads over 0.2 px, a tremor or a jitter that also reads over 0.2 px is never cleared.
+It's named if the other can't have made it, and not if the other could have made all of it. How much of each the
+other could have made is only tested, on generated lines. So it's only tested that a sound pen isn't blamed for
 a shaky hand, nor a steady hand for a jittery pen. Chance can still do either, in about one short line in 10,000.
 
 ## Takes, and how often
