@@ -77,3 +77,83 @@ These follow README.md's rules, or are gaps that it names. I saw each, and each 
   there's no ceiling, and the card says "No pressure was reported", and to check the driver.
 - **Should a break that resumes far away be a dropout?** One of 400 px in 50 ms, from a pen that was going at
   200 px/s, is a "Likely cause".
+
+## 2027-01-09, a second look, of 4a5ee76
+
+The code is the same, so the bugs above still stand. I drove the built page in Chromium, and looked at hooks,
+pressure, short strokes, other rates of reporting, a pen's buttons and the layout. All pen input was simulated.
+
+These held:
+- About 24,000 random presses, moves, lifts, touches, keys and clicks, with files opened among them, raised no error.
+- The paper and the traces hold still through drawing and selecting, in 14 windows from 360 to 1920 px wide.
+- J and T behind a dialog, T with Ctrl, Alt or Meta, and a stroke that ends off the paper.
+- Odd names through Save and Open, and a file that's been indented or given a byte order mark.
+- 707 of 708 ovals, meant wiggles and mouse lines weren't called a tremor. The other was a wiggle of just 25 px.
+- A sheet of 4,000 strokes reloads in 5 s, and takes 1 to 2 s over a new stroke or a removal.
+
+### Bugs, worst first
+
+Lines are a pen's, and go right from x = 100, each at a height of its own. Unless it says otherwise, there's a sample
+every 5 ms, and pressure rises from 40% to 60%. A formula is added to y, in px, with t in seconds. I saw the main
+input of bugs 5 to 7 both on the sheet and from a file.
+
+**5. Short strokes hide a shake, so a pen that starts to skip makes the hand Better.**
+- Input: three lines of 3 s at 200 px/s in each take. Take 1 has `sin(2π·8t)`. Take 2 has `1.5 sin(2π·8t)`, and its
+  pen lifts for the last 20 ms of every 200 ms.
+- Right: Take 2 has a tremor, which is larger and plain on the paper. If its strokes are too short to measure, the
+  page has to say that, and Can't tell. README.md says that a shake of 1 px is found at this speed, and only leaves
+  out marks of 10 px or less. These are 36 px.
+- Seen: its 42 dropouts are found, but the hand has "no tremor to speak of", and "These lines are already steady."
+  Compare has Tremor going from 0.82 px to 0.09 px, **Better**.
+- Also: it needs no skipping. Twenty strokes of 50 px in 0.25 s with `sin(2π·8t)` are "already steady", and so are
+  twenty of 80 px in 0.4 s with `sin(2π·6t)`. Anyone who sketches in short strokes can be cleared like this.
+
+**6. The same hooks vanish when the line before them is drawn faster, and Compare calls it Better.**
+- Input: ten level lines in each take, at 60 reports a second, with no noise. Each eases in and out over 400 px, as
+  `x = 100 + 400(10s³ − 15s⁴ + 6s⁵)` for s from 0 to 1, and then flicks 12 px straight down in 50 ms. The 400 px take
+  0.3 s in Take 1, and 0.15 s in Take 2.
+- Right: ten hooks in each, and No clear change. Each is a straight line that turns by 90° for 12 px in its last
+  50 ms, which is Help's hook, and there's no jitter or step to hide it. The empty paper asks for "quick flicks".
+- Seen: Take 2 says "No hooks". Compare has Hooks going from 10 of 10 to 0 of 10, **Better**.
+- Also: take a pen that finds its place every 5 ms and reports the latest every 8 ms, on lines of 600 px that flick
+  10 px down in 40 ms. It has ten hooks at 400 px/s and none at 800 px/s, Better, with Jitter at 0.00 px on both
+  sides. And at 60 reports a second, an even line at 400 px/s has a hook if it flicks 10 px in 50 ms, but none if
+  it flicks 20 px.
+
+**7. A steady hand is blamed for a pen's hum, or for noise that its driver has smoothed.**
+- Input: three lines of 5 s at 100 px/s, at 240 reports a second, with `sin(2π·50t)`, as mains hum might give.
+- Right: it's the pen. No hand shakes 50 times a second. Help calls only "slow waves" a tremor, and README.md says
+  that a steady hand isn't blamed for a jittery pen. Unlike bug 3, every sample has this noise.
+- Seen: "Your hand: Likely cause. Tremor of 0.67 px. Draw faster, from the elbow", and "Your pen: Nothing found. No
+  jitter to speak of". So she never gets the advice about chargers. It's the same for 20 or 30 a second at 200
+  reports, and for 60 a second at 1,000.
+- Also: give those lines normal noise of 1 px, at 200 reports a second, and the hand isn't named. Average each value
+  of that noise with the next, and the hand is a "Likely cause", with a tremor of 0.39 px beside jitter of 0.21 px.
+
+**8. A pen that's lifted with its barrel button held is recorded in the air, and the hand is judged by that.**
+- Input, on the sheet: draw straight for 1 s at 200 px/s. Press the barrel button and lift the tip, so that `buttons`
+  is 2 and pressure is 0. Move on for 2 s with `2 sin(2π·8t)`, and let the button go.
+- Right: a stroke of 1 s, and no tremor. README.md says that samples run "from touching the paper to leaving it",
+  and that "Hovering isn't recorded". All of the ink is straight.
+- Seen: a stroke of 3 s and 604 samples. "Your hand: Likely cause. Tremor of 0.88 px", and 130 ms of smoothing is
+  advised.
+- Also: a mouse goes on recording once its left button is up, if its right one is down.
+
+### For the owner to decide
+
+These follow the rules in README.md or Help. I saw each, and each could mislead her.
+
+- **Should one sample undo every low ceiling?** Ten lines that each stay at 80% for 1 s have ten ceilings. Raise one
+  sample of one line to 80.1%, and there are none: "Pressure never sticks at its ceiling", and Compare says Better.
+  So it does if every seventh sample is 0.1% lower.
+- **Should a lower cap be Better?** If those lines stay at 55% in place of 80%, she has lost more of her range. But
+  Compare has Ceilings going from 10 of 10 to 0 of 10, Better.
+- **Should a longer loss of pressure be Better?** Ten lines that each lose it for 40 ms have ten dropouts. If they lose
+  it for 120 ms, with the pen still down, the gaps are three times as long. The card says that the pen "keeps
+  contact", and Compare says Better. SPEC.md says that a dropout is brief, but nothing else names such a break.
+- **Is a hook still one if the pen rests on it?** Ten lines that flick 10 px in 40 ms have ten hooks. If the tip then
+  stays put for 120 ms before it lifts, the ink is the same, but there are "No hooks", and Compare says Better.
+- **Is it "a light touch" if one sample on each side is light?** A line at 65% that goes 10%, then 0 for 40 ms, then
+  10% and back to 65% clears the pen, and she's told to "Lower the driver's click threshold".
+- **Should a line that's too slow be told to be slow?** Lines of 10 s at 15 px/s with `2 sin(2π·8t)` aren't measured,
+  and the card says "Draw a long, slow line to test for tremor". At 20 px/s the tremor is found.
