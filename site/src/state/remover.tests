@@ -4,9 +4,9 @@ import ../page_helpers {
   open_file, open_sheet_of, open_takes, pick, picked, point_at_time, point_on_paper, saved_takes,
   takes_shown,
 }
-import ../rules/cases { Drawn, blobbed, hooked, plain, repeated, takes_of }
+import ../rules/cases { Drawn, blobbed, hooked, plain, repeated, takes_of, with_takes }
 import ../rules/geometry { pixel }
-import ../rules/helpers { stroke_of }
+import ../rules/helpers { drawn_at, sample, stroke_of, traced }
 import ../rules/session_file { write_takes }
 import ../rules/takes { Takes }
 
@@ -238,4 +238,34 @@ test "Delete works on a line that's clicked after a side was picked" {
   click_paper(tab, 300, 50)
   tab.press("delete")
   expect question(tab) == "Remove 1 stroke?"
+}
+
+// A line up to 1 s, dots at 1.02 s and 1.05 s, and the rest of the line from 1.6 s.
+fn open_dotted_rest() -> BrowserTab {
+  open_sheet_of(with_takes([
+    [
+      stroke_of(traced(1000, t => (100.0 + 200.0 * t, 200.0))),
+      stroke_of([sample(1020, 300, 230)]),
+      stroke_of([sample(1050, 300, 260)]),
+      drawn_at(1600, traced(900, t => (320.0 + 200.0 * t, 200.0)), :pen),
+    ],
+  ]))
+}
+
+test "two removals in turn make no dropout out of a rest" {
+  set_time_limit(120s)
+  (heights, starts) = each(([260, 230], [1101, 1081]), ([230, 260], [1600, 1081]))
+  tab = open_dotted_rest()
+  for i, y in heights {
+    click_paper(tab, 300, y)
+    remove(tab)
+    expect tab.is_visible("Findings (0)") and layout(tab).last()?.1 == starts[i]
+  }
+}
+
+test "nor does removing both at once" {
+  tab = open_dotted_rest()
+  drag_on_paper(tab, (280, 220), (310, 280))
+  remove(tab, answer: "Remove them")
+  expect tab.is_visible("Findings (0)") and layout(tab) == [(200, 0, 1000), (200, 1081, 1981)]
 }
