@@ -16,12 +16,28 @@ spec fn new_start(recording: Recording, move: Move) -> Int {
   recording.strokes[move.stroke].start() - move.lead
 }
 
+// The time from the end of one stroke to the start of a later one, before they make these moves.
+spec fn rest_between(recording: Recording, earlier: Move, later: Move) -> Int {
+  recording.strokes[later.stroke].start() - recording.strokes[earlier.stroke].end()
+}
+
+// They stay as far apart as they were, or else over 80 ms apart. That goes on holding through any
+// number of removals, so none can make a brief break of a long one.
+spec fn stay_apart(recording: Recording, earlier: Move, later: Move) -> Bool {
+  later.lead == earlier.lead
+    or (later.lead > earlier.lead
+      and rest_between(recording, earlier, later) - (later.lead - earlier.lead) >= 81 * millisecond)
+}
+
 // A move for each stroke that stays. Closing up could bring two lines so near in time that the pen
 // would be blamed for the break between them, so such a break is left just too long for that.
 pub fn moves_without(recording: Recording, selection: Selection) -> List<Move> {
   claim result.map(move => move.stroke) == spared(recording, selection)
   claim if result.first() is some(first) { new_start(recording, first) >= recording.start() }
   claim every gap in dropouts(recording.moved(result)) { was_brief(gap, recording, result) }
+  claim every later in 0..result.size {
+    every earlier in 0..later { stay_apart(recording, result[earlier], result[later]) }
+  }
 
   // Wherever that rule allows it, the timeline closes up all the way.
   spec closed = closing_up(recording, selection)

@@ -153,13 +153,14 @@ test "a break that was brief is still a dropout, once the speck in it has gone" 
   }
 }
 
-// A piece of one long level line, or a stray beside it. Its first samples may have no pressure.
-data Dash { rest_ms: u8, length: u8, faded: u8, is_stray: Bool, is_selected: Bool }
+// A piece of one long level line, or a stray beside it. Its first samples may have no pressure. It
+// goes in one of four removals, or stays.
+data Dash { rest_ms: u8, length: u8, faded: u8, is_stray: Bool, turn: u8 }
 
-test "the ink on the two sides of a dropout was drawn within 80 ms, whatever is removed" (
+test "the ink on the two sides of a dropout was drawn within 80 ms, however much is removed" (
   dashes: List<Dash>,
 ) {
-  var strokes = List<Stroke>(), kept = List<Stroke>(), selected = List<Int>(), ms = 0
+  var kept = List<(Stroke, u8)>(), ms = 0
   for i, it in dashes.first_items(40) {
     ms += it.rest_ms % 100
     var samples = line(ms, (20 * i, if it.is_stray { 300 } else { 0 }), (2, 0), 1 + it.length % 9)
@@ -168,14 +169,18 @@ test "the ink on the two sides of a dropout was drawn within 80 ms, whatever is 
     }
 
     ms = samples[samples.size - 1].time / millisecond
-    strokes.push(stroke_of(samples))
-    if it.is_selected { selected.push(i) } else { kept.push(stroke_of(samples)) }
+    kept.push((stroke_of(samples), it.turn % 8))
   }
 
-  after = without(with_takes([strokes]), 0, selected).joined()
-  expect after.strokes.map(it => it.from_zero()) == kept.map(it => it.from_zero())
-  expect dropouts(after).all(gap => {
-    (last, next) = (kept[gap.last.stroke], kept[gap.next.stroke])
-    next.samples[gap.next.sample].time - last.samples[gap.last.sample].time <= 80 * millisecond
-  })
+  var takes = with_takes([kept.map(it => it.0)])
+  for turn in 0..4 {
+    takes = without(takes, 0, List.filled_by(kept.size, i => i).filter(i => kept[i].1 == turn))
+    kept.retain(it => it.1 != turn)
+    after = takes.joined()
+    expect after.strokes.map(it => it.from_zero()) == kept.map(it => it.0.from_zero())
+    expect dropouts(after).all(gap => {
+      (last, next) = (kept[gap.last.stroke].0, kept[gap.next.stroke].0)
+      next.samples[gap.next.sample].time - last.samples[gap.last.sample].time <= 80 * millisecond
+    })
+  }
 }
