@@ -82,8 +82,9 @@ large shake, or one in under half of a line, that reads as steady.
   that's all specks has no dropouts.
 - Proved: a rest that the clock has shortened is too long to be a dropout, until the clock runs out after
   11 days of drawing. Timing the rest from the browser's events is only tested.
-- Proved, by a check that every removal makes of its own result: no one removal turns a break of over 80 ms into
-  a dropout. Two in turn can, if the first makes the break brief.
+- Proved: a removal leaves any two strokes of its take as far apart as they were, or else at least 81 ms apart,
+  and it turns no break of over 80 ms into a dropout. It follows that no number of removals can join lines that were
+  drawn farther apart than that, though a run of them is only tested.
 
 **Devices without pressure get no pressure findings.**
 - Proved: a ceiling, or a dropout in which pressure fell to nothing, is only reported for a kind of device that
@@ -114,8 +115,8 @@ a finger is a palm anywhere on the page, and stays one until it lifts. That incl
 - Proved: every other take keeps its name, its samples and the very same measurements. An earlier one stays
   where it is, and a later one moves as a whole. A stroke's preview lags as much wherever it's moved to.
 - Proved: within its take, the stroke after removed ones starts when the first of them did, and the other rests
-  keep their lengths, unless that would make a false dropout in the take. A side that stays picked has ink.
-- Only tested: the times when lines have to be held apart, and how far later takes move; that a take's findings and
+  keep their lengths, except that no break is shortened to under 81 ms. A side that stays picked has ink.
+- Only tested: how far later takes move; that a take's findings and
   cards don't depend on when it was drawn; that a picked side follows its own take; asking first, with the right
   count; and keeping a removal through a reload.
 
@@ -228,10 +229,8 @@ a shaky hand, nor a steady hand for a jittery pen. Chance can still do either, i
 - The timeline closes up. The stroke after a removed one starts when the removed one did, or the first of several
   in a row, and all that follows moves up with it, in later takes too. A stroke that moves keeps its samples'
   places and pressures, and the times between them, so no other take's findings or advice change.
-- There's one exception, since a break is a dropout only if it's brief. If closing up would make a dropout of a
-  break that was over 80 ms long, it's only shortened to 81 ms. That takes a removed stroke that began within 80 ms
-  of the line before it, and a line after it that goes on the same way. Each removal goes by the timeline as it
-  then is, so a break that an earlier one has already made brief counts as brief.
+- Within a take, closing up never shortens a break to under 81 ms, and one that's already shorter keeps its
+  length. A break is a dropout only if it's brief, so removals never make one out of a rest.
 - An older take that loses all of its strokes goes too, and the newest is then chosen. A take without a name goes
   by its new number. The newest stays, and if that leaves the paper empty, the tool turns to Draw.
 - A side that was picked in Compare stays picked while that device has ink in that take. Otherwise it goes back to

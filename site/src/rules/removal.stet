@@ -30,26 +30,46 @@ spec fn stay_apart(recording: Recording, earlier: Move, later: Move) -> Bool {
 }
 
 // A move for each stroke that stays. Closing up could bring two lines so near in time that the pen
-// would be blamed for the break between them, so such a break is left just too long for that.
+// would be blamed for the break between them, so it leaves each break just too long for that.
 pub fn moves_without(recording: Recording, selection: Selection) -> List<Move> {
   claim result.map(move => move.stroke) == spared(recording, selection)
-  claim if result.first() is some(first) { new_start(recording, first) >= recording.start() }
-  claim every gap in dropouts(recording.moved(result)) { was_brief(gap, recording, result) }
   claim every later in 0..result.size {
     every earlier in 0..later { stay_apart(recording, result[earlier], result[later]) }
   }
 
-  // Wherever that rule allows it, the timeline closes up all the way.
-  spec closed = closing_up(recording, selection)
-  claim if made_up_dropouts(recording, closed).is_empty() { result == closed }
+  // A stroke keeps its rest after the one before. If that went, it takes the place of the first of
+  // those that went in a row, so far as its break can be shortened.
+  claim if result.first() is some(first) { new_start(recording, first) == recording.start() }
+  claim every i in 1..result.size {
+    neighbor = result[i - 1]
+    new_start(recording, result[i]) == max(
+      new_start(recording, Move { ..neighbor, stroke: neighbor.stroke + 1 }),
+      recording.strokes[neighbor.stroke].end()
+        - neighbor.lead
+        + min(rest_between(recording, neighbor, result[i]), 81 * millisecond),
+    )
+  }
 
-  var moves = closing_up(recording, selection)
-  var made_up = made_up_dropouts(recording, moves)
-  if made_up.is_empty() { return moves }
-  loop {
-    moves = held_apart(moves, made_up)
-    made_up = made_up_dropouts(recording, moves)
-    if made_up.is_empty() { return moves }
+  var moves = List<Move>()
+  for i, stroke in recording.strokes {
+    if selection.touches(i) { continue }
+    var lead = lead_after(recording, moves, i, stroke.start())
+    if moves.last() is some(last) {
+      rest = stroke.start() - recording.strokes[last.stroke].end()
+      lead = min(lead, last.lead + max(rest - shortest_meant_break, 0))
+    }
+
+    moves.push(Move { stroke: i, lead })
+  }
+
+  moves
+}
+
+pub proof fn no_dropout_is_made_up(recording: Recording, selection: Selection) {
+  claim if moves_without(recording, selection) returns moves
+      and recording.moved(moves) returns moved
+      and dropouts(moved) returns gaps {
+    every gap in gaps { was_brief(gap, recording, moves) }
   }
 }
 
@@ -62,53 +82,6 @@ spec fn was_brief(gap: Break, recording: Recording, moves: [Move]) -> Bool {
   is_recorded(recording, last)
     and is_recorded(recording, next)
     and recorded(recording, next).time - recorded(recording, last).time <= 80 * millisecond
-}
-
-fn made_up_dropouts(recording: Recording, moves: [Move]) -> List<Break> {
-  claim result.is_empty()
-    == every gap in dropouts(recording.moved(moves)) { was_brief(gap, recording, moves) }
-
-  dropouts(recording.moved(moves)).filter(gap => duration_before(gap, moves) > longest_dropout)
-}
-
-// How long a break between moved strokes lasted before they were moved.
-fn duration_before(gap: Break, moves: [Move]) -> Int {
-  gap.duration + moves[gap.next.stroke].lead - moves[gap.last.stroke].lead
-}
-
-fn held_apart(moves: [Move], gaps: [Break]) -> List<Move> {
-  claim result.size == moves.size and every i, move in moves {
-    result[i].stroke == move.stroke and result[i].lead <= move.lead
-  }
-
-  var held = moves.list()
-  for gap in gaps {
-    delay: Size = min(duration_before(gap, moves), shortest_meant_break) - gap.duration
-    for edit move in held[gap.next.stroke..] { move.lead -= delay }
-  }
-
-  held
-}
-
-fn closing_up(recording: Recording, selection: Selection) -> List<Move> {
-  claim result.map(move => move.stroke) == spared(recording, selection)
-
-  // A stroke keeps its rest after the one before. If that went, it takes the place of the first of
-  // those that went in a row.
-  claim if result.first() is some(first) { new_start(recording, first) == recording.start() }
-  claim every i in 1..result.size {
-    neighbor = result[i - 1]
-    new_start(recording, result[i])
-      == new_start(recording, Move { ..neighbor, stroke: neighbor.stroke + 1 })
-  }
-
-  var moves = List<Move>()
-  for i, stroke in recording.strokes {
-    if selection.touches(i) { continue }
-    moves.push(Move { stroke: i, lead: lead_after(recording, moves, i, stroke.start()) })
-  }
-
-  moves
 }
 
 // How far a stroke that starts at `start` moves up, after these moves. It's at `position` in the

@@ -98,11 +98,18 @@ fn sheet_of(all: [Placed], newest: Int) -> Takes {
   takes
 }
 
-// The ticket's words, for one stroke at a time.
+// The rules' words, for one stroke at a time, from the last.
 fn slowly_without(take all: List<Placed>, number: Int) -> List<Placed> {
-  while all.find_where(it => it.take_number == number and it.is_selected) is some(position) {
+  while all.find_last_where(it => it.take_number == number and it.is_selected) is some(position) {
     gone = all.remove(position)
-    lead = (all.get(position) else break).samples[0].time - gone.samples[0].time
+    next = all.get(position) else continue
+    var start = gone.samples[0].time
+    if position > 0 and all[position - 1].take_number == next.take_number {
+      end = all[position - 1].samples.last()?.time else panic("a stroke has samples")
+      start = max(start, min(next.samples[0].time, end + 81 * millisecond))
+    }
+
+    lead = next.samples[0].time - start
     for edit later in all[position..] {
       for edit sample in later.samples { sample.time -= lead }
     }
@@ -137,17 +144,17 @@ test "closing up makes no dropout of a break that was long" {
   expect starts(after) == [[0, 181], [781]]
 }
 
-test "any other break closes up all the way, however brief that makes it" {
+test "a break stays 81 ms long wherever the next line goes, but not between takes" {
   (first, smear) = (level(0, 0), level(130, 0, y: 300))
   hatching = with_takes([[first, smear, level(700, 0, y: 10)]])
-  expect starts(without(hatching, 0, [1])) == [[0, 130]]
+  expect starts(without(hatching, 0, [1])) == [[0, 181]]
   other_take = with_takes([[first, smear], [level(700, 50)]])
   expect starts(without(other_take, 0, [1])) == [[0], [130]]
 }
 
-test "a break that was brief is still a dropout, once the speck in it has gone" {
+test "a break that was brief keeps its length and is still a dropout, once the speck in it has gone" {
   speck = stroke_of(line(130, (45, 0), (0, 0), 1))
-  for (ms, start, count) in [(180, 130, 1), (181, 181, 0), (200, 181, 0)] {
+  for (ms, start, count) in [(180, 180, 1), (181, 181, 0), (200, 181, 0)] {
     after = without(with_takes([[level(0, 0), speck, level(ms, 50)]]), 0, [1])
     expect starts(after) == [[0, start]] and dropout_count(after) == count
   }

@@ -35,7 +35,7 @@ pub view Help(on.close) {
         <h2 class="later">"A stroke that you didn't mean"</h2>
         <p>
           "On your sheet, select any part of it, in any take, and choose Remove. Every stroke with a selected sample goes, whole, and there's no undo. "
-          "The timeline closes up, though not so far that a rest becomes a dropout. An older take goes with its last stroke."
+          "The timeline closes up, but never shortens a break within a take to under 81 ms, so a rest never becomes a dropout. An older take goes with its last stroke."
         </p>
       </div>
       <div>
