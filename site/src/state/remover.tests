@@ -130,9 +130,9 @@ test "an older take goes with its last line, the newest stays, and picked sides 
   expect tab.has_text(css(".part"), "There's nothing to compare yet.")
   expect chosen_take(tab) == "Take 2" and tab.count(css("#ink > g")) == 0
 
-  // The side that lost its ink is back to its usual choice, and the other is still picked.
+  // The side that lost its ink isn't picked now, so it keeps clear of the one that still is.
   draw(tab, [(100, 100), (500, 100)])
-  expect tab.count(css("#ink > g")) == 1 and picked(tab) == ["new nib", "new nib"]
+  expect tab.count(css("#ink > g")) == 1 and picked(tab) == ["Take 2", "new nib"]
 }
 
 test "a take that goes makes room for a new one" {

@@ -186,6 +186,14 @@ test "the sides follow the last two takes with ink until they're picked, and sta
   expect picked(tab) == ["Take 2", "Take 3"]
 }
 
+test "a side that isn't picked makes way for one that is, and both can still be picked alike" {
+  tab = compare([[dot()], [dot()]])
+  pick(tab, "Before", "Take 2")
+  expect picked(tab) == ["Take 2", "Take 1"]
+  pick(tab, "After", "Take 2")
+  expect picked(tab) == ["Take 2", "Take 2"]
+}
+
 test "typing a take's name to pick it doesn't start a new take" {
   tab = open_sheet()
   for key in ["t", "s"] {
