@@ -35,9 +35,22 @@ pub fn Pick.after_removal(self, gone: Int?, takes: Takes) -> Pick? {
   if picks_in(takes).has(pick) { pick } else { none }
 }
 
+// The two sides to show, given any that she has picked.
+pub fn shown_pair(takes: Takes, before: Pick?, after: Pick?) -> (Pick, Pick)? {
+  // A side shows what was picked for it, and only she can set one against itself.
+  claim if result is some((one, other)) {
+    one == (before else one)
+      and other == (after else other)
+      and (one != other or (before is not none and after is not none))
+  }
+
+  usual = try usual_pair(picks_in(takes))
+  (before else usual.0, after else usual.1)
+}
+
 // The last two takes with ink, by the same device if one drew in both. A lone take's first two
 // devices are compared with each other.
-pub fn usual_pair(picks: [Pick]) -> (Pick, Pick)? {
+fn usual_pair(picks: [Pick]) -> (Pick, Pick)? {
   newest = (try picks.last()).number
   afters = picks.filter(pick => pick.number == newest)
   befores = picks.filter(pick => pick.number == newest - 1)

@@ -1,5 +1,5 @@
 // The two sides that Compare shows.
-import ../rules/sides { Pick, picks_in, usual_pair }
+import ../rules/sides { Pick, picks_in, shown_pair }
 import ./desk
 
 // A side that hasn't been picked follows the last two takes.
@@ -8,8 +8,7 @@ var after: Pick? = none
 
 pub live picks = picks_in(desk.takes)
 
-pub live pair: (Pick, Pick)? =
-  usual_pair(@picks).map(usual => (@before else usual.0, @after else usual.1))
+pub live pair = shown_pair(desk.takes, @before, @after)
 
 pub fn pick_before(pick: Pick) { @before = pick }
 
