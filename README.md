@@ -123,6 +123,7 @@ a finger is a palm anywhere on the page, and stays one until it lifts. That incl
 **Swapping before and after only swaps Better and Worse, and what wasn't measured is never called either.**
 - Proved: swapping, for any two sides. Each row follows the rules under Comparing, below, and Better
   always means a smaller reading or a smaller share. A take is offered for just the devices that drew in it.
+- Proved: a side shows what was picked for it, and the two sides differ unless both were picked.
 - Proved: tremor and jitter are Can't tell if none of a side's samples could be measured. One measured sample is
   enough for a verdict, so a side whose ink was nearly all left out can still be called Better.
 - Only tested: working out a side's lines and readings, which sides are shown at first, and that the rule for
@@ -240,7 +241,8 @@ a shaky hand, nor a steady hand for a jittery pen. Chance can still do either, i
 ## Comparing
 
 A side is one device's strokes in one take. Until it's picked, a side follows the last two takes with ink,
-and takes a device that drew in both if there is one. If only one take has ink, its devices are compared.
+and takes a device that drew in both if there is one. If only one take has ink, its devices are compared. If that would
+show the same as a picked side, it takes the other of those two. You can still pick the same for both.
 
 - Tremor or jitter has changed if the larger is named on its card, and the smaller is at most three
   quarters of it. It's Can't tell if a side has nothing to measure, or says that this one may be hidden.

@@ -38,14 +38,15 @@ pub fn Pick.after_removal(self, gone: Int?, takes: Takes) -> Pick? {
 // The two sides to show, given any that she has picked.
 pub fn shown_pair(takes: Takes, before: Pick?, after: Pick?) -> (Pick, Pick)? {
   // A side shows what was picked for it, and only she can set one against itself.
-  claim if result is some((one, other)) {
-    one == (before else one)
-      and other == (after else other)
-      and (one != other or (before is not none and after is not none))
+  claim if result is some((left, right)) {
+    left == (before else left)
+      and right == (after else right)
+      and (left != right or (before is not none and after is not none))
   }
 
-  usual = try usual_pair(picks_in(takes))
-  (before else usual.0, after else usual.1)
+  (first, second) = try usual_pair(picks_in(takes))
+  (one, other) = if after == first or before == second { (second, first) } else { (first, second) }
+  (before else one, after else other)
 }
 
 // The last two takes with ink, by the same device if one drew in both. A lone take's first two
@@ -60,5 +61,6 @@ fn usual_pair(picks: [Pick]) -> (Pick, Pick)? {
     }
   }
 
-  if befores.first() is some(before) { (before, afters[0]) } else { (afters[0], try afters.get(1)) }
+  before = befores.first() else afters[0]
+  (before, try afters.first_where(pick => pick != before))
 }

@@ -104,5 +104,5 @@ test "keys alone rename a take, and reach Compare and its sides" {
   for key in ["n", "i", "b", "t", "enter"] { tab.press(key) }
   expect chosen_take(tab) == "nibt" and highlight(tab) == ""
   for key in ["tab", "end", "tab", "tab", "down"] { tab.press(key) }
-  expect tab.texts(css(".changes tbody tr"))[4] == "Ceilings 0 of 1 0 of 1 Can't tell"
+  expect tab.texts(css(".changes tbody tr"))[4] == "Ceilings 0 of 1 1 of 1 Can't tell"
 }

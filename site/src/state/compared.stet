@@ -14,6 +14,10 @@ pub fn pick_before(pick: Pick) { @before = pick }
 
 pub fn pick_after(pick: Pick) { @after = pick }
 
+pub fn keep_before() { @before = @pair?.0 }
+
+pub fn keep_after() { @after = @pair?.1 }
+
 // `gone` is the number that a removed take had.
 pub fn follow_removal(gone: Int?) {
   @before = @before?.after_removal(gone, desk.takes)

@@ -119,7 +119,9 @@ test "an older take goes with its last line, the newest stays, and picked sides 
   tab = open_sheet_of(takes)
   tab.click(role(:tab, "Compare"))
   pick(tab, "Before", "Take 3")
-  pick(tab, "After", "new nib")
+
+  // A test's step can't choose what a list already shows, so test/picking.mjs does that.
+  for title in ["Take 1", "new nib"] { pick(tab, "After", title) }
 
   remove_line_of(tab, "Take 1")
   expect chosen_take(tab) == "Take 2" and picked(tab) == ["Take 2", "new nib"]

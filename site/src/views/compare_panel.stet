@@ -15,8 +15,18 @@ pub view ComparePanel() {
   if compared.pair is some((before, after)) {
     <div class="compare">
       <div class="sides">
-        <SidePicker label="Before" picked={before} on.pick={compared.pick_before(value)}/>
-        <SidePicker label="After" picked={after} on.pick={compared.pick_after(value)}/>
+        <SidePicker
+          label="Before"
+          picked={before}
+          on.pick={compared.pick_before(value)}
+          on.keep={compared.keep_before()}
+        />
+        <SidePicker
+          label="After"
+          picked={after}
+          on.pick={compared.pick_after(value)}
+          on.keep={compared.keep_after()}
+        />
       </div>
       <Changes
         before={side_for(before)}
@@ -42,15 +52,19 @@ fn title(pick: Pick) -> Text {
   if is_shared { "{name}, {pick.device.label}" } else { name }
 }
 
-view SidePicker(label: Str, picked: Pick, on.pick: Pick) {
+// Choosing what a list already shows is no change, but it's still a pick. The browser reports it
+// as a click with a count of 0.
+view SidePicker(label: Str, picked: Pick, on.pick: Pick, on.keep) {
   <label>
     {label}
-    <select
-      value={compared.picks.find(picked) else panic("a side that was picked is still on offer")}
-      on.change={on.pick(compared.picks[value])}
-    >
-      for i, pick in compared.picks key i { <option value={i}>{title(pick)}</option> }
-    </select>
+    <span role="presentation" on.click={if event.click_count == 0 { on.keep() }}>
+      <select
+        value={compared.picks.find(picked) else panic("a side that was picked is still on offer")}
+        on.change={on.pick(compared.picks[value])}
+      >
+        for i, pick in compared.picks key i { <option value={i}>{title(pick)}</option> }
+      </select>
+    </span>
   </label>
 }
 

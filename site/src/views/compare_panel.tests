@@ -35,9 +35,9 @@ test "ceilings that have gone are better, worse the other way round, and unchang
   ]
 
   pick(tab, "After", "Take 1")
-  expect changes(tab) == List.filled(5, Text("No clear change"))
-  pick(tab, "Before", "Take 2")
   expect rows(tab)[4] == "Ceilings 0 of 10 10 of 10 Worse"
+  pick(tab, "Before", "Take 1")
+  expect changes(tab) == List.filled(5, Text("No clear change"))
 }
 
 test "dropouts go by lines, and not by strokes" {
@@ -91,10 +91,10 @@ test "a tremor that jitter may hide keeps its figures, and a sentence names the 
   expect rows(tab)[..2] == ["Tremor 0.00 px 0.32 px Can't tell", "Jitter 0.31 px 0.00 px Better"]
   expect doubts(tab) == ["The jitter in “Take 1” may hide a tremor."]
   pick(tab, "Before", "Take 2")
-  expect doubts(tab).is_empty()
-  pick(tab, "After", "Take 1")
   expect rows(tab)[..2] == ["Tremor 0.32 px 0.00 px Can't tell", "Jitter 0.00 px 0.31 px Worse"]
   expect doubts(tab) == ["The jitter in “Take 1” may hide a tremor."]
+  pick(tab, "After", "Take 2")
+  expect doubts(tab).is_empty()
 }
 
 test "hooks that jitter may hide keep their counts, and each row in doubt has its own sentence" {

@@ -48,7 +48,8 @@ pub view Help(on.close) {
         </p>
         <h3>"Compare"</h3>
         <p>
-          "Pick a before and an after. Tremor or jitter has changed if the larger is named on its card, and the smaller is at most three quarters of it. "
+          "Pick a before and an after. A side that you haven't picked never shows the same as the other. "
+          "Tremor or jitter has changed if the larger is named on its card, and the smaller is at most three quarters of it. "
           "Findings have changed if the worse side has them in at least three lines, and the gap between the two shares of lines is too big for chance. "
           "More lines make a clearer answer."
         </p>
