@@ -64,6 +64,32 @@ pub fn sloped(shake: F64 = 0.0) -> Drawn {
 
 pub fn repeated(count: Size, line: Drawn) -> List<Drawn> { List.filled(count, line) }
 
+// Level lines at y = 100, 200 and so on, once they're laid out. `aside` is added to y, and is given
+// the time in seconds from the line's start.
+pub fn level_lines(
+  ms: Int,
+  aside: fn(F64) -> F64,
+  count: Size = 3,
+  speed: F64 = 100.0,
+  per_second: Int = 200,
+) -> List<Drawn> {
+  last = ms * per_second / 1000
+  List.filled_by(count, number => {
+    samples = List.filled_by(last + 1, i => {
+      t = F64(i) / F64(per_second)
+      Sample {
+        time: i * 1000 * millisecond / per_second,
+        at: Point.from_pixels(100.0 + speed * t, 100.0 + 94.0 * F64(number) + aside(t)),
+        pressure: 4_000 + 2_000 * i / last,
+      }
+    })
+
+    [stroke_of(samples)]
+  })
+}
+
+pub fn wave(pixels: F64, per_second: F64, t: F64) -> F64 { pixels * (tau * per_second * t).sin() }
+
 // Lines and arcs at any slant and speed. The hand swings by `shake` pixels each way.
 pub fn any_lines(seed: Int, count: Size, shake: F64 = 0.0) -> List<Drawn> {
   var rng = random.new(seed)

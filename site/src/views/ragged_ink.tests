@@ -1,0 +1,44 @@
+// What the page says of ragged ink, both on her sheet and from a file.
+import test_tabs { BrowserTab, css, role }
+import ../page_helpers { open_sheet_of, open_takes }
+import ../rules/cases { Drawn, level_lines, takes_of, wave }
+
+with test_tabs
+
+type Source = sheet | file
+
+fn open(source: Source, tries: [List<Drawn>]) -> BrowserTab {
+  if source == :sheet { open_sheet_of(takes_of(tries)) } else { open_takes(takes_of(tries)) }
+}
+
+// Which of tremor and jitter the cards name.
+fn named(tab: BrowserTab) -> List<Text> {
+  said = tab.texts(css(".verdict strong")).map(it => Text(it.cut(' ').0))
+  said.filter(word => word == "Tremor" or word == "Jitter")
+}
+
+fn badges(tab: BrowserTab) -> List<Text> { tab.texts(css(".hand .badge, .pen .badge")) }
+
+fn advice(tab: BrowserTab) -> Text { tab.texts(css(".advice p")).join(" ") }
+
+fn tremor_change(tab: BrowserTab) -> Text {
+  tab.click(role(:tab, "Compare"))
+  tab.texts(css(".change"))[0]
+}
+
+fn expect_only_tremor(tab: BrowserTab) {
+  expect named(tab) == ["Tremor"] and badges(tab) == ["Likely cause", "Nothing found"]
+  expect not advice(tab).contains("already steady")
+}
+
+test "a violent shake is a tremor, and is worse than a slighter one" {
+  tries = [2.0, 6.0].map(pixels => level_lines(4000, t => wave(pixels, 5.0, t)))
+  tab = open(each(Source.all), tries)
+  expect_only_tremor(tab)
+  expect tremor_change(tab) == "Worse"
+}
+
+test "a straight line doesn't clear the violent ones beside it" {
+  lines = level_lines(4000, t => wave(10.0, 8.0, t)) + level_lines(4000, _ => 0.0, count: 4)[3..]
+  expect_only_tremor(open(each(Source.all), [lines]))
+}
