@@ -1,0 +1,91 @@
+// Each kind of ragged ink, from any pen, gets the right blame and is never called steady.
+import math { tau }
+import random
+import ./cases { wave }
+import ./comparison { Change, Side, change_in }
+import ./diagnosis { Diagnosis, Suspect, clues }
+import ./helpers { Timing, any_size, reported }
+import ./recording { Sample }
+import ./wobble { Roughness, wobbles }
+
+// How a line is drawn. Its `seed` settles its slant, its bend and how often the pen reports.
+data Hand { seed: Int, timing: Timing, speed: F64 }
+
+fn any_hand(edit rng: random.Rng, timing: Timing, slowest: F64, fastest: F64) -> Hand {
+  Hand { seed: rng.below(1_000_000), timing, speed: any_size(edit rng, slowest, fastest) }
+}
+
+// A line or a wide arc, which strays to one side by `aside` at each moment.
+fn Hand.draw(self, seconds: F64, aside: fn(F64) -> F64) -> List<Sample> {
+  var rng = random.new(@seed)
+  (radius, slant) = (any_size(edit rng, 200.0, 10_000.0), tau * rng.float())
+  reported(seconds, @timing, edit rng, t => {
+    (angle, out) = (slant + @speed * t / radius, radius + aside(t))
+    (out * angle.cos() - radius * slant.cos(), out * angle.sin() - radius * slant.sin())
+  })
+}
+
+fn roughness_of(strokes: [List<Sample>]) -> Roughness {
+  Roughness.overall(strokes.map(samples => Roughness.of(wobbles(samples))))
+}
+
+fn blamed(strokes: [List<Sample>]) -> List<Suspect> {
+  clues(roughness_of(strokes), []).map(clue => clue.suspect())
+}
+
+fn tremor_change(before: [List<Sample>], after: [List<Sample>]) -> Change {
+  sides = [roughness_of(before), roughness_of(after)].map(roughness => Side {
+    diagnosis: Diagnosis { device: :pen, roughness, clues: clues(roughness, []), lines: [] },
+    has_pressure: false,
+    step: none,
+  })
+
+  change_in(:tremor, sides[0], sides[1])
+}
+
+test "a shake of 2 to 10 px is the hand's, and worse than at half the size, beside a steady line" (
+  seed: u32,
+  timing: Timing,
+) {
+  var rng = random.new(seed)
+  hand = any_hand(edit rng, timing, 100.0, 300.0)
+  (pixels, per_second) = (any_size(edit rng, 2.0, 10.0), any_size(edit rng, 5.0, 12.0))
+  steady = hand.draw(2.0, _ => 0.0)
+  whole = [hand.draw(2.0, t => wave(pixels, per_second, t)), steady]
+  half = [hand.draw(2.0, t => wave(pixels / 2.0, per_second, t)), steady]
+  expect blamed(whole) == [Suspect.hand] and tremor_change(half, whole) == :worse
+}
+
+test "so is one at each end of that range" {
+  hand = Hand { seed: each(0..8), timing: :even, speed: each(100.0, 300.0) }
+  (pixels, per_second) = (each(2.0, 10.0), each(5.0, 12.0))
+  expect blamed([hand.draw(2.0, t => wave(pixels, per_second, t))]) == [Suspect.hand]
+}
+
+test "a violent shake reads in proportion to its size" (seed: u32, timing: Timing) {
+  var rng = random.new(seed)
+  hand = any_hand(edit rng, timing, 100.0, 300.0)
+  (pixels, per_second) = (any_size(edit rng, 4.0, 10.0), any_size(edit rng, 5.0, 12.0))
+  readings = [pixels, pixels / 2.0].map(size => {
+    roughness_of([hand.draw(2.0, t => wave(size, per_second, t))]).tremor()
+  })
+
+  expect 1.7 < readings[0] / readings[1] < 2.3
+}
+
+// Each of these swings as quickly as a shake, and the loops are as narrow.
+test "a row of small loops, a wide wiggle or a wide zigzag is no tremor" (seed: u32) {
+  var rng = random.new(seed)
+  (radius, per_second) = (any_size(edit rng, 7.0, 11.0), any_size(edit rng, 4.5, 6.0))
+  (advance, width) = (any_size(edit rng, 8.0, 20.0), any_size(edit rng, 25.0, 40.0))
+  loops = reported(2.0, :even, edit rng, t => {
+    (per_second * advance * t + radius * (tau * per_second * t).cos(), wave(radius, per_second, t))
+  })
+
+  wiggle = reported(2.0, :even, edit rng, t => (200.0 * t, wave(width / 2.0, per_second, t)))
+  zigzag = reported(2.0, :even, edit rng, t => {
+    (200.0 * t, (width + 5.0) * ((2.0 * per_second * t).floor_mod(2.0) - 1.0).abs())
+  })
+
+  for samples in [loops, wiggle, zigzag] { expect blamed([samples]).is_empty() }
+}
