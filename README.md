@@ -166,10 +166,15 @@ A smooth line from a steady hand shouldn't be blamed on the hand. That's only te
 circles, ovals, waves and stepped lines, and it has these limits.
 
 - A smooth circle, arc or oval is steady at any size and speed. Corners, loops of under about 20 px
-  in radius, and marks of 10 px or less aren't judged at all.
+  in radius, and marks of 10 px or less aren't judged at all. Nor is a stroke if that leaves under ten of its
+  samples, and no more than a tenth.
 - A meant wiggle can't be told from a shake, so one rule decides. A wiggle that's at least 25 px from
   side to side, or that comes at most twice a second, was meant. One that's both narrower and quicker
   can read as tremor.
+- A violent shake looks like a row of corners. So a line *swings* wherever it goes 1.5 px or more to each side, to and
+  fro twice within 0.47 s, and is no more than 22 px wide. Corners and bends are then looked for down its middle, and
+  the swings are measured however fast the pen goes. A zigzag or handwriting that's as narrow and as quick is tremor
+  too. A shake that goes round in loops is taken for loops.
 - The faster the pen goes, and the tighter it turns, the less of a shake shows. One of 1 px each way is
   found on any curve of 30 px or more in radius at up to 200 px/s, but a small shake on a very quick circle,
   such as one of 40 px that's drawn in half a second, reads as steady.
@@ -195,7 +200,6 @@ unless the other could have made that reading. Then its card says that it may be
   twice its size in 100.
 - Jitter that could read as 0.3 px of tremor can also mask one. So beside jitter of over 0.4 px, or less in
   short lines, the hand is never cleared. Slighter jitter can still mask a tremor of up to about 0.3 px.
-- A shake so violent that it's nearly all corners leaves too little of the line to measure either by.
 
 Proved: in ink whose wobble reads over 0.2 px, a tremor or a jitter that also reads over 0.2 px is never cleared.
 It's named if the other can't have made it, and not if the other could have made all of it. How much of each the

@@ -188,7 +188,7 @@ test "a plain fault is named or said to be hidden, however large the other is" (
   measured = Roughness.of(wobbles(ragged(edit rng, timing, 150.0, 3.0, shake, noise)))
   named = clues(measured, []).map(clue => clue.suspect())
 
-  // Corners aren't judged, and a violent shake can be nearly all corners.
+  // Corners aren't judged, and a violent shake of about four a second can be nearly all corners.
   if measured.count < 30 { return }
   for suspect in [Suspect.hand, Suspect.pen] {
     expect named.has(suspect) != may_be_hidden(suspect, measured)

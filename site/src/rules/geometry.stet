@@ -31,6 +31,12 @@ pub fn Vector.reaches(self, length: Offset) -> Bool { @dot(self) >= length * len
 
 pub fn Vector.pixels(self) -> F64 { F64(@dot(self)).sqrt() / F64(pixel) }
 
+// How far it goes to the right of `heading`, in pixels. It's 0 if that points nowhere.
+pub fn Vector.pixels_right_of(self, heading: Vector) -> F64 {
+  if not heading.reaches(1) { return 0.0 }
+  F64(heading.cross(self)) / (heading.pixels() * F64(pixel * pixel))
+}
+
 // The angle between the two directions, from 0 to 180.
 pub fn Vector.degrees_to(self, other: Vector) -> F64 {
   F64(@cross(other).abs()).atan2(F64(@dot(other))).to_degrees()

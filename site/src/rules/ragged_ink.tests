@@ -73,8 +73,8 @@ test "a violent shake reads in proportion to its size" (seed: u32, timing: Timin
   expect 1.7 < readings[0] / readings[1] < 2.3
 }
 
-// Each of these swings as quickly as a shake, and the loops are as narrow.
-test "a row of small loops, a wide wiggle or a wide zigzag is no tremor" (seed: u32) {
+// Loops, a wiggle and a zigzag. Each swings as quickly as a shake, and the loops are as narrow.
+fn any_meant_swings(seed: u32) -> List<List<Sample>> {
   var rng = random.new(seed)
   (radius, per_second) = (any_size(edit rng, 7.0, 11.0), any_size(edit rng, 4.5, 6.0))
   (advance, width) = (any_size(edit rng, 8.0, 20.0), any_size(edit rng, 25.0, 40.0))
@@ -87,5 +87,12 @@ test "a row of small loops, a wide wiggle or a wide zigzag is no tremor" (seed: 
     (200.0 * t, (width + 5.0) * ((2.0 * per_second * t).floor_mod(2.0) - 1.0).abs())
   })
 
-  for samples in [loops, wiggle, zigzag] { expect blamed([samples]).is_empty() }
+  [loops, wiggle, zigzag]
 }
+
+test "a row of small loops, a wide wiggle or a wide zigzag is no tremor" (seed: u32) {
+  for samples in any_meant_swings(seed) { expect blamed([samples]).is_empty() }
+}
+
+// Only six of this zigzag's samples are judged, and most are at its last corner.
+expect blamed(any_meant_swings(6794)[2..]).is_empty()

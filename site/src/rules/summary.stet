@@ -1,10 +1,10 @@
 // Figures about the selected samples.
 import ./ink { Area, Place }
+import ./noise { median }
 import ./recording { Pressure, Recording }
 import ./selection { Selection }
 import ./session { Session, largest }
 import ./pressure { devices_with_pressure }
-import ./wobble { Roughness }
 
 // `time_down` leaves out the time between the selection's spans.
 pub data Summary {
@@ -23,8 +23,10 @@ pub fn summarize(session: Session, selection: Selection) -> Summary {
     if sensing.has(stroke.device) { some(stroke.samples[place.sample].pressure) } else { none }
   })
 
-  roughness =
-    Roughness.of(places.map(place => session.studies[place.stroke].measures.wobbles[place.sample]))
+  wobbles = places.filter_map(place => {
+    session.studies[place.stroke].measures.wobbles[place.sample].map(it => it.sideways.abs())
+  })
+
   Summary {
     sample_count: places.size,
     time_down: selection.periods(session.recording).sum(period => period.size()),
@@ -32,7 +34,7 @@ pub fn summarize(session: Session, selection: Selection) -> Summary {
     top_speed: largest(
       places.map(place => session.studies[place.stroke].measures.speeds[place.sample])
     ),
-    wobble: if roughness.count > 0 { roughness.wobble } else { none },
+    wobble: if wobbles.is_empty() { none } else { median(wobbles) },
   }
 }
 

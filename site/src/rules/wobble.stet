@@ -6,11 +6,12 @@ import ./noise { Noise, median, noise_from_shake, noise_in }
 import ./recording { Sample, millisecond }
 import ./spans { spans_of }
 import ./steps { step_of }
+import ./swings { meant_line }
 
 // A hand shakes 4 to 12 times a second, so a quarter of a second holds at least one whole shake.
 const time_reach = 125 * millisecond
 
-// A wave that's longer than this reads as a curve, and not as a ragged line.
+// A wave that's longer than this reads as a curve, unless it swings as a shake does.
 const longest_chord = 80 * pixel
 const shortest_chord = 4 * pixel
 
@@ -49,6 +50,10 @@ const shapeless_share = 0.75
 // large in a quarter as many.
 const chance_count = 400.0
 
+// A corner at the very end of a stroke can't be seen. If all the rest is corners too, the few
+// samples that are left say nothing of the line.
+const fewest_judged = 10
+
 const waypoint_spacing = 5 * pixel
 const waypoints_in_a_leg = 4
 const corner_degrees = 55.0
@@ -64,14 +69,24 @@ pub fn wobbles(samples: [Sample]) -> List<Wobble?> {
   var found = List<Wobble?>()
   found.grow_by(samples.size, none)
   step = step_of(samples)
-  for span in spans_of(away_from_corners(samples)) {
-    stretch = samples[span.from..span.to]
-    if is_dot(stretch) { continue }
-    for i in 0..span.size() { found[span.from + i] = wobble_at(stretch, i, step) }
+  meant = meant_line(samples)
+  for span in spans_of(away_from_corners(meant.samples)) {
+    stretch = Stretch {
+      samples: samples[span.from..span.to],
+      meant: meant.samples[span.from..span.to],
+    }
+
+    if is_dot(stretch.meant) { continue }
+    for i in span.from..span.to {
+      found[i] = stretch.wobble_at(i - span.from, step, meant.is_swinging[i])
+    }
   }
 
   found
 }
+
+// The samples from one corner to the next, and the line that they were meant to follow.
+data Stretch { samples: [Sample], meant: [Sample] }
 
 // A loop that's this small lies wholly in the band, and has no course to stray from.
 fn is_dot(samples: [Sample]) -> Bool {
@@ -109,18 +124,19 @@ fn waypoints(samples: [Sample]) -> List<Int> {
   points
 }
 
-// The surroundings of `middle` shrink until they're short enough and straight enough to fit.
-fn wobble_at(samples: [Sample], middle: Int, step: F64?) -> Wobble? {
+// The surroundings of `middle` shrink until the meant line is short and straight enough to fit.
+fn Stretch.wobble_at(self, middle: Int, step: F64?, is_swinging: Bool) -> Wobble? {
+  samples = @samples
   var reach = reach_at(samples, middle)
   while reach >= 2 {
-    chord = samples[middle - reach].at.to(samples[middle + reach].at)
+    chord = @meant[middle - reach].at.to(@meant[middle + reach].at)
     if not chord.reaches(shortest_chord) { return none }
-    if not chord.reaches(longest_chord) {
+    if is_swinging or not chord.reaches(longest_chord) {
       stride = reach.ceil_div(most_fitted)
-      around = spots(samples, middle, chord, reach / stride, stride)
       band = if chord.reaches(slow_chord) { widest_bend } else { widest_shake }
-      if breadth(around) <= max(band, narrowest_band_steps * (step else 0.0)) {
-        course = steady_course(around)
+      if breadth(@meant, middle, chord, reach / stride, stride)
+          <= max(band, narrowest_band_steps * (step else 0.0)) {
+        course = steady_course(spots(samples, middle, chord, reach / stride, stride))
         time = F64(samples[middle + reach].time - samples[middle - reach].time)
         return Wobble {
           sideways: course.height,
@@ -171,13 +187,15 @@ fn spots(samples: [Sample], middle: Int, chord: Vector, count: Int, stride: Int)
   })
 }
 
-fn breadth(around: [Spot]) -> F64 {
-  var left = 0.0, right = 0.0
-  for spot in around {
-    (left, right) = (max(left, spot.across), min(right, spot.across))
+// How wide a band along `chord` holds the middle sample and `count` on each side of it, in pixels.
+fn breadth(samples: [Sample], middle: Int, chord: Vector, count: Int, stride: Int) -> F64 {
+  var left = 0, right = 0
+  for k in -count..=count {
+    across = samples[middle].at.to(samples[middle + k * stride].at).cross(chord)
+    (left, right) = (max(left, across), min(right, across))
   }
 
-  left - right
+  F64(left - right) / (chord.pixels() * F64(pixel * pixel))
 }
 
 // Some devices take their samples evenly and stamp them roughly, and others take them unevenly. An
@@ -203,7 +221,7 @@ pub data Roughness {
 // It takes medians, so that a slight bend here and there doesn't count against a clean line.
 pub fn Roughness.of(measured: [Wobble?]) -> Roughness {
   judged = measured.filter_map(it => it)
-  if judged.is_empty() { return Roughness {} }
+  if judged.size < fewest_judged and 10 * judged.size <= measured.size { return Roughness {} }
   wobble = median(judged.map(it => it.sideways.abs()))
   noise = Noise.typical(judged.map(it => it.noise))
 

@@ -120,7 +120,7 @@ test "jitter that steps made keeps its figures, and a sentence shows only while 
 
   expect rows(tab)[1] == "Jitter 0.00 px 0.24 px Worse" and doubts(tab).is_empty()
   pick(tab, "Before", "Take 2")
-  expect rows(tab)[1] == "Jitter 1.04 px 0.24 px Better" and doubts(tab).is_empty()
+  expect rows(tab)[1] == "Jitter 1.08 px 0.24 px Better" and doubts(tab).is_empty()
   pick(tab, "Before", "Take 1")
   expect rows(tab)[..2] == ["Tremor 0.69 px 0.00 px Better", "Jitter 0.12 px 0.24 px Can't tell"]
   expect doubts(tab)

@@ -70,7 +70,7 @@ test "a pen's stair-steps are jitter" {
 test "a shake that's larger than the steps is tremor" {
   tab = open_rounded_line(1.5)
   expect badges(tab) == ["Likely cause", "Nothing found"]
-  expect tab.texts(css(".hand strong")) == ["Tremor of 1.14 px."]
+  expect tab.texts(css(".hand strong")) == ["Tremor of 1.21 px."]
 }
 
 test "a jittery pen is named, with a steady hand or beside a shaky one" {
