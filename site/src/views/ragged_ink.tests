@@ -1,4 +1,5 @@
 // What the page says of ragged ink, both on her sheet and from a file.
+import random
 import test_tabs { BrowserTab, css, role }
 import ../page_helpers { open_sheet_of, open_takes }
 import ../rules/cases { Drawn, level_lines, takes_of, wave }
@@ -41,4 +42,25 @@ test "a violent shake is a tremor, and is worse than a slighter one" {
 test "a straight line doesn't clear the violent ones beside it" {
   lines = level_lines(4000, t => wave(10.0, 8.0, t)) + level_lines(4000, _ => 0.0, count: 4)[3..]
   expect_only_tremor(open(each(Source.all), [lines]))
+}
+
+fn expect_only_jitter(tab: BrowserTab) {
+  expect named(tab) == ["Jitter"] and badges(tab) == ["Nothing found", "Likely cause"]
+  expect not advice(tab).contains("already steady")
+}
+
+test "a shake in two fifths of each line is a tremor, and isn't better than a slight one all along" {
+  tab = open(each(Source.all), [
+    level_lines(5000, t => wave(0.5, 8.0, t)),
+    level_lines(5000, t => if 1.5 <= t <= 3.5 { wave(3.0, 8.0, t) } else { 0.0 }),
+  ])
+
+  expect_only_tremor(tab)
+  expect advice(tab).starts_with("130 ms of smoothing") and tremor_change(tab) == "Worse"
+}
+
+test "noise in two fifths of each line is jitter" {
+  var rng = random.new(1)
+  lines = level_lines(5000, t => if 1.5 <= t <= 3.5 { 2.0 * rng.normal() } else { 0.0 })
+  expect_only_jitter(open(each(Source.all), [lines]))
 }
