@@ -4,8 +4,9 @@ import random
 import ./cases { wave }
 import ./comparison { Change, Side, change_in }
 import ./diagnosis { Diagnosis, Suspect, clues }
-import ./helpers { Timing, any_size, reported }
+import ./helpers { Timing, any_size, recording_of, reported, stroke_of }
 import ./recording { Sample }
+import ./session { Session, needed_level }
 import ./wobble { Roughness, wobbles }
 
 // How a line is drawn. Its `seed` settles its slant, its bend and how often the pen reports.
@@ -96,3 +97,44 @@ test "a row of small loops, a wide wiggle or a wide zigzag is no tremor" (seed: 
 
 // Only six of this zigzag's samples are judged, and most are at its last corner.
 expect blamed(any_meant_swings(6794)[2..]).is_empty()
+
+// Five seconds of a line that strays for just one of them.
+fn Hand.draw_with_burst(self, start: F64, aside: fn(F64) -> F64) -> List<Sample> {
+  @draw(5.0, t => if start <= t <= start + 1.0 { aside(t) } else { 0.0 })
+}
+
+fn needs_smoothing(samples: [Sample]) -> Bool {
+  needed_level(Session.of(recording_of([stroke_of(samples)])).outcomes()) != 0
+}
+
+test "a shake in any fifth of a line is the hand's, and needs smoothing" (
+  seed: u32,
+  timing: Timing,
+) {
+  var rng = random.new(seed)
+  hand = any_hand(edit rng, timing, 50.0, 300.0)
+  (pixels, per_second) = (any_size(edit rng, 2.0, 10.0), any_size(edit rng, 5.0, 12.0))
+  samples = hand.draw_with_burst(4.0 * rng.float(), t => wave(pixels, per_second, t))
+  expect blamed([samples]) == [Suspect.hand] and needs_smoothing(samples)
+}
+
+test "noise in any fifth of a line is the pen's, and needs smoothing" (seed: u32, timing: Timing) {
+  var rng = random.new(seed)
+  (hand, pixels) = (any_hand(edit rng, timing, 50.0, 300.0), any_size(edit rng, 2.0, 10.0))
+  samples = hand.draw_with_burst(4.0 * rng.float(), _ => pixels * rng.normal())
+  expect blamed([samples]) == [Suspect.pen] and needs_smoothing(samples)
+}
+
+// The fit leaves the least of this shake.
+test "so is the slightest and slowest shake, wherever it starts" {
+  (hand, start) = (Hand { seed: each(0..6), timing: :even, speed: 100.0 }, F64(each(0..=16)) / 4.0)
+  expect blamed([hand.draw_with_burst(start, t => wave(2.0, 5.0, t))]) == [Suspect.hand]
+}
+
+test "a fifth of the ink counts, however little of the time it took" (seed: u32) {
+  var rng = random.new(seed)
+  (quick, slow) = (any_hand(edit rng, :even, 300.0, 300.0), any_size(edit rng, 40.0, 100.0))
+  shaken = quick.draw(1.0, t => wave(2.0, 5.0, t))
+  steady = Hand { ..quick, speed: slow }.draw(1200.0 / slow, _ => 0.0)
+  expect blamed([shaken, steady]) == [Suspect.hand]
+}
