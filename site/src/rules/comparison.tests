@@ -7,7 +7,7 @@ import ./cases {
 import ./diagnosis { clues }
 import ./findings { findings_in }
 import ./helpers { along, any_size, stroke_of }
-import ./wobble { Roughness }
+import ./roughness { Roughness }
 
 // Two takes from a pen.
 fn sides_of(before: List<Drawn>, after: List<Drawn>) -> List<Side> {

@@ -4,8 +4,8 @@ import ./findings { Finding, findings_in }
 import ./lines { Line, Share, lines_in }
 import ./pressure { has_pressure, nearly_full }
 import ./recording { Device, Pressure, Recording }
+import ./roughness { Roughness }
 import ./session { Session, steady_wobble }
-import ./wobble { Roughness }
 
 // A line that breaks at less than this was hardly touching, so the pen itself may be sound.
 pub const feather_light = 1_200

@@ -6,8 +6,9 @@ import ./comparison { Change, Side, change_in }
 import ./diagnosis { Diagnosis, Suspect, clues }
 import ./helpers { Timing, any_size, recording_of, reported, stroke_of }
 import ./recording { Sample }
+import ./roughness { Roughness }
 import ./session { Session, needed_level }
-import ./wobble { Roughness, wobbles }
+import ./wobble { wobbles }
 
 // How a line is drawn. Its `seed` settles its slant, its bend and how often the pen reports.
 data Hand { seed: Int, timing: Timing, speed: F64 }

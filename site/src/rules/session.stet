@@ -1,10 +1,11 @@
 // One take's recording, with its measurements. Each stroke is measured once, as it's added, so
 // lifting the pen stays quick however long the session gets.
 import ./recording { Device, Move, Recording, Sample, Stroke, Time, millisecond }
+import ./roughness { Roughness }
 import ./smoothing { smooth, windows_ms }
 import ./speed { speeds }
 import ./steps { sure_step_of }
-import ./wobble { Roughness, Wobble, wobbles }
+import ./wobble { Wobble, wobbles }
 
 // A line that typically strays by no more pixels than this looks clean.
 pub const steady_wobble = 0.2

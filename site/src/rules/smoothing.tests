@@ -2,7 +2,8 @@ import math { tau }
 import random
 import ./helpers { Timing, any_size, line, on_circle, point, reported, sample }
 import ./recording { Stroke }
-import ./wobble { Roughness, wobbles }
+import ./roughness { Roughness }
+import ./wobble { wobbles }
 
 test "each point is the average of the samples in its window" {
   samples = [sample(0, 0, 0), sample(5, 10, 4), sample(10, 20, 2), sample(40, 90, 9)]

@@ -1,6 +1,7 @@
 import math { tau }
 import random
 import ./helpers { along, line, sample }
+import ./roughness { Roughness }
 
 fn roughness(samples: [Sample]) -> Roughness { Roughness.of(wobbles(samples)) }
 
@@ -42,10 +43,3 @@ test "a noisy sensor is jitter and not tremor" {
 }
 
 expect roughness(line(0, (5, 5), (0, 0), 50)).count == 0
-expect Roughness.overall([]) == Roughness {}
-
-test "strokes count by how many samples they have" {
-  overall =
-    Roughness.overall([Roughness { count: 1, wobble: 4.0, jitter: 2.0 }, Roughness { count: 3 }])
-  expect overall == Roughness { count: 4, wobble: 2.0, jitter: 1.0 }
-}

@@ -1,0 +1,7 @@
+expect Roughness.overall([]) == Roughness {}
+
+test "strokes count by how many samples they have" {
+  overall =
+    Roughness.overall([Roughness { count: 1, wobble: 4.0, jitter: 2.0 }, Roughness { count: 3 }])
+  expect overall == Roughness { count: 4, wobble: 2.0, jitter: 1.0 }
+}
