@@ -172,9 +172,15 @@ circles, ovals, waves and stepped lines, and it has these limits.
   side to side, or that comes at most twice a second, was meant. One that's both narrower and quicker
   can read as tremor.
 - A violent shake looks like a row of corners. So a line *swings* wherever it goes 1.5 px or more to each side, to and
-  fro twice within 0.47 s, and is no more than 22 px wide. Corners and bends are then looked for down its middle, and
+  fro twice within 0.47 s, and is no more than 22 px wide. Jitter swings at any width. Corners and bends are
+  then looked for down its middle, and
   the swings are measured however fast the pen goes. A zigzag or handwriting that's as narrow and as quick is tremor
   too. A shake that goes round in loops is taken for loops.
+- A stroke is read in parts of about half a second, with its swinging ones kept apart. The parts are averaged as a
+  root mean square, by their samples or by their length, whichever is rougher. So a shake or noise of 2 px is
+  named if it lasts a second and covers a fifth of the ink, and the advice on smoothing counts it. The margin is
+  thin for a shake of just 2 px that comes five times a second or less. That can be missed on a curve at over
+  300 px/s, or if the pen's reports are badly timed.
 - The faster the pen goes, and the tighter it turns, the less of a shake shows. One of 1 px each way is
   found on any curve of 30 px or more in radius at up to 200 px/s, but a small shake on a very quick circle,
   such as one of 40 px that's drawn in half a second, reads as steady.

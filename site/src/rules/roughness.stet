@@ -1,5 +1,6 @@
 // How much some ink wobbles in all, and how much of that is the device's jitter.
 import ./noise { Noise, median }
+import ./recording { millisecond }
 import ./wobble { Wobble }
 
 // No stamps are exact, so at any rate of samples this share of a tremor may read as jitter.
@@ -16,22 +17,53 @@ const chance_count = 400.0
 // samples that are left say nothing of the line.
 const fewest_judged = 10
 
+// A stroke is read in parts of about this long, so that a ragged stretch isn't outvoted by the
+// rest.
+const part_time = 500.0 * F64(millisecond)
+
+// This holds half of a shake that comes six times a second, and so all of its heights.
+const half_a_shake = 80.0 * F64(millisecond)
+
 // How ragged some ink is. `count` is how many of its samples could be judged, and `jitter` is their
 // typical noise. `doubtful_jitter` is the part of that which the hand's motion could have made,
-// and `chance_tremor` is the most tremor that the jitter could have made by chance.
+// and `chance_tremor` is the most tremor that the jitter could have made by chance. `length` is
+// how many pixels of line were judged.
 pub data Roughness {
   count: Int = 0,
   wobble: F64 = 0.0,
   jitter: F64 = 0.0,
   doubtful_jitter: F64 = 0.0,
   chance_tremor: F64 = 0.0,
+  length: F64 = 0.0,
 }
 
-// It takes medians, so that a slight bend here and there doesn't count against a clean line.
 pub fn Roughness.of(measured: [Wobble?]) -> Roughness {
   judged = measured.filter_map(it => it)
   if judged.size < fewest_judged and 10 * judged.size <= measured.size { return Roughness {} }
-  wobble = median(judged.map(it => it.sideways.abs()))
+  parts = parts_of(judged.filter(it => it.is_swinging))
+    + parts_of(judged.filter(it => not it.is_swinging))
+  whole = Roughness.overall(parts)
+
+  // The more samples share in the jitter, the less is left to chance.
+  sharing = parts.filter(part => part.jitter >= whole.jitter / 2.0).sum(part => part.count)
+  Roughness { ..whole, chance_tremor: whole.jitter * (chance_count / F64(sharing)).sqrt() }
+}
+
+fn parts_of(judged: [Wobble]) -> List<Roughness> {
+  if judged.is_empty() { return [] }
+  count = (judged.sum(it => it.interval) / part_time).round().to_int_clamped(1, judged.size)
+  List.filled_by(
+    count,
+    i => typical(judged[judged.size * i / count..judged.size * (i + 1) / count]),
+  )
+}
+
+// It takes medians, so that a slight bend here and there doesn't count against a clean line.
+fn typical(judged: [Wobble]) -> Roughness {
+  // A cramped fit hides a shake, so it only counts where there's little else.
+  roomy = judged.filter(it => it.fit != :cramped)
+  telling = if roomy.sum(it => it.interval) >= half_a_shake { roomy[..] } else { judged }
+  wobble = median(telling.map(it => it.sideways.abs()))
   noise = Noise.typical(judged.map(it => it.noise))
 
   // A slow line's steps come as slowly as a shake, but they're the device's all the same.
@@ -46,29 +78,39 @@ pub fn Roughness.of(measured: [Wobble?]) -> Roughness {
     wobble,
     jitter,
     doubtful_jitter: rest_of(jitter, sure_jitter),
-    chance_tremor: jitter * (chance_count / F64(judged.size)).sqrt(),
+    length: judged.sum(it => it.length),
   }
 }
 
 // It takes the root of the mean square, so that a few ragged strokes aren't lost among clean ones.
+// Nor are quick ones among slow ones, since it goes by samples or by length, whichever is rougher.
 pub fn Roughness.overall(strokes: [Roughness]) -> Roughness {
-  count = strokes.sum(stroke => stroke.count)
-  if count == 0 { return Roughness {} }
+  by_samples = weighed(strokes, stroke => F64(stroke.count))
+  by_length = weighed(strokes, stroke => stroke.length)
+  if by_length.wobble > by_samples.wobble { by_length } else { by_samples }
+}
+
+fn weighed(strokes: [Roughness], weight: fn(Roughness) -> F64) -> Roughness {
+  whole = strokes.sum(stroke => weight(stroke))
+  if whole == 0.0 { return Roughness {} }
+  shares = strokes.map(stroke => weight(stroke) / whole)
 
   // Each stroke's chance is an error in that mean square, and independent errors partly cancel.
-  errors = strokes.map(stroke => F64(stroke.count) * stroke.chance_tremor.powi(2) / F64(count))
+  errors = List.filled_by(strokes.size, i => shares[i] * strokes[i].chance_tremor.powi(2))
   Roughness {
-    count,
-    wobble: root_mean_square(strokes, stroke => stroke.wobble),
-    jitter: root_mean_square(strokes, stroke => stroke.jitter),
-    doubtful_jitter: root_mean_square(strokes, stroke => stroke.doubtful_jitter),
+    count: strokes.sum(stroke => stroke.count),
+    wobble: root_mean_square(strokes, shares, stroke => stroke.wobble),
+    jitter: root_mean_square(strokes, shares, stroke => stroke.jitter),
+    doubtful_jitter: root_mean_square(strokes, shares, stroke => stroke.doubtful_jitter),
     chance_tremor: errors.sum(error => error * error).sqrt().sqrt(),
+    length: strokes.sum(stroke => stroke.length),
   }
 }
 
-fn root_mean_square(strokes: [Roughness], size: fn(Roughness) -> F64) -> F64 {
-  squares = strokes.sum(stroke => F64(stroke.count) * size(stroke).powi(2))
-  (squares / F64(strokes.sum(stroke => stroke.count))).sqrt()
+fn root_mean_square(strokes: [Roughness], shares: [F64], size: fn(Roughness) -> F64) -> F64 {
+  var squares = 0.0
+  for i, stroke in strokes { squares += shares[i] * size(stroke).powi(2) }
+  squares.sqrt()
 }
 
 // The wobble that jitter doesn't explain.

@@ -2,10 +2,14 @@
 // down the middle of them.
 import ./averages { Averages }
 import ./geometry { Point, pixel, to_pixels }
-import ./recording { Sample, second }
+import ./recording { Sample, millisecond, second }
 
-// An average over this time takes out a shake that comes five or more times a second.
+// An average over one of these times takes out whatever swings at least once in it.
+const jitter_time = second / 20
 const shake_time = second / 5
+
+// No hand draws two wiggles or loops in this time, so swings that are quicker weren't meant.
+const quickest_two_meant = 150 * millisecond
 
 // A line has to swing by this many pixels to each side. Slighter swings pass for no corner anyway.
 const least_swing = 1.5
@@ -21,6 +25,9 @@ pub data MeantLine { samples: List<Sample>, is_swinging: List<Bool> }
 
 pub fn meant_line(samples: [Sample]) -> MeantLine {
   var line = MeantLine { samples: samples.list(), is_swinging: List.filled(samples.size, false) }
+
+  // Jitter goes first, so that a shake or a meant wiggle shows through it.
+  line.calm(jitter_time)
   line.calm(shake_time)
   line
 }
@@ -35,7 +42,8 @@ fn MeantLine.calm(edit self, time: Int) {
   for i in 4..tips.size {
     five = tips[i - 4..i + 1]
     took = @samples[five[4]].time - @samples[five[0]].time
-    if 3 * took > 7 * time or were_meant(@samples, middle, five) { continue }
+    if 3 * took > 7 * time { continue }
+    if took > quickest_two_meant and were_meant(@samples, middle, five) { continue }
 
     // The average rejoins the line just past the outer tips. The last tips of a stroke may not
     // show.

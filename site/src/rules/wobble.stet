@@ -4,9 +4,9 @@ import ./course { Course, Spot, arc, parabola, stamped_parabola }
 import ./geometry { Vector, pixel }
 import ./noise { Noise, noise_from_shake, noise_in }
 import ./recording { Sample, millisecond }
-import ./spans { spans_of }
+import ./spans { Span, spans_of }
 import ./steps { step_of }
-import ./swings { meant_line }
+import ./swings { MeantLine, meant_line }
 
 // A hand shakes 4 to 12 times a second, so a quarter of a second holds at least one whole shake.
 const time_reach = 125 * millisecond
@@ -14,6 +14,9 @@ const time_reach = 125 * millisecond
 // A wave that's longer than this reads as a curve, unless it swings as a shake does.
 const longest_chord = 80 * pixel
 const shortest_chord = 4 * pixel
+
+// A fit that lasts this long has as good as all of its reach.
+const whole_time = 220 * millisecond
 
 // A parabola only follows a gentle bend, so a fit takes in no more of a curve than lies in a band
 // this many pixels wide.
@@ -44,35 +47,41 @@ const waypoint_spacing = 5 * pixel
 const waypoints_in_a_leg = 4
 const corner_degrees = 55.0
 
+// How far a fit reached. It's `whole` unless the pen was too `fast`, the line was `bent`, or it was
+// `cramped` by an end of the stroke. The shorter a fit is, the more of a shake it follows.
+pub type Fit = whole | fast | bent | cramped
+
 // `sideways` is in pixels, and positive to the right of the pen's travel. `shaken_noise` is the
 // most noise that a shake could have made here. Whole steps scatter a smooth line by under half a
 // step, so `could_be_steps` says that it's scattered no more than that here.
-pub data Wobble { sideways: F64, noise: Noise, shaken_noise: F64, could_be_steps: Bool }
+pub data Wobble {
+  sideways: F64,
+  noise: Noise,
+  shaken_noise: F64,
+  could_be_steps: Bool,
+  is_swinging: Bool,
+  fit: Fit,
+  // The microseconds and the pixels of line that each sample round here stands for.
+  interval: F64,
+  length: F64,
+}
 
 // It's none at corners, in dots, at the very ends, and where the pen is too slow or too fast to
 // judge.
 pub fn wobbles(samples: [Sample]) -> List<Wobble?> {
   var found = List<Wobble?>()
   found.grow_by(samples.size, none)
-  step = step_of(samples)
-  meant = meant_line(samples)
-  for span in spans_of(away_from_corners(meant.samples)) {
-    stretch = Stretch {
-      samples: samples[span.from..span.to],
-      meant: meant.samples[span.from..span.to],
-    }
-
-    if is_dot(stretch.meant) { continue }
-    for i in span.from..span.to {
-      found[i] = stretch.wobble_at(i - span.from, step, meant.is_swinging[i])
-    }
+  line = Line { samples, meant: meant_line(samples), step: step_of(samples) }
+  for span in spans_of(away_from_corners(line.meant.samples)) {
+    if is_dot(line.meant.samples[span.from..span.to]) { continue }
+    for i in span.from..span.to { found[i] = line.wobble_at(i, span) }
   }
 
   found
 }
 
-// The samples from one corner to the next, and the line that they were meant to follow.
-data Stretch { samples: [Sample], meant: [Sample] }
+// A stroke's samples, what they were meant to follow, and the size of their steps if they have any.
+data Line { samples: [Sample], meant: MeantLine, step: F64? }
 
 // A loop that's this small lies wholly in the band, and has no course to stray from.
 fn is_dot(samples: [Sample]) -> Bool {
@@ -111,35 +120,64 @@ fn waypoints(samples: [Sample]) -> List<Int> {
 }
 
 // The surroundings of `middle` shrink until the meant line is short and straight enough to fit.
-fn Stretch.wobble_at(self, middle: Int, step: F64?, is_swinging: Bool) -> Wobble? {
-  samples = @samples
-  var reach = reach_at(samples, middle)
+// They stay within `span`, which runs from one corner to the next.
+fn Line.wobble_at(self, middle: Int, span: Span) -> Wobble? {
+  var reach = reach_at(@samples[span.from..span.to], middle - span.from), is_fast = false
   while reach >= 2 {
-    chord = @meant[middle - reach].at.to(@meant[middle + reach].at)
+    chord = @meant.samples[middle - reach].at.to(@meant.samples[middle + reach].at)
     if not chord.reaches(shortest_chord) { return none }
-    if is_swinging or not chord.reaches(longest_chord) {
-      stride = reach.ceil_div(most_fitted)
-      band = if chord.reaches(slow_chord) { widest_bend } else { widest_shake }
-      if breadth(@meant, middle, chord, reach / stride, stride)
-          <= max(band, narrowest_band_steps * (step else 0.0)) {
-        course = steady_course(spots(samples, middle, chord, reach / stride, stride))
-        time = F64(samples[middle + reach].time - samples[middle - reach].time)
-        return Wobble {
-          sideways: course.height,
-          noise: noise_in(samples[middle - 2..middle + 3], chord),
-          shaken_noise: max(
-            noise_of_largest_shake(course, time, time / F64(2 * reach)),
-            stepping_share * (step else 0.0),
-          ),
-          could_be_steps: step is some(size) and course.scatter <= size / 2.0,
-        }
-      }
+    is_too_long = chord.reaches(longest_chord) and not @meant.is_swinging[middle]
+    if not is_too_long and @is_gentle(middle, reach, chord) {
+      return @fitted(middle, reach, chord, is_fast)
     }
 
-    reach = reach * 3 / 4
+    (reach, is_fast) = (reach * 3 / 4, is_too_long)
   }
 
   none
+}
+
+// Whether the meant line keeps within a band along `chord`.
+fn Line.is_gentle(self, middle: Int, reach: Int, chord: Vector) -> Bool {
+  stride = reach.ceil_div(most_fitted)
+  var left = 0, right = 0
+  for k in -(reach / stride)..=reach / stride {
+    across = @meant.samples[middle].at.to(@meant.samples[middle + k * stride].at).cross(chord)
+    (left, right) = (max(left, across), min(right, across))
+  }
+
+  breadth = F64(left - right) / (chord.pixels() * F64(pixel * pixel))
+  band = if chord.reaches(slow_chord) { widest_bend } else { widest_shake }
+  breadth <= max(band, narrowest_band_steps * (@step else 0.0))
+}
+
+fn Line.fitted(self, middle: Int, reach: Int, chord: Vector, is_fast: Bool) -> Wobble {
+  stride = reach.ceil_div(most_fitted)
+  course = steady_course(spots(@samples, middle, chord, reach / stride, stride))
+  (now, time) =
+    (@samples[middle].time, @samples[middle + reach].time - @samples[middle - reach].time)
+  to_end = min(now - @samples[0].time, @samples[@samples.size - 1].time - now)
+  interval = F64(time) / F64(2 * reach)
+  Wobble {
+    sideways: course.height,
+    noise: noise_in(@samples[middle - 2..middle + 3], chord),
+    shaken_noise: max(
+      noise_of_largest_shake(course, F64(time), interval),
+      stepping_share * (@step else 0.0),
+    ),
+    could_be_steps: @step is some(size) and course.scatter <= size / 2.0,
+    is_swinging: @meant.is_swinging[middle],
+    fit: fit_for(is_fast, time >= whole_time, 2 * to_end < whole_time),
+    interval,
+    length: chord.pixels() / F64(2 * reach),
+  }
+}
+
+table fit_for(is_fast: Bool, is_long: Bool, is_near_end: Bool) -> Fit {
+  true | _    | _    => :fast
+  _    | true | _    => :whole
+  _    | _    | true => :cramped
+  _    | _    | _    => :bent
 }
 
 // The course was fitted over `time`, to samples that are `interval` apart.
@@ -171,17 +209,6 @@ fn spots(samples: [Sample], middle: Int, chord: Vector, count: Int, stride: Int)
       across: F64(away.cross(chord)) / scale,
     }
   })
-}
-
-// How wide a band along `chord` holds the middle sample and `count` on each side of it, in pixels.
-fn breadth(samples: [Sample], middle: Int, chord: Vector, count: Int, stride: Int) -> F64 {
-  var left = 0, right = 0
-  for k in -count..=count {
-    across = samples[middle].at.to(samples[middle + k * stride].at).cross(chord)
-    (left, right) = (max(left, across), min(right, across))
-  }
-
-  F64(left - right) / (chord.pixels() * F64(pixel * pixel))
 }
 
 // Some devices take their samples evenly and stamp them roughly, and others take them unevenly. An

@@ -55,7 +55,6 @@ test "what wasn't measured can't be told" {
   expect rows(stuck)[4] == "Ceilings 10 of 10 No pressure Can't tell"
 }
 
-// A shake of 0.9 px reads as 0.7148 px, as it did before there were takes.
 test "a shaky take keeps its figures and its advice, whatever take it's compared with" {
   set_time_limit(120s)
   tab = compare([
@@ -72,11 +71,11 @@ test "a shaky take keeps its figures and its advice, whatever take it's compared
   pick(tab, "After", "Take 2")
   expect advised(tab) == ["100 ms, with 46 ms of lag", "None needed, so no lag"]
   for (title, row) in [
-    ("Take 2", "Tremor 0.79 px 0.00 px Better"),
-    ("Take 3", "Tremor 0.79 px 0.40 px Better"),
-    ("Take 4", "Tremor 0.79 px 0.71 px No clear change"),
-    ("Take 6, pen", "Tremor 0.79 px 0.79 px No clear change"),
-    ("Take 5", "Tremor 0.79 px May be hidden Can't tell"),
+    ("Take 2", "Tremor 0.82 px 0.00 px Better"),
+    ("Take 3", "Tremor 0.82 px 0.41 px Better"),
+    ("Take 4", "Tremor 0.82 px 0.75 px No clear change"),
+    ("Take 6, pen", "Tremor 0.82 px 0.82 px No clear change"),
+    ("Take 5", "Tremor 0.82 px May be hidden Can't tell"),
   ] {
     pick(tab, "After", title)
     expect rows(tab)[0] == row and advised(tab)[0] == "100 ms, with 46 ms of lag"
@@ -120,9 +119,9 @@ test "jitter that steps made keeps its figures, and a sentence shows only while 
 
   expect rows(tab)[1] == "Jitter 0.00 px 0.24 px Worse" and doubts(tab).is_empty()
   pick(tab, "Before", "Take 2")
-  expect rows(tab)[1] == "Jitter 1.08 px 0.24 px Better" and doubts(tab).is_empty()
+  expect rows(tab)[1] == "Jitter 1.10 px 0.24 px Better" and doubts(tab).is_empty()
   pick(tab, "Before", "Take 1")
-  expect rows(tab)[..2] == ["Tremor 0.69 px 0.00 px Better", "Jitter 0.12 px 0.24 px Can't tell"]
+  expect rows(tab)[..2] == ["Tremor 0.76 px 0.00 px Better", "Jitter 0.12 px 0.24 px Can't tell"]
   expect doubts(tab)
     == ["Both sides move in whole steps, so their jitter may differ just from how you drew."]
 }

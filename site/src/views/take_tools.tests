@@ -24,7 +24,7 @@ test "each take has its own tremor and its own advice" {
   tab = open_takes(takes_of([repeated(3, plain(shake: 1.0)), repeated(9, plain())]))
   expect tab.texts(css(".verdict strong")) == ["No smoothing is needed."]
   choose_take(tab, "Take 1")
-  expect tab.texts(css(".hand strong")) == ["Tremor of 0.79 px."]
+  expect tab.texts(css(".hand strong")) == ["Tremor of 0.82 px."]
   tab.click(role(:tab, "Smoothing"))
   expect tab.texts(css(".advice p"))
     == ["100 ms of smoothing steadies these lines, and adds 46 ms of lag."]

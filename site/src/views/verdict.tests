@@ -29,7 +29,7 @@ test "a quick, small circle is steady" {
 test "a shake on a circle is tremor" {
   tab = open_with([stroke_of(traced(2000, t => on_circle(40.0 + (8.0 * tau * t).sin(), t / 2.0)))])
   expect badges(tab) == ["Likely cause", "Nothing found"]
-  expect tab.texts(css(".hand strong")) == ["Tremor of 0.81 px."]
+  expect tab.texts(css(".hand strong")) == ["Tremor of 0.82 px."]
 }
 
 test "a mouse's slow, slanted line is jitter, on the sheet and after Save and Open" {
@@ -70,7 +70,7 @@ test "a pen's stair-steps are jitter" {
 test "a shake that's larger than the steps is tremor" {
   tab = open_rounded_line(1.5)
   expect badges(tab) == ["Likely cause", "Nothing found"]
-  expect tab.texts(css(".hand strong")) == ["Tremor of 1.21 px."]
+  expect tab.texts(css(".hand strong")) == ["Tremor of 1.20 px."]
 }
 
 test "a jittery pen is named, with a steady hand or beside a shaky one" {
@@ -89,7 +89,7 @@ test "a jittery pen is named, with a steady hand or beside a shaky one" {
 test "a sound pen is cleared beside a shaky hand" {
   for noise in [0.0, 0.1] {
     tab = open_with([stroke_of(long_line(shake: 2.0, noise: noise))])
-    expect number_in(tab, css(".hand strong")).is_near(1.65, 0.05)
+    expect number_in(tab, css(".hand strong")).is_near(1.68, 0.05)
     expect tab.texts(css(".pen p")) == ["No jitter to speak of, and it keeps contact."]
   }
 }
