@@ -64,3 +64,21 @@ test "noise in two fifths of each line is jitter" {
   lines = level_lines(5000, t => if 1.5 <= t <= 3.5 { 2.0 * rng.normal() } else { 0.0 })
   expect_only_jitter(open(each(Source.all), [lines]))
 }
+
+test "a hum is jitter" {
+  set_time_limit(120s)
+  (hum, per_second) = each((50.0, 240), (20.0, 200), (30.0, 200))
+  lines = level_lines(5000, t => wave(1.0, hum, t), per_second: per_second)
+  expect_only_jitter(open(each(Source.all), [lines]))
+}
+
+test "so is noise that's been averaged over two reports" {
+  var rng = random.new(1), before = rng.normal()
+  lines = level_lines(5000, _ => (replace(edit before, rng.normal()) + before) / 2.0)
+  expect_only_jitter(open(each(Source.all), [lines]))
+}
+
+test "twelve times a second is still the hand" {
+  lines = level_lines(5000, t => wave(1.0, 12.0, t), per_second: each(200, 240))
+  expect_only_tremor(open(each(Source.all), [lines]))
+}
