@@ -1,9 +1,10 @@
 // Each kind of ragged ink, from any pen, gets the right blame and is never called steady.
 import math { tau }
 import random
-import ./cases { wave }
+import ./cases { level_lines, wave }
 import ./comparison { Change, Side, change_in }
 import ./diagnosis { Diagnosis, Suspect, clues }
+import ./findings { findings_in }
 import ./helpers { Timing, any_size, recording_of, reported, stroke_of }
 import ./recording { Sample }
 import ./roughness { Roughness }
@@ -138,4 +139,59 @@ test "a fifth of the ink counts, however little of the time it took" (seed: u32)
   shaken = quick.draw(1.0, t => wave(2.0, 5.0, t))
   steady = Hand { ..quick, speed: slow }.draw(1200.0 / slow, _ => 0.0)
   expect blamed([shaken, steady]) == [Suspect.hand]
+}
+
+// A pen's fault mustn't pass for a hook either.
+fn is_only_the_pen(samples: [Sample]) -> Bool {
+  findings = findings_in(recording_of([stroke_of(samples)]))
+  clues(roughness_of([samples.list()]), findings) is [:jitter(_)]
+}
+
+test "a hum of 20 or more a second is the pen's, if each has three reports" (seed: u32) {
+  var rng = random.new(seed)
+  for reports in [60, 125, 200, 240, 500, 1000] {
+    (pixels, speed) = (any_size(edit rng, 0.5, 6.0), any_size(edit rng, 50.0, 400.0))
+    (hum, phase) = (any_size(edit rng, 20.0, F64(reports) / 3.0), rng.float())
+    lines = level_lines(
+      1500,
+      t => wave(pixels, hum, t + phase),
+      count: 1,
+      speed: speed,
+      per_second: reports,
+    )
+    expect is_only_the_pen(lines[0][0].samples)
+  }
+}
+
+// A fit takes only some of the samples, and a hum can keep time with those.
+test "so is one of any whole number a second" {
+  (reports, hum) = (each(240, 500), each(20..=166))
+  if 3 * hum > reports { return }
+  lines = level_lines(1000, t => wave(1.0, F64(hum), t), count: 1, per_second: reports)
+  expect is_only_the_pen(lines[0][0].samples)
+}
+
+test "so is one on any line, however it's timed" (seed: u32, timing: Timing) {
+  var rng = random.new(seed)
+  (hand, pixels) = (any_hand(edit rng, timing, 50.0, 300.0), any_size(edit rng, 0.5, 3.0))
+  expect is_only_the_pen(hand.draw(3.0, t => wave(pixels, 20.0, t)))
+}
+
+test "noise that's been averaged over two reports is the pen's" (seed: u32, timing: Timing) {
+  var rng = random.new(seed), before = 0.0
+  (hand, pixels) = (any_hand(edit rng, timing, 50.0, 300.0), any_size(edit rng, 0.8, 3.0))
+  samples = hand.draw(5.0, _ => pixels * (replace(edit before, rng.normal()) + before) / 2.0)
+  expect is_only_the_pen(samples)
+}
+
+test "noise at the end of a line is no hook" (seed: u32, timing: Timing) {
+  var rng = random.new(seed)
+  (hand, pixels) = (any_hand(edit rng, timing, 50.0, 300.0), any_size(edit rng, 2.0, 10.0))
+  expect is_only_the_pen(hand.draw_with_burst(4.0, _ => pixels * rng.normal()))
+}
+
+test "a shake and a hum together are both named" {
+  (shake, hum) = (each(7.0, 12.0), each(20.0, 50.0))
+  lines = level_lines(3000, t => wave(2.0, shake, t) + wave(1.0, hum, t), count: 1)
+  expect blamed([lines[0][0].samples]) == [Suspect.hand, Suspect.pen]
 }
