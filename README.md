@@ -188,8 +188,8 @@ circles, ovals, waves and stepped lines, and it has these limits.
   own samples. If most of such a stroke is scattered round its course by at most half a step (as a root
   mean square), all of its wobble is the device's jitter. So a shake of under about one step each way
   goes to the device, and one of two steps is tremor. A hook in such a stroke has to be three steps long.
-- After jitter that isn't from steps, a hook has to be 20 times as long as that jitter. So noise of 0.7 px
-  hides one of under about 10 px, and noise of 2 px hides them all.
+- After jitter that isn't from steps, a hook has to be 20 times as long as that jitter, which may be a hum. So
+  noise of 0.7 px hides one of under about 10 px, and noise of 2 px hides them all.
 - An ending that lands within 3 px of its stroke's earlier pass closes a loop, and isn't a hook. Any other
   goes by its shape alone, so an oval that's left open just past its tip can have one, and so, now and then,
   can a small loop that's drawn in large steps.
@@ -199,6 +199,12 @@ circles, ovals, waves and stepped lines, and it has these limits.
 In ink that wobbles by over 0.2 px, each of the two is named if it's over 0.2 px or 60% of the wobble,
 unless the other could have made that reading. Then its card says that it may be hidden, and gives no all-clear.
 
+- Wobble that comes 20 or more times a second is jitter, if the pen reports three or more times in each. So is noise
+  that a driver has averaged over two reports. Heavier averaging may pass for a tremor. Between 12 and 20 a second,
+  wobble can go to either.
+- A hum that's under a quarter of the wobble may be missed, and under about half on a quick or tightly bent line.
+  Beside a shake, a hum or noise reads as large as it would be if it had been averaged. That's a fifth more at 200
+  reports a second, and twice as much at 60, where a shake of up to about three times its size may then be hidden.
 - A shake can read as jitter of a fifteenth of its tremor, or about a quarter at 60 reports a second. At that
   rate it can be more on a line of over 500 px/s, and at under 48 a second the two can't be told apart.
 - In whole steps, a shake that crosses them can read as jitter of 0.3 of a step.
@@ -210,7 +216,8 @@ unless the other could have made that reading. Then its card says that it may be
 Proved: in ink whose wobble reads over 0.2 px, a tremor or a jitter that also reads over 0.2 px is never cleared.
 It's named if the other can't have made it, and not if the other could have made all of it. How much of each the
 other could have made is only tested, on generated lines. So it's only tested that a sound pen isn't blamed for
-a shaky hand, nor a steady hand for a jittery pen. Chance can still do either, in about one short line in 10,000.
+a shaky hand, nor a steady hand for a jittery pen. Chance can still do either, in about one short line in 2,000,
+and for averaged noise at 60 reports a second, in about one take in 100.
 
 ## Takes, and how often
 

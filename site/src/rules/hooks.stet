@@ -3,8 +3,10 @@ import ./geometry { Point, Vector, pixel, to_pixels }
 import ./heading { heading_at_end, heading_length, last_stretch }
 import ./ink { Mark }
 import ./noise { Noise, noise_in }
-import ./recording { Sample, millisecond }
+import ./recording { Sample, millisecond, second }
+import ./roughness { Roughness }
 import ./steps { step_of }
+import ./wobble { wobbles }
 
 const shortest_hook = 4 * pixel
 const longest_hook = 25 * pixel
@@ -49,7 +51,7 @@ pub fn hook_at_end(samples: [Sample]) -> Hook? {
 
   hook = try sharpest
   body = samples[..hook.corner + 1]
-  (step, jitter) = (step_of(samples) else 0.0, jitter_in(body.last_items(jitter_samples)))
+  (step, jitter) = (step_of(samples) else 0.0, jitter_in(body))
 
   // Steps alone make jitter of under half a step.
   by_device = if jitter <= step / 2.0 {
@@ -62,9 +64,12 @@ pub fn hook_at_end(samples: [Sample]) -> Hook? {
   hook
 }
 
-// Noise along a line can turn it back, so this takes the noisier of x and y, whichever way it goes.
-fn jitter_in(samples: [Sample]) -> F64 {
-  var most = 0.0
+// Noise along a line can turn it back, so this takes the noise in x or in y, if that's more than
+// the jitter across it. A hum takes up to a second to show, however many samples that is.
+fn jitter_in(body: [Sample]) -> F64 {
+  samples = body.last_items(jitter_samples)
+  in_a_second = body.count(sample => body[body.size - 1].time - sample.time <= second)
+  var most = Roughness.of(wobbles(body.last_items(max(jitter_samples, in_a_second)))).sure_jitter()
   for axis in [Vector { x: pixel, y: 0 }, Vector { x: 0, y: pixel }] {
     readings = List.filled_by(max(samples.size - 4, 0), i => noise_in(samples[i..i + 5], axis))
     most = max(most, Noise.typical(readings).least())

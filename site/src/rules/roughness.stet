@@ -1,6 +1,7 @@
 // How much some ink wobbles in all, and how much of that is the device's jitter.
 import ./noise { Noise, median }
-import ./recording { millisecond }
+import ./quickness { noise_behind }
+import ./recording { millisecond, second }
 import ./wobble { Wobble }
 
 // No stamps are exact, so at any rate of samples this share of a tremor may read as jitter.
@@ -23,6 +24,13 @@ const part_time = 500.0 * F64(millisecond)
 
 // This holds half of a shake that comes six times a second, and so all of its heights.
 const half_a_shake = 80.0 * F64(millisecond)
+
+// Up to this share of a shake can read as quick, or the larger one where fits were cut short.
+const quick_share_of_shake = 0.25
+const quick_share_in_short_fits = 0.45
+
+// A hand's shake crosses its course up to 24 times a second, and a hum 40 times or more.
+const most_crossings_a_second = 30.0
 
 // How ragged some ink is. `count` is how many of its samples could be judged, and `jitter` is their
 // typical noise. `doubtful_jitter` is the part of that which the hand's motion could have made,
@@ -73,13 +81,35 @@ fn typical(judged: [Wobble]) -> Roughness {
   could_be_shake = noise.least() <= mistimed_share * rest_of(wobble, jitter)
     or 2 * judged.count(it => noise.least() <= it.shaken_noise) >= judged.size
   sure_jitter = if is_steps { jitter } else if could_be_shake { 0.0 } else { noise.least() }
+  hum = hum_in(telling, wobble)
   Roughness {
     count: judged.size,
-    wobble,
-    jitter,
-    doubtful_jitter: rest_of(jitter, sure_jitter),
+    wobble: max(wobble, hum.wobble),
+    jitter: max(jitter, hum.jitter),
+    doubtful_jitter: rest_of(max(jitter, hum.jitter), max(sure_jitter, hum.sure_jitter())),
     length: judged.sum(it => it.length),
   }
+}
+
+// A second reading, for jitter that's too quick for a hand but changes little from one sample to
+// the next. It's all zeros if a shake could be as quick.
+fn hum_in(judged: [Wobble], wobble: F64) -> Roughness {
+  quick = median(judged.map(it => it.quick.abs()))
+  are_whole = 4 * judged.count(it => it.fit == :whole) >= 3 * judged.size
+  by_shake = if are_whole { quick_share_of_shake } else { quick_share_in_short_fits }
+  if quick <= by_shake * wobble { return Roughness {} }
+
+  // The median of two waves together is less than their own medians would suggest.
+  both = max(wobble, quick.hypot(median(judged.map(it => (it.sideways - it.quick).abs()))))
+  time = judged.sum(it => it.interval)
+  jitter = min(noise_behind(quick, time / F64(judged.size)), both)
+
+  // Short fits chop a shake up, but don't make it change sides more often. Three swings are allowed
+  // for the two ends and for chance.
+  clear = judged.filter(it => it.sideways.abs() >= wobble / 2.0)
+  swings = clear.chunks_by(it => it.sideways > 0.0).size
+  is_sure = are_whole or F64(swings - 3) >= most_crossings_a_second * time / F64(second)
+  Roughness { wobble: both, jitter, doubtful_jitter: if is_sure { 0.0 } else { jitter } }
 }
 
 // It takes the root of the mean square, so that a few ragged strokes aren't lost among clean ones.

@@ -1,8 +1,10 @@
 // Wobble is how far a sample lies to one side of its line's steady course. That course is the
 // parabola or the arc that best fits the samples round it, so a smooth curve has no wobble.
+import ./averages { Averages }
 import ./course { Course, Spot, arc, parabola, stamped_parabola }
 import ./geometry { Vector, pixel }
 import ./noise { Noise, noise_from_shake, noise_in }
+import ./quickness { quick_parts }
 import ./recording { Sample, millisecond }
 import ./spans { Span, spans_of }
 import ./steps { step_of }
@@ -15,8 +17,10 @@ const time_reach = 125 * millisecond
 const longest_chord = 80 * pixel
 const shortest_chord = 4 * pixel
 
-// A fit that lasts this long has as good as all of its reach.
-const whole_time = 220 * millisecond
+// A fit has as good as all of its reach if it lasts this long, and is this far from a stroke's
+// ends.
+const whole_time = 200 * millisecond
+const room_time = 110 * millisecond
 
 // A parabola only follows a gentle bend, so a fit takes in no more of a curve than lies in a band
 // this many pixels wide.
@@ -30,7 +34,7 @@ const widest_shake = 20.0
 // A small screen magnifies a shake as much as it does the steps, so the band grows with those.
 const narrowest_band_steps = 6.0
 
-// A fit takes at most this many samples from each side, however fast the device reports.
+// A fit takes at most this many runs of samples from each side, however fast the device reports.
 const most_fitted = 12
 
 // A fit that lasts less than this follows part of a quick shake. It leaves a share that goes by the
@@ -56,6 +60,8 @@ pub type Fit = whole | fast | bent | cramped
 // step, so `could_be_steps` says that it's scattered no more than that here.
 pub data Wobble {
   sideways: F64,
+  // The part of that which is too quick for a hand.
+  quick: F64 = 0.0,
   noise: Noise,
   shaken_noise: F64,
   could_be_steps: Bool,
@@ -71,17 +77,45 @@ pub data Wobble {
 pub fn wobbles(samples: [Sample]) -> List<Wobble?> {
   var found = List<Wobble?>()
   found.grow_by(samples.size, none)
-  line = Line { samples, meant: meant_line(samples), step: step_of(samples) }
+  line = Line.of(samples)
   for span in spans_of(away_from_corners(line.meant.samples)) {
     if is_dot(line.meant.samples[span.from..span.to]) { continue }
     for i in span.from..span.to { found[i] = line.wobble_at(i, span) }
+  }
+
+  intervals = found.filter_map(it => it?.interval)
+  if intervals.is_empty() { return found }
+  quick = quick_parts(found.map(it => it?.sideways else 0.0), intervals.sum() / F64(intervals.size))
+  for i, edit measured in found {
+    // Whole steps are quick too, but they have a rule of their own.
+    if edit measured is some(it) and quick[i].abs() > (line.step else 0.0) / 2.0 {
+      it.quick = quick[i]
+    }
   }
 
   found
 }
 
 // A stroke's samples, what they were meant to follow, and the size of their steps if they have any.
-data Line { samples: [Sample], meant: MeantLine, step: F64? }
+data Line {
+  samples: [Sample],
+  meant: MeantLine,
+  step: F64?,
+  times: Averages,
+  xs: Averages,
+  ys: Averages,
+}
+
+fn Line.of(samples: [Sample]) -> Line {
+  Line {
+    samples,
+    meant: meant_line(samples),
+    step: step_of(samples),
+    times: Averages.of(samples.map(sample => F64(sample.time - samples[0].time))),
+    xs: Averages.of(samples.map(sample => F64(sample.at.x))),
+    ys: Averages.of(samples.map(sample => F64(sample.at.y))),
+  }
+}
 
 // A loop that's this small lies wholly in the band, and has no course to stray from.
 fn is_dot(samples: [Sample]) -> Bool {
@@ -152,8 +186,7 @@ fn Line.is_gentle(self, middle: Int, reach: Int, chord: Vector) -> Bool {
 }
 
 fn Line.fitted(self, middle: Int, reach: Int, chord: Vector, is_fast: Bool) -> Wobble {
-  stride = reach.ceil_div(most_fitted)
-  course = steady_course(spots(@samples, middle, chord, reach / stride, stride))
+  course = steady_course(@spots(middle, reach, chord))
   (now, time) =
     (@samples[middle].time, @samples[middle + reach].time - @samples[middle - reach].time)
   to_end = min(now - @samples[0].time, @samples[@samples.size - 1].time - now)
@@ -167,16 +200,16 @@ fn Line.fitted(self, middle: Int, reach: Int, chord: Vector, is_fast: Bool) -> W
     ),
     could_be_steps: @step is some(size) and course.scatter <= size / 2.0,
     is_swinging: @meant.is_swinging[middle],
-    fit: fit_for(is_fast, time >= whole_time, 2 * to_end < whole_time),
+    fit: fit_for(is_fast, to_end < room_time, time >= whole_time),
     interval,
     length: chord.pixels() / F64(2 * reach),
   }
 }
 
-table fit_for(is_fast: Bool, is_long: Bool, is_near_end: Bool) -> Fit {
+table fit_for(is_fast: Bool, is_near_end: Bool, is_long: Bool) -> Fit {
   true | _    | _    => :fast
-  _    | true | _    => :whole
-  _    | _    | true => :cramped
+  _    | true | _    => :cramped
+  _    | _    | true => :whole
   _    | _    | _    => :bent
 }
 
@@ -195,18 +228,23 @@ fn reach_at(samples: [Sample], middle: Int) -> Int {
   min(middle - first, last - middle)
 }
 
-// The middle sample and `count` on each side of it. Across is to the left of `chord`, so a course
-// has a positive height where the middle sample is to its right.
-fn spots(samples: [Sample], middle: Int, chord: Vector, count: Int, stride: Int) -> List<Spot> {
-  here = samples[middle]
+// Runs of samples round `middle`, each by its average. If some were skipped, a hum could keep time
+// with the rest. Across is to the left of `chord`, so a course has a positive height where the
+// middle sample is to its right.
+fn Line.spots(self, middle: Int, reach: Int, chord: Vector) -> List<Spot> {
+  stride = reach.ceil_div(most_fitted)
+  count = (reach - stride / 2) / stride
+  here = @samples[middle]
+  (now, x, y) = (F64(here.time - @samples[0].time), F64(here.at.x), F64(here.at.y))
   scale = chord.pixels() * F64(pixel * pixel)
+  (ahead_x, ahead_y) = (F64(chord.x) / scale, F64(chord.y) / scale)
   List.filled_by(2 * count + 1, k => {
-    other = samples[middle + (k - count) * stride]
-    away = here.at.to(other.at)
+    i = middle + (k - count) * stride
+    (away_x, away_y) = (@xs.around(i, stride) - x, @ys.around(i, stride) - y)
     Spot {
-      time: F64(other.time - here.time),
-      along: F64(chord.dot(away)) / scale,
-      across: F64(away.cross(chord)) / scale,
+      time: @times.around(i, stride) - now,
+      along: away_x * ahead_x + away_y * ahead_y,
+      across: away_x * ahead_y - away_y * ahead_x,
     }
   })
 }

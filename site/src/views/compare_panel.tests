@@ -73,7 +73,7 @@ test "a shaky take keeps its figures and its advice, whatever take it's compared
   for (title, row) in [
     ("Take 2", "Tremor 0.82 px 0.00 px Better"),
     ("Take 3", "Tremor 0.82 px 0.41 px Better"),
-    ("Take 4", "Tremor 0.82 px 0.75 px No clear change"),
+    ("Take 4", "Tremor 0.82 px 0.74 px No clear change"),
     ("Take 6, pen", "Tremor 0.82 px 0.82 px No clear change"),
     ("Take 5", "Tremor 0.82 px May be hidden Can't tell"),
   ] {
@@ -87,10 +87,10 @@ test "a shaky take keeps its figures and its advice, whatever take it's compared
 test "a tremor that jitter may hide keeps its figures, and a sentence names the jittery take" {
   lines = repeated(3, sloped(shake: 0.4))
   tab = compare([in_steps(lines), lines])
-  expect rows(tab)[..2] == ["Tremor 0.00 px 0.32 px Can't tell", "Jitter 0.31 px 0.00 px Better"]
+  expect rows(tab)[..2] == ["Tremor 0.00 px 0.32 px Can't tell", "Jitter 0.34 px 0.00 px Better"]
   expect doubts(tab) == ["The jitter in “Take 1” may hide a tremor."]
   pick(tab, "Before", "Take 2")
-  expect rows(tab)[..2] == ["Tremor 0.32 px 0.00 px Can't tell", "Jitter 0.00 px 0.31 px Worse"]
+  expect rows(tab)[..2] == ["Tremor 0.32 px 0.00 px Can't tell", "Jitter 0.00 px 0.34 px Worse"]
   expect doubts(tab) == ["The jitter in “Take 1” may hide a tremor."]
   pick(tab, "After", "Take 2")
   expect doubts(tab).is_empty()
@@ -117,11 +117,11 @@ test "jitter that steps made keeps its figures, and a sentence shows only while 
     in_steps(lines),
   ])
 
-  expect rows(tab)[1] == "Jitter 0.00 px 0.24 px Worse" and doubts(tab).is_empty()
+  expect rows(tab)[1] == "Jitter 0.00 px 0.23 px Worse" and doubts(tab).is_empty()
   pick(tab, "Before", "Take 2")
-  expect rows(tab)[1] == "Jitter 1.10 px 0.24 px Better" and doubts(tab).is_empty()
+  expect rows(tab)[1] == "Jitter 1.15 px 0.23 px Better" and doubts(tab).is_empty()
   pick(tab, "Before", "Take 1")
-  expect rows(tab)[..2] == ["Tremor 0.76 px 0.00 px Better", "Jitter 0.12 px 0.24 px Can't tell"]
+  expect rows(tab)[..2] == ["Tremor 0.76 px 0.00 px Better", "Jitter 0.12 px 0.23 px Can't tell"]
   expect doubts(tab)
     == ["Both sides move in whole steps, so their jitter may differ just from how you drew."]
 }

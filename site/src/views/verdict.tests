@@ -29,7 +29,7 @@ test "a quick, small circle is steady" {
 test "a shake on a circle is tremor" {
   tab = open_with([stroke_of(traced(2000, t => on_circle(40.0 + (8.0 * tau * t).sin(), t / 2.0)))])
   expect badges(tab) == ["Likely cause", "Nothing found"]
-  expect tab.texts(css(".hand strong")) == ["Tremor of 0.82 px."]
+  expect tab.texts(css(".hand strong")) == ["Tremor of 0.81 px."]
 }
 
 test "a mouse's slow, slanted line is jitter, on the sheet and after Save and Open" {
@@ -64,13 +64,13 @@ fn open_rounded_line(shake: F64) -> BrowserTab {
 test "a pen's stair-steps are jitter" {
   tab = open_rounded_line(0.0)
   expect badges(tab) == ["Nothing found", "Likely cause"]
-  expect tab.texts(css(".pen strong")) == ["Jitter of 0.30 px."]
+  expect tab.texts(css(".pen strong")) == ["Jitter of 0.28 px."]
 }
 
 test "a shake that's larger than the steps is tremor" {
   tab = open_rounded_line(1.5)
   expect badges(tab) == ["Likely cause", "Nothing found"]
-  expect tab.texts(css(".hand strong")) == ["Tremor of 1.20 px."]
+  expect tab.texts(css(".hand strong")) == ["Tremor of 1.18 px."]
 }
 
 test "a jittery pen is named, with a steady hand or beside a shaky one" {
