@@ -82,3 +82,18 @@ test "twelve times a second is still the hand" {
   lines = level_lines(5000, t => wave(1.0, 12.0, t), per_second: each(200, 240))
   expect_only_tremor(open(each(Source.all), [lines]))
 }
+
+// With the first of these, a line's last sample is thrown too.
+test "every 20th sample thrown 5 px is jitter" {
+  set_time_limit(120s)
+  first = each(0.0, 19.0)
+  lines =
+    level_lines(5000, t => if (200.0 * t).round().floor_mod(20.0) == first { 5.0 } else { 0.0 })
+  expect_only_jitter(open(each(Source.all), [lines]))
+}
+
+test "so is a random tenth thrown 3 px to either side" {
+  var rng = random.new(1)
+  lines = level_lines(5000, _ => [3.0, -3.0].get(rng.below(20)) else 0.0)
+  expect_only_jitter(open(each(Source.all), [lines]))
+}
