@@ -195,3 +195,33 @@ test "a shake and a hum together are both named" {
   lines = level_lines(3000, t => wave(2.0, shake, t) + wave(1.0, hum, t), count: 1)
   expect blamed([lines[0][0].samples]) == [Suspect.hand, Suspect.pen]
 }
+
+// One sample in each run of `every` is thrown, from any place in it, and to one side or to either.
+fn Hand.draw_thrown(self, pixels: F64, every: Int, edit rng: random.Rng) -> List<Sample> {
+  (is_regular, is_one_sided) = (rng.chance(0.5), rng.chance(0.5))
+  var count = 0, thrown = 0
+  @draw(5.0, _ => {
+    place = count % every
+    if place == 0 and (count == 0 or not is_regular) { thrown = rng.below(every) }
+    count += 1
+    if place != thrown { 0.0 } else if is_one_sided or rng.chance(0.5) { pixels } else { -pixels }
+  })
+}
+
+test "a pen is named if it throws one sample in twenty by 3 px or more" (
+  seed: u32,
+  timing: Timing,
+) {
+  var rng = random.new(seed)
+  hand = any_hand(edit rng, timing, 50.0, 400.0)
+  expect is_only_the_pen(hand.draw_thrown(3.0, 20, edit rng))
+  expect is_only_the_pen(
+    hand.draw_thrown(any_size(edit rng, 3.0, 30.0), 5 + rng.below(16), edit rng)
+  )
+}
+
+test "thrown samples are never a tremor, however few or slight" (seed: u32, timing: Timing) {
+  var rng = random.new(seed)
+  (hand, pixels) = (any_hand(edit rng, timing, 50.0, 400.0), any_size(edit rng, 0.5, 30.0))
+  expect not blamed([hand.draw_thrown(pixels, 5 + rng.below(100), edit rng)]).has(:hand)
+}
