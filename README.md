@@ -202,6 +202,11 @@ unless the other could have made that reading. Then its card says that it may be
 - Wobble that comes 20 or more times a second is jitter, if the pen reports three or more times in each. So is noise
   that a driver has averaged over two reports. Heavier averaging may pass for a tremor. Between 12 and 20 a second,
   wobble can go to either.
+- A single sample that's thrown 1.5 px or more off a smooth line is put back before the rest is measured, and counts
+  as jitter. One in twenty that's thrown 3 px names the pen, and rarer ones count for less. Throws aren't picked out
+  at under 54 reports a second, or in a stroke's first or last three samples, where a rare one can pass for a hook.
+  Two in a row can pass for a corner, which hides them on a line of under about 50 px/s. The smoothing that's advised
+  goes by the typical sample, so it can leave small bumps where they were.
 - A hum that's under a quarter of the wobble may be missed, and under about half on a quick or tightly bent line.
   Beside a shake, a hum or noise reads as large as it would be if it had been averaged. That's a fifth more at 200
   reports a second, and twice as much at 60, where a shake of up to about three times its size may then be hidden.
@@ -311,7 +316,8 @@ The samples can't always tell a hand from a pen, so the rules have these limits.
 - The stabilizer is a moving average over time, in which each sample counts for the time since the one
   before. A drawing program's own may differ, and so will its numbers. Its window starts empty, so a
   quick curve's preview has one slight bend, where the window first fills.
-- If a setting shrinks a short mark until it can't be judged, it keeps its wobble from the setting before.
+- If a setting leaves under half as much of a stroke to judge, as when it shrinks a short mark, that stroke keeps
+  its wobble from the setting before.
 
 ## The code
 

@@ -32,6 +32,9 @@ const quick_share_in_short_fits = 0.45
 // A hand's shake crosses its course up to 24 times a second, and a hum 40 times or more.
 const most_crossings_a_second = 30.0
 
+// The median size of normal noise, as a share of its root mean square.
+const median_share = 0.6745
+
 // How ragged some ink is. `count` is how many of its samples could be judged, and `jitter` is their
 // typical noise. `doubtful_jitter` is the part of that which the hand's motion could have made,
 // and `chance_tremor` is the most tremor that the jitter could have made by chance. `length` is
@@ -51,10 +54,26 @@ pub fn Roughness.of(measured: [Wobble?]) -> Roughness {
   parts = parts_of(judged.filter(it => it.is_swinging))
     + parts_of(judged.filter(it => not it.is_swinging))
   whole = Roughness.overall(parts)
+  thrown = thrown_jitter(judged)
+  jitter = whole.jitter.hypot(thrown)
 
   // The more samples share in the jitter, the less is left to chance.
   sharing = parts.filter(part => part.jitter >= whole.jitter / 2.0).sum(part => part.count)
-  Roughness { ..whole, chance_tremor: whole.jitter * (chance_count / F64(sharing)).sqrt() }
+  Roughness {
+    ..whole,
+    wobble: whole.wobble.hypot(thrown),
+    jitter,
+    chance_tremor: jitter * (chance_count / F64(sharing)).sqrt(),
+  }
+}
+
+// Thrown samples are too few for a median, so they count as noise of the same mean square would.
+// Once they're rarer than one in twenty, they count in proportion, so that a stray one is nothing.
+fn thrown_jitter(judged: [Wobble]) -> F64 {
+  count = F64(judged.size)
+  (mean, mean_square) =
+    (judged.sum(it => it.thrown.abs()) / count, judged.sum(it => it.thrown.powi(2)) / count)
+  median_share * min(mean_square.sqrt(), 20.0.sqrt() * mean)
 }
 
 fn parts_of(judged: [Wobble]) -> List<Roughness> {

@@ -116,8 +116,9 @@ fn study(samples: [Sample]) -> Study {
   for window_ms in windows_ms {
     var tried = trial(samples, window_ms)
 
-    // Smoothing can shrink a short mark until it can't be judged, which doesn't make it steady.
-    if tried.roughness.count == 0 and trials.last() is some(lighter) {
+    // Smoothing can shrink a short mark, or spread thrown samples into corners, until little of it
+    // can be judged. That doesn't make it steady.
+    if trials.last() is some(lighter) and 2 * tried.roughness.count < lighter.roughness.count {
       tried.roughness = lighter.roughness
     }
 

@@ -70,6 +70,16 @@ test "a setting isn't advised just because it leaves nothing to judge" {
   expect needed_level(Session.of(recording_of([tick, steady])).outcomes()) is none
 }
 
+// Over 10 ms, each throw becomes a bump of 10 px, and the line is nearly all corners.
+test "nor because it turns thrown samples into corners" {
+  samples = traced(
+    5000,
+    t => (100.0 * t, if (200.0 * t).round().floor_mod(20.0) == 9.0 { 20.0 } else { 0.0 }),
+  )
+  expect windows_ms[needed_level(Session.of(recording_of([stroke_of(samples)])).outcomes()) else 0]
+    == 100
+}
+
 // Over 20 ms, the pen's five samples lag by 4.5 ms on average, and the mouse's one by none.
 test "a device's lag is the mean over its own samples, and the session's is over all of them" {
   session = Session.of(recording_of([

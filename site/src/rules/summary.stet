@@ -24,7 +24,7 @@ pub fn summarize(session: Session, selection: Selection) -> Summary {
   })
 
   wobbles = places.filter_map(place => {
-    session.studies[place.stroke].measures.wobbles[place.sample].map(it => it.sideways.abs())
+    session.studies[place.stroke].measures.wobbles[place.sample].map(it => it.strayed().abs())
   })
 
   Summary {

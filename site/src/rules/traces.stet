@@ -39,7 +39,7 @@ pub fn Lane.values(self, samples: [Sample], measures: Measures, has_pressure: Bo
 
 pub fn percent(pressure: Int) -> F64 { F64(pressure * 100) / F64(full_pressure) }
 
-pub fn sideways(wobbles: [Wobble?]) -> List<F64?> { wobbles.map(wobble => wobble?.sideways) }
+pub fn sideways(wobbles: [Wobble?]) -> List<F64?> { wobbles.map(wobble => wobble?.strayed()) }
 
 // A round number that none of the strokes' values is above.
 pub fn Lane.top(self, strokes: [List<F64?>]) -> Int {

@@ -9,6 +9,7 @@ import ./recording { Sample, millisecond }
 import ./spans { Span, spans_of }
 import ./steps { step_of }
 import ./swings { MeantLine, meant_line }
+import ./thrown { put_back }
 
 // A hand shakes 4 to 12 times a second, so a quarter of a second holds at least one whole shake.
 const time_reach = 125 * millisecond
@@ -62,6 +63,8 @@ pub data Wobble {
   sideways: F64,
   // The part of that which is too quick for a hand.
   quick: F64 = 0.0,
+  // How much farther to the right it was thrown. All the rest is measured once it's been put back.
+  thrown: F64,
   noise: Noise,
   shaken_noise: F64,
   could_be_steps: Bool,
@@ -71,6 +74,9 @@ pub data Wobble {
   interval: F64,
   length: F64,
 }
+
+// How far the sample lies from its course, as it was recorded.
+pub fn Wobble.strayed(self) -> F64 { @sideways + @thrown }
 
 // It's none at corners, in dots, at the very ends, and where the pen is too slow or too fast to
 // judge.
@@ -96,9 +102,11 @@ pub fn wobbles(samples: [Sample]) -> List<Wobble?> {
   found
 }
 
-// A stroke's samples, what they were meant to follow, and the size of their steps if they have any.
+// A stroke's samples with none thrown, what they were meant to follow, and the size of their steps
+// if they have any.
 data Line {
-  samples: [Sample],
+  recorded: [Sample],
+  samples: List<Sample>,
   meant: MeantLine,
   step: F64?,
   times: Averages,
@@ -106,14 +114,16 @@ data Line {
   ys: Averages,
 }
 
-fn Line.of(samples: [Sample]) -> Line {
+fn Line.of(recorded: [Sample]) -> Line {
+  samples = put_back(recorded)
   Line {
-    samples,
+    recorded,
     meant: meant_line(samples),
-    step: step_of(samples),
+    step: step_of(recorded),
     times: Averages.of(samples.map(sample => F64(sample.time - samples[0].time))),
     xs: Averages.of(samples.map(sample => F64(sample.at.x))),
     ys: Averages.of(samples.map(sample => F64(sample.at.y))),
+    samples,
   }
 }
 
@@ -193,6 +203,7 @@ fn Line.fitted(self, middle: Int, reach: Int, chord: Vector, is_fast: Bool) -> W
   interval = F64(time) / F64(2 * reach)
   Wobble {
     sideways: course.height,
+    thrown: @samples[middle].at.to(@recorded[middle].at).pixels_right_of(chord),
     noise: noise_in(@samples[middle - 2..middle + 3], chord),
     shaken_noise: max(
       noise_of_largest_shake(course, F64(time), interval),

@@ -24,7 +24,7 @@ test "a corner isn't wobble" {
 test "a sample that's out of line is measured, and on the side where it lies" {
   var samples = line(0, (0, 0), (1, 0), 101)
   samples[50] = sample(250, 50, 2)
-  expect (wobbles(samples)[50]?.sideways else 0.0).is_near(1.8, 0.2)
+  expect (wobbles(samples)[50]?.strayed() else 0.0).is_near(2.0, 0.01)
 }
 
 // A wave's median height is 0.71 of its peak, and the fit exaggerates this one by about a sixth.

@@ -119,7 +119,7 @@ test "jitter that steps made keeps its figures, and a sentence shows only while 
 
   expect rows(tab)[1] == "Jitter 0.00 px 0.23 px Worse" and doubts(tab).is_empty()
   pick(tab, "Before", "Take 2")
-  expect rows(tab)[1] == "Jitter 1.15 px 0.23 px Better" and doubts(tab).is_empty()
+  expect rows(tab)[1] == "Jitter 1.08 px 0.23 px Better" and doubts(tab).is_empty()
   pick(tab, "Before", "Take 1")
   expect rows(tab)[..2] == ["Tremor 0.76 px 0.00 px Better", "Jitter 0.12 px 0.23 px Can't tell"]
   expect doubts(tab)

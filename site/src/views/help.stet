@@ -25,7 +25,7 @@ pub view Help(on.close) {
         <p>
           "How far the line strays from its own smooth course, leaving out corners. Up to 12 waves a second are a hand's "
           "tremor, however violent, unless they're 25 px wide. A ragged fifth of your ink is enough to be named. "
-          "Noise, a hum of 20 or more a second and a mouse's stair-steps are the device's jitter. "
+          "Noise, a hum of 20 or more a second, single samples thrown off the line and a mouse's stair-steps are the device's jitter. "
           "Under 0.2 px counts as steady. If one is so large that it may hide the other, the diagnosis says so."
         </p>
         <h3>"How often"</h3>

@@ -1,0 +1,37 @@
+// A pen can throw a single sample off its line, and be back on it by the next. No hand does that.
+import ./geometry { Point, pixel }
+import ./ink { Mark }
+import ./recording { Sample, millisecond }
+
+// Slighter throws are measured as any noise is.
+const least_throw = 3 * pixel / 2
+
+// Five samples that take longer than this can hold a whole shake.
+const longest_five = 75 * millisecond
+
+// The same samples, with each one that was thrown put back between its neighbors.
+pub fn put_back(samples: [Sample]) -> List<Sample> {
+  var mended = samples.list()
+  for i in 3..samples.size - 3 {
+    if not is_thrown(samples, i) { continue }
+    (before, after) = (samples[i - 1].at, samples[i + 1].at)
+    mended[i].at = Point { x: (before.x + after.x) / 2, y: (before.y + after.y) / 2 }
+  }
+
+  mended
+}
+
+// The neighbors of a corner or of a shake's tip are out of line as well. The tip of a hum is in
+// line with the tips before and after it.
+fn is_thrown(samples: [Sample], i: Int) -> Bool {
+  throw = across(samples, i, 1).distance_to(samples[i].at)
+  throw >= least_throw
+    and samples[i + 2].time - samples[i - 2].time <= longest_five
+    and [i - 1, i + 1].all(j => 5 * across(samples, i, 2).distance_to(samples[j].at) <= 2 * throw)
+    and 5 * across(samples, i, 3).distance_to(samples[i].at) >= 2 * throw
+}
+
+// A line from the sample that's `reach` before this one to the one that's as far after.
+fn across(samples: [Sample], i: Int, reach: Int) -> Mark {
+  Mark { from: samples[i - reach].at, to: samples[i + reach].at, width: 0 }
+}
