@@ -1,8 +1,10 @@
 // What the page says of ragged ink, both on her sheet and from a file.
+import math { tau }
 import random
 import test_tabs { BrowserTab, css, role }
 import ../page_helpers { open_sheet_of, open_takes }
-import ../rules/cases { Drawn, level_lines, takes_of, wave }
+import ../rules/cases { Drawn, level_lines, repeated, takes_of, wave }
+import ../rules/helpers { on_circle, stroke_of, traced }
 
 with test_tabs
 
@@ -96,4 +98,56 @@ test "so is a random tenth thrown 3 px to either side" {
   var rng = random.new(1)
   lines = level_lines(5000, _ => [3.0, -3.0].get(rng.below(20)) else 0.0)
   expect_only_jitter(open(each(Source.all), [lines]))
+}
+
+// The pen lifts for the last 20 ms of every 200 ms.
+fn skipping(lines: [Drawn]) -> List<Drawn> {
+  lines.map(line => List.filled_by(15, i => stroke_of(line[0].samples[40 * i..40 * i + 37])))
+}
+
+fn expect_too_short(tab: BrowserTab) {
+  expect tab.texts(css(".hand p")).last()
+    == "Some strokes are too short to measure. Draw a long, slow line to test for tremor."
+  expect advice(tab).contains("too short to measure") and not advice(tab).contains("stead")
+}
+
+test "a pen that starts to skip doesn't make the hand better" {
+  tries = [1.0, 1.5].map(pixels => level_lines(3000, t => wave(pixels, 8.0, t), speed: 200.0))
+  tab = open(each(Source.all), [tries[0], skipping(tries[1])])
+  expect tab.has_text(css(".pen"), "42 dropouts.")
+  expect_too_short(tab)
+  expect tremor_change(tab) == "Can't tell"
+  expect tab.texts(css(".changes tbody tr"))[0].ends_with("px Too short Can't tell")
+}
+
+test "its straight lines are still steady" {
+  tab = open(each(Source.all), [skipping(level_lines(3000, _ => 0.0, speed: 200.0))])
+  expect tab.texts(css(".hand p")) == ["No hooks, and no tremor to speak of."]
+  expect advice(tab).contains("already steady")
+}
+
+fn twenty(ms: Int, path: fn(F64) -> (F64, F64)) -> List<Drawn> {
+  repeated(20, [stroke_of(traced(ms, path))])
+}
+
+test "a shake in short strokes is named, or they're called too short" {
+  source = each(Source.all)
+  expect_too_short(open(source, [twenty(250, t => (100.0 + 200.0 * t, 100.0 + wave(1.0, 8.0, t)))]))
+  expect_only_tremor(open(source, [
+    twenty(400, t => (100.0 + 200.0 * t, 100.0 + wave(1.0, 6.0, t))),
+  ]))
+}
+
+test "short strokes that are straight or smoothly curved are steady" {
+  set_time_limit(120s)
+  (ms, is_arc) = (each(250, 400), each(false, true))
+  lines = twenty(ms, t => if is_arc {
+    on_circle(60.0, 200.0 * t / (60.0 * tau))
+  } else {
+    (200.0 * t, 9.0)
+  })
+
+  tab = open(each(Source.all), [lines])
+  expect tab.texts(css(".hand p")) == ["No hooks, and no tremor to speak of."]
+  expect advice(tab).contains("already steady")
 }
