@@ -36,14 +36,14 @@ fn blamed(strokes: [List<Sample>]) -> List<Suspect> {
   clues(roughness_of(strokes), []).map(clue => clue.suspect())
 }
 
-fn tremor_change(before: [List<Sample>], after: [List<Sample>]) -> Change {
-  sides = [roughness_of(before), roughness_of(after)].map(roughness => Side {
-    diagnosis: Diagnosis { device: :pen, roughness, clues: clues(roughness, []), lines: [] },
-    has_pressure: false,
-    step: none,
-  })
+fn side_of(strokes: [List<Sample>]) -> Side {
+  roughness = roughness_of(strokes)
+  diagnosis = Diagnosis { device: :pen, roughness, clues: clues(roughness, []), lines: [] }
+  Side { diagnosis, has_pressure: false, step: none }
+}
 
-  change_in(:tremor, sides[0], sides[1])
+fn tremor_change(before: [List<Sample>], after: [List<Sample>]) -> Change {
+  change_in(:tremor, side_of(before), side_of(after))
 }
 
 test "a shake of 2 to 10 px is the hand's, and worse than at half the size, beside a steady line" (
@@ -224,4 +224,34 @@ test "thrown samples are never a tremor, however few or slight" (seed: u32, timi
   var rng = random.new(seed)
   (hand, pixels) = (any_hand(edit rng, timing, 50.0, 400.0), any_size(edit rng, 0.5, 30.0))
   expect not blamed([hand.draw_thrown(pixels, 5 + rng.below(100), edit rng)]).has(:hand)
+}
+
+test "a shake is never cleared for being in short strokes, nor better than one of half its size" (
+  seed: u32,
+  timing: Timing,
+) {
+  var rng = random.new(seed)
+  for _ in 0..3 {
+    (hand, seconds) = (any_hand(edit rng, timing, 100.0, 200.0), any_size(edit rng, 0.04, 1.0))
+    (pixels, per_second) = (any_size(edit rng, 1.0, 10.0), any_size(edit rng, 6.0, 12.0))
+    short = List.filled_by(4, _ => {
+      start = rng.float()
+      hand.draw(seconds, t => wave(pixels, per_second, start + t))
+    })
+
+    // A figure that isn't named is an all-clear.
+    for strokes in [short, short + [hand.draw(8.0 * seconds, _ => 0.0)]] {
+      expect side_of(strokes).figure(:tremor) is not :size(_, false)
+    }
+
+    long = hand.draw(2.0, t => wave(pixels / 2.0, per_second, t))
+    expect tremor_change([long], short) is :worse | :unknown
+  }
+}
+
+test "smooth strokes of a sixth of a second or more are still cleared" (seed: u32, timing: Timing) {
+  var rng = random.new(seed)
+  hand = any_hand(edit rng, timing, 100.0, 400.0)
+  strokes = [hand.draw(any_size(edit rng, 0.16, 1.0), _ => 0.0)]
+  expect side_of(strokes).figure(:tremor) is :size(_, false)
 }
