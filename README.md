@@ -181,6 +181,11 @@ circles, ovals, waves and stepped lines, and it has these limits.
   named if it lasts a second and covers a fifth of the ink, and the advice on smoothing counts it. The margin is
   thin for a shake of just 2 px that comes five times a second or less. That can be missed on a curve at over
   300 px/s, or if the pen's reports are badly timed.
+- A stroke of under 0.75 s and 150 px is too short to measure for tremor, unless 80 ms of it can be fitted in full
+  with few tight bends, or some of it is too smooth to have a shake of 1 px. That takes about a third of a second, or less on a fast
+  line. A loop is never too short. If such strokes
+  come to over a tenth of the length that's judged, the hand's card says so, the advice doesn't call the lines steady,
+  and Compare can't tell. A shake in fewer than that, or between corners that come as close together, can be missed.
 - The faster the pen goes, and the tighter it turns, the less of a shake shows. One of 1 px each way is
   found on any curve of 30 px or more in radius at up to 200 px/s, but a small shake on a very quick circle,
   such as one of 40 px that's drawn in half a second, reads as steady.
@@ -267,11 +272,12 @@ and takes a device that drew in both if there is one. If only one take has ink, 
 show the same as a picked side, it takes the other of those two. You can still pick the same for both.
 
 - Tremor or jitter has changed if the larger is named on its card, and the smaller is at most three
-  quarters of it. It's Can't tell if a side has nothing to measure, or says that this one may be hidden.
+  quarters of it. It's Can't tell if a side has nothing to measure, or says that this one may be hidden. So is tremor
+  if a side's strokes are too short.
 - A share of lines has changed if the worse side has at least three such lines, and the gap is over
   2√(p(1−p)(1/m+1/n)), for sides of m and n lines whose joint share is p. It's Can't tell if a side has
   under three lines. So are ceilings if a side has no pressure, and hooks if it has over 0.5 px of jitter.
-- In place of a figure that it lacks, a side says "Not measured", "May be hidden" or "No pressure".
+- In place of a figure that it lacks, a side says "Not measured", "Too short", "May be hidden" or "No pressure".
 
 Three rules then turn a Better or a Worse into Can't tell, where a change in the pen could pass for one in the
 hand, or the other way round. The row keeps both figures, and a sentence under the table says why. No other

@@ -46,6 +46,7 @@ pub type Figure =
   | size(pixels: F64, is_named: Bool)
   | share(share: Share, is_telling: Bool)
   | nothing_to_measure
+  | too_short
   | may_be_hidden
   | no_pressure
 
@@ -62,6 +63,7 @@ pub fn Side.figure(self, trouble: Trouble) -> Figure {
 
 fn Side.size(self, suspect: Suspect, pixels: F64, is_named: Bool) -> Figure {
   if @diagnosis.roughness.count == 0 { return :nothing_to_measure }
+  if suspect == :hand and @diagnosis.roughness.is_too_short() { return :too_short }
   if may_be_hidden(suspect, @diagnosis.roughness) { return :may_be_hidden }
   :size(pixels, is_named)
 }
@@ -78,7 +80,8 @@ fn Side.share(self, kind: Kind, is_masked: Bool = false) -> Figure {
 spec fn Side.has_measured(self, trouble: Trouble) -> Bool {
   (roughness, lines) = (@diagnosis.roughness, @diagnosis.lines.size)
   match trouble {
-    :tremor => roughness.count != 0 and not may_be_hidden(:hand, roughness)
+    :tremor =>
+      roughness.count != 0 and not roughness.is_too_short() and not may_be_hidden(:hand, roughness)
     :jitter => roughness.count != 0 and not may_be_hidden(:pen, roughness)
     :hooks => lines >= 3 and not (roughness.jitter > 0.5)
     :dropouts => lines >= 3

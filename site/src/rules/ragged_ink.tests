@@ -5,11 +5,10 @@ import ./cases { level_lines, wave }
 import ./comparison { Change, Side, change_in }
 import ./diagnosis { Diagnosis, Suspect, clues }
 import ./findings { findings_in }
-import ./helpers { Timing, any_size, recording_of, reported, stroke_of }
+import ./helpers { Timing, any_size, on_circle, recording_of, reported, stroke_of, traced }
 import ./recording { Sample }
 import ./roughness { Roughness }
 import ./session { Session, needed_level }
-import ./wobble { wobbles }
 
 // How a line is drawn. Its `seed` settles its slant, its bend and how often the pen reports.
 data Hand { seed: Int, timing: Timing, speed: F64 }
@@ -29,7 +28,7 @@ fn Hand.draw(self, seconds: F64, aside: fn(F64) -> F64) -> List<Sample> {
 }
 
 fn roughness_of(strokes: [List<Sample>]) -> Roughness {
-  Roughness.overall(strokes.map(samples => Roughness.of(wobbles(samples))))
+  Roughness.overall(strokes.map(samples => Roughness.of_stroke(samples)))
 }
 
 fn blamed(strokes: [List<Sample>]) -> List<Suspect> {
@@ -254,4 +253,11 @@ test "smooth strokes of a sixth of a second or more are still cleared" (seed: u3
   hand = any_hand(edit rng, timing, 100.0, 400.0)
   strokes = [hand.draw(any_size(edit rng, 0.16, 1.0), _ => 0.0)]
   expect side_of(strokes).figure(:tremor) is :size(_, false)
+}
+
+test "small loops and taps don't keep a steady line from being cleared" {
+  (radius, ms) = (each(0.1, 8.0, 15.0, 22.0), each(200, 500))
+  marks = List.filled(20, traced(ms, t => on_circle(radius, t * 1000.0 / F64(ms))))
+  steady = traced(5000, t => (100.0 * t, 0.0))
+  expect side_of(marks + [steady]).figure(:tremor) is :size(_, false)
 }

@@ -1,8 +1,8 @@
 // How much some ink wobbles in all, and how much of that is the device's jitter.
 import ./noise { Noise, median }
 import ./quickness { noise_behind }
-import ./recording { millisecond, second }
-import ./wobble { Wobble }
+import ./recording { Sample, millisecond, second }
+import ./wobble { Wobble, is_loop, wobbles }
 
 // No stamps are exact, so at any rate of samples this share of a tremor may read as jitter.
 const mistimed_share = 1.0 / 15.0
@@ -25,6 +25,11 @@ const part_time = 500.0 * F64(millisecond)
 // This holds half of a shake that comes six times a second, and so all of its heights.
 const half_a_shake = 80.0 * F64(millisecond)
 
+// A shake has time to be seen swinging in a stroke that lasts this long. One that goes this many
+// pixels in less time is fast, and not short.
+const long_stroke_time = 750 * millisecond
+const long_stroke_length = 150.0
+
 // Up to this share of a shake can read as quick, or the larger one where fits were cut short.
 const quick_share_of_shake = 0.25
 const quick_share_in_short_fits = 0.45
@@ -38,7 +43,8 @@ const median_share = 0.6745
 // How ragged some ink is. `count` is how many of its samples could be judged, and `jitter` is their
 // typical noise. `doubtful_jitter` is the part of that which the hand's motion could have made,
 // and `chance_tremor` is the most tremor that the jitter could have made by chance. `length` is
-// how many pixels of line were judged.
+// how many pixels of line were judged, and `short_length` how many are in strokes that are too
+// short to measure.
 pub data Roughness {
   count: Int = 0,
   wobble: F64 = 0.0,
@@ -46,6 +52,30 @@ pub data Roughness {
   doubtful_jitter: F64 = 0.0,
   chance_tremor: F64 = 0.0,
   length: F64 = 0.0,
+  short_length: F64 = 0.0,
+}
+
+// A brief stroke is too short unless it has room to show a shake, or is too smooth to have one.
+// What it does show still counts.
+pub fn Roughness.of_stroke(samples: [Sample]) -> Roughness {
+  measured = wobbles(samples)
+  (judged, roughness) = (measured.filter_map(it => it), Roughness.of(measured))
+  full = judged.filter(it => it.fit is :whole | :fast)
+
+  // With too few swings to be seen as a shake, a violent one passes for bends.
+  has_room = full.sum(it => it.interval) >= half_a_shake
+    and full.size > 2 * judged.count(it => it.fit == :bent)
+  is_measured = samples[samples.size - 1].time - samples[0].time >= long_stroke_time
+    or roughness.length >= long_stroke_length
+    or has_room
+    or judged.any(it => it.rules_out_shake)
+
+  // A small loop isn't judged however long it takes.
+  if is_measured or is_loop(samples) { return roughness }
+
+  var length = 0.0
+  for sample in samples { length = max(length, samples[0].at.to(sample.at).pixels()) }
+  Roughness { ..roughness, short_length: length }
 }
 
 pub fn Roughness.of(measured: [Wobble?]) -> Roughness {
@@ -136,7 +166,8 @@ fn hum_in(judged: [Wobble], wobble: F64) -> Roughness {
 pub fn Roughness.overall(strokes: [Roughness]) -> Roughness {
   by_samples = weighed(strokes, stroke => F64(stroke.count))
   by_length = weighed(strokes, stroke => stroke.length)
-  if by_length.wobble > by_samples.wobble { by_length } else { by_samples }
+  rougher = if by_length.wobble > by_samples.wobble { by_length } else { by_samples }
+  Roughness { ..rougher, short_length: strokes.sum(stroke => stroke.short_length) }
 }
 
 fn weighed(strokes: [Roughness], weight: fn(Roughness) -> F64) -> Roughness {
@@ -161,6 +192,9 @@ fn root_mean_square(strokes: [Roughness], shares: [F64], size: fn(Roughness) -> 
   for i, stroke in strokes { squares += shares[i] * size(stroke).powi(2) }
   squares.sqrt()
 }
+
+// Whether so much is in short strokes that a tremor can't be measured.
+pub fn Roughness.is_too_short(self) -> Bool { 10.0 * @short_length > @length }
 
 // The wobble that jitter doesn't explain.
 pub fn Roughness.tremor(self) -> F64 { rest_of(@wobble, @jitter) }

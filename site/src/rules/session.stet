@@ -45,7 +45,7 @@ fn trial(samples: [Sample], window_ms: Time) -> Trial {
   }
 
   Trial {
-    roughness: Roughness.of(wobbles(smoothed.map(point => point.sample))),
+    roughness: Roughness.of_stroke(smoothed.map(point => point.sample)),
     total_lag: smoothed.sum(point => point.lag),
     longest_trail,
   }
@@ -273,4 +273,33 @@ pub fn needed_level(outcomes: [Outcome]) -> Int? {
   }
 
   outcomes.find_where(outcome => outcome.roughness.wobble <= steady_wobble)
+}
+
+// What to say of some outcomes. Short strokes may need more than `at_least` says.
+pub type Advice =
+  | nothing_to_measure
+  | too_short
+  | already_steady
+  | steadied_by(level: Int)
+  | at_least(level: Int)
+  | never_steady
+
+pub fn advice_for(outcomes: [Outcome]) -> Advice {
+  require outcomes.size > 0
+
+  // Lines are only called steady if they were measured, and then only at the level that's needed.
+  claim if result is :already_steady | :steadied_by(_) {
+    outcomes[0].roughness.count != 0 and not outcomes[0].roughness.is_too_short()
+  }
+
+  claim if result == :already_steady { needed_level(outcomes) == 0 }
+  claim if result is :steadied_by(level) | :at_least(level) { needed_level(outcomes) == level }
+
+  if outcomes[0].roughness.count == 0 { return :nothing_to_measure }
+  is_too_short = outcomes[0].roughness.is_too_short()
+  match needed_level(outcomes) {
+    some(0) => if is_too_short { :too_short } else { :already_steady }
+    some(level) => if is_too_short { :at_least(level) } else { :steadied_by(level) }
+    none => :never_steady
+  }
 }

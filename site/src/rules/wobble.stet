@@ -42,6 +42,11 @@ const most_fitted = 12
 // fourth power of its length.
 const shake_showing_time = 120.0 * F64(millisecond)
 
+// A shake of 1 px that comes six times a second scatters a shorter fit by at least the fourth power
+// of its share of this time, in pixels. No fit is smooth with more scatter than looks steady.
+const scattering_time = 300.0 * F64(millisecond)
+const smoothest_scatter = 0.2
+
 // With under four samples in each shake, a fit can follow nearly all of it.
 const shake_showing_interval = 21.0 * F64(millisecond)
 
@@ -70,6 +75,8 @@ pub data Wobble {
   could_be_steps: Bool,
   is_swinging: Bool,
   fit: Fit,
+  // Even a short fit may be too close for any shake to be in it.
+  rules_out_shake: Bool,
   // The microseconds and the pixels of line that each sample round here stands for.
   interval: F64,
   length: F64,
@@ -148,6 +155,18 @@ fn away_from_corners(samples: [Sample]) -> List<Bool> {
   is_away
 }
 
+// Whether it turns through three quarters of a circle, which a shake never adds up to.
+pub fn is_loop(samples: [Sample]) -> Bool {
+  points = waypoints(samples).map(i => samples[i].at)
+  var degrees = 0.0
+  for i in 2..points.size {
+    (before, after) = (points[i - 2].to(points[i - 1]), points[i - 1].to(points[i]))
+    degrees += before.degrees_to(after).copysign(F64(before.cross(after)))
+  }
+
+  degrees.abs() >= 270.0
+}
+
 // The positions of samples that are a few pixels apart, whatever the pen's speed.
 fn waypoints(samples: [Sample]) -> List<Int> {
   var points = List<Int>()
@@ -212,6 +231,7 @@ fn Line.fitted(self, middle: Int, reach: Int, chord: Vector, is_fast: Bool) -> W
     could_be_steps: @step is some(size) and course.scatter <= size / 2.0,
     is_swinging: @meant.is_swinging[middle],
     fit: fit_for(is_fast, to_end < room_time, time >= whole_time),
+    rules_out_shake: course.scatter < min((F64(time) / scattering_time).powi(4), smoothest_scatter),
     interval,
     length: chord.pixels() / F64(2 * reach),
   }

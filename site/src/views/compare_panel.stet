@@ -2,7 +2,7 @@
 import fields
 import extra/data_table
 import ../rules/comparison { Change, Doubt, Figure, Side, Trouble, When, change_in, doubt_about }
-import ../rules/session { needed_level }
+import ../rules/session { advice_for }
 import ../rules/sides { Pick }
 import ../state/compared
 import ../state/desk
@@ -77,6 +77,7 @@ fn in_words(figure: Figure) -> Text {
     :size(pixels, _) => amount(:wobble, pixels)
     :share(share, _) => "{share.count} of {share.lines}"
     :nothing_to_measure => "Not measured"
+    :too_short => "Too short"
     :may_be_hidden => "May be hidden"
     :no_pressure => "No pressure"
   }
@@ -133,14 +134,17 @@ view Advised(label: Str, pick: Pick) {
   <dl class="advised">
     <dt>"{label}: advised smoothing"</dt>
     <dd>
-      if @outcomes[0].roughness.count == 0 {
-        "Nothing to measure"
-      } else {
-        match needed_level(@outcomes) {
-          some(0) => "None needed, so no lag"
-          some(level) => "{@outcomes[level].window_ms} ms, with {lag(@outcomes[level])} of lag"
-          none => "No setting is enough"
-        }
+      match advice_for(@outcomes) {
+        :nothing_to_measure => "Nothing to measure"
+        :too_short => "Too short to measure"
+        :already_steady => "None needed, so no lag"
+        :steadied_by(
+          level
+        ) => "{@outcomes[level].window_ms} ms, with {lag(@outcomes[level])} of lag"
+        :at_least(
+          level
+        ) => "At least {@outcomes[level].window_ms} ms, with {lag(@outcomes[level])} of lag"
+        :never_steady => "No setting is enough"
       }
     </dd>
   </dl>

@@ -28,6 +28,11 @@ pub view Help(on.close) {
           "Noise, a hum of 20 or more a second, single samples thrown off the line and a mouse's stair-steps are the device's jitter. "
           "Under 0.2 px counts as steady. If one is so large that it may hide the other, the diagnosis says so."
         </p>
+        <h3>"Short strokes"</h3>
+        <p>
+          "A stroke of under about a third of a second can hide a shake, unless it's very smooth. If over a tenth of your ink is like that, "
+          "the diagnosis says that it's too short to measure, and doesn't call your lines steady."
+        </p>
         <h3>"How often"</h3>
         <p>
           "A line is a stroke, or several that dropouts join. One that stays within 10 px of its start only counts if it has a finding. "
@@ -56,7 +61,7 @@ pub view Help(on.close) {
         </p>
         <h3>"Can't tell"</h3>
         <p>
-          "Tremor and jitter can't be compared if a side has nothing to measure, or one may be hidden there. "
+          "Tremor and jitter can't be compared if a side has nothing to measure, or one may be hidden there. Nor can tremor if its strokes are too short. "
           "Findings need three lines on each side. Ceilings need pressure too, and hooks need no more than 0.5 px of jitter."
         </p>
         <h3>"Hand or pen?"</h3>

@@ -1,6 +1,6 @@
 // How much smoothing the session needs, and what each setting costs.
 import ../rules/recording { Device }
-import ../rules/session { Outcome, largest, needed_level, steady_wobble }
+import ../rules/session { Outcome, advice_for, largest, steady_wobble }
 import ../state/desk
 import ../state/preview
 import ./words { amount }
@@ -60,26 +60,34 @@ pub view Advice() {
 // What one device's strokes need, and a button to try that.
 view DeviceAdvice(device: Device) {
   live outcomes = desk.session.outcomes_of(device)
-  live needed = needed_level(@outcomes)
+  live advice = advice_for(@outcomes)
 
   <div class="advice">
     <p id="advice-{device.name}">
       if desk.devices.size > 1 { "With the {device.label}: " }
-      match @needed {
-        some(0) => {
+      match @advice {
+        :nothing_to_measure | :too_short => {
+          <strong>"Some strokes are too short to measure."</strong>
+          " Draw a long, slow line to see what smoothing it needs."
+        }
+        :already_steady => {
           <strong>"No smoothing is needed."</strong>" These lines are already steady."
         }
-        some(level) => {
+        :steadied_by(level) => {
           <strong>"{@outcomes[level].window_ms} ms of smoothing"</strong>
           " steadies these lines, and adds {lag(@outcomes[level])} of lag."
         }
-        none => {
+        :at_least(level) => {
+          <strong>"At least {@outcomes[level].window_ms} ms of smoothing"</strong>
+          " is needed, and adds {lag(@outcomes[level])} of lag. Some strokes are too short to measure."
+        }
+        :never_steady => {
           <strong>"No setting here steadies these lines."</strong>
           " Even the best leaves some wobble."
         }
       }
     </p>
-    if @needed is some(level) and level > 0 {
+    if @advice is :steadied_by(level) | :at_least(level) {
       <button
         aria-describedby="advice-{device.name}"
         aria-pressed={preview.level == level}
@@ -96,6 +104,8 @@ view Chart() {
   live top =
     max(largest(desk.outcomes.map(outcome => outcome.roughness.wobble)), 1.5 * steady_wobble)
 
+  live is_too_short = desk.devices.any(device => desk.session.roughness_of(device).is_too_short())
+
   fn height(wobble: F64) -> F64 { (100.0 * wobble / @top).round() }
 
   <figure>
@@ -105,7 +115,7 @@ view Chart() {
       for level, outcome in desk.outcomes {
         <button
           class="plain"
-          class.enough={outcome.roughness.wobble <= steady_wobble}
+          class.enough={outcome.roughness.wobble <= steady_wobble and not @is_too_short}
           aria-label="Smooth over {outcome.window_ms} ms"
           aria-pressed={preview.level == level}
           tabindex="-1"

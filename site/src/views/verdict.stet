@@ -78,6 +78,7 @@ pub view Verdict() {
 view SuspectCard(suspect: Suspect, name: Str, evidence: List<Diagnosis>) {
   live badge = badge_for(suspect, evidence)
   live unsure = evidence.filter(it => may_be_hidden(suspect, it.roughness))
+  live too_short = evidence.filter(it => suspect == :hand and it.roughness.is_too_short())
 
   <article class={suspect.name}>
     <h3>
@@ -103,7 +104,13 @@ view SuspectCard(suspect: Suspect, name: Str, evidence: List<Diagnosis>) {
       }
     }
     for found in @unsure { <DoubtLine suspect={suspect} device={found.device}/> }
-    if @badge == :nothing_found and @unsure.is_empty() {
+    for found in @too_short {
+      <p>
+        if @diagnoses.size > 1 { "With the {found.device.label}: " }
+        "Some strokes are too short to measure. Draw a long, slow line to test for tremor."
+      </p>
+    }
+    if @badge == :nothing_found and @unsure.is_empty() and @too_short.is_empty() {
       <p>{all_clear(suspect, evidence.any(it => it.roughness.count > 0))}</p>
     }
   </article>
