@@ -1,6 +1,7 @@
 // Noise is the part of a line that changes from one sample to the next. It's what is left of five
 // samples in a row once any smooth motion through them has been canceled.
 import math { tau }
+import sorted
 import ./geometry { Vector, pixel }
 import ./recording { Sample, second }
 
@@ -40,8 +41,8 @@ pub fn noise_in(five: [Sample], heading: Vector) -> Noise {
 // The median size of each reading.
 pub fn Noise.typical(readings: [Noise]) -> Noise {
   Noise {
-    even: median(readings.map(it => it.even.abs())),
-    stamped: median(readings.map(it => it.stamped.abs())),
+    even: median(readings, it => it.even.abs()),
+    stamped: median(readings, it => it.stamped.abs()),
   }
 }
 
@@ -55,8 +56,10 @@ pub fn noise_from_shake(interval: F64) -> F64 {
 }
 
 // It's 0 if there are none.
-pub fn median(take sizes: List<F64>) -> F64 {
-  if sizes.is_empty() { return 0.0 }
-  sizes.sort_with((a, b) => a < b)
+pub fn median<T>(items: [T], size: fn(T) -> F64) -> F64 {
+  if items.is_empty() { return 0.0 }
+  var sizes = List.filled(items.size, 0.0)
+  for i, item in items { sizes[i] = size(item) }
+  sorted.select_nth(edit sizes, sizes.size / 2, (a, b) => a < b)
   sizes[sizes.size / 2]
 }

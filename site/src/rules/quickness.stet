@@ -26,17 +26,20 @@ pub fn quick_parts(values: [F64], interval: F64) -> List<F64> {
     if k == 0 { share / 2.0 } else { taper * (pi * share * F64(k)).sin() / (pi * F64(k)) }
   })
 
-  padding = List.filled(reach + stride, 0.0)
-  averages = Averages.of(padding + values.list() + padding)
-  runs = List.filled_by(values.size + 2 * reach, i => averages.around(i + stride, stride))
-  List.filled_by(values.size, i => {
-    var slow = 0.0
-    for k, weight in weights {
-      slow += weight * (runs[reach + i - k * stride] + runs[reach + i + k * stride])
-    }
+  // The run round each value, and round as many more past each end, where the values are all 0.
+  var padded = List.filled(values.size + 2 * (reach + stride), 0.0)
+  for i, value in values { padded[reach + stride + i] = value }
+  averages = Averages.of(padded, it => it)
+  var runs = List.filled(values.size + 2 * reach, 0.0)
+  for i in 0..runs.size { runs[i] = averages.around(i32(i + stride), i32(stride)) }
 
-    values[i] - slow
-  })
+  var quick = values.list()
+  for k, weight in weights {
+    (behind, ahead) = (runs[reach - k * stride..], runs[reach + k * stride..])
+    for i in 0..quick.size { quick[i] -= weight * (behind[i] + ahead[i]) }
+  }
+
+  quick
 }
 
 // Noise has a slow part as well. This is about the whole of it, if a driver has averaged it over

@@ -59,19 +59,18 @@ pub data Roughness {
 // What it does show still counts.
 pub fn Roughness.of_stroke(samples: [Sample]) -> Roughness {
   measured = wobbles(samples)
-  (judged, roughness) = (measured.filter_map(it => it), Roughness.of(measured))
+  roughness = Roughness.of(measured)
+  duration = samples[samples.size - 1].time - samples[0].time
+  if duration >= long_stroke_time or roughness.length >= long_stroke_length { return roughness }
+  judged = measured.filter_map(it => it)
   full = judged.filter(it => it.fit is :whole | :fast)
 
   // With too few swings to be seen as a shake, a violent one passes for bends.
   has_room = full.sum(it => it.interval) >= half_a_shake
     and full.size > 2 * judged.count(it => it.fit == :bent)
-  is_measured = samples[samples.size - 1].time - samples[0].time >= long_stroke_time
-    or roughness.length >= long_stroke_length
-    or has_room
-    or judged.any(it => it.rules_out_shake)
 
   // A small loop isn't judged however long it takes.
-  if is_measured or is_loop(samples) { return roughness }
+  if has_room or judged.any(it => it.rules_out_shake) or is_loop(samples) { return roughness }
 
   var length = 0.0
   for sample in samples { length = max(length, samples[0].at.to(sample.at).pixels()) }
@@ -120,7 +119,7 @@ fn typical(judged: [Wobble]) -> Roughness {
   // A cramped fit hides a shake, so it only counts where there's little else.
   roomy = judged.filter(it => it.fit != :cramped)
   telling = if roomy.sum(it => it.interval) >= half_a_shake { roomy[..] } else { judged }
-  wobble = median(telling.map(it => it.sideways.abs()))
+  wobble = median(telling, it => it.sideways.abs())
   noise = Noise.typical(judged.map(it => it.noise))
 
   // A slow line's steps come as slowly as a shake, but they're the device's all the same.
@@ -143,13 +142,16 @@ fn typical(judged: [Wobble]) -> Roughness {
 // A second reading, for jitter that's too quick for a hand but changes little from one sample to
 // the next. It's all zeros if a shake could be as quick.
 fn hum_in(judged: [Wobble], wobble: F64) -> Roughness {
-  quick = median(judged.map(it => it.quick.abs()))
   are_whole = 4 * judged.count(it => it.fit == :whole) >= 3 * judged.size
   by_shake = if are_whole { quick_share_of_shake } else { quick_share_in_short_fits }
-  if quick <= by_shake * wobble { return Roughness {} }
+  if 2 * judged.count(it => it.quick.abs() > by_shake * wobble) < judged.size {
+    return Roughness {}
+  }
+
+  quick = median(judged, it => it.quick.abs())
 
   // The median of two waves together is less than their own medians would suggest.
-  both = max(wobble, quick.hypot(median(judged.map(it => (it.sideways - it.quick).abs()))))
+  both = max(wobble, quick.hypot(median(judged, it => (it.sideways - it.quick).abs())))
   time = judged.sum(it => it.interval)
   jitter = min(noise_behind(quick, time / F64(judged.size)), both)
 

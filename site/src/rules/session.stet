@@ -2,13 +2,16 @@
 // lifting the pen stays quick however long the session gets.
 import ./recording { Device, Move, Recording, Sample, Stroke, Time, millisecond }
 import ./roughness { Roughness }
-import ./smoothing { smooth, windows_ms }
+import ./smoothing { Smoothed, smooth, windows_ms }
 import ./speed { speeds }
 import ./steps { sure_step_of }
 import ./wobble { Wobble, wobbles }
 
 // A line that typically strays by no more pixels than this looks clean.
 pub const steady_wobble = 0.2
+
+// Samples this far apart still show the quickest shake.
+const widest_spacing = 17 * millisecond
 
 // What one setting of the stabilizer does to one stroke.
 pub data Trial { roughness: Roughness, total_lag: Int, longest_trail: F64 }
@@ -45,10 +48,21 @@ fn trial(samples: [Sample], window_ms: Time) -> Trial {
   }
 
   Trial {
-    roughness: Roughness.of_stroke(smoothed.map(point => point.sample)),
+    roughness: roughness_left(smoothed, window_ms * millisecond),
     total_lag: smoothed.sum(point => point.lag),
     longest_trail,
   }
+}
+
+// A preview changes little within half of its window, so every other sample may read the same as
+// all of them. That opens a long session far sooner.
+fn roughness_left(smoothed: [Smoothed], window: Time) -> Roughness {
+  duration = smoothed[smoothed.size - 1].sample.time - smoothed[0].sample.time
+  has_spares = 2 * duration <= min(window / 2, widest_spacing) * (smoothed.size - 1)
+  stride = if window > 0 and has_spares { 2 } else { 1 }
+  taken = List.filled_by(smoothed.size.ceil_div(stride), i => smoothed[i * stride].sample)
+  roughness = Roughness.of_stroke(taken)
+  Roughness { ..roughness, count: roughness.count * stride }
 }
 
 pub type Session { pub readonly recording: Recording, pub readonly studies: List<Study> }

@@ -23,9 +23,8 @@ pub fn summarize(session: Session, selection: Selection) -> Summary {
     if sensing.has(stroke.device) { some(stroke.samples[place.sample].pressure) } else { none }
   })
 
-  wobbles = places.filter_map(place => {
-    session.studies[place.stroke].measures.wobbles[place.sample].map(it => it.strayed().abs())
-  })
+  wobbles =
+    places.filter_map(place => { session.studies[place.stroke].measures.wobbles[place.sample] })
 
   Summary {
     sample_count: places.size,
@@ -34,7 +33,7 @@ pub fn summarize(session: Session, selection: Selection) -> Summary {
     top_speed: largest(
       places.map(place => session.studies[place.stroke].measures.speeds[place.sample])
     ),
-    wobble: if wobbles.is_empty() { none } else { median(wobbles) },
+    wobble: if wobbles.is_empty() { none } else { median(wobbles, it => it.strayed().abs()) },
   }
 }
 

@@ -11,8 +11,8 @@ const shake_time = second / 5
 // No hand draws two wiggles or loops in this time, so swings that are quicker weren't meant.
 const quickest_two_meant = 150 * millisecond
 
-// A line has to swing by this many pixels to each side. Slighter swings pass for no corner anyway.
-const least_swing = 1.5
+// A line has to swing this far to each side. Slighter swings pass for no corner anyway.
+const least_swing = 3 * pixel / 2
 
 // From side to side, a shake is up to 20 px, and a wiggle that was meant is 25 px or more.
 const widest_shake = 22.0
@@ -61,7 +61,7 @@ fn MeantLine.calm(edit self, time: Int) {
   last = max(@samples.partition_point(it => it.time <= end - time / 2) - 1, half)
   for i in 0..@samples.size {
     if not is_calmed[i] { continue }
-    @samples[i].at = middle[i.clamp(first, last)]
+    @samples[i] = Sample { ..@samples[i], at: middle[i.clamp(first, last)] }
     @is_swinging[i] = true
   }
 }
@@ -77,11 +77,11 @@ fn reaches_in(samples: [Sample], time: Int) -> List<Int> {
 }
 
 fn averaged(samples: [Sample], reaches: [Int]) -> List<Point> {
-  xs = Averages.of(samples.map(sample => to_pixels(sample.at.x)))
-  ys = Averages.of(samples.map(sample => to_pixels(sample.at.y)))
+  xs = Averages.of(samples, sample => to_pixels(sample.at.x))
+  ys = Averages.of(samples, sample => to_pixels(sample.at.y))
   List.filled_by(samples.size, i => {
-    count = 2 * reaches[i] + 1
-    Point.from_pixels(xs.around(i, count), ys.around(i, count))
+    (middle, count) = (i32(i), i32(2 * reaches[i] + 1))
+    Point.from_pixels(xs.around(middle, count), ys.around(middle, count))
   })
 }
 
@@ -89,9 +89,10 @@ fn averaged(samples: [Sample], reaches: [Int]) -> List<Point> {
 fn tips_in(samples: [Sample], middle: [Point], reaches: [Int]) -> List<Int> {
   var tips = List<Int>(), farthest = 0.0
   for i, sample in samples {
-    heading = middle[i - reaches[i]].to(middle[i + reaches[i]])
-    out = middle[i].to(sample.at).pixels_right_of(heading)
-    if out.abs() < least_swing { continue }
+    away = middle[i].to(sample.at)
+    if not away.reaches(least_swing) { continue }
+    out = away.pixels_right_of(middle[i - reaches[i]].to(middle[i + reaches[i]]))
+    if out.abs() < to_pixels(least_swing) { continue }
     if out * farthest <= 0.0 {
       tips.push(i)
       farthest = out

@@ -15,7 +15,8 @@ pub fn put_back(samples: [Sample]) -> List<Sample> {
   for i in 3..samples.size - 3 {
     if not is_thrown(samples, i) { continue }
     (before, after) = (samples[i - 1].at, samples[i + 1].at)
-    mended[i].at = Point { x: (before.x + after.x) / 2, y: (before.y + after.y) / 2 }
+    at = Point { x: (before.x + after.x) / 2, y: (before.y + after.y) / 2 }
+    mended[i] = Sample { ..samples[i], at }
   }
 
   mended

@@ -96,17 +96,14 @@ pub fn wobbles(samples: [Sample]) -> List<Wobble?> {
     for i in span.from..span.to { found[i] = line.wobble_at(i, span) }
   }
 
-  intervals = found.filter_map(it => it?.interval)
-  if intervals.is_empty() { return found }
-  quick = quick_parts(found.map(it => it?.sideways else 0.0), intervals.sum() / F64(intervals.size))
-  for i, edit measured in found {
+  count = found.count(it => it is not none)
+  if count == 0 { return found }
+  interval = found.sum(it => it?.interval else 0.0) / F64(count)
+  quick = quick_parts(found.map(it => it?.sideways else 0.0), interval)
+  List.filled_by(found.size, i => found[i].map(it => {
     // Whole steps are quick too, but they have a rule of their own.
-    if edit measured is some(it) and quick[i].abs() > (line.step else 0.0) / 2.0 {
-      it.quick = quick[i]
-    }
-  }
-
-  found
+    Wobble { ..it, quick: if quick[i].abs() > (line.step else 0.0) / 2.0 { quick[i] } else { 0.0 } }
+  }))
 }
 
 // A stroke's samples with none thrown, what they were meant to follow, and the size of their steps
@@ -127,9 +124,9 @@ fn Line.of(recorded: [Sample]) -> Line {
     recorded,
     meant: meant_line(samples),
     step: step_of(recorded),
-    times: Averages.of(samples.map(sample => F64(sample.time - samples[0].time))),
-    xs: Averages.of(samples.map(sample => F64(sample.at.x))),
-    ys: Averages.of(samples.map(sample => F64(sample.at.y))),
+    times: Averages.of(samples, sample => F64(sample.time - samples[0].time)),
+    xs: Averages.of(samples, sample => F64(sample.at.x)),
+    ys: Averages.of(samples, sample => F64(sample.at.y)),
     samples,
   }
 }
@@ -263,14 +260,15 @@ fn reach_at(samples: [Sample], middle: Int) -> Int {
 // with the rest. Across is to the left of `chord`, so a course has a positive height where the
 // middle sample is to its right.
 fn Line.spots(self, middle: Int, reach: Int, chord: Vector) -> List<Spot> {
-  stride = reach.ceil_div(most_fitted)
-  count = (reach - stride / 2) / stride
+  stride = i32(reach.ceil_div(most_fitted))
+  count = (i32(reach) - stride / 2) / stride
+  first = i32(middle) - count * stride
   here = @samples[middle]
   (now, x, y) = (F64(here.time - @samples[0].time), F64(here.at.x), F64(here.at.y))
   scale = chord.pixels() * F64(pixel * pixel)
   (ahead_x, ahead_y) = (F64(chord.x) / scale, F64(chord.y) / scale)
   List.filled_by(2 * count + 1, k => {
-    i = middle + (k - count) * stride
+    i = first + i32(k) * stride
     (away_x, away_y) = (@xs.around(i, stride) - x, @ys.around(i, stride) - y)
     Spot {
       time: @times.around(i, stride) - now,
