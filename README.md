@@ -35,8 +35,8 @@ The proofs are about the functions in site/src/rules, and about calls that retur
 a panic. That the page passes those functions the right values, and draws what they give, is only tested.
 
 Measuring wobble, tremor and jitter is only tested. The proofs about the cards, the advice and Compare
-start from those readings, so a wrong reading gives a wrong verdict. REVIEWS.md has some that are known, such as a
-large shake, or one in under half of a line, that reads as steady.
+start from those readings, so a wrong reading gives a wrong verdict. Those that are known are under Known limits, and
+in the two sections on wobble.
 
 **Every point of ink maps back to its own recorded samples, in its own take.**
 - Proved: a time within a stroke leads to that stroke's take, unless a later take starts at that very time.
@@ -126,7 +126,7 @@ a finger is a palm anywhere on the page, and stays one until it lifts. That incl
 - Proved: a side shows what was picked for it, and the two sides differ unless both were picked.
 - Proved: tremor and jitter are Can't tell if none of a side's samples could be measured. One measured sample is
   enough for a verdict, so a side whose ink was nearly all left out can still be called Better.
-- Only tested: working out a side's lines and readings, which sides are shown at first, and that the rule for
+- Only tested: working out a side's lines and readings, which takes a side that isn't picked shows, and that the rule for
   chance, which is worked in whole numbers, is the formula below.
 
 **The three rules for telling hand from pen only ever turn a Better or a Worse into Can't tell.**
@@ -136,6 +136,11 @@ a finger is a palm anywhere on the page, and stays one until it lifts. That incl
   behind both sides, given that each side's jitter can hide as much tremor as its own size.
 - Only tested: that a real shake does read that way through noise or steps, finding whether a side moves in
   whole steps and how large they are, and the sentences that the page makes of the reasons.
+
+**Ink that's too short to measure is never called steady.**
+- Proved: the advice only calls lines steady if some were measured, and their strokes aren't too short. Tremor is
+  Can't tell if either side's are.
+- Only tested: deciding that strokes are too short, and that the hand's card and the chart of settings follow it.
 
 **A rare finding is never hidden.**
 - Proved: a card says "Nothing found" just when it names nothing. It says "Likely cause" just when it names
@@ -153,8 +158,8 @@ and one with a dropout names the device or the settings. The counts on the cards
 devices, the rest of the diagnosis, measuring speed, detecting hooks, and files are only tested. Each fault
 that's planted in a sample session has to be found, with no others. The
 scripts in test/ give the built page a pen's events, a palm beside a pen, lifts that never come, 100,000
-samples in one take and in twelve, a removal that moves them all, files of up to 200 MB, and a file that opens
-behind Remove's question. They also see when it would ask before leaving.
+samples in one take and in twelve, a removal that moves them all, files of up to 200 MB, a file that opens
+behind Remove's question, and a pick of what one of Compare's lists already shows. They also see when it would ask before leaving.
 
 Four things are checked as the page runs: that a finished stroke comes after the sheet's last, that a removal
 moves no stroke past another, that a preview under a box has as many marks as the recorded ink, and that a side
@@ -171,24 +176,24 @@ circles, ovals, waves and stepped lines, and it has these limits.
 - A meant wiggle can't be told from a shake, so one rule decides. A wiggle that's at least 25 px from
   side to side, or that comes at most twice a second, was meant. One that's both narrower and quicker
   can read as tremor.
-- A violent shake looks like a row of corners. So a line *swings* wherever it goes 1.5 px or more to each side, to and
-  fro twice within 0.47 s, and is no more than 22 px wide. Jitter swings at any width. Corners and bends are
-  then looked for down its middle, and
-  the swings are measured however fast the pen goes. A zigzag or handwriting that's as narrow and as quick is tremor
-  too. A shake that goes round in loops is taken for loops.
+- A violent shake looks like a row of corners. So a line *swings* wherever it goes 1.5 px or more to each side, to
+  and fro twice within 0.47 s, and is no more than 22 px wide. Jitter swings at any width. Corners and bends are then
+  looked for down its middle, and the swings are measured however fast the pen goes. So a shake of 2 to 10 px, 5 to
+  12 times a second, is named. A zigzag or handwriting that's as narrow and as quick is tremor too. A shake that
+  goes round in loops, or nearly, is taken for small loops, and may not be judged.
 - A stroke is read in parts of about half a second, with its swinging ones kept apart. The parts are averaged as a
   root mean square, by their samples or by their length, whichever is rougher. So a shake or noise of 2 px is
   named if it lasts a second and covers a fifth of the ink, and the advice on smoothing counts it. The margin is
-  thin for a shake of just 2 px that comes five times a second or less. That can be missed on a curve at over
+  thin for a shake of just 2 px that comes under six times a second. That can be missed on a curve at over
   300 px/s, or if the pen's reports are badly timed.
-- A stroke of under 0.75 s and 150 px is too short to measure for tremor, unless 80 ms of it can be fitted in full
-  with few tight bends, or some of it is too smooth to have a shake of 1 px. That takes about a third of a second, or less on a fast
-  line. A loop is never too short. If such strokes
-  come to over a tenth of the length that's judged, the hand's card says so, the advice doesn't call the lines steady,
-  and Compare can't tell. A shake in fewer than that, or between corners that come as close together, can be missed.
-- The faster the pen goes, and the tighter it turns, the less of a shake shows. One of 1 px each way is
-  found on any curve of 30 px or more in radius at up to 200 px/s, but a small shake on a very quick circle,
-  such as one of 40 px that's drawn in half a second, reads as steady.
+- A stroke of under about a third of a second is *too short* to measure for tremor, unless it's too smooth to have a
+  shake of 1 px. So is one of up to 0.75 s that's mostly corners and tight bends. A loop never is, nor a stroke that
+  goes 150 px. If such strokes come to over a tenth of the length that's judged, the hand's card says so, the advice
+  doesn't call the lines steady, and Compare can't tell. A shake in fewer than that can be missed, and so can one
+  between corners that come as close together in a long stroke.
+- The faster the pen goes, and the tighter it turns, the less of a shake shows. One of 1 px each way, 7 to 12 times
+  a second, is found on any curve of 30 px or more in radius at up to 200 px/s. But on a curve of under 50 px at
+  over 200 px/s, even a shake of several pixels can read as steady.
 - A mouse, or a tablet in mouse mode, moves in whole steps, whose size is worked out from each stroke's
   own samples. If most of such a stroke is scattered round its course by at most half a step (as a root
   mean square), all of its wobble is the device's jitter. So a shake of under about one step each way
@@ -210,8 +215,8 @@ unless the other could have made that reading. Then its card says that it may be
 - A single sample that's thrown 1.5 px or more off a smooth line is put back before the rest is measured, and counts
   as jitter. One in twenty that's thrown 3 px names the pen, and rarer ones count for less. Throws aren't picked out
   at under 54 reports a second, or in a stroke's first or last three samples, where a rare one can pass for a hook.
-  Two in a row can pass for a corner, which hides them on a line of under about 50 px/s. The smoothing that's advised
-  goes by the typical sample, so it can leave small bumps where they were.
+  Two in a row can pass for a corner, which hides them on a line of under about 50 px/s. A large shake can hide small
+  ones. The smoothing that's advised goes by the typical sample, so it can leave bumps where they were.
 - A hum that's under a quarter of the wobble may be missed, and under about half on a quick or tightly bent line.
   Beside a shake, a hum or noise reads as large as it would be if it had been averaged. That's a fifth more at 200
   reports a second, and twice as much at 60, where a shake of up to about three times its size may then be hidden.
@@ -270,6 +275,7 @@ and for averaged noise at 60 reports a second, in about one take in 100.
 A side is one device's strokes in one take. Until it's picked, a side follows the last two takes with ink,
 and takes a device that drew in both if there is one. If only one take has ink, its devices are compared. If that would
 show the same as a picked side, it takes the other of those two. You can still pick the same for both.
+Choosing what a list already shows picks it too, though a browser other than Chromium may not report that.
 
 - Tremor or jitter has changed if the larger is named on its card, and the smaller is at most three
   quarters of it. It's Can't tell if a side has nothing to measure, or says that this one may be hidden. So is tremor
@@ -299,10 +305,29 @@ The samples can't always tell a hand from a pen, so the rules have these limits.
   side of one corner.
 - Once in a while, a shake in whole steps reads as over half a step of jitter, which then gets a verdict.
 
+## Known limits
+
+The reviews found these, and they stand until the owner decides otherwise. REVIEWS.md has their inputs.
+
+- A shake that comes four times a second or slower can read as steady.
+- A hook can be missed after a very quick line, or if the pen rests on it for 120 ms before it lifts. Compare may
+  then say Better. The last swing of a shake of 2 px or more can count as a hook.
+- A pen that's lifted with its barrel button held is still recorded, and the hand is judged by what it does in the
+  air. So is a mouse whose right button is down.
+- A line of under about 16 px/s isn't measured, though its card asks for a long, slow one.
+- A shake or jitter can hide dropouts, and Compare then says Better. A line that's all specks has none.
+- A loss of pressure for over 80 ms isn't a dropout or any other finding, so Compare calls it Better than a brief one.
+- A brief break is a dropout however far ahead it resumes. It's "at a light touch" if just the one sample on each
+  side of it is light.
+- A pen without pressure can get a ceiling if it shares a take with one that has it. A pen that's stuck at 100% for a
+  whole take is told that it has no pressure.
+- One sample just above a ceiling of under 99% undoes it in every line, and a cap of under 60% is never one. Compare
+  calls either Better.
+
 ## Where the brief was silent
 
 - A sample is anything that the pointer reports from touching the paper to leaving it, including those
-  that the browser merges into one event. Hovering isn't recorded.
+  that the browser merges into one event. Hovering isn't recorded, unless a button is still held.
 - The clock stops after 0.6 s with the pen up, so that a long rest doesn't fill the timeline.
 - A brief break that goes on the same way is a dropout, however far ahead it resumes.
 - The paper is 1000 by 500 px at whatever size it shows, so a small screen magnifies wobble.

@@ -6,7 +6,7 @@ import ../state/commands
 import ./finding_marks { KindIcon }
 
 table meaning(kind: Kind) -> Str {
-  :hook    => "A straight line turns by 50° or more, for 4 to 25 px, in its last 120 ms, and for longer than the device's jitter could make it seem to."
+  :hook    => "A straight line turns by 50° or more, for 4 to 25 px, in its last 120 ms, and for longer than the device's jitter could make it seem to. One can be missed after a very quick line, or if the pen rests on it."
   :ceiling => "Pressure stays at the most that the pen reports for 60 ms or more, so the line swells to a blob. A device without pressure never gets one."
   :dropout => "The ink breaks for 80 ms at most, and then goes on within 35° of the same direction. Hatching doesn't count."
 }
@@ -23,8 +23,8 @@ pub view Help(on.close) {
         }
         <h3>"Wobble"</h3>
         <p>
-          "How far the line strays from its own smooth course, leaving out corners. Up to 12 waves a second are a hand's "
-          "tremor, however violent, unless they're 25 px wide. A ragged fifth of your ink is enough to be named. "
+          "How far the line strays from its own smooth course, leaving out corners. Waves that come 5 to 12 times a second are a hand's "
+          "tremor, even violent ones, unless they're 25 px wide. Slower ones may be missed. A shake or noise of 2 px in a fifth of your ink is enough to be named. "
           "Noise, a hum of 20 or more a second, single samples thrown off the line and a mouse's stair-steps are the device's jitter. "
           "Under 0.2 px counts as steady. If one is so large that it may hide the other, the diagnosis says so."
         </p>
