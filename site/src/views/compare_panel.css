@@ -1,6 +1,5 @@
 .compare { display: grid; grid-template-columns: minmax(0, 1fr); gap: 10px }
 .sides { display: grid; grid-template-columns: repeat(2, minmax(0, 1fr)); gap: 10px }
-.sides span { display: contents }
 select { width: 100%; min-width: 0; text-overflow: ellipsis }
 
 .changes :global(table) { width: 100%; min-width: 0; table-layout: auto }

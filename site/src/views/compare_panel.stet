@@ -55,16 +55,14 @@ fn title(pick: Pick) -> Text {
 // Choosing what a list already shows is no change, but it's still a pick. The browser reports it
 // as a click with a count of 0.
 view SidePicker(label: Str, picked: Pick, on.pick: Pick, on.keep) {
-  <label>
+  <label role="presentation" on.click={if event.click_count == 0 { on.keep() }}>
     {label}
-    <span role="presentation" on.click={if event.click_count == 0 { on.keep() }}>
-      <select
-        value={compared.picks.find(picked) else panic("a side that was picked is still on offer")}
-        on.change={on.pick(compared.picks[value])}
-      >
-        for i, pick in compared.picks key i { <option value={i}>{title(pick)}</option> }
-      </select>
-    </span>
+    <select
+      value={compared.picks.find(picked) else panic("a side that was picked is still on offer")}
+      on.change={on.pick(compared.picks[value])}
+    >
+      for i, pick in compared.picks key i { <option value={i}>{title(pick)}</option> }
+    </select>
   </label>
 }
 
