@@ -151,3 +151,17 @@ test "short strokes that are straight or smoothly curved are steady" {
   expect tab.texts(css(".hand p")) == ["No hooks, and no tremor to speak of."]
   expect advice(tab).contains("already steady")
 }
+
+test "beside strokes that are too short, a setting is the least that's needed, and never steady" {
+  short = twenty(150, t => (100.0 + 200.0 * t, 100.0 + wave(1.0, 8.0, t)))
+  lines = level_lines(3000, t => wave(1.0, 8.0, t))
+  tab = open(:file, [lines, lines + short])
+  expect named(tab) == ["Tremor"]
+  expect_too_short(tab)
+  expect advice(tab).starts_with("At least 100 ms of smoothing is needed")
+  tab.click(role(:tab, "Smoothing"))
+  tab.click("Preview")
+  expect tab.is_visible("100 ms preview") and tab.count(css(".enough")) == 0
+  expect tremor_change(tab) == "Can't tell"
+  expect tab.texts(css(".advised dd")).map(it => it.starts_with("At least")) == [false, true]
+}
