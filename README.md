@@ -159,7 +159,8 @@ devices, the rest of the diagnosis, measuring speed, detecting hooks, and files 
 that's planted in a sample session has to be found, with no others. The
 scripts in test/ give the built page a pen's events, a palm beside a pen, lifts that never come, 100,000
 samples in one take and in twelve, a removal that moves them all, files of up to 200 MB, a file that opens
-behind Remove's question, and a pick of what one of Compare's lists already shows. They also see when it would ask before leaving.
+behind Remove's question, and a pick of what one of Compare's lists already shows. They also see when it would ask
+before leaving.
 
 Four things are checked as the page runs: that a finished stroke comes after the sheet's last, that a removal
 moves no stroke past another, that a preview under a box has as many marks as the recorded ink, and that a side

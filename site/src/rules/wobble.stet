@@ -58,7 +58,8 @@ const waypoints_in_a_leg = 4
 const corner_degrees = 55.0
 
 // How far a fit reached. It's `whole` unless the pen was too `fast`, the line was `bent` or had a
-// corner, or it was `cramped` by an end of the stroke. The shorter it is, the more of a shake it hides.
+// corner, or it was `cramped` by an end of the stroke. The shorter it is, the more of a shake it
+// hides.
 pub type Fit = whole | fast | bent | cramped
 
 // `sideways` is in pixels, and positive to the right of the pen's travel. `shaken_noise` is the
