@@ -187,9 +187,12 @@ circles, ovals, waves and stepped lines, and it has these limits.
   named if it lasts a second and covers a fifth of the ink, and the advice on smoothing counts it. The margin is
   thin for a shake of just 2 px that comes under six times a second. That can be missed on a curve at over
   300 px/s, or if the pen's reports are badly timed.
-- A stroke of under about a third of a second is *too short* to measure for tremor, unless it's too smooth to have a
-  shake of 1 px. So is one of up to 0.75 s that's mostly corners and tight bends. A loop never is, nor a stroke that
-  goes 150 px. If such strokes come to over a tenth of the length that's judged, the hand's card says so, the advice
+- A stroke is *too short* to measure for tremor if it lasts under 0.75 s and under 150 px of it could be judged, unless
+  it's a loop, is too smooth to have a shake of 1 px, or has room to show one. Room takes about a third of a second,
+  or less at high speed, and more among corners and tight bends. What counts is the length that's judged, and not how
+  far the pen went. Ink isn't judged where five reports span 80 px, so a flick of 200 px can be too short, as one of
+  0.15 s is at 60 reports a second.
+- If such strokes come to over a tenth of the length that's judged, the hand's card says so, the advice
   doesn't call the lines steady, and Compare can't tell. A shake in fewer than that can be missed, and so can one
   between corners that come as close together in a long stroke.
 - The faster the pen goes, and the tighter it turns, the less of a shake shows. One of 1 px each way, 7 to 12 times

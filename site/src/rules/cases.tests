@@ -1,5 +1,5 @@
 // The lines that takes are tested with. A line is a list of strokes that starts at 0 s.
-import math { tau }
+import math { pi, tau }
 import random
 import ./geometry { Point, pixel, to_pixels }
 import ./helpers { any_size, stroke_of, traced }
@@ -89,6 +89,21 @@ pub fn level_lines(
 }
 
 pub fn wave(pixels: F64, per_second: F64, t: F64) -> F64 { pixels * (tau * per_second * t).sin() }
+
+// A slight arc of 0.15 s, which speeds up and slows down.
+pub fn flick(pixels: F64 = 100.0, per_second: Int = 200) -> Drawn {
+  last = 150 * per_second / 1000
+  samples = List.filled_by(last + 1, i => {
+    gone = (1.0 - (pi * F64(i) / F64(last)).cos()) / 2.0
+    Sample {
+      time: i * 1000 * millisecond / per_second,
+      at: Point.from_pixels(100.0 + pixels * gone, 400.0 + 10.0 * (pi * gone).sin()),
+      pressure: 4_000 + 2_000 * i / last,
+    }
+  })
+
+  [stroke_of(samples)]
+}
 
 // Lines and arcs at any slant and speed. The hand swings by `shake` pixels each way.
 pub fn any_lines(seed: Int, count: Size, shake: F64 = 0.0) -> List<Drawn> {

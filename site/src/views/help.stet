@@ -30,8 +30,9 @@ pub view Help(on.close) {
         </p>
         <h3>"Short strokes"</h3>
         <p>
-          "A stroke of under about a third of a second can hide a shake, unless it's very smooth. If over a tenth of your ink is like that, "
-          "the diagnosis says that it's too short to measure, and doesn't call your lines steady."
+          "A stroke of under about a third of a second can hide a shake, unless it's very smooth or 150 px of it can be judged. "
+          "So can one of up to 0.75 s that's mostly corners, or too fast to judge, however far it goes. "
+          "If over a tenth of your ink is like that, the diagnosis says that it's too short to measure, and doesn't call your lines steady."
         </p>
         <h3>"How often"</h3>
         <p>
