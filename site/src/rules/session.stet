@@ -2,6 +2,7 @@
 // lifting the pen stays quick however long the session gets.
 import ./recording { Device, Move, Recording, Sample, Stroke, Time, millisecond }
 import ./roughness { Roughness }
+import ./slow_lines { slow_time_in }
 import ./smoothing { Smoothed, smooth, windows_ms }
 import ./speed { speeds }
 import ./steps { sure_step_of }
@@ -20,8 +21,8 @@ pub data Trial { roughness: Roughness, total_lag: Int, longest_trail: F64 }
 pub data Measures { speeds: List<F64>, wobbles: List<Wobble?> }
 
 // It has a trial for each of `windows_ms`, and a `step` in pixels if the stroke moves in whole
-// ones.
-pub data Study { measures: Measures, trials: List<Trial>, step: F64? }
+// ones. `slow_time` is how many microseconds of it were measured, if it's a long, slow line.
+pub data Study { measures: Measures, trials: List<Trial>, step: F64?, slow_time: Int }
 
 pub fn measure(samples: [Sample]) -> Measures {
   claim result.speeds.size == samples.size and result.wobbles.size == samples.size
@@ -139,7 +140,10 @@ fn study(samples: [Sample]) -> Study {
     trials.push(tried)
   }
 
-  Study { measures: measure(samples), trials, step: sure_step_of(samples) }
+  measures = measure(samples)
+  is_judged = trials[0].roughness.count > 0
+  slow_time = if is_judged { slow_time_in(samples, measures.wobbles) } else { 0 }
+  Study { measures, trials, step: sure_step_of(samples), slow_time }
 }
 
 // What one setting does to each of one device's strokes.
@@ -168,6 +172,22 @@ spec fn tried_on(strokes: [Stroke], level: Int) -> [Trial] {
 // How ragged one device's strokes are at a setting. The first is no smoothing.
 pub fn Session.roughness_of(self, device: Device, level: Int = 0) -> Roughness {
   Roughness.overall(@trials_of(device, level).map(tried => tried.roughness))
+}
+
+// How many microseconds of one device's long, slow lines could be measured.
+fn Session.slow_time_of(self, device: Device) -> Int {
+  claim result == slow_time_among(@strokes_of(device))
+
+  var time = 0
+  for i, stroke in @recording.strokes {
+    if stroke.device == device { time += @studies[i].slow_time }
+  }
+
+  time
+}
+
+spec fn slow_time_among(strokes: [Stroke]) -> Int {
+  strokes.sum(stroke => study(stroke.from_zero()).slow_time)
 }
 
 // The size of one device's steps in pixels, if most of its measured ink moves in whole ones. They

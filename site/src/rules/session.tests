@@ -1,6 +1,6 @@
 import math { tau }
 import random
-import ./cases { Drawn, dot, in_steps, laid_out, plain, repeated, sloped }
+import ./cases { Drawn, dot, flick, in_steps, laid_out, plain, repeated, sloped }
 import ./findings { findings_in }
 import ./geometry { Point }
 import ./helpers {
@@ -105,6 +105,12 @@ test "each setting leaves the wobble of whichever device is then roughest" {
 test "one device's outcomes are the session's" {
   session = Session.of(recording_of([stroke_of(long_line(shake: 1.0), device: :mouse)]))
   expect session.outcomes_of(:mouse) == session.outcomes()
+}
+
+test "each device's long, slow lines are added up apart" {
+  lines = repeated(2, plain()) + [plain(device: :touch), flick(), dot()]
+  session = Session.of(recording_of(laid_out(lines)))
+  expect Device.all.map(device => session.slow_time_of(device) / millisecond) == [4000, 0, 2000]
 }
 
 fn step_in(lines: [Drawn], device: Device = :pen) -> F64? {

@@ -12,7 +12,7 @@ import ./swings { MeantLine, meant_line }
 import ./thrown { put_back }
 
 // A hand shakes 4 to 12 times a second, so a quarter of a second holds at least one whole shake.
-const time_reach = 125 * millisecond
+pub const time_reach = 125 * millisecond
 
 // A wave that's longer than this reads as a curve, unless it swings as a shake does.
 const longest_chord = 80 * pixel
@@ -163,6 +163,18 @@ pub fn is_loop(samples: [Sample]) -> Bool {
   }
 
   degrees.abs() >= 270.0
+}
+
+// How many pixels a stroke goes. Swings, noise and thrown samples add little to that.
+pub fn meant_length(samples: [Sample]) -> F64 {
+  meant = meant_line(put_back(samples)).samples
+  var length = 0.0, at = samples[0].at
+  for i in waypoints(meant) {
+    length += at.to(meant[i].at).pixels()
+    at = meant[i].at
+  }
+
+  length + at.to(samples[samples.size - 1].at).pixels()
 }
 
 // The positions of samples that are a few pixels apart, whatever the pen's speed.
