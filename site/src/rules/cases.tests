@@ -105,6 +105,19 @@ pub fn flick(pixels: F64 = 100.0, per_second: Int = 200) -> Drawn {
   [stroke_of(samples)]
 }
 
+// Level strokes that go 50 px in 0.25 s.
+pub fn dashes(aside: fn(F64) -> F64, count: Size = 20) -> List<Drawn> {
+  List.filled_by(count, _ => [stroke_of(traced(250, t => (100.0 + 200.0 * t, 300.0 + aside(t))))])
+}
+
+// The pen lifts for the last 20 ms of every 200 ms.
+pub fn skipping(lines: [Drawn]) -> List<Drawn> {
+  lines.map(line => {
+    samples = line[0].samples
+    List.filled_by(samples.size / 40, i => stroke_of(samples[40 * i..40 * i + 37]))
+  })
+}
+
 // Lines and arcs at any slant and speed. The hand swings by `shake` pixels each way.
 pub fn any_lines(seed: Int, count: Size, shake: F64 = 0.0) -> List<Drawn> {
   var rng = random.new(seed)

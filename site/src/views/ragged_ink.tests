@@ -3,14 +3,14 @@ import math { tau }
 import random
 import test_tabs { BrowserTab, css, role }
 import ../page_helpers { open_sheet_of, open_takes }
-import ../rules/cases { Drawn, level_lines, repeated, takes_of, wave }
+import ../rules/cases { Drawn, level_lines, repeated, skipping, takes_of, wave }
 import ../rules/helpers { on_circle, stroke_of, traced }
 
 with test_tabs
 
-type Source = sheet | file
+pub type Source = sheet | file
 
-fn open(source: Source, tries: [List<Drawn>]) -> BrowserTab {
+pub fn open(source: Source, tries: [List<Drawn>]) -> BrowserTab {
   if source == :sheet { open_sheet_of(takes_of(tries)) } else { open_takes(takes_of(tries)) }
 }
 
@@ -20,11 +20,11 @@ fn named(tab: BrowserTab) -> List<Text> {
   said.filter(word => word == "Tremor" or word == "Jitter")
 }
 
-fn badges(tab: BrowserTab) -> List<Text> { tab.texts(css(".hand .badge, .pen .badge")) }
+pub fn badges(tab: BrowserTab) -> List<Text> { tab.texts(css(".hand .badge, .pen .badge")) }
 
-fn advice(tab: BrowserTab) -> Text { tab.texts(css(".advice p")).join(" ") }
+pub fn advice(tab: BrowserTab) -> Text { tab.texts(css(".advice p")).join(" ") }
 
-fn tremor_change(tab: BrowserTab) -> Text {
+pub fn tremor_change(tab: BrowserTab) -> Text {
   tab.click(role(:tab, "Compare"))
   tab.texts(css(".change"))[0]
 }
@@ -100,12 +100,7 @@ test "so is a random tenth thrown 3 px to either side" {
   expect_only_jitter(open(each(Source.all), [lines]))
 }
 
-// The pen lifts for the last 20 ms of every 200 ms.
-fn skipping(lines: [Drawn]) -> List<Drawn> {
-  lines.map(line => List.filled_by(15, i => stroke_of(line[0].samples[40 * i..40 * i + 37])))
-}
-
-fn expect_too_short(tab: BrowserTab) {
+pub fn expect_too_short(tab: BrowserTab) {
   expect tab.texts(css(".hand p")).last()
     == "Some strokes are too short to measure. Draw a long, slow line to test for tremor."
   expect advice(tab).contains("too short to measure") and not advice(tab).contains("stead")
