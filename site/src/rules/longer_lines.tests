@@ -1,0 +1,52 @@
+// Any long, slow lines, beside any short strokes.
+import random
+import ./cases { Drawn, flick, laid_out, level_lines, repeated, wave, with_noise }
+import ./diagnosis { Diagnosis, diagnosis_of }
+import ./helpers { any_size, recording_of }
+import ./roughness { Roughness }
+import ./session { Session, needed_level }
+import ./smoothing { windows_ms }
+
+// A stroke from a steady hand or a shaky one, and from a sound pen or a noisy one.
+fn any_stroke(edit rng: random.Rng, ms: Int, speed: F64) -> Drawn {
+  shake = if rng.chance(0.7) { any_size(edit rng, 0.2, 3.0) } else { 0.0 }
+  noise = if rng.chance(0.3) { any_size(edit rng, 0.1, 2.0) } else { 0.0 }
+  (per_second, reports) = (any_size(edit rng, 6.0, 12.0), [60, 200][rng.below(2)])
+  lines =
+    level_lines(ms, t => wave(shake, per_second, t), count: 1, speed: speed, per_second: reports)
+  with_noise(lines, noise, seed: rng.below(1_000_000))[0]
+}
+
+// One to three lines, which come to 3.3 s.
+fn any_enough(edit rng: random.Rng) -> List<Drawn> {
+  count = 1 + rng.below(3)
+  List.filled_by(count, _ => any_stroke(edit rng, 3300 / count, any_size(edit rng, 50.0, 150.0)))
+}
+
+// Strokes that are too short, and that come to over a tenth of the ink beside those lines.
+fn any_short(edit rng: random.Rng) -> List<Drawn> {
+  dash = any_stroke(edit rng, 100 + rng.below(150), any_size(edit rng, 100.0, 300.0))
+  is_short = Roughness.of_stroke(dash[0].samples).is_too_short()
+  repeated(1 + rng.below(10), flick()) + repeated(if is_short { rng.below(20) } else { 0 }, dash)
+}
+
+fn session_of(lines: [Drawn]) -> Session { Session.of(recording_of(laid_out(lines))) }
+
+// It's 0 if none is named.
+fn named_tremor(found: Diagnosis) -> F64 {
+  found.clues.sum(clue => if clue is :tremor(pixels) { pixels } else { 0.0 })
+}
+
+fn level_for(session: Session) -> Int {
+  needed_level(session.outcomes_of(:pen)) else windows_ms.size
+}
+
+test "beside enough lines, short strokes never lower the tremor or the advised setting" (
+  seed: u32,
+) {
+  var rng = random.new(seed)
+  lines = any_enough(edit rng)
+  (alone, both) = (session_of(lines), session_of(lines + any_short(edit rng)))
+  expect named_tremor(diagnosis_of(both, [], :pen)) >= named_tremor(diagnosis_of(alone, [], :pen))
+  expect level_for(both) >= level_for(alone)
+}
