@@ -1,6 +1,6 @@
 // Whether a change helped. Each side is one device's strokes in one take, and less is better.
 import fields
-import ./diagnosis { Diagnosis, Suspect, diagnosis_of, may_be_hidden }
+import ./diagnosis { Diagnosis, Suspect, diagnosis_of, may_be_hidden, tremor_in }
 import ./findings { Finding, Kind }
 import ./lines { Share }
 import ./pressure { has_pressure }
@@ -41,6 +41,10 @@ pub fn Side.of(session: Session, findings: [Finding], device: Device) -> Side {
   }
 }
 
+fn Side.tremor(self) -> F64 { tremor_in(@diagnosis.reading) }
+
+fn Side.jitter(self) -> F64 { @diagnosis.reading.whole.jitter }
+
 // What one side shows of one trouble. A share that `is_telling` can be compared.
 pub type Figure =
   | size(pixels: F64, is_named: Bool)
@@ -51,20 +55,20 @@ pub type Figure =
   | no_pressure
 
 pub fn Side.figure(self, trouble: Trouble) -> Figure {
-  (roughness, clues) = (@diagnosis.roughness, @diagnosis.clues)
+  clues = @diagnosis.clues
   match trouble {
-    :tremor => @size(:hand, roughness.tremor(), clues.any(clue => clue is :tremor(_)))
-    :jitter => @size(:pen, roughness.jitter, clues.any(clue => clue is :jitter(_)))
-    :hooks => @share(:hook, is_masked: roughness.jitter > most_jitter_for_hooks)
+    :tremor => @size(:hand, @tremor(), clues.any(clue => clue is :tremor(_)))
+    :jitter => @size(:pen, @jitter(), clues.any(clue => clue is :jitter(_)))
+    :hooks => @share(:hook, is_masked: @jitter() > most_jitter_for_hooks)
     :dropouts => @share(:dropout)
     :ceilings => if @has_pressure { @share(:ceiling) } else { :no_pressure }
   }
 }
 
 fn Side.size(self, suspect: Suspect, pixels: F64, is_named: Bool) -> Figure {
-  if @diagnosis.roughness.count == 0 { return :nothing_to_measure }
-  if suspect == :hand and @diagnosis.roughness.is_too_short() { return :too_short }
-  if may_be_hidden(suspect, @diagnosis.roughness) { return :may_be_hidden }
+  if @diagnosis.reading.whole.count == 0 { return :nothing_to_measure }
+  if suspect == :hand and @diagnosis.reading.whole.is_too_short() { return :too_short }
+  if may_be_hidden(suspect, @diagnosis.reading) { return :may_be_hidden }
   :size(pixels, is_named)
 }
 
@@ -78,12 +82,13 @@ fn Side.share(self, kind: Kind, is_masked: Bool = false) -> Figure {
 }
 
 spec fn Side.has_measured(self, trouble: Trouble) -> Bool {
-  (roughness, lines) = (@diagnosis.roughness, @diagnosis.lines.size)
+  (reading, lines) = (@diagnosis.reading, @diagnosis.lines.size)
   match trouble {
-    :tremor =>
-      roughness.count != 0 and not roughness.is_too_short() and not may_be_hidden(:hand, roughness)
-    :jitter => roughness.count != 0 and not may_be_hidden(:pen, roughness)
-    :hooks => lines >= 3 and not (roughness.jitter > 0.5)
+    :tremor => reading.whole.count != 0
+      and not reading.whole.is_too_short()
+      and not may_be_hidden(:hand, reading)
+    :jitter => reading.whole.count != 0 and not may_be_hidden(:pen, reading)
+    :hooks => lines >= 3 and not (@jitter() > 0.5)
     :dropouts => lines >= 3
     :ceilings => lines >= 3 and @has_pressure
   }
@@ -91,14 +96,13 @@ spec fn Side.has_measured(self, trouble: Trouble) -> Bool {
 
 // The rule for a change, where this side is the worse one.
 spec fn Side.is_far_worse(self, other: Side, trouble: Trouble) -> Bool {
-  (own, others) = (@diagnosis.roughness, other.diagnosis.roughness)
   match trouble {
     :tremor => @diagnosis.clues.any(clue => clue is :tremor(_))
-      and others.tremor() < own.tremor()
-      and others.tremor() <= 0.75 * own.tremor()
+      and other.tremor() < @tremor()
+      and other.tremor() <= 0.75 * @tremor()
     :jitter => @diagnosis.clues.any(clue => clue is :jitter(_))
-      and others.jitter < own.jitter
-      and others.jitter <= 0.75 * own.jitter
+      and other.jitter() < @jitter()
+      and other.jitter() <= 0.75 * @jitter()
     :hooks => @has_far_larger_share(other, :hook)
     :dropouts => @has_far_larger_share(other, :dropout)
     :ceilings => @has_far_larger_share(other, :ceiling)
@@ -127,13 +131,12 @@ spec fn Side.is_measurably_worse(self, other: Side, trouble: Trouble) -> Bool {
 
 // The rules for a change that may not be this row's own, where this side is the worse one.
 spec fn Side.may_only_seem_worse(self, other: Side, trouble: Trouble) -> Bool {
-  (own, others) = (@diagnosis.roughness, other.diagnosis.roughness)
   are_both_within_half_a_step = @step is some(step)
     and other.step is some(others_step)
-    and own.jitter <= step / 2.0
-    and others.jitter <= others_step / 2.0
+    and @jitter() <= step / 2.0
+    and other.jitter() <= others_step / 2.0
   @is_measurably_worse(other, trouble) and match trouble {
-    :tremor => others.tremor() + others.jitter > 0.75 * own.tremor()
+    :tremor => other.tremor() + other.diagnosis.reading.most_jitter() > 0.75 * @tremor()
     :jitter => are_both_within_half_a_step
     :hooks => other.is_measurably_worse(self, :jitter) and not are_both_within_half_a_step
     else => false
@@ -189,14 +192,11 @@ pub fn doubt_about(trouble: Trouble, before: Side, after: Side) -> Doubt? {
 }
 
 fn Side.may_hide_tremor_of(self, other: Side) -> Bool {
-  roughness = @diagnosis.roughness
-  roughness.tremor() + roughness.jitter > changed_size * other.diagnosis.roughness.tremor()
+  @tremor() + @diagnosis.reading.most_jitter() > changed_size * other.tremor()
 }
 
 // Steps alone make up to half a step of jitter.
-fn Side.has_only_steps(self) -> Bool {
-  @step is some(step) and @diagnosis.roughness.jitter <= step / 2.0
-}
+fn Side.has_only_steps(self) -> Bool { @step is some(step) and @jitter() <= step / 2.0 }
 
 // What one row's figures say, if they're taken at their word.
 fn apparent_change(trouble: Trouble, before: Side, after: Side) -> Change {
@@ -245,8 +245,8 @@ pub proof fn swapping_only_swaps_better_and_worse(trouble: Trouble, one: Side, o
 pub proof fn better_means_less(trouble: Trouble, before: Side, after: Side) {
   claim if change_in(trouble, before, after) returns found and found == :better {
     match trouble {
-      :tremor => after.diagnosis.roughness.tremor() < before.diagnosis.roughness.tremor()
-      :jitter => after.diagnosis.roughness.jitter < before.diagnosis.roughness.jitter
+      :tremor => after.tremor() < before.tremor()
+      :jitter => after.jitter() < before.jitter()
       :hooks => after.has_smaller_share(before, :hook)
       :dropouts => after.has_smaller_share(before, :dropout)
       :ceilings => after.has_smaller_share(before, :ceiling)
@@ -260,14 +260,13 @@ pub proof fn the_same_shake_is_no_change(pixels: F64, before: Side, after: Side)
   require before.could_shake_by(pixels) and after.could_shake_by(pixels)
   claim if change_in(:tremor, before, after) returns found { found is :unknown | :unclear }
 
-  prove 0.75 * before.diagnosis.roughness.tremor() < pixels
-  prove 0.75 * after.diagnosis.roughness.tremor() < pixels
+  prove 0.75 * before.tremor() < pixels
+  prove 0.75 * after.tremor() < pixels
 }
 
 // Jitter can hide as much tremor as its own size.
 spec fn Side.could_shake_by(self, pixels: F64) -> Bool {
-  roughness = @diagnosis.roughness
-  roughness.tremor() <= pixels <= roughness.tremor() + roughness.jitter
+  @tremor() <= pixels <= @tremor() + @diagnosis.reading.most_jitter()
 }
 
 // Nobody is told both that their pen got better and their hooks worse, or the other way round.

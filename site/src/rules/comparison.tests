@@ -7,6 +7,7 @@ import ./cases {
 import ./diagnosis { clues }
 import ./findings { findings_in }
 import ./helpers { along, any_size, stroke_of }
+import ./reading { Reading }
 import ./roughness { Roughness }
 
 // Two takes from a pen.
@@ -118,7 +119,7 @@ test "the same mouse is never better or worse in another hand, up to half a step
   steady = in_steps(any_lines(rng.below(1_000_000), 3), step: step)
   sides = sides_of(shaky, steady)
   expect change_in(:jitter, sides[0], sides[1]) is :unknown | :unclear
-    or sides.any(side => side.diagnosis.roughness.jitter > step / 2.0)
+    or sides.any(side => side.jitter() > step / 2.0)
 }
 
 test "a real change in the pen shows, if it has left its steps or had more jitter than they make" {
@@ -143,8 +144,8 @@ test "hooks go by the jitter row as it's shown, so they count where it says Can'
 }
 
 fn with_wobble(wobble: F64, jitter: F64, step: F64? = none) -> Side {
-  roughness = Roughness { count: 1000, wobble, jitter }
-  diagnosis = Diagnosis { device: :pen, roughness, clues: clues(roughness, []), lines: [] }
+  reading = Reading { whole: Roughness { count: 1000, wobble, jitter } }
+  diagnosis = Diagnosis { device: :pen, reading, clues: clues(reading, []), lines: [] }
   Side { diagnosis, has_pressure: true, step }
 }
 

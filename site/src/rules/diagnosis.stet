@@ -3,6 +3,7 @@ import ./dropouts { Break }
 import ./findings { Finding, findings_in }
 import ./lines { Line, Share, lines_in }
 import ./pressure { has_pressure, nearly_full }
+import ./reading { Reading }
 import ./recording { Device, Pressure, Recording }
 import ./roughness { Roughness }
 import ./session { Session, steady_wobble }
@@ -52,12 +53,7 @@ fn Clue.covers(self, finding: Finding) -> Bool {
 fn is_light(gap: Break) -> Bool { gap.pressure is some(pressure) and pressure < feather_light }
 
 // What the strokes of one kind of device show.
-pub data Diagnosis {
-  key device: Device,
-  roughness: Roughness,
-  clues: List<Clue>,
-  lines: List<Line>,
-}
+pub data Diagnosis { key device: Device, reading: Reading, clues: List<Clue>, lines: List<Line> }
 
 // How many of the device's lines have a clue's findings. Tremor and jitter aren't counted.
 pub fn Diagnosis.share_of(self, clue: Clue) -> Share? {
@@ -102,13 +98,13 @@ pub fn badge_for(suspect: Suspect, evidence: [Diagnosis]) -> Badge {
 
 // Each device is judged by its own strokes, so that a mouse's faults aren't put down to a pen.
 pub fn diagnosis_of(session: Session, findings: [Finding], device: Device) -> Diagnosis {
-  roughness = session.roughness_of(device)
+  reading = session.reading_of(device)
   own = findings.filter(finding => session.recording.strokes[finding.first.stroke].device == device)
   lines = lines_in(session.recording, findings).filter(line => line.device == device)
-  Diagnosis { device, roughness, clues: clues(roughness, own), lines }
+  Diagnosis { device, reading, clues: clues(reading, own), lines }
 }
 
-pub fn clues(roughness: Roughness, findings: [Finding]) -> List<Clue> {
+pub fn clues(reading: Reading, findings: [Finding]) -> List<Clue> {
   // The settings are only blamed for a ceiling, or for a dropout whose pressure is known.
   claim if result.any(clue => clue.suspect() == :settings) {
     findings.any(finding => rests_on_pressure(finding))
@@ -123,7 +119,7 @@ pub fn clues(roughness: Roughness, findings: [Finding]) -> List<Clue> {
     }
   }
 
-  wobble_clues(roughness) + finding_clues(findings)
+  wobble_clues(reading) + finding_clues(findings)
 }
 
 spec fn rests_on_pressure(finding: Finding) -> Bool {
@@ -149,11 +145,26 @@ pub proof fn no_pressure_no_blame(session: Session, device: Device) {
   }
 }
 
-fn wobble_clues(roughness: Roughness) -> List<Clue> {
+fn wobble_clues(reading: Reading) -> List<Clue> {
   var found = List<Clue>()
-  if shows_tremor(roughness) { found.push(:tremor(roughness.tremor())) }
-  if shows_jitter(roughness) { found.push(:jitter(roughness.jitter)) }
+  if names_tremor(reading) { found.push(:tremor(tremor_in(reading))) }
+  if shows_jitter(reading.whole) { found.push(:jitter(reading.whole.jitter)) }
   found
+}
+
+fn names_tremor(reading: Reading) -> Bool {
+  shows_tremor(reading.whole) or (reading.longer is some(alone) and shows_tremor(alone))
+}
+
+// Short strokes can raise a tremor, though not by a reading that their jitter could have made.
+pub fn tremor_in(reading: Reading) -> F64 {
+  claim if reading.longer is none { identical(result, reading.whole.tremor()) }
+  claim if reading.longer is some(alone) { not (result < alone.tremor()) }
+
+  whole = reading.whole
+  alone = reading.longer else return whole.tremor()
+  is_raised = whole.tremor() > alone.tremor() and (shows_tremor(whole) or not shows_tremor(alone))
+  if is_raised { whole.tremor() } else { alone.tremor() }
 }
 
 // Whether this much tremor or jitter is worth naming.
@@ -170,55 +181,79 @@ fn shows_jitter(roughness: Roughness) -> Bool { matters(roughness.sure_jitter(),
 
 // Tremor or jitter of over 0.2 px in a ragged line is never cleared, whatever the other one is.
 // It's named unless the other could have made it, and then its card says that it may be hidden.
-pub proof fn neither_hides_the_other(roughness: Roughness, findings: [Finding]) {
-  require roughness.wobble > 0.2
-  claim if clues(roughness, findings) returns found {
+pub proof fn neither_hides_the_other(reading: Reading, findings: [Finding]) {
+  require reading.whole.wobble > 0.2
+
+  spec roughness = reading.whole
+  claim if clues(reading, findings) returns found {
     if roughness.sure_jitter() > 0.2 { found.any(clue => clue is :jitter(_)) }
   }
 
-  claim if clues(roughness, findings) returns found {
+  claim if clues(reading, findings) returns found {
     if roughness.tremor() > 0.2 and roughness.tremor() >= roughness.false_tremor() {
       found.any(clue => clue is :tremor(_))
     }
   }
 
-  claim if clues(roughness, findings) returns found {
+  claim if clues(reading, findings) returns found {
     if roughness.jitter > 0.2 {
-      found.any(clue => clue is :jitter(_)) or may_be_hidden(:pen, roughness)
+      found.any(clue => clue is :jitter(_)) or may_be_hidden(:pen, reading)
     }
   }
 
-  claim if clues(roughness, findings) returns found {
+  claim if clues(reading, findings) returns found {
     if roughness.tremor() > 0.2 {
-      found.any(clue => clue is :tremor(_)) or may_be_hidden(:hand, roughness)
+      found.any(clue => clue is :tremor(_)) or may_be_hidden(:hand, reading)
     }
   }
 }
 
 // Neither is blamed for a reading that the other could have made.
-pub proof fn neither_is_blamed_for_the_other(roughness: Roughness, findings: [Finding]) {
-  claim if clues(roughness, findings) returns found {
-    if found.any(clue => clue is :jitter(_)) { roughness.sure_jitter() > 0.1 }
+pub proof fn neither_is_blamed_for_the_other(reading: Reading, findings: [Finding]) {
+  claim if clues(reading, findings) returns found {
+    if found.any(clue => clue is :jitter(_)) { reading.whole.sure_jitter() > 0.1 }
   }
 
-  claim if clues(roughness, findings) returns found {
-    if found.any(clue => clue is :tremor(_)) { roughness.tremor() >= roughness.false_tremor() }
+  claim if clues(reading, findings) returns found {
+    if found.any(clue => clue is :tremor(_)) {
+      reading.whole.tremor() >= reading.whole.false_tremor()
+        or (reading.longer is some(alone) and alone.tremor() >= alone.false_tremor())
+    }
+  }
+}
+
+// Short strokes never lower a tremor that the others name alone, nor clear a hand that they don't.
+pub proof fn short_strokes_hide_no_tremor(whole: Roughness, alone: Roughness, findings: [Finding]) {
+  spec (both, others) = (Reading { whole, longer: alone }, Reading { whole: alone })
+  claim if clues(both, findings) returns found and clues(others, findings) returns found_alone {
+    (every clue in found_alone {
+      if clue is :tremor(least) {
+        found.any(it => it is :tremor(pixels) and not (pixels < least))
+      }
+    })
+      and if may_be_hidden(:hand, others) {
+        found.any(clue => clue is :tremor(_)) or may_be_hidden(:hand, both)
+      }
   }
 }
 
 // Whether the hand's tremor, or the device's jitter, can be neither named nor ruled out.
-pub fn may_be_hidden(suspect: Suspect, roughness: Roughness) -> Bool {
+pub fn may_be_hidden(suspect: Suspect, reading: Reading) -> Bool {
+  whole = reading.whole
   match suspect {
-    :pen => not shows_jitter(roughness) and matters(roughness.jitter, roughness)
-
-    // Jitter that's in doubt may itself be a shake.
-    :hand => not shows_tremor(roughness)
-      and roughness.wobble > steady_wobble
-      and (matters(roughness.tremor(), roughness)
-        or roughness.false_tremor() > masking_tremor
-        or not shows_jitter(roughness))
+    :pen => not shows_jitter(whole) and matters(whole.jitter, whole)
+    :hand => not names_tremor(reading)
+      and (may_have_tremor(whole) or (reading.longer is some(alone) and may_have_tremor(alone)))
     :settings => false
   }
+}
+
+// Jitter that's in doubt may itself be a shake.
+fn may_have_tremor(roughness: Roughness) -> Bool {
+  roughness.wobble > steady_wobble
+    and (matters(roughness.tremor(), roughness)
+      or roughness.false_tremor() > masking_tremor
+      or not shows_jitter(roughness))
 }
 
 fn finding_clues(findings: [Finding]) -> List<Clue> {

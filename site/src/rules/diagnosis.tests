@@ -9,14 +9,19 @@ import ./session { Session }
 import ./wobble { wobbles }
 
 fn clues_in(strokes: List<List<Sample>>) -> List<Clue> {
-  clues(Roughness {}, findings_in(recording_of(strokes.map(samples => stroke_of(samples)))))
+  clues(
+    Reading { whole: Roughness {} },
+    findings_in(recording_of(strokes.map(samples => stroke_of(samples)))),
+  )
 }
 
+fn clues_from(whole: Roughness) -> List<Clue> { clues(Reading { whole }, []) }
+
 test "wobble is put down to the hand, the pen or both" {
-  expect clues(Roughness { count: 9, wobble: 0.2, jitter: 0.2 }, []) == []
-  expect clues(Roughness { count: 9, wobble: 0.5, jitter: 0.0 }, []) == [Clue.tremor(0.5)]
-  expect clues(Roughness { count: 9, wobble: 0.5, jitter: 0.45 }, []) == [Clue.jitter(0.45)]
-  expect clues(Roughness { count: 9, wobble: 1.0, jitter: 0.7 }, []).map(clue => clue.suspect())
+  expect clues_from(Roughness { count: 9, wobble: 0.2, jitter: 0.2 }) == []
+  expect clues_from(Roughness { count: 9, wobble: 0.5, jitter: 0.0 }) == [Clue.tremor(0.5)]
+  expect clues_from(Roughness { count: 9, wobble: 0.5, jitter: 0.45 }) == [Clue.jitter(0.45)]
+  expect clues_from(Roughness { count: 9, wobble: 1.0, jitter: 0.7 }).map(clue => clue.suspect())
     == [Suspect.hand, Suspect.pen]
 }
 
@@ -34,7 +39,7 @@ test "a ceiling below full pressure is told apart" {
 // All that the page would say of one stroke.
 fn diagnose(samples: [Sample]) -> List<Clue> {
   session = Session.of(recording_of([stroke_of(samples)]))
-  clues(session.outcomes()[0].roughness, findings_in(session.recording))
+  clues(session.outcomes()[0].reading, findings_in(session.recording))
 }
 
 fn has_tremor(samples: [Sample]) -> Bool { diagnose(samples).any(clue => clue is :tremor(_)) }
@@ -186,12 +191,12 @@ test "a plain fault is named or said to be hidden, however large the other is" (
   var rng = random.new(seed)
   (shake, noise) = (any_size(edit rng, 2.0, 8.0), any_size(edit rng, 0.7, 3.0))
   measured = Roughness.of(wobbles(ragged(edit rng, timing, 150.0, 3.0, shake, noise)))
-  named = clues(measured, []).map(clue => clue.suspect())
+  named = clues_from(measured).map(clue => clue.suspect())
 
   // Corners aren't judged, and a violent shake of about four a second can be nearly all corners.
   if measured.count < 30 { return }
   for suspect in [Suspect.hand, Suspect.pen] {
-    expect named.has(suspect) != may_be_hidden(suspect, measured)
+    expect named.has(suspect) != may_be_hidden(suspect, Reading { whole: measured })
   }
 }
 
@@ -200,14 +205,14 @@ test "a slow shake isn't cleared beside a jittery pen" {
   var rng = random.new(1)
   samples = traced(3000, t => (150.0 * t, 2.0 * (4.0 * tau * t).sin() + 0.8 * rng.normal()))
   measured = Roughness.of(wobbles(samples))
-  expect shows_tremor(measured) or may_be_hidden(:hand, measured)
+  expect shows_tremor(measured) or may_be_hidden(:hand, Reading { whole: measured })
 }
 
 test "a long line gets the same verdict for any draw of its noise" (seed: u32) {
   (steady, shaky) =
     (long_line(noise: 0.7, seed: seed), long_line(shake: 3.0, noise: 0.7, seed: seed))
-  expect clues(Roughness.of(wobbles(steady)), []) is [:jitter(_)]
-  expect clues(Roughness.of(wobbles(shaky)), []) is [:tremor(_), :jitter(_)]
+  expect clues_from(Roughness.of(wobbles(steady))) is [:jitter(_)]
+  expect clues_from(Roughness.of(wobbles(shaky))) is [:tremor(_), :jitter(_)]
 }
 
 test "a quick shake on a device that reports seldom isn't jitter" {
@@ -223,8 +228,8 @@ test "many short lines show a tremor that one of them can't" {
     Roughness.of(wobbles(traced(500, t => (150.0 * t, (8.0 * tau * t).sin() + 0.7 * rng.normal()))))
   })
 
-  expect lines.count(line => may_be_hidden(:hand, line)) > 15
-  expect clues(Roughness.overall(lines), []) is [:tremor(_), :jitter(_)]
+  expect lines.count(line => may_be_hidden(:hand, Reading { whole: line })) > 15
+  expect clues_from(Roughness.overall(lines)) is [:tremor(_), :jitter(_)]
 }
 
 test "a short burst of noise among clean lines isn't a tremor" {

@@ -1,8 +1,9 @@
 // Any long, slow lines, beside any short strokes.
 import random
-import ./cases { Drawn, flick, laid_out, level_lines, repeated, wave, with_noise }
-import ./diagnosis { Diagnosis, diagnosis_of }
+import ./cases { Drawn, dashes, flick, laid_out, level_lines, repeated, wave, with_noise }
+import ./diagnosis { Clue, Diagnosis, clues, diagnosis_of, may_be_hidden }
 import ./helpers { any_size, recording_of }
+import ./reading { Reading }
 import ./roughness { Roughness }
 import ./session { Session, needed_level }
 import ./smoothing { windows_ms }
@@ -49,4 +50,32 @@ test "beside enough lines, short strokes never lower the tremor or the advised s
   (alone, both) = (session_of(lines), session_of(lines + any_short(edit rng)))
   expect named_tremor(diagnosis_of(both, [], :pen)) >= named_tremor(diagnosis_of(alone, [], :pen))
   expect level_for(both) >= level_for(alone)
+}
+
+test "a slight shake still needs its smoothing, beside any number of flicks" {
+  line = level_lines(4000, t => wave(0.5, 8.0, t), count: 1)
+  expect windows_ms[level_for(session_of(line + repeated(each(0, 6, 60), flick())))] == 80
+}
+
+test "flicks don't clear a hand whose lines are too noisy to tell" {
+  line = with_noise(level_lines(4000, _ => 0.0, count: 1), 0.8)
+  found = diagnosis_of(session_of(line + repeated(60, flick())), [], :pen)
+  expect not may_be_hidden(:hand, Reading { whole: found.reading.whole })
+  expect may_be_hidden(:hand, found.reading)
+}
+
+test "noise in short strokes neither hides the tremor of a longer line, nor adds to it" {
+  line = level_lines(4000, t => wave(0.5, 8.0, t), count: 1)
+  found = diagnosis_of(session_of(line + with_noise(dashes(_ => 0.0), 2.0)), [], :pen)
+  expect found.clues == [
+    Clue.tremor(named_tremor(diagnosis_of(session_of(line), [], :pen))),
+    :jitter(found.reading.whole.jitter),
+  ]
+}
+
+// This jitter is over 60% of the whole wobble, but not of the longer strokes'.
+test "jitter is named as before, whatever the longer strokes give" {
+  whole = Roughness { count: 900, wobble: 0.22, jitter: 0.18 }
+  expect clues(Reading { whole, longer: Roughness { count: 600, wobble: 0.5 } }, [])
+    == [Clue.tremor(0.5), :jitter(0.18)]
 }

@@ -6,6 +6,7 @@ import ./comparison { Change, Side, change_in }
 import ./diagnosis { Diagnosis, Suspect, clues }
 import ./findings { findings_in }
 import ./helpers { Timing, any_size, on_circle, recording_of, reported, stroke_of, traced }
+import ./reading { Reading }
 import ./recording { Sample }
 import ./roughness { Roughness }
 import ./session { Session, needed_level }
@@ -27,17 +28,17 @@ fn Hand.draw(self, seconds: F64, aside: fn(F64) -> F64) -> List<Sample> {
   })
 }
 
-fn roughness_of(strokes: [List<Sample>]) -> Roughness {
-  Roughness.overall(strokes.map(samples => Roughness.of_stroke(samples)))
+fn reading_of(strokes: [List<Sample>]) -> Reading {
+  Reading { whole: Roughness.overall(strokes.map(samples => Roughness.of_stroke(samples))) }
 }
 
 fn blamed(strokes: [List<Sample>]) -> List<Suspect> {
-  clues(roughness_of(strokes), []).map(clue => clue.suspect())
+  clues(reading_of(strokes), []).map(clue => clue.suspect())
 }
 
 fn side_of(strokes: [List<Sample>]) -> Side {
-  roughness = roughness_of(strokes)
-  diagnosis = Diagnosis { device: :pen, roughness, clues: clues(roughness, []), lines: [] }
+  reading = reading_of(strokes)
+  diagnosis = Diagnosis { device: :pen, reading, clues: clues(reading, []), lines: [] }
   Side { diagnosis, has_pressure: false, step: none }
 }
 
@@ -69,7 +70,7 @@ test "a violent shake reads in proportion to its size" (seed: u32, timing: Timin
   hand = any_hand(edit rng, timing, 100.0, 300.0)
   (pixels, per_second) = (any_size(edit rng, 4.0, 10.0), any_size(edit rng, 5.0, 12.0))
   readings = [pixels, pixels / 2.0].map(size => {
-    roughness_of([hand.draw(2.0, t => wave(size, per_second, t))]).tremor()
+    reading_of([hand.draw(2.0, t => wave(size, per_second, t))]).whole.tremor()
   })
 
   expect 1.7 < readings[0] / readings[1] < 2.3
@@ -143,7 +144,7 @@ test "a fifth of the ink counts, however little of the time it took" (seed: u32)
 // A pen's fault mustn't pass for a hook either.
 fn is_only_the_pen(samples: [Sample]) -> Bool {
   findings = findings_in(recording_of([stroke_of(samples)]))
-  clues(roughness_of([samples.list()]), findings) is [:jitter(_)]
+  clues(reading_of([samples.list()]), findings) is [:jitter(_)]
 }
 
 test "a hum of 20 or more a second is the pen's, if each has three reports" (seed: u32) {

@@ -1,5 +1,6 @@
 // One take's recording, with its measurements. Each stroke is measured once, as it's added, so
 // lifting the pen stays quick however long the session gets.
+import ./reading { Reading }
 import ./recording { Device, Move, Recording, Sample, Stroke, Time, millisecond }
 import ./roughness { Roughness }
 import ./slow_lines { slow_time_in }
@@ -170,8 +171,27 @@ spec fn tried_on(strokes: [Stroke], level: Int) -> [Trial] {
 }
 
 // How ragged one device's strokes are at a setting. The first is no smoothing.
-pub fn Session.roughness_of(self, device: Device, level: Int = 0) -> Roughness {
-  Roughness.overall(@trials_of(device, level).map(tried => tried.roughness))
+pub fn Session.reading_of(self, device: Device, level: Int = 0) -> Reading {
+  require 0 <= level < windows_ms.size
+
+  // No other device's strokes have any part in it, nor count towards having enough.
+  claim identical(result, reading_from(@strokes_of(device), level))
+
+  Reading.of(
+    @trials_of(device, 0).map(tried => tried.roughness),
+    @trials_of(device, level).map(tried => tried.roughness),
+    @slow_time_of(device),
+  )
+}
+
+spec fn reading_from(strokes: [Stroke], level: Int) -> Reading {
+  require 0 <= level < windows_ms.size
+
+  Reading.of(
+    tried_on(strokes, 0).map(it => it.roughness),
+    tried_on(strokes, level).map(it => it.roughness),
+    slow_time_among(strokes),
+  )
 }
 
 // How many microseconds of one device's long, slow lines could be measured.
@@ -208,7 +228,12 @@ pub fn Session.step_of(self, device: Device) -> F64? {
 
 // What one setting does to some strokes. `lag_ms` is how far the ink is behind the pen on
 // average, and `trail` is the most that it's behind, in pixels.
-pub data Outcome { key window_ms: Time, roughness: Roughness, lag_ms: F64, trail: F64 }
+pub data Outcome { key window_ms: Time, reading: Reading, lag_ms: F64, trail: F64 }
+
+pub fn Outcome.is_steady(self) -> Bool {
+  @reading.whole.wobble <= steady_wobble
+    and (@reading.longer else @reading.whole).wobble <= steady_wobble
+}
 
 // What each setting does to one device's strokes, which is what its advice goes by.
 pub fn Session.outcomes_of(self, device: Device) -> List<Outcome> {
@@ -218,7 +243,7 @@ pub fn Session.outcomes_of(self, device: Device) -> List<Outcome> {
   claim every level, outcome in result {
     trials = tried_on(own, level)
     outcome.window_ms == windows_ms[level]
-      and identical(outcome.roughness, Roughness.overall(trials.map(it => it.roughness)))
+      and identical(outcome.reading, reading_from(own, level))
       and identical(
         outcome.lag_ms,
         F64(trials.sum(it => it.total_lag)) / F64(max(own.sum(it => it.samples.size), 1) * 1000),
@@ -230,7 +255,7 @@ pub fn Session.outcomes_of(self, device: Device) -> List<Outcome> {
     trials = @trials_of(device, level)
     Outcome {
       window_ms: windows_ms[level],
-      roughness: Roughness.overall(trials.map(tried => tried.roughness)),
+      reading: @reading_of(device, level: level),
       lag_ms: F64(trials.sum(tried => tried.total_lag)) / F64(max(sample_count, 1) * millisecond),
       trail: largest(trials.map(tried => tried.longest_trail)),
     }
@@ -248,7 +273,7 @@ fn Session.sample_count_of(self, device: Device) -> Int {
   count
 }
 
-// What each setting does to the whole session. Its roughness is that of the roughest device.
+// What each setting does to the whole session. Its reading is that of the roughest device.
 pub fn Session.outcomes(self) -> List<Outcome> {
   // Each setting's lag is the mean over every sample of every stroke.
   claim result.size == windows_ms.size
@@ -265,18 +290,18 @@ pub fn Session.outcomes(self) -> List<Outcome> {
     trials = @studies.map(study => study.trials[level])
     Outcome {
       window_ms: windows_ms[level],
-      roughness: @roughest_at(level),
+      reading: @roughest_at(level),
       lag_ms: F64(@lag_at(level)) / F64(sample_count * millisecond),
       trail: largest(trials.map(trial => trial.longest_trail)),
     }
   })
 }
 
-fn Session.roughest_at(self, level: Int) -> Roughness {
-  var roughest = Roughness {}
+fn Session.roughest_at(self, level: Int) -> Reading {
+  var roughest = Reading { whole: Roughness {} }
   for device in Device.all {
-    own = @roughness_of(device, level: level)
-    if own.count > 0 and own.wobble >= roughest.wobble { roughest = own }
+    own = @reading_of(device, level: level)
+    if own.whole.count > 0 and own.wobble() >= roughest.wobble() { roughest = own }
   }
 
   roughest
@@ -301,12 +326,16 @@ pub fn largest(sizes: [F64]) -> F64 {
 
 // The lightest setting that leaves the line steady, if any does.
 pub fn needed_level(outcomes: [Outcome]) -> Int? {
-  claim if result is some(level) { outcomes[level].roughness.wobble <= steady_wobble }
-  claim every outcome in outcomes[..result else outcomes.size] {
-    not (outcome.roughness.wobble <= steady_wobble)
+  claim if result is some(level) { outcomes[level].is_steady() }
+  claim every outcome in outcomes[..result else outcomes.size] { not outcome.is_steady() }
+
+  // Neither short strokes nor longer ones can make a setting seem to steady the others.
+  claim if result is some(level) {
+    reading = outcomes[level].reading
+    reading.whole.wobble <= 0.2 and if reading.longer is some(alone) { alone.wobble <= 0.2 }
   }
 
-  outcomes.find_where(outcome => outcome.roughness.wobble <= steady_wobble)
+  outcomes.find_where(outcome => outcome.is_steady())
 }
 
 // What to say of some outcomes. Short strokes may need more than `at_least` says.
@@ -323,14 +352,14 @@ pub fn advice_for(outcomes: [Outcome]) -> Advice {
 
   // Lines are only called steady if they were measured, and then only at the level that's needed.
   claim if result is :already_steady | :steadied_by(_) {
-    outcomes[0].roughness.count != 0 and not outcomes[0].roughness.is_too_short()
+    outcomes[0].reading.whole.count != 0 and not outcomes[0].reading.whole.is_too_short()
   }
 
   claim if result == :already_steady { needed_level(outcomes) == 0 }
   claim if result is :steadied_by(level) | :at_least(level) { needed_level(outcomes) == level }
 
-  if outcomes[0].roughness.count == 0 { return :nothing_to_measure }
-  is_too_short = outcomes[0].roughness.is_too_short()
+  if outcomes[0].reading.whole.count == 0 { return :nothing_to_measure }
+  is_too_short = outcomes[0].reading.whole.is_too_short()
   match needed_level(outcomes) {
     some(0) => if is_too_short { :too_short } else { :already_steady }
     some(level) => if is_too_short { :at_least(level) } else { :steadied_by(level) }

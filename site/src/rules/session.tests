@@ -55,7 +55,7 @@ test "any strokes can be measured, and every figure is a number" (
 
   _ = findings_in(session.recording)
   for outcome in session.outcomes() {
-    expect outcome.roughness.tremor().is_finite() and outcome.trail.is_finite()
+    expect outcome.reading.whole.tremor().is_finite() and outcome.trail.is_finite()
     expect 0.0 <= outcome.lag_ms <= F64(outcome.window_ms)
   }
 
@@ -98,8 +98,8 @@ test "each setting leaves the wobble of whichever device is then roughest" {
     drawn_at(6000, long_line(shake: 0.5), :touch),
   ]))
 
-  expect session.outcomes()[0].roughness == session.outcomes_of(:pen)[0].roughness
-  expect session.outcomes()[4].roughness == session.outcomes_of(:touch)[4].roughness
+  expect session.outcomes()[0].reading == session.outcomes_of(:pen)[0].reading
+  expect session.outcomes()[4].reading == session.outcomes_of(:touch)[4].reading
 }
 
 test "one device's outcomes are the session's" {

@@ -25,7 +25,7 @@ test "each fault that was planted in a sample is found, and nothing else is" {
 
 fn suspects(example: Example, number: Int = 0) -> List<Text> {
   session = example.takes().all[number].session
-  found = clues(session.outcomes()[0].roughness, findings_in(session.recording))
+  found = clues(session.outcomes()[0].reading, findings_in(session.recording))
   found.map(clue => Text(clue.suspect().name))
 }
 

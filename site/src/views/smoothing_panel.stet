@@ -34,7 +34,7 @@ pub view SmoothingPanel() {
         <dd>
           {amount(
             :wobble,
-            if @chosen.roughness.count > 0 { @chosen.roughness.wobble } else { none },
+            if @chosen.reading.whole.count > 0 { @chosen.reading.wobble() } else { none },
           )}
         </dd>
       </div>
@@ -49,7 +49,7 @@ pub view SmoothingPanel() {
 
 // A sentence for each kind of device that has something to judge.
 pub view Advice() {
-  live judged = desk.devices.filter(device => desk.session.roughness_of(device).count > 0)
+  live judged = desk.devices.filter(device => desk.session.reading_of(device).whole.count > 0)
 
   if @judged.is_empty() {
     <div class="advice"><p>"Draw a long, slow line to see what smoothing it needs."</p></div>
@@ -102,9 +102,10 @@ view DeviceAdvice(device: Device) {
 // A bar for each setting, as high as the wobble that it leaves.
 view Chart() {
   live top =
-    max(largest(desk.outcomes.map(outcome => outcome.roughness.wobble)), 1.5 * steady_wobble)
+    max(largest(desk.outcomes.map(outcome => outcome.reading.wobble())), 1.5 * steady_wobble)
 
-  live is_too_short = desk.devices.any(device => desk.session.roughness_of(device).is_too_short())
+  live is_too_short =
+    desk.devices.any(device => desk.session.reading_of(device).whole.is_too_short())
 
   fn height(wobble: F64) -> F64 { (100.0 * wobble / @top).round() }
 
@@ -115,13 +116,13 @@ view Chart() {
       for level, outcome in desk.outcomes {
         <button
           class="plain"
-          class.enough={outcome.roughness.wobble <= steady_wobble and not @is_too_short}
+          class.enough={outcome.is_steady() and not @is_too_short}
           aria-label="Smooth over {outcome.window_ms} ms"
           aria-pressed={preview.level == level}
           tabindex="-1"
           on.click={preview.set_level(level)}
         >
-          <span class="bar" style.height="{height(outcome.roughness.wobble)}%"></span>
+          <span class="bar" style.height="{height(outcome.reading.wobble())}%"></span>
           <span class="setting">"{outcome.window_ms}"</span>
         </button>
       }

@@ -77,8 +77,8 @@ pub view Verdict() {
 
 view SuspectCard(suspect: Suspect, name: Str, evidence: List<Diagnosis>) {
   live badge = badge_for(suspect, evidence)
-  live unsure = evidence.filter(it => may_be_hidden(suspect, it.roughness))
-  live too_short = evidence.filter(it => suspect == :hand and it.roughness.is_too_short())
+  live unsure = evidence.filter(it => may_be_hidden(suspect, it.reading))
+  live too_short = evidence.filter(it => suspect == :hand and it.reading.whole.is_too_short())
 
   <article class={suspect.name}>
     <h3>
@@ -111,7 +111,7 @@ view SuspectCard(suspect: Suspect, name: Str, evidence: List<Diagnosis>) {
       </p>
     }
     if @badge == :nothing_found and @unsure.is_empty() and @too_short.is_empty() {
-      <p>{all_clear(suspect, evidence.any(it => it.roughness.count > 0))}</p>
+      <p>{all_clear(suspect, evidence.any(it => it.reading.whole.count > 0))}</p>
     }
   </article>
 }
