@@ -1,11 +1,13 @@
 // Any long, slow lines, beside any short strokes.
 import random
 import ./cases { Drawn, dashes, flick, laid_out, level_lines, repeated, wave, with_noise }
+import ./comparison { Side }
 import ./diagnosis { Clue, Diagnosis, clues, diagnosis_of, may_be_hidden }
-import ./helpers { any_size, recording_of }
+import ./helpers { any_size, recording_of, stroke_of }
 import ./reading { Reading }
+import ./recording { Device }
 import ./roughness { Roughness }
-import ./session { Session, needed_level }
+import ./session { Session, advice_for, needed_level }
 import ./smoothing { windows_ms }
 
 // A stroke from a steady hand or a shaky one, and from a sound pen or a noisy one.
@@ -24,7 +26,7 @@ fn any_enough(edit rng: random.Rng) -> List<Drawn> {
   List.filled_by(count, _ => any_stroke(edit rng, 3300 / count, any_size(edit rng, 50.0, 150.0)))
 }
 
-// Strokes that are too short, and that come to over a tenth of the ink beside those lines.
+// Strokes that are too short. They come to over a tenth of the ink beside those lines.
 fn any_short(edit rng: random.Rng) -> List<Drawn> {
   dash = any_stroke(edit rng, 100 + rng.below(150), any_size(edit rng, 100.0, 300.0))
   is_short = Roughness.of_stroke(dash[0].samples).is_too_short()
@@ -50,6 +52,26 @@ test "beside enough lines, short strokes never lower the tremor or the advised s
   (alone, both) = (session_of(lines), session_of(lines + any_short(edit rng)))
   expect named_tremor(diagnosis_of(both, [], :pen)) >= named_tremor(diagnosis_of(alone, [], :pen))
   expect level_for(both) >= level_for(alone)
+}
+
+test "nor does any number of them make anything say too short" (seed: u32) {
+  var rng = random.new(seed)
+  session = session_of(any_enough(edit rng) + any_short(edit rng))
+  expect Side.of(session, [], :pen).figure(:tremor) is :size(_, _) | :may_be_hidden
+  expect advice_for(session.outcomes_of(:pen)) is :already_steady | :steadied_by(_) | :never_steady
+}
+
+test "beside under 3 s of its own lines they're too short, whatever another device drew" (
+  seed: u32,
+) {
+  var rng = random.new(seed)
+  own = any_stroke(edit rng, 1000 + rng.below(2000), any_size(edit rng, 50.0, 150.0))
+  device = [Device.mouse, :touch][rng.below(2)]
+  others: List<Drawn> =
+    any_enough(edit rng).map(line => [stroke_of(line[0].samples, device: device)])
+  session = session_of(others + [own] + any_short(edit rng))
+  expect Side.of(session, [], :pen).figure(:tremor) is :too_short | :nothing_to_measure
+  expect advice_for(session.outcomes_of(:pen)) is not (:already_steady | :steadied_by(_))
 }
 
 test "a slight shake still needs its smoothing, beside any number of flicks" {
