@@ -5,7 +5,7 @@ import ./findings { Finding, Kind }
 import ./lines { Share }
 import ./pressure { has_pressure }
 import ./recording { Device }
-import ./session { Session }
+import ./session { Session, advice_for }
 
 const changed_size = 0.75
 const fewest_lines = 3
@@ -67,7 +67,7 @@ pub fn Side.figure(self, trouble: Trouble) -> Figure {
 
 fn Side.size(self, suspect: Suspect, pixels: F64, is_named: Bool) -> Figure {
   if @diagnosis.reading.whole.count == 0 { return :nothing_to_measure }
-  if suspect == :hand and @diagnosis.reading.whole.is_too_short() { return :too_short }
+  if suspect == :hand and @diagnosis.reading.is_too_short() { return :too_short }
   if may_be_hidden(suspect, @diagnosis.reading) { return :may_be_hidden }
   :size(pixels, is_named)
 }
@@ -84,9 +84,8 @@ fn Side.share(self, kind: Kind, is_masked: Bool = false) -> Figure {
 spec fn Side.has_measured(self, trouble: Trouble) -> Bool {
   (reading, lines) = (@diagnosis.reading, @diagnosis.lines.size)
   match trouble {
-    :tremor => reading.whole.count != 0
-      and not reading.whole.is_too_short()
-      and not may_be_hidden(:hand, reading)
+    :tremor =>
+      reading.whole.count != 0 and not reading.is_too_short() and not may_be_hidden(:hand, reading)
     :jitter => reading.whole.count != 0 and not may_be_hidden(:pen, reading)
     :hooks => lines >= 3 and not (@jitter() > 0.5)
     :dropouts => lines >= 3
@@ -237,6 +236,25 @@ pub proof fn swapping_only_swaps_better_and_worse(trouble: Trouble, one: Side, o
       :better => Change.worse
       :worse => Change.better
       else => forward
+    }
+  }
+}
+
+// Once 3 s of a device's long, slow lines were measured, nothing says that its strokes are too
+// short, however many are. With less, a tenth of short ink keeps it from being called steady.
+pub proof fn enough_gets_an_answer(session: Session, findings: [Finding], device: Device) {
+  spec has_enough = session.slow_time_of(device) >= 3_000_000
+  claim if Side.of(session, findings, device) returns side {
+    reading = side.diagnosis.reading
+    reading.is_too_short() == (reading.whole.is_too_short() and not has_enough)
+      and if has_enough { side.figure(:tremor) is not :too_short }
+  }
+
+  claim if session.outcomes_of(device) returns outcomes {
+    if has_enough {
+      advice_for(outcomes) is not (:too_short | :at_least(_))
+    } else if outcomes[0].reading.whole.is_too_short() {
+      advice_for(outcomes) is not (:already_steady | :steadied_by(_))
     }
   }
 }

@@ -10,6 +10,8 @@ import ./reading { Reading }
 import ./recording { Sample }
 import ./roughness { Roughness }
 import ./session { Session, needed_level }
+import ./slow_lines { slow_time_in }
+import ./wobble { wobbles }
 
 // How a line is drawn. Its `seed` settles its slant, its bend and how often the pen reports.
 data Hand { seed: Int, timing: Timing, speed: F64 }
@@ -29,7 +31,8 @@ fn Hand.draw(self, seconds: F64, aside: fn(F64) -> F64) -> List<Sample> {
 }
 
 fn reading_of(strokes: [List<Sample>]) -> Reading {
-  Reading { whole: Roughness.overall(strokes.map(samples => Roughness.of_stroke(samples))) }
+  drawn = strokes.map(samples => Roughness.of_stroke(samples))
+  Reading.of(drawn, drawn, strokes.sum(samples => slow_time_in(samples, wobbles(samples))))
 }
 
 fn blamed(strokes: [List<Sample>]) -> List<Suspect> {
@@ -239,10 +242,11 @@ test "a shake is never cleared for being in short strokes, nor better than one o
       hand.draw(seconds, t => wave(pixels, per_second, start + t))
     })
 
-    // A figure that isn't named is an all-clear.
-    for strokes in [short, short + [hand.draw(8.0 * seconds, _ => 0.0)]] {
-      expect side_of(strokes).figure(:tremor) is not :size(_, false)
-    }
+    // A figure that isn't named is an all-clear. A line of 3 s can get one that's just for itself.
+    expect side_of(short).figure(:tremor) is not :size(_, false)
+    beside = side_of(short + [hand.draw(8.0 * seconds, _ => 0.0)])
+    expect beside.figure(:tremor) is not :size(_, false)
+      or (8.0 * seconds > 2.99 and beside.diagnosis.reading.longer is not none)
 
     long = hand.draw(2.0, t => wave(pixels / 2.0, per_second, t))
     expect tremor_change([long], short) is :worse | :unknown

@@ -30,6 +30,10 @@ pub fn Reading.of(drawn: [Roughness], left: [Roughness], slow_time: Int) -> Read
   Reading { whole, longer: Roughness.overall(others) }
 }
 
+// Whether so much is in short strokes, and so little in long, slow lines, that a tremor can't be
+// measured.
+pub fn Reading.is_too_short(self) -> Bool { @whole.is_too_short() and @longer is none }
+
 // Short strokes can raise it, but not lower it.
 pub fn Reading.wobble(self) -> F64 { max(@whole.wobble, (@longer else @whole).wobble) }
 

@@ -195,7 +195,7 @@ fn root_mean_square(strokes: [Roughness], shares: [F64], size: fn(Roughness) -> 
   squares.sqrt()
 }
 
-// Whether so much is in short strokes that a tremor can't be measured.
+// Whether so much is in short strokes that this ink as a whole can't be called steady.
 pub fn Roughness.is_too_short(self) -> Bool { 10.0 * @short_length > @length }
 
 // The wobble that jitter doesn't explain.

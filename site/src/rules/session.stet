@@ -161,6 +161,8 @@ fn Session.trials_of(self, device: Device, level: Int) -> List<Trial> {
 }
 
 spec fn Session.strokes_of(self, device: Device) -> [Stroke] {
+  claim every stroke in result { study(stroke.from_zero()).trials.size == windows_ms.size }
+
   @recording.strokes.filter(stroke => stroke.device == device)
 }
 
@@ -175,7 +177,15 @@ pub fn Session.reading_of(self, device: Device, level: Int = 0) -> Reading {
   require 0 <= level < windows_ms.size
 
   // No other device's strokes have any part in it, nor count towards having enough.
-  claim identical(result, reading_from(@strokes_of(device), level))
+  spec own = @strokes_of(device)
+  claim identical(
+    result,
+    Reading.of(
+      tried_on(own, 0).map(it => it.roughness),
+      tried_on(own, level).map(it => it.roughness),
+      slow_time_among(own),
+    ),
+  )
 
   Reading.of(
     @trials_of(device, 0).map(tried => tried.roughness),
@@ -184,18 +194,8 @@ pub fn Session.reading_of(self, device: Device, level: Int = 0) -> Reading {
   )
 }
 
-spec fn reading_from(strokes: [Stroke], level: Int) -> Reading {
-  require 0 <= level < windows_ms.size
-
-  Reading.of(
-    tried_on(strokes, 0).map(it => it.roughness),
-    tried_on(strokes, level).map(it => it.roughness),
-    slow_time_among(strokes),
-  )
-}
-
 // How many microseconds of one device's long, slow lines could be measured.
-fn Session.slow_time_of(self, device: Device) -> Int {
+pub fn Session.slow_time_of(self, device: Device) -> Int {
   claim result == slow_time_among(@strokes_of(device))
 
   var time = 0
@@ -243,11 +243,15 @@ pub fn Session.outcomes_of(self, device: Device) -> List<Outcome> {
   claim every level, outcome in result {
     trials = tried_on(own, level)
     outcome.window_ms == windows_ms[level]
-      and identical(outcome.reading, reading_from(own, level))
+      and identical(outcome.reading.whole, Roughness.overall(trials.map(it => it.roughness)))
       and identical(
         outcome.lag_ms,
         F64(trials.sum(it => it.total_lag)) / F64(max(own.sum(it => it.samples.size), 1) * 1000),
       )
+  }
+
+  claim every level, outcome in result {
+    if @reading_of(device, level: level) returns reading { identical(outcome.reading, reading) }
   }
 
   sample_count = @sample_count_of(device)
@@ -352,14 +356,14 @@ pub fn advice_for(outcomes: [Outcome]) -> Advice {
 
   // Lines are only called steady if they were measured, and then only at the level that's needed.
   claim if result is :already_steady | :steadied_by(_) {
-    outcomes[0].reading.whole.count != 0 and not outcomes[0].reading.whole.is_too_short()
+    outcomes[0].reading.whole.count != 0 and not outcomes[0].reading.is_too_short()
   }
 
   claim if result == :already_steady { needed_level(outcomes) == 0 }
   claim if result is :steadied_by(level) | :at_least(level) { needed_level(outcomes) == level }
 
   if outcomes[0].reading.whole.count == 0 { return :nothing_to_measure }
-  is_too_short = outcomes[0].reading.whole.is_too_short()
+  is_too_short = outcomes[0].reading.is_too_short()
   match needed_level(outcomes) {
     some(0) => if is_too_short { :too_short } else { :already_steady }
     some(level) => if is_too_short { :at_least(level) } else { :steadied_by(level) }

@@ -149,7 +149,7 @@ test "short strokes that are straight or smoothly curved are steady" {
 
 test "beside strokes that are too short, a setting is the least that's needed, and never steady" {
   short = twenty(150, t => (100.0 + 200.0 * t, 100.0 + wave(1.0, 8.0, t)))
-  lines = level_lines(3000, t => wave(1.0, 8.0, t))
+  lines = level_lines(2500, t => wave(1.0, 8.0, t), count: 1)
   tab = open(:file, [lines, lines + short])
   expect named(tab) == ["Tremor"]
   expect_too_short(tab)

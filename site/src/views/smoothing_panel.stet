@@ -62,6 +62,10 @@ view DeviceAdvice(device: Device) {
   live outcomes = desk.session.outcomes_of(device)
   live advice = advice_for(@outcomes)
 
+  // Strokes that are too short aren't spoken for.
+  live is_of_longer_lines = @outcomes[0].reading.longer is not none
+  live lines = if @is_of_longer_lines { "your longer lines" } else { "these lines" }
+
   <div class="advice">
     <p id="advice-{device.name}">
       if desk.devices.size > 1 { "With the {device.label}: " }
@@ -71,18 +75,20 @@ view DeviceAdvice(device: Device) {
           " Draw a long, slow line to see what smoothing it needs."
         }
         :already_steady => {
-          <strong>"No smoothing is needed."</strong>" These lines are already steady."
+          <strong>"No smoothing is needed."</strong>
+          if @is_of_longer_lines { " Your longer lines" } else { " These lines" }
+          " are already steady."
         }
         :steadied_by(level) => {
           <strong>"{@outcomes[level].window_ms} ms of smoothing"</strong>
-          " steadies these lines, and adds {lag(@outcomes[level])} of lag."
+          " steadies {@lines}, and adds {lag(@outcomes[level])} of lag."
         }
         :at_least(level) => {
           <strong>"At least {@outcomes[level].window_ms} ms of smoothing"</strong>
           " is needed, and adds {lag(@outcomes[level])} of lag. Some strokes are too short to measure."
         }
         :never_steady => {
-          <strong>"No setting here steadies these lines."</strong>
+          <strong>"No setting here steadies {@lines}."</strong>
           " Even the best leaves some wobble."
         }
       }
@@ -104,8 +110,7 @@ view Chart() {
   live top =
     max(largest(desk.outcomes.map(outcome => outcome.reading.wobble())), 1.5 * steady_wobble)
 
-  live is_too_short =
-    desk.devices.any(device => desk.session.reading_of(device).whole.is_too_short())
+  live is_too_short = desk.devices.any(device => desk.session.reading_of(device).is_too_short())
 
   fn height(wobble: F64) -> F64 { (100.0 * wobble / @top).round() }
 

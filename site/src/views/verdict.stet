@@ -53,11 +53,14 @@ table mark_for(clue: Clue) -> Kind? {
 }
 
 // Finding nothing only clears a suspect if there was something to measure.
-fn all_clear(suspect: Suspect, is_measured: Bool) -> Str {
+fn all_clear(suspect: Suspect, evidence: [Diagnosis]) -> Str {
+  is_measured = evidence.any(it => it.reading.whole.count > 0)
+  is_of_longer_lines = evidence.any(it => it.reading.longer is not none)
   match suspect {
     :settings if desk.sensing.is_empty() => "No pressure was reported, so there's none to judge. If you drew with a pen, check its driver."
     :settings => "Pressure never sticks at its ceiling."
     :hand if not is_measured => "No hooks. Draw a long, slow line to test for tremor."
+    :hand if is_of_longer_lines => "No hooks, and no tremor to speak of in your longer lines."
     :hand => "No hooks, and no tremor to speak of."
     :pen if not is_measured => "Nothing so far. Draw a long, slow line to test for jitter."
     :pen => "No jitter to speak of, and it keeps contact."
@@ -78,7 +81,7 @@ pub view Verdict() {
 view SuspectCard(suspect: Suspect, name: Str, evidence: List<Diagnosis>) {
   live badge = badge_for(suspect, evidence)
   live unsure = evidence.filter(it => may_be_hidden(suspect, it.reading))
-  live too_short = evidence.filter(it => suspect == :hand and it.reading.whole.is_too_short())
+  live too_short = evidence.filter(it => suspect == :hand and it.reading.is_too_short())
 
   <article class={suspect.name}>
     <h3>
@@ -111,7 +114,7 @@ view SuspectCard(suspect: Suspect, name: Str, evidence: List<Diagnosis>) {
       </p>
     }
     if @badge == :nothing_found and @unsure.is_empty() and @too_short.is_empty() {
-      <p>{all_clear(suspect, evidence.any(it => it.reading.whole.count > 0))}</p>
+      <p>{all_clear(suspect, evidence)}</p>
     }
   </article>
 }
