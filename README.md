@@ -138,9 +138,19 @@ a finger is a palm anywhere on the page, and stays one until it lifts. That incl
   whole steps and how large they are, and the sentences that the page makes of the reasons.
 
 **Ink that's too short to measure is never called steady.**
-- Proved: the advice only calls lines steady if some were measured, and their strokes aren't too short. Tremor is
-  Can't tell if either side's are.
-- Only tested: deciding that strokes are too short, and that the hand's card and the chart of settings follow it.
+- Proved: the advice only calls lines steady if some were measured, and either no more than a tenth of the ink is
+  too short or the device has enough long, slow lines. Tremor is Can't tell if a side has more, without enough.
+- Only tested: deciding which strokes are too short, that the hand's card and the chart of settings follow the same
+  rule, and that the words then speak for just "your longer lines".
+
+**Once a device has enough in a take, no number of short strokes makes the page say too short for it.**
+- Proved: neither the advice nor Compare's tremor is too short for a device with 3 s of measured long, slow lines.
+  That time is added up over just its own strokes in that take.
+- Proved: where short strokes are then over a tenth of the ink, the tremor is no less than the reading for the other
+  strokes. It's named if they'd name it, the hand isn't cleared if they may hide one, and the advised setting
+  steadies them too.
+- Only tested: which lines are long and slow, how much of each was measured, that the reading for the other strokes
+  is what they'd give alone, and the hand's card.
 
 **A rare finding is never hidden.**
 - Proved: a card says "Nothing found" just when it names nothing. It says "Likely cause" just when it names
@@ -149,7 +159,8 @@ a finger is a palm anywhere on the page, and stays one until it lifts. That incl
 
 **One device's strokes never change the smoothing that's advised for another.**
 - Proved: the wobble that each setting leaves in a device's ink, and its lag, are worked out from just that
-  device's strokes. The advice is the lightest setting whose measured wobble is at most 0.2 px.
+  device's strokes. The advice is the lightest setting whose measured wobble is at most 0.2 px, both in all of
+  them and in the longer ones where those are read apart.
 - Only tested: that the page gives each device its own advice, and finding the roughest device.
 
 It's also proved that the findings are in order, and that they leave out no hook that was detected, unless a
@@ -193,8 +204,8 @@ circles, ovals, waves and stepped lines, and it has these limits.
   far the pen went. Ink isn't judged where five reports span 80 px, so a flick of 200 px can be too short, as one of
   0.15 s is at 60 reports a second.
 - If such strokes come to over a tenth of the length that's judged, the hand's card says so, the advice
-  doesn't call the lines steady, and Compare can't tell. A shake in fewer than that can be missed, and so can one
-  between corners that come as close together in a long stroke.
+  doesn't call the lines steady, and Compare can't tell, unless the device has enough long, slow lines. A shake in
+  fewer than a tenth can be missed, and so can one between corners that come as close together in a long stroke.
 - The faster the pen goes, and the tighter it turns, the less of a shake shows. One of 1 px each way, 7 to 12 times
   a second, is found on any curve of 30 px or more in radius at up to 200 px/s. But on a curve of under 50 px at
   over 200 px/s, even a shake of several pixels can read as steady.
@@ -207,6 +218,26 @@ circles, ovals, waves and stepped lines, and it has these limits.
 - An ending that lands within 3 px of its stroke's earlier pass closes a loop, and isn't a hook. Any other
   goes by its shape alone, so an oval that's left open just past its tip can have one, and so, now and then,
   can a small loop that's drawn in large steps.
+
+## Long, slow lines beside short strokes
+
+A *long, slow line* is a stroke that lasts a second or more, at an average of up to 300 px/s. A device has *enough* in
+a take once 3 s of such lines, in all, could be measured. If it has, then where its strokes would be called too short:
+
+- The hand's all-clear and the advice are given for "your longer lines", the chart marks the steady settings, and
+  Compare gives the tremor, its verdict and the advised smoothing. Devices share the hand's card, so its all-clear is
+  for the longer lines if that's so for any of them.
+- The ink is read twice: all of it, and just the strokes that aren't too short. The tremor is the larger of the two,
+  and so is the wobble that each setting leaves. So short strokes can raise the tremor and the advised setting, even to
+  "No setting here steadies your longer lines", but can't lower them. A larger tremor that jitter could have made
+  doesn't replace one that the other strokes name.
+- If neither reading names a tremor and either may hide one, the card says that it may be hidden. In Compare's first
+  rule, a side's jitter is the larger of the two.
+- Jitter, findings and lag still go by all of the ink, so clean flicks can lower the jitter that's shown.
+
+Speed is taken along the line's course, to the nearest px/s. A shake or noise can add about 3% to it. Time at corners
+and rests isn't measured, nor where the pen is too slow or too fast to judge, but a line's very ends count with the ink
+beside them. Short strokes that are no more than a tenth of the ink are averaged in, and can lower a tremor a little.
 
 ## Telling tremor from jitter
 
@@ -233,7 +264,7 @@ unless the other could have made that reading. Then its card says that it may be
   short lines, the hand is never cleared. Slighter jitter can still mask a tremor of up to about 0.3 px.
 
 Proved: in ink whose wobble reads over 0.2 px, a tremor or a jitter that also reads over 0.2 px is never cleared.
-It's named if the other can't have made it, and not if the other could have made all of it. How much of each the
+It's named if the other can't have made it, and not if the other could have made all of it, in each reading. How much of each the
 other could have made is only tested, on generated lines. So it's only tested that a sound pen isn't blamed for
 a shaky hand, nor a steady hand for a jittery pen. Chance can still do either, in about one short line in 2,000,
 and for averaged noise at 60 reports a second, in about one take in 100.
@@ -283,7 +314,7 @@ Choosing what a list already shows picks it too, though a browser other than Chr
 
 - Tremor or jitter has changed if the larger is named on its card, and the smaller is at most three
   quarters of it. It's Can't tell if a side has nothing to measure, or says that this one may be hidden. So is tremor
-  if a side's strokes are too short.
+  if a side's strokes are too short, and it hasn't enough long, slow lines.
 - A share of lines has changed if the worse side has at least three such lines, and the gap is over
   2√(p(1−p)(1/m+1/n)), for sides of m and n lines whose joint share is p. It's Can't tell if a side has
   under three lines. So are ceilings if a side has no pressure, and hooks if it has over 0.5 px of jitter.

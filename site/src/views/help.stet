@@ -34,6 +34,11 @@ pub view Help(on.close) {
           "So can one of up to 0.75 s that's mostly corners, or too fast to judge, however far it goes. "
           "If over a tenth of your ink is like that, the diagnosis says that it's too short to measure, and doesn't call your lines steady."
         </p>
+        <p>
+          "Long, slow lines make up for that. Each lasts a second or more, at an average of up to 300 px/s. "
+          "Once 3 s of them could be measured, from the same device in the same take, you get an answer for your longer lines. "
+          "Short strokes can then raise the tremor and the advised smoothing, but never lower them."
+        </p>
         <h3>"How often"</h3>
         <p>
           "A line is a stroke, or several that dropouts join. One that stays within 10 px of its start only counts if it has a finding. "
@@ -62,7 +67,7 @@ pub view Help(on.close) {
         </p>
         <h3>"Can't tell"</h3>
         <p>
-          "Tremor and jitter can't be compared if a side has nothing to measure, or one may be hidden there. Nor can tremor if its strokes are too short. "
+          "Tremor and jitter can't be compared if a side has nothing to measure, or one may be hidden there. Nor can tremor if its strokes are too short, and it has under 3 s of long, slow lines. "
           "Findings need three lines on each side. Ceilings need pressure too, and hooks need no more than 0.5 px of jitter."
         </p>
         <h3>"Hand or pen?"</h3>
