@@ -241,7 +241,7 @@ pub proof fn swapping_only_swaps_better_and_worse(trouble: Trouble, one: Side, o
 }
 
 // Once 3 s of a device's long, slow lines were measured, nothing says that its strokes are too
-// short, however many are. With less, a tenth of short ink keeps it from being called steady.
+// short, however many are. With less, it's never called steady if over a tenth is short.
 pub proof fn enough_gets_an_answer(session: Session, findings: [Finding], device: Device) {
   spec has_enough = session.slow_time_of(device) >= 3_000_000
   claim if Side.of(session, findings, device) returns side {

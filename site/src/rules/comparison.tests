@@ -149,6 +149,15 @@ fn with_wobble(wobble: F64, jitter: F64, step: F64? = none) -> Side {
   Side { diagnosis, has_pressure: true, step }
 }
 
+// The longer strokes' tremor is 0.16 px, and their jitter 0.3 px.
+test "clean short strokes don't lower the jitter that a tremor could be hiding behind" {
+  var after = with_wobble(0.17, 0.15)
+  expect change_in(:tremor, with_wobble(0.6, 0.0), after) == :better
+  after.diagnosis.reading.longer = Roughness { count: 600, wobble: 0.34, jitter: 0.3 }
+  expect doubt_about(:tremor, with_wobble(0.6, 0.0), after) == Doubt.hidden_tremor(:after)
+  expect change_in(:tremor, with_wobble(0.7, 0.0), after) == :better
+}
+
 test "three quarters is a change, but not from a size that's too slight to name" {
   for (was, now, expected) in [
     (1.0, 0.75, Change.better),
