@@ -34,8 +34,9 @@ pub view Help(on.close) {
           "So can one of up to 0.75 s that's mostly corners, or too fast to judge, however far it goes. "
           "If over a tenth of your ink is like that, the diagnosis says that it's too short to measure, and doesn't call your lines steady."
         </p>
+        <h3>"Long, slow lines"</h3>
         <p>
-          "Long, slow lines make up for that. Each lasts a second or more, at an average of up to 300 px/s. "
+          "These make up for short strokes. Each lasts a second or more, at an average of up to 300 px/s. "
           "Once 3 s of them could be measured, from the same device in the same take, you get an answer for your longer lines. "
           "Short strokes can then raise the tremor and the advised smoothing, but never lower them."
         </p>
