@@ -7,12 +7,7 @@ import { withPage } from "./support/browser.mjs";
 // Opens a file whose text is made in the page, and gives the session's figures or the complaint.
 async function open(page, makeText) {
   const before = await page.texts(".facts");
-  await page.run(`{
-    const [field, chosen] = [document.querySelector("input[type=file]"), new DataTransfer()];
-    chosen.items.add(new File([${makeText}], "long.json", { type: "application/json" }));
-    field.files = chosen.files;
-    field.dispatchEvent(new Event("change", { bubbles: true }));
-  }`);
+  await page.openFile(makeText);
   for (;;) {
     await page.drawn();
     const said = (await page.texts(".facts, .toast")).at(-1);

@@ -6,10 +6,9 @@ import { withPage } from "./support/browser.mjs";
 
 async function draw(page) {
   await page.drawn();
-  const paper = await page.box(".paper");
-  for (const [type, x] of [["mousePressed", 100], ["mouseReleased", 200]]) {
-    await page.send("Input.dispatchMouseEvent", { type, x: paper.x + x, y: paper.y + 100, button: "left", clickCount: 1 });
-  }
+  const at = await page.placesIn(".paper");
+  await page.mouse("down", at(100, 100));
+  await page.mouse("up", at(200, 100));
 }
 
 async function wouldAsk(page) {
@@ -32,7 +31,7 @@ await test("it asks just while the sheet has strokes that aren't known to be sav
       draw: () => draw(page),
       sample: () => page.run(`[...document.querySelectorAll("[role=menuitemradio]")].at(-1).click()`),
       rename: async () => {
-        await page.run(`document.querySelector("[aria-label='Rename take']").click()`);
+        await page.click("Rename take");
         await page.waitFor("dialog input:focus");
         await page.send("Input.insertText", { text: "new nib" });
         await page.click("Rename");
@@ -43,11 +42,7 @@ await test("it asks just while the sheet has strokes that aren't known to be sav
         await page.waitFor("dialog[open]");
         await page.click("Remove it");
       },
-      reload: async () => {
-        await page.run(`document.body.className = "old"`);
-        await page.send("Page.reload");
-        await page.waitFor("body:not(.old) #ink path");
-      },
+      reload: () => page.reload(),
     };
     // Any other step is a button to click.
     for (const [step, asks] of [

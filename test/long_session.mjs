@@ -13,7 +13,7 @@ function stroke(number) {
     2000 + Math.floor(number / 5) * 450 + Math.round(80 * Math.sin(i / 4)),
     Math.min(10_000, 1000 + Math.min(i, 199 - i) * (number % 10 ? 30 : 150)),
   ]);
-  return JSON.stringify({ device: "pen", samples });
+  return { device: "pen", samples };
 }
 
 await withPage(async (page) => {
@@ -24,21 +24,18 @@ await withPage(async (page) => {
     console.log(`${what}: ${Math.round(performance.now() - start)} ms`);
   }
 
-  const mouse = (type, box, x, y, buttons = 1) =>
-    page.send("Input.dispatchMouseEvent", {
-      type, x: box.x + x, y: box.y + y, buttons, button: buttons ? "left" : "none", clickCount: 1,
-    });
+  const mouse = (step, box, x, y) => page.mouse(step, { x: box.x + x, y: box.y + y });
   async function drag(what, box) {
-    await timed(`${what}, press`, () => mouse("mousePressed", box, 100, 100));
+    await timed(`${what}, press`, () => mouse("down", box, 100, 100));
     await timed(`${what}, 30 moves`, async () => {
-      for (let i = 1; i <= 30; i++) await mouse("mouseMoved", box, 100 + 5 * i, 100 + i);
+      for (let i = 1; i <= 30; i++) await mouse("move", box, 100 + 5 * i, 100 + i);
     });
-    await timed(`${what}, lift`, () => mouse("mouseReleased", box, 250, 130));
+    await timed(`${what}, lift`, () => mouse("up", box, 250, 130));
   }
 
-  for (let i = 0; i < strokeCount; i++) await page.run(`sessionStorage["stroke-${i}"] = '${stroke(i)}'; 0`);
+  await page.storeStrokes(Array.from({ length: strokeCount }, (_, number) => stroke(number)));
   await timed("Loading", async () => {
-    await page.send("Page.reload");
+    await page.reload();
     await page.waitFor(`#ink > g:nth-of-type(${strokeCount})`);
   });
   assert.deepEqual(await page.texts(".facts"), ["500 strokes, 100,000 samples, 200 a second"]);
@@ -52,7 +49,7 @@ await withPage(async (page) => {
 
   await page.click("Select");
   await timed("Pointing, 30 moves", async () => {
-    for (let i = 0; i < 30; i++) await mouse("mouseMoved", paper, 300 + i, 200, 0);
+    for (let i = 0; i < 30; i++) await mouse("hover", paper, 300 + i, 200);
   });
   await drag("Selecting on the timeline", plot);
   await drag("Selecting on the paper", paper);
@@ -64,9 +61,9 @@ await withPage(async (page) => {
   await timed("Saving", () => page.click("Save"));
 
   // The same strokes in twelve takes. The last has 62, with the two that the mouse drew.
-  for (let i = 1; i < 12; i++) await page.run(`sessionStorage["take-${40 * i}"] = ""`);
+  for (let i = 1; i < 12; i++) await page.storeTake(40 * i);
   await timed("Loading twelve takes", async () => {
-    await page.send("Page.reload");
+    await page.reload();
     await page.waitFor(".names > :nth-of-type(12)");
   });
   assert.deepEqual(await page.texts(".settings strong"), ["Pressure hit its ceiling 6 times."]);
@@ -83,8 +80,6 @@ await withPage(async (page) => {
   assert.deepEqual(await page.texts(".changes tr:last-child td"), ["Ceilings", "4 of 40", "6 of 60", "No clear change"]);
   assert.match((await page.texts(".facts"))[0], /^502 strokes, 99,896 samples/);
   await page.click("Save");
-  await page.run(`document.body.className = "old"`);
-  await page.send("Page.reload");
-  await page.waitFor("body:not(.old) #ink path");
+  await page.reload();
   assert.match((await page.texts(".facts"))[0], /^502 strokes, 99,896 samples/);
 });

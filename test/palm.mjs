@@ -4,15 +4,12 @@ import assert from "node:assert/strict";
 import { test } from "node:test";
 import { setTimeout as sleep } from "node:timers/promises";
 import { withPage } from "./support/browser.mjs";
-
-// A level line from (100, 250) to (600, 250), drawn in five seconds.
-const line = Array.from({ length: 1001 }, (_, i) => [5000 * i, 10_000 + 50 * i, 25_000, 4000 + 2 * i]);
+import { line } from "./support/strokes.mjs";
 
 const withLine = (steps) =>
   withPage(async (page) => {
-    await page.run(`sessionStorage["stroke-0"] = '${JSON.stringify({ device: "pen", samples: line })}'; 0`);
-    await page.send("Page.reload");
-    await page.waitFor(".nib");
+    await page.storeStrokes([line(0)]);
+    await page.reload();
     await page.click("Select");
     await page.drawn();
     await steps(page);
@@ -24,22 +21,11 @@ async function locate(page, [selector, x, y]) {
   return { x: box.x + x * box.width, y: box.y + y * box.height };
 }
 
-// These go through Chromium's own input, so a finger can also scroll and click.
-async function pen(page, type, place) {
-  const buttons = type === "mouseReleased" || type === "hover" ? 0 : 1;
-  const at = await locate(page, place);
-  await page.send("Input.dispatchMouseEvent", {
-    ...(type === "hover" ? { type: "mouseMoved", button: "none" } : { type, button: "left" }),
-    ...at, pointerType: "pen", buttons, force: buttons / 2, clickCount: 1,
-  });
-}
-
-const fingers = (page, type, ...points) =>
-  page.send("Input.dispatchTouchEvent", { type, touchPoints: points.map((point, id) => ({ ...point, id })) });
+const pen = async (page, step, place) => page.pen(step, await locate(page, place));
 
 async function slide(page, from, pixels) {
-  await fingers(page, "touchStart", from);
-  for (const share of [0.5, 1]) await fingers(page, "touchMove", { x: from.x + share * pixels, y: from.y });
+  await page.fingers("touchStart", from);
+  for (const share of [0.5, 1]) await page.fingers("touchMove", { x: from.x + share * pixels, y: from.y });
 }
 
 const shown = (page, selector) => page.drawn().then(() => page.texts(selector));
@@ -48,20 +34,20 @@ const scale = (page) => shown(page, ".scale span");
 
 // The palm lands "first" or "halfway", slides by some pixels, and lifts "early" or "last".
 async function dragBeside(page, [from, middle, to], palm, lands, lifts, pixels = 30) {
-  await page.send("Input.dispatchKeyEvent", { type: "keyDown", key: "Escape" });
+  await page.press("Escape");
   await page.click("Show all");
-  if (from[0] === ".overview") await page.run(`document.querySelector("[aria-label='Zoom in']").click()`);
+  if (from[0] === ".overview") await page.click("Zoom in");
   await page.drawn();
   const resting = palm && (await locate(page, palm));
-  if (lands === "first") await fingers(page, "touchStart", resting);
-  await pen(page, "mousePressed", from);
-  await pen(page, "mouseMoved", middle);
-  if (lands === "halfway") await fingers(page, "touchStart", resting);
-  if (palm && pixels > 0) await fingers(page, "touchMove", { ...resting, x: resting.x + pixels });
-  if (lifts === "early") await fingers(page, "touchEnd");
-  await pen(page, "mouseMoved", to);
-  await pen(page, "mouseReleased", to);
-  if (lifts === "last") await fingers(page, "touchEnd");
+  if (lands === "first") await page.fingers("touchStart", resting);
+  await pen(page, "down", from);
+  await pen(page, "move", middle);
+  if (lands === "halfway") await page.fingers("touchStart", resting);
+  if (palm && pixels > 0) await page.fingers("touchMove", { ...resting, x: resting.x + pixels });
+  if (lifts === "early") await page.fingers("touchEnd");
+  await pen(page, "move", to);
+  await pen(page, "up", to);
+  if (lifts === "last") await page.fingers("touchEnd");
   return [await selected(page), await scale(page), await page.texts(".position, .facts, .sweep, .smoothing dd")];
 }
 
@@ -113,7 +99,7 @@ for (const drag of [box, period, strip]) {
 
 await test("a palm draws nothing on her sheet while a pen drags on the traces", () =>
   withLine(async (page) => {
-    await page.send("Input.dispatchKeyEvent", { type: "keyDown", key: "d" });
+    await page.press("d");
     await page.waitFor(".nib");
     const alone = await dragBeside(page, period);
     for (const lands of ["halfway", "first"]) {
@@ -127,13 +113,13 @@ await test("a palm draws nothing on her sheet while a pen drags on the traces", 
 await test("a new finger selects once the pen hovers, though the palm is still down", () =>
   withLine(async (page) => {
     const [palm, from, to] = await Promise.all([0.9, 0.6, 0.7].map((x) => locate(page, [".plot", x, 0.5])));
-    await pen(page, "mousePressed", period[0]);
-    await pen(page, "mouseMoved", period[1]);
-    await fingers(page, "touchStart", palm);
+    await pen(page, "down", period[0]);
+    await pen(page, "move", period[1]);
+    await page.fingers("touchStart", palm);
     await pen(page, "hover", box[0]);
-    await fingers(page, "touchStart", palm, from);
-    await fingers(page, "touchMove", palm, to);
-    await fingers(page, "touchEnd");
+    await page.fingers("touchStart", palm, from);
+    await page.fingers("touchMove", palm, to);
+    await page.fingers("touchEnd");
     assert.match(await selected(page), /^1(19|20|21)$/);
   }),
 );
@@ -153,25 +139,25 @@ await test("once the pen and the palm have lifted, one finger selects and two zo
     const [, whole] = await dragBeside(page, period, [".plot", 0.8, 0.5], "halfway", "last");
     const [left, right] = [await locate(page, [".plot", 0.1, 0.5]), await locate(page, [".plot", 0.2, 0.5])];
     await slide(page, left, right.x - left.x);
-    await fingers(page, "touchEnd");
+    await page.fingers("touchEnd");
     assert.match(await selected(page), /^1(19|20|21)$/);
-    await fingers(page, "touchStart", left, right);
-    await fingers(page, "touchMove", left, { ...right, x: right.x + 200 });
-    await fingers(page, "touchEnd");
+    await page.fingers("touchStart", left, right);
+    await page.fingers("touchMove", left, { ...right, x: right.x + 200 });
+    await page.fingers("touchEnd");
     assert.notDeepEqual(await scale(page), whole);
   }),
 );
 
 await test("a finger waits 5 s for a pen whose lift is lost", () =>
   withLine(async (page) => {
-    await pen(page, "mousePressed", period[0]);
-    await pen(page, "mouseMoved", period[1]);
+    await pen(page, "down", period[0]);
+    await pen(page, "move", period[1]);
     const byPen = await selected(page);
     const [left, right] = [await locate(page, [".plot", 0.6, 0.5]), await locate(page, [".plot", 0.7, 0.5])];
     const dragAfter = async (ms) => {
       await sleep(ms);
       await slide(page, left, right.x - left.x);
-      await fingers(page, "touchEnd");
+      await page.fingers("touchEnd");
       return selected(page);
     };
     assert.equal(await dragAfter(1000), byPen);
@@ -179,14 +165,12 @@ await test("a finger waits 5 s for a pen whose lift is lost", () =>
   }),
 );
 
-// The line is Take 1, and a second one is Take 2, which begins just before halfway along the timeline.
+// Each take is one line, and Take 2 begins just before halfway along the timeline.
 const withTwoTakes = (steps) =>
-  withLine(async (page) => {
-    const later = line.map(([time, x, y, pressure]) => [time + 5_500_000, x, y, pressure]);
-    await page.run(`sessionStorage["stroke-1"] = '${JSON.stringify({ device: "pen", samples: later })}'; 0`);
-    await page.run(`sessionStorage["take-1"] = ""`);
-    await page.send("Page.reload");
-    await page.waitFor(".nib");
+  withPage(async (page) => {
+    await page.storeStrokes([line(0), line(5_500_000)]);
+    await page.storeTake(1);
+    await page.reload();
     await steps(page);
   });
 

@@ -6,33 +6,27 @@ import { withPage } from "./support/browser.mjs";
 await withPage(async (page) => {
   await page.click("Draw your own");
   await page.drawn();
-  const paper = await page.box(".paper");
-  const at = (x, y) => ({ x: paper.x + (x * paper.width) / 1000, y: paper.y + (y * paper.width) / 1000 });
+  const at = await page.placesIn(".paper");
   const start = Date.now() / 1000;
-  const pen = (type, ms, x, y, force) =>
-    page.send("Input.dispatchMouseEvent", {
-      type, force, ...at(x, y), timestamp: start + ms / 1000, pointerType: "pen", button: "left",
-      buttons: type === "mouseReleased" ? 0 : 1, clickCount: 1,
-    });
+  const pen = (step, ms, x, y, force) => page.pen(step, at(x, y), { force, timestamp: start + ms / 1000 });
 
   // A palm lands first, and stays down.
-  await page.send("Input.dispatchTouchEvent", { type: "touchStart", touchPoints: [at(800, 400)] });
+  await page.fingers("touchStart", at(800, 400));
 
   // The moves are sent all at once, so Chromium merges many of them into each event.
   const forces = Array.from({ length: 201 }, (_, i) => Math.min(0.2 + Math.min(i, 200 - i) / 100, 1));
-  await pen("mousePressed", 0, 100, 200, forces[0]);
-  await Promise.all(forces.slice(1).map((force, i) => pen("mouseMoved", 5 * i + 5, 102 + 2 * i, 200, force)));
-  await pen("mouseReleased", 1005, 500, 200, 0);
+  await pen("down", 0, 100, 200, forces[0]);
+  await Promise.all(forces.slice(1).map((force, i) => pen("move", 5 * i + 5, 102 + 2 * i, 200, force)));
+  await pen("up", 1005, 500, 200, 0);
 
   // It loses contact for a moment, and goes on the same way.
-  await pen("mousePressed", 1030, 512, 200, 0.3);
-  await pen("mouseMoved", 1060, 540, 200, 0.3);
-  await pen("mouseReleased", 1065, 540, 200, 0);
-  await page.send("Input.dispatchTouchEvent", { type: "touchEnd", touchPoints: [] });
+  await pen("down", 1030, 512, 200, 0.3);
+  await pen("move", 1060, 540, 200, 0.3);
+  await pen("up", 1065, 540, 200, 0);
+  await page.fingers("touchEnd");
   await page.drawn();
 
-  const kept = await page.run("Object.values(sessionStorage)");
-  const strokes = kept.map((text) => JSON.parse(text)).sort((a, b) => a.samples[0][0] - b.samples[0][0]);
+  const strokes = await page.storedStrokes();
   assert.deepEqual(strokes.map((stroke) => stroke.device), ["pen", "pen"]);
 
   const samples = strokes[0].samples;

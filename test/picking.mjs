@@ -3,14 +3,12 @@
 import assert from "node:assert/strict";
 import { setTimeout as sleep } from "node:timers/promises";
 import { withPage } from "./support/browser.mjs";
+import { dot } from "./support/strokes.mjs";
 
 await withPage(async (page) => {
-  for (const i of [0, 1]) {
-    const stroke = JSON.stringify({ device: "pen", samples: [[i * 600_000, 10_000, 10_000, 5000]] });
-    await page.run(`sessionStorage["stroke-${i}"] = '${stroke}'; sessionStorage["take-${i}"] = ""`);
-  }
-  await page.send("Page.reload");
-  await page.waitFor(".names > :nth-of-type(2)");
+  await page.storeStrokes([dot(0), dot(600_000)]);
+  await page.storeTake(1);
+  await page.reload();
   await page.click("Compare");
   await page.waitFor(".sides select");
 
@@ -18,9 +16,7 @@ await withPage(async (page) => {
   async function inList(side, keys) {
     const list = `.sides label:${side === "Before" ? "first" : "last"}-child select`;
     const { x, y } = await page.box(list);
-    for (const type of ["mousePressed", "mouseReleased"]) {
-      await page.send("Input.dispatchMouseEvent", { type, x: x + 9, y: y + 9, button: "left", clickCount: 1 });
-    }
+    for (const step of ["down", "up"]) await page.mouse(step, { x: x + 9, y: y + 9 });
     await page.waitFor(`${list}:open`);
 
     // The list opens in a window of its own, which takes a moment to hear keys.

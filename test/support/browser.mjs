@@ -6,7 +6,7 @@ import { rm } from "node:fs/promises";
 import { createServer } from "node:http";
 import { tmpdir } from "node:os";
 import { extname, join } from "node:path";
-import { setTimeout as sleep } from "node:timers/promises";
+import { pageFor } from "./page.mjs";
 
 const types = { ".html": "text/html", ".js": "text/javascript", ".css": "text/css" };
 
@@ -40,29 +40,6 @@ function connect(chromium) {
     const reply = await new Promise((resolve) => waiting.set(id, resolve));
     if (reply.error) throw new Error(`${method}: ${reply.error.message}`);
     return reply.result;
-  };
-}
-
-function pageFor(send) {
-  const run = async (expression) => {
-    const reply = await send("Runtime.evaluate", { expression, returnByValue: true, awaitPromise: true });
-    if (reply.exceptionDetails) throw new Error(reply.exceptionDetails.exception.description);
-    return reply.result.value;
-  };
-  const all = (selector) => `[...document.querySelectorAll(${JSON.stringify(selector)})]`;
-  return {
-    send,
-    run,
-    texts: (selector) => run(`${all(selector)}.map((it) => it.textContent)`),
-    box: (selector) => run(`${all(selector)}[0].getBoundingClientRect().toJSON()`),
-    click: (text) => run(`${all("button")}.find((it) => it.textContent.startsWith("${text}")).click()`),
-    drawn: () => run("new Promise((done) => requestAnimationFrame(() => requestAnimationFrame(done)))"),
-    async press(key) {
-      for (const type of ["keyDown", "keyUp"]) await send("Input.dispatchKeyEvent", { type, key });
-    },
-    async waitFor(selector) {
-      while (!(await run(`${all(selector)}.length`))) await sleep(20);
-    },
   };
 }
 
