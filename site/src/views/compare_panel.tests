@@ -3,8 +3,8 @@ import ../page_helpers {
   cross, draw, open_file, open_sheet, open_takes, open_with, pick, picked, rename_take,
 }
 import ../rules/cases {
-  Drawn, always_full, blobbed, broken, dot, hooked, in_steps, noisy, plain, repeated, sloped,
-  takes_of, with_noise,
+  Drawn, always_full, blobbed, broken, dot, hooked, in_steps, level_lines, noisy, plain, repeated,
+  sloped, takes_of, wave, with_noise,
 }
 import ../rules/session_file { write_takes }
 
@@ -82,6 +82,17 @@ test "a shaky take keeps its figures and its advice, whatever take it's compared
   }
 
   expect changes(tab)[..3] == ["Can't tell", "Worse", "Can't tell"] and doubts(tab).is_empty()
+}
+
+test "a shake that no setting steadies is worse than a steady line, and gets no setting" {
+  set_time_limit(120s)
+  shaken = level_lines(4000, t => wave(3.5, 6.0, t) + wave(3.5, 9.0, t), count: 1, speed: 200.0)
+  tab = open_takes(takes_of([level_lines(5000, _ => 0.0, count: 1), shaken]))
+  expect tab.texts(css(".advice p"))
+    == ["No setting here steadies these lines. Even the best leaves some wobble."]
+  tab.click(role(:tab, "Compare"))
+  expect rows(tab)[0] == "Tremor 0.00 px 2.65 px Worse"
+  expect advised(tab) == ["None needed, so no lag", "No setting is enough"]
 }
 
 test "a tremor that jitter may hide keeps its figures, and a sentence names the jittery take" {

@@ -161,3 +161,24 @@ test "it's the longer lines that no setting steadies" {
   expect advice(open(:file, [line + repeated(6, flick())]))
     == "No setting here steadies your longer lines. Even the best leaves some wobble."
 }
+
+test "Compare advises the least that's needed, or nothing, for strokes that are too short" {
+  set_time_limit(120s)
+  line = level_lines(2500, t => wave(1.0, 8.0, t), count: 1)
+  tab = open(:file, [shaky_dashes(), line + shaky_dashes()])
+  tab.click(role(:tab, "Compare"))
+  expect tab.texts(css(".advised dd"))
+    == ["Too short to measure", "At least 100 ms, with 41 ms of lag"]
+}
+
+test "a finger's short strokes are named, and keep the chart from marking what steadies the pen's" {
+  set_time_limit(120s)
+  by_pen = lines(count: 1) + shaky_dashes()
+  tab = open(:file, [by_pen + by_finger(shaky_dashes())])
+  expect tab.texts(css(".hand p")) == [
+    "With the touch screen: Some strokes are too short to measure. Draw a long, slow line to test for tremor.",
+  ]
+  expect tab.texts(css(".advice p"))[0]
+    == "With the pen: No smoothing is needed. Your longer lines are already steady."
+  expect marked(tab).is_empty() and marked(open(:file, [by_pen])).size == 11
+}

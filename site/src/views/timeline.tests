@@ -1,7 +1,9 @@
 import test_tabs { BrowserTab, css }
-import ../page_helpers { choose_take, chosen_take, cross, highlight, open_takes, open_with }
+import ../page_helpers {
+  choose_take, chosen_take, cross, drag_on_timeline, highlight, open_takes, open_with,
+}
 import ../rules/cases { always_full, blobbed, hooked, plain, repeated, takes_of }
-import ../rules/helpers { line, sample, stroke_of }
+import ../rules/helpers { line, long_line, sample, stroke_of }
 
 with test_tabs
 
@@ -44,6 +46,16 @@ test "the wheel zooms in until each sample shows" {
   expect tab.count(css(".dots")) == 0
   for _ in 0..30 { tab.scroll_by(css(".plot"), 0.0, -120.0) }
   expect tab.is_disabled("Zoom in") and tab.count(css(".dots")) == 3
+}
+
+test "scrolling to the right moves the view later, and keeps its width" {
+  tab = open_with([stroke_of(long_line())])
+  drag_on_timeline(tab, 500.0, 1000.0)
+  tab.click("Zoom in")
+  before = tab.bounding_box(css(".overview .shown"))
+  tab.scroll_by(css(".plot"), 120.0, 0.0)
+  after = tab.bounding_box(css(".overview .shown"))
+  expect after.x > before.x + 10.0 and after.width.is_near(before.width, 0.1)
 }
 
 // The takes run from 0 to 2 s, from 2.5 to 7.04 s, and from 7.54 to 9.54 s, on a timeline of 10 s.

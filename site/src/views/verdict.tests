@@ -1,7 +1,7 @@
 import math { tau }
-import test_tabs { BrowserTab, css, open_tab, wait }
+import test_tabs { BrowserTab, css, open_tab, role, wait }
 import ../page_helpers { number_in, open_file, open_sheet, open_with, saved_strokes }
-import ../rules/cases { blobbed, broken, hooked, laid_out, plain, repeated }
+import ../rules/cases { Drawn, blobbed, broken, dot, hooked, laid_out, plain, repeated }
 import ../rules/geometry { Point }
 import ../rules/helpers {
   drawn_at, long_line, on_circle, pressed, recording_of, stroke_of, traced, write_recording,
@@ -223,4 +223,45 @@ test "a card counts only that device's lines, and only those with its own kind o
     "With the pen: 2 dropouts at a light touch. In 1 of 12 lines. Lower the driver's click threshold.",
     "With the pen: Pressure hit its ceiling once. In 1 of 12 lines. That makes blobs. Choose a firmer pressure curve, or press less.",
   ]
+}
+
+test "a lone dot clears neither the hand nor the pen, and leaves no wobble to show" {
+  tab = open_with(dot())
+  expect tab.texts(css(".hand p")) == ["No hooks. Draw a long, slow line to test for tremor."]
+  expect tab.texts(css(".pen p")) == ["Nothing so far. Draw a long, slow line to test for jitter."]
+  tab.click(role(:tab, "Smoothing"))
+  expect tab.texts(css(".smoothing dd"))[1] == "–"
+}
+
+test "a ceiling below full pressure is given with its level" {
+  var samples = traced(2000, t => (100.0 + 100.0 * t, 250.0))
+  for i in 100..=300 { samples[i].pressure = 7_000 }
+  expect open_with(laid_out(repeated(2, [stroke_of(samples)]))).texts(css(".settings p")) == [
+    "Pressure stuck at 70% 2 times. In 2 of 2 lines. It never went higher, so check the top of the pressure curve.",
+  ]
+}
+
+test "a mouse's hook and a finger's dropout each get advice for that device" {
+  by_mouse: Drawn = hooked().map(stroke => stroke_of(stroke.samples, device: :mouse))
+  samples = plain()[0].samples
+  by_finger: Drawn = [
+    stroke_of(samples[..199], device: :touch),
+    stroke_of(samples[204..], device: :touch),
+  ]
+  tab = open_with(laid_out([by_mouse, by_finger]))
+  expect tab.texts(css(".hand p"))
+    == ["With the mouse: 1 hooked ending. In 1 of 1 line. Let go of the button before you move on."]
+  expect tab.texts(css(".pen p"))[1]
+    == "1 dropout. In 1 of 1 line. Clean the screen, or unplug its charger."
+}
+
+test "a finger's jitter is its own, and may hide a tremor just in its lines" {
+  tab = open_with([drawn_at(0, long_line(), :pen), drawn_at(5500, long_line(noise: 2.0), :touch)])
+  expect tab.texts(css(".hand p")) == [
+    "With the touch screen: The jitter may hide a tremor, as the two can't be told apart in these lines.",
+  ]
+  [of_pen, of_finger] = tab.texts(css(".pen p")) else panic("each device's card has one line")
+  expect of_pen == "No jitter to speak of, and it keeps contact."
+  expect of_finger.starts_with("Jitter of ")
+    and of_finger.ends_with(" px. A finger's position is rough, so a little is normal.")
 }
