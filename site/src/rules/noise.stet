@@ -1,9 +1,9 @@
 // Noise is the part of a line that changes from one sample to the next. It's what is left of five
 // samples in a row once any smooth motion through them has been canceled.
 import math { tau }
-import sorted
 import ./geometry { Vector, pixel }
 import ./recording { Sample, second }
+import ./statistics { median }
 
 const quickest_shakes_a_second = 12.0
 
@@ -53,13 +53,4 @@ pub fn Noise.least(self) -> F64 { min(@even.abs(), @stamped.abs()) }
 // The most noise that a shake of one pixel makes, in samples this many microseconds apart.
 pub fn noise_from_shake(interval: F64) -> F64 {
   (tau * quickest_shakes_a_second * interval / F64(second)).powi(4) / even_gain
-}
-
-// It's 0 if there are none.
-pub fn median<T>(items: [T], size: fn(T) -> F64) -> F64 {
-  if items.is_empty() { return 0.0 }
-  var sizes = List.filled(items.size, 0.0)
-  for i, item in items { sizes[i] = size(item) }
-  sorted.select_nth(edit sizes, sizes.size / 2, (a, b) => a < b)
-  sizes[sizes.size / 2]
 }

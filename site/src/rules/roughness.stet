@@ -1,7 +1,8 @@
 // How much some ink wobbles in all, and how much of that is the device's jitter.
-import ./noise { Noise, median }
+import ./noise { Noise }
 import ./quickness { noise_behind }
 import ./recording { Sample, millisecond, second }
+import ./statistics { median }
 import ./wobble { Wobble, is_loop, wobbles }
 
 // No stamps are exact, so at any rate of samples this share of a tremor may read as jitter.

@@ -6,6 +6,7 @@ import ./roughness { Roughness }
 import ./slow_lines { slow_time_in }
 import ./smoothing { Smoothed, smooth, windows_ms }
 import ./speed { speeds }
+import ./statistics { largest }
 import ./steps { sure_step_of }
 import ./wobble { Wobble, wobbles }
 
@@ -319,13 +320,6 @@ fn Session.lag_at(self, level: Int) -> Int {
   for kept in @studies { total += kept.trials[level].total_lag }
 
   total
-}
-
-// It's 0 if there are none.
-pub fn largest(sizes: [F64]) -> F64 {
-  var most = 0.0
-  for size in sizes { most = max(most, size) }
-  most
 }
 
 // The lightest setting that leaves the line steady, if any does.

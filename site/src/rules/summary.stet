@@ -1,10 +1,10 @@
 // Figures about the selected samples.
 import ./ink { Area, Place }
-import ./noise { median }
+import ./pressure { devices_with_pressure }
 import ./recording { Pressure, Recording }
 import ./selection { Selection }
-import ./session { Session, largest }
-import ./pressure { devices_with_pressure }
+import ./session { Session }
+import ./statistics { largest, median }
 
 // `time_down` leaves out the time between the selection's spans.
 pub data Summary {

@@ -1,7 +1,8 @@
 // The lines that the timeline draws.
 import ./period { Period }
 import ./recording { Sample, full_pressure }
-import ./session { Measures, largest }
+import ./session { Measures }
+import ./statistics { largest }
 import ./viewport { round_up }
 import ./wobble { Wobble }
 

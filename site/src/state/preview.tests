@@ -4,7 +4,7 @@ import ../page_helpers {
   saved_strokes, shaky,
 }
 import ../rules/helpers { on_circle, sample, stroke_of, traced }
-import ../rules/session { largest }
+import ../rules/statistics { largest }
 
 with test_tabs
 

@@ -1,6 +1,7 @@
 // How much smoothing the session needs, and what each setting costs.
 import ../rules/recording { Device }
-import ../rules/session { Outcome, advice_for, largest, steady_wobble }
+import ../rules/session { Outcome, advice_for, steady_wobble }
+import ../rules/statistics { largest }
 import ../state/desk
 import ../state/preview
 import ./words { amount }
