@@ -1,4 +1,4 @@
-// One figure that stands for many sizes.
+// General arithmetic on sizes.
 import sorted
 
 // It's 0 if there are none.
@@ -17,5 +17,9 @@ pub fn median<T>(items: [T], size: fn(T) -> F64) -> F64 {
   sizes[sizes.size / 2]
 }
 
+// What's left of a whole without one part. They're independent, so it's their squares that add up.
+pub fn rest_of(whole: F64, part: F64) -> F64 { max(whole.powi(2) - part.powi(2), 0.0).sqrt() }
+
+expect rest_of(5.0, 3.0) == 4.0 and rest_of(3.0, 5.0) == 0.0
 expect largest([0.5, 2.0, 1.0]) == 2.0 and largest([]) == 0.0
 expect median([9, 1, 2], it => F64(it)) == 2.0 and median([4, 1], it => F64(it)) == 4.0
