@@ -1,5 +1,6 @@
 // Whether a change helped. Each side is one device's strokes in one take, and less is better.
 import fields
+import ./baseline { is_over_a_tenth_short, slow_time_among }
 import ./diagnosis { Diagnosis, Suspect, diagnosis_of, may_be_hidden, tremor_in }
 import ./findings { Finding, Kind }
 import ./lines { Share }
@@ -66,7 +67,7 @@ pub fn Side.figure(self, trouble: Trouble) -> Figure {
 }
 
 fn Side.size(self, suspect: Suspect, pixels: F64, is_named: Bool) -> Figure {
-  if @diagnosis.reading.whole.count == 0 { return :nothing_to_measure }
+  if not @diagnosis.reading.is_measured() { return :nothing_to_measure }
   if suspect == :hand and @diagnosis.reading.is_too_short() { return :too_short }
   if may_be_hidden(suspect, @diagnosis.reading) { return :may_be_hidden }
   :size(pixels, is_named)
@@ -243,17 +244,18 @@ pub proof fn swapping_only_swaps_better_and_worse(trouble: Trouble, one: Side, o
 // Once 3 s of a device's long, slow lines were measured, nothing says that its strokes are too
 // short, however many are. With less, it's never called steady if over a tenth is short.
 pub proof fn enough_gets_an_answer(session: Session, findings: [Finding], device: Device) {
-  spec has_enough = session.slow_time_of(device) >= 3_000_000
+  spec drawn = session.baselines_of(device)
+  spec has_enough = slow_time_among(drawn) >= 3_000_000
   claim if Side.of(session, findings, device) returns side {
     reading = side.diagnosis.reading
-    reading.is_too_short() == (reading.whole.is_too_short() and not has_enough)
+    reading.is_too_short() == (is_over_a_tenth_short(drawn) and not has_enough)
       and if has_enough { side.figure(:tremor) is not :too_short }
   }
 
   claim if session.outcomes_of(device) returns outcomes {
     if has_enough {
       advice_for(outcomes) is not (:too_short | :at_least(_))
-    } else if outcomes[0].reading.whole.is_too_short() {
+    } else if is_over_a_tenth_short(drawn) {
       advice_for(outcomes) is not (:already_steady | :steadied_by(_))
     }
   }

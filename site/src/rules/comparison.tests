@@ -153,7 +153,8 @@ fn with_wobble(wobble: F64, jitter: F64, step: F64? = none) -> Side {
 test "clean short strokes don't lower the jitter that a tremor could be hiding behind" {
   var after = with_wobble(0.17, 0.15)
   expect change_in(:tremor, with_wobble(0.6, 0.0), after) == :better
-  after.diagnosis.reading.longer = Roughness { count: 600, wobble: 0.34, jitter: 0.3 }
+  after.diagnosis.reading.short_strokes =
+    :made_up_for(Roughness { count: 600, wobble: 0.34, jitter: 0.3 })
   expect doubt_about(:tremor, with_wobble(0.6, 0.0), after) == Doubt.hidden_tremor(:after)
   expect change_in(:tremor, with_wobble(0.7, 0.0), after) == :better
 }

@@ -153,16 +153,16 @@ fn wobble_clues(reading: Reading) -> List<Clue> {
 }
 
 fn names_tremor(reading: Reading) -> Bool {
-  shows_tremor(reading.whole) or (reading.longer is some(alone) and shows_tremor(alone))
+  shows_tremor(reading.whole)
+    or (reading.short_strokes is :made_up_for(alone) and shows_tremor(alone))
 }
 
 // Short strokes can raise a tremor, though not by a reading that their jitter could have made.
 pub fn tremor_in(reading: Reading) -> F64 {
-  claim if reading.longer is none { identical(result, reading.whole.tremor()) }
-  claim if reading.longer is some(alone) { not (result < alone.tremor()) }
+  claim if not reading.is_of_longer_lines() { identical(result, reading.whole.tremor()) }
+  claim if reading.short_strokes is :made_up_for(alone) { not (result < alone.tremor()) }
 
-  whole = reading.whole
-  alone = reading.longer else return whole.tremor()
+  (whole, alone) = (reading.whole, reading.longer())
   is_raised = whole.tremor() > alone.tremor() and (shows_tremor(whole) or not shows_tremor(alone))
   if is_raised { whole.tremor() } else { alone.tremor() }
 }
@@ -217,14 +217,15 @@ pub proof fn neither_is_blamed_for_the_other(reading: Reading, findings: [Findin
   claim if clues(reading, findings) returns found {
     if found.any(clue => clue is :tremor(_)) {
       reading.whole.tremor() >= reading.whole.false_tremor()
-        or (reading.longer is some(alone) and alone.tremor() >= alone.false_tremor())
+        or (reading.short_strokes is :made_up_for(alone) and alone.tremor() >= alone.false_tremor())
     }
   }
 }
 
 // Short strokes never lower a tremor that the others name alone, nor clear a hand that they don't.
 pub proof fn short_strokes_hide_no_tremor(whole: Roughness, alone: Roughness, findings: [Finding]) {
-  spec (both, others) = (Reading { whole, longer: alone }, Reading { whole: alone })
+  spec (both, others) =
+    (Reading { whole, short_strokes: :made_up_for(alone) }, Reading { whole: alone })
   claim if clues(both, findings) returns found and clues(others, findings) returns found_alone {
     (every clue in found_alone {
       if clue is :tremor(least) {
@@ -243,7 +244,8 @@ pub fn may_be_hidden(suspect: Suspect, reading: Reading) -> Bool {
   match suspect {
     :pen => not shows_jitter(whole) and matters(whole.jitter, whole)
     :hand => not names_tremor(reading)
-      and (may_have_tremor(whole) or (reading.longer is some(alone) and may_have_tremor(alone)))
+      and (may_have_tremor(whole)
+        or (reading.short_strokes is :made_up_for(alone) and may_have_tremor(alone)))
     :settings => false
   }
 }

@@ -1,5 +1,6 @@
 // Any long, slow lines, beside any short strokes.
 import random
+import ./baseline { Baseline, is_over_a_tenth_short }
 import ./cases { Drawn, dashes, flick, laid_out, level_lines, repeated, wave, with_noise }
 import ./comparison { Side }
 import ./diagnosis { Clue, Diagnosis, clues, diagnosis_of, may_be_hidden }
@@ -9,6 +10,7 @@ import ./recording { Device }
 import ./roughness { Roughness }
 import ./session { Session, advice_for, needed_level }
 import ./smoothing { windows_ms }
+import ./wobble { wobbles }
 
 // A stroke from a steady hand or a shaky one, and from a sound pen or a noisy one.
 fn any_stroke(edit rng: random.Rng, ms: Int, speed: F64) -> Drawn {
@@ -29,7 +31,7 @@ fn any_enough(edit rng: random.Rng) -> List<Drawn> {
 // Strokes that are too short. They come to over a tenth of the ink beside those lines.
 fn any_short(edit rng: random.Rng) -> List<Drawn> {
   dash = any_stroke(edit rng, 100 + rng.below(150), any_size(edit rng, 100.0, 300.0))
-  is_short = Roughness.of_stroke(dash[0].samples).is_too_short()
+  is_short = is_over_a_tenth_short([Baseline.of(dash[0].samples, wobbles(dash[0].samples))])
   repeated(1 + rng.below(10), flick()) + repeated(if is_short { rng.below(20) } else { 0 }, dash)
 }
 
@@ -98,6 +100,8 @@ test "noise in short strokes neither hides the tremor of a longer line, nor adds
 // This jitter is over 60% of the whole wobble, but not of the longer strokes'.
 test "jitter is named as before, whatever the longer strokes give" {
   whole = Roughness { count: 900, wobble: 0.22, jitter: 0.18 }
-  expect clues(Reading { whole, longer: Roughness { count: 600, wobble: 0.5 } }, [])
-    == [Clue.tremor(0.5), :jitter(0.18)]
+  expect clues(
+    Reading { whole, short_strokes: :made_up_for(Roughness { count: 600, wobble: 0.5 }) },
+    [],
+  ) == [Clue.tremor(0.5), :jitter(0.18)]
 }

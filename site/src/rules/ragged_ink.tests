@@ -1,6 +1,7 @@
 // Each kind of ragged ink, from any pen, gets the right blame and is never called steady.
 import math { tau }
 import random
+import ./baseline { Baseline }
 import ./cases { level_lines, wave }
 import ./comparison { Change, Side, change_in }
 import ./diagnosis { Diagnosis, Suspect, clues }
@@ -8,9 +9,7 @@ import ./findings { findings_in }
 import ./helpers { Timing, any_size, on_circle, recording_of, reported, stroke_of, traced }
 import ./reading { Reading }
 import ./recording { Sample }
-import ./roughness { Roughness }
 import ./session { Session, needed_level }
-import ./slow_lines { slow_time_in }
 import ./wobble { wobbles }
 
 // How a line is drawn. Its `seed` settles its slant, its bend and how often the pen reports.
@@ -31,8 +30,8 @@ fn Hand.draw(self, seconds: F64, aside: fn(F64) -> F64) -> List<Sample> {
 }
 
 fn reading_of(strokes: [List<Sample>]) -> Reading {
-  drawn = strokes.map(samples => Roughness.of_stroke(samples))
-  Reading.of(drawn, drawn, strokes.sum(samples => slow_time_in(samples, wobbles(samples))))
+  drawn = strokes.map(samples => Baseline.of(samples, wobbles(samples)))
+  Reading.of(drawn, drawn.map(it => it.roughness))
 }
 
 fn blamed(strokes: [List<Sample>]) -> List<Suspect> {
@@ -246,7 +245,7 @@ test "a shake is never cleared for being in short strokes, nor better than one o
     expect side_of(short).figure(:tremor) is not :size(_, false)
     beside = side_of(short + [hand.draw(8.0 * seconds, _ => 0.0)])
     expect beside.figure(:tremor) is not :size(_, false)
-      or (8.0 * seconds > 2.99 and beside.diagnosis.reading.longer is not none)
+      or (8.0 * seconds > 2.99 and beside.diagnosis.reading.is_of_longer_lines())
 
     long = hand.draw(2.0, t => wave(pixels / 2.0, per_second, t))
     expect tremor_change([long], short) is :worse | :unknown

@@ -1,9 +1,9 @@
 // One take's recording, with its measurements. Each stroke is measured once, as it's added, so
 // lifting the pen stays quick however long the session gets.
+import ./baseline { Baseline }
 import ./reading { Reading }
 import ./recording { Device, Move, Recording, Sample, Stroke, Time, millisecond }
 import ./roughness { Roughness }
-import ./slow_lines { slow_time_in }
 import ./smoothing { Smoothed, smooth, windows_ms }
 import ./speed { speeds }
 import ./statistics { largest }
@@ -23,8 +23,8 @@ pub data Trial { roughness: Roughness, total_lag: Int, longest_trail: F64 }
 pub data Measures { speeds: List<F64>, wobbles: List<Wobble?> }
 
 // It has a trial for each of `windows_ms`, and a `step` in pixels if the stroke moves in whole
-// ones. `slow_time` is how many microseconds of it were measured, if it's a long, slow line.
-pub data Study { measures: Measures, trials: List<Trial>, step: F64?, slow_time: Int }
+// ones.
+pub data Study { measures: Measures, baseline: Baseline, trials: List<Trial>, step: F64? }
 
 pub fn measure(samples: [Sample]) -> Measures {
   claim result.speeds.size == samples.size and result.wobbles.size == samples.size
@@ -43,7 +43,7 @@ spec fn Study.has_lags_of(self, samples: [Sample]) -> Bool {
     and every level, tried in @trials { tried.total_lag == total_lag(samples, windows_ms[level]) }
 }
 
-fn trial(samples: [Sample], window_ms: Time) -> Trial {
+fn trial(samples: [Sample], drawn: Baseline, window_ms: Time) -> Trial {
   smoothed = smooth(samples, window_ms * millisecond)
   var longest_trail = 0.0
   for i, point in smoothed {
@@ -51,7 +51,11 @@ fn trial(samples: [Sample], window_ms: Time) -> Trial {
   }
 
   Trial {
-    roughness: roughness_left(smoothed, window_ms * millisecond),
+    roughness: if window_ms == 0 {
+      drawn.roughness
+    } else {
+      roughness_left(smoothed, window_ms * millisecond)
+    },
     total_lag: smoothed.sum(point => point.lag),
     longest_trail,
   }
@@ -62,9 +66,9 @@ fn trial(samples: [Sample], window_ms: Time) -> Trial {
 fn roughness_left(smoothed: [Smoothed], window: Time) -> Roughness {
   duration = smoothed[smoothed.size - 1].sample.time - smoothed[0].sample.time
   has_spares = 2 * duration <= min(window / 2, widest_spacing) * (smoothed.size - 1)
-  stride = if window > 0 and has_spares { 2 } else { 1 }
+  stride = if has_spares { 2 } else { 1 }
   taken = List.filled_by(smoothed.size.ceil_div(stride), i => smoothed[i * stride].sample)
-  roughness = Roughness.of_stroke(taken)
+  roughness = Roughness.of(wobbles(taken))
   Roughness { ..roughness, count: roughness.count * stride }
 }
 
@@ -129,9 +133,11 @@ fn study(samples: [Sample]) -> Study {
     if result.trials[level - 1].roughness.count > 0 { result.trials[level].roughness.count > 0 }
   }
 
+  measures = measure(samples)
+  baseline = Baseline.of(samples, measures.wobbles)
   var trials = List<Trial>()
   for window_ms in windows_ms {
-    var tried = trial(samples, window_ms)
+    var tried = trial(samples, baseline, window_ms)
 
     // Smoothing can shrink a short mark, or spread thrown samples into corners, until little of it
     // can be judged. That doesn't make it steady.
@@ -142,10 +148,7 @@ fn study(samples: [Sample]) -> Study {
     trials.push(tried)
   }
 
-  measures = measure(samples)
-  is_judged = trials[0].roughness.count > 0
-  slow_time = if is_judged { slow_time_in(samples, measures.wobbles) } else { 0 }
-  Study { measures, trials, step: sure_step_of(samples), slow_time }
+  Study { measures, baseline, trials, step: sure_step_of(samples) }
 }
 
 // What one setting does to each of one device's strokes.
@@ -181,34 +184,25 @@ pub fn Session.reading_of(self, device: Device, level: Int = 0) -> Reading {
   spec own = @strokes_of(device)
   claim identical(
     result,
-    Reading.of(
-      tried_on(own, 0).map(it => it.roughness),
-      tried_on(own, level).map(it => it.roughness),
-      slow_time_among(own),
-    ),
+    Reading.of(baselines_among(own), tried_on(own, level).map(it => it.roughness)),
   )
 
-  Reading.of(
-    @trials_of(device, 0).map(tried => tried.roughness),
-    @trials_of(device, level).map(tried => tried.roughness),
-    @slow_time_of(device),
-  )
+  Reading.of(@baselines_of(device), @trials_of(device, level).map(tried => tried.roughness))
 }
 
-// How many microseconds of one device's long, slow lines could be measured.
-pub fn Session.slow_time_of(self, device: Device) -> Int {
-  claim result == slow_time_among(@strokes_of(device))
+pub fn Session.baselines_of(self, device: Device) -> List<Baseline> {
+  claim identical(result, baselines_among(@strokes_of(device)))
 
-  var time = 0
+  var own = List<Baseline>()
   for i, stroke in @recording.strokes {
-    if stroke.device == device { time += @studies[i].slow_time }
+    if stroke.device == device { own.push(@studies[i].baseline) }
   }
 
-  time
+  own
 }
 
-spec fn slow_time_among(strokes: [Stroke]) -> Int {
-  strokes.sum(stroke => study(stroke.from_zero()).slow_time)
+spec fn baselines_among(strokes: [Stroke]) -> [Baseline] {
+  strokes.map(stroke => study(stroke.from_zero()).baseline)
 }
 
 // The size of one device's steps in pixels, if most of its measured ink moves in whole ones. They
@@ -217,7 +211,7 @@ pub fn Session.step_of(self, device: Device) -> F64? {
   var measured = 0, stepped = 0, squares = 0.0
   for i, stroke in @recording.strokes {
     if stroke.device != device { continue }
-    count = @studies[i].trials[0].roughness.count
+    count = @studies[i].baseline.roughness.count
     measured += count
     step = @studies[i].step else continue
     stepped += count
@@ -232,8 +226,7 @@ pub fn Session.step_of(self, device: Device) -> F64? {
 pub data Outcome { key window_ms: Time, reading: Reading, lag_ms: F64, trail: F64 }
 
 pub fn Outcome.is_steady(self) -> Bool {
-  @reading.whole.wobble <= steady_wobble
-    and (@reading.longer else @reading.whole).wobble <= steady_wobble
+  @reading.whole.wobble <= steady_wobble and @reading.longer().wobble <= steady_wobble
 }
 
 // What each setting does to one device's strokes, which is what its advice goes by.
@@ -306,7 +299,7 @@ fn Session.roughest_at(self, level: Int) -> Reading {
   var roughest = Reading { whole: Roughness {} }
   for device in Device.all {
     own = @reading_of(device, level: level)
-    if own.whole.count > 0 and own.wobble() >= roughest.wobble() { roughest = own }
+    if own.is_measured() and own.wobble() >= roughest.wobble() { roughest = own }
   }
 
   roughest
@@ -330,7 +323,8 @@ pub fn needed_level(outcomes: [Outcome]) -> Int? {
   // Neither short strokes nor longer ones can make a setting seem to steady the others.
   claim if result is some(level) {
     reading = outcomes[level].reading
-    reading.whole.wobble <= 0.2 and if reading.longer is some(alone) { alone.wobble <= 0.2 }
+    reading.whole.wobble <= 0.2
+      and if reading.short_strokes is :made_up_for(alone) { alone.wobble <= 0.2 }
   }
 
   outcomes.find_where(outcome => outcome.is_steady())
@@ -356,7 +350,7 @@ pub fn advice_for(outcomes: [Outcome]) -> Advice {
   claim if result == :already_steady { needed_level(outcomes) == 0 }
   claim if result is :steadied_by(level) | :at_least(level) { needed_level(outcomes) == level }
 
-  if outcomes[0].reading.whole.count == 0 { return :nothing_to_measure }
+  if not outcomes[0].reading.is_measured() { return :nothing_to_measure }
   is_too_short = outcomes[0].reading.is_too_short()
   match needed_level(outcomes) {
     some(0) => if is_too_short { :too_short } else { :already_steady }

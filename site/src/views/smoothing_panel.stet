@@ -35,7 +35,7 @@ pub view SmoothingPanel() {
         <dd>
           {amount(
             :wobble,
-            if @chosen.reading.whole.count > 0 { @chosen.reading.wobble() } else { none },
+            if @chosen.reading.is_measured() { @chosen.reading.wobble() } else { none },
           )}
         </dd>
       </div>
@@ -50,7 +50,7 @@ pub view SmoothingPanel() {
 
 // A sentence for each kind of device that has something to judge.
 pub view Advice() {
-  live judged = desk.devices.filter(device => desk.session.reading_of(device).whole.count > 0)
+  live judged = desk.devices.filter(device => desk.session.reading_of(device).is_measured())
 
   if @judged.is_empty() {
     <div class="advice"><p>"Draw a long, slow line to see what smoothing it needs."</p></div>
@@ -64,7 +64,7 @@ view DeviceAdvice(device: Device) {
   live advice = advice_for(@outcomes)
 
   // Strokes that are too short aren't spoken for.
-  live is_of_longer_lines = @outcomes[0].reading.longer is not none
+  live is_of_longer_lines = @outcomes[0].reading.is_of_longer_lines()
   live lines = if @is_of_longer_lines { "your longer lines" } else { "these lines" }
 
   <div class="advice">

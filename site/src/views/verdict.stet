@@ -54,8 +54,8 @@ table mark_for(clue: Clue) -> Kind? {
 
 // Finding nothing only clears a suspect if there was something to measure.
 fn all_clear(suspect: Suspect, evidence: [Diagnosis]) -> Str {
-  is_measured = evidence.any(it => it.reading.whole.count > 0)
-  is_of_longer_lines = evidence.any(it => it.reading.longer is not none)
+  is_measured = evidence.any(it => it.reading.is_measured())
+  is_of_longer_lines = evidence.any(it => it.reading.is_of_longer_lines())
   match suspect {
     :settings if desk.sensing.is_empty() => "No pressure was reported, so there's none to judge. If you drew with a pen, check its driver."
     :settings => "Pressure never sticks at its ceiling."
