@@ -22,5 +22,3 @@ pub fn Baseline.of(samples: [Sample], wobbles: [Wobble?]) -> Baseline {
 pub fn is_over_a_tenth_short(strokes: [Baseline]) -> Bool {
   10.0 * strokes.sum(it => it.short_length) > strokes.sum(it => it.roughness.length)
 }
-
-pub fn slow_time_among(strokes: [Baseline]) -> Int { strokes.sum(it => it.slow_time) }

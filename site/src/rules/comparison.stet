@@ -1,7 +1,7 @@
 // Whether a change helped. Each side is one device's strokes in one take, and less is better.
 import fields
-import ./baseline { is_over_a_tenth_short, slow_time_among }
-import ./diagnosis { Diagnosis, Suspect, diagnosis_of, may_be_hidden, tremor_in }
+import ./baseline { is_over_a_tenth_short }
+import ./diagnosis { Diagnosis, Suspect, diagnosis_of, may_be_hidden }
 import ./findings { Finding, Kind }
 import ./lines { Share }
 import ./pressure { has_pressure }
@@ -42,9 +42,9 @@ pub fn Side.of(session: Session, findings: [Finding], device: Device) -> Side {
   }
 }
 
-fn Side.tremor(self) -> F64 { tremor_in(@diagnosis.reading) }
+fn Side.tremor(self) -> F64 { @diagnosis.reading.tremor() }
 
-fn Side.jitter(self) -> F64 { @diagnosis.reading.whole.jitter }
+fn Side.jitter(self) -> F64 { @diagnosis.reading.jitter() }
 
 // What one side shows of one trouble. A share that `is_telling` can be compared.
 pub type Figure =
@@ -245,7 +245,7 @@ pub proof fn swapping_only_swaps_better_and_worse(trouble: Trouble, one: Side, o
 // short, however many are. With less, it's never called steady if over a tenth is short.
 pub proof fn enough_gets_an_answer(session: Session, findings: [Finding], device: Device) {
   spec drawn = session.baselines_of(device)
-  spec has_enough = slow_time_among(drawn) >= 3_000_000
+  spec has_enough = drawn.sum(it => it.slow_time) >= 3_000_000
   claim if Side.of(session, findings, device) returns side {
     reading = side.diagnosis.reading
     reading.is_too_short() == (is_over_a_tenth_short(drawn) and not has_enough)

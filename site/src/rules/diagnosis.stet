@@ -6,17 +6,10 @@ import ./pressure { has_pressure, nearly_full }
 import ./reading { Reading }
 import ./recording { Device, Pressure, Recording }
 import ./roughness { Roughness }
-import ./session { Session, steady_wobble }
+import ./session { Session }
 
 // A line that breaks at less than this was hardly touching, so the pen itself may be sound.
 pub const feather_light = 1_200
-
-// Tremor and jitter may each be slight, and add up to a ragged line. Then each counts if it's at
-// least this share of the wobble, as one of them always is.
-const blamed_share = 0.6
-
-// Jitter that could read as a tremor of over this many pixels can also mask one.
-const masking_tremor = 0.3
 
 // A fault that's in at most one of this many lines comes only now and then.
 const rarity = 12
@@ -147,37 +140,10 @@ pub proof fn no_pressure_no_blame(session: Session, device: Device) {
 
 fn wobble_clues(reading: Reading) -> List<Clue> {
   var found = List<Clue>()
-  if names_tremor(reading) { found.push(:tremor(tremor_in(reading))) }
-  if shows_jitter(reading.whole) { found.push(:jitter(reading.whole.jitter)) }
+  if reading.names_tremor() { found.push(:tremor(reading.tremor())) }
+  if reading.names_jitter() { found.push(:jitter(reading.jitter())) }
   found
 }
-
-fn names_tremor(reading: Reading) -> Bool {
-  shows_tremor(reading.whole)
-    or (reading.short_strokes is :made_up_for(alone) and shows_tremor(alone))
-}
-
-// Short strokes can raise a tremor, though not by a reading that their jitter could have made.
-pub fn tremor_in(reading: Reading) -> F64 {
-  claim if not reading.is_of_longer_lines() { identical(result, reading.whole.tremor()) }
-  claim if reading.short_strokes is :made_up_for(alone) { not (result < alone.tremor()) }
-
-  (whole, alone) = (reading.whole, reading.longer())
-  is_raised = whole.tremor() > alone.tremor() and (shows_tremor(whole) or not shows_tremor(alone))
-  if is_raised { whole.tremor() } else { alone.tremor() }
-}
-
-// Whether this much tremor or jitter is worth naming.
-fn matters(size: F64, roughness: Roughness) -> Bool {
-  roughness.wobble > steady_wobble
-    and (size > steady_wobble or size >= blamed_share * roughness.wobble)
-}
-
-fn shows_tremor(roughness: Roughness) -> Bool {
-  matters(roughness.tremor(), roughness) and roughness.tremor() >= roughness.false_tremor()
-}
-
-fn shows_jitter(roughness: Roughness) -> Bool { matters(roughness.sure_jitter(), roughness) }
 
 // Tremor or jitter of over 0.2 px in a ragged line is never cleared, whatever the other one is.
 // It's named unless the other could have made it, and then its card says that it may be hidden.
@@ -240,22 +206,11 @@ pub proof fn short_strokes_hide_no_tremor(whole: Roughness, alone: Roughness, fi
 
 // Whether the hand's tremor, or the device's jitter, can be neither named nor ruled out.
 pub fn may_be_hidden(suspect: Suspect, reading: Reading) -> Bool {
-  whole = reading.whole
   match suspect {
-    :pen => not shows_jitter(whole) and matters(whole.jitter, whole)
-    :hand => not names_tremor(reading)
-      and (may_have_tremor(whole)
-        or (reading.short_strokes is :made_up_for(alone) and may_have_tremor(alone)))
+    :hand => reading.may_have_hidden_tremor()
+    :pen => reading.may_have_hidden_jitter()
     :settings => false
   }
-}
-
-// Jitter that's in doubt may itself be a shake.
-fn may_have_tremor(roughness: Roughness) -> Bool {
-  roughness.wobble > steady_wobble
-    and (matters(roughness.tremor(), roughness)
-      or roughness.false_tremor() > masking_tremor
-      or not shows_jitter(roughness))
 }
 
 fn finding_clues(findings: [Finding]) -> List<Clue> {

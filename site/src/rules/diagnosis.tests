@@ -5,6 +5,7 @@ import ./helpers {
   Timing, along, any_size, long_line, on_circle, pressed, recording_of, reported, stroke_of, traced,
 }
 import ./recording { Sample, Stroke }
+import ./roughness { steady_wobble }
 import ./session { Session }
 import ./wobble { wobbles }
 
@@ -205,7 +206,7 @@ test "a slow shake isn't cleared beside a jittery pen" {
   var rng = random.new(1)
   samples = traced(3000, t => (150.0 * t, 2.0 * (4.0 * tau * t).sin() + 0.8 * rng.normal()))
   measured = Roughness.of(wobbles(samples))
-  expect shows_tremor(measured) or may_be_hidden(:hand, Reading { whole: measured })
+  expect measured.shows_tremor() or may_be_hidden(:hand, Reading { whole: measured })
 }
 
 test "a long line gets the same verdict for any draw of its noise" (seed: u32) {
@@ -235,7 +236,7 @@ test "many short lines show a tremor that one of them can't" {
 test "a short burst of noise among clean lines isn't a tremor" {
   var rng = random.new(each(1..=500))
   burst = Roughness.of(wobbles(traced(200, t => (400.0 * t, 2.0 * rng.normal()))))
-  expect not shows_tremor(Roughness.overall([burst, Roughness { count: 700 }]))
+  expect not Roughness.overall([burst, Roughness { count: 700 }]).shows_tremor()
 }
 
 // A line or a wide arc at any slant, as a mouse reports it. It shakes by some steps to each side.

@@ -1,7 +1,7 @@
 // What one device's strokes in one take show, given that some may be too short to measure.
-import ./baseline { Baseline, is_over_a_tenth_short, slow_time_among }
+import ./baseline { Baseline, is_over_a_tenth_short }
 import ./recording { second }
-import ./roughness { Roughness }
+import ./roughness { Roughness, steady_wobble }
 
 // A device has enough once this much of its long, slow lines could be measured.
 const enough_time = 3 * second
@@ -10,7 +10,9 @@ const enough_time = 3 * second
 // them, and `longer` is then what the strokes that aren't too short give alone.
 pub type ShortStrokes = few | too_many | made_up_for(longer: Roughness)
 
-// `whole` is of all the strokes.
+// `whole` is of all the strokes. The methods below weigh that against the longer ones, so that
+// short strokes can raise the wobble and the tremor, but never lower them. Only claims and tests
+// look inside.
 pub data Reading { whole: Roughness, short_strokes: ShortStrokes = :few }
 
 // Each stroke was `drawn` one way, and is `left` with some roughness by a setting. Which are short
@@ -20,11 +22,13 @@ pub fn Reading.of(drawn: [Baseline], left: [Roughness]) -> Reading {
   claim identical(result.whole, Roughness.overall(left))
   claim (result.short_strokes is :few) == not is_over_a_tenth_short(drawn)
   claim (result.short_strokes is :made_up_for(_))
-    == (slow_time_among(drawn) >= 3_000_000 and is_over_a_tenth_short(drawn))
+    == (drawn.sum(it => it.slow_time) >= 3_000_000 and is_over_a_tenth_short(drawn))
 
   whole = Roughness.overall(left)
   if not is_over_a_tenth_short(drawn) { return Reading { whole } }
-  if slow_time_among(drawn) < enough_time { return Reading { whole, short_strokes: :too_many } }
+  if drawn.sum(it => it.slow_time) < enough_time {
+    return Reading { whole, short_strokes: :too_many }
+  }
 
   var others = List<Roughness>()
   for i, stroke in drawn {
@@ -44,12 +48,44 @@ pub fn Reading.is_too_short(self) -> Bool { @short_strokes is :too_many }
 pub fn Reading.is_of_longer_lines(self) -> Bool { @short_strokes is :made_up_for(_) }
 
 // It's the whole, unless the longer strokes are read apart.
-pub fn Reading.longer(self) -> Roughness {
+fn Reading.longer(self) -> Roughness {
   if @short_strokes is :made_up_for(longer) { longer } else { @whole }
 }
 
-// Short strokes can raise it, but not lower it.
 pub fn Reading.wobble(self) -> F64 { max(@whole.wobble, @longer().wobble) }
+
+pub fn Reading.is_steady(self) -> Bool {
+  @whole.wobble <= steady_wobble and @longer().wobble <= steady_wobble
+}
+
+// A tremor that short strokes' jitter could have made doesn't replace one that the others name.
+pub fn Reading.tremor(self) -> F64 {
+  claim if @short_strokes is :made_up_for(alone) {
+    not (result < alone.tremor())
+  } else {
+    identical(result, @whole.tremor())
+  }
+
+  longer = @longer()
+  is_raised =
+    @whole.tremor() > longer.tremor() and (@whole.shows_tremor() or not longer.shows_tremor())
+  if is_raised { @whole.tremor() } else { longer.tremor() }
+}
+
+pub fn Reading.names_tremor(self) -> Bool { @whole.shows_tremor() or @longer().shows_tremor() }
+
+pub fn Reading.may_have_hidden_tremor(self) -> Bool {
+  not @names_tremor() and (@whole.may_have_tremor() or @longer().may_have_tremor())
+}
 
 // The most jitter that a tremor could be hiding behind.
 pub fn Reading.most_jitter(self) -> F64 { max(@whole.jitter, @longer().jitter) }
+
+// Short strokes don't hide jitter, so these three go by all of the ink.
+pub fn Reading.jitter(self) -> F64 { @whole.jitter }
+
+pub fn Reading.names_jitter(self) -> Bool { @whole.shows_jitter() }
+
+pub fn Reading.may_have_hidden_jitter(self) -> Bool {
+  not @names_jitter() and @whole.may_have_jitter()
+}

@@ -5,6 +5,16 @@ import ./shares { root_mean_square, rougher_shares }
 import ./statistics { rest_of }
 import ./wobble { Wobble }
 
+// A line that typically strays by no more pixels than this looks clean.
+pub const steady_wobble = 0.2
+
+// Tremor and jitter may each be slight, and add up to a ragged line. Then each counts if it's at
+// least this share of the wobble, as one of them always is.
+const blamed_share = 0.6
+
+// Jitter that could read as a tremor of over this many pixels can also mask one.
+const masking_tremor = 0.3
+
 // Noise that isn't bell-shaped can read as a tremor of this share of its jitter.
 const shapeless_share = 0.75
 
@@ -75,3 +85,21 @@ pub fn Roughness.sure_jitter(self) -> F64 { rest_of(@jitter, @doubtful_jitter) }
 
 // The most tremor that the jitter alone could have made.
 pub fn Roughness.false_tremor(self) -> F64 { max(shapeless_share * @jitter, @chance_tremor) }
+
+fn Roughness.is_worth_naming(self, size: F64) -> Bool {
+  @wobble > steady_wobble and (size > steady_wobble or size >= blamed_share * @wobble)
+}
+
+pub fn Roughness.shows_tremor(self) -> Bool {
+  @is_worth_naming(@tremor()) and @tremor() >= @false_tremor()
+}
+
+pub fn Roughness.shows_jitter(self) -> Bool { @is_worth_naming(@sure_jitter()) }
+
+// Jitter that's in doubt may itself be a shake.
+pub fn Roughness.may_have_tremor(self) -> Bool {
+  @wobble > steady_wobble
+    and (@is_worth_naming(@tremor()) or @false_tremor() > masking_tremor or not @shows_jitter())
+}
+
+pub fn Roughness.may_have_jitter(self) -> Bool { @is_worth_naming(@jitter) }

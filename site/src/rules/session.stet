@@ -10,9 +10,6 @@ import ./statistics { largest }
 import ./steps { sure_step_of }
 import ./wobble { Wobble, wobbles }
 
-// A line that typically strays by no more pixels than this looks clean.
-pub const steady_wobble = 0.2
-
 // Samples this far apart still show the quickest shake.
 const widest_spacing = 17 * millisecond
 
@@ -225,10 +222,6 @@ pub fn Session.step_of(self, device: Device) -> F64? {
 // average, and `trail` is the most that it's behind, in pixels.
 pub data Outcome { key window_ms: Time, reading: Reading, lag_ms: F64, trail: F64 }
 
-pub fn Outcome.is_steady(self) -> Bool {
-  @reading.whole.wobble <= steady_wobble and @reading.longer().wobble <= steady_wobble
-}
-
 // What each setting does to one device's strokes, which is what its advice goes by.
 pub fn Session.outcomes_of(self, device: Device) -> List<Outcome> {
   // No other device's strokes have any part in the wobble that's left, or in the lag.
@@ -317,8 +310,8 @@ fn Session.lag_at(self, level: Int) -> Int {
 
 // The lightest setting that leaves the line steady, if any does.
 pub fn needed_level(outcomes: [Outcome]) -> Int? {
-  claim if result is some(level) { outcomes[level].is_steady() }
-  claim every outcome in outcomes[..result else outcomes.size] { not outcome.is_steady() }
+  claim if result is some(level) { outcomes[level].reading.is_steady() }
+  claim every outcome in outcomes[..result else outcomes.size] { not outcome.reading.is_steady() }
 
   // Neither short strokes nor longer ones can make a setting seem to steady the others.
   claim if result is some(level) {
@@ -327,7 +320,7 @@ pub fn needed_level(outcomes: [Outcome]) -> Int? {
       and if reading.short_strokes is :made_up_for(alone) { alone.wobble <= 0.2 }
   }
 
-  outcomes.find_where(outcome => outcome.is_steady())
+  outcomes.find_where(outcome => outcome.reading.is_steady())
 }
 
 // What to say of some outcomes. Short strokes may need more than `at_least` says.

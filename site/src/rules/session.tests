@@ -1,6 +1,5 @@
 import math { tau }
 import random
-import ./baseline { slow_time_among }
 import ./cases { Drawn, dot, flick, in_steps, laid_out, plain, repeated, sloped }
 import ./findings { findings_in }
 import ./geometry { Point }
@@ -111,8 +110,9 @@ test "one device's outcomes are the session's" {
 test "each device's long, slow lines are added up apart" {
   lines = repeated(2, plain()) + [plain(device: :touch), flick(), dot()]
   session = Session.of(recording_of(laid_out(lines)))
-  expect Device.all.map(device => slow_time_among(session.baselines_of(device)) / millisecond)
-    == [4000, 0, 2000]
+  expect Device.all.map(
+    device => session.baselines_of(device).sum(it => it.slow_time) / millisecond
+  ) == [4000, 0, 2000]
 }
 
 fn step_in(lines: [Drawn], device: Device = :pen) -> F64? {

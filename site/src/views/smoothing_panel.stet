@@ -1,6 +1,7 @@
 // How much smoothing the session needs, and what each setting costs.
 import ../rules/recording { Device }
-import ../rules/session { Outcome, advice_for, steady_wobble }
+import ../rules/roughness { steady_wobble }
+import ../rules/session { Outcome, advice_for }
 import ../rules/statistics { largest }
 import ../state/desk
 import ../state/preview
@@ -122,7 +123,7 @@ view Chart() {
       for level, outcome in desk.outcomes {
         <button
           class="plain"
-          class.enough={outcome.is_steady() and not @is_too_short}
+          class.enough={outcome.reading.is_steady() and not @is_too_short}
           aria-label="Smooth over {outcome.window_ms} ms"
           aria-pressed={preview.level == level}
           tabindex="-1"
