@@ -6,7 +6,7 @@ import ./findings { Finding, Kind }
 import ./lines { Share }
 import ./pressure { has_pressure }
 import ./recording { Device }
-import ./session { Session, advice_for }
+import ./analysis { Analysis, advice_for }
 
 const changed_size = 0.75
 const fewest_lines = 3
@@ -34,11 +34,11 @@ pub Change is fields.Fields
 // `step` is in pixels, if the side moves in whole ones.
 pub data Side { diagnosis: Diagnosis, has_pressure: Bool, step: F64? }
 
-pub fn Side.of(session: Session, findings: [Finding], device: Device) -> Side {
+pub fn Side.of(analysis: Analysis, findings: [Finding], device: Device) -> Side {
   Side {
-    diagnosis: diagnosis_of(session, findings, device),
-    has_pressure: has_pressure(session.recording, device),
-    step: session.step_of(device),
+    diagnosis: diagnosis_of(analysis, findings, device),
+    has_pressure: has_pressure(analysis.recording, device),
+    step: analysis.step_of(device),
   }
 }
 
@@ -243,16 +243,16 @@ pub proof fn swapping_only_swaps_better_and_worse(trouble: Trouble, one: Side, o
 
 // Once 3 s of a device's long, slow lines were measured, nothing says that its strokes are too
 // short, however many are. With less, it's never called steady if over a tenth is short.
-pub proof fn enough_gets_an_answer(session: Session, findings: [Finding], device: Device) {
-  spec drawn = session.baselines_of(device)
+pub proof fn enough_gets_an_answer(analysis: Analysis, findings: [Finding], device: Device) {
+  spec drawn = analysis.baselines_of(device)
   spec has_enough = drawn.sum(it => it.slow_time) >= 3_000_000
-  claim if Side.of(session, findings, device) returns side {
+  claim if Side.of(analysis, findings, device) returns side {
     reading = side.diagnosis.reading
     reading.is_too_short() == (is_over_a_tenth_short(drawn) and not has_enough)
       and if has_enough { side.figure(:tremor) is not :too_short }
   }
 
-  claim if session.outcomes_of(device) returns outcomes {
+  claim if analysis.outcomes_of(device) returns outcomes {
     if has_enough {
       advice_for(outcomes) is not (:too_short | :at_least(_))
     } else if is_over_a_tenth_short(drawn) {

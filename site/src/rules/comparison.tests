@@ -13,7 +13,7 @@ import ./roughness { Roughness }
 // Two takes from a pen.
 fn sides_of(before: List<Drawn>, after: List<Drawn>) -> List<Side> {
   takes_of([before, after]).all.map(one => {
-    Side.of(one.session, findings_in(one.session.recording), :pen)
+    Side.of(one.analysis, findings_in(one.analysis.recording), :pen)
   })
 }
 

@@ -6,7 +6,7 @@ import ./pressure { has_pressure, nearly_full }
 import ./reading { Reading }
 import ./recording { Device, Pressure, Recording }
 import ./roughness { Roughness }
-import ./session { Session }
+import ./analysis { Analysis }
 
 // A line that breaks at less than this was hardly touching, so the pen itself may be sound.
 pub const feather_light = 1_200
@@ -90,10 +90,12 @@ pub fn badge_for(suspect: Suspect, evidence: [Diagnosis]) -> Badge {
 }
 
 // Each device is judged by its own strokes, so that a mouse's faults aren't put down to a pen.
-pub fn diagnosis_of(session: Session, findings: [Finding], device: Device) -> Diagnosis {
-  reading = session.reading_of(device)
-  own = findings.filter(finding => session.recording.strokes[finding.first.stroke].device == device)
-  lines = lines_in(session.recording, findings).filter(line => line.device == device)
+pub fn diagnosis_of(analysis: Analysis, findings: [Finding], device: Device) -> Diagnosis {
+  reading = analysis.reading_of(device)
+  own = findings.filter(
+    finding => analysis.recording.strokes[finding.first.stroke].device == device
+  )
+  lines = lines_in(analysis.recording, findings).filter(line => line.device == device)
   Diagnosis { device, reading, clues: clues(reading, own), lines }
 }
 
@@ -125,14 +127,14 @@ spec fn rests_on_pressure(finding: Finding) -> Bool {
 
 // A device without pressure gets no finding about it, and no advice to change its settings,
 // whatever else drew beside it.
-pub proof fn no_pressure_no_blame(session: Session, device: Device) {
-  require not has_pressure(session.recording, device)
-  claim if findings_in(session.recording) returns findings {
+pub proof fn no_pressure_no_blame(analysis: Analysis, device: Device) {
+  require not has_pressure(analysis.recording, device)
+  claim if findings_in(analysis.recording) returns findings {
     (every finding in findings {
-      session.recording.strokes[finding.first.stroke].device != device
+      analysis.recording.strokes[finding.first.stroke].device != device
         or not rests_on_pressure(finding)
     })
-      and if diagnosis_of(session, findings, device) returns found {
+      and if diagnosis_of(analysis, findings, device) returns found {
         found.clues.all(clue => clue.suspect() != :settings)
       }
   }

@@ -6,7 +6,7 @@ import ./helpers {
 }
 import ./recording { Sample, Stroke }
 import ./roughness { steady_wobble }
-import ./session { Session }
+import ./analysis { Analysis }
 import ./wobble { wobbles }
 
 fn clues_in(strokes: List<List<Sample>>) -> List<Clue> {
@@ -39,8 +39,8 @@ test "a ceiling below full pressure is told apart" {
 
 // All that the page would say of one stroke.
 fn diagnose(samples: [Sample]) -> List<Clue> {
-  session = Session.of(recording_of([stroke_of(samples)]))
-  clues(session.outcomes()[0].reading, findings_in(session.recording))
+  analysis = Analysis.of(recording_of([stroke_of(samples)]))
+  clues(analysis.outcomes()[0].reading, findings_in(analysis.recording))
 }
 
 fn has_tremor(samples: [Sample]) -> Bool { diagnose(samples).any(clue => clue is :tremor(_)) }
@@ -153,8 +153,8 @@ fn ragged(
 }
 
 fn wobble_suspects(strokes: [Stroke]) -> List<Suspect> {
-  session = Session.of(recording_of(strokes))
-  diagnosis_of(session, [], :pen).clues.map(clue => clue.suspect())
+  analysis = Analysis.of(recording_of(strokes))
+  diagnosis_of(analysis, [], :pen).clues.map(clue => clue.suspect())
 }
 
 test "a sound pen is never blamed for a shaky hand" (seed: u32, timing: Timing) {

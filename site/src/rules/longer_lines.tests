@@ -8,7 +8,7 @@ import ./helpers { any_size, recording_of, stroke_of }
 import ./reading { Reading }
 import ./recording { Device }
 import ./roughness { Roughness }
-import ./session { Session, advice_for, needed_level }
+import ./analysis { Analysis, advice_for, needed_level }
 import ./smoothing { windows_ms }
 import ./wobble { wobbles }
 
@@ -35,15 +35,15 @@ fn any_short(edit rng: random.Rng) -> List<Drawn> {
   repeated(1 + rng.below(10), flick()) + repeated(if is_short { rng.below(20) } else { 0 }, dash)
 }
 
-fn session_of(lines: [Drawn]) -> Session { Session.of(recording_of(laid_out(lines))) }
+fn analysis_of(lines: [Drawn]) -> Analysis { Analysis.of(recording_of(laid_out(lines))) }
 
 // It's 0 if none is named.
 fn named_tremor(found: Diagnosis) -> F64 {
   found.clues.sum(clue => if clue is :tremor(pixels) { pixels } else { 0.0 })
 }
 
-fn level_for(session: Session) -> Int {
-  needed_level(session.outcomes_of(:pen)) else windows_ms.size
+fn level_for(analysis: Analysis) -> Int {
+  needed_level(analysis.outcomes_of(:pen)) else windows_ms.size
 }
 
 test "beside enough lines, short strokes never lower the tremor or the advised setting" (
@@ -51,16 +51,16 @@ test "beside enough lines, short strokes never lower the tremor or the advised s
 ) {
   var rng = random.new(seed)
   lines = any_enough(edit rng)
-  (alone, both) = (session_of(lines), session_of(lines + any_short(edit rng)))
+  (alone, both) = (analysis_of(lines), analysis_of(lines + any_short(edit rng)))
   expect named_tremor(diagnosis_of(both, [], :pen)) >= named_tremor(diagnosis_of(alone, [], :pen))
   expect level_for(both) >= level_for(alone)
 }
 
 test "nor does any number of them make anything say too short" (seed: u32) {
   var rng = random.new(seed)
-  session = session_of(any_enough(edit rng) + any_short(edit rng))
-  expect Side.of(session, [], :pen).figure(:tremor) is :size(_, _) | :may_be_hidden
-  expect advice_for(session.outcomes_of(:pen)) is :already_steady | :steadied_by(_) | :never_steady
+  analysis = analysis_of(any_enough(edit rng) + any_short(edit rng))
+  expect Side.of(analysis, [], :pen).figure(:tremor) is :size(_, _) | :may_be_hidden
+  expect advice_for(analysis.outcomes_of(:pen)) is :already_steady | :steadied_by(_) | :never_steady
 }
 
 test "beside under 3 s of its own lines they're too short, whatever another device drew" (
@@ -71,28 +71,28 @@ test "beside under 3 s of its own lines they're too short, whatever another devi
   device = [Device.mouse, :touch][rng.below(2)]
   others: List<Drawn> =
     any_enough(edit rng).map(line => [stroke_of(line[0].samples, device: device)])
-  session = session_of(others + [own] + any_short(edit rng))
-  expect Side.of(session, [], :pen).figure(:tremor) is :too_short | :nothing_to_measure
-  expect advice_for(session.outcomes_of(:pen)) is not (:already_steady | :steadied_by(_))
+  analysis = analysis_of(others + [own] + any_short(edit rng))
+  expect Side.of(analysis, [], :pen).figure(:tremor) is :too_short | :nothing_to_measure
+  expect advice_for(analysis.outcomes_of(:pen)) is not (:already_steady | :steadied_by(_))
 }
 
 test "a slight shake still needs its smoothing, beside any number of flicks" {
   line = level_lines(4000, t => wave(0.5, 8.0, t), count: 1)
-  expect windows_ms[level_for(session_of(line + repeated(each(0, 6, 60), flick())))] == 80
+  expect windows_ms[level_for(analysis_of(line + repeated(each(0, 6, 60), flick())))] == 80
 }
 
 test "flicks don't clear a hand whose lines are too noisy to tell" {
   line = with_noise(level_lines(4000, _ => 0.0, count: 1), 0.8)
-  found = diagnosis_of(session_of(line + repeated(60, flick())), [], :pen)
+  found = diagnosis_of(analysis_of(line + repeated(60, flick())), [], :pen)
   expect not may_be_hidden(:hand, Reading { whole: found.reading.whole })
   expect may_be_hidden(:hand, found.reading)
 }
 
 test "noise in short strokes neither hides the tremor of a longer line, nor adds to it" {
   line = level_lines(4000, t => wave(0.5, 8.0, t), count: 1)
-  found = diagnosis_of(session_of(line + with_noise(dashes(_ => 0.0), 2.0)), [], :pen)
+  found = diagnosis_of(analysis_of(line + with_noise(dashes(_ => 0.0), 2.0)), [], :pen)
   expect found.clues == [
-    Clue.tremor(named_tremor(diagnosis_of(session_of(line), [], :pen))),
+    Clue.tremor(named_tremor(diagnosis_of(analysis_of(line), [], :pen))),
     :jitter(found.reading.whole.jitter),
   ]
 }

@@ -9,7 +9,7 @@ import ./findings { findings_in }
 import ./helpers { Timing, any_size, on_circle, recording_of, reported, stroke_of, traced }
 import ./reading { Reading }
 import ./recording { Sample }
-import ./session { Session, needed_level }
+import ./analysis { Analysis, needed_level }
 import ./wobble { wobbles }
 
 // How a line is drawn. Its `seed` settles its slant, its bend and how often the pen reports.
@@ -108,7 +108,7 @@ fn Hand.draw_with_burst(self, start: F64, aside: fn(F64) -> F64) -> List<Sample>
 }
 
 fn needs_smoothing(samples: [Sample]) -> Bool {
-  needed_level(Session.of(recording_of([stroke_of(samples)])).outcomes()) != 0
+  needed_level(Analysis.of(recording_of([stroke_of(samples)])).outcomes()) != 0
 }
 
 test "a shake in any fifth of a line is the hand's, and needs smoothing" (

@@ -25,7 +25,7 @@ fn without(take takes: Takes, number: Int, strokes: [Int]) -> Takes {
 
 // When each take's strokes start, in milliseconds.
 fn starts(takes: Takes) -> List<List<Int>> {
-  takes.all.map(one => one.session.recording.strokes.map(stroke => stroke.start() / millisecond))
+  takes.all.map(one => one.analysis.recording.strokes.map(stroke => stroke.start() / millisecond))
 }
 
 fn dash(ms: Int) -> Stroke { stroke_of(line(ms, (0, 0), (2, 0), 3)) }
@@ -56,7 +56,7 @@ test "a removal changes nothing that's found or advised for another take" {
   after = without(before, number, [0, 2, 5])
   for other in 0..3 {
     if other == number { continue }
-    (was, own) = (before.all[other].session, after.all[other].session)
+    (was, own) = (before.all[other].analysis, after.all[other].analysis)
     expect findings_in(own.recording) == findings_in(was.recording)
     expect findings_in(own.recording).size == 4
     expect own.outcomes_of(:pen) == was.outcomes_of(:pen)
@@ -135,7 +135,7 @@ test "removing strokes together is the same as removing them one by one" (
 // A level line of 40 px that lasts 100 ms.
 fn level(ms: Int, x: Int, y: Int = 0) -> Stroke { stroke_of(line(ms, (x, y), (2, 0), 21)) }
 
-fn dropout_count(takes: Takes) -> Int { dropouts(takes.all[0].session.recording).size }
+fn dropout_count(takes: Takes) -> Int { dropouts(takes.all[0].analysis.recording).size }
 
 test "closing up makes no dropout of a break that was long" {
   takes = with_takes([[level(0, 0), level(130, 0, y: 300), level(700, 50)], [level(1300, 0)]])

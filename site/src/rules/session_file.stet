@@ -38,7 +38,7 @@ pub fn read_stroke(text: Str) -> Stroke? { from_saved(try json.try_decode<SavedS
 pub fn write_takes(takes: Takes) -> Text {
   var strokes = List<SavedStroke>()
   for number, one in takes.all {
-    for i, stroke in one.session.recording.strokes {
+    for i, stroke in one.analysis.recording.strokes {
       var saved = to_saved(stroke)
       if i == 0 and (number > 0 or not one.name.is_empty()) { saved.starts_take = one.name }
       strokes.push(saved)

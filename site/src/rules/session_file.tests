@@ -12,7 +12,7 @@ test "a file has every sample" {
 
 test "a file from before there were takes reads back as it was, in one take" (drawn: Recording) {
   takes = read_takes(write_recording(drawn)) else panic("it can be read")
-  expect takes.all.map(one => (one.name, one.session.recording)) == [(Text(""), drawn)]
+  expect takes.all.map(one => (one.name, one.analysis.recording)) == [(Text(""), drawn)]
 }
 
 // A stroke starts a new take if it has a name, which may be blank.

@@ -10,13 +10,13 @@ pub fn picks_in(takes: Takes) -> List<Pick> {
   claim every pick: Pick {
     result.has(pick)
       == (0 <= pick.number < takes.all.size
-        and takes.all[pick.number].session.recording.strokes.any(it => it.device == pick.device))
+        and takes.all[pick.number].analysis.recording.strokes.any(it => it.device == pick.device))
   }
 
   var picks = List<Pick>()
   for number, one in takes.all {
     for device in Device.all {
-      if one.session.recording.strokes.any(stroke => stroke.device == device) {
+      if one.analysis.recording.strokes.any(stroke => stroke.device == device) {
         picks.push(Pick { number, device })
       }
     }

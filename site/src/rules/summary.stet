@@ -3,7 +3,7 @@ import ./ink { Area, Place }
 import ./pressure { devices_with_pressure }
 import ./recording { Pressure, Recording }
 import ./selection { Selection }
-import ./session { Session }
+import ./analysis { Analysis }
 import ./statistics { largest, median }
 
 // `time_down` leaves out the time between the selection's spans.
@@ -15,23 +15,24 @@ pub data Summary {
   wobble: F64?,
 }
 
-pub fn summarize(session: Session, selection: Selection) -> Summary {
+pub fn summarize(analysis: Analysis, selection: Selection) -> Summary {
   places = selection.places()
-  sensing = devices_with_pressure(session.recording)
+  sensing = devices_with_pressure(analysis.recording)
   pressures = places.filter_map(place => {
-    stroke = session.recording.strokes[place.stroke]
+    stroke = analysis.recording.strokes[place.stroke]
     if sensing.has(stroke.device) { some(stroke.samples[place.sample].pressure) } else { none }
   })
 
-  wobbles =
-    places.filter_map(place => { session.studies[place.stroke].measures.wobbles[place.sample] })
+  wobbles = places.filter_map(place => {
+    analysis.studies[place.stroke].measures.wobbles[place.sample]
+  })
 
   Summary {
     sample_count: places.size,
-    time_down: selection.periods(session.recording).sum(period => period.size()),
+    time_down: selection.periods(analysis.recording).sum(period => period.size()),
     peak_pressure: pressures.max(),
     top_speed: largest(
-      places.map(place => session.studies[place.stroke].measures.speeds[place.sample])
+      places.map(place => analysis.studies[place.stroke].measures.speeds[place.sample])
     ),
     wobble: if wobbles.is_empty() { none } else { median(wobbles, it => it.strayed().abs()) },
   }

@@ -39,7 +39,7 @@ test "a name has up to 40 characters, and a blank one is the default" {
 }
 
 fn finding_counts(takes: Takes) -> List<Int> {
-  takes.all.map(one => findings_in(one.session.recording).size)
+  takes.all.map(one => findings_in(one.analysis.recording).size)
 }
 
 test "each take has its own pressure and its own ceiling, and no dropout joins two" {
@@ -70,7 +70,7 @@ test "a take is judged and advised as it would be alone, whatever comes before o
   (first, later) = (each(Try.all), each(Try.all))
   drawn = [first, later].map(it => repeated(2, it.drawn()))
   for number, one in takes_of(drawn).all {
-    (own, alone) = (one.session, takes_of(drawn[number..number + 1]).all[0].session)
+    (own, alone) = (one.analysis, takes_of(drawn[number..number + 1]).all[0].analysis)
     expect findings_in(own.recording) == findings_in(alone.recording)
     for device in Device.all {
       expect own.outcomes_of(device) == alone.outcomes_of(device)

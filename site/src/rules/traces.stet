@@ -1,7 +1,7 @@
 // The lines that the timeline draws.
 import ./period { Period }
 import ./recording { Sample, full_pressure }
-import ./session { Measures }
+import ./analysis { Measures }
 import ./statistics { largest }
 import ./viewport { round_up }
 import ./wobble { Wobble }

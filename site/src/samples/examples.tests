@@ -9,7 +9,7 @@ fn lines_with(kind: Kind, example: Example, number: Int) -> List<Int> {
     line_of_stroke.grow_by(if broken.has(line) { 2 } else { 1 }, line)
   }
 
-  findings_in(example.takes().all[number].session.recording)
+  findings_in(example.takes().all[number].analysis.recording)
     .filter(finding => finding.kind() == kind)
     .map(finding => line_of_stroke[finding.first.stroke])
 }
@@ -24,8 +24,8 @@ test "each fault that was planted in a sample is found, and nothing else is" {
 }
 
 fn suspects(example: Example, number: Int = 0) -> List<Text> {
-  session = example.takes().all[number].session
-  found = clues(session.outcomes()[0].reading, findings_in(session.recording))
+  analysis = example.takes().all[number].analysis
+  found = clues(analysis.outcomes()[0].reading, findings_in(analysis.recording))
   found.map(clue => Text(clue.suspect().name))
 }
 
@@ -42,7 +42,7 @@ test "each sample's diagnosis is what its title says" {
 
 test "no sample's fault is so rare that it isn't a likely cause" {
   example = each(Example.all)
-  session = example.takes().all[0].session
-  found = diagnosis_of(session, findings_in(session.recording), example.habits()[0].device)
+  analysis = example.takes().all[0].analysis
+  found = diagnosis_of(analysis, findings_in(analysis.recording), example.habits()[0].device)
   for suspect in Suspect.all { expect badge_for(suspect, [found]) != :now_and_then }
 }

@@ -5,7 +5,7 @@ import ../rules/ink { Ink, Place }
 import ../rules/picture { recorded_layer }
 import ../rules/pressure { devices_with_pressure }
 import ../rules/recording { Device, Recording, Sample, Stroke }
-import ../rules/session { Session }
+import ../rules/analysis { Analysis }
 import ../rules/takes { Name, Takes, most_takes }
 import ../rules/traces { Lane }
 import ../samples/examples { Example }
@@ -46,23 +46,23 @@ pub var settled = @takes.newest()
 // The take that the paper and the report show. Every `Place` is in its recording.
 pub live chosen = if focus.sweep is some(:period(number, _)) { number } else { @settled }
 
-pub live session = @takes.all[@chosen].session
-pub live strokes = @session.recording.strokes
+pub live analysis = @takes.all[@chosen].analysis
+pub live strokes = @analysis.recording.strokes
 
 // The kinds of device that drew.
 pub live devices = Device.all.filter(device => @strokes.any(stroke => stroke.device == device))
-pub live sensing = devices_with_pressure(@session.recording)
+pub live sensing = devices_with_pressure(@analysis.recording)
 
-pub live recorded_ink: Ink = recorded_layer(@session.recording)
+pub live recorded_ink: Ink = recorded_layer(@analysis.recording)
 
-pub live findings_by_take = @takes.all.map(one => findings_in(one.session.recording))
+pub live findings_by_take = @takes.all.map(one => findings_in(one.analysis.recording))
 pub live findings = @findings_by_take[@chosen]
-pub live outcomes = @session.outcomes()
+pub live outcomes = @analysis.outcomes()
 
 // For each lane and each take, the values of each stroke.
-pub live lanes = Lane.all.map(lane => @takes.all.map(one => lane_values(lane, one.session)))
+pub live lanes = Lane.all.map(lane => @takes.all.map(one => lane_values(lane, one.analysis)))
 
-fn lane_values(lane: Lane, measured: Session) -> List<List<F64?>> {
+fn lane_values(lane: Lane, measured: Analysis) -> List<List<F64?>> {
   with_pressure = devices_with_pressure(measured.recording)
   List.filled_by(measured.studies.size, i => {
     stroke = measured.recording.strokes[i]

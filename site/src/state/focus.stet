@@ -29,7 +29,7 @@ pub live finding: Int? = if @is_in_another_take { none } else { @visited }
 
 pub live selection = match @sweep {
   some(:area(area)) => caught_by(preview.ink, desk.recorded_ink, area)
-  some(:period(_, period)) => during(desk.session.recording, period)
+  some(:period(_, period)) => during(desk.analysis.recording, period)
   none => @chosen
 }
 
@@ -65,7 +65,7 @@ pub fn place_at_point(point: Point, reach: Size) -> Place? {
 // A time in the middle of a rest has no sample, and nor has one in a take that isn't chosen.
 pub fn place_at_time(time: Int) -> Place? {
   if desk.takes.at_time(time) != desk.chosen { return none }
-  place = try sample_at(desk.session.recording, time)
+  place = try sample_at(desk.analysis.recording, time)
   stroke = desk.strokes[place.stroke]
   slack = zoom.shown.size() / 100
   if stroke.start() - slack <= time <= stroke.end() + slack { place } else { none }
@@ -74,7 +74,7 @@ pub fn place_at_time(time: Int) -> Place? {
 // Selects the stroke that a sample is in, with the cursor on that sample.
 pub fn pick(found: Place?) {
   place = found else return clear()
-  choose(whole_stroke(desk.session.recording, place.stroke), place)
+  choose(whole_stroke(desk.analysis.recording, place.stroke), place)
 }
 
 pub fn pick_at_time(time: Int) {
@@ -84,7 +84,7 @@ pub fn pick_at_time(time: Int) {
 
 pub fn visit_finding(number: Int) {
   found = desk.findings.get(number) else return
-  choose(from_to(desk.session.recording, found.first, found.last), found.first)
+  choose(from_to(desk.analysis.recording, found.first, found.last), found.first)
   @visited = number
   show_on_timeline()
 }
@@ -106,7 +106,7 @@ pub fn step_stroke(step: Int) {
 
 pub fn step_sample(step: Int) {
   from = @cursor else return step_stroke(step)
-  place = neighbor(desk.session.recording, from, step) else return
+  place = neighbor(desk.analysis.recording, from, step) else return
   (@pinned, @hovered) = (place, none)
   zoom.keep_in_view(desk.sample_in(place).time)
 }
@@ -115,13 +115,13 @@ pub fn step_sample(step: Int) {
 pub fn start_at_cursor() {
   place = @cursor else return
   last = @selection.places().last_where(other => place.is_before(other)) else place
-  choose(from_to(desk.session.recording, place, last), place)
+  choose(from_to(desk.analysis.recording, place, last), place)
 }
 
 pub fn end_at_cursor() {
   place = @cursor else return
   first = @selection.places().first_where(other => other.is_before(place)) else place
-  choose(from_to(desk.session.recording, first, place), place)
+  choose(from_to(desk.analysis.recording, first, place), place)
 }
 
 pub fn sweep_over(swept: Sweep) {
@@ -152,5 +152,5 @@ pub fn finish_sweep() {
 pub fn cancel_sweep() { set_sweep(none) }
 
 pub fn show_on_timeline() {
-  if @selection.extent(desk.session.recording) is some(extent) { zoom.frame(extent) }
+  if @selection.extent(desk.analysis.recording) is some(extent) { zoom.frame(extent) }
 }

@@ -55,7 +55,7 @@ pub fn keep_after_removal(takes: Takes, unchanged: Int) {
   forget(from: first)
   for number, one in takes.all {
     if count >= first { keep_take(takes, number) }
-    for stroke in one.session.recording.strokes {
+    for stroke in one.analysis.recording.strokes {
       if count >= first { keep(count, stroke) }
       count += 1
     }

@@ -16,7 +16,7 @@ pub live is_playing = @place is not none
 // It plays the selection, or else what's in view of the chosen take, or else all of that take.
 pub fn toggle() {
   if @is_playing { return stop() }
-  recording = desk.session.recording
+  recording = desk.analysis.recording
   drawn = Period { from: recording.start(), to: recording.end() }
   in_view = if zoom.shown.overlaps(drawn) {
     Period { from: max(zoom.shown.from, drawn.from), to: min(zoom.shown.to, drawn.to) }
@@ -37,10 +37,10 @@ action play(period: Period) {
 
   pace = if period.size() < second { slow_motion } else { 1.0 }
   var time = period.from
-  @place = sample_at(desk.session.recording, time)
+  @place = sample_at(desk.analysis.recording, time)
   var last_frame = await Window.next_frame()
   while time <= period.to {
-    @place = sample_at(desk.session.recording, time)
+    @place = sample_at(desk.analysis.recording, time)
     zoom.keep_in_view(time)
     now = await Window.next_frame()
 

@@ -28,10 +28,10 @@ pub view Closeup() {
 
   <section class="closeup" aria-label="Close-up">
     <div class="glass">
-      if bounds(desk.session.recording, @selected) is some(area) {
+      if bounds(desk.analysis.recording, @selected) is some(area) {
         <Magnified area={area} dotted={@selected}/>
       } else if focus.cursor is some(place)
-          and bounds(desk.session.recording, @at_cursor) is some(area) {
+          and bounds(desk.analysis.recording, @at_cursor) is some(area) {
         <Magnified area={area} dotted={near(place)}/>
       } else {
         <p>"Select some ink, a trace or a finding to see its samples up close."</p>
@@ -63,7 +63,7 @@ view Magnified(area: Area, dotted: List<Place>) {
 }
 
 view Figures() {
-  live summary = summarize(desk.session, focus.selection)
+  live summary = summarize(desk.analysis, focus.selection)
 
   <dl>
     <div><dt>"Samples"</dt><dd>{@summary.sample_count.with_commas()}</dd></div>

@@ -2,7 +2,7 @@
 import fields
 import extra/data_table
 import ../rules/comparison { Change, Doubt, Figure, Side, Trouble, When, change_in, doubt_about }
-import ../rules/session { advice_for }
+import ../rules/analysis { advice_for }
 import ../rules/sides { Pick }
 import ../state/compared
 import ../state/desk
@@ -67,7 +67,7 @@ view SidePicker(label: Str, picked: Pick, on.pick: Pick, on.keep) {
 }
 
 fn side_for(pick: Pick) -> Side {
-  Side.of(desk.takes.all[pick.number].session, desk.findings_by_take[pick.number], pick.device)
+  Side.of(desk.takes.all[pick.number].analysis, desk.findings_by_take[pick.number], pick.device)
 }
 
 fn in_words(figure: Figure) -> Text {
@@ -127,7 +127,7 @@ view Changes(before: Side, after: Side, titles: (Text, Text)) {
 }
 
 view Advised(label: Str, pick: Pick) {
-  live outcomes = desk.takes.all[pick.number].session.outcomes_of(pick.device)
+  live outcomes = desk.takes.all[pick.number].analysis.outcomes_of(pick.device)
 
   <dl class="advised">
     <dt>"{label}: advised smoothing"</dt>

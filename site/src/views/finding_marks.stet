@@ -21,7 +21,7 @@ pub view KindIcon(kind: Kind) {
 pub view FindingRings() {
   for i, finding in desk.findings key i {
     if finding.kind() == :ceiling {
-      selection = from_to(desk.session.recording, finding.first, finding.last)
+      selection = from_to(desk.analysis.recording, finding.first, finding.last)
       <path class="tint ceiling" d={selected_path(desk.recorded_ink, selection)}/>
     } else {
       (from, to) = (desk.sample_in(finding.first).at, desk.sample_in(finding.last).at)
@@ -40,7 +40,7 @@ pub view FindingFlags(...div) {
   <div ...>
     for number, findings in desk.findings_by_take key number {
       for i, finding in findings key i {
-        period = finding.period(desk.takes.all[number].session.recording)
+        period = finding.period(desk.takes.all[number].analysis.recording)
         if zoom.shown.overlaps(period) {
           middle = (max(period.from, zoom.shown.from) + min(period.to, zoom.shown.to)) / 2
           label = "{finding.kind().label} at {seconds(period.from)}"

@@ -10,7 +10,7 @@ import ./words { duration, seconds }
 data Row is fields.Fields { number: Int, kind: Kind, time: Int, detail: Text }
 
 fn detail(finding: Finding) -> Text {
-  lasted = duration(finding.period(desk.session.recording).size())
+  lasted = duration(finding.period(desk.analysis.recording).size())
   match finding.fault {
     :hook(hook) => "Turns {hook.degrees.to_fixed(0)}° for {hook.pixels.to_fixed(0)} px"
     :ceiling(_) => "Stuck for {lasted}"
@@ -24,7 +24,7 @@ fn row_for(number: Int) -> Row {
   Row {
     number,
     kind: finding.kind(),
-    time: finding.period(desk.session.recording).from,
+    time: finding.period(desk.analysis.recording).from,
     detail: detail(finding),
   }
 }

@@ -2,7 +2,7 @@
 import ../rules/period { Period }
 import ../rules/pressure { devices_with_pressure }
 import ../rules/recording { Sample }
-import ../rules/session { measure }
+import ../rules/analysis { measure }
 import ../rules/smoothing
 import ../rules/traces { Lane, Reading, columns, sideways, trace_lines }
 import ../rules/wobble { wobbles }
@@ -27,7 +27,7 @@ live wet_measures = measure(@wet_samples)
 
 // For each take, whether it has ink but no device with pressure.
 live without_pressure = desk.takes.all.map(one => {
-  not one.is_empty() and devices_with_pressure(one.session.recording).is_empty()
+  not one.is_empty() and devices_with_pressure(one.analysis.recording).is_empty()
 })
 
 // All of the takes share one scale, so that they can be compared by eye.
@@ -42,7 +42,7 @@ pub view LaneTraces(lane: Lane) {
       <path class="zero" d="M0 {y_of(lane, 0.0, @top)}H{columns}"/>
       for number, one in desk.takes.all key number {
         <g class="take" class.aside={number != desk.chosen}>
-          for i, stroke in one.session.recording.strokes key i {
+          for i, stroke in one.analysis.recording.strokes key i {
             if zoom.shown.overlaps(Period { from: stroke.start(), to: stroke.end() }) {
               <Trace lane={lane} samples={stroke.samples} values={@values[number][i]} top={@top}/>
               if lane == :wobble and preview.is_on and number == desk.chosen {

@@ -80,7 +80,7 @@ view Bands() {
   if focus.sweep is some(:period(_, period)) {
     <Band class="sweep" period={period} within={zoom.shown}/>
   }
-  for i, period in focus.selection.periods(desk.session.recording) key i {
+  for i, period in focus.selection.periods(desk.analysis.recording) key i {
     <Band class="selected" period={period} within={zoom.shown}/>
   }
   if focus.cursor is some(place) {

@@ -1,4 +1,4 @@
-// The panel beside the paper, which says what the session shows.
+// The panel beside the paper, which says what the chosen take shows.
 import widgets/tabs
 import ../state/desk
 import ./compare_panel { ComparePanel }

@@ -1,7 +1,7 @@
-// How much smoothing the session needs, and what each setting costs.
+// How much smoothing the chosen take needs, and what each setting costs.
 import ../rules/recording { Device }
 import ../rules/roughness { steady_wobble }
-import ../rules/session { Outcome, advice_for }
+import ../rules/analysis { Outcome, advice_for }
 import ../rules/statistics { largest }
 import ../state/desk
 import ../state/preview
@@ -51,7 +51,7 @@ pub view SmoothingPanel() {
 
 // A sentence for each kind of device that has something to judge.
 pub view Advice() {
-  live judged = desk.devices.filter(device => desk.session.reading_of(device).is_measured())
+  live judged = desk.devices.filter(device => desk.analysis.reading_of(device).is_measured())
 
   if @judged.is_empty() {
     <div class="advice"><p>"Draw a long, slow line to see what smoothing it needs."</p></div>
@@ -61,7 +61,7 @@ pub view Advice() {
 
 // What one device's strokes need, and a button to try that.
 view DeviceAdvice(device: Device) {
-  live outcomes = desk.session.outcomes_of(device)
+  live outcomes = desk.analysis.outcomes_of(device)
   live advice = advice_for(@outcomes)
 
   // Strokes that are too short aren't spoken for.
@@ -112,7 +112,7 @@ view Chart() {
   live top =
     max(largest(desk.outcomes.map(outcome => outcome.reading.wobble())), 1.5 * steady_wobble)
 
-  live is_too_short = desk.devices.any(device => desk.session.reading_of(device).is_too_short())
+  live is_too_short = desk.devices.any(device => desk.analysis.reading_of(device).is_too_short())
 
   fn height(wobble: F64) -> F64 { (100.0 * wobble / @top).round() }
 

@@ -145,7 +145,7 @@ view Overview() {
         within={zoom.whole}
       />
     }
-    for i, period in focus.selection.periods(desk.session.recording) key i {
+    for i, period in focus.selection.periods(desk.analysis.recording) key i {
       <Band class="stroke chosen" period={period} within={zoom.whole}/>
     }
     <Band class="shown" period={zoom.shown} within={zoom.whole}/>

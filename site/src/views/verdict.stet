@@ -10,7 +10,7 @@ import ./finding_marks { KindIcon }
 import ./smoothing_panel { Advice }
 import ./words { amount }
 
-live diagnoses = desk.devices.map(device => diagnosis_of(desk.session, desk.findings, device))
+live diagnoses = desk.devices.map(device => diagnosis_of(desk.analysis, desk.findings, device))
 
 fn times(count: Int) -> Text {
   if count == 1 { "once" } else { "{count} times" }

@@ -1,5 +1,5 @@
 // One take's recording, with its measurements. Each stroke is measured once, as it's added, so
-// lifting the pen stays quick however long the session gets.
+// lifting the pen stays quick however long the take gets.
 import ./baseline { Baseline }
 import ./reading { Reading }
 import ./recording { Device, Move, Recording, Sample, Stroke, Time, millisecond }
@@ -69,7 +69,7 @@ fn roughness_left(smoothed: [Smoothed], window: Time) -> Roughness {
   Roughness { ..roughness, count: roughness.count * stride }
 }
 
-pub type Session { pub readonly recording: Recording, pub readonly studies: List<Study> }
+pub type Analysis { pub readonly recording: Recording, pub readonly studies: List<Study> }
   claim @studies.size == @recording.strokes.size
   // What's kept for a stroke is what measuring its own samples gives. They're timed from its start,
   // so it stays true when the stroke is moved.
@@ -77,17 +77,17 @@ pub type Session { pub readonly recording: Recording, pub readonly studies: List
   // These are its preview's lags too, as `moving_keeps_the_lag` shows.
   claim every i, stroke in @recording.strokes { @studies[i].has_lags_of(stroke.from_zero()) }
 
-pub fn Session.new() -> Session { Session { recording: Recording(), studies: [] } }
+pub fn Analysis.new() -> Analysis { Analysis { recording: Recording(), studies: [] } }
 
-pub fn Session.of(recording: Recording) -> Session {
+pub fn Analysis.of(recording: Recording) -> Analysis {
   // Measuring and trying the stabilizer leave every recorded sample as it was.
   claim result.recording == recording
 
-  Session { recording, studies: recording.strokes.map(stroke => study(stroke.from_zero())) }
+  Analysis { recording, studies: recording.strokes.map(stroke => study(stroke.from_zero())) }
 }
 
 // Returns false for a stroke that begins before the last one ended.
-pub fn Session.add(edit self, stroke: Stroke) -> Bool {
+pub fn Analysis.add(edit self, stroke: Stroke) -> Bool {
   claim result == (stroke.start() >= old @recording.end())
   claim @recording.strokes
     == if result { old @recording.strokes + [stroke] } else { old @recording.strokes }
@@ -98,21 +98,21 @@ pub fn Session.add(edit self, stroke: Stroke) -> Bool {
 }
 
 // Just the strokes that have a move, each at its new time. None has to be measured again.
-pub fn Session.moved(self, moves: [Move]) -> Session {
+pub fn Analysis.moved(self, moves: [Move]) -> Analysis {
   claim result.recording == @recording.moved(moves)
   claim identical(result.studies, moves.map(move => @studies[move.stroke]))
 
-  Session { recording: @recording.moved(moves), studies: moves.map(move => @studies[move.stroke]) }
+  Analysis { recording: @recording.moved(moves), studies: moves.map(move => @studies[move.stroke]) }
 }
 
-pub fn Session.earlier_by(self, lead: Int) -> Session {
+pub fn Analysis.earlier_by(self, lead: Int) -> Analysis {
   claim result.is_earlier_copy(self, lead)
 
   @moved(List.filled_by(@studies.size, stroke => Move { stroke, lead }))
 }
 
 // It has all of the other's strokes, each this much earlier, and the very same measurements.
-pub spec fn Session.is_earlier_copy(self, other: Session, lead: Int) -> Bool {
+pub spec fn Analysis.is_earlier_copy(self, other: Analysis, lead: Int) -> Bool {
   identical(@studies, other.studies)
     and @recording.strokes.size == other.recording.strokes.size
     and every i, stroke in @recording.strokes {
@@ -149,7 +149,7 @@ fn study(samples: [Sample]) -> Study {
 }
 
 // What one setting does to each of one device's strokes.
-fn Session.trials_of(self, device: Device, level: Int) -> List<Trial> {
+fn Analysis.trials_of(self, device: Device, level: Int) -> List<Trial> {
   require 0 <= level < windows_ms.size
   claim identical(result, tried_on(@strokes_of(device), level))
 
@@ -161,7 +161,7 @@ fn Session.trials_of(self, device: Device, level: Int) -> List<Trial> {
   own
 }
 
-spec fn Session.strokes_of(self, device: Device) -> [Stroke] {
+spec fn Analysis.strokes_of(self, device: Device) -> [Stroke] {
   claim every stroke in result { study(stroke.from_zero()).trials.size == windows_ms.size }
 
   @recording.strokes.filter(stroke => stroke.device == device)
@@ -174,7 +174,7 @@ spec fn tried_on(strokes: [Stroke], level: Int) -> [Trial] {
 }
 
 // How ragged one device's strokes are at a setting. The first is no smoothing.
-pub fn Session.reading_of(self, device: Device, level: Int = 0) -> Reading {
+pub fn Analysis.reading_of(self, device: Device, level: Int = 0) -> Reading {
   require 0 <= level < windows_ms.size
 
   // No other device's strokes have any part in it, nor count towards having enough.
@@ -187,7 +187,7 @@ pub fn Session.reading_of(self, device: Device, level: Int = 0) -> Reading {
   Reading.of(@baselines_of(device), @trials_of(device, level).map(tried => tried.roughness))
 }
 
-pub fn Session.baselines_of(self, device: Device) -> List<Baseline> {
+pub fn Analysis.baselines_of(self, device: Device) -> List<Baseline> {
   claim identical(result, baselines_among(@strokes_of(device)))
 
   var own = List<Baseline>()
@@ -204,7 +204,7 @@ spec fn baselines_among(strokes: [Stroke]) -> [Baseline] {
 
 // The size of one device's steps in pixels, if most of its measured ink moves in whole ones. They
 // change with the size that the paper shows at, so they're averaged as its jitter is.
-pub fn Session.step_of(self, device: Device) -> F64? {
+pub fn Analysis.step_of(self, device: Device) -> F64? {
   var measured = 0, stepped = 0, squares = 0.0
   for i, stroke in @recording.strokes {
     if stroke.device != device { continue }
@@ -223,7 +223,7 @@ pub fn Session.step_of(self, device: Device) -> F64? {
 pub data Outcome { key window_ms: Time, reading: Reading, lag_ms: F64, trail: F64 }
 
 // What each setting does to one device's strokes, which is what its advice goes by.
-pub fn Session.outcomes_of(self, device: Device) -> List<Outcome> {
+pub fn Analysis.outcomes_of(self, device: Device) -> List<Outcome> {
   // No other device's strokes have any part in the wobble that's left, or in the lag.
   spec own = @strokes_of(device)
   claim result.size == windows_ms.size
@@ -253,7 +253,7 @@ pub fn Session.outcomes_of(self, device: Device) -> List<Outcome> {
   })
 }
 
-fn Session.sample_count_of(self, device: Device) -> Int {
+fn Analysis.sample_count_of(self, device: Device) -> Int {
   claim result == @strokes_of(device).sum(stroke => stroke.samples.size)
 
   var count = 0
@@ -264,8 +264,8 @@ fn Session.sample_count_of(self, device: Device) -> Int {
   count
 }
 
-// What each setting does to the whole session. Its reading is that of the roughest device.
-pub fn Session.outcomes(self) -> List<Outcome> {
+// What each setting does to the whole take. Its reading is that of the roughest device.
+pub fn Analysis.outcomes(self) -> List<Outcome> {
   // Each setting's lag is the mean over every sample of every stroke.
   claim result.size == windows_ms.size
   claim every level, outcome in result {
@@ -288,7 +288,7 @@ pub fn Session.outcomes(self) -> List<Outcome> {
   })
 }
 
-fn Session.roughest_at(self, level: Int) -> Reading {
+fn Analysis.roughest_at(self, level: Int) -> Reading {
   var roughest = Reading { whole: Roughness {} }
   for device in Device.all {
     own = @reading_of(device, level: level)
@@ -298,7 +298,7 @@ fn Session.roughest_at(self, level: Int) -> Reading {
   roughest
 }
 
-fn Session.lag_at(self, level: Int) -> Int {
+fn Analysis.lag_at(self, level: Int) -> Int {
   require 0 <= level < windows_ms.size
   claim result == @recording.strokes.sum(stroke => total_lag(stroke.from_zero(), windows_ms[level]))
 

@@ -9,22 +9,22 @@ import ./helpers {
 
 fn shaking(pixels: F64, per_second: F64) -> List<Outcome> {
   samples = along(t => (100.0 * t, pixels * (per_second * tau * t).sin()))
-  Session.of(recording_of([stroke_of(samples)])).outcomes()
+  Analysis.of(recording_of([stroke_of(samples)])).outcomes()
 }
 
 // With a window of 20 ms, five samples lag by 0, 2.5, 5, 7.5 and 7.5 ms.
 test "lag is averaged over every sample, and the trail is the longest of any stroke" {
-  var session = Session()
-  expect session.add(stroke_of(line(0, (0, 0), (2, 0), 5)))
-  expect session.add(stroke_of(line(500, (0, 0), (0, 8), 5)))
-  outcome = session.outcomes()[2]
+  var analysis = Analysis()
+  expect analysis.add(stroke_of(line(0, (0, 0), (2, 0), 5)))
+  expect analysis.add(stroke_of(line(500, (0, 0), (0, 8), 5)))
+  outcome = analysis.outcomes()[2]
   expect (outcome.window_ms, outcome.lag_ms, outcome.trail) == (20, 4.5, 12.0)
-  expect (session.outcomes()[0].lag_ms, session.outcomes()[0].trail) == (0.0, 0.0)
+  expect (analysis.outcomes()[0].lag_ms, analysis.outcomes()[0].trail) == (0.0, 0.0)
 }
 
 test "a steady line needs no smoothing" {
   expect needed_level(shaking(0.1, 8.0)) == 0
-  expect needed_level(Session().outcomes()) == 0
+  expect needed_level(Analysis().outcomes()) == 0
 }
 
 // Of a wave at 8 Hz, an average over 80 ms leaves 45%, and one over 100 ms leaves 23%.
@@ -35,39 +35,39 @@ test "the smoothing needed is the lightest that steadies the line" {
 // A window can cancel one rate of shaking, but none cancels both of these.
 test "some shaking is too much for any setting" {
   samples = along(t => (200.0 * t, 3.5 * (6.0 * tau * t).sin() + 3.5 * (9.0 * tau * t).sin()))
-  expect needed_level(Session.of(recording_of([stroke_of(samples)])).outcomes()) is none
+  expect needed_level(Analysis.of(recording_of([stroke_of(samples)])).outcomes()) is none
 }
 
 // Samples may share a time or a place, and jump from one end of the range to the other.
 test "any strokes can be measured, and every figure is a number" (
   strokes: List<List<(u8, Point, u8)>>,
 ) {
-  var session = Session()
+  var analysis = Analysis()
   for steps in strokes {
-    var time = session.recording.end(), samples = List<Sample>()
+    var time = analysis.recording.end(), samples = List<Sample>()
     for (wait, at, force) in steps {
       time += Int(wait) * 100
       samples.push(Sample { time, at, pressure: Int(force) * 39 })
     }
 
-    if Stroke.of(:pen, samples) is some(stroke) { expect session.add(stroke) }
+    if Stroke.of(:pen, samples) is some(stroke) { expect analysis.add(stroke) }
   }
 
-  _ = findings_in(session.recording)
-  for outcome in session.outcomes() {
+  _ = findings_in(analysis.recording)
+  for outcome in analysis.outcomes() {
     expect outcome.reading.whole.tremor().is_finite() and outcome.trail.is_finite()
     expect 0.0 <= outcome.lag_ms <= F64(outcome.window_ms)
   }
 
-  for study in session.studies { expect study.measures.speeds.all(speed => speed.is_finite()) }
+  for study in analysis.studies { expect study.measures.speeds.all(speed => speed.is_finite()) }
 }
 
 // It still wobbles by 0.44 px at 80 ms. From 100 ms on, its preview is too short to judge.
 test "a setting isn't advised just because it leaves nothing to judge" {
   tick = stroke_of(traced(500, t => (22.0 * t, 1.5 * (6.0 * tau * t).sin())))
   steady = stroke_of(line(1000, (0, 50), (1, 0), 100))
-  expect needed_level(Session.of(recording_of([tick])).outcomes()) is none
-  expect needed_level(Session.of(recording_of([tick, steady])).outcomes()) is none
+  expect needed_level(Analysis.of(recording_of([tick])).outcomes()) is none
+  expect needed_level(Analysis.of(recording_of([tick, steady])).outcomes()) is none
 }
 
 // Over 10 ms, each throw becomes a bump of 10 px, and the line is nearly all corners.
@@ -76,47 +76,47 @@ test "nor because it turns thrown samples into corners" {
     5000,
     t => (100.0 * t, if (200.0 * t).round().floor_mod(20.0) == 9.0 { 20.0 } else { 0.0 }),
   )
-  expect windows_ms[needed_level(Session.of(recording_of([stroke_of(samples)])).outcomes()) else 0]
+  expect windows_ms[needed_level(Analysis.of(recording_of([stroke_of(samples)])).outcomes()) else 0]
     == 100
 }
 
 // Over 20 ms, the pen's five samples lag by 4.5 ms on average, and the mouse's one by none.
-test "a device's lag is the mean over its own samples, and the session's is over all of them" {
-  session = Session.of(recording_of([
+test "a device's lag is the mean over its own samples, and the take's is over all of them" {
+  analysis = Analysis.of(recording_of([
     stroke_of(line(0, (0, 0), (2, 0), 5)),
     stroke_of(line(500, (0, 0), (2, 0), 1), device: :mouse),
   ]))
 
-  expect Device.all.map(device => session.outcomes_of(device)[2].lag_ms) == [4.5, 0.0, 0.0]
-  expect session.outcomes()[2].lag_ms == 3.75
+  expect Device.all.map(device => analysis.outcomes_of(device)[2].lag_ms) == [4.5, 0.0, 0.0]
+  expect analysis.outcomes()[2].lag_ms == 3.75
 }
 
 // Noise is rougher than this shake at first, but less of it outlasts 40 ms.
 test "each setting leaves the wobble of whichever device is then roughest" {
-  session = Session.of(recording_of([
+  analysis = Analysis.of(recording_of([
     drawn_at(0, long_line(noise: 1.0), :pen),
     drawn_at(6000, long_line(shake: 0.5), :touch),
   ]))
 
-  expect session.outcomes()[0].reading == session.outcomes_of(:pen)[0].reading
-  expect session.outcomes()[4].reading == session.outcomes_of(:touch)[4].reading
+  expect analysis.outcomes()[0].reading == analysis.outcomes_of(:pen)[0].reading
+  expect analysis.outcomes()[4].reading == analysis.outcomes_of(:touch)[4].reading
 }
 
-test "one device's outcomes are the session's" {
-  session = Session.of(recording_of([stroke_of(long_line(shake: 1.0), device: :mouse)]))
-  expect session.outcomes_of(:mouse) == session.outcomes()
+test "one device's outcomes are the take's" {
+  analysis = Analysis.of(recording_of([stroke_of(long_line(shake: 1.0), device: :mouse)]))
+  expect analysis.outcomes_of(:mouse) == analysis.outcomes()
 }
 
 test "each device's long, slow lines are added up apart" {
   lines = repeated(2, plain()) + [plain(device: :touch), flick(), dot()]
-  session = Session.of(recording_of(laid_out(lines)))
+  analysis = Analysis.of(recording_of(laid_out(lines)))
   expect Device.all.map(
-    device => session.baselines_of(device).sum(it => it.slow_time) / millisecond
+    device => analysis.baselines_of(device).sum(it => it.slow_time) / millisecond
   ) == [4000, 0, 2000]
 }
 
 fn step_in(lines: [Drawn], device: Device = :pen) -> F64? {
-  Session.of(recording_of(laid_out(lines))).step_of(device)
+  Analysis.of(recording_of(laid_out(lines))).step_of(device)
 }
 
 test "a device moves in whole steps if over half of its own measured ink does" {
@@ -143,7 +143,7 @@ test "a stroke that's moved keeps what measuring it would give, at either time" 
   samples = reported(0.6, timing, edit rng, t => (200.0 * t, (8.0 * tau * t).sin()))
   late = drawn_at(rng.below(999_000_000), samples, :pen)
   moved =
-    Session.of(recording_of([late])).moved([Move { stroke: 0, lead: rng.below(late.start() + 1) }])
+    Analysis.of(recording_of([late])).moved([Move { stroke: 0, lead: rng.below(late.start() + 1) }])
   expect moved.studies == [study(late.samples)]
   expect moved.studies == [study(moved.recording.strokes[0].samples)]
 }
