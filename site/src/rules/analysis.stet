@@ -2,78 +2,19 @@
 // lifting the pen stays quick however long the take gets.
 import ./baseline { Baseline }
 import ./reading { Reading }
-import ./recording { Device, Move, Recording, Sample, Stroke, Time, millisecond }
+import ./recording { Device, Move, Recording, Stroke, Time, millisecond }
 import ./roughness { Roughness }
-import ./smoothing { Smoothed, smooth, windows_ms }
-import ./speed { speeds }
+import ./smoothing { windows_ms }
 import ./statistics { largest }
-import ./steps { sure_step_of }
-import ./wobble { Wobble, wobbles }
-
-// Samples this far apart still show the quickest shake.
-const widest_spacing = 17 * millisecond
-
-// What one setting of the stabilizer does to one stroke.
-pub data Trial { roughness: Roughness, total_lag: Int, longest_trail: F64 }
-
-// A speed and a wobble for each sample of a stroke.
-pub data Measures { speeds: List<F64>, wobbles: List<Wobble?> }
-
-// It has a trial for each of `windows_ms`, and a `step` in pixels if the stroke moves in whole
-// ones.
-pub data Study { measures: Measures, baseline: Baseline, trials: List<Trial>, step: F64? }
-
-pub fn measure(samples: [Sample]) -> Measures {
-  claim result.speeds.size == samples.size and result.wobbles.size == samples.size
-
-  Measures { speeds: speeds(samples), wobbles: wobbles(samples) }
-}
-
-spec fn total_lag(samples: [Sample], window_ms: Time) -> Int {
-  require window_ms <= 1000
-
-  smooth(samples, window_ms * 1000).sum(point => point.lag)
-}
-
-spec fn Study.has_lags_of(self, samples: [Sample]) -> Bool {
-  @trials.size == windows_ms.size
-    and every level, tried in @trials { tried.total_lag == total_lag(samples, windows_ms[level]) }
-}
-
-fn trial(samples: [Sample], drawn: Baseline, window_ms: Time) -> Trial {
-  smoothed = smooth(samples, window_ms * millisecond)
-  var longest_trail = 0.0
-  for i, point in smoothed {
-    longest_trail = max(longest_trail, point.sample.at.to(samples[i].at).pixels())
-  }
-
-  Trial {
-    roughness: if window_ms == 0 {
-      drawn.roughness
-    } else {
-      roughness_left(smoothed, window_ms * millisecond)
-    },
-    total_lag: smoothed.sum(point => point.lag),
-    longest_trail,
-  }
-}
-
-// A preview changes little within half of its window, so every other sample may read the same as
-// all of them. That opens a long session far sooner.
-fn roughness_left(smoothed: [Smoothed], window: Time) -> Roughness {
-  duration = smoothed[smoothed.size - 1].sample.time - smoothed[0].sample.time
-  has_spares = 2 * duration <= min(window / 2, widest_spacing) * (smoothed.size - 1)
-  stride = if has_spares { 2 } else { 1 }
-  taken = List.filled_by(smoothed.size.ceil_div(stride), i => smoothed[i * stride].sample)
-  roughness = Roughness.of(wobbles(taken))
-  Roughness { ..roughness, count: roughness.count * stride }
-}
+import ./study { Study, Trial, total_lag }
 
 pub type Analysis { pub readonly recording: Recording, pub readonly studies: List<Study> }
   claim @studies.size == @recording.strokes.size
   // What's kept for a stroke is what measuring its own samples gives. They're timed from its start,
   // so it stays true when the stroke is moved.
-  claim every i, stroke in @recording.strokes { identical(@studies[i], study(stroke.from_zero())) }
+  claim every i, stroke in @recording.strokes {
+    identical(@studies[i], Study.of(stroke.from_zero()))
+  }
   // These are its preview's lags too, as `moving_keeps_the_lag` shows.
   claim every i, stroke in @recording.strokes { @studies[i].has_lags_of(stroke.from_zero()) }
 
@@ -83,7 +24,7 @@ pub fn Analysis.of(recording: Recording) -> Analysis {
   // Measuring and trying the stabilizer leave every recorded sample as it was.
   claim result.recording == recording
 
-  Analysis { recording, studies: recording.strokes.map(stroke => study(stroke.from_zero())) }
+  Analysis { recording, studies: recording.strokes.map(stroke => Study.of(stroke.from_zero())) }
 }
 
 // Returns false for a stroke that begins before the last one ended.
@@ -93,7 +34,7 @@ pub fn Analysis.add(edit self, stroke: Stroke) -> Bool {
     == if result { old @recording.strokes + [stroke] } else { old @recording.strokes }
 
   if not @recording.add(stroke) { return false }
-  @studies.push(study(stroke.from_zero()))
+  @studies.push(Study.of(stroke.from_zero()))
   true
 }
 
@@ -120,34 +61,6 @@ pub spec fn Analysis.is_earlier_copy(self, other: Analysis, lead: Int) -> Bool {
     }
 }
 
-fn study(samples: [Sample]) -> Study {
-  claim identical(result.measures, measure(samples))
-  claim result.has_lags_of(samples)
-
-  // Once a stroke has been judged, it counts at every heavier setting. So no setting looks steady
-  // just because a ragged stroke has left its figures.
-  claim every level in 1..result.trials.size {
-    if result.trials[level - 1].roughness.count > 0 { result.trials[level].roughness.count > 0 }
-  }
-
-  measures = measure(samples)
-  baseline = Baseline.of(samples, measures.wobbles)
-  var trials = List<Trial>()
-  for window_ms in windows_ms {
-    var tried = trial(samples, baseline, window_ms)
-
-    // Smoothing can shrink a short mark, or spread thrown samples into corners, until little of it
-    // can be judged. That doesn't make it steady.
-    if trials.last() is some(lighter) and 2 * tried.roughness.count < lighter.roughness.count {
-      tried.roughness = lighter.roughness
-    }
-
-    trials.push(tried)
-  }
-
-  Study { measures, baseline, trials, step: sure_step_of(samples) }
-}
-
 // What one setting does to each of one device's strokes.
 fn Analysis.trials_of(self, device: Device, level: Int) -> List<Trial> {
   require 0 <= level < windows_ms.size
@@ -162,7 +75,7 @@ fn Analysis.trials_of(self, device: Device, level: Int) -> List<Trial> {
 }
 
 spec fn Analysis.strokes_of(self, device: Device) -> [Stroke] {
-  claim every stroke in result { study(stroke.from_zero()).trials.size == windows_ms.size }
+  claim every stroke in result { Study.of(stroke.from_zero()).trials.size == windows_ms.size }
 
   @recording.strokes.filter(stroke => stroke.device == device)
 }
@@ -170,7 +83,7 @@ spec fn Analysis.strokes_of(self, device: Device) -> [Stroke] {
 spec fn tried_on(strokes: [Stroke], level: Int) -> [Trial] {
   require 0 <= level < windows_ms.size
 
-  strokes.map(stroke => study(stroke.from_zero()).trials[level])
+  strokes.map(stroke => Study.of(stroke.from_zero()).trials[level])
 }
 
 // How ragged one device's strokes are at a setting. The first is no smoothing.
@@ -199,7 +112,7 @@ pub fn Analysis.baselines_of(self, device: Device) -> List<Baseline> {
 }
 
 spec fn baselines_among(strokes: [Stroke]) -> [Baseline] {
-  strokes.map(stroke => study(stroke.from_zero()).baseline)
+  strokes.map(stroke => Study.of(stroke.from_zero()).baseline)
 }
 
 // The size of one device's steps in pixels, if most of its measured ink moves in whole ones. They
@@ -306,48 +219,4 @@ fn Analysis.lag_at(self, level: Int) -> Int {
   for kept in @studies { total += kept.trials[level].total_lag }
 
   total
-}
-
-// The lightest setting that leaves the line steady, if any does.
-pub fn needed_level(outcomes: [Outcome]) -> Int? {
-  claim if result is some(level) { outcomes[level].reading.is_steady() }
-  claim every outcome in outcomes[..result else outcomes.size] { not outcome.reading.is_steady() }
-
-  // Neither short strokes nor longer ones can make a setting seem to steady the others.
-  claim if result is some(level) {
-    reading = outcomes[level].reading
-    reading.whole.wobble <= 0.2
-      and if reading.short_strokes is :made_up_for(alone) { alone.wobble <= 0.2 }
-  }
-
-  outcomes.find_where(outcome => outcome.reading.is_steady())
-}
-
-// What to say of some outcomes. Short strokes may need more than `at_least` says.
-pub type Advice =
-  | nothing_to_measure
-  | too_short
-  | already_steady
-  | steadied_by(level: Int)
-  | at_least(level: Int)
-  | never_steady
-
-pub fn advice_for(outcomes: [Outcome]) -> Advice {
-  require outcomes.size > 0
-
-  // Lines are only called steady if they were measured, and then only at the level that's needed.
-  claim if result is :already_steady | :steadied_by(_) {
-    outcomes[0].reading.whole.count != 0 and not outcomes[0].reading.is_too_short()
-  }
-
-  claim if result == :already_steady { needed_level(outcomes) == 0 }
-  claim if result is :steadied_by(level) | :at_least(level) { needed_level(outcomes) == level }
-
-  if not outcomes[0].reading.is_measured() { return :nothing_to_measure }
-  is_too_short = outcomes[0].reading.is_too_short()
-  match needed_level(outcomes) {
-    some(0) => if is_too_short { :too_short } else { :already_steady }
-    some(level) => if is_too_short { :at_least(level) } else { :steadied_by(level) }
-    none => :never_steady
-  }
 }

@@ -3,14 +3,8 @@ import random
 import ./cases { Drawn, dot, flick, in_steps, laid_out, plain, repeated, sloped }
 import ./findings { findings_in }
 import ./geometry { Point }
-import ./helpers {
-  Timing, along, drawn_at, line, long_line, recording_of, reported, stroke_of, traced,
-}
-
-fn shaking(pixels: F64, per_second: F64) -> List<Outcome> {
-  samples = along(t => (100.0 * t, pixels * (per_second * tau * t).sin()))
-  Analysis.of(recording_of([stroke_of(samples)])).outcomes()
-}
+import ./helpers { Timing, drawn_at, line, long_line, recording_of, reported, stroke_of }
+import ./recording { Sample }
 
 // With a window of 20 ms, five samples lag by 0, 2.5, 5, 7.5 and 7.5 ms.
 test "lag is averaged over every sample, and the trail is the longest of any stroke" {
@@ -20,22 +14,6 @@ test "lag is averaged over every sample, and the trail is the longest of any str
   outcome = analysis.outcomes()[2]
   expect (outcome.window_ms, outcome.lag_ms, outcome.trail) == (20, 4.5, 12.0)
   expect (analysis.outcomes()[0].lag_ms, analysis.outcomes()[0].trail) == (0.0, 0.0)
-}
-
-test "a steady line needs no smoothing" {
-  expect needed_level(shaking(0.1, 8.0)) == 0
-  expect needed_level(Analysis().outcomes()) == 0
-}
-
-// Of a wave at 8 Hz, an average over 80 ms leaves 45%, and one over 100 ms leaves 23%.
-test "the smoothing needed is the lightest that steadies the line" {
-  expect windows_ms[needed_level(shaking(0.8, 8.0)) else 0] == 100
-}
-
-// A window can cancel one rate of shaking, but none cancels both of these.
-test "some shaking is too much for any setting" {
-  samples = along(t => (200.0 * t, 3.5 * (6.0 * tau * t).sin() + 3.5 * (9.0 * tau * t).sin()))
-  expect needed_level(Analysis.of(recording_of([stroke_of(samples)])).outcomes()) is none
 }
 
 // Samples may share a time or a place, and jump from one end of the range to the other.
@@ -60,24 +38,6 @@ test "any strokes can be measured, and every figure is a number" (
   }
 
   for study in analysis.studies { expect study.measures.speeds.all(speed => speed.is_finite()) }
-}
-
-// It still wobbles by 0.44 px at 80 ms. From 100 ms on, its preview is too short to judge.
-test "a setting isn't advised just because it leaves nothing to judge" {
-  tick = stroke_of(traced(500, t => (22.0 * t, 1.5 * (6.0 * tau * t).sin())))
-  steady = stroke_of(line(1000, (0, 50), (1, 0), 100))
-  expect needed_level(Analysis.of(recording_of([tick])).outcomes()) is none
-  expect needed_level(Analysis.of(recording_of([tick, steady])).outcomes()) is none
-}
-
-// Over 10 ms, each throw becomes a bump of 10 px, and the line is nearly all corners.
-test "nor because it turns thrown samples into corners" {
-  samples = traced(
-    5000,
-    t => (100.0 * t, if (200.0 * t).round().floor_mod(20.0) == 9.0 { 20.0 } else { 0.0 }),
-  )
-  expect windows_ms[needed_level(Analysis.of(recording_of([stroke_of(samples)])).outcomes()) else 0]
-    == 100
 }
 
 // Over 20 ms, the pen's five samples lag by 4.5 ms on average, and the mouse's one by none.
@@ -144,6 +104,6 @@ test "a stroke that's moved keeps what measuring it would give, at either time" 
   late = drawn_at(rng.below(999_000_000), samples, :pen)
   moved =
     Analysis.of(recording_of([late])).moved([Move { stroke: 0, lead: rng.below(late.start() + 1) }])
-  expect moved.studies == [study(late.samples)]
-  expect moved.studies == [study(moved.recording.strokes[0].samples)]
+  expect moved.studies == [Study.of(late.samples)]
+  expect moved.studies == [Study.of(moved.recording.strokes[0].samples)]
 }

@@ -1,12 +1,13 @@
 // Whether a change helped. Each side is one device's strokes in one take, and less is better.
 import fields
+import ./advice { advice_for }
+import ./analysis { Analysis }
 import ./baseline { is_over_a_tenth_short }
 import ./diagnosis { Diagnosis, Suspect, diagnosis_of, may_be_hidden }
 import ./findings { Finding, Kind }
 import ./lines { Share }
 import ./pressure { has_pressure }
 import ./recording { Device }
-import ./analysis { Analysis, advice_for }
 
 const changed_size = 0.75
 const fewest_lines = 3

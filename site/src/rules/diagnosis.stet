@@ -1,4 +1,5 @@
 // What each trouble most likely comes from.
+import ./analysis { Analysis }
 import ./dropouts { Break }
 import ./findings { Finding, findings_in }
 import ./lines { Line, Share, lines_in }
@@ -6,7 +7,6 @@ import ./pressure { has_pressure, nearly_full }
 import ./reading { Reading }
 import ./recording { Device, Pressure, Recording }
 import ./roughness { Roughness }
-import ./analysis { Analysis }
 
 // A line that breaks at less than this was hardly touching, so the pen itself may be sound.
 pub const feather_light = 1_200

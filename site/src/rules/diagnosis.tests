@@ -1,12 +1,12 @@
 import math { tau }
 import random
+import ./analysis { Analysis }
 import ./findings { findings_in }
 import ./helpers {
   Timing, along, any_size, long_line, on_circle, pressed, recording_of, reported, stroke_of, traced,
 }
 import ./recording { Sample, Stroke }
 import ./roughness { steady_wobble }
-import ./analysis { Analysis }
 import ./wobble { wobbles }
 
 fn clues_in(strokes: List<List<Sample>>) -> List<Clue> {

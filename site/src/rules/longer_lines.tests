@@ -1,5 +1,7 @@
 // Any long, slow lines, beside any short strokes.
 import random
+import ./advice { advice_for, needed_level }
+import ./analysis { Analysis }
 import ./baseline { Baseline, is_over_a_tenth_short }
 import ./cases { Drawn, dashes, flick, laid_out, level_lines, repeated, wave, with_noise }
 import ./comparison { Side }
@@ -8,7 +10,6 @@ import ./helpers { any_size, recording_of, stroke_of }
 import ./reading { Reading }
 import ./recording { Device }
 import ./roughness { Roughness }
-import ./analysis { Analysis, advice_for, needed_level }
 import ./smoothing { windows_ms }
 import ./wobble { wobbles }
 

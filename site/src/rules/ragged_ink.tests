@@ -1,6 +1,8 @@
 // Each kind of ragged ink, from any pen, gets the right blame and is never called steady.
 import math { tau }
 import random
+import ./advice { needed_level }
+import ./analysis { Analysis }
 import ./baseline { Baseline }
 import ./cases { level_lines, wave }
 import ./comparison { Change, Side, change_in }
@@ -9,7 +11,6 @@ import ./findings { findings_in }
 import ./helpers { Timing, any_size, on_circle, recording_of, reported, stroke_of, traced }
 import ./reading { Reading }
 import ./recording { Sample }
-import ./analysis { Analysis, needed_level }
 import ./wobble { wobbles }
 
 // How a line is drawn. Its `seed` settles its slant, its bend and how often the pen reports.

@@ -1,9 +1,9 @@
 // Figures about the selected samples.
+import ./analysis { Analysis }
 import ./ink { Area, Place }
 import ./pressure { devices_with_pressure }
 import ./recording { Pressure, Recording }
 import ./selection { Selection }
-import ./analysis { Analysis }
 import ./statistics { largest, median }
 
 // `time_down` leaves out the time between the selection's spans.

@@ -1,10 +1,10 @@
 // A session's takes. They share one clock, but each has a recording of its own, so whatever is
 // found or advised for one can't rest on another's strokes.
 import unicode
+import ./analysis { Analysis }
 import ./recording { Move, Recording, Stroke, longest_rest, strokes_lie_within }
 import ./removal { lead_after, moves_without, spared }
 import ./selection { Selection }
-import ./analysis { Analysis }
 
 pub const most_takes = 12
 pub const longest_name = 40

@@ -1,8 +1,8 @@
 // The lines that the timeline draws.
 import ./period { Period }
 import ./recording { Sample, full_pressure }
-import ./analysis { Measures }
 import ./statistics { largest }
+import ./study { Measures }
 import ./viewport { round_up }
 import ./wobble { Wobble }
 

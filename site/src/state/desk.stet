@@ -1,11 +1,11 @@
 // The session that's open, and all that follows from it.
 import router
+import ../rules/analysis { Analysis }
 import ../rules/findings { findings_in }
 import ../rules/ink { Ink, Place }
 import ../rules/picture { recorded_layer }
 import ../rules/pressure { devices_with_pressure }
 import ../rules/recording { Device, Recording, Sample, Stroke }
-import ../rules/analysis { Analysis }
 import ../rules/takes { Name, Takes, most_takes }
 import ../rules/traces { Lane }
 import ../samples/examples { Example }

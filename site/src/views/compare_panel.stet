@@ -1,8 +1,8 @@
 // Two takes side by side, and whether the change between them helped.
 import fields
 import extra/data_table
+import ../rules/advice { advice_for }
 import ../rules/comparison { Change, Doubt, Figure, Side, Trouble, When, change_in, doubt_about }
-import ../rules/analysis { advice_for }
 import ../rules/sides { Pick }
 import ../state/compared
 import ../state/desk

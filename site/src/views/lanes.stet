@@ -2,8 +2,8 @@
 import ../rules/period { Period }
 import ../rules/pressure { devices_with_pressure }
 import ../rules/recording { Sample }
-import ../rules/analysis { measure }
 import ../rules/smoothing
+import ../rules/study { measure }
 import ../rules/traces { Lane, Reading, columns, sideways, trace_lines }
 import ../rules/wobble { wobbles }
 import ../state/desk

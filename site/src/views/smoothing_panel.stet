@@ -1,7 +1,8 @@
 // How much smoothing the chosen take needs, and what each setting costs.
+import ../rules/advice { advice_for }
+import ../rules/analysis { Outcome }
 import ../rules/recording { Device }
 import ../rules/roughness { steady_wobble }
-import ../rules/analysis { Outcome, advice_for }
 import ../rules/statistics { largest }
 import ../state/desk
 import ../state/preview
