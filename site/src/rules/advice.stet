@@ -1,5 +1,5 @@
 // How much smoothing one device's strokes need.
-import ./analysis { Outcome }
+import ./outcomes { Outcome }
 
 // The lightest setting that leaves the line steady, if any does.
 pub fn needed_level(outcomes: [Outcome]) -> Int? {

@@ -6,8 +6,10 @@ import ./baseline { is_over_a_tenth_short }
 import ./diagnosis { Diagnosis, Suspect, diagnosis_of, may_be_hidden }
 import ./findings { Finding, Kind }
 import ./lines { Share }
+import ./outcomes { device_outcomes }
 import ./pressure { has_pressure }
 import ./recording { Device }
+import ./tally { Tally }
 
 const changed_size = 0.75
 const fewest_lines = 3
@@ -39,7 +41,7 @@ pub fn Side.of(analysis: Analysis, findings: [Finding], device: Device) -> Side 
   Side {
     diagnosis: diagnosis_of(analysis, findings, device),
     has_pressure: has_pressure(analysis.recording, device),
-    step: analysis.step_of(device),
+    step: Tally.of(analysis, device).usual_step(),
   }
 }
 
@@ -245,7 +247,7 @@ pub proof fn swapping_only_swaps_better_and_worse(trouble: Trouble, one: Side, o
 // Once 3 s of a device's long, slow lines were measured, nothing says that its strokes are too
 // short, however many are. With less, it's never called steady if over a tenth is short.
 pub proof fn enough_gets_an_answer(analysis: Analysis, findings: [Finding], device: Device) {
-  spec drawn = analysis.baselines_of(device)
+  spec drawn = Tally.of(analysis, device).baselines()
   spec has_enough = drawn.sum(it => it.slow_time) >= 3_000_000
   claim if Side.of(analysis, findings, device) returns side {
     reading = side.diagnosis.reading
@@ -253,7 +255,7 @@ pub proof fn enough_gets_an_answer(analysis: Analysis, findings: [Finding], devi
       and if has_enough { side.figure(:tremor) is not :too_short }
   }
 
-  claim if analysis.outcomes_of(device) returns outcomes {
+  claim if device_outcomes(analysis, device) returns outcomes {
     if has_enough {
       advice_for(outcomes) is not (:too_short | :at_least(_))
     } else if is_over_a_tenth_short(drawn) {

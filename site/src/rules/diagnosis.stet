@@ -7,6 +7,7 @@ import ./pressure { has_pressure, nearly_full }
 import ./reading { Reading }
 import ./recording { Device, Pressure, Recording }
 import ./roughness { Roughness }
+import ./tally { Tally }
 
 // A line that breaks at less than this was hardly touching, so the pen itself may be sound.
 pub const feather_light = 1_200
@@ -91,7 +92,7 @@ pub fn badge_for(suspect: Suspect, evidence: [Diagnosis]) -> Badge {
 
 // Each device is judged by its own strokes, so that a mouse's faults aren't put down to a pen.
 pub fn diagnosis_of(analysis: Analysis, findings: [Finding], device: Device) -> Diagnosis {
-  reading = analysis.reading_of(device)
+  reading = Tally.of(analysis, device).reading()
   own = findings.filter(
     finding => analysis.recording.strokes[finding.first.stroke].device == device
   )

@@ -5,6 +5,7 @@ import ./findings { findings_in }
 import ./helpers {
   Timing, along, any_size, long_line, on_circle, pressed, recording_of, reported, stroke_of, traced,
 }
+import ./outcomes { take_outcomes }
 import ./recording { Sample, Stroke }
 import ./roughness { steady_wobble }
 import ./wobble { wobbles }
@@ -40,7 +41,7 @@ test "a ceiling below full pressure is told apart" {
 // All that the page would say of one stroke.
 fn diagnose(samples: [Sample]) -> List<Clue> {
   analysis = Analysis.of(recording_of([stroke_of(samples)]))
-  clues(analysis.outcomes()[0].reading, findings_in(analysis.recording))
+  clues(take_outcomes(analysis)[0].reading, findings_in(analysis.recording))
 }
 
 fn has_tremor(samples: [Sample]) -> Bool { diagnose(samples).any(clue => clue is :tremor(_)) }

@@ -7,6 +7,7 @@ import ./cases { Drawn, dashes, flick, laid_out, level_lines, repeated, wave, wi
 import ./comparison { Side }
 import ./diagnosis { Clue, Diagnosis, clues, diagnosis_of, may_be_hidden }
 import ./helpers { any_size, recording_of, stroke_of }
+import ./outcomes { device_outcomes }
 import ./reading { Reading }
 import ./recording { Device }
 import ./roughness { Roughness }
@@ -44,7 +45,7 @@ fn named_tremor(found: Diagnosis) -> F64 {
 }
 
 fn level_for(analysis: Analysis) -> Int {
-  needed_level(analysis.outcomes_of(:pen)) else windows_ms.size
+  needed_level(device_outcomes(analysis, :pen)) else windows_ms.size
 }
 
 test "beside enough lines, short strokes never lower the tremor or the advised setting" (
@@ -61,7 +62,9 @@ test "nor does any number of them make anything say too short" (seed: u32) {
   var rng = random.new(seed)
   analysis = analysis_of(any_enough(edit rng) + any_short(edit rng))
   expect Side.of(analysis, [], :pen).figure(:tremor) is :size(_, _) | :may_be_hidden
-  expect advice_for(analysis.outcomes_of(:pen)) is :already_steady | :steadied_by(_) | :never_steady
+  expect advice_for(device_outcomes(analysis, :pen)) is :already_steady
+    | :steadied_by(_)
+    | :never_steady
 }
 
 test "beside under 3 s of its own lines they're too short, whatever another device drew" (
@@ -74,7 +77,7 @@ test "beside under 3 s of its own lines they're too short, whatever another devi
     any_enough(edit rng).map(line => [stroke_of(line[0].samples, device: device)])
   analysis = analysis_of(others + [own] + any_short(edit rng))
   expect Side.of(analysis, [], :pen).figure(:tremor) is :too_short | :nothing_to_measure
-  expect advice_for(analysis.outcomes_of(:pen)) is not (:already_steady | :steadied_by(_))
+  expect advice_for(device_outcomes(analysis, :pen)) is not (:already_steady | :steadied_by(_))
 }
 
 test "a slight shake still needs its smoothing, beside any number of flicks" {

@@ -9,6 +9,7 @@ import ./comparison { Change, Side, change_in }
 import ./diagnosis { Diagnosis, Suspect, clues }
 import ./findings { findings_in }
 import ./helpers { Timing, any_size, on_circle, recording_of, reported, stroke_of, traced }
+import ./outcomes { take_outcomes }
 import ./reading { Reading }
 import ./recording { Sample }
 import ./wobble { wobbles }
@@ -109,7 +110,7 @@ fn Hand.draw_with_burst(self, start: F64, aside: fn(F64) -> F64) -> List<Sample>
 }
 
 fn needs_smoothing(samples: [Sample]) -> Bool {
-  needed_level(Analysis.of(recording_of([stroke_of(samples)])).outcomes()) != 0
+  needed_level(take_outcomes(Analysis.of(recording_of([stroke_of(samples)])))) != 0
 }
 
 test "a shake in any fifth of a line is the hand's, and needs smoothing" (

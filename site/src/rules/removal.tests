@@ -3,6 +3,7 @@ import ./diagnosis { diagnosis_of }
 import ./dropouts { dropouts }
 import ./findings { findings_in }
 import ./helpers { line, stroke_of }
+import ./outcomes { device_outcomes }
 import ./recording { Device, Sample, Stroke, millisecond }
 import ./spans { Span }
 import ./takes { Takes }
@@ -59,7 +60,7 @@ test "a removal changes nothing that's found or advised for another take" {
     (was, own) = (before.all[other].analysis, after.all[other].analysis)
     expect findings_in(own.recording) == findings_in(was.recording)
     expect findings_in(own.recording).size == 4
-    expect own.outcomes_of(:pen) == was.outcomes_of(:pen)
+    expect device_outcomes(own, :pen) == device_outcomes(was, :pen)
     expect diagnosis_of(own, findings_in(own.recording), :pen)
       == diagnosis_of(was, findings_in(was.recording), :pen)
   }

@@ -4,6 +4,7 @@ import ./cases {
 import ./diagnosis { diagnosis_of }
 import ./findings { findings_in }
 import ./helpers { line, stroke_of }
+import ./outcomes { device_outcomes }
 import ./recording { Device }
 
 fn dash(ms: Int) -> Stroke { stroke_of(line(ms, (0, 0), (2, 0), 3)) }
@@ -73,7 +74,7 @@ test "a take is judged and advised as it would be alone, whatever comes before o
     (own, alone) = (one.analysis, takes_of(drawn[number..number + 1]).all[0].analysis)
     expect findings_in(own.recording) == findings_in(alone.recording)
     for device in Device.all {
-      expect own.outcomes_of(device) == alone.outcomes_of(device)
+      expect device_outcomes(own, device) == device_outcomes(alone, device)
       expect diagnosis_of(own, findings_in(own.recording), device)
         == diagnosis_of(alone, findings_in(alone.recording), device)
     }

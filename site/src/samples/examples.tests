@@ -1,5 +1,6 @@
 import ../rules/diagnosis { Suspect, badge_for, clues, diagnosis_of }
 import ../rules/findings { Kind, findings_in }
+import ../rules/outcomes { take_outcomes }
 
 // The lines of the picture that have a finding of this kind. A broken line is two strokes.
 fn lines_with(kind: Kind, example: Example, number: Int) -> List<Int> {
@@ -25,7 +26,7 @@ test "each fault that was planted in a sample is found, and nothing else is" {
 
 fn suspects(example: Example, number: Int = 0) -> List<Text> {
   analysis = example.takes().all[number].analysis
-  found = clues(analysis.outcomes()[0].reading, findings_in(analysis.recording))
+  found = clues(take_outcomes(analysis)[0].reading, findings_in(analysis.recording))
   found.map(clue => Text(clue.suspect().name))
 }
 

@@ -3,6 +3,7 @@ import router
 import ../rules/analysis { Analysis }
 import ../rules/findings { findings_in }
 import ../rules/ink { Ink, Place }
+import ../rules/outcomes { take_outcomes }
 import ../rules/picture { recorded_layer }
 import ../rules/pressure { devices_with_pressure }
 import ../rules/recording { Device, Recording, Sample, Stroke }
@@ -57,7 +58,7 @@ pub live recorded_ink: Ink = recorded_layer(@analysis.recording)
 
 pub live findings_by_take = @takes.all.map(one => findings_in(one.analysis.recording))
 pub live findings = @findings_by_take[@chosen]
-pub live outcomes = @analysis.outcomes()
+pub live outcomes = take_outcomes(@analysis)
 
 // For each lane and each take, the values of each stroke.
 pub live lanes = Lane.all.map(lane => @takes.all.map(one => lane_values(lane, one.analysis)))

@@ -3,6 +3,7 @@ import fields
 import extra/data_table
 import ../rules/advice { advice_for }
 import ../rules/comparison { Change, Doubt, Figure, Side, Trouble, When, change_in, doubt_about }
+import ../rules/outcomes { device_outcomes }
 import ../rules/sides { Pick }
 import ../state/compared
 import ../state/desk
@@ -127,7 +128,7 @@ view Changes(before: Side, after: Side, titles: (Text, Text)) {
 }
 
 view Advised(label: Str, pick: Pick) {
-  live outcomes = desk.takes.all[pick.number].analysis.outcomes_of(pick.device)
+  live outcomes = device_outcomes(desk.takes.all[pick.number].analysis, pick.device)
 
   <dl class="advised">
     <dt>"{label}: advised smoothing"</dt>

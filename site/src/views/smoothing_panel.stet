@@ -1,9 +1,10 @@
 // How much smoothing the chosen take needs, and what each setting costs.
 import ../rules/advice { advice_for }
-import ../rules/analysis { Outcome }
+import ../rules/outcomes { Outcome, device_outcomes }
 import ../rules/recording { Device }
 import ../rules/roughness { steady_wobble }
 import ../rules/statistics { largest }
+import ../rules/tally { Tally }
 import ../state/desk
 import ../state/preview
 import ./words { amount }
@@ -52,7 +53,8 @@ pub view SmoothingPanel() {
 
 // A sentence for each kind of device that has something to judge.
 pub view Advice() {
-  live judged = desk.devices.filter(device => desk.analysis.reading_of(device).is_measured())
+  live judged =
+    desk.devices.filter(device => Tally.of(desk.analysis, device).reading().is_measured())
 
   if @judged.is_empty() {
     <div class="advice"><p>"Draw a long, slow line to see what smoothing it needs."</p></div>
@@ -62,7 +64,7 @@ pub view Advice() {
 
 // What one device's strokes need, and a button to try that.
 view DeviceAdvice(device: Device) {
-  live outcomes = desk.analysis.outcomes_of(device)
+  live outcomes = device_outcomes(desk.analysis, device)
   live advice = advice_for(@outcomes)
 
   // Strokes that are too short aren't spoken for.
@@ -113,7 +115,8 @@ view Chart() {
   live top =
     max(largest(desk.outcomes.map(outcome => outcome.reading.wobble())), 1.5 * steady_wobble)
 
-  live is_too_short = desk.devices.any(device => desk.analysis.reading_of(device).is_too_short())
+  live is_too_short =
+    desk.devices.any(device => Tally.of(desk.analysis, device).reading().is_too_short())
 
   fn height(wobble: F64) -> F64 { (100.0 * wobble / @top).round() }
 
