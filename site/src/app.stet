@@ -9,7 +9,7 @@ import ./state/palms
 import ./views/closeup { Closeup }
 import ./views/header { Header }
 import ./views/paper { Paper }
-import ./views/report { Report }
+import ./views/report { ReportPanel }
 import ./views/timeline { Timeline }
 import ./views/toolbar { Toolbar }
 
@@ -30,7 +30,7 @@ view Page() {
       <Header/>
       <main>
         <section class="drawing" aria-label="Drawing"><Toolbar/><Paper/></section>
-        <Report/>
+        <ReportPanel/>
         <Timeline/>
         <Closeup/>
       </main>

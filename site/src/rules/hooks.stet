@@ -1,7 +1,7 @@
 // A hook is a short, quick turn at the very end of a line that was going straight.
 import ./geometry { Point, Vector, pixel, to_pixels }
 import ./heading { heading_at_end, heading_length, last_stretch }
-import ./ink { Mark }
+import ./ink { distance_from_segment }
 import ./noise { Noise, noise_in }
 import ./recording { Sample, millisecond, second }
 import ./roughness { Roughness }
@@ -83,10 +83,10 @@ fn jitter_in(body: [Sample]) -> F64 {
 fn closes_a_loop(body: [Sample], tip: Point) -> Bool {
   var pixels_back = 0.0
   for i in reverse 1..body.size {
-    mark = Mark { from: body[i - 1].at, to: body[i].at, width: 0 }
+    (from, to) = (body[i - 1].at, body[i].at)
     is_earlier_pass = pixels_back > to_pixels(longest_hook + joining_distance)
-    if is_earlier_pass and mark.distance_to(tip) <= joining_distance { return true }
-    pixels_back += mark.from.to(mark.to).pixels()
+    if is_earlier_pass and distance_from_segment(tip, from, to) <= joining_distance { return true }
+    pixels_back += from.to(to).pixels()
   }
 
   false

@@ -84,6 +84,12 @@ pub fn Mark.distance_to(self, point: Point) -> Int {
   distance
 }
 
+// How far a point is from the straight line between two others. A mark of no width is just that
+// line, and its distance is proved right.
+pub fn distance_from_segment(point: Point, from: Point, to: Point) -> Int {
+  Mark { from, to, width: 0 }.distance_to(point)
+}
+
 fn Mark.width_to_cover(self, point: Point) -> Int {
   claim @would_cover(point, result) and not @would_cover(point, result - 1)
 

@@ -7,14 +7,14 @@ import ./recording { millisecond, second }
 const parting_a_second = 16.0
 
 // Rates that are 8 a second apart take this long on each side of a sample to tell apart.
-const time_reach = 125.0 * F64(millisecond)
+const filter_reach = 125.0 * F64(millisecond)
 
 // The filter takes at most this many runs of samples from each side, however fast they come.
 const most_runs = 25
 
 // What's left of each value once all that's slow has been taken out. They're `interval` apart.
 pub fn quick_parts(values: [F64], interval: F64) -> List<F64> {
-  reach = (time_reach / interval).to_int_clamped(0, values.size)
+  reach = (filter_reach / interval).to_int_clamped(0, values.size)
 
   // It's odd, so that each run has a middle.
   stride = reach.ceil_div(most_runs) / 2 * 2 + 1
@@ -22,7 +22,7 @@ pub fn quick_parts(values: [F64], interval: F64) -> List<F64> {
 
   // The filter is a tapered sinc. The middle run is taken from both sides, so it has half a weight.
   weights = List.filled_by(reach / stride + 1, k => {
-    taper = (pi / 2.0 * F64(k * stride) * interval / time_reach).cos()
+    taper = (pi / 2.0 * F64(k * stride) * interval / filter_reach).cos()
     if k == 0 { share / 2.0 } else { taper * (pi * share * F64(k)).sin() / (pi * F64(k)) }
   })
 

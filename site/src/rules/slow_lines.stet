@@ -1,6 +1,6 @@
 // A long, slow line shows a shake well, so a few of them can make up for short strokes.
 import ./recording { Sample, second }
-import ./wobble { Wobble, meant_length, time_reach }
+import ./wobble { Wobble, fit_reach, meant_length }
 
 const shortest_time = second
 
@@ -22,8 +22,8 @@ fn measured_time(samples: [Sample], wobbles: [Wobble?]) -> Int {
   var is_measured = wobbles.map(it => it is not none)
   first = is_measured.find(true) else return 0
   last = is_measured.find_last_where(it => it) else return 0
-  if samples[first].time - samples[0].time <= time_reach { is_measured[..first].fill(true) }
-  if samples[samples.size - 1].time - samples[last].time <= time_reach {
+  if samples[first].time - samples[0].time <= fit_reach { is_measured[..first].fill(true) }
+  if samples[samples.size - 1].time - samples[last].time <= fit_reach {
     is_measured[last..].fill(true)
   }
 

@@ -15,7 +15,7 @@ const quickest_two_meant = 150 * millisecond
 const least_swing = 3 * pixel / 2
 
 // From side to side, a shake is up to 20 px, and a wiggle that was meant is 25 px or more.
-const widest_shake = 22.0
+const widest_unmeant_swing = 22.0
 
 // A pen that circles at over this share of its speed makes loops or cusps.
 const looping_share = 0.75
@@ -119,5 +119,6 @@ fn were_meant(samples: [Sample], middle: [Point], five: [Int]) -> Bool {
   }
 
   gone = at[0].to(at[2]).pixels() + at[2].to(at[4]).pixels()
-  width > widest_shake or swept.abs() / F64(pixel * pixel) > looping_share * gone * width / 2.0
+  width > widest_unmeant_swing
+    or swept.abs() / F64(pixel * pixel) > looping_share * gone * width / 2.0
 }

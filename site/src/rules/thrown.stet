@@ -1,6 +1,6 @@
 // A pen can throw a single sample off its line, and be back on it by the next. No hand does that.
 import ./geometry { Point, pixel }
-import ./ink { Mark }
+import ./ink { distance_from_segment }
 import ./recording { Sample, millisecond }
 
 // Slighter throws are measured as any noise is.
@@ -25,14 +25,14 @@ pub fn put_back(samples: [Sample]) -> List<Sample> {
 // The neighbors of a corner or of a shake's tip are out of line as well. The tip of a hum is in
 // line with the tips before and after it.
 fn is_thrown(samples: [Sample], i: Int) -> Bool {
-  throw = across(samples, i, 1).distance_to(samples[i].at)
+  throw = off_line(samples[i].at, samples, i, 1)
   throw >= least_throw
     and samples[i + 2].time - samples[i - 2].time <= longest_five
-    and [i - 1, i + 1].all(j => 5 * across(samples, i, 2).distance_to(samples[j].at) <= 2 * throw)
-    and 5 * across(samples, i, 3).distance_to(samples[i].at) >= 2 * throw
+    and [i - 1, i + 1].all(j => 5 * off_line(samples[j].at, samples, i, 2) <= 2 * throw)
+    and 5 * off_line(samples[i].at, samples, i, 3) >= 2 * throw
 }
 
-// A line from the sample that's `reach` before this one to the one that's as far after.
-fn across(samples: [Sample], i: Int, reach: Int) -> Mark {
-  Mark { from: samples[i - reach].at, to: samples[i + reach].at, width: 0 }
+// How far a point is from the line between the two samples that are `reach` from `middle`.
+fn off_line(point: Point, samples: [Sample], middle: Int, reach: Int) -> Int {
+  distance_from_segment(point, samples[middle - reach].at, samples[middle + reach].at)
 }

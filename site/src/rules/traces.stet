@@ -53,32 +53,33 @@ pub fn Lane.height_of(self, value: F64, top: Int) -> F64 {
   if self == :wobble { 0.5 + 0.5 * value / F64(top) } else { value / F64(top) }
 }
 
-pub data Reading { column: F64, value: F64 }
+// One point of a trace.
+pub data Vertex { column: F64, value: F64 }
 
 // The unbroken lines of a stroke's trace. They take in one sample past each end of the view, so
 // that they run to its edges.
-pub fn trace_lines(samples: [Sample], values: [F64?], shown: Period) -> List<List<Reading>> {
+pub fn trace_lines(samples: [Sample], values: [F64?], shown: Period) -> List<List<Vertex>> {
   from = max(samples.partition_point(sample => sample.time < shown.from) - 1, 0)
   to = min(samples.partition_point(sample => sample.time <= shown.to) + 1, samples.size)
-  readings = List.filled_by(to - from, i => {
+  vertices = List.filled_by(to - from, i => {
     column = shown.share_at(samples[from + i].time) * F64(columns)
-    values[from + i].map(value => Reading { column, value })
+    values[from + i].map(value => Vertex { column, value })
   })
 
-  readings
-    .split_where(reading => reading is none)
+  vertices
+    .split_where(vertex => vertex is none)
     .filter(run => not run.is_empty())
-    .map(run => thinned(run.filter_map(reading => reading)))
+    .map(run => thinned(run.filter_map(vertex => vertex)))
 }
 
-// Keeps the lowest and the highest reading of each column, so that no spike is lost.
-fn thinned(readings: [Reading]) -> List<Reading> {
-  readings.chunks_by(reading => reading.column.to_int_clamped()).flat_map(column => {
+// Keeps the lowest and the highest vertex of each column, so that no spike is lost.
+fn thinned(vertices: [Vertex]) -> List<Vertex> {
+  vertices.chunks_by(vertex => vertex.column.to_int_clamped()).flat_map(column => {
     if column.size <= 2 { return column.list() }
     var low = 0, high = 0
-    for i, reading in column {
-      if reading.value < column[low].value { low = i }
-      if reading.value >= column[high].value { high = i }
+    for i, vertex in column {
+      if vertex.value < column[low].value { low = i }
+      if vertex.value >= column[high].value { high = i }
     }
 
     [column[min(low, high)], column[max(low, high)]]

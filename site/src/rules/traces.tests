@@ -4,7 +4,7 @@ import ./recording { millisecond }
 fn drawn(values: [F64?], from_ms: Int, to_ms: Int) -> List<List<(F64, F64)>> {
   shown = Period { from: from_ms * millisecond, to: to_ms * millisecond }
   lines = trace_lines(line(0, (0, 0), (1, 0), values.size), values, shown)
-  lines.map(readings => readings.map(reading => (reading.column, reading.value)))
+  lines.map(vertices => vertices.map(vertex => (vertex.column, vertex.value)))
 }
 
 test "a trace breaks where there's no value" {

@@ -11,8 +11,9 @@ import ./steps { step_of }
 import ./swings { MeantLine, meant_line }
 import ./thrown { put_back }
 
-// A hand shakes 4 to 12 times a second, so a quarter of a second holds at least one whole shake.
-pub const time_reach = 125 * millisecond
+// A hand shakes 4 to 12 times a second, so a quarter of a second holds at least one whole shake. A
+// fit reaches half of that to each side.
+pub const fit_reach = 125 * millisecond
 
 // A wave that's longer than this reads as a curve, unless it swings as a shake does.
 const longest_chord = 80 * pixel
@@ -91,10 +92,10 @@ pub fn Wobble.strayed(self) -> F64 { @sideways + @thrown }
 pub fn wobbles(samples: [Sample]) -> List<Wobble?> {
   var found = List<Wobble?>()
   found.grow_by(samples.size, none)
-  line = Line.of(samples)
-  for span in spans_of(away_from_corners(line.meant.samples)) {
-    if is_dot(line.meant.samples[span.from..span.to]) { continue }
-    for i in span.from..span.to { found[i] = line.wobble_at(i, span) }
+  track = Track.of(samples)
+  for span in spans_of(away_from_corners(track.meant.samples)) {
+    if lies_within_band(track.meant.samples[span.from..span.to]) { continue }
+    for i in span.from..span.to { found[i] = track.wobble_at(i, span) }
   }
 
   count = found.count(it => it is not none)
@@ -103,13 +104,16 @@ pub fn wobbles(samples: [Sample]) -> List<Wobble?> {
   quick = quick_parts(found.map(it => it?.sideways else 0.0), interval)
   List.filled_by(found.size, i => found[i].map(it => {
     // Whole steps are quick too, but they have a rule of their own.
-    Wobble { ..it, quick: if quick[i].abs() > (line.step else 0.0) / 2.0 { quick[i] } else { 0.0 } }
+    Wobble {
+      ..it,
+      quick: if quick[i].abs() > (track.step else 0.0) / 2.0 { quick[i] } else { 0.0 },
+    }
   }))
 }
 
 // A stroke's samples with none thrown, what they were meant to follow, and the size of their steps
 // if they have any.
-data Line {
+data Track {
   recorded: [Sample],
   samples: List<Sample>,
   meant: MeantLine,
@@ -119,9 +123,9 @@ data Line {
   ys: Averages,
 }
 
-fn Line.of(recorded: [Sample]) -> Line {
+fn Track.of(recorded: [Sample]) -> Track {
   samples = put_back(recorded)
-  Line {
+  Track {
     recorded,
     meant: meant_line(samples),
     step: step_of(recorded),
@@ -133,7 +137,7 @@ fn Line.of(recorded: [Sample]) -> Line {
 }
 
 // A loop that's this small lies wholly in the band, and has no course to stray from.
-fn is_dot(samples: [Sample]) -> Bool {
+fn lies_within_band(samples: [Sample]) -> Bool {
   samples.all(sample => samples[0].at.to(sample.at).pixels() <= widest_bend)
 }
 
@@ -194,7 +198,7 @@ fn waypoints(samples: [Sample]) -> List<Int> {
 
 // The surroundings of `middle` shrink until the meant line is short and straight enough to fit.
 // They stay within `span`, which runs from one corner to the next.
-fn Line.wobble_at(self, middle: Int, span: Span) -> Wobble? {
+fn Track.wobble_at(self, middle: Int, span: Span) -> Wobble? {
   var reach = reach_at(@samples[span.from..span.to], middle - span.from), is_fast = false
   while reach >= 2 {
     chord = @meant.samples[middle - reach].at.to(@meant.samples[middle + reach].at)
@@ -211,7 +215,7 @@ fn Line.wobble_at(self, middle: Int, span: Span) -> Wobble? {
 }
 
 // Whether the meant line keeps within a band along `chord`.
-fn Line.is_gentle(self, middle: Int, reach: Int, chord: Vector) -> Bool {
+fn Track.is_gentle(self, middle: Int, reach: Int, chord: Vector) -> Bool {
   stride = reach.ceil_div(most_fitted)
   var left = 0, right = 0
   for k in -(reach / stride)..=reach / stride {
@@ -224,7 +228,7 @@ fn Line.is_gentle(self, middle: Int, reach: Int, chord: Vector) -> Bool {
   breadth <= max(band, narrowest_band_steps * (@step else 0.0))
 }
 
-fn Line.fitted(self, middle: Int, reach: Int, chord: Vector, is_fast: Bool) -> Wobble {
+fn Track.fitted(self, middle: Int, reach: Int, chord: Vector, is_fast: Bool) -> Wobble {
   course = steady_course(@spots(middle, reach, chord))
   (now, time) =
     (@samples[middle].time, @samples[middle + reach].time - @samples[middle - reach].time)
@@ -264,15 +268,15 @@ fn noise_of_largest_shake(course: Course, time: F64, interval: F64) -> F64 {
 // How many samples on each side of `middle` are near it in time.
 fn reach_at(samples: [Sample], middle: Int) -> Int {
   time = samples[middle].time
-  first = samples.partition_point(sample => sample.time < time - time_reach)
-  last = samples.partition_point(sample => sample.time <= time + time_reach) - 1
+  first = samples.partition_point(sample => sample.time < time - fit_reach)
+  last = samples.partition_point(sample => sample.time <= time + fit_reach) - 1
   min(middle - first, last - middle)
 }
 
 // Runs of samples round `middle`, each by its average. If some were skipped, a hum could keep time
 // with the rest. Across is to the left of `chord`, so a course has a positive height where the
 // middle sample is to its right.
-fn Line.spots(self, middle: Int, reach: Int, chord: Vector) -> List<Spot> {
+fn Track.spots(self, middle: Int, reach: Int, chord: Vector) -> List<Spot> {
   stride = i32(reach.ceil_div(most_fitted))
   count = (i32(reach) - stride / 2) / stride
   first = i32(middle) - count * stride

@@ -1,6 +1,6 @@
 // The sample sessions. Each is the same picture, drawn with different troubles.
 import ../rules/takes { Takes }
-import ./simulator { Habits, trace_lines }
+import ./simulator { Habits, draw_lines }
 import ./wren
 
 pub table Example  | title: Str {
@@ -33,7 +33,7 @@ pub fn Example.takes(self) -> Takes {
   for number, habits in @habits() {
     if number > 0 and not takes.start_new() { panic("each take has the whole picture") }
     takes.rename(number, habits.name)
-    trace_lines(wren.lines(), habits, edit takes)
+    draw_lines(wren.lines(), habits, edit takes)
   }
 
   takes

@@ -1,10 +1,10 @@
-// A simulated hand and pen, which trace lines with whatever faults they're given.
+// A simulated hand and pen, which draw lines with whatever faults they're given.
 import math { pi, tau }
 import random
 import ../rules/geometry { Point }
 import ../rules/recording { Device, Sample, Stroke, full_pressure, millisecond }
 import ../rules/takes { Name, Takes }
-import ./wren { Line }
+import ./wren { Curve }
 
 const pixels_a_second = 300.0
 const shakes_a_second = 8.0
@@ -24,11 +24,11 @@ pub data Habits {
 }
 
 // They go into the newest take.
-pub fn trace_lines(lines: [Line], habits: Habits, edit drawn: Takes) {
+pub fn draw_lines(lines: [Curve], habits: Habits, edit drawn: Takes) {
   var rng = random.new(7)
   for number, line in lines {
     start = drawn.joined().time_after(rest)
-    var samples = trace_line(line, start, habits, habits.heavy.has(number), edit rng)
+    var samples = draw_line(line, start, habits, habits.heavy.has(number), edit rng)
     if habits.hooked.has(number) { add_hook(edit samples) }
     pieces = if habits.broken.has(number) {
       break_in_two(samples, 3 + rng.below(5))
@@ -37,14 +37,14 @@ pub fn trace_lines(lines: [Line], habits: Habits, edit drawn: Takes) {
     }
 
     for piece in pieces {
-      stroke = Stroke.of(habits.device, piece) else panic("a traced line is in order")
+      stroke = Stroke.of(habits.device, piece) else panic("a drawn line is in order")
       if not drawn.add(stroke) { panic("each line begins after the last") }
     }
   }
 }
 
-fn trace_line(
-  line: Line,
+fn draw_line(
+  line: Curve,
   start: Int,
   habits: Habits,
   is_heavy: Bool,
@@ -74,7 +74,7 @@ fn trace_line(
   })
 }
 
-fn length(line: Line) -> F64 {
+fn length(line: Curve) -> F64 {
   var total = 0.0
   for i in 1..line.size {
     total += (line[i].0 - line[i - 1].0).hypot(line[i].1 - line[i - 1].1)
@@ -84,17 +84,17 @@ fn length(line: Line) -> F64 {
 }
 
 // The point that's some share of the way along a Catmull-Rom curve through the line's points.
-fn point_on(line: Line, share: F64) -> (F64, F64) {
+fn point_on(line: Curve, share: F64) -> (F64, F64) {
   position = share * F64(line.size - 1)
   i = position.to_int_clamped(0, line.size - 2)
   (b, c) = (line[i], line[i + 1])
   a = line.get(i - 1) else (2.0 * b.0 - c.0, 2.0 * b.1 - c.1)
   d = line.get(i + 2) else (2.0 * c.0 - b.0, 2.0 * c.1 - b.1)
   t = position - F64(i)
-  (curve(a.0, b.0, c.0, d.0, t), curve(a.1, b.1, c.1, d.1, t))
+  (between(a.0, b.0, c.0, d.0, t), between(a.1, b.1, c.1, d.1, t))
 }
 
-fn curve(a: F64, b: F64, c: F64, d: F64, t: F64) -> F64 {
+fn between(a: F64, b: F64, c: F64, d: F64, t: F64) -> F64 {
   b + 0.5 * t * (c - a + t * (2.0 * a - 5.0 * b + 4.0 * c - d + t * (3.0 * (b - c) + d - a)))
 }
 

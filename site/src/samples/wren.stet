@@ -1,9 +1,9 @@
 // The picture in every sample session, which is a wren on a branch.
 
 // The points that one line passes through, in pixels.
-pub type Line = List<(F64, F64)>
+pub type Curve = List<(F64, F64)>
 
-const bird: List<Line> = [
+const bird: List<Curve> = [
   // The back, the breast and the beak.
   [(352, 167), (372, 140), (408, 128), (445, 143), (482, 177), (535, 195), (586, 195)],
   [(350, 188), (361, 236), (392, 290), (450, 325), (525, 322), (595, 285), (640, 232)],
@@ -28,14 +28,14 @@ const bird: List<Line> = [
   [(522, 323), (521, 356), (508, 391)],
 ]
 
-const branch: List<Line> = [
+const branch: List<Curve> = [
   [(60, 442), (250, 409), (450, 397), (650, 378), (790, 342), (880, 296)],
   [(66, 460), (255, 426), (452, 412), (655, 392), (796, 352), (880, 298)],
   [(240, 409), (205, 355), (182, 290)],
 ]
 
 // Two edges and a vein.
-fn leaf(stem: (F64, F64), tip: (F64, F64)) -> List<Line> {
+fn leaf(stem: (F64, F64), tip: (F64, F64)) -> List<Curve> {
   [
     [stem, beside(stem, tip, 0.3, 0.19), beside(stem, tip, 0.66, 0.16), tip],
     [stem, beside(stem, tip, 0.3, -0.19), beside(stem, tip, 0.66, -0.16), tip],
@@ -49,7 +49,7 @@ fn beside(stem: (F64, F64), tip: (F64, F64), along: F64, across: F64) -> (F64, F
   (stem.0 + x * along - y * across, stem.1 + y * along + x * across)
 }
 
-pub fn lines() -> List<Line> {
+pub fn lines() -> List<Curve> {
   bird
     + branch
     + leaf((182, 290), (140, 135))

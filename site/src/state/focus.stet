@@ -15,7 +15,9 @@ import ./zoom
 pub type Sweep = area(Area) | period(take_number: Int, period: Period)
 
 pub var sweep: Sweep? = none
-var chosen = Selection {}
+
+// What's selected, except while a drag is going on.
+var settled_selection = Selection {}
 var pinned: Place? = none
 var hovered: Place? = none
 
@@ -30,7 +32,7 @@ pub live finding: Int? = if @is_in_another_take { none } else { @visited }
 pub live selection = match @sweep {
   some(:area(area)) => caught_by(preview.ink, desk.recorded_ink, area)
   some(:period(_, period)) => during(desk.analysis.recording, period)
-  none => @chosen
+  none => @settled_selection
 }
 
 pub live cursor = if replay.is_playing {
@@ -48,7 +50,7 @@ pub fn clear() {
 
 fn choose(selected: Selection, place: Place?) {
   desk.settle_on(desk.chosen)
-  @chosen = selected
+  @settled_selection = selected
   @pinned = place
   @hovered = none
   @sweep = none

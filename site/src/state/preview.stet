@@ -13,4 +13,4 @@ pub live window_ms = windows_ms[@level]
 // It has no strokes while the preview is off.
 pub live ink: Ink = if @is_on { previewed_layer(desk.analysis.recording, @window_ms) } else { [] }
 
-pub fn set_level(chosen: Int) { @level = chosen.clamp(0, windows_ms.size - 1) }
+pub fn set_level(wanted: Int) { @level = wanted.clamp(0, windows_ms.size - 1) }

@@ -4,7 +4,7 @@ import ../rules/pressure { devices_with_pressure }
 import ../rules/recording { Sample }
 import ../rules/smoothing
 import ../rules/study { measure }
-import ../rules/traces { Lane, Reading, columns, sideways, trace_lines }
+import ../rules/traces { Lane, Vertex, columns, sideways, trace_lines }
 import ../rules/wobble { wobbles }
 import ../state/desk
 import ../state/preview
@@ -101,11 +101,11 @@ fn y_of(lane: Lane, value: F64, top: Int) -> F64 {
   (lane_height * (1.0 - lane.height_of(value, top))).round_to(1)
 }
 
-fn points(line: [Reading], lane: Lane, top: Int) -> List<Text> {
-  line.map(reading => "{reading.column.round_to(1)} {y_of(lane, reading.value, top)}")
+fn points(line: [Vertex], lane: Lane, top: Int) -> List<Text> {
+  line.map(vertex => "{vertex.column.round_to(1)} {y_of(lane, vertex.value, top)}")
 }
 
-fn area_under(line: [Reading], lane: Lane, top: Int) -> Text {
+fn area_under(line: [Vertex], lane: Lane, top: Int) -> Text {
   zero = y_of(lane, 0.0, top)
   "M{line[0].column.round_to(1)} {zero}L" + points(line, lane, top).join("L") + "V{zero}Z"
 }

@@ -6,16 +6,16 @@ import ./findings_table { FindingsTable }
 import ./smoothing_panel { SmoothingPanel }
 import ./verdict { Verdict }
 
-type Part = diagnosis | findings | smoothing | compare
+type ReportTab = diagnosis | findings | smoothing | compare
 
-pub view Report() {
-  var part = Part.diagnosis
+pub view ReportPanel() {
+  var part = ReportTab.diagnosis
 
   <section class="report" aria-label="Report">
     <tabs.Tabs
       id="report"
       aria-label="Report"
-      items={Part.all}
+      items={ReportTab.all}
       selected={@part}
       on.select={@part = value}
     >

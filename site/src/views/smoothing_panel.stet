@@ -12,10 +12,10 @@ import ./words { amount }
 pub fn lag(outcome: Outcome) -> Text { "{outcome.lag_ms.to_fixed(0)} ms" }
 
 pub view SmoothingPanel() {
-  live chosen = desk.outcomes[preview.level]
+  live previewed = desk.outcomes[preview.level]
 
   <div class="smoothing">
-    <Advice/>
+    <SmoothingAdvice/>
     <Chart/>
     <input
       type="range"
@@ -38,12 +38,12 @@ pub view SmoothingPanel() {
         <dd>
           {amount(
             :wobble,
-            if @chosen.reading.is_measured() { @chosen.reading.wobble() } else { none },
+            if @previewed.reading.is_measured() { @previewed.reading.wobble() } else { none },
           )}
         </dd>
       </div>
-      <div><dt>"Lag added"</dt><dd>{lag(@chosen)}</dd></div>
-      <div><dt>"Longest trail"</dt><dd>"{@chosen.trail.to_fixed(0)} px"</dd></div>
+      <div><dt>"Lag added"</dt><dd>{lag(@previewed)}</dd></div>
+      <div><dt>"Longest trail"</dt><dd>"{@previewed.trail.to_fixed(0)} px"</dd></div>
     </dl>
     <p class="note">
       "Draw with the preview on to feel the lag. Your recorded samples stay as they are."
@@ -52,7 +52,7 @@ pub view SmoothingPanel() {
 }
 
 // A sentence for each kind of device that has something to judge.
-pub view Advice() {
+pub view SmoothingAdvice() {
   live judged =
     desk.devices.filter(device => Tally.of(desk.analysis, device).reading().is_measured())
 

@@ -15,17 +15,17 @@ import ./words { amount, seconds }
 
 pub view Timeline() {
   <section class="timeline" aria-label="Timeline">
-    <Toolbar/>
+    <TimelineHeader/>
     <TakeNames/>
     <FindingFlags class="flags"/>
-    <Readings/>
+    <LaneValues/>
     <Plot class="plot"/>
     <Scale/>
     <Overview/>
   </section>
 }
 
-view Toolbar() {
+view TimelineHeader() {
   <header>
     <h2>"Timeline"</h2>
     <p class="position">
@@ -87,7 +87,7 @@ view TakeNames() {
 }
 
 // Each lane's name, and its value at the cursor.
-view Readings() {
+view LaneValues() {
   <dl class="readings">
     for lane in Lane.all {
       <div class={lane.name}>

@@ -7,7 +7,7 @@ import ../rules/recording { Device }
 import ../rules/traces { percent }
 import ../state/desk
 import ./finding_marks { KindIcon }
-import ./smoothing_panel { Advice }
+import ./smoothing_panel { SmoothingAdvice }
 import ./words { amount }
 
 live diagnoses = desk.devices.map(device => diagnosis_of(desk.analysis, desk.findings, device))
@@ -29,7 +29,7 @@ fn seen(clue: Clue) -> Text {
   }
 }
 
-table advice(clue: Clue, drawn_with: Device) -> Str {
+table remedy(clue: Clue, drawn_with: Device) -> Str {
   :tremor(_)          | _      => "Draw faster, from the elbow, or add smoothing."
   :hooks(_)           | :mouse => "Let go of the button before you move on."
   :hooks(_)           | _      => "Lift the tip before you move on."
@@ -74,7 +74,7 @@ pub view Verdict() {
       <SuspectCard suspect={:pen} name={found.device.label} evidence={[found]}/>
     }
     <SuspectCard suspect={:settings} name="settings" evidence={@diagnoses}/>
-    <Advice/>
+    <SmoothingAdvice/>
   </div>
 }
 
@@ -129,7 +129,7 @@ view ClueLine(clue: Clue, share: Share?, device: Device) {
     if share is some(among) {
       " In {among.count} of {among.lines.with_noun("line", "lines")}."
     }
-    " {advice(clue, device)}"
+    " {remedy(clue, device)}"
   </p>
 }
 
