@@ -18,25 +18,27 @@ pub fn needed_level(outcomes: [Outcome]) -> Int? {
 
 // What to say of some outcomes. Short strokes may need more than `at_least` says.
 pub type Advice =
-  | nothing_to_measure
   | too_short
   | already_steady
   | steadied_by(level: Int)
   | at_least(level: Int)
   | never_steady
 
-pub fn advice_for(outcomes: [Outcome]) -> Advice {
+// It's none if there was nothing to measure.
+pub fn advice_for(outcomes: [Outcome]) -> Advice? {
   require outcomes.size > 0
 
   // Lines are only called steady if they were measured, and then only at the level that's needed.
-  claim if result is :already_steady | :steadied_by(_) {
+  claim if result is some(:already_steady | :steadied_by(_)) {
     outcomes[0].reading.whole.count != 0 and not outcomes[0].reading.is_too_short()
   }
 
-  claim if result == :already_steady { needed_level(outcomes) == 0 }
-  claim if result is :steadied_by(level) | :at_least(level) { needed_level(outcomes) == level }
+  claim if result is some(:already_steady) { needed_level(outcomes) == 0 }
+  claim if result is some(:steadied_by(level) | :at_least(level)) {
+    needed_level(outcomes) == level
+  }
 
-  if not outcomes[0].reading.is_measured() { return :nothing_to_measure }
+  if not outcomes[0].reading.is_measured() { return none }
   is_too_short = outcomes[0].reading.is_too_short()
   match needed_level(outcomes) {
     some(0) => if is_too_short { :too_short } else { :already_steady }

@@ -257,9 +257,9 @@ pub proof fn enough_gets_an_answer(analysis: Analysis, findings: [Finding], devi
 
   claim if device_outcomes(analysis, device) returns outcomes {
     if has_enough {
-      advice_for(outcomes) is not (:too_short | :at_least(_))
+      advice_for(outcomes) is not some(:too_short | :at_least(_))
     } else if is_over_a_tenth_short(drawn) {
-      advice_for(outcomes) is not (:already_steady | :steadied_by(_))
+      advice_for(outcomes) is not some(:already_steady | :steadied_by(_))
     }
   }
 }

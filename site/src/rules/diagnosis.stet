@@ -216,6 +216,20 @@ pub fn may_be_hidden(suspect: Suspect, reading: Reading) -> Bool {
   }
 }
 
+// Why a suspect isn't cleared by one device's strokes, apart from its clues.
+pub table Caveat | suspect: Suspect {
+  hidden_tremor  | :hand
+  hidden_jitter  | :pen
+  too_short      | :hand
+}
+
+pub fn Caveat.applies_to(self, reading: Reading) -> Bool {
+  match self {
+    :hidden_tremor | :hidden_jitter => may_be_hidden(@suspect, reading)
+    :too_short => reading.is_too_short()
+  }
+}
+
 fn finding_clues(findings: [Finding]) -> List<Clue> {
   var hooks = 0, firm = 0, light = 0, full = 0
   var low_levels = List<Pressure>()

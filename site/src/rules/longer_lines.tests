@@ -62,9 +62,8 @@ test "nor does any number of them make anything say too short" (seed: u32) {
   var rng = random.new(seed)
   analysis = analysis_of(any_enough(edit rng) + any_short(edit rng))
   expect Side.of(analysis, [], :pen).figure(:tremor) is :size(_, _) | :may_be_hidden
-  expect advice_for(device_outcomes(analysis, :pen)) is :already_steady
-    | :steadied_by(_)
-    | :never_steady
+  expect advice_for(device_outcomes(analysis, :pen))
+    is some(:already_steady | :steadied_by(_) | :never_steady)
 }
 
 test "beside under 3 s of its own lines they're too short, whatever another device drew" (
@@ -77,7 +76,7 @@ test "beside under 3 s of its own lines they're too short, whatever another devi
     any_enough(edit rng).map(line => [stroke_of(line[0].samples, device: device)])
   analysis = analysis_of(others + [own] + any_short(edit rng))
   expect Side.of(analysis, [], :pen).figure(:tremor) is :too_short | :nothing_to_measure
-  expect advice_for(device_outcomes(analysis, :pen)) is not (:already_steady | :steadied_by(_))
+  expect advice_for(device_outcomes(analysis, :pen)) is not some(:already_steady | :steadied_by(_))
 }
 
 test "a slight shake still needs its smoothing, beside any number of flicks" {

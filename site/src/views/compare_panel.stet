@@ -3,7 +3,7 @@ import fields
 import extra/data_table
 import ../rules/advice { advice_for }
 import ../rules/comparison { Change, Doubt, Figure, Side, Trouble, When, change_in, doubt_about }
-import ../rules/outcomes { device_outcomes }
+import ../rules/outcomes { Outcome, device_outcomes }
 import ../rules/sides { Pick }
 import ../state/compared
 import ../state/desk
@@ -127,24 +127,26 @@ view Changes(before: Side, after: Side, titles: (Text, Text)) {
   <p class="note">"Hooks, dropouts and ceilings are counted in lines. Less is better."</p>
 }
 
+fn advice_in_brief(outcomes: [Outcome]) -> Text {
+  advice = advice_for(outcomes) else return "Nothing to measure"
+  match advice {
+    :too_short => "Too short to measure"
+    :already_steady => "None needed, so no lag"
+    :steadied_by(level) => setting_and_lag(outcomes[level])
+    :at_least(level) => "At least {setting_and_lag(outcomes[level])}"
+    :never_steady => "No setting is enough"
+  }
+}
+
+fn setting_and_lag(outcome: Outcome) -> Text {
+  "{outcome.window_ms} ms, with {lag(outcome)} of lag"
+}
+
 view Advised(label: Str, pick: Pick) {
   live outcomes = device_outcomes(desk.takes.all[pick.number].analysis, pick.device)
 
   <dl class="advised">
     <dt>"{label}: advised smoothing"</dt>
-    <dd>
-      match advice_for(@outcomes) {
-        :nothing_to_measure => "Nothing to measure"
-        :too_short => "Too short to measure"
-        :already_steady => "None needed, so no lag"
-        :steadied_by(
-          level
-        ) => "{@outcomes[level].window_ms} ms, with {lag(@outcomes[level])} of lag"
-        :at_least(
-          level
-        ) => "At least {@outcomes[level].window_ms} ms, with {lag(@outcomes[level])} of lag"
-        :never_steady => "No setting is enough"
-      }
-    </dd>
+    <dd>{advice_in_brief(@outcomes)}</dd>
   </dl>
 }

@@ -1,5 +1,5 @@
 // How much smoothing the chosen take needs, and what each setting costs.
-import ../rules/advice { advice_for }
+import ../rules/advice { Advice, advice_for }
 import ../rules/outcomes { Outcome, device_outcomes }
 import ../rules/recording { Device }
 import ../rules/roughness { steady_wobble }
@@ -7,7 +7,9 @@ import ../rules/statistics { largest }
 import ../rules/tally { Tally }
 import ../state/desk
 import ../state/preview
-import ./words { amount }
+import ./words { amount, lead_in }
+
+const ask_for_a_line = "Draw a long, slow line to see what smoothing it needs."
 
 pub fn lag(outcome: Outcome) -> Text { "{outcome.lag_ms.to_fixed(0)} ms" }
 
@@ -51,56 +53,56 @@ pub view SmoothingPanel() {
   </div>
 }
 
-// A sentence for each kind of device that has something to judge.
-pub view SmoothingAdvice() {
-  live judged =
-    desk.devices.filter(device => Tally.of(desk.analysis, device).reading().is_measured())
+// What one device's strokes need, and what that's based on.
+data Need { key device: Device, advice: Advice, outcomes: List<Outcome> }
 
-  if @judged.is_empty() {
-    <div class="advice"><p>"Draw a long, slow line to see what smoothing it needs."</p></div>
-  }
-  for device in @judged { <DeviceAdvice device={device}/> }
+fn need_of(device: Device) -> Need? {
+  outcomes = device_outcomes(desk.analysis, device)
+  Need { device, advice: try advice_for(outcomes), outcomes }
 }
 
-// What one device's strokes need, and a button to try that.
-view DeviceAdvice(device: Device) {
-  live outcomes = device_outcomes(desk.analysis, device)
-  live advice = advice_for(@outcomes)
-
+// What's said in bold, and what follows it.
+fn Need.in_words(self) -> (Text, Text) {
   // Strokes that are too short aren't spoken for.
-  live is_of_longer_lines = @outcomes[0].reading.is_of_longer_lines()
-  live lines = if @is_of_longer_lines { "your longer lines" } else { "these lines" }
+  (subject, object) = if @outcomes[0].reading.is_of_longer_lines() {
+    ("Your longer lines", "your longer lines")
+  } else {
+    ("These lines", "these lines")
+  }
 
+  match @advice {
+    :too_short => ("Some strokes are too short to measure.", ask_for_a_line)
+    :already_steady => ("No smoothing is needed.", "{subject} are already steady.")
+    :steadied_by(level) => (
+      "{@outcomes[level].window_ms} ms of smoothing",
+      "steadies {object}, and adds {lag(@outcomes[level])} of lag.",
+    )
+    :at_least(level) => (
+      "At least {@outcomes[level].window_ms} ms of smoothing",
+      "is needed, and adds {lag(@outcomes[level])} of lag. Some strokes are too short to measure.",
+    )
+    :never_steady => ("No setting here steadies {object}.", "Even the best leaves some wobble.")
+  }
+}
+
+// A sentence for each kind of device that has something to judge.
+pub view SmoothingAdvice() {
+  live needs = desk.devices.filter_map(need_of)
+
+  if @needs.is_empty() { <div class="advice"><p>{ask_for_a_line}</p></div> }
+  for need in @needs { <DeviceAdvice need={need}/> }
+}
+
+// If it names a setting, it has a button to try that.
+view DeviceAdvice(need: Need) {
   <div class="advice">
-    <p id="advice-{device.name}">
-      if desk.devices.size > 1 { "With the {device.label}: " }
-      match @advice {
-        :nothing_to_measure | :too_short => {
-          <strong>"Some strokes are too short to measure."</strong>
-          " Draw a long, slow line to see what smoothing it needs."
-        }
-        :already_steady => {
-          <strong>"No smoothing is needed."</strong>
-          if @is_of_longer_lines { " Your longer lines" } else { " These lines" }
-          " are already steady."
-        }
-        :steadied_by(level) => {
-          <strong>"{@outcomes[level].window_ms} ms of smoothing"</strong>
-          " steadies {@lines}, and adds {lag(@outcomes[level])} of lag."
-        }
-        :at_least(level) => {
-          <strong>"At least {@outcomes[level].window_ms} ms of smoothing"</strong>
-          " is needed, and adds {lag(@outcomes[level])} of lag. Some strokes are too short to measure."
-        }
-        :never_steady => {
-          <strong>"No setting here steadies {@lines}."</strong>
-          " Even the best leaves some wobble."
-        }
-      }
+    (headline, rest) = need.in_words()
+    <p id="advice-{need.device.name}">
+      {lead_in(need.device, desk.devices.size)}<strong>{headline}</strong>" {rest}"
     </p>
-    if @advice is :steadied_by(level) | :at_least(level) {
+    if need.advice is :steadied_by(level) | :at_least(level) {
       <button
-        aria-describedby="advice-{device.name}"
+        aria-describedby="advice-{need.device.name}"
         aria-pressed={preview.level == level}
         on.click={preview.set_level(if preview.level == level { 0 } else { level })}
       >

@@ -1,14 +1,13 @@
 // The diagnosis, in words.
 import icons { Icon }
-import ../rules/diagnosis { Clue, Diagnosis, Suspect, badge_for, diagnosis_of, may_be_hidden }
+import ../rules/diagnosis { Caveat, Clue, Diagnosis, Suspect, badge_for, diagnosis_of }
 import ../rules/findings { Kind }
-import ../rules/lines { Share }
 import ../rules/recording { Device }
 import ../rules/traces { percent }
 import ../state/desk
 import ./finding_marks { KindIcon }
 import ./smoothing_panel { SmoothingAdvice }
-import ./words { amount }
+import ./words { amount, lead_in }
 
 live diagnoses = desk.devices.map(device => diagnosis_of(desk.analysis, desk.findings, device))
 
@@ -52,6 +51,12 @@ table mark_for(clue: Clue) -> Kind? {
   :ceilings(_) or :low_ceilings(_, _)     => :ceiling
 }
 
+table warning(caveat: Caveat) -> Str {
+  :hidden_tremor => "The jitter may hide a tremor, as the two can't be told apart in these lines."
+  :hidden_jitter => "A shake may hide some jitter, as the two can't be told apart in these lines."
+  :too_short     => "Some strokes are too short to measure. Draw a long, slow line to test for tremor."
+}
+
 // Finding nothing only clears a suspect if there was something to measure.
 fn all_clear(suspect: Suspect, evidence: [Diagnosis]) -> Str {
   is_measured = evidence.any(it => it.reading.is_measured())
@@ -80,8 +85,11 @@ pub view Verdict() {
 
 view SuspectCard(suspect: Suspect, name: Str, evidence: List<Diagnosis>) {
   live badge = badge_for(suspect, evidence)
-  live unsure = evidence.filter(it => may_be_hidden(suspect, it.reading))
-  live too_short = evidence.filter(it => suspect == :hand and it.reading.is_too_short())
+  live caveats = Caveat.all.filter(caveat => caveat.suspect == suspect).flat_map(caveat => {
+    evidence
+      .filter(found => caveat.applies_to(found.reading))
+      .map(found => "{lead_in(found.device, evidence.size)}{warning(caveat)}")
+  })
 
   <article class={suspect.name}>
     <h3>
@@ -102,45 +110,27 @@ view SuspectCard(suspect: Suspect, name: Str, evidence: List<Diagnosis>) {
     for found in evidence {
       for i, clue in found.clues key i {
         if clue.suspect() == suspect {
-          <ClueLine clue={clue} share={found.share_of(clue)} device={found.device}/>
+          <ClueLine clue={clue} found={found} lead={lead_in(found.device, evidence.size)}/>
         }
       }
     }
-    for found in @unsure { <DoubtLine suspect={suspect} device={found.device}/> }
-    for found in @too_short {
-      <p>
-        if @diagnoses.size > 1 { "With the {found.device.label}: " }
-        "Some strokes are too short to measure. Draw a long, slow line to test for tremor."
-      </p>
-    }
-    if @badge == :nothing_found and @unsure.is_empty() and @too_short.is_empty() {
+    for sentence in @caveats { <p>{sentence}</p> }
+    if @badge == :nothing_found and @caveats.is_empty() {
       <p>{all_clear(suspect, evidence)}</p>
     }
   </article>
 }
 
-view ClueLine(clue: Clue, share: Share?, device: Device) {
+view ClueLine(clue: Clue, found: Diagnosis, lead: Str) {
   <p>
     if mark_for(clue) is some(kind) {
       <span class="mark {kind.name}"><KindIcon kind={kind}/></span>
     }
-    if @diagnoses.size > 1 and clue.suspect() != :pen { "With the {device.label}: " }
+    {lead}
     <strong>{seen(clue)}</strong>
-    if share is some(among) {
+    if found.share_of(clue) is some(among) {
       " In {among.count} of {among.lines.with_noun("line", "lines")}."
     }
-    " {remedy(clue, device)}"
-  </p>
-}
-
-view DoubtLine(suspect: Suspect, device: Device) {
-  <p>
-    if suspect == :pen {
-      "A shake may hide some jitter"
-    } else {
-      if @diagnoses.size > 1 { "With the {device.label}: " }
-      "The jitter may hide a tremor"
-    }
-    ", as the two can't be told apart in these lines."
+    " {remedy(clue, found.device)}"
   </p>
 }

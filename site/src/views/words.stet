@@ -1,5 +1,5 @@
 // How figures are written.
-import ../rules/recording { millisecond, second }
+import ../rules/recording { Device, millisecond, second }
 import ../rules/traces { Lane }
 
 pub fn seconds(time: Int, decimals: Int = 2) -> Text {
@@ -13,6 +13,11 @@ pub fn duration(time: Int) -> Text {
 pub fn amount(lane: Lane, value: F64?) -> Text {
   number = value else return "–"
   "{number.abs().to_fixed(lane.decimals)}{lane.unit}"
+}
+
+// What a sentence about one device starts with, in a place that speaks of this many.
+pub fn lead_in(device: Device, device_count: Int) -> Text {
+  if device_count > 1 { "With the {device.label}: " } else { "" }
 }
 
 expect duration(34_600) == "35 ms" and duration(1_250_000) == "1.25 s"
