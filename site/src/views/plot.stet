@@ -5,8 +5,8 @@ import ../rules/traces { Lane }
 import ../state/desk
 import ../state/focus
 import ../state/zoom
-import ./contact { is_hovering, land, lift_if_hovering }
 import ./lanes { LaneTraces }
+import ./selecting_area { SelectingArea }
 
 fn time_of(event: PointerEvent) -> Int {
   zoom.shown.time_at((event.x / event.width).clamp(0.0, 1.0))
@@ -26,50 +26,21 @@ fn follow(motion: Motion, width: F64) {
 
 // One pointer selects, and two fingers zoom.
 pub view Plot(...div) {
-  var pointers = gestures.Pointers.new()
-  var anchor: Int? = none
-
-  fn press(event: PointerEvent) {
-    if event.button != 0 { return }
-    @pointers = land(@pointers, event)
-    @anchor = if @pointers.count() == 1 { time_of(event) } else { none }
-    focus.cancel_sweep()
-  }
-
-  fn move(event: PointerEvent) {
-    if lift_if_hovering(edit @pointers, event) { focus.finish_sweep() }
-
-    // A palm's lift is never heard here, so it may still be counted.
-    if @pointers.count() == 0 or is_hovering(event) {
-      return focus.hover(focus.place_at_time(time_of(event)))
-    }
-
-    motion = @pointers.move(event) else return
-    start = @anchor else return follow(motion, event.width)
-    focus.sweep_along(start, time_of(event))
-  }
-
-  fn lift(event: PointerEvent) {
-    if @pointers.lift(event) { focus.pick_at_time(time_of(event)) } else { focus.finish_sweep() }
-  }
-
-  <div
+  <SelectingArea
     role="img"
     aria-label="Traces of pressure, speed and wobble"
-    on.pointerdown={press(event)}
-    on.pointermove={move(event)}
-    on.pointerup={lift(event)}
-    on.pointercancel={
-      @pointers.cancel(event)
-      focus.cancel_sweep()
-    }
-    on.pointerleave={focus.hover(none)}
+    locate={time_of}
+    on.hover={focus.hover(focus.place_at_time(time_of(value)))}
+    on.tap={focus.pick_at_time(time_of(value))}
+    on.sweep={focus.sweep_along(value.0, value.1)}
+    on.pinch={follow(value.0, value.1)}
+    on.stray_lift={focus.finish_sweep()}
     on.wheel={turn_wheel(event)}
     ...
   >
     <Bands/>
     for lane in Lane.all { <LaneTraces lane={lane}/> }
-  </div>
+  </SelectingArea>
 }
 
 view Bands() {

@@ -1,6 +1,5 @@
 // What the pointer does on the paper, with each tool.
 import browser
-import extra/gestures
 import ../rules/capture { Pointer, Report }
 import ../rules/geometry { Point, farthest, paper_width, to_pixels }
 import ../rules/ink { Area, Place }
@@ -8,7 +7,8 @@ import ../rules/recording { Device }
 import ../state/desk
 import ../state/focus
 import ../state/recorder
-import ./contact { browser_event, is_alone, is_hovering, land, lift_if_hovering, start_drag }
+import ./contact { browser_event, is_alone, is_hovering, start_drag }
+import ./selecting_area { SelectingArea }
 
 // Ink can be picked from this many of the screen's pixels away.
 const pick_reach = 12.0
@@ -76,44 +76,12 @@ fn place_under(event: PointerEvent) -> Place? {
 }
 
 pub view SelectingSurface(...div) {
-  var pointers = gestures.Pointers.new()
-  var corner: Point? = none
-
-  fn press(event: PointerEvent) {
-    if event.button != 0 { return }
-    @pointers = land(@pointers, event)
-    @corner = if @pointers.count() == 1 { point_of(event) } else { none }
-    focus.cancel_sweep()
-  }
-
-  fn move(event: PointerEvent) {
-    if lift_if_hovering(edit @pointers, event) {
-      focus.finish_sweep()
-      focus.show_on_timeline()
-    }
-
-    // A palm's lift is never heard here, so it may still be counted.
-    if @pointers.count() == 0 or is_hovering(event) { return focus.hover(place_under(event)) }
-    if @pointers.move(event) is not none and @corner is some(corner) {
-      focus.sweep_over(:area(Area.between(corner, point_of(event))))
-    }
-  }
-
-  fn lift(event: PointerEvent) {
-    if @pointers.count() == 0 { return }
-    if @pointers.lift(event) { focus.pick(place_under(event)) } else { focus.finish_sweep() }
-    focus.show_on_timeline()
-  }
-
-  <div
-    on.pointerdown={press(event)}
-    on.pointermove={move(event)}
-    on.pointerup={lift(event)}
-    on.pointercancel={
-      @pointers.cancel(event)
-      focus.cancel_sweep()
-    }
-    on.pointerleave={focus.hover(none)}
+  <SelectingArea
+    locate={point_of(_)}
+    on.hover={focus.hover(place_under(value))}
+    on.tap={focus.pick(place_under(value))}
+    on.sweep={focus.sweep_over(:area(Area.between(value.0, value.1)))}
+    on.finish={focus.show_on_timeline()}
     ...
-  ></div>
+  />
 }
