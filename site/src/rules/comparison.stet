@@ -9,6 +9,7 @@ import ./lines { Share }
 import ./outcomes { device_outcomes }
 import ./pressure { has_pressure }
 import ./recording { Device }
+import ./sides { When }
 import ./tally { Tally }
 
 const changed_size = 0.75
@@ -162,8 +163,6 @@ pub fn change_in(trouble: Trouble, before: Side, after: Side) -> Change {
     :unknown
   }
 }
-
-pub type When = before | after
 
 // Why figures that differ may not mean a change. One side's jitter may hide a tremor or hooks, and
 // how much jitter whole steps make depends on the hand.

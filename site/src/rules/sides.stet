@@ -2,6 +2,11 @@
 import ./recording { Device }
 import ./takes { Takes }
 
+pub table When | label: Str {
+  before       | "Before"
+  after        | "After"
+}
+
 // One device's strokes in one take.
 pub data Pick { number: Int, device: Device }
 

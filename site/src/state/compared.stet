@@ -1,27 +1,23 @@
-// The two sides that Compare shows.
-import ../rules/sides { Pick, picks_in, shown_pair }
+// The two sides that Compare shows. Each list here has an entry for each of `When.all`.
+import ../rules/sides { Pick, When, picks_in, shown_pair }
 import ./desk
 
 // A side that hasn't been picked follows the last two takes.
-var before: Pick? = none
-var after: Pick? = none
+var picked: List<Pick?> = [none, none]
 
 pub live picks = picks_in(desk.takes)
 
-pub live pair = shown_pair(desk.takes, @before, @after)
+pub live shown: List<Pick>? =
+  shown_pair(desk.takes, @picked[0], @picked[1]).map(((before, after)) => [before, after].list())
 
-pub fn pick_before(pick: Pick) { @before = pick }
+pub fn pick(when: When, side: Pick) { @picked[Int(when)] = side }
 
-pub fn pick_after(pick: Pick) { @after = pick }
-
-pub fn keep_before() { @before = @pair?.0 }
-
-pub fn keep_after() { @after = @pair?.1 }
+// Picks what a side already shows.
+pub fn keep(when: When) { @picked[Int(when)] = @shown.map(sides => sides[Int(when)]) }
 
 // `gone` is the number that a removed take had.
 pub fn follow_removal(gone: Int?) {
-  @before = @before?.after_removal(gone, desk.takes)
-  @after = @after?.after_removal(gone, desk.takes)
+  @picked = @picked.map(side => side?.after_removal(gone, desk.takes))
 }
 
-pub fn forget() { (@before, @after) = (none, none) }
+pub fn forget() { @picked.fill(none) }

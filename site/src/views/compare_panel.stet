@@ -2,9 +2,9 @@
 import fields
 import extra/data_table
 import ../rules/advice { advice_for }
-import ../rules/comparison { Change, Doubt, Figure, Side, Trouble, When, change_in, doubt_about }
+import ../rules/comparison { Change, Doubt, Figure, Side, Trouble, change_in, doubt_about }
 import ../rules/outcomes { Outcome, device_outcomes }
-import ../rules/sides { Pick }
+import ../rules/sides { Pick, When }
 import ../state/compared
 import ../state/desk
 import ./smoothing_panel { lag }
@@ -13,30 +13,14 @@ import ./words { amount }
 data Row is fields.Fields { trouble: Text, before: Text, after: Text, change: Change }
 
 pub view ComparePanel() {
-  if compared.pair is some((before, after)) {
+  if compared.shown is some(sides) {
     <div class="compare">
       <div class="sides">
-        <SidePicker
-          label="Before"
-          picked={before}
-          on.pick={compared.pick_before(value)}
-          on.keep={compared.keep_before()}
-        />
-        <SidePicker
-          label="After"
-          picked={after}
-          on.pick={compared.pick_after(value)}
-          on.keep={compared.keep_after()}
-        />
+        for when in When.all { <SidePicker when={when} shown={sides[Int(when)]}/> }
       </div>
-      <Changes
-        before={side_for(before)}
-        after={side_for(after)}
-        titles={(title(before), title(after))}
-      />
+      <Changes before={side_for(sides[0])} after={side_for(sides[1])} titles={sides.map(title)}/>
       <div class="sides">
-        <Advised label="Before" pick={before}/>
-        <Advised label="After" pick={after}/>
+        for when in When.all { <Advised when={when} pick={sides[Int(when)]}/> }
       </div>
     </div>
   } else {
@@ -55,12 +39,12 @@ fn title(pick: Pick) -> Text {
 
 // Choosing what a list already shows is no change, but it's still a pick. The browser reports it
 // as a click with a count of 0.
-view SidePicker(label: Str, picked: Pick, on.pick: Pick, on.keep) {
-  <label role="presentation" on.click={if event.click_count == 0 { on.keep() }}>
-    {label}
+view SidePicker(when: When, shown: Pick) {
+  <label role="presentation" on.click={if event.click_count == 0 { compared.keep(when) }}>
+    {when.label}
     <select
-      value={compared.picks.find(picked) else panic("a side that was picked is still on offer")}
-      on.change={on.pick(compared.picks[value])}
+      value={compared.picks.find(shown) else panic("a side that was picked is still on offer")}
+      on.change={compared.pick(when, compared.picks[value])}
     >
       for i, pick in compared.picks key i { <option value={i}>{title(pick)}</option> }
     </select>
@@ -82,20 +66,16 @@ fn in_words(figure: Figure) -> Text {
   }
 }
 
-fn explained(doubt: Doubt, titles: (Text, Text)) -> Text {
+fn explained(doubt: Doubt, titles: [Text]) -> Text {
   match doubt {
-    :hidden_tremor(when) => "The jitter in {quoted(when, titles)} may hide a tremor."
-    :hidden_hooks(when) => "The jitter in {quoted(when, titles)} may hide hooks."
+    :hidden_tremor(when) => "The jitter in “{titles[Int(when)]}” may hide a tremor."
+    :hidden_hooks(when) => "The jitter in “{titles[Int(when)]}” may hide hooks."
     :whole_steps =>
       "Both sides move in whole steps, so their jitter may differ just from how you drew."
   }
 }
 
-fn quoted(when: When, titles: (Text, Text)) -> Text {
-  "“{if when == :before { titles.0 } else { titles.1 }}”"
-}
-
-view Changes(before: Side, after: Side, titles: (Text, Text)) {
+view Changes(before: Side, after: Side, titles: List<Text>) {
   live columns = [
     data_table.column("trouble", "Trouble", sortable: false),
     data_table.column("before", "Before", sortable: false),
@@ -142,11 +122,11 @@ fn setting_and_lag(outcome: Outcome) -> Text {
   "{outcome.window_ms} ms, with {lag(outcome)} of lag"
 }
 
-view Advised(label: Str, pick: Pick) {
+view Advised(when: When, pick: Pick) {
   live outcomes = device_outcomes(desk.takes.all[pick.number].analysis, pick.device)
 
   <dl class="advised">
-    <dt>"{label}: advised smoothing"</dt>
+    <dt>"{when.label}: advised smoothing"</dt>
     <dd>{advice_in_brief(@outcomes)}</dd>
   </dl>
 }
