@@ -1,7 +1,7 @@
 import test_tabs { css, open_tab, role }
-import ./page_helpers { cross, open_file, open_takes, open_with }
-import ./rules/cases { blobbed, dot, noisy, repeated, takes_of }
-import ./rules/helpers { recording_of, write_recording }
+import ./page_helpers { open_file, open_takes, open_with }
+import ./rules/cases { blobbed, cross, dot, noisy }
+import ./rules/helpers { recording_of, repeated, takes_of, write_recording }
 import ./rules/takes { name_from }
 
 with test_tabs

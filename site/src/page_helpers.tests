@@ -1,7 +1,6 @@
 // Steps that the page's tests share.
-import math { tau }
 import test_tabs { BrowserTab, css, open_tab, role, wait }
-import ./rules/helpers { along, line, recording_of, sample, stroke_of, write_recording }
+import ./rules/helpers { recording_of, write_recording }
 import ./rules/recording { Stroke }
 import ./rules/session_file { read_takes, write_stroke, write_takes }
 import ./rules/takes { Takes }
@@ -22,21 +21,6 @@ pub fn open_takes(takes: Takes) -> BrowserTab {
   tab = open_tab("/")
   open_file(tab, "takes.json", write_takes(takes))
   tab
-}
-
-// Two strokes that cross at (300, 200), each with 101 samples. The first goes right at 800 px/s
-// from 0 to 0.5 s, and its pressure climbs by 1% every other sample, from 20% to 70%. The second
-// goes down at 400 px/s from 1 to 1.5 s, at a pressure of 40%.
-pub fn cross() -> List<Stroke> {
-  across = List.filled_by(101, i => sample(5 * i, 100 + 4 * i, 200, percent: 20 + i / 2))
-  [stroke_of(across), stroke_of(line(1000, (300, 100), (0, 2), 101, percent: 40))]
-}
-
-// Two seconds of a line that shakes 0.8 px to each side, eight times a second. The fit that wobble
-// is measured from exaggerates that rate by a fifth, so it peaks at 0.97 px, and its median is
-// 0.68.
-pub fn shaky() -> List<Stroke> {
-  [stroke_of(along(t => (100.0 + 100.0 * t, 200.0 + 0.8 * (8.0 * tau * t).sin())))]
 }
 
 // Where a point of the paper, which is 1000 by 500, is in its element.

@@ -1,11 +1,11 @@
 import math { tau }
 import ./analysis { Analysis }
-import ./helpers { along, line, recording_of, stroke_of, traced }
+import ./helpers { line, recording_of, stroke_of, traced }
 import ./outcomes { take_outcomes }
 import ./smoothing { windows_ms }
 
 fn shaking(pixels: F64, per_second: F64) -> List<Outcome> {
-  samples = along(t => (100.0 * t, pixels * (per_second * tau * t).sin()))
+  samples = traced(2000, t => (100.0 * t, pixels * (per_second * tau * t).sin()))
   take_outcomes(Analysis.of(recording_of([stroke_of(samples)])))
 }
 
@@ -21,7 +21,8 @@ test "the smoothing needed is the lightest that steadies the line" {
 
 // A window can cancel one rate of shaking, but none cancels both of these.
 test "some shaking is too much for any setting" {
-  samples = along(t => (200.0 * t, 3.5 * (6.0 * tau * t).sin() + 3.5 * (9.0 * tau * t).sin()))
+  samples =
+    traced(2000, t => (200.0 * t, 3.5 * (6.0 * tau * t).sin() + 3.5 * (9.0 * tau * t).sin()))
   expect needed_level(take_outcomes(Analysis.of(recording_of([stroke_of(samples)])))) is none
 }
 

@@ -1,8 +1,9 @@
 import math { tau }
 import random
 import ./findings { findings_in }
+import ./generators { Timing, reported }
 import ./geometry { Point }
-import ./helpers { Timing, drawn_at, recording_of, reported, stroke_of }
+import ./helpers { drawn_at, recording_of }
 import ./outcomes { take_outcomes }
 import ./recording { Sample }
 

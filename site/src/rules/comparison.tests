@@ -1,12 +1,10 @@
 import math { tau }
 import random
-import ./cases {
-  Drawn, always_full, any_lines, blobbed, broken, dot, hooked, in_steps, noisy, plain, repeated,
-  sloped, takes_of, with_noise,
-}
+import ./cases { always_full, blobbed, broken, dot, hooked, noisy, plain, sloped }
 import ./diagnosis { clues }
 import ./findings { findings_in }
-import ./helpers { along, any_size, stroke_of }
+import ./generators { any_lines, any_size }
+import ./helpers { Drawn, in_steps, repeated, stroke_of, takes_of, traced, with_noise }
 import ./reading { Reading }
 import ./roughness { Roughness }
 
@@ -130,7 +128,9 @@ test "a real change in the pen shows, if it has left its steps or had more jitte
 
 test "a sound pen's quick lines aren't taken for steps" {
   quick = [
-    stroke_of(along(t => (400.0 * t, 300.0 * t + 0.3 * (8.0 * tau * t).sin()), per_second: 60)),
+    stroke_of(
+      traced(2000, t => (400.0 * t, 300.0 * t + 0.3 * (8.0 * tau * t).sin()), per_second: 60)
+    ),
   ]
   lines = with_noise(repeated(3, quick), 0.05)
   expect changes(in_steps(repeated(3, sloped())), lines)[1] == :better

@@ -1,10 +1,10 @@
 import math { tau }
 import random
 import ./analysis { Analysis }
+import ./cases { long_line }
 import ./findings { findings_in }
-import ./helpers {
-  Timing, along, any_size, long_line, on_circle, pressed, recording_of, reported, stroke_of, traced,
-}
+import ./generators { Timing, any_size, reported }
+import ./helpers { on_circle, pressed, recording_of, stroke_of, traced }
 import ./outcomes { take_outcomes }
 import ./recording { Sample, Stroke }
 import ./roughness { steady_wobble }
@@ -129,7 +129,7 @@ test "a shake is found on a curve, as it is on a straight line" (seed: u32, timi
 // A wave's median height is 0.71 of its peak, and the fit leaves over half of one at these rates.
 test "a violent shake on a slow line isn't taken for a meant bend" {
   (pixels, per_second) = (each(4.0, 5.0, 6.0, 8.0), each(6.0, 8.0, 10.0))
-  shaken = along(t => (50.0 * t, pixels * (per_second * tau * t).sin()))
+  shaken = traced(2000, t => (50.0 * t, pixels * (per_second * tau * t).sin()))
   expect Roughness.of(wobbles(shaken)).tremor() > pixels / 3.0
 }
 
@@ -220,7 +220,7 @@ test "a long line gets the same verdict for any draw of its noise" (seed: u32) {
 test "a quick shake on a device that reports seldom isn't jitter" {
   (pixels, per_second) = (each(3.0, 6.0), each(30, 40, 62))
   speed = each(25.0, 100.0, 600.0, 1000.0)
-  shaken = along(t => (speed * t, pixels * (11.0 * tau * t).sin()), per_second: per_second)
+  shaken = traced(2000, t => (speed * t, pixels * (11.0 * tau * t).sin()), per_second: per_second)
   expect not wobble_suspects([stroke_of(shaken)]).has(:pen)
 }
 
@@ -288,7 +288,7 @@ test "a shake of two steps each way is tremor" (seed: u32, timing: Timing) {
 
 // Over half of its samples are at least one step out, and a step is 2.8 px.
 test "a shake of two steps each way is tremor on a phone" {
-  shaken = along(t => {
+  shaken = traced(2000, t => {
     (2.8 * (55.0 * t).round(), 2.8 * (2.0 * (8.0 * tau * t).sin()).round())
   })
 

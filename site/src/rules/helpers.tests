@@ -1,9 +1,11 @@
-// Builds strokes for tests, in pixels, milliseconds and percent.
+// Tools that build samples, strokes and takes for tests, in pixels, milliseconds and percent. Ink
+// that's ready-made is in cases.tests, and ink that's drawn at random is in generators.tests.
 import math { tau }
 import random
-import ./geometry { Point }
-import ./recording { Device, Recording, Sample, Stroke, millisecond }
+import ./geometry { Point, to_pixels }
+import ./recording { Device, Recording, Sample, Stroke, millisecond, second }
 import ./session_file { write_stroke }
+import ./takes { Takes }
 
 pub fn point(x: Int, y: Int) -> Point { Point.from_pixels(F64(x), F64(y)) }
 
@@ -33,74 +35,32 @@ pub fn pressed(ms: Int, percents: [Int], from: (Int, Int) = (0, 0)) -> List<Samp
   )
 }
 
-// Two seconds of a path, which gives the pen's position at each moment, in seconds.
-pub fn along(path: fn(F64) -> (F64, F64), per_second: Int = 200) -> List<Sample> {
-  List.filled_by(2 * per_second, i => {
+// A pen that follows a path for this long, as its pressure rises from 40% to 60%. The path gives
+// its position at each moment, in seconds.
+pub fn traced(ms: Int, path: fn(F64) -> (F64, F64), per_second: Int = 200) -> List<Sample> {
+  last = ms * per_second / 1000
+  List.filled_by(last + 1, i => {
     (x, y) = path(F64(i) / F64(per_second))
     Sample {
-      time: i * 1000 * millisecond / per_second,
+      time: i * second / per_second,
       at: Point.from_pixels(x, y),
-      pressure: 5_000,
+      pressure: 4_000 + 2_000 * i / last,
     }
   })
 }
 
-// A pen that follows a path for this long, with a sample every 5 ms, as its pressure rises from 40%
-// to 60%. The path gives its position at each moment, in seconds.
-pub fn traced(ms: Int, path: fn(F64) -> (F64, F64)) -> List<Sample> {
-  List.filled_by(ms / 5 + 1, i => {
-    (x, y) = path(F64(5 * i) / 1000.0)
-    Sample {
-      time: 5 * i * millisecond,
-      at: Point.from_pixels(x, y),
-      pressure: 4_000 + 2_000 * 5 * i / ms,
-    }
-  })
-}
-
-// Five seconds of a level line, 500 px long. The hand swings by `shake` pixels each way, eight
-// times a second, and the pen adds normal noise whose standard deviation is `noise`.
-pub fn long_line(
-  shake: F64 = 0.0,
-  noise: F64 = 0.0,
-  y: F64 = 250.0,
-  seed: Int = 1,
+// A level line that goes right from x = 100, with `aside` added to its y at each moment.
+pub fn level_line(
+  ms: Int,
+  aside: fn(F64) -> F64,
+  y: F64 = 100.0,
+  speed: F64 = 100.0,
+  per_second: Int = 200,
 ) -> List<Sample> {
-  var rng = random.new(seed)
-  traced(5000, t => (100.0 + 100.0 * t, y + shake * (8.0 * tau * t).sin() + noise * rng.normal()))
+  traced(ms, t => (100.0 + speed * t, y + aside(t)), per_second: per_second)
 }
 
-// A device may take its samples unevenly, or take them evenly and stamp them late.
-pub type Timing = even | taken_unevenly | stamped_late | stamped_by_frame
-
-// What some device reports of a path, at a rate that real ones have.
-pub fn reported(
-  seconds: F64,
-  timing: Timing,
-  edit rng: random.Rng,
-  path: fn(F64) -> (F64, F64),
-) -> List<Sample> {
-  interval = [2_000, 5_000, 8_000, 16_000][rng.below(4)]
-  var samples = List<Sample>(), taken = 0
-  while F64(taken) <= seconds * 1e6 {
-    (x, y) = path(F64(taken) / 1e6)
-    time = match timing {
-      :even | :taken_unevenly => taken
-      :stamped_late => taken + rng.below(2_000)
-      :stamped_by_frame => taken.ceil_div(16_000) * 16_000
-    }
-
-    samples.push(Sample { time, at: Point.from_pixels(x, y), pressure: 5_000 })
-    taken += if timing == :taken_unevenly { interval / 2 + rng.below(interval) } else { interval }
-  }
-
-  samples
-}
-
-// Any size from `low` to `high`, with as many that are under twice `low` as over half of `high`.
-pub fn any_size(edit rng: random.Rng, low: F64, high: F64) -> F64 {
-  low * (high / low).pow(rng.float())
-}
+pub fn wave(pixels: F64, per_second: F64, t: F64) -> F64 { pixels * (tau * per_second * t).sin() }
 
 // A point on a circle round the middle of the paper.
 pub fn on_circle(radius: F64, turns: F64) -> (F64, F64) {
@@ -131,4 +91,85 @@ pub fn recording_of(strokes: [Stroke]) -> Recording {
 // A file as it was saved before there were takes.
 pub fn write_recording(recording: Recording) -> Text {
   `{"format":"pen-strokes-1","strokes":[` + recording.strokes.map(write_stroke).join(",") + "]}"
+}
+
+// A line is one stroke, or several in a row, and starts at 0 s until it's laid out.
+pub type Drawn = List<Stroke>
+
+pub fn repeated(count: Size, line: Drawn) -> List<Drawn> { List.filled(count, line) }
+
+pub fn drawn_by(device: Device, lines: [Drawn]) -> List<Drawn> {
+  lines.map(line => line.map(stroke => stroke_of(stroke.samples, device: device)))
+}
+
+// The pen lifts for the last 20 ms of every 200 ms.
+pub fn skipping(lines: [Drawn]) -> List<Drawn> {
+  lines.map(line => {
+    samples = line[0].samples
+    List.filled_by(samples.size / 40, i => stroke_of(samples[40 * i..40 * i + 37]))
+  })
+}
+
+// The same lines from a worse pen, which reports each x and y as somewhere else.
+fn misplaced(lines: [Drawn], place: fn(F64, F64) -> (F64, F64)) -> List<Drawn> {
+  lines.map(line => line.map(stroke => {
+    samples = stroke.samples.map(sample => {
+      (x, y) = place(to_pixels(sample.at.x), to_pixels(sample.at.y))
+      Sample { ..sample, at: Point.from_pixels(x, y) }
+    })
+
+    stroke_of(samples, device: stroke.device)
+  }))
+}
+
+// Each y gets a random error, whose standard deviation is `noise`.
+pub fn with_noise(lines: [Drawn], noise: F64, seed: Int = 1) -> List<Drawn> {
+  var rng = random.new(seed)
+  misplaced(lines, (x, y) => (x, y + noise * rng.normal()))
+}
+
+pub fn in_steps(lines: [Drawn], step: F64 = 1.0) -> List<Drawn> {
+  misplaced(lines, (x, y) => (step * (x / step).round(), step * (y / step).round()))
+}
+
+// Each line is 6 px below the one before, and starts 0.5 s after it.
+pub fn laid_out(lines: [Drawn], start: Int = 0) -> List<Stroke> {
+  var strokes = List<Stroke>()
+  for number, line in lines {
+    delay = strokes.last().map(last => last.end() + 500 * millisecond) else start
+    for stroke in line {
+      var samples = stroke.samples
+      for edit sample in samples {
+        sample.time += delay
+        sample.at.y += 600 * number
+      }
+
+      strokes.push(stroke_of(samples, device: stroke.device))
+    }
+  }
+
+  strokes
+}
+
+pub fn with_takes(strokes: [List<Stroke>]) -> Takes {
+  var takes = Takes()
+  for number, own in strokes {
+    if number > 0 and not takes.start_new() { panic("there's room for a take") }
+    for stroke in own {
+      if not takes.add(stroke) { panic("the strokes are in order") }
+    }
+  }
+
+  takes
+}
+
+// Each take starts 0.5 s after the one before, and is drawn over the same part of the paper.
+pub fn takes_of(tries: [List<Drawn>]) -> Takes {
+  var strokes = List<List<Stroke>>()
+  for lines in tries {
+    end = strokes.last()?.last()?.end()
+    strokes.push(laid_out(lines, start: end.map(time => time + 500 * millisecond) else 0))
+  }
+
+  with_takes(strokes)
 }

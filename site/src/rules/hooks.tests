@@ -1,7 +1,8 @@
 import math { tau }
 import random
+import ./generators { Timing, any_size, reported }
 import ./geometry { Point }
-import ./helpers { Timing, any_size, line, reported, sample, traced }
+import ./helpers { line, sample, traced }
 
 // A line to the right that reaches (80, 0) after 100 ms.
 fn body() -> List<Sample> { line(0, (0, 0), (4, 0), 21) }

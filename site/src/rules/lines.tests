@@ -1,6 +1,6 @@
-import ./cases { blobbed, broken, dot, hooked, laid_out, plain }
+import ./cases { blobbed, broken, dot, hooked, plain }
 import ./findings { Kind, findings_in }
-import ./helpers { line, pressed, recording_of, sample, stroke_of }
+import ./helpers { laid_out, line, pressed, recording_of, sample, stroke_of }
 
 // The kinds of finding that each line has.
 fn kinds(strokes: [Stroke]) -> List<List<Kind>> {

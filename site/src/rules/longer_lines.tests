@@ -3,10 +3,11 @@ import random
 import ./advice { advice_for, needed_level }
 import ./analysis { Analysis }
 import ./baseline { Baseline, is_over_a_tenth_short }
-import ./cases { Drawn, dashes, flick, laid_out, level_lines, repeated, wave, with_noise }
+import ./cases { dashes, flick, level_lines }
 import ./comparison { Side }
 import ./diagnosis { Clue, Diagnosis, clues, diagnosis_of, may_be_hidden }
-import ./helpers { any_size, recording_of, stroke_of }
+import ./generators { any_size }
+import ./helpers { Drawn, drawn_by, laid_out, recording_of, repeated, wave, with_noise }
 import ./outcomes { device_outcomes }
 import ./reading { Reading }
 import ./recording { Device }
@@ -72,8 +73,7 @@ test "beside under 3 s of its own lines they're too short, whatever another devi
   var rng = random.new(seed)
   own = any_stroke(edit rng, 1000 + rng.below(2000), any_size(edit rng, 50.0, 150.0))
   device = [Device.mouse, :touch][rng.below(2)]
-  others: List<Drawn> =
-    any_enough(edit rng).map(line => [stroke_of(line[0].samples, device: device)])
+  others = drawn_by(device, any_enough(edit rng))
   analysis = analysis_of(others + [own] + any_short(edit rng))
   expect Side.of(analysis, [], :pen).figure(:tremor) is :too_short | :nothing_to_measure
   expect advice_for(device_outcomes(analysis, :pen)) is not some(:already_steady | :steadied_by(_))

@@ -1,4 +1,5 @@
-import ./helpers { drawn_at, line, long_line, recording_of, stroke_of }
+import ./cases { long_line }
+import ./helpers { drawn_at, line, recording_of, stroke_of }
 
 // With a window of 20 ms, five samples lag by 0, 2.5, 5, 7.5 and 7.5 ms.
 test "lag is averaged over every sample, and the trail is the longest of any stroke" {

@@ -1,4 +1,4 @@
-import ./cases { wave }
+import ./helpers { wave }
 
 test "all of a hum is quick, and none of a shake, at any rate of reports" {
   (reports, (per_second, kept)) =

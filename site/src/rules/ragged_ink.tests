@@ -4,11 +4,11 @@ import random
 import ./advice { needed_level }
 import ./analysis { Analysis }
 import ./baseline { Baseline }
-import ./cases { level_lines, wave }
 import ./comparison { Change, Side, change_in }
 import ./diagnosis { Diagnosis, Suspect, clues }
 import ./findings { findings_in }
-import ./helpers { Timing, any_size, on_circle, recording_of, reported, stroke_of, traced }
+import ./generators { Timing, any_size, reported }
+import ./helpers { level_line, on_circle, recording_of, stroke_of, traced, wave }
 import ./outcomes { take_outcomes }
 import ./reading { Reading }
 import ./recording { Sample }
@@ -156,14 +156,8 @@ test "a hum of 20 or more a second is the pen's, if each has three reports" (see
   for reports in [60, 125, 200, 240, 500, 1000] {
     (pixels, speed) = (any_size(edit rng, 0.5, 6.0), any_size(edit rng, 50.0, 400.0))
     (hum, phase) = (any_size(edit rng, 20.0, F64(reports) / 3.0), rng.float())
-    lines = level_lines(
-      1500,
-      t => wave(pixels, hum, t + phase),
-      count: 1,
-      speed: speed,
-      per_second: reports,
-    )
-    expect is_only_the_pen(lines[0][0].samples)
+    samples = level_line(1500, t => wave(pixels, hum, t + phase), speed: speed, per_second: reports)
+    expect is_only_the_pen(samples)
   }
 }
 
@@ -171,8 +165,8 @@ test "a hum of 20 or more a second is the pen's, if each has three reports" (see
 test "so is one of any whole number a second" {
   (reports, hum) = (each(240, 500), each(20..=166))
   if 3 * hum > reports { return }
-  lines = level_lines(1000, t => wave(1.0, F64(hum), t), count: 1, per_second: reports)
-  expect is_only_the_pen(lines[0][0].samples)
+  samples = level_line(1000, t => wave(1.0, F64(hum), t), per_second: reports)
+  expect is_only_the_pen(samples)
 }
 
 test "so is one on any line, however it's timed" (seed: u32, timing: Timing) {
@@ -196,8 +190,8 @@ test "noise at the end of a line is no hook" (seed: u32, timing: Timing) {
 
 test "a shake and a hum together are both named" {
   (shake, hum) = (each(7.0, 12.0), each(20.0, 50.0))
-  lines = level_lines(3000, t => wave(2.0, shake, t) + wave(1.0, hum, t), count: 1)
-  expect blamed([lines[0][0].samples]) == [Suspect.hand, Suspect.pen]
+  samples = level_line(3000, t => wave(2.0, shake, t) + wave(1.0, hum, t))
+  expect blamed([samples]) == [Suspect.hand, Suspect.pen]
 }
 
 // One sample in each run of `every` is thrown, from any place in it, and to one side or to either.

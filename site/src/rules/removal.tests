@@ -1,8 +1,8 @@
-import ./cases { blobbed, broken, hooked, noisy, plain, repeated, takes_of, with_takes }
+import ./cases { blobbed, broken, hooked, noisy, plain }
 import ./diagnosis { diagnosis_of }
 import ./dropouts { dropouts }
 import ./findings { findings_in }
-import ./helpers { line, stroke_of }
+import ./helpers { line, repeated, stroke_of, takes_of, with_takes }
 import ./outcomes { device_outcomes }
 import ./recording { Device, Sample, Stroke, millisecond }
 import ./spans { Span }

@@ -1,5 +1,4 @@
-import ./cases { with_takes }
-import ./helpers { line, stroke_of, write_recording }
+import ./helpers { line, stroke_of, with_takes, write_recording }
 import ./recording { Recording }
 
 fn file(strokes: Str) -> Text { `{"format":"pen-strokes-1","strokes":[` + strokes + "]}" }

@@ -1,5 +1,5 @@
-import ./cases { dot, takes_of }
-import ./helpers { stroke_of }
+import ./cases { dot }
+import ./helpers { stroke_of, takes_of }
 
 // What's compared at first, if these devices drew in each take and an empty one follows.
 fn usual(drew: [List<Device>]) -> List<(Int, Device)> {

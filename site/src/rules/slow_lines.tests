@@ -1,7 +1,7 @@
 import math { tau }
 import random
-import ./cases { level_lines, wave }
-import ./helpers { Timing, any_size, on_circle, reported, traced }
+import ./generators { Timing, any_size, reported }
+import ./helpers { level_line, on_circle, traced, wave }
 import ./recording { millisecond }
 import ./wobble { wobbles }
 
@@ -16,8 +16,8 @@ test "a line counts in full if it lasts a second, at up to 300 px/s" {
     (3000, 20.0, 3000),
   )
   (slant, per_second) = (each(0.0, 0.5), each(60, 200, 1000))
-  level = level_lines(ms, _ => 0.0, count: 1, speed: speed, per_second: per_second)
-  expect slow_ms(level[0][0].samples) == expected
+  level = level_line(ms, _ => 0.0, speed: speed, per_second: per_second)
+  expect slow_ms(level) == expected
   expect slow_ms(traced(ms, t => (speed * t * slant.cos(), speed * t * slant.sin()))) == expected
 }
 

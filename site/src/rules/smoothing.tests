@@ -1,6 +1,7 @@
 import math { tau }
 import random
-import ./helpers { Timing, any_size, line, on_circle, point, reported, sample }
+import ./generators { Timing, any_size, reported }
+import ./helpers { line, on_circle, point, sample }
 import ./recording { Stroke }
 import ./roughness { Roughness }
 import ./wobble { wobbles }

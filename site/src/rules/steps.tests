@@ -1,11 +1,12 @@
 import math { tau }
 import random
 import ./cases { hooked }
+import ./generators { Timing, any_size, reported }
 import ./geometry { Point, to_pixels }
-import ./helpers { Timing, along, any_size, line, on_circle, reported }
+import ./helpers { line, on_circle, traced }
 
 fn stepped(step: F64, across: F64, down: F64) -> List<Sample> {
-  along(t => (0.37 + step * (across * t).round(), 0.81 + step * (down * t).round()))
+  traced(2000, t => (0.37 + step * (across * t).round(), 0.81 + step * (down * t).round()))
 }
 
 test "the step is found at any size, on a slow line or a quick one" {
@@ -25,7 +26,7 @@ test "a press and a lift that are off the grid don't hide it" {
 
 // At this rate the shake has only three heights, but the line's progress isn't in steps of those.
 test "a pen's shake isn't steps" {
-  expect step_of(along(t => (150.0 * t, (10.0 * tau * t).sin()), per_second: 60)) is none
+  expect step_of(traced(2000, t => (150.0 * t, (10.0 * tau * t).sin()), per_second: 60)) is none
 }
 
 // A line or an arc at up to 1000 px/s, with a little shake and a little noise.

@@ -1,5 +1,4 @@
-import ./cases { wave }
-import ./helpers { on_circle, traced }
+import ./helpers { on_circle, traced, wave }
 
 test "a shake was meant to run down its middle, and the rest of the line is left as it was" {
   samples = traced(3000, t => (100.0 * t, if 1.0 <= t <= 2.0 { wave(8.0, 5.0, t) } else { 0.0 }))

@@ -1,9 +1,7 @@
-import ./cases {
-  Drawn, always_full, blobbed, broken, hooked, noisy, plain, repeated, takes_of, with_takes,
-}
+import ./cases { always_full, blobbed, broken, hooked, noisy, plain }
 import ./diagnosis { diagnosis_of }
 import ./findings { findings_in }
-import ./helpers { line, stroke_of }
+import ./helpers { Drawn, line, repeated, stroke_of, takes_of, with_takes }
 import ./outcomes { device_outcomes }
 import ./recording { Device }
 

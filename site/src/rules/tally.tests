@@ -1,5 +1,5 @@
-import ./cases { Drawn, dot, flick, in_steps, laid_out, plain, repeated, sloped }
-import ./helpers { recording_of, stroke_of }
+import ./cases { dot, flick, plain, sloped }
+import ./helpers { Drawn, in_steps, laid_out, recording_of, repeated, stroke_of }
 
 test "each device's long, slow lines are added up apart" {
   lines = repeated(2, plain()) + [plain(device: :touch), flick(), dot()]

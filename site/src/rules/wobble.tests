@@ -1,17 +1,17 @@
 import math { tau }
 import random
-import ./helpers { along, line, sample }
+import ./helpers { line, sample, traced }
 import ./roughness { Roughness }
 
 fn roughness(samples: [Sample]) -> Roughness { Roughness.of(wobbles(samples)) }
 
 test "a straight line has no wobble, however its speed changes" {
-  measured = roughness(along(t => (100.0 * t + 3.0 * (40.0 * t).sin(), 50.0)))
+  measured = roughness(traced(2000, t => (100.0 * t + 3.0 * (40.0 * t).sin(), 50.0)))
   expect measured.count > 300 and measured.wobble == 0.0
 }
 
 test "a smooth curve has next to none" {
-  measured = roughness(along(t => (60.0 * (3.0 * t).cos(), 60.0 * (3.0 * t).sin())))
+  measured = roughness(traced(2000, t => (60.0 * (3.0 * t).cos(), 60.0 * (3.0 * t).sin())))
   expect measured.count > 300 and measured.wobble < 0.02
 }
 
@@ -29,7 +29,7 @@ test "a sample that's out of line is measured, and on the side where it lies" {
 
 // A wave's median height is 0.71 of its peak, and the fit exaggerates this one by about a sixth.
 test "a shaking hand is tremor and not jitter, at any rate of samples" {
-  shaken = along(t => (150.0 * t, (8.0 * tau * t).sin()), per_second: each(60, 200, 1000))
+  shaken = traced(2000, t => (150.0 * t, (8.0 * tau * t).sin()), per_second: each(60, 200, 1000))
   expect 0.65 < roughness(shaken).tremor() < 0.95 and roughness(shaken).jitter < 0.06
 }
 
@@ -37,7 +37,7 @@ test "a shaking hand is tremor and not jitter, at any rate of samples" {
 // about 0.03 px, so this takes ten.
 test "a noisy sensor is jitter and not tremor" {
   var rng = random.new(each(1..6))
-  strokes = List.filled_by(10, _ => roughness(along(t => (150.0 * t, 0.6 * rng.normal()))))
+  strokes = List.filled_by(10, _ => roughness(traced(2000, t => (150.0 * t, 0.6 * rng.normal()))))
   noisy = Roughness.overall(strokes)
   expect noisy.jitter.is_near(0.4, 0.06) and noisy.tremor() < 0.15
 }

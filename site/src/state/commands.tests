@@ -1,9 +1,10 @@
 import test_tabs { BrowserTab, css, open_tab, role }
 import ../page_helpers {
-  chosen_take, cross, highlight, open_sheet, open_takes, open_with, point_at_time, point_on_paper,
+  chosen_take, highlight, open_sheet, open_takes, open_with, point_at_time, point_on_paper,
   saved_strokes,
 }
-import ../rules/cases { blobbed, plain, takes_of }
+import ../rules/cases { blobbed, cross, plain }
+import ../rules/helpers { takes_of }
 
 with test_tabs
 

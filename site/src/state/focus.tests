@@ -1,10 +1,10 @@
 import test_tabs { BrowserTab, css, role, wait }
 import ../page_helpers {
-  chosen_take, click_paper, cross, drag_on_paper, drag_on_timeline, highlight, on_paper, open_takes,
+  chosen_take, click_paper, drag_on_paper, drag_on_timeline, highlight, on_paper, open_takes,
   open_with, point_at_time, point_on_paper,
 }
-import ../rules/cases { blobbed, plain, repeated, takes_of, with_takes }
-import ../rules/helpers { line, stroke_of }
+import ../rules/cases { blobbed, cross, plain }
+import ../rules/helpers { line, repeated, stroke_of, takes_of, with_takes }
 
 with test_tabs
 

@@ -2,8 +2,8 @@ import test_tabs { BrowserTab, css }
 import ../page_helpers {
   choose_take, draw, open_file, open_sheet, open_sheet_of, saved_strokes, saved_takes, takes_shown,
 }
-import ../rules/cases { dot, repeated, takes_of }
-import ../rules/helpers { write_recording }
+import ../rules/cases { dot }
+import ../rules/helpers { repeated, takes_of, write_recording }
 import ../rules/recording { Recording }
 
 with test_tabs

@@ -1,8 +1,8 @@
 import test_tabs { BrowserTab, css, wait }
 import ../page_helpers {
-  click_paper, cross, drag_on_paper, draw, number_in, open_sheet, open_with, point_on_paper,
-  saved_strokes, shaky,
+  click_paper, drag_on_paper, draw, number_in, open_sheet, open_with, point_on_paper, saved_strokes,
 }
+import ../rules/cases { cross, shaky }
 import ../rules/helpers { on_circle, sample, stroke_of, traced }
 import ../rules/statistics { largest }
 

@@ -1,12 +1,13 @@
 import test_tabs { BrowserTab, css, role }
 import ../page_helpers {
   choose_take, chosen_take, click_paper, drag_on_paper, drag_on_timeline, draw, highlight,
-  open_file, open_sheet_of, open_takes, pick, picked, point_at_time, point_on_paper, saved_takes,
-  takes_shown,
+  open_file, open_sheet_of, open_takes, pick, picked, point_at_time, saved_takes, takes_shown,
 }
-import ../rules/cases { Drawn, blobbed, hooked, plain, repeated, takes_of, with_takes }
+import ../rules/cases { blobbed, hooked, plain }
 import ../rules/geometry { pixel }
-import ../rules/helpers { drawn_at, sample, stroke_of, traced }
+import ../rules/helpers {
+  Drawn, drawn_at, repeated, sample, stroke_of, takes_of, traced, with_takes,
+}
 import ../rules/session_file { write_takes }
 import ../rules/takes { Takes }
 

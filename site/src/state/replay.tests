@@ -1,6 +1,7 @@
 import test_tabs { BrowserTab, css, wait }
-import ../page_helpers { click_paper, cross, open_takes, open_with }
-import ../rules/cases { plain, takes_of }
+import ../page_helpers { click_paper, open_takes, open_with }
+import ../rules/cases { cross, plain }
+import ../rules/helpers { takes_of }
 
 with test_tabs
 

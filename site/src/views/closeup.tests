@@ -1,5 +1,6 @@
 import test_tabs { css }
-import ../page_helpers { cross, drag_on_timeline, number_in, open_with, point_on_paper, shaky }
+import ../page_helpers { drag_on_timeline, number_in, open_with, point_on_paper }
+import ../rules/cases { cross, shaky }
 import ../rules/helpers { line, stroke_of }
 
 with test_tabs

@@ -1,11 +1,11 @@
 import test_tabs { BrowserTab, css, open_tab, role }
 import ../page_helpers {
-  cross, draw, open_file, open_sheet, open_takes, open_with, pick, picked, rename_take,
+  draw, open_file, open_sheet, open_takes, open_with, pick, picked, rename_take,
 }
 import ../rules/cases {
-  Drawn, always_full, blobbed, broken, dot, hooked, in_steps, level_lines, noisy, plain, repeated,
-  sloped, takes_of, wave, with_noise,
+  always_full, blobbed, broken, cross, dot, hooked, level_lines, noisy, plain, sloped,
 }
+import ../rules/helpers { Drawn, in_steps, repeated, takes_of, wave, with_noise }
 import ../rules/session_file { write_takes }
 
 with test_tabs

@@ -1,8 +1,8 @@
 // What the page says of long, slow lines beside short strokes, both on her sheet and from a file.
 import test_tabs { BrowserTab, css, role }
 import ../page_helpers { click_paper, pick }
-import ../rules/cases { Drawn, dashes, flick, level_lines, repeated, skipping, wave, with_noise }
-import ../rules/helpers { stroke_of }
+import ../rules/cases { dashes, flick, level_lines }
+import ../rules/helpers { Drawn, drawn_by, repeated, skipping, wave, with_noise }
 import ./ragged_ink { Source, advice, badges, expect_too_short, open, tremor_change }
 
 with test_tabs
@@ -14,10 +14,6 @@ fn lines(ms: Int = 5000, count: Size = 3, speed: F64 = 100.0) -> List<Drawn> {
 fn shaky_lines() -> List<Drawn> { level_lines(5000, t => wave(1.0, 8.0, t)) }
 
 fn shaky_dashes() -> List<Drawn> { dashes(t => wave(1.0, 8.0, t)) }
-
-fn by_finger(drawn: [Drawn]) -> List<Drawn> {
-  drawn.map(line => line.map(stroke => stroke_of(stroke.samples, device: :touch)))
-}
 
 fn expect_longer_lines_are_steady(tab: BrowserTab) {
   expect tab.texts(css(".hand p")) == ["No hooks, and no tremor to speak of in your longer lines."]
@@ -112,7 +108,7 @@ test "lines that are too few, too brief, too fast or too slow to measure aren't 
 
 test "a finger's lines don't count for the pen" {
   set_time_limit(120s)
-  tab = open(each(Source.all), [by_finger(lines()) + shaky_dashes()])
+  tab = open(each(Source.all), [drawn_by(:touch, lines()) + shaky_dashes()])
   expect tab.texts(css(".hand p")) == [
     "With the pen: Some strokes are too short to measure. Draw a long, slow line to test for tremor.",
   ]
@@ -130,7 +126,7 @@ test "nor do one take's lines for the next" {
 test "the hand's one all-clear is just for the longer lines, if either device's is" {
   set_time_limit(120s)
   line = lines(ms: 4000, count: 1)
-  tab = open(:file, [line + by_finger(line + shaky_dashes())])
+  tab = open(:file, [line + drawn_by(:touch, line + shaky_dashes())])
   expect tab.texts(css(".hand p")) == ["No hooks, and no tremor to speak of in your longer lines."]
   expect tab.texts(css(".advice p")) == [
     "With the pen: No smoothing is needed. These lines are already steady.",
@@ -174,7 +170,7 @@ test "Compare advises the least that's needed, or nothing, for strokes that are 
 test "a finger's short strokes are named, and keep the chart from marking what steadies the pen's" {
   set_time_limit(120s)
   by_pen = lines(count: 1) + shaky_dashes()
-  tab = open(:file, [by_pen + by_finger(shaky_dashes())])
+  tab = open(:file, [by_pen + drawn_by(:touch, shaky_dashes())])
   expect tab.texts(css(".hand p")) == [
     "With the touch screen: Some strokes are too short to measure. Draw a long, slow line to test for tremor.",
   ]

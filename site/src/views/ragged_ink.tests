@@ -3,8 +3,8 @@ import math { tau }
 import random
 import test_tabs { BrowserTab, css, role }
 import ../page_helpers { open_sheet_of, open_takes }
-import ../rules/cases { Drawn, level_lines, repeated, skipping, takes_of, wave }
-import ../rules/helpers { on_circle, stroke_of, traced }
+import ../rules/cases { level_lines }
+import ../rules/helpers { Drawn, on_circle, repeated, skipping, stroke_of, takes_of, traced, wave }
 
 with test_tabs
 

@@ -1,5 +1,6 @@
 import test_tabs { css, wait }
-import ../page_helpers { cross, draw, highlight, number_in, open_sheet, open_with, shaky }
+import ../page_helpers { draw, highlight, number_in, open_sheet, open_with }
+import ../rules/cases { cross, shaky }
 import ../rules/helpers { line, pressed, stroke_of }
 import ../rules/recording { Stroke }
 

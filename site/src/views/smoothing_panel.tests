@@ -1,7 +1,8 @@
 import math { tau }
 import test_tabs { BrowserTab, css }
 import ../page_helpers { open_with }
-import ../rules/helpers { along, drawn_at, long_line, sample }
+import ../rules/cases { long_line }
+import ../rules/helpers { drawn_at, sample, traced }
 import ../rules/recording { Device, Sample }
 
 with test_tabs
@@ -30,7 +31,7 @@ test "a finger's shaky line gets its own advice, however many steady ones the pe
 // They need no smoothing, 80 ms and 100 ms, and their rates give them different lags.
 fn lines() -> List<List<Sample>> {
   [(0.0, 200), (0.5, 60), (0.8, 125)].map(((pixels, rate)) => {
-    along(t => (100.0 + 100.0 * t, 200.0 + pixels * (8.0 * tau * t).sin()), per_second: rate)
+    traced(2000, t => (100.0 + 100.0 * t, 200.0 + pixels * (8.0 * tau * t).sin()), per_second: rate)
   })
 }
 

@@ -1,9 +1,10 @@
 import test_tabs { BrowserTab, css, role, wait }
 import ../page_helpers {
-  choose_take, chosen_take, cross, drag_on_timeline, draw, highlight, open_sheet, open_takes,
-  open_with, point_on_paper, rename_take, saved_takes, takes_shown,
+  choose_take, chosen_take, drag_on_timeline, draw, highlight, open_sheet, open_takes, open_with,
+  point_on_paper, rename_take, saved_takes, takes_shown,
 }
-import ../rules/cases { blobbed, plain, repeated, takes_of }
+import ../rules/cases { blobbed, cross, plain }
+import ../rules/helpers { repeated, takes_of }
 
 with test_tabs
 

@@ -1,9 +1,9 @@
 import test_tabs { BrowserTab, css }
 import ../page_helpers {
-  choose_take, chosen_take, cross, drag_on_timeline, highlight, open_takes, open_with,
+  choose_take, chosen_take, drag_on_timeline, highlight, open_takes, open_with,
 }
-import ../rules/cases { always_full, blobbed, hooked, plain, repeated, takes_of }
-import ../rules/helpers { line, long_line, sample, stroke_of }
+import ../rules/cases { always_full, blobbed, cross, hooked, long_line, plain }
+import ../rules/helpers { line, repeated, sample, stroke_of, takes_of }
 
 with test_tabs
 

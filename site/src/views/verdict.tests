@@ -1,10 +1,11 @@
 import math { tau }
 import test_tabs { BrowserTab, css, open_tab, role, wait }
 import ../page_helpers { number_in, open_file, open_sheet, open_with, saved_strokes }
-import ../rules/cases { Drawn, blobbed, broken, dot, hooked, laid_out, plain, repeated }
+import ../rules/cases { blobbed, broken, dot, hooked, long_line, plain }
 import ../rules/geometry { Point }
 import ../rules/helpers {
-  drawn_at, long_line, on_circle, pressed, recording_of, stroke_of, traced, write_recording,
+  Drawn, drawn_at, drawn_by, laid_out, on_circle, pressed, recording_of, repeated, stroke_of,
+  traced, write_recording,
 }
 import ../rules/recording { Sample, Stroke, millisecond }
 
@@ -242,13 +243,9 @@ test "a ceiling below full pressure is given with its level" {
 }
 
 test "a mouse's hook and a finger's dropout each get advice for that device" {
-  by_mouse: Drawn = hooked().map(stroke => stroke_of(stroke.samples, device: :mouse))
   samples = plain()[0].samples
-  by_finger: Drawn = [
-    stroke_of(samples[..199], device: :touch),
-    stroke_of(samples[204..], device: :touch),
-  ]
-  tab = open_with(laid_out([by_mouse, by_finger]))
+  lifted: Drawn = [stroke_of(samples[..199]), stroke_of(samples[204..])]
+  tab = open_with(laid_out(drawn_by(:mouse, [hooked()]) + drawn_by(:touch, [lifted])))
   expect tab.texts(css(".hand p"))
     == ["With the mouse: 1 hooked ending. In 1 of 1 line. Let go of the button before you move on."]
   expect tab.texts(css(".pen p"))[1]
