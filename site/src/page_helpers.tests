@@ -1,6 +1,6 @@
 // Steps that the page's tests share.
 import test_tabs { BrowserTab, css, open_tab, role, wait }
-import ./rules/helpers { recording_of, write_recording }
+import ./rules/helpers { Drawn, recording_of, takes_of, write_recording }
 import ./rules/recording { Stroke }
 import ./rules/session_file { read_takes, write_stroke, write_takes }
 import ./rules/takes { Takes }
@@ -81,6 +81,13 @@ pub fn open_sheet_of(takes: Takes) -> BrowserTab {
   tab
 }
 
+// Where some takes are opened from.
+pub type Source = sheet | file
+
+pub fn open_from(source: Source, tries: [List<Drawn>]) -> BrowserTab {
+  if source == :sheet { open_sheet_of(takes_of(tries)) } else { open_takes(takes_of(tries)) }
+}
+
 // Draws with the mouse, and takes 20 ms to get from each point to the next.
 pub fn draw(tab: BrowserTab, points: [(Int, Int)]) {
   for i, point in points {
@@ -131,6 +138,25 @@ pub fn picked(tab: BrowserTab) -> List<Text> {
     titles[tab.value(role(:field, side)).to_int() else panic("it's a position")]
   })
 }
+
+// What the cards say of the hand and of each device.
+pub fn badges(tab: BrowserTab) -> List<Text> { tab.texts(css(".hand .badge, .pen .badge")) }
+
+// The advice on smoothing, for each device that has any.
+pub fn advice(tab: BrowserTab) -> List<Text> { tab.texts(css(".advice p")) }
+
+// Turns to Compare if that isn't showing.
+fn in_compare(tab: BrowserTab, selector: Str) -> List<Text> {
+  if tab.count(css(".compare")) == 0 { tab.click(role(:tab, "Compare")) }
+  tab.texts(css(selector))
+}
+
+// The first row is the tremor's.
+pub fn rows(tab: BrowserTab) -> List<Text> { in_compare(tab, ".changes tbody tr") }
+
+pub fn verdicts(tab: BrowserTab) -> List<Text> { in_compare(tab, ".change") }
+
+pub fn advised(tab: BrowserTab) -> List<Text> { in_compare(tab, ".advised dd") }
 
 // The first number in an element's text.
 pub fn number_in(tab: BrowserTab, target: Str) -> F64 {

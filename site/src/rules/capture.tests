@@ -17,7 +17,7 @@ fn Sheet.press(edit self, pointer: Pointer, ms: Int, x: Int) {
 }
 
 // It goes 20 px to the right in 10 ms, and doesn't lift.
-fn Sheet.dash(edit self, pointer: Pointer, ms: Int, x: Int) {
+fn Sheet.draw(edit self, pointer: Pointer, ms: Int, x: Int) {
   @press(pointer, ms, x)
   @capture.move(pointer.id, [report(ms + 10, x + 20)])
 }
@@ -45,23 +45,23 @@ test "after a lift that's never reported, the next press keeps that stroke and s
     (finger(4), finger(5, is_alone: true)),
   )
   var sheet = Sheet {}
-  sheet.dash(first, 7000, 0)
-  sheet.dash(next, 7050, 300)
+  sheet.draw(first, 7000, 0)
+  sheet.draw(next, 7050, 300)
   expect sheet.strokes() == [[(0, 0), (10, 20)], [(50, 300), (60, 320)]]
 }
 
 test "the rest after a lost lift is timed from the last sample, so only a brief one is a dropout" {
   (rest, count) = each((80, 1), (81, 0), (3_600_000, 0))
   var sheet = Sheet {}
-  sheet.dash(pen(2), 7000, 0)
-  sheet.dash(pen(3), 7010 + rest, 30)
+  sheet.draw(pen(2), 7000, 0)
+  sheet.draw(pen(3), 7010 + rest, 30)
   expect sheet.strokes().size == 2 and dropouts(sheet.recording).size == count
 }
 
 test "a lift that comes late, with the pen's old id, doesn't end its new stroke" {
   var sheet = Sheet {}
-  sheet.dash(pen(2), 0, 0)
-  sheet.dash(pen(3), 50, 300)
+  sheet.draw(pen(2), 0, 0)
+  sheet.draw(pen(3), 50, 300)
   sheet.capture.move(2, [report(65, 20)])
   expect sheet.capture.release(2) is none
   sheet.capture.move(3, [report(70, 340)])
@@ -70,15 +70,15 @@ test "a lift that comes late, with the pen's old id, doesn't end its new stroke"
 
 test "a pen isn't shut out by a mouse whose lift was lost" {
   var sheet = Sheet {}
-  sheet.dash(mouse, 0, 0)
-  sheet.dash(pen(2), 3000, 300)
+  sheet.draw(mouse, 0, 0)
+  sheet.draw(pen(2), 3000, 300)
   expect sheet.strokes() == [[(0, 0), (10, 20)], [(610, 300), (620, 320)]]
 }
 
 test "no lost lift shuts out any pointer for good" {
   var sheet = Sheet {}
-  sheet.dash(Pointer { id: 2, device: each(Device.all), is_alone: true }, 0, 0)
-  sheet.dash(
+  sheet.draw(Pointer { id: 2, device: each(Device.all), is_alone: true }, 0, 0)
+  sheet.draw(
     Pointer { id: 3, device: each(Device.all), is_alone: true },
     each(5010, 3_600_000),
     300,
@@ -88,9 +88,9 @@ test "no lost lift shuts out any pointer for good" {
 
 test "a palm leaves no ink, whether it lands before the pen or after" {
   var sheet = Sheet {}
-  sheet.dash(finger(4), 0, 800)
-  sheet.dash(pen(2), 20, 0)
-  sheet.dash(finger(5, is_alone: true), each(40, 5029), 900)
+  sheet.draw(finger(4), 0, 800)
+  sheet.draw(pen(2), 20, 0)
+  sheet.draw(finger(5, is_alone: true), each(40, 5029), 900)
   expect sheet.strokes() == [[(0, 0), (10, 20)]]
 }
 

@@ -96,6 +96,11 @@ pub fn dashes(aside: fn(F64) -> F64, count: Size = 20) -> List<Drawn> {
   List.filled_by(count, _ => [stroke_of(level_line(250, aside, y: 300.0, speed: 200.0))])
 }
 
+// It starts at `ms`, and goes 2 px to the right every 5 ms.
+pub fn dash(ms: Int, from: (Int, Int) = (0, 0), count: Int = 3) -> Stroke {
+  stroke_of(line(ms, from, (2, 0), count))
+}
+
 // Two strokes that cross at (300, 200), each with 101 samples. The first goes right at 800 px/s
 // from 0 to 0.5 s, and its pressure climbs by 1% every other sample, from 20% to 70%. The second
 // goes down at 400 px/s from 1 to 1.5 s, at a pressure of 40%.

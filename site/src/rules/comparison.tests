@@ -195,7 +195,7 @@ test "jitter is only in doubt if each side has at most half of its own step" {
 }
 
 // A gap that's within rounding of the limit is just at it, which isn't over it.
-test "the rule for chance is the ticket's formula, for every share of up to 30 lines" {
+test "the rule for chance is 2√(p(1−p)(1/m+1/n)), for every share of up to 30 lines" {
   var ties = 0
   for m in 3..=30 {
     for n in 3..=30 {

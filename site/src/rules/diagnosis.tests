@@ -3,8 +3,8 @@ import random
 import ./analysis { Analysis }
 import ./cases { long_line }
 import ./findings { findings_in }
-import ./generators { Timing, any_size, reported }
-import ./helpers { on_circle, pressed, recording_of, stroke_of, traced }
+import ./generators { Timing, any_arc, any_size, reported, reported_noisily }
+import ./helpers { on_circle, pressed, recording_of, stroke_of, traced, wave }
 import ./outcomes { take_outcomes }
 import ./recording { Sample, Stroke }
 import ./roughness { steady_wobble }
@@ -143,13 +143,10 @@ fn ragged(
   shake: F64,
   noise: F64,
 ) -> List<Sample> {
-  (radius, start) = (any_size(edit rng, 100.0, 10_000.0), rng.float())
+  arc = any_arc(edit rng, 100.0)
   (per_second, phase) = (any_size(edit rng, 4.0, 12.0), rng.float())
-  var sensor = random.new(rng.below(1_000_000))
-  reported(seconds, timing, edit rng, t => {
-    aside = shake * (tau * (per_second * t + phase)).sin()
-    (x, y) = on_circle(radius + aside, start + speed * t / (tau * radius))
-    (x + noise * sensor.normal(), y + noise * sensor.normal())
+  reported_noisily(seconds, timing, noise, edit rng, t => {
+    arc.at(speed * t, wave(shake, per_second, t + phase / per_second))
   })
 }
 
@@ -241,7 +238,7 @@ test "a short burst of noise among clean lines isn't a tremor" {
 }
 
 // A line or a wide arc at any slant, as a mouse reports it. It shakes by some steps to each side.
-fn in_steps(
+fn any_mouse_line(
   edit rng: random.Rng,
   step: F64,
   timing: Timing,
@@ -273,7 +270,7 @@ test "steps are never blamed on the hand, and any wobble that they make is jitte
   for _ in 0..5 {
     (speed, seconds) = (any_size(edit rng, 10.0, 800.0), any_size(edit rng, 0.3, 3.0))
     step = any_size(edit rng, 0.4, 4.0)
-    samples = in_steps(edit rng, step, timing, speed, seconds, 0.0)
+    samples = any_mouse_line(edit rng, step, timing, speed, seconds, 0.0)
     is_ragged = Roughness.of(wobbles(samples)).wobble > steady_wobble
     expect diagnose(samples).map(clue => clue.suspect()) == List.filled(Int(is_ragged), Suspect.pen)
   }
@@ -283,7 +280,7 @@ test "steps are never blamed on the hand, and any wobble that they make is jitte
 test "a shake of two steps each way is tremor" (seed: u32, timing: Timing) {
   var rng = random.new(seed)
   (step, speed) = (any_size(edit rng, 0.5, 2.0), any_size(edit rng, 50.0, 200.0))
-  expect has_tremor(in_steps(edit rng, step, timing, speed, 2.0, 2.0))
+  expect has_tremor(any_mouse_line(edit rng, step, timing, speed, 2.0, 2.0))
 }
 
 // Over half of its samples are at least one step out, and a step is 2.8 px.

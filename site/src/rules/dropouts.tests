@@ -1,4 +1,5 @@
 import math { tau }
+import ./cases { dash }
 import ./geometry { Point }
 import ./helpers { line, pressed, recording_of, sample, stroke_of }
 import ./recording { Device, Stroke }
@@ -139,16 +140,20 @@ test "sixty breaks in a row round a bend are sixty dropouts" {
   expect dropout_times(strokes).size == 60
 }
 
-// A dash that goes right from `x`, and lasts 45 ms.
-fn dash(ms: Int, x: Int) -> Stroke { stroke_of(line(ms, (x, 0), (2, 0), 10)) }
-
 fn speck(ms: Int, x: Int, y: Int = 0, device: Device = :pen) -> Stroke {
   stroke_of([sample(ms, x, y)], device: device)
 }
 
 // Four dashes, with two specks between the middle two. It gives the dropouts' times in ms.
 fn with_second_speck(second: Stroke) -> List<Int> {
-  strokes = [dash(0, 0), dash(65, 26), speck(130, 55), second, dash(220, 80), dash(285, 106)]
+  strokes = [
+    dash(0, count: 10),
+    dash(65, from: (26, 0), count: 10),
+    speck(130, 55),
+    second,
+    dash(220, from: (80, 0), count: 10),
+    dash(285, from: (106, 0), count: 10),
+  ]
   dropout_times(strokes).map(time => time / millisecond)
 }
 

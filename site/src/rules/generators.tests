@@ -3,7 +3,7 @@
 import math { tau }
 import random
 import ./geometry { Point }
-import ./helpers { Drawn, stroke_of, traced }
+import ./helpers { Drawn, on_circle, stroke_of, traced, wave }
 import ./recording { Sample }
 
 pub type Timing = even | taken_unevenly | stamped_late | stamped_by_frame
@@ -37,17 +37,59 @@ pub fn any_size(edit rng: random.Rng, low: F64, high: F64) -> F64 {
   low * (high / low).pow(rng.float())
 }
 
-// Lines and arcs at any slant and speed. The hand swings by `shake` pixels each way.
+// Part of a circle, from `start` turns round it. A wide one is as good as straight, at any slant.
+pub data Arc { radius: F64, start: F64 }
+
+pub fn any_arc(edit rng: random.Rng, tightest: F64, widest: F64 = 10_000.0) -> Arc {
+  Arc { radius: any_size(edit rng, tightest, widest), start: rng.float() }
+}
+
+// Where a pen is that has `gone` along it and strayed `aside`, both in pixels.
+pub fn Arc.at(self, gone: F64, aside: F64) -> (F64, F64) {
+  on_circle(@radius + aside, @start + gone / (tau * @radius))
+}
+
+// A path as a sensor reports it, with noise in x and y whose standard deviation is `noise`.
+pub fn reported_noisily(
+  seconds: F64,
+  timing: Timing,
+  noise: F64,
+  edit rng: random.Rng,
+  path: fn(F64) -> (F64, F64),
+) -> List<Sample> {
+  var sensor = random.new(rng.below(1_000_000))
+  reported(seconds, timing, edit rng, t => {
+    (x, y) = path(t)
+    (x + noise * sensor.normal(), y + noise * sensor.normal())
+  })
+}
+
+// Arcs at any speed. The hand swings by `shake` pixels each way.
 pub fn any_lines(seed: Int, count: Size, shake: F64 = 0.0) -> List<Drawn> {
   var rng = random.new(seed)
   List.filled_by(count, _ => {
-    (slant, speed) = (tau * rng.float(), any_size(edit rng, 60.0, 400.0))
-    (radius, per_second) = (any_size(edit rng, 150.0, 10_000.0), any_size(edit rng, 6.0, 12.0))
-    [
-      stroke_of(traced(1500, t => {
-        (angle, out) = (slant + speed * t / radius, radius + shake * (per_second * tau * t).sin())
-        (out * angle.cos() - radius * slant.cos(), out * angle.sin() - radius * slant.sin())
-      })),
-    ]
+    (arc, speed) = (any_arc(edit rng, 150.0), any_size(edit rng, 60.0, 400.0))
+    per_second = any_size(edit rng, 6.0, 12.0)
+    [stroke_of(traced(1500, t => arc.at(speed * t, wave(shake, per_second, t))))]
   })
+}
+
+// It draws the same arc again and again, since its `seed` settles that and how often the pen
+// reports.
+pub data Hand { seed: Int, timing: Timing, speed: F64 }
+
+pub fn any_hand(edit rng: random.Rng, timing: Timing, slowest: F64, fastest: F64) -> Hand {
+  Hand { seed: rng.below(1_000_000), timing, speed: any_size(edit rng, slowest, fastest) }
+}
+
+// It strays to one side by `aside` at each moment.
+pub fn Hand.draw(self, seconds: F64, aside: fn(F64) -> F64) -> List<Sample> {
+  var rng = random.new(@seed)
+  arc = any_arc(edit rng, 200.0)
+  reported(seconds, @timing, edit rng, t => arc.at(@speed * t, aside(t)))
+}
+
+// Five seconds of a line that strays for just one of them.
+pub fn Hand.draw_with_burst(self, start: F64, aside: fn(F64) -> F64) -> List<Sample> {
+  @draw(5.0, t => if start <= t <= start + 1.0 { aside(t) } else { 0.0 })
 }

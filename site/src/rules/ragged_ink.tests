@@ -7,29 +7,12 @@ import ./baseline { Baseline }
 import ./comparison { Change, Side, change_in }
 import ./diagnosis { Diagnosis, Suspect, clues }
 import ./findings { findings_in }
-import ./generators { Timing, any_size, reported }
+import ./generators { Hand, Timing, any_hand, any_size, reported }
 import ./helpers { level_line, on_circle, recording_of, stroke_of, traced, wave }
 import ./outcomes { take_outcomes }
 import ./reading { Reading }
 import ./recording { Sample }
 import ./wobble { wobbles }
-
-// How a line is drawn. Its `seed` settles its slant, its bend and how often the pen reports.
-data Hand { seed: Int, timing: Timing, speed: F64 }
-
-fn any_hand(edit rng: random.Rng, timing: Timing, slowest: F64, fastest: F64) -> Hand {
-  Hand { seed: rng.below(1_000_000), timing, speed: any_size(edit rng, slowest, fastest) }
-}
-
-// A line or a wide arc, which strays to one side by `aside` at each moment.
-fn Hand.draw(self, seconds: F64, aside: fn(F64) -> F64) -> List<Sample> {
-  var rng = random.new(@seed)
-  (radius, slant) = (any_size(edit rng, 200.0, 10_000.0), tau * rng.float())
-  reported(seconds, @timing, edit rng, t => {
-    (angle, out) = (slant + @speed * t / radius, radius + aside(t))
-    (out * angle.cos() - radius * slant.cos(), out * angle.sin() - radius * slant.sin())
-  })
-}
 
 fn reading_of(strokes: [List<Sample>]) -> Reading {
   drawn = strokes.map(samples => Baseline.of(samples, wobbles(samples)))
@@ -103,11 +86,6 @@ test "a row of small loops, a wide wiggle or a wide zigzag is no tremor" (seed: 
 
 // Only six of this zigzag's samples are judged, and most are at its last corner.
 expect blamed(any_meant_swings(6794)[2..]).is_empty()
-
-// Five seconds of a line that strays for just one of them.
-fn Hand.draw_with_burst(self, start: F64, aside: fn(F64) -> F64) -> List<Sample> {
-  @draw(5.0, t => if start <= t <= start + 1.0 { aside(t) } else { 0.0 })
-}
 
 fn needs_smoothing(samples: [Sample]) -> Bool {
   needed_level(take_outcomes(Analysis.of(recording_of([stroke_of(samples)])))) != 0
@@ -195,10 +173,10 @@ test "a shake and a hum together are both named" {
 }
 
 // One sample in each run of `every` is thrown, from any place in it, and to one side or to either.
-fn Hand.draw_thrown(self, pixels: F64, every: Int, edit rng: random.Rng) -> List<Sample> {
+fn with_throws(hand: Hand, pixels: F64, every: Int, edit rng: random.Rng) -> List<Sample> {
   (is_regular, is_one_sided) = (rng.chance(0.5), rng.chance(0.5))
   var count = 0, thrown = 0
-  @draw(5.0, _ => {
+  hand.draw(5.0, _ => {
     place = count % every
     if place == 0 and (count == 0 or not is_regular) { thrown = rng.below(every) }
     count += 1
@@ -212,16 +190,16 @@ test "a pen is named if it throws one sample in twenty by 3 px or more" (
 ) {
   var rng = random.new(seed)
   hand = any_hand(edit rng, timing, 50.0, 400.0)
-  expect is_only_the_pen(hand.draw_thrown(3.0, 20, edit rng))
+  expect is_only_the_pen(with_throws(hand, 3.0, 20, edit rng))
   expect is_only_the_pen(
-    hand.draw_thrown(any_size(edit rng, 3.0, 30.0), 5 + rng.below(16), edit rng)
+    with_throws(hand, any_size(edit rng, 3.0, 30.0), 5 + rng.below(16), edit rng)
   )
 }
 
 test "thrown samples are never a tremor, however few or slight" (seed: u32, timing: Timing) {
   var rng = random.new(seed)
   (hand, pixels) = (any_hand(edit rng, timing, 50.0, 400.0), any_size(edit rng, 0.5, 30.0))
-  expect not blamed([hand.draw_thrown(pixels, 5 + rng.below(100), edit rng)]).has(:hand)
+  expect not blamed([with_throws(hand, pixels, 5 + rng.below(100), edit rng)]).has(:hand)
 }
 
 test "a shake is never cleared for being in short strokes, nor better than one of half its size" (

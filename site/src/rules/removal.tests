@@ -1,4 +1,4 @@
-import ./cases { blobbed, broken, hooked, noisy, plain }
+import ./cases { blobbed, broken, dash, hooked, noisy, plain }
 import ./diagnosis { diagnosis_of }
 import ./dropouts { dropouts }
 import ./findings { findings_in }
@@ -29,10 +29,8 @@ fn starts(takes: Takes) -> List<List<Int>> {
   takes.all.map(one => one.analysis.recording.strokes.map(stroke => stroke.start() / millisecond))
 }
 
-fn dash(ms: Int) -> Stroke { stroke_of(line(ms, (0, 0), (2, 0), 3)) }
-
 test "the stroke after removed ones starts when the first of them did, even in a later take" {
-  takes = with_takes([[100, 300, 600, 1000].map(dash), [1500, 2100].map(dash)])
+  takes = with_takes([[100, 300, 600, 1000].map(ms => dash(ms)), [1500, 2100].map(ms => dash(ms))])
   expect starts(without(takes, 0, [1])) == [[100, 300, 700], [1200, 1800]]
   expect starts(without(takes, 0, [0, 1])) == [[100, 500], [1000, 1600]]
   expect starts(without(takes, 0, [0, 2])) == [[100, 400], [900, 1500]]
@@ -133,30 +131,33 @@ test "removing strokes together is the same as removing them one by one" (
     == sheet_of(slowly_without(all, number), newest)
 }
 
-// A level line of 40 px that lasts 100 ms.
-fn level(ms: Int, x: Int, y: Int = 0) -> Stroke { stroke_of(line(ms, (x, y), (2, 0), 21)) }
+// It goes 40 px in 100 ms.
+fn long_dash(ms: Int, x: Int, y: Int = 0) -> Stroke { dash(ms, from: (x, y), count: 21) }
 
 fn dropout_count(takes: Takes) -> Int { dropouts(takes.all[0].analysis.recording).size }
 
 test "closing up makes no dropout of a break that was long" {
-  takes = with_takes([[level(0, 0), level(130, 0, y: 300), level(700, 50)], [level(1300, 0)]])
+  takes = with_takes([
+    [long_dash(0, 0), long_dash(130, 0, y: 300), long_dash(700, 50)],
+    [long_dash(1300, 0)],
+  ])
   after = without(takes, 0, [1])
   expect dropout_count(takes) == 0 and dropout_count(after) == 0
   expect starts(after) == [[0, 181], [781]]
 }
 
 test "a break stays 81 ms long wherever the next line goes, but not between takes" {
-  (first, smear) = (level(0, 0), level(130, 0, y: 300))
-  hatching = with_takes([[first, smear, level(700, 0, y: 10)]])
+  (first, smear) = (long_dash(0, 0), long_dash(130, 0, y: 300))
+  hatching = with_takes([[first, smear, long_dash(700, 0, y: 10)]])
   expect starts(without(hatching, 0, [1])) == [[0, 181]]
-  other_take = with_takes([[first, smear], [level(700, 50)]])
+  other_take = with_takes([[first, smear], [long_dash(700, 50)]])
   expect starts(without(other_take, 0, [1])) == [[0], [130]]
 }
 
 test "a break that was brief keeps its length and is still a dropout, once the speck in it has gone" {
   speck = stroke_of(line(130, (45, 0), (0, 0), 1))
   for (ms, start, count) in [(180, 180, 1), (181, 181, 0), (200, 181, 0)] {
-    after = without(with_takes([[level(0, 0), speck, level(ms, 50)]]), 0, [1])
+    after = without(with_takes([[long_dash(0, 0), speck, long_dash(ms, 50)]]), 0, [1])
     expect starts(after) == [[0, start]] and dropout_count(after) == count
   }
 }

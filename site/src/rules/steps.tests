@@ -1,9 +1,8 @@
 import math { tau }
 import random
 import ./cases { hooked }
-import ./generators { Timing, any_size, reported }
-import ./geometry { Point, to_pixels }
-import ./helpers { line, on_circle, traced }
+import ./generators { Timing, any_arc, any_size, reported_noisily }
+import ./helpers { in_steps, line, stroke_of, traced, wave }
 
 fn stepped(step: F64, across: F64, down: F64) -> List<Sample> {
   traced(2000, t => (0.37 + step * (across * t).round(), 0.81 + step * (down * t).round()))
@@ -31,23 +30,15 @@ test "a pen's shake isn't steps" {
 
 // A line or an arc at up to 1000 px/s, with a little shake and a little noise.
 fn any_pen_line(edit rng: random.Rng, timing: Timing) -> List<Sample> {
-  (radius, start) = (any_size(edit rng, 60.0, 3000.0), rng.float())
+  arc = any_arc(edit rng, 60.0, widest: 3000.0)
   (speed, shake, noise) = (any_size(edit rng, 50.0, 1000.0), 2.0 * rng.float(), 0.2 * rng.float())
-  var sensor = random.new(rng.below(1_000_000))
-  reported(1.0, timing, edit rng, t => {
-    (x, y) = on_circle(radius + shake * (8.0 * tau * t).sin(), start + speed * t / (tau * radius))
-    (x + noise * sensor.normal(), y + noise * sensor.normal())
-  })
+  reported_noisily(1.0, timing, noise, edit rng, t => arc.at(speed * t, wave(shake, 8.0, t)))
 }
 
 fn expect_steps_once_rounded(seed: u32, timing: Timing) {
   var rng = random.new(seed)
   (samples, step) = (any_pen_line(edit rng, timing), any_size(edit rng, 0.5, 4.0))
-  rounded = samples.map(sample => {
-    (x, y) = (to_pixels(sample.at.x), to_pixels(sample.at.y))
-    Sample { ..sample, at: Point.from_pixels(step * (x / step).round(), step * (y / step).round()) }
-  })
-
+  rounded = in_steps([[stroke_of(samples)]], step: step)[0][0].samples
   expect sure_step_of(samples) is none
   expect (sure_step_of(rounded) else 0.0).is_near(step, 0.02)
 }

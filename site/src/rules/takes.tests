@@ -1,11 +1,9 @@
-import ./cases { always_full, blobbed, broken, hooked, noisy, plain }
+import ./cases { always_full, blobbed, broken, dash, hooked, noisy, plain }
 import ./diagnosis { diagnosis_of }
 import ./findings { findings_in }
-import ./helpers { Drawn, line, repeated, stroke_of, takes_of, with_takes }
+import ./helpers { Drawn, repeated, takes_of, with_takes }
 import ./outcomes { device_outcomes }
 import ./recording { Device }
-
-fn dash(ms: Int) -> Stroke { stroke_of(line(ms, (0, 0), (2, 0), 3)) }
 
 test "a new take has to wait for ink, and there are twelve at most" {
   var takes = Takes()

@@ -1,6 +1,7 @@
 import test_tabs { BrowserTab, css, open_tab, role }
 import ../page_helpers {
-  draw, open_file, open_sheet, open_takes, open_with, pick, picked, rename_take,
+  advice, advised, draw, open_file, open_sheet, open_takes, open_with, pick, picked, rename_take,
+  rows, verdicts,
 }
 import ../rules/cases {
   always_full, blobbed, broken, cross, dot, hooked, level_lines, noisy, plain, sloped,
@@ -16,13 +17,7 @@ fn compare(tries: [List<Drawn>]) -> BrowserTab {
   tab
 }
 
-fn rows(tab: BrowserTab) -> List<Text> { tab.texts(css(".changes tbody tr")) }
-
-fn changes(tab: BrowserTab) -> List<Text> { tab.texts(css(".change")) }
-
 fn doubts(tab: BrowserTab) -> List<Text> { tab.texts(css(".doubt")) }
-
-fn advised(tab: BrowserTab) -> List<Text> { tab.texts(css(".advised dd")) }
 
 test "ceilings that have gone are better, worse the other way round, and unchanged in one take" {
   tab = compare([repeated(10, blobbed()), repeated(10, plain())])
@@ -37,7 +32,7 @@ test "ceilings that have gone are better, worse the other way round, and unchang
   pick(tab, "After", "Take 1")
   expect rows(tab)[4] == "Ceilings 0 of 10 10 of 10 Worse"
   pick(tab, "Before", "Take 1")
-  expect changes(tab) == List.filled(5, Text("No clear change"))
+  expect verdicts(tab) == List.filled(5, Text("No clear change"))
 }
 
 test "dropouts go by lines, and not by strokes" {
@@ -47,7 +42,7 @@ test "dropouts go by lines, and not by strokes" {
 
 test "what wasn't measured can't be told" {
   dots = compare([repeated(10, hooked()), repeated(10, dot())])
-  expect changes(dots) == List.filled(5, Text("Can't tell")) and doubts(dots).is_empty()
+  expect verdicts(dots) == List.filled(5, Text("Can't tell")) and doubts(dots).is_empty()
   expect rows(dots)[0] == "Tremor 0.00 px Not measured Can't tell"
   expect rows(dots)[2] == "Hooks 10 of 10 0 of 0 Can't tell"
   expect advised(dots) == ["None needed, so no lag", "Nothing to measure"]
@@ -81,16 +76,14 @@ test "a shaky take keeps its figures and its advice, whatever take it's compared
     expect rows(tab)[0] == row and advised(tab)[0] == "100 ms, with 46 ms of lag"
   }
 
-  expect changes(tab)[..3] == ["Can't tell", "Worse", "Can't tell"] and doubts(tab).is_empty()
+  expect verdicts(tab)[..3] == ["Can't tell", "Worse", "Can't tell"] and doubts(tab).is_empty()
 }
 
 test "a shake that no setting steadies is worse than a steady line, and gets no setting" {
   set_time_limit(120s)
   shaken = level_lines(4000, t => wave(3.5, 6.0, t) + wave(3.5, 9.0, t), count: 1, speed: 200.0)
   tab = open_takes(takes_of([level_lines(5000, _ => 0.0, count: 1), shaken]))
-  expect tab.texts(css(".advice p"))
-    == ["No setting here steadies these lines. Even the best leaves some wobble."]
-  tab.click(role(:tab, "Compare"))
+  expect advice(tab) == ["No setting here steadies these lines. Even the best leaves some wobble."]
   expect rows(tab)[0] == "Tremor 0.00 px 2.65 px Worse"
   expect advised(tab) == ["None needed, so no lag", "No setting is enough"]
 }
@@ -110,10 +103,10 @@ test "a tremor that jitter may hide keeps its figures, and a sentence names the 
 test "hooks that jitter may hide keep their counts, and each row in doubt has its own sentence" {
   (steady, shaky) = (repeated(10, hooked(pixels: 5)), repeated(10, hooked(shake: 0.3, pixels: 5)))
   tab = compare([with_noise(steady, 0.5), steady])
-  expect changes(tab)[1] == "Better" and rows(tab)[2] == "Hooks 0 of 10 10 of 10 Can't tell"
+  expect verdicts(tab)[1] == "Better" and rows(tab)[2] == "Hooks 0 of 10 10 of 10 Can't tell"
   expect doubts(tab) == ["The jitter in “Take 1” may hide hooks."]
   both = compare([shaky, with_noise(shaky, 0.5)])
-  expect changes(both)[..3] == ["Can't tell", "Worse", "Can't tell"]
+  expect verdicts(both)[..3] == ["Can't tell", "Worse", "Can't tell"]
   expect doubts(both)
     == ["The jitter in “Take 2” may hide a tremor.", "The jitter in “Take 2” may hide hooks."]
 }
@@ -139,7 +132,7 @@ test "jitter that steps made keeps its figures, and a sentence shows only while 
 
 test "a real change in the hand gets no sentence" {
   tab = compare([with_noise(repeated(3, plain()), 0.5), repeated(3, plain(shake: 2.0))])
-  expect changes(tab)[..2] == ["Worse", "Better"] and doubts(tab).is_empty()
+  expect verdicts(tab)[..2] == ["Worse", "Better"] and doubts(tab).is_empty()
 }
 
 test "a sentence names its side as the menu does, and follows a new name" {
@@ -155,7 +148,7 @@ test "a take that two devices drew is offered for each" {
   expect tab.texts(css(".sides label:last-child option"))
     == ["Take 1", "Take 2, pen", "Take 2, mouse"]
   pick(tab, "After", "Take 2, mouse")
-  expect (changes(tab)[0], changes(tab)[4]) == ("Better", "Can't tell")
+  expect (verdicts(tab)[0], verdicts(tab)[4]) == ("Better", "Can't tell")
 }
 
 test "a file from before there were takes has nothing to compare, so the tab says how to make one" {
@@ -170,7 +163,7 @@ test "in the sample, a new nib is better for dropouts and for jitter" {
   tab.click("Sample: Before and after")
   tab.click(role(:tab, "Compare"))
   expect picked(tab) == ["Worn nib", "New nib"]
-  expect changes(tab)
+  expect verdicts(tab)
     == ["No clear change", "Better", "No clear change", "Better", "No clear change"]
   expect doubts(tab).is_empty()
 }

@@ -1,13 +1,11 @@
 import math { tau }
-import test_tabs { BrowserTab, css }
-import ../page_helpers { open_with }
+import test_tabs { css }
+import ../page_helpers { advice, open_with }
 import ../rules/cases { long_line }
 import ../rules/helpers { drawn_at, sample, traced }
 import ../rules/recording { Device, Sample }
 
 with test_tabs
-
-fn advice(tab: BrowserTab) -> List<Text> { tab.texts(css(".advice p")) }
 
 test "a finger's shaky line gets its own advice, however many steady ones the pen draws" {
   for count in [9, 3] {

@@ -1,6 +1,6 @@
 import math { tau }
 import test_tabs { BrowserTab, css, open_tab, role, wait }
-import ../page_helpers { number_in, open_file, open_sheet, open_with, saved_strokes }
+import ../page_helpers { badges, number_in, open_file, open_sheet, open_with, saved_strokes }
 import ../rules/cases { blobbed, broken, dot, hooked, long_line, plain }
 import ../rules/geometry { Point }
 import ../rules/helpers {
@@ -10,9 +10,6 @@ import ../rules/helpers {
 import ../rules/recording { Sample, Stroke, millisecond }
 
 with test_tabs
-
-// What the cards say of the hand and of the pen.
-fn badges(tab: BrowserTab) -> List<Text> { tab.texts(css(".hand .badge, .pen .badge")) }
 
 test "a quick, small circle is steady" {
   tab = open_tab("/")
@@ -167,14 +164,14 @@ test "a speck with no line after it, or with one that turns back, makes no dropo
 fn stairs() -> List<Sample> { traced(5000, t => ((100.0 * t).round(), (10.0 * t).round())) }
 
 // The headings of the cards that say "Likely cause".
-fn blamed(tab: BrowserTab) -> List<Text> {
+fn likely_causes(tab: BrowserTab) -> List<Text> {
   tab.texts(css(".verdict h3"))
     .filter_map(it => it.strip_suffix("Likely cause").map(name => Text(name.trim())))
 }
 
 test "a mouse's steps aren't blamed on the sound pen that drew beside it" {
   tab = open_with([stroke_of(sputtered_line()), drawn_at(3000, stairs(), :mouse)])
-  expect blamed(tab) == ["Your mouse"]
+  expect likely_causes(tab) == ["Your mouse"]
 }
 
 test "whichever two devices share a sheet, only the faulty one is blamed" {
@@ -189,7 +186,7 @@ test "whichever two devices share a sheet, only the faulty one is blamed" {
         strokes.insert(0, drawn_at(0, line, sound))
         name = "{faulty.name} {sound.name} {number}.json"
         open_file(tab, name, write_recording(recording_of(strokes)))
-        expect tab.is_visible(name) and blamed(tab) == ["Your {faulty.label}"]
+        expect tab.is_visible(name) and likely_causes(tab) == ["Your {faulty.label}"]
       }
     }
   }
