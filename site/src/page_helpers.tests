@@ -145,6 +145,22 @@ pub fn badges(tab: BrowserTab) -> List<Text> { tab.texts(css(".hand .badge, .pen
 // The advice on smoothing, for each device that has any.
 pub fn advice(tab: BrowserTab) -> List<Text> { tab.texts(css(".advice p")) }
 
+// Which of tremor and jitter the cards name.
+pub fn named(tab: BrowserTab) -> List<Text> {
+  said = tab.texts(css(".verdict strong")).map(it => Text(it.cut(' ').0))
+  said.filter(word => word == "Tremor" or word == "Jitter")
+}
+
+pub fn expect_only_tremor(tab: BrowserTab) {
+  expect named(tab) == ["Tremor"] and badges(tab) == ["Likely cause", "Nothing found"]
+  expect not advice(tab).any(it => it.contains("already steady"))
+}
+
+pub fn expect_only_jitter(tab: BrowserTab) {
+  expect named(tab) == ["Jitter"] and badges(tab) == ["Nothing found", "Likely cause"]
+  expect not advice(tab).any(it => it.contains("already steady"))
+}
+
 // Turns to Compare if that isn't showing.
 fn in_compare(tab: BrowserTab, selector: Str) -> List<Text> {
   if tab.count(css(".compare")) == 0 { tab.click(role(:tab, "Compare")) }

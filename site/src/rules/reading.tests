@@ -2,18 +2,17 @@
 import random
 import ./advice { advice_for, needed_level }
 import ./analysis { Analysis }
-import ./baseline { Baseline, is_over_a_tenth_short }
 import ./cases { dashes, flick, level_lines }
 import ./comparison { Side }
 import ./diagnosis { Clue, Diagnosis, clues, diagnosis_of, may_be_hidden }
 import ./generators { any_size }
 import ./helpers { Drawn, drawn_by, laid_out, recording_of, repeated, wave, with_noise }
+import ./judging { is_short }
 import ./outcomes { device_outcomes }
 import ./reading { Reading }
 import ./recording { Device }
 import ./roughness { Roughness }
 import ./smoothing { windows_ms }
-import ./wobble { wobbles }
 
 // A stroke from a steady hand or a shaky one, and from a sound pen or a noisy one.
 fn any_stroke(edit rng: random.Rng, ms: Int, speed: F64) -> Drawn {
@@ -34,8 +33,8 @@ fn any_enough(edit rng: random.Rng) -> List<Drawn> {
 // Strokes that are too short. They come to over a tenth of the ink beside those lines.
 fn any_short(edit rng: random.Rng) -> List<Drawn> {
   dash = any_stroke(edit rng, 100 + rng.below(150), any_size(edit rng, 100.0, 300.0))
-  is_short = is_over_a_tenth_short([Baseline.of(dash[0].samples, wobbles(dash[0].samples))])
-  repeated(1 + rng.below(10), flick()) + repeated(if is_short { rng.below(20) } else { 0 }, dash)
+  flicks = repeated(1 + rng.below(10), flick())
+  flicks + repeated(if is_short(dash[0].samples) { rng.below(20) } else { 0 }, dash)
 }
 
 fn analysis_of(lines: [Drawn]) -> Analysis { Analysis.of(recording_of(laid_out(lines))) }

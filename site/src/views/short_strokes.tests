@@ -1,11 +1,15 @@
-// What the page says of long, slow lines beside short strokes, both on her sheet and from a file.
+// What the page says of strokes that are too short, and of the long, slow lines that make up for
+// them.
+import math { tau }
 import test_tabs { BrowserTab, css, role }
 import ../page_helpers {
-  Source, advice, advised, badges, click_paper, open_from, pick, rows, verdicts,
+  Source, advice, advised, badges, click_paper, expect_only_tremor, named, open_from, pick, rows,
+  verdicts,
 }
 import ../rules/cases { dashes, flick, level_lines }
-import ../rules/helpers { Drawn, drawn_by, repeated, skipping, wave, with_noise }
-import ./ragged_ink { expect_too_short }
+import ../rules/helpers {
+  Drawn, drawn_by, on_circle, repeated, skipping, stroke_of, traced, wave, with_noise,
+}
 
 with test_tabs
 
@@ -17,6 +21,13 @@ fn shaky_lines() -> List<Drawn> { level_lines(5000, t => wave(1.0, 8.0, t)) }
 
 fn shaky_dashes() -> List<Drawn> { dashes(t => wave(1.0, 8.0, t)) }
 
+fn expect_too_short(tab: BrowserTab) {
+  expect tab.texts(css(".hand p")).last()
+    == "Some strokes are too short to measure. Draw a long, slow line to test for tremor."
+  expect advice(tab)[0].contains("too short to measure")
+    and not advice(tab).any(it => it.contains("stead"))
+}
+
 fn expect_longer_lines_are_steady(tab: BrowserTab) {
   expect tab.texts(css(".hand p")) == ["No hooks, and no tremor to speak of in your longer lines."]
   expect advice(tab) == ["No smoothing is needed. Your longer lines are already steady."]
@@ -26,6 +37,70 @@ fn expect_longer_lines_are_steady(tab: BrowserTab) {
 fn marked(tab: BrowserTab) -> List<Text> {
   tab.click(role(:tab, "Smoothing"))
   tab.texts(css(".enough .setting"))
+}
+
+test "a pen that starts to skip doesn't make the hand better" {
+  tries = [1.0, 1.5].map(pixels => level_lines(3000, t => wave(pixels, 8.0, t), speed: 200.0))
+  tab = open_from(each(Source.all), [tries[0], skipping(tries[1])])
+  expect tab.has_text(css(".pen"), "42 dropouts.")
+  expect_too_short(tab)
+  expect verdicts(tab)[0] == "Can't tell"
+  expect rows(tab)[0].ends_with("px Too short Can't tell")
+}
+
+test "its straight lines are still steady" {
+  tab = open_from(each(Source.all), [skipping(level_lines(3000, _ => 0.0, speed: 200.0))])
+  expect tab.texts(css(".hand p")) == ["No hooks, and no tremor to speak of."]
+  expect advice(tab)[0].contains("already steady")
+}
+
+fn twenty(ms: Int, path: fn(F64) -> (F64, F64)) -> List<Drawn> {
+  repeated(20, [stroke_of(traced(ms, path))])
+}
+
+test "a shake in short strokes is named, or they're called too short" {
+  source = each(Source.all)
+  expect_too_short(open_from(source, [
+    twenty(250, t => (100.0 + 200.0 * t, 100.0 + wave(1.0, 8.0, t))),
+  ]))
+  expect_only_tremor(open_from(source, [
+    twenty(400, t => (100.0 + 200.0 * t, 100.0 + wave(1.0, 6.0, t))),
+  ]))
+}
+
+test "short strokes that are straight or smoothly curved are steady" {
+  set_time_limit(120s)
+  (ms, is_arc) = (each(250, 400), each(false, true))
+  lines = twenty(ms, t => if is_arc {
+    on_circle(60.0, 200.0 * t / (60.0 * tau))
+  } else {
+    (200.0 * t, 9.0)
+  })
+
+  tab = open_from(each(Source.all), [lines])
+  expect tab.texts(css(".hand p")) == ["No hooks, and no tremor to speak of."]
+  expect advice(tab)[0].contains("already steady")
+}
+
+test "beside strokes that are too short, a setting is the least that's needed, and never steady" {
+  short = twenty(150, t => (100.0 + 200.0 * t, 100.0 + wave(1.0, 8.0, t)))
+  lines = level_lines(2500, t => wave(1.0, 8.0, t), count: 1)
+  tab = open_from(:file, [lines, lines + short])
+  expect named(tab) == ["Tremor"]
+  expect_too_short(tab)
+  expect advice(tab)[0].starts_with("At least 100 ms of smoothing is needed")
+  tab.click(role(:tab, "Smoothing"))
+  tab.click("Preview")
+  expect tab.is_visible("100 ms preview") and tab.count(css(".enough")) == 0
+  expect verdicts(tab)[0] == "Can't tell"
+  expect advised(tab).map(it => it.starts_with("At least")) == [false, true]
+}
+
+test "Compare advises the least that's needed, or nothing, for strokes that are too short" {
+  set_time_limit(120s)
+  line = level_lines(2500, t => wave(1.0, 8.0, t), count: 1)
+  tab = open_from(:file, [shaky_dashes(), line + shaky_dashes()])
+  expect advised(tab) == ["Too short to measure", "At least 100 ms, with 41 ms of lag"]
 }
 
 test "steady lines are cleared beside a few flicks" {
@@ -156,13 +231,6 @@ test "it's the longer lines that no setting steadies" {
   line = level_lines(4000, t => wave(3.5, 6.0, t) + wave(3.5, 9.0, t), count: 1, speed: 200.0)
   expect advice(open_from(:file, [line + repeated(6, flick())]))
     == ["No setting here steadies your longer lines. Even the best leaves some wobble."]
-}
-
-test "Compare advises the least that's needed, or nothing, for strokes that are too short" {
-  set_time_limit(120s)
-  line = level_lines(2500, t => wave(1.0, 8.0, t), count: 1)
-  tab = open_from(:file, [shaky_dashes(), line + shaky_dashes()])
-  expect advised(tab) == ["Too short to measure", "At least 100 ms, with 41 ms of lag"]
 }
 
 test "a finger's short strokes are named, and keep the chart from marking what steadies the pen's" {
