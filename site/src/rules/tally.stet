@@ -18,7 +18,11 @@ pub fn Tally.of(analysis: Analysis, device: Device) -> Tally {
 
   var tally = Tally { studies: [], sample_count: 0 }
   for i, stroke in analysis.recording.strokes {
-    invariant tally.has_lags_of(analysis.recording.strokes[..i].filter(it => it.device == device))
+    spec so_far = analysis.recording.strokes[..i].filter(it => it.device == device)
+
+    invariant tally.has_lags_of(so_far)
+    invariant tally.studies.size == so_far.size
+      and every j, counted in so_far { identical(tally.studies[j], Study.of(counted.from_zero())) }
 
     if stroke.device == device { tally.add(stroke, analysis.studies[i]) }
   }
