@@ -1,5 +1,5 @@
 import test_tabs { css, open_tab, role }
-import ./page_helpers { open_file, open_takes, open_with }
+import ./page_helpers { advice, highlight, open_file, open_takes, open_with, picked, rows }
 import ./rules/cases { blobbed, cross, dot, noisy }
 import ./rules/helpers { recording_of, repeated, takes_of, write_recording }
 import ./rules/takes { name_from }
@@ -13,6 +13,39 @@ test "the page opens on a sample, and another can be chosen" {
   tab.click("Sample: A worn pen")
   expect tab.count(css("#ink > g")) == 39
   expect tab.is_visible("Sample: A worn pen")
+}
+
+test "README's example runs as it's shown" {
+  set_time_limit(120s)
+  tab = open_tab("/")
+  expect tab.texts(css("#sessions")) == ["Sample: A bit of everything"]
+  expect tab.texts(css(".hand strong")) == ["Tremor of 0.50 px.", "3 hooked endings."]
+  expect tab.texts(css(".pen strong")) == ["3 dropouts."]
+  expect tab.texts(css(".settings strong")) == ["Pressure hit its ceiling 3 times."]
+
+  tab.click("Findings (9)")
+  expect tab.texts(css("tbody tr"))[0] == "Dropout 0.63 s 19 px gap in 40 ms"
+  tab.click(css(`tbody tr[aria-rowindex="2"] button`))
+  expect highlight(tab) != ""
+    and tab.is_enabled("Show all")
+    and tab.texts(css(".closeup dd"))[0] == "2"
+
+  tab.click(role(:tab, "Smoothing"))
+  expect advice(tab) == ["100 ms of smoothing steadies these lines, and adds 44 ms of lag."]
+  expect tab.texts(css(".smoothing dd"))[1] == "0.50 px"
+  tab.click("Preview")
+  expect tab.texts(css(".smoothing dd"))[1] == "0.14 px"
+
+  tab.click(css("#sessions"))
+  tab.click("Sample: Before and after")
+  expect rows(tab) == [
+    "Tremor 0.03 px 0.11 px No clear change",
+    "Jitter 0.36 px 0.02 px Better",
+    "Hooks 0 of 31 0 of 31 No clear change",
+    "Dropouts 7 of 31 0 of 31 Better",
+    "Ceilings 0 of 31 0 of 31 No clear change",
+  ]
+  expect picked(tab) == ["Worn nib", "New nib"]
 }
 
 test "a file opens, and saves again with the same samples" {
