@@ -50,7 +50,7 @@ fn Tally.add(edit self, stroke: Stroke, study: read Study) {
   @sample_count += stroke.samples.size
 }
 
-// Its baselines and its trials are just those of these strokes.
+// Its baselines, and the roughness that each setting leaves, are just those of these strokes.
 pub spec fn Tally.has_studies_of(self, strokes: [Stroke]) -> Bool {
   identical(@studies.map(it => it.baseline), strokes.map(it => Study.of(it.from_zero()).baseline))
     and every level in 0..windows_ms.size {
